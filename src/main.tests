@@ -1,0 +1,59 @@
+// These tests run the real main on a simulated machine.
+import extra/tui
+import server/scenarios {
+  CommandResult, HostProcess, becomes_true, run_command, start_command, write_file,
+}
+
+fn with_site(scene: fn()) {
+  files = [("site/floors.txt", "floor Yard\nG...\n....\n")]
+  scenarios.run(main, autostart: false, files: files.map(x => (x.0, x.1.bytes)), scene)
+}
+
+fn screen(process: HostProcess) -> Text {
+  var pane = tui.Pane.new(80, 24, 0)
+  _ = pane.push(process.terminal_output().bytes)
+  pane.frame(0).text()
+}
+
+// Types the keys, and waits for the screen to show the text.
+fn press(process: HostProcess, keys: Str, expected: Str) {
+  process.type_text(keys)
+  expect becomes_true(5s, () => screen(process).contains(expected))
+}
+
+fn start() -> HostProcess {
+  process = start_command("site", has_terminal: true)
+  expect becomes_true(5s, () => screen(process).contains("Yard"))
+  process
+}
+
+test "q quits, and Ctrl-C isn't a success" with scenarios {
+  (key, exit_code) = each(("q", 0), ("\x03", 130))
+  with_site(() => {
+    process = start()
+    process.type_text(key)
+    expect process.wait_for_exit(1s) == exit_code
+  })
+}
+
+test "it says so if there's no terminal" with scenarios {
+  with_site(() => {
+    result = run_command("site")
+    expect result.exit_code == 1 and result.stderr.contains("can't use the terminal")
+  })
+}
+
+test "a file that's missing or has a mistake is named" with scenarios {
+  with_site(() => {
+    expect run_command("elsewhere") == CommandResult {
+      exit_code: 1,
+      stderr: "sitewalk: elsewhere/floors.txt: no such file or folder\n",
+    }
+
+    write_file("site/floors.txt", "floor Yard\nGG\n")
+    expect run_command("site") == CommandResult {
+      exit_code: 1,
+      stderr: "sitewalk: floors.txt: line 2: there's a second gate\n",
+    }
+  })
+}

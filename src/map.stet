@@ -1,0 +1,49 @@
+// Draws one floor of the site, with rulers that number its columns and rows as the schedule does.
+import extra/tui { Frame, Style }
+import ./grid { Spot }
+import ./plan { Plan }
+
+// A square is two characters wide, so that it looks square.
+pub data Look { text: Str, style: Style = Style {} }
+
+const faint = Style { dim: true }
+
+// Draws the floor that `center` is on, scrolled so that `center` is in sight.
+pub fn draw(edit frame: Frame, plan: Plan, center: Spot) {
+  (columns, rows) = plan.extent()
+  margin = "{rows}".size + 1
+  shown_columns = visible(center.column, columns, (frame.columns - margin) / 2)
+  shown_rows = visible(center.row, rows, frame.rows - 1)
+  for column in shown_columns.0..shown_columns.1 {
+    if (column + 1) % 5 == 0 or column == 0 {
+      frame.put(margin + 2 * (column - shown_columns.0), 0, "{column + 1}", faint)
+    }
+  }
+
+  for row in shown_rows.0..shown_rows.1 {
+    y = 1 + row - shown_rows.0
+    frame.put(0, y, "{row + 1}".pad_start(margin - 1), faint)
+    for column in shown_columns.0..shown_columns.1 {
+      look = look_of(plan, Spot { floor: center.floor, row, column })
+      frame.put(margin + 2 * (column - shown_columns.0), y, look.text, look.style)
+    }
+  }
+}
+
+// Returns the start and the end of the part of `0..size` that fits in `room`, around `center`.
+pub fn visible(center: Int, size: Int, room: Int) -> (Int, Int) {
+  start = max(0, min(center - room / 2, size - room))
+  (start, min(size, start + room))
+}
+
+fn look_of(plan: Plan, spot: Spot) -> Look {
+  if spot == plan.gate {
+    return Look { text: "G ", style: Style { color: :green, bold: true } }
+  }
+
+  match plan.tiles.get(spot) {
+    some(:ground) => Look { text: "· ", style: faint }
+    some(:wall) => Look { text: "██", style: Style { color: :numbered(243) } }
+    some(:air) | none => Look { text: "  " }
+  }
+}
