@@ -1,0 +1,35 @@
+// One line of the schedule.
+import time
+import ./grid { Spot }
+
+// A date, as a count of days.
+pub type Day = time.DayNumber
+
+// Trenches and crane lifts close their area. Stairs and hoists join the floors of theirs.
+pub table Kind | title: Str   | is_closure: Bool {
+  trench       | "trench"     | true
+  crane        | "crane lift" | true
+  stairs       | "stairs"     | false
+  hoist        | "hoist"      | false
+}
+
+// Both ends are included.
+pub data Span { low: Size, high: Size } where low <= high
+
+pub fn Span.has(self, number: Int) -> Bool { @low <= number <= @high }
+
+pub data Job {
+  name: Text,
+  kind: Kind,
+  first: Day,
+  last: Day,
+  floors: Span,
+  rows: Span,
+  columns: Span,
+} where first <= last
+
+pub fn Job.is_on(self, day: Day) -> Bool { @first <= day <= @last }
+
+pub fn Job.covers(self, spot: Spot) -> Bool {
+  @floors.has(spot.floor) and @rows.has(spot.row) and @columns.has(spot.column)
+}

@@ -1,0 +1,73 @@
+const header = "job,kind,first,last,floors,columns,rows\n"
+
+fn yard() -> Plan { Plan.parse("floor Yard\nG..#\n....\nfloor Level 1\n.. .") }
+
+fn refusal(text: Str) -> Text {
+  _ = parse(text, yard()) catch e { return e.message }
+  "accepted"
+}
+
+fn line_refusal(line: Str) -> Text { refusal(header + line).trim_prefix("line 2: ") }
+
+test "a job is read, with its squares counted from 0" {
+  jobs = parse(header + "Drain,trench,1970-01-02,1970-01-05,Yard,2..4,2", yard())
+  expect jobs == [
+    Job {
+      name: "Drain",
+      kind: :trench,
+      first: 1,
+      last: 4,
+      floors: Span { low: 0, high: 0 },
+      rows: Span { low: 1, high: 1 },
+      columns: Span { low: 1, high: 3 },
+    },
+  ]
+}
+
+test "a spreadsheet's export is read, whatever its case, spacing and extra columns" {
+  text = "\u{feff}Rows,Notes,Job, Kind,First,Last,Floors,Columns\r\n,,,,,,,\r\n"
+    + "1,hired,\"Hoist, east\", Hoist ,2027-03-01,2027-03-01,yard .. level 1,2\r\n"
+  [hoist] = parse(text, yard()) else panic("there's one job")
+  expect hoist.name == "Hoist, east" and hoist.kind is :hoist
+  expect hoist.floors == Span { low: 0, high: 1 }
+}
+
+test "a closure applies from its first day through its last, and on no others" {
+  drain = parse(header + "Drain,trench,2028-02-28,2028-03-01,Yard,1,1", yard())[0]
+  dates = ["2028-02-27", "2028-02-28", "2028-02-29", "2028-03-01", "2028-03-02"]
+  expect dates.map(date => drain.is_on((time.Date.parse(date) else panic("a date")).day_number()))
+    == [false, true, true, true, false]
+}
+
+test "a file without jobs or without a column is refused" {
+  expect refusal(header) == "there are no jobs"
+  expect refusal("job,kind,first,last,floors,rows\n") == "line 1: no column is headed `columns`"
+  expect refusal(header + "Drain,trench").starts_with("line 2: ")
+  expect refusal("").starts_with("line 1: ")
+}
+
+test "a cell that can't be read is refused" {
+  expect line_refusal(" ,trench,2027-03-01,2027-03-01,Yard,1,1")
+    == "the job needs a name, on one line"
+  expect line_refusal("A,moat,2027-03-01,2027-03-01,Yard,1,1").starts_with("`kind` has to be")
+  expect line_refusal("A,crane,2027-02-29,2027-03-01,Yard,1,1").starts_with("`first` has to be")
+  expect line_refusal("A,crane,2027-03-02,2027-03-01,Yard,1,1") == "`last` is before `first`"
+  expect line_refusal("A,crane,2027-03-01,2027-03-01,{each("Roof", "Level 1..Yard")},1,1")
+    .starts_with("`floors` has to be")
+  expect line_refusal("A,crane,2027-03-01,2027-03-01,Yard,{each("0", "5", "3..2", "1..", "x")},1")
+    == "`columns` has to be a number from 1 to 4, or two as in Low..High"
+}
+
+test "a job that doesn't fit the plan is refused" {
+  dates = "2027-03-01,2027-03-01"
+  expect line_refusal("A,trench,{dates},Yard,4,1") == "it closes no square that can be walked on"
+  expect line_refusal("A,stairs,{dates},Yard,1,1").starts_with("stairs and hoists need two floors")
+  expect line_refusal("A,hoist,{dates},Yard..Level 1,3,1") == "it has nowhere to land on Level 1"
+  expect line_refusal("A,crane,{dates},Yard..Level 1,3,1") == "accepted"
+}
+
+test "no text in a cell makes it panic" (position: u8, text: Text) {
+  var cells: List<Text> = ["A", "hoist", "2027-03-01", "2027-03-02", "Yard..Level 1", "1", "1"]
+  cells[position % cells.size] = text
+  _ = refusal(header + cells.join(","))
+}
