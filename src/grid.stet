@@ -3,6 +3,13 @@
 // One square. All three count from 0, and row 0 is the northernmost.
 pub data Spot { floor: Int, row: Int, column: Int }
 
+// Says whether the squares share a side, or one is straight above the other on the next floor.
+pub fn Spot.touches(self, other: Spot) -> Bool {
+  gap(@floor, other.floor) + gap(@row, other.row) + gap(@column, other.column) == 1
+}
+
+fn gap(a: Int, b: Int) -> i128 { (i128(a) - i128(b)).abs() }
+
 // Floors and rows may differ in size.
 pub data Grid<T> { floors: List<List<List<T>>> }
 
@@ -10,4 +17,15 @@ pub fn Grid.get(self, spot: Spot) -> read T? {
   rows = try @floors.get(spot.floor)
   row = try rows.get(spot.row)
   row.get(spot.column)
+}
+
+pub fn Grid.map<T, U: Owned>(self, convert: fn(Spot, T) -> U) -> Grid<U> {
+  Grid {
+    floors: List.filled_by(@floors.size, floor => {
+      List.filled_by(@floors[floor].size, row => {
+        values = @floors[floor][row]
+        List.filled_by(values.size, column => convert(Spot { floor, row, column }, values[column]))
+      })
+    }),
+  }
 }

@@ -1,0 +1,66 @@
+// Where a crew may go, in the terms that the claims use. None of this runs, and it calls none of
+// the code that it judges.
+import ./grid { Spot }
+import ./job { Job }
+import ./plan { Plan }
+
+pub spec fn is_ground(plan: Plan, spot: Spot) -> Bool {
+  floors = plan.tiles.floors
+  0 <= spot.floor < floors.size
+    and 0 <= spot.row < floors[spot.floor].size
+    and 0 <= spot.column < floors[spot.floor][spot.row].size
+    and floors[spot.floor][spot.row][spot.column] is :ground
+}
+
+pub spec fn applies(job: Job, day: Int) -> Bool { job.first <= day and day <= job.last }
+
+pub spec fn is_inside(job: Job, spot: Spot) -> Bool {
+  job.floors.low <= spot.floor <= job.floors.high
+    and job.rows.low <= spot.row <= job.rows.high
+    and job.columns.low <= spot.column <= job.columns.high
+}
+
+// The job keeps the crew off this square.
+pub spec fn shuts(job: Job, day: Int, has_cart: Bool, spot: Spot) -> Bool {
+  applies(job, day)
+    and is_inside(job, spot)
+    and (job.kind is :trench | :crane or (job.kind is :stairs and has_cart))
+}
+
+// On the days when it applies, the job takes the crew between these squares.
+pub spec fn carries(job: Job, has_cart: Bool, here: Spot, there: Spot) -> Bool {
+  is_inside(job, here)
+    and is_inside(job, there)
+    and (job.kind is :hoist or (job.kind is :stairs and not has_cart))
+}
+
+pub spec fn is_beside(here: Spot, there: Spot) -> Bool {
+  here.floor == there.floor
+    and (here.row - there.row).abs() + (here.column - there.column).abs() == 1
+}
+
+pub spec fn is_over_or_under(here: Spot, there: Spot) -> Bool {
+  (here.floor - there.floor).abs() == 1 and here.row == there.row and here.column == there.column
+}
+
+pub spec fn may_stand(plan: Plan, jobs: [Job], day: Int, has_cart: Bool, spot: Spot) -> Bool {
+  is_ground(plan, spot) and every job in jobs { not shuts(job, day, has_cart, spot) }
+}
+
+pub spec fn is_joined(jobs: [Job], day: Int, has_cart: Bool, here: Spot, there: Spot) -> Bool {
+  is_beside(here, there)
+    or (is_over_or_under(here, there)
+      and any job in jobs { applies(job, day) and carries(job, has_cart, here, there) })
+}
+
+// It doesn't matter whether `here` is open, so that a worker can step out of a new closure.
+pub spec fn may_step(
+  plan: Plan,
+  jobs: [Job],
+  day: Int,
+  has_cart: Bool,
+  here: Spot,
+  there: Spot,
+) -> Bool {
+  may_stand(plan, jobs, day, has_cart, there) and is_joined(jobs, day, has_cart, here, there)
+}

@@ -1,0 +1,52 @@
+// Small sites for the tests. In their schedules, a date is just a day of January 1970, counted
+// from 0.
+import time
+import ./grid { Spot }
+import ./plan { Plan }
+import ./schedule
+import ./site { Site }
+
+// Each job is a line of schedule.csv, with numbers for its dates.
+pub fn site_of(floors: Str, jobs: [Str]) -> Site {
+  plan = Plan.parse(floors)
+  Site.new(plan, schedule.parse(schedule_of(jobs), plan))
+}
+
+pub fn schedule_of(jobs: [Str]) -> Text {
+  var text = "job,kind,first,last,floors,columns,rows\n"
+  for line in jobs {
+    var cells: List<Text> = line.split(',').map(cell => "{cell}")
+    for at in 2..=3 {
+      cells[at] = "{time.Date.from_day_number(cells[at].to_int() else panic("a day is a number"))}"
+    }
+
+    text.add("{cells.join(",")}\n")
+  }
+
+  text
+}
+
+// The column and the row count from 1, as in a schedule.
+pub fn spot(column: Int, row: Int, floor: Int = 0) -> Spot {
+  Spot { floor, row: row - 1, column: column - 1 }
+}
+
+// A yard with a way around each side of a block, and a deck above it.
+pub const yard_floors = """
+  floor Yard
+  G....
+  .###.
+  .....
+  floor Deck
+  .....
+  .....
+  """
+
+pub const yard_jobs: List<Str> = [
+  "Drain,trench,3,6,Yard,3,1",
+  "Steel,crane,5,5,Yard,2..3,3",
+  "Tower,stairs,0,9,Yard..Deck,5,2",
+  "Goods,hoist,2,7,Yard..Deck,4,1",
+]
+
+pub fn yard() -> Site { site_of(yard_floors, yard_jobs) }

@@ -1,0 +1,85 @@
+// A plan and its schedule, which together say where a crew can go on any day.
+import ./grid { Grid, Spot }
+import ./job { Day, Job }
+import ./plan { Plan }
+import ./rules
+import ./schedule { Jobs }
+
+// A job's position in `Site.jobs`.
+pub type JobId = Size
+
+pub type Site {
+  pub readonly plan: Plan,
+  pub readonly jobs: List<Job>,
+  pub readonly first_day: Day,
+  pub readonly last_day: Day,
+  // The jobs that cover each square, or none where there's no ground. With this, a step takes no
+  // longer to check as the schedule grows.
+  squares: Grid<List<JobId>?>,
+}
+  claim @first_day <= @last_day
+  claim every job in @jobs { @first_day <= job.first and job.last <= @last_day }
+  claim every spot: Spot {
+    (@squares.get(spot) is some(some(_))) == rules.is_ground(@plan, spot)
+  }
+  claim every spot: Spot {
+    if @squares.get(spot) is some(some(ids)) { lists_jobs_at(@jobs, spot, ids) }
+  }
+
+spec fn lists_jobs_at(jobs: [Job], spot: Spot, ids: [JobId]) -> Bool {
+  (every id in ids { id < jobs.size and rules.is_inside(jobs[id], spot) })
+    and every id, job in jobs {
+      if rules.is_inside(job, spot) { ids.has(id) }
+    }
+}
+
+pub fn Site.new(take plan: Plan, take jobs: Jobs) -> Site {
+  claim result.plan == plan and result.jobs == jobs
+
+  first_day = (jobs.min_by(job => job.first) else panic("there's a job")).first
+  last_day = (jobs.max_by(job => job.last) else panic("there's a job")).last
+  squares =
+    plan.tiles.map((spot, tile) => if tile is :ground { some(find_jobs(jobs, spot)) } else { none })
+  Site { plan, jobs, first_day, last_day, squares }
+}
+
+fn find_jobs(jobs: [Job], spot: Spot) -> List<JobId> {
+  claim lists_jobs_at(jobs, spot, result)
+
+  var ids = List<JobId>()
+  for id, job in jobs {
+    if job.covers(spot) { ids.push(id) }
+  }
+
+  ids
+}
+
+// Returns the jobs that cover a square of ground, on any day.
+pub fn Site.jobs_at(self, spot: Spot) -> [JobId] {
+  claim every id in result { id < @jobs.size and rules.is_inside(@jobs[id], spot) }
+  claim if rules.is_ground(@plan, spot) {
+    every id, job in @jobs {
+      if rules.is_inside(job, spot) { result.has(id) }
+    }
+  }
+
+  if @squares.get(spot) is some(some(ids)) { ids } else { [] }
+}
+
+pub fn Site.can_stand(self, day: Day, has_cart: Bool, spot: Spot) -> Bool {
+  claim result == rules.may_stand(@plan, @jobs, day, has_cart, spot)
+
+  @squares.get(spot) is some(some(ids)) and not ids.any(id => @jobs[id].shuts(day, has_cart))
+}
+
+pub fn Site.can_step(self, day: Day, has_cart: Bool, here: Spot, there: Spot) -> Bool {
+  claim result == rules.may_step(@plan, @jobs, day, has_cart, here, there)
+
+  if not (here.touches(there) and @can_stand(day, has_cart, there)) { return false }
+  here.floor == there.floor or @is_served(day, has_cart, here, there)
+}
+
+// Says whether stairs or a hoist that the crew can use join the two squares on that day.
+fn Site.is_served(self, day: Day, has_cart: Bool, here: Spot, there: Spot) -> Bool {
+  @jobs_at(there).any(id => @jobs[id].is_on(day) and @jobs[id].carries(has_cart, here))
+}
