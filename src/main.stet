@@ -11,7 +11,7 @@ import ./app { App }
 import ./folder
 import ./view
 
-// Walks a building site on any date in its schedule. FOLDER holds floors.txt.
+// Walks a building site on any date in its schedule. FOLDER holds floors.txt and schedule.csv.
 data Options { folder: cli.File }
 
 Options is cli.Cli { folder as "FOLDER" }
@@ -34,11 +34,11 @@ fn run_on_screen(edit app: App) -> ui.Ending {
 
 fn main() -> u8 {
   options = cli.read<Options>("sitewalk") catch e { return cli.report(e) }
-  plan = folder.load_plan(options.folder.path()) catch e {
+  site = folder.load_site(options.folder.path()) catch e {
     return io.report(1, "sitewalk: {system.unquoted_line(e.message)}")
   }
 
-  var app = App.new(plan)
+  var app = App.new(site)
   ending = run_on_screen(edit app) catch e {
     return io.report(1, "sitewalk: can't use the terminal: {e}")
   }

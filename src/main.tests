@@ -3,10 +3,16 @@ import extra/tui
 import server/scenarios {
   CommandResult, HostProcess, becomes_true, run_command, start_command, write_file,
 }
+import ./samples
 
 fn with_site(scene: fn()) {
-  files = [("site/floors.txt", "floor Yard\nG...\n....\n")]
-  scenarios.run(main, autostart: false, files: files.map(x => (x.0, x.1.bytes)), scene)
+  schedule = samples.schedule_of(samples.yard_jobs)
+  scenarios.run(
+    main,
+    autostart: false,
+    files: [("site/floors.txt", samples.yard_floors), ("site/schedule.csv", schedule)],
+    scene,
+  )
 }
 
 fn screen(process: HostProcess) -> Text {
@@ -50,6 +56,9 @@ test "a file that's missing or has a mistake is named" with scenarios {
       stderr: "sitewalk: elsewhere/floors.txt: no such file or folder\n",
     }
 
+    write_file("site/schedule.csv", samples.schedule_of(["Drain,trench,5,4,Yard,1,1"]))
+    expect run_command("site").stderr
+      == "sitewalk: schedule.csv: line 2: `last` is before `first`\n"
     write_file("site/floors.txt", "floor Yard\nGG\n")
     expect run_command("site") == CommandResult {
       exit_code: 1,

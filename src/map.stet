@@ -1,16 +1,24 @@
 // Draws one floor of the site, with rulers that number its columns and rows as the schedule does.
 import extra/tui { Frame, Style }
 import ./grid { Spot }
-import ./plan { Plan }
+import ./job { Day, Kind }
+import ./site { Site }
 
 // A square is two characters wide, so that it looks square.
 pub data Look { text: Str, style: Style = Style {} }
 
 const faint = Style { dim: true }
 
+pub table job_look(kind: Kind) -> Look {
+  :trench => Look { text: "▒▒", style: Style { color: :yellow } }
+  :crane  => Look { text: "XX", style: Style { color: :red, bold: true } }
+  :stairs => Look { text: "St", style: Style { color: :blue, bold: true, reverse: true } }
+  :hoist  => Look { text: "Ho", style: Style { color: :cyan, bold: true, reverse: true } }
+}
+
 // Draws the floor that `center` is on, scrolled so that `center` is in sight.
-pub fn draw(edit frame: Frame, plan: Plan, center: Spot) {
-  (columns, rows) = plan.extent()
+pub fn draw(edit frame: Frame, site: Site, day: Day, center: Spot) {
+  (columns, rows) = site.plan.extent()
   margin = "{rows}".size + 1
   shown_columns = visible(center.column, columns, (frame.columns - margin) / 2)
   shown_rows = visible(center.row, rows, frame.rows - 1)
@@ -24,7 +32,7 @@ pub fn draw(edit frame: Frame, plan: Plan, center: Spot) {
     y = 1 + row - shown_rows.0
     frame.put(0, y, "{row + 1}".pad_start(margin - 1), faint)
     for column in shown_columns.0..shown_columns.1 {
-      look = look_of(plan, Spot { floor: center.floor, row, column })
+      look = look_of(site, day, Spot { floor: center.floor, row, column })
       frame.put(margin + 2 * (column - shown_columns.0), y, look.text, look.style)
     }
   }
@@ -36,12 +44,13 @@ pub fn visible(center: Int, size: Int, room: Int) -> (Int, Int) {
   (start, min(size, start + room))
 }
 
-fn look_of(plan: Plan, spot: Spot) -> Look {
-  if spot == plan.gate {
+fn look_of(site: Site, day: Day, spot: Spot) -> Look {
+  if site.job_standing_at(day, spot) is some(job) { return job_look(job.kind) }
+  if spot == site.plan.gate {
     return Look { text: "G ", style: Style { color: :green, bold: true } }
   }
 
-  match plan.tiles.get(spot) {
+  match site.plan.tiles.get(spot) {
     some(:ground) => Look { text: "· ", style: faint }
     some(:wall) => Look { text: "██", style: Style { color: :numbered(243) } }
     some(:air) | none => Look { text: "  " }

@@ -66,6 +66,15 @@ pub fn Site.jobs_at(self, spot: Spot) -> [JobId] {
   if @squares.get(spot) is some(some(ids)) { ids } else { [] }
 }
 
+// Where jobs overlap, this returns the one that keeps the most people out.
+pub fn Site.job_standing_at(self, day: Day, spot: Spot) -> read Job? {
+  standing = @jobs_at(spot).filter(id => @jobs[id].is_on(day))
+  id = try standing.min_by(
+    each_id => (@jobs[each_id].kind.admits(false), @jobs[each_id].kind.admits(true))
+  )
+  @jobs[id]
+}
+
 pub fn Site.can_stand(self, day: Day, has_cart: Bool, spot: Spot) -> Bool {
   claim result == rules.may_stand(@plan, @jobs, day, has_cart, spot)
 

@@ -1,18 +1,75 @@
 // What the screen shows, and what each key does.
+import time
 import extra/term_ui as ui
+import extra/tui { Run, Style }
 import ./app { App }
+import ./calendar
 import ./map
 
 const pan_squares = 8
+const side_width = 28
+
+const strong = Style { bold: true }
+const faint = Style { dim: true }
+const warning = Style { color: :yellow, bold: true }
 
 pub fn show(edit app: App) {
-  ui.panel(app.plan.floor_names[app.camera.floor], height: :fill, () => {
-    ui.canvas((edit frame) => map.draw(edit frame, app.plan.value, app.camera))
+  ui.intercept_keys(_ => {
+    app.notice.clear()
+    false
   })
 
+  date_line(app)
+  ui.row(height: :fill, () => {
+    ui.panel(app.site.plan.floor_names[app.camera.floor], width: :fill, () => {
+      ui.canvas((edit frame) => map.draw(edit frame, app.site.value, app.day, app.camera))
+    })
+
+    ui.panel("On site", width: :fixed(side_width), () => todays_jobs(app))
+  })
+
+  ui.label(if app.dialog is none { app.notice } else { "" }, style: warning)
+  ui.label("[ ] day  \{ } week  g date  q quit", style: faint)
+  date_keys(edit app)
   camera_keys(edit app)
-  if ui.is_pressed(:char('q'), help: "quit") { ui.quit() }
-  ui.key_help()
+  if ui.is_pressed(:char('q')) { ui.quit() }
+  if app.dialog is some(:go_to_date) { date_dialog(edit app) }
+}
+
+fn date_line(app: App) {
+  week = calendar.week(app.site.first_day, app.day)
+  week_count = calendar.week(app.site.first_day, app.site.last_day)
+  ui.row(padding: (1, 0), () => {
+    ui.label(calendar.date(app.day), style: strong, width: :fixed(17))
+    ui.label("week {week} of {week_count}", width: :fixed(17))
+    ui.progress_bar(
+      app.day - app.site.first_day + 1,
+      app.site.last_day - app.site.first_day + 1,
+      style: faint,
+    )
+  })
+}
+
+// Closures come first, since they're the news. Jobs on other floors come last, and are faint.
+fn todays_jobs(app: App) {
+  jobs = app.site.jobs.filter(job => job.is_on(app.day))
+  if jobs.is_empty() { ui.label("No jobs on this day", style: faint) }
+  for job in jobs.sorted_by(it => (not it.floors.has(app.camera.floor), not it.kind.is_closure)) {
+    look = map.job_look(job.kind)
+    ui.row(gap: 1, () => {
+      ui.label(look.text, style: look.style)
+      ui.label(job.name, style: Style { dim: not job.floors.has(app.camera.floor) }, width: :fill)
+      ui.label("→{calendar.short_date(job.last)}", style: faint)
+    })
+  }
+}
+
+fn date_keys(edit app: App) {
+  if ui.is_pressed(:char(']')) { app.step_date(1) }
+  if ui.is_pressed(:char('[')) { app.step_date(-1) }
+  if ui.is_pressed(:char('}')) { app.step_date(7) }
+  if ui.is_pressed(:char('{')) { app.step_date(-7) }
+  if ui.is_pressed(:char('g')) { app.open(:go_to_date) }
 }
 
 fn camera_keys(edit app: App) {
@@ -22,4 +79,19 @@ fn camera_keys(edit app: App) {
   if ui.is_pressed(:char('J')) { app.pan(rows: pan_squares) }
   if ui.is_pressed(:char('H')) { app.pan(columns: -pan_squares) }
   if ui.is_pressed(:char('L')) { app.pan(columns: pan_squares) }
+}
+
+fn date_dialog(edit app: App) {
+  ui.dialog("date", "Go to a date", () => {
+    first = time.Date.from_day_number(app.site.first_day)
+    ui.label("From {first} to {time.Date.from_day_number(app.site.last_day)}")
+    if ui.text_input("date", edit app.typed, placeholder: "{first}") { app.go_to_typed_date() }
+    dialog_footer(edit app, "Enter go")
+  })
+}
+
+fn dialog_footer(edit app: App, keys: Str) {
+  if not app.notice.is_empty() { ui.text(app.notice, style: warning) }
+  ui.label("{keys}  Esc cancel", style: faint)
+  if ui.is_pressed(:escape) { app.dialog = none }
 }

@@ -9,6 +9,7 @@ import tasks
 import extra/tui
 
 const floors: [u8] = embed "../example/floors.txt"
+const schedule: [u8] = embed "../example/schedule.csv"
 
 // Plays the program's output on `screen`, which is a terminal emulator, until that shows `text`.
 fn wait_for(terminal: net.Conn, edit screen: tui.Pane, text: Str) {
@@ -29,6 +30,7 @@ fn main() {
   }
 
   io.save("floors.txt", floors)
+  io.save("schedule.csv", schedule)
   :started(child) = exec.start("{program} .", options) else panic("it didn't start")
   terminal = Exec.stream(child, :input) else panic("it has no terminal")
   var screen = tui.Pane.new(80, 24, 0)
