@@ -3,6 +3,19 @@
 // One square. All three count from 0, and row 0 is the northernmost.
 pub data Spot { floor: Int, row: Int, column: Int }
 
+pub table Move | floors: Int | rows: Int | columns: Int {
+  north        | 0           | -1        | 0
+  east         | 0           | 0         | 1
+  south        | 0           | 1         | 0
+  west         | 0           | 0         | -1
+  up           | 1           | 0         | 0
+  down         | -1          | 0         | 0
+}
+
+pub fn Spot.after(self, move: Move) -> Spot {
+  Spot { floor: @floor + move.floors, row: @row + move.rows, column: @column + move.columns }
+}
+
 // Says whether the squares share a side, or one is straight above the other on the next floor.
 pub fn Spot.touches(self, other: Spot) -> Bool {
   gap(@floor, other.floor) + gap(@row, other.row) + gap(@column, other.column) == 1

@@ -1,8 +1,8 @@
 // Draws one floor of the site, with rulers that number its columns and rows as the schedule does.
 import extra/tui { Frame, Style }
+import ./app { App }
 import ./grid { Spot }
-import ./job { Day, Kind }
-import ./site { Site }
+import ./job { Kind }
 
 // A square is two characters wide, so that it looks square.
 pub data Look { text: Str, style: Style = Style {} }
@@ -16,8 +16,13 @@ pub table job_look(kind: Kind) -> Look {
   :hoist  => Look { text: "Ho", style: Style { color: :cyan, bold: true, reverse: true } }
 }
 
-// Draws the floor that `center` is on, scrolled so that `center` is in sight.
-pub fn draw(edit frame: Frame, site: Site, day: Day, center: Spot) {
+const trail_look = Look { text: "• ", style: Style { color: :cyan, bold: true } }
+
+// Draws the camera's floor, scrolled so that the camera's square is in sight.
+pub fn draw(edit frame: Frame, app: App) {
+  site = app.site.value
+  center = app.camera
+  marks = marks_of(app)
   (columns, rows) = site.plan.extent()
   margin = "{rows}".size + 1
   shown_columns = visible(center.column, columns, (frame.columns - margin) / 2)
@@ -32,7 +37,7 @@ pub fn draw(edit frame: Frame, site: Site, day: Day, center: Spot) {
     y = 1 + row - shown_rows.0
     frame.put(0, y, "{row + 1}".pad_start(margin - 1), faint)
     for column in shown_columns.0..shown_columns.1 {
-      look = look_of(site, day, Spot { floor: center.floor, row, column })
+      look = look_of(app, marks, Spot { floor: center.floor, row, column })
       frame.put(margin + 2 * (column - shown_columns.0), y, look.text, look.style)
     }
   }
@@ -44,12 +49,30 @@ pub fn visible(center: Int, size: Int, room: Int) -> (Int, Int) {
   (start, min(size, start + room))
 }
 
-fn look_of(site: Site, day: Day, spot: Spot) -> Look {
-  if site.job_standing_at(day, spot) is some(job) { return job_look(job.kind) }
+// Returns what's drawn on the ground.
+fn marks_of(app: App) -> Map<Spot, Look> {
+  var marks = Map<Spot, Look>()
+  for spot in app.walk.path() { marks[spot] = trail_look }
+  marks
+}
+
+fn worker_look(app: App) -> Look {
+  is_safe = app.site.can_stand(app.day, app.walk.has_cart, app.walk.position())
+  Look {
+    text: if app.walk.has_cart { "@=" } else { "@ " },
+    style: Style { color: if is_safe { :usual } else { :red }, bold: true, reverse: true },
+  }
+}
+
+fn look_of(app: App, marks: Map<Spot, Look>, spot: Spot) -> Look {
+  site = app.site.value
+  if spot == app.walk.position() { return worker_look(app) }
+  if site.job_standing_at(app.day, spot) is some(job) { return job_look(job.kind) }
   if spot == site.plan.gate {
     return Look { text: "G ", style: Style { color: :green, bold: true } }
   }
 
+  if marks.get(spot) is some(mark) { return mark }
   match site.plan.tiles.get(spot) {
     some(:ground) => Look { text: "· ", style: faint }
     some(:wall) => Look { text: "██", style: Style { color: :numbered(243) } }

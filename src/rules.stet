@@ -64,3 +64,27 @@ pub spec fn may_step(
 ) -> Bool {
   may_stand(plan, jobs, day, has_cart, there) and is_joined(jobs, day, has_cart, here, there)
 }
+
+// The step would be possible if every job's dates were in the crew's favor.
+pub spec fn could_step(plan: Plan, jobs: [Job], has_cart: Bool, here: Spot, there: Spot) -> Bool {
+  is_ground(plan, there)
+    and (is_beside(here, there)
+      or (is_over_or_under(here, there)
+        and any job in jobs { carries(job, has_cart, here, there) }))
+}
+
+// The job is responsible for a step being impossible. Either it shuts the square, or it would have
+// carried the crew there on another day and nothing does on this one.
+pub spec fn obstructs(
+  jobs: [Job],
+  job: Job,
+  day: Int,
+  has_cart: Bool,
+  here: Spot,
+  there: Spot,
+) -> Bool {
+  shuts(job, day, has_cart, there)
+    or (is_over_or_under(here, there)
+      and carries(job, has_cart, here, there)
+      and not is_joined(jobs, day, has_cart, here, there))
+}

@@ -92,3 +92,23 @@ pub fn Site.can_step(self, day: Day, has_cart: Bool, here: Spot, there: Spot) ->
 fn Site.is_served(self, day: Day, has_cart: Bool, here: Spot, there: Spot) -> Bool {
   @jobs_at(there).any(id => @jobs[id].is_on(day) and @jobs[id].carries(has_cart, here))
 }
+
+// Returns the jobs responsible for a step being impossible. If both squares are the same, they're
+// the jobs that shut it.
+pub fn Site.obstacles(self, day: Day, has_cart: Bool, here: Spot, there: Spot) -> List<JobId> {
+  claim every id in result {
+    id < @jobs.size and rules.obstructs(@jobs, @jobs[id], day, has_cart, here, there)
+  }
+
+  claim if rules.is_ground(@plan, there) {
+    every id, job in @jobs {
+      if rules.obstructs(@jobs, job, day, has_cart, here, there) { result.has(id) }
+    }
+  }
+
+  is_unserved =
+    here.floor != there.floor and here.touches(there) and not @is_served(day, has_cart, here, there)
+  @jobs_at(there).filter(id => {
+    @jobs[id].shuts(day, has_cart) or (is_unserved and @jobs[id].carries(has_cart, here))
+  })
+}

@@ -1,10 +1,11 @@
 // What the screen shows, and what each key does.
 import time
 import extra/term_ui as ui
-import extra/tui { Run, Style }
+import extra/tui { Style }
 import ./app { App }
 import ./calendar
 import ./map
+import ./wording
 
 const pan_squares = 8
 const side_width = 28
@@ -22,14 +23,15 @@ pub fn show(edit app: App) {
   date_line(app)
   ui.row(height: :fill, () => {
     ui.panel(app.site.plan.floor_names[app.camera.floor], width: :fill, () => {
-      ui.canvas((edit frame) => map.draw(edit frame, app.site.value, app.day, app.camera))
+      ui.canvas((edit frame) => map.draw(edit frame, app))
     })
 
     ui.panel("On site", width: :fixed(side_width), () => todays_jobs(app))
   })
 
-  ui.label(if app.dialog is none { app.notice } else { "" }, style: warning)
-  ui.label("[ ] day  \{ } week  g date  q quit", style: faint)
+  status_lines(app)
+  ui.label("arrows walk  u d up/down  c cart  [ ] day  \{ } week  g date  q quit", style: faint)
+  walk_keys(edit app)
   date_keys(edit app)
   camera_keys(edit app)
   if ui.is_pressed(:char('q')) { ui.quit() }
@@ -62,6 +64,38 @@ fn todays_jobs(app: App) {
       ui.label("→{calendar.short_date(job.last)}", style: faint)
     })
   }
+}
+
+fn status_lines(app: App) {
+  here = app.walk.position()
+  place = "{app.site.plan.floor_names[here.floor]}, column {here.column + 1}, row {here.row + 1}"
+  ui.label(
+    " Worker {wording.load(app.walk.has_cart)}: {place}, after {wording.steps(app.walk.steps.size)}"
+  )
+
+  // A blank row is kept for this, so that the map doesn't jump when it appears.
+  message = if app.dialog is none and not app.notice.is_empty() {
+    app.notice
+  } else {
+    app.danger() else ""
+  }
+
+  ui.column(
+    padding: (1, 0),
+    () => ui.text(if message.is_empty() { " " } else { message }, style: warning),
+  )
+}
+
+fn walk_keys(edit app: App) {
+  if ui.is_pressed(:up) or ui.is_pressed(:char('k')) { app.move_worker(:north) }
+  if ui.is_pressed(:right) or ui.is_pressed(:char('l')) { app.move_worker(:east) }
+  if ui.is_pressed(:down) or ui.is_pressed(:char('j')) { app.move_worker(:south) }
+  if ui.is_pressed(:left) or ui.is_pressed(:char('h')) { app.move_worker(:west) }
+  if ui.is_pressed(:char('u')) { app.move_worker(:up) }
+  if ui.is_pressed(:char('d')) { app.move_worker(:down) }
+  if ui.is_pressed(:backspace) { app.undo_step() }
+  if ui.is_pressed(:char('n')) { app.restart_walk() }
+  if ui.is_pressed(:char('c')) { app.toggle_cart() }
 }
 
 fn date_keys(edit app: App) {
