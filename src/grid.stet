@@ -16,6 +16,10 @@ pub fn Spot.after(self, move: Move) -> Spot {
   Spot { floor: @floor + move.floors, row: @row + move.rows, column: @column + move.columns }
 }
 
+pub fn Spot.neighbors(self) -> [Spot; 6] {
+  [@after(:north), @after(:east), @after(:south), @after(:west), @after(:up), @after(:down)]
+}
+
 // Says whether the squares share a side, or one is straight above the other on the next floor.
 pub fn Spot.touches(self, other: Spot) -> Bool {
   gap(@floor, other.floor) + gap(@row, other.row) + gap(@column, other.column) == 1
@@ -41,4 +45,10 @@ pub fn Grid.map<T, U: Owned>(self, convert: fn(Spot, T) -> U) -> Grid<U> {
       })
     }),
   }
+}
+
+pub fn Grid.put(edit self, spot: Spot, take value: T) {
+  require @get(spot) is not none
+
+  @floors[spot.floor][spot.row][spot.column] = value
 }

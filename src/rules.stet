@@ -88,3 +88,66 @@ pub spec fn obstructs(
       and carries(job, has_cart, here, there)
       and not is_joined(jobs, day, has_cart, here, there))
 }
+
+// The crew can walk this path from the gate on that day.
+pub spec fn is_way(plan: Plan, jobs: [Job], day: Int, has_cart: Bool, path: [Spot]) -> Bool {
+  path.size > 0
+    and path[0] == plan.gate
+    and may_stand(plan, jobs, day, has_cart, path[0])
+    and every i in 1..path.size { may_step(plan, jobs, day, has_cart, path[i - 1], path[i]) }
+}
+
+pub spec fn is_way_to(
+  plan: Plan,
+  jobs: [Job],
+  day: Int,
+  has_cart: Bool,
+  work: Spot,
+  path: [Spot],
+) -> Bool {
+  is_way(plan, jobs, day, has_cart, path) and path[path.size - 1] == work
+}
+
+// The detour is a way to the work and no way is shorter, or it's none and there's no way at all.
+pub spec fn is_shortest(
+  plan: Plan,
+  jobs: [Job],
+  day: Int,
+  has_cart: Bool,
+  work: Spot,
+  detour: List<Spot>?,
+) -> Bool {
+  (if detour is some(path) { is_way_to(plan, jobs, day, has_cart, work, path) })
+    and every other: List<Spot> {
+      if is_way_to(plan, jobs, day, has_cart, work, other) {
+        detour is some(path) and path.size <= other.size
+      }
+    }
+}
+
+// The harm, put without the rules above: the path touches no stairs, and only changes floor in a
+// hoist.
+pub spec fn avoids_stairs(jobs: [Job], day: Int, path: [Spot]) -> Bool {
+  (every spot in path {
+    every job in jobs {
+      not (job.kind is :stairs and job.first <= day <= job.last and is_inside(job, spot))
+    }
+  })
+    and every i in 1..path.size {
+      path[i - 1].floor == path[i].floor or any job in jobs {
+        job.kind is :hoist
+          and job.first <= day <= job.last
+          and is_inside(job, path[i - 1])
+          and is_inside(job, path[i])
+      }
+    }
+}
+
+// Another harm: the path enters no trench, and passes under no crane's load.
+pub spec fn avoids_closures(jobs: [Job], day: Int, path: [Spot]) -> Bool {
+  every spot in path {
+    every job in jobs {
+      not (job.kind is :trench | :crane and job.first <= day <= job.last and is_inside(job, spot))
+    }
+  }
+}
