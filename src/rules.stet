@@ -151,3 +151,27 @@ pub spec fn avoids_closures(jobs: [Job], day: Int, path: [Spot]) -> Bool {
     }
   }
 }
+
+// The path would be a way if every job's dates were in the crew's favor.
+pub spec fn could_be_way(plan: Plan, jobs: [Job], has_cart: Bool, path: [Spot]) -> Bool {
+  path.size > 0
+    and path[0] == plan.gate
+    and is_ground(plan, path[0])
+    and every i in 1..path.size { could_step(plan, jobs, has_cart, path[i - 1], path[i]) }
+}
+
+// The ids are those of all the jobs that obstruct the path on that day, and of no others.
+pub spec fn are_causes(jobs: [Job], day: Int, has_cart: Bool, path: [Spot], ids: [Size]) -> Bool {
+  (every id in ids {
+    id < jobs.size and breaks(jobs, jobs[id], day, has_cart, path)
+  })
+    and every id, job in jobs {
+      if breaks(jobs, job, day, has_cart, path) { ids.has(id) }
+    }
+}
+
+pub spec fn breaks(jobs: [Job], job: Job, day: Int, has_cart: Bool, path: [Spot]) -> Bool {
+  any i in 0..path.size {
+    obstructs(jobs, job, day, has_cart, path[max(i - 1, 0)], path[i])
+  }
+}

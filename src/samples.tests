@@ -1,8 +1,9 @@
 // Small sites for the tests. In their schedules, a date is just a day of January 1970, counted
 // from 0.
 import time
-import ./grid { Spot }
+import ./grid { Move, Spot }
 import ./plan { Plan }
+import ./route { Route }
 import ./schedule
 import ./site { Site }
 
@@ -50,3 +51,14 @@ pub const yard_jobs: List<Str> = [
 ]
 
 pub fn yard() -> Site { site_of(yard_floors, yard_jobs) }
+
+// Each move is the first letter of a direction.
+pub fn route_of(site: Site, moves: Str, has_cart: Bool = false, crew: Str = "Fitters") -> Route {
+  var path: List<Spot> = [site.plan.gate]
+  for letter in moves.bytes {
+    move = Move.all.first_where(it => it.name[0] == letter) else panic("that's no direction")
+    path.push(path[path.size - 1].after(move))
+  }
+
+  Route { crew, has_cart, path }
+}

@@ -88,6 +88,13 @@ pub fn Site.can_step(self, day: Day, has_cart: Bool, here: Spot, there: Spot) ->
   here.floor == there.floor or @is_served(day, has_cart, here, there)
 }
 
+pub fn Site.could_step(self, has_cart: Bool, here: Spot, there: Spot) -> Bool {
+  claim result == rules.could_step(@plan, @jobs, has_cart, here, there)
+
+  if not (here.touches(there) and @plan.is_ground(there)) { return false }
+  here.floor == there.floor or @jobs_at(there).any(id => @jobs[id].carries(has_cart, here))
+}
+
 // Says whether stairs or a hoist that the crew can use join the two squares on that day.
 fn Site.is_served(self, day: Day, has_cart: Bool, here: Spot, there: Spot) -> Bool {
   @jobs_at(there).any(id => @jobs[id].is_on(day) and @jobs[id].carries(has_cart, here))

@@ -1,0 +1,52 @@
+// A crew's daily route, from the gate to its work.
+import ./grid { Spot }
+import ./job { Day }
+import ./rules
+import ./site { JobId, Site }
+
+pub data Route { crew: Text, has_cart: Bool, path: List<Spot> }
+  where not path.is_empty(), "a route can't be empty"
+
+pub fn Route.work(self) -> Spot { @path[@path.size - 1] }
+
+// Says whether only dates can stop the crew. That's so when a route is saved, but the site's files
+// may have been edited since, to put a wall across it or to move its hoist.
+pub fn Route.fits(self, site: Site) -> Bool {
+  claim result == rules.could_be_way(site.plan, site.jobs, @has_cart, @path)
+
+  @path[0] == site.plan.gate
+    and site.plan.is_ground(@path[0])
+    and every i in 1..@path.size { site.could_step(@has_cart, @path[i - 1], @path[i]) }
+}
+
+// Returns the jobs that break the route on that day, in the order that the crew would meet them.
+pub fn Route.causes(self, site: Site, day: Day) -> List<JobId> {
+  proved require rules.could_be_way(site.plan, site.jobs, @has_cart, @path)
+  claim rules.are_causes(site.jobs, day, @has_cart, @path, result)
+  claim result.is_empty() == rules.is_way(site.plan, site.jobs, day, @has_cart, @path)
+
+  var causes = List<JobId>()
+  for at, there in @path {
+    invariant every id in causes {
+      id < site.jobs.size and rules.breaks(site.jobs, site.jobs[id], day, @has_cart, @path)
+    }
+
+    invariant every i in 0..at {
+      every id, job in site.jobs {
+        if rules.obstructs(site.jobs, job, day, @has_cart, @path[max(i - 1, 0)], @path[i]) {
+          causes.has(id)
+        }
+      }
+    }
+
+    add_new(edit causes, site.obstacles(day, @has_cart, @path[max(at - 1, 0)], there))
+  }
+
+  causes
+}
+
+fn add_new(edit known: List<JobId>, ids: [JobId]) {
+  claim every id: JobId { known.has(id) == ((old known).has(id) or ids.has(id)) }
+
+  for id in ids { known.push_unique(id) }
+}
