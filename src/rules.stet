@@ -175,3 +175,8 @@ pub spec fn breaks(jobs: [Job], job: Job, day: Int, has_cart: Bool, path: [Spot]
     obstructs(jobs, job, day, has_cart, path[max(i - 1, 0)], path[i])
   }
 }
+
+// The same jobs apply on both days.
+pub spec fn are_alike(jobs: [Job], day: Int, other_day: Int) -> Bool {
+  every job in jobs { applies(job, day) == applies(job, other_day) }
+}

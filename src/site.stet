@@ -54,6 +54,21 @@ fn find_jobs(jobs: [Job], spot: Spot) -> List<JobId> {
   ids
 }
 
+// Returns the last day before the site next changes, or the last of the schedule.
+pub fn Site.last_day_like(self, day: Day) -> Day {
+  require day <= @last_day
+  claim day <= result <= @last_day
+  claim every later in day..=result { rules.are_alike(@jobs, day, later) }
+
+  var last = @last_day
+  for job in @jobs {
+    if day < job.first { last = min(last, job.first - 1) }
+    if day <= job.last { last = min(last, job.last) }
+  }
+
+  last
+}
+
 // Returns the jobs that cover a square of ground, on any day.
 pub fn Site.jobs_at(self, spot: Spot) -> [JobId] {
   claim every id in result { id < @jobs.size and rules.is_inside(@jobs[id], spot) }

@@ -1,0 +1,165 @@
+// What happens to each route over the whole schedule.
+import ./grid { Spot }
+import ./job { Day }
+import ./reach { Reach }
+import ./route { Route }
+import ./rules
+import ./site { JobId, Site }
+
+// A run of days on which the same jobs break a route, and the same detour is the shortest.
+pub data Blockage { first: Day, last: Day, trouble: Trouble } where first <= last
+
+pub data Trouble {
+  causes: List<JobId>,
+  detour: List<Spot>?,  // From the gate to the work, or none if the crew is cut off.
+}
+
+// A route that doesn't fit the site has no blockages, since no job is to blame.
+pub data Outlook { route: Route, fits: Bool, blockages: List<Blockage> = [] }
+
+pub fn Outlook.blockage_on(self, day: Day) -> read Blockage? {
+  @blockages.first_where(blockage => blockage.first <= day <= blockage.last)
+}
+
+// The blockages are in order, and tell the truth about each day before `end`.
+pub spec fn is_true_until(site: Site, outlook: Outlook, end: Int) -> Bool {
+  route = outlook.route
+  blockages = outlook.blockages
+  outlook.fits == fits(site, route)
+    and (every i in 1..blockages.size { blockages[i - 1].last < blockages[i].first })
+    and (every blockage in blockages {
+      site.first_day <= blockage.first
+        and blockage.last < end
+        and every day in blockage.first..=blockage.last {
+          is_trouble(site, route, day, blockage.trouble)
+        }
+    })
+    and if outlook.fits {
+      every day in site.first_day..end {
+        is_open(site, route, day)
+          or any blockage in blockages { blockage.first <= day <= blockage.last }
+      }
+    }
+}
+
+pub spec fn fits(site: Site, route: Route) -> Bool {
+  rules.could_be_way(site.plan, site.jobs, route.has_cart, route.path)
+}
+
+pub spec fn is_open(site: Site, route: Route, day: Int) -> Bool {
+  rules.is_way(site.plan, site.jobs, day, route.has_cart, route.path)
+}
+
+// The route is broken on that day, by just these jobs, and the detour is the shortest and is safe.
+pub spec fn is_trouble(site: Site, route: Route, day: Int, trouble: Trouble) -> Bool {
+  work = route.path[route.path.size - 1]
+  not is_open(site, route, day)
+    and not trouble.causes.is_empty()
+    and rules.are_causes(site.jobs, day, route.has_cart, route.path, trouble.causes)
+    and rules.is_shortest(site.plan, site.jobs, day, route.has_cart, work, trouble.detour)
+    and if trouble.detour is some(path) {
+      rules.avoids_closures(site.jobs, day, path)
+        and (not route.has_cart or rules.avoids_stairs(site.jobs, day, path))
+    }
+}
+
+// The site only changes when a job starts or ends, so this looks once at each stretch in between.
+pub fn survey(site: Site, routes: [Route]) -> List<Outlook> {
+  claim result.size == routes.size
+  claim every i, outlook in result {
+    outlook.route == routes[i] and is_true_until(site, outlook, site.last_day + 1)
+  }
+
+  var outlooks = routes.map(route => Outlook { route, fits: route.fits(site) })
+  var first: Int = site.first_day
+  while first <= site.last_day {
+    invariant site.first_day <= first <= site.last_day + 1 and outlooks.size == routes.size
+    invariant every i, outlook in outlooks {
+      outlook.route == routes[i] and is_true_until(site, outlook, first)
+    }
+
+    last = site.last_day_like(first)
+    troubles = find_troubles(site, outlooks, first)
+    for at, trouble in take troubles {
+      invariant outlooks.size == routes.size
+      invariant every i, outlook in outlooks {
+        outlook.route == routes[i]
+          and is_true_until(site, outlook, if i < at { last + 1 } else { first })
+      }
+
+      outlooks[at].record(site, first, last, trouble)
+    }
+
+    first = last + 1
+  }
+
+  outlooks
+}
+
+// Returns each route's trouble on that day, or none for a route that's open or doesn't fit.
+fn find_troubles(site: Site, outlooks: [Outlook], day: Day) -> List<Trouble?> {
+  proved require every outlook in outlooks { outlook.fits == fits(site, outlook.route) }
+  claim result.size == outlooks.size
+  claim every i, found in result { is_finding(site, outlooks[i].route, day, found) }
+
+  // Crews with the same load share a search, which is only made if one of them needs it.
+  var on_foot: Reach? = none, with_cart: Reach? = none, troubles = List<Trouble?>()
+  for at, outlook in outlooks {
+    invariant troubles.size == at
+    invariant every i, found in troubles { is_finding(site, outlooks[i].route, day, found) }
+    invariant is_search_of(on_foot, site, day, false) and is_search_of(with_cart, site, day, true)
+
+    route = outlook.route
+    causes = if outlook.fits { route.causes(site, day) } else { [] }
+    if causes.is_empty() {
+      troubles.push(none)
+      continue
+    }
+
+    if route.has_cart and with_cart is none { with_cart = Reach.new(site, day, true) }
+    if not route.has_cart and on_foot is none { on_foot = Reach.new(site, day, false) }
+    reach = (if route.has_cart { with_cart } else { on_foot }) else panic("it was just made")
+    troubles.push(Trouble { causes, detour: reach.shortest_way(route.work(), Set.of(route.path)) })
+  }
+
+  troubles
+}
+
+spec fn is_search_of(search: Reach?, site: Site, day: Day, has_cart: Bool) -> Bool {
+  if search is some(reach) {
+    reach.site == site and reach.day == day and reach.has_cart == has_cart
+  }
+}
+
+spec fn is_finding(site: Site, route: Route, day: Int, found: Trouble?) -> Bool {
+  match found {
+    some(trouble) => is_trouble(site, route, day, trouble)
+    none => not fits(site, route) or is_open(site, route, day)
+  }
+}
+
+// Adds what was found for a stretch of like days. Only the claims read `site`.
+fn Outlook.record(edit self, site: Site, first: Day, last: Day, take found: Trouble?) {
+  proved require site.first_day <= first <= last and is_true_until(site, self, first)
+  proved require every day in first..=last { rules.are_alike(site.jobs, first, day) }
+  proved require is_finding(site, @route, first, found)
+  claim @route == old @route and is_true_until(site, self, last + 1)
+
+  prove every day in first..=last { is_finding(site, @route, day, found) } by {
+    holds_on_like_day(site, @route, first, day, found)
+  }
+
+  trouble = take found else return
+  if edit @blockages.last() is some(latest)
+      and latest.last + 1 == first
+      and latest.trouble == trouble {
+    latest.last = last
+  } else {
+    @blockages.push(Blockage { first, last, trouble })
+  }
+}
+
+proof fn holds_on_like_day(site: Site, route: Route, day: Int, other_day: Int, found: Trouble?) {
+  require rules.are_alike(site.jobs, day, other_day) and is_finding(site, route, day, found)
+  claim is_finding(site, route, other_day, found)
+}

@@ -1,0 +1,40 @@
+import ./samples { route_of, site_of, yard }
+
+// Returns each blockage's days, its causes and the number of steps in its detour.
+fn summary(site: Site, route: Route) -> List<(Int, Int, List<JobId>, Int?)> {
+  survey(site, [route])[0].blockages.map(blockage => {
+    (
+      Int(blockage.first),
+      Int(blockage.last),
+      blockage.trouble.causes,
+      blockage.trouble.detour.map(path => path.size - 1),
+    )
+  })
+}
+
+test "a blockage is split where its detour changes, and joined where nothing does" {
+  expect summary(yard(), route_of(yard(), "eee"))
+    == [(3, 4, [0], 9), (5, 5, [0], none), (6, 6, [0], 9)]
+}
+
+test "a crew on foot takes the stairs when the hoist isn't there, and one with a cart is cut off" {
+  site =
+    site_of("floor A\nG..\nfloor B\n...", ["Goods,hoist,2,3,A..B,1,1", "Tower,stairs,0,5,A..B,3,1"])
+  expect summary(site, route_of(site, "u")) == [(0, 1, [0], 5), (4, 5, [0], 5)]
+  expect summary(site, route_of(site, "u", has_cart: true))
+    == [(0, 1, [0], none), (4, 5, [0], none)]
+}
+
+test "a route that's never broken has no blockages, and nor has one that doesn't fit" {
+  [open, walled] = survey(yard(), [route_of(yard(), "e"), route_of(yard(), "es")]) else panic("two")
+  expect open.fits and open.blockages.is_empty()
+  expect not walled.fits and walled.blockages.is_empty()
+}
+
+test "a schedule can run from the first date there is to the last" {
+  site = site_of("floor A\nG.", [
+    "Early,trench,-719528,-719528,A,2,1", "Late,crane,2932896,2932896,A,1,1",
+  ])
+  expect summary(site, route_of(site, "e"))
+    == [(-719528, -719528, [0], none), (2932896, 2932896, [1], none)]
+}
