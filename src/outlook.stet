@@ -1,4 +1,5 @@
 // What happens to each route over the whole schedule.
+import ./barriers
 import ./grid { Spot }
 import ./job { Day }
 import ./reach { Reach }
@@ -11,7 +12,8 @@ pub data Blockage { first: Day, last: Day, trouble: Trouble } where first <= las
 
 pub data Trouble {
   causes: List<JobId>,
-  detour: List<Spot>?,  // From the gate to the work, or none if the crew is cut off.
+  detour: List<Spot>?,         // From the gate to the work, or none if the crew is cut off.
+  barriers: List<JobId> = [],  // If it's cut off, the jobs that shut every way to the work.
 }
 
 // A route that doesn't fit the site has no blockages, since no job is to blame.
@@ -60,6 +62,8 @@ pub spec fn is_trouble(site: Site, route: Route, day: Int, trouble: Trouble) -> 
     and if trouble.detour is some(path) {
       rules.avoids_closures(site.jobs, day, path)
         and (not route.has_cart or rules.avoids_stairs(site.jobs, day, path))
+    } else {
+      rules.bar_every_way(site.plan, site.jobs, day, route.has_cart, work, trouble.barriers)
     }
 }
 
@@ -119,7 +123,14 @@ fn find_troubles(site: Site, outlooks: [Outlook], day: Day) -> List<Trouble?> {
     if route.has_cart and with_cart is none { with_cart = Reach.new(site, day, true) }
     if not route.has_cart and on_foot is none { on_foot = Reach.new(site, day, false) }
     reach = (if route.has_cart { with_cart } else { on_foot }) else panic("it was just made")
-    troubles.push(Trouble { causes, detour: reach.shortest_way(route.work(), Set.of(route.path)) })
+    troubles.push(match reach.shortest_way(route.work(), Set.of(route.path)) {
+      some(path) => Trouble { causes, detour: path }
+      none => Trouble {
+        causes,
+        detour: none,
+        barriers: barriers.find(reach, route.work()).sorted(),
+      }
+    })
   }
 
   troubles

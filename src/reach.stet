@@ -166,6 +166,7 @@ pub fn Reach.has(self, spot: Spot) -> Bool { @distances.at(spot) is not none }
 // Of the shortest ways, this prefers one that keeps to the usual squares, and then a straight one.
 pub fn Reach.shortest_way(self, work: Spot, usual: Set<Spot>) -> List<Spot>? {
   claim rules.is_shortest(@site.plan, @site.jobs, @day, @has_cart, work, result)
+  claim (result is not none) == @has(work)
   claim if result is some(path) { rules.avoids_closures(@site.jobs, @day, path) }
   claim if @has_cart and result is some(path) { rules.avoids_stairs(@site.jobs, @day, path) }
 

@@ -2,7 +2,7 @@
 import ./grid { Spot }
 import ./job { Day }
 import ./rules
-import ./site { JobId, Site }
+import ./site { JobId, Site, add_new }
 
 pub data Route { crew: Text, has_cart: Bool, path: List<Spot> }
   where not path.is_empty(), "a route can't be empty"
@@ -43,10 +43,4 @@ pub fn Route.causes(self, site: Site, day: Day) -> List<JobId> {
   }
 
   causes
-}
-
-fn add_new(edit known: List<JobId>, ids: [JobId]) {
-  claim every id: JobId { known.has(id) == ((old known).has(id) or ids.has(id)) }
-
-  for id in ids { known.push_unique(id) }
 }

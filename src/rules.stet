@@ -180,3 +180,21 @@ pub spec fn breaks(jobs: [Job], job: Job, day: Int, has_cart: Bool, path: [Spot]
 pub spec fn are_alike(jobs: [Job], day: Int, other_day: Int) -> Bool {
   every job in jobs { applies(job, day) == applies(job, other_day) }
 }
+
+// Whatever path the crew might try to its work, one of these jobs breaks it.
+pub spec fn bar_every_way(
+  plan: Plan,
+  jobs: [Job],
+  day: Int,
+  has_cart: Bool,
+  work: Spot,
+  ids: [Size],
+) -> Bool {
+  every path: List<Spot> {
+    if could_be_way(plan, jobs, has_cart, path) and path[path.size - 1] == work {
+      any id in ids {
+        id < jobs.size and breaks(jobs, jobs[id], day, has_cart, path)
+      }
+    }
+  }
+}
