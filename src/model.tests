@@ -1,0 +1,201 @@
+// Compares the survey with a slow model of the spec, on small sites that are written out as files.
+// The proofs start from a site that has been read, so this also covers reading it.
+import random
+import ./outlook
+import ./samples
+
+const side = 4
+const floor_count = 3
+
+// A column, a row and a floor. The gate is at (1, 1, 0).
+type Place = (Int, Int, Int)
+
+data Task { kind: Text, first: Int, last: Int, low: Place, high: Place }
+data World { walls: List<Place>, tasks: List<Task> }
+
+const gate: Place = (1, 1, 0)
+
+fn Task.is_at(self, place: Place) -> Bool {
+  @low.0 <= place.0 <= @high.0 and @low.1 <= place.1 <= @high.1 and @low.2 <= place.2 <= @high.2
+}
+
+fn Task.blocks(self, day: Int, has_cart: Bool, place: Place) -> Bool {
+  is_in_the_way = @kind == "trench" or @kind == "crane" or (@kind == "stairs" and has_cart)
+  is_in_the_way and @is_at(place) and day >= @first and day <= @last
+}
+
+fn Task.lifts(self, has_cart: Bool, here: Place, there: Place) -> Bool {
+  here.2 != there.2
+    and @is_at(here)
+    and @is_at(there)
+    and (@kind == "hoist" or (@kind == "stairs" and not has_cart))
+}
+
+fn World.around(self, place: Place) -> List<(Text, Place)> {
+  (x, y, z) = place
+  all: List<(Text, Place)> = [
+    ("e", (x + 1, y, z)),
+    ("w", (x - 1, y, z)),
+    ("s", (x, y + 1, z)),
+    ("n", (x, y - 1, z)),
+    ("u", (x, y, z + 1)),
+    ("d", (x, y, z - 1)),
+  ]
+  all.filter(
+    ((_, to)) => 1 <= to.0 <= side
+      and 1 <= to.1 <= side
+      and 0 <= to.2 < floor_count
+      and not @walls.has(to)
+  )
+}
+
+// Returns the tasks that stop a step, or none if nothing does.
+fn World.stoppers(self, day: Int, has_cart: Bool, here: Place, there: Place) -> List<Int>? {
+  is_stranded = here.2 != there.2
+    and not @tasks.any(task => task.lifts(has_cart, here, there) and task.first <= day <= task.last)
+  var found = List<Int>()
+  for id, task in @tasks {
+    if task.blocks(day, has_cart, there) or (is_stranded and task.lifts(has_cart, here, there)) {
+      found.push(id)
+    }
+  }
+
+  if found.is_empty() and not is_stranded { none } else { found }
+}
+
+fn World.culprits(self, day: Int, has_cart: Bool, path: [Place]) -> List<Int> {
+  var found = List<Int>(), here = gate
+  for there in path {
+    for id in @stoppers(day, has_cart, here, there) else [] { found.push_unique(id) }
+    here = there
+  }
+
+  found.sorted()
+}
+
+fn World.fewest_steps(self, day: Int, has_cart: Bool, work: Place) -> Int? {
+  if @stoppers(day, has_cart, gate, gate) is not none { return none }
+  var reached: List<Place> = [gate], count = 0
+  while not reached.has(work) {
+    before = copy reached
+    for here in before {
+      for (_, there) in @around(here) {
+        if @stoppers(day, has_cart, here, there) is none { reached.push_unique(there) }
+      }
+    }
+
+    if reached.size == before.size { return none }
+    count += 1
+  }
+
+  count
+}
+
+fn random_place(edit rng: random.Rng) -> Place {
+  (1 + rng.below(side), 1 + rng.below(side), rng.below(floor_count))
+}
+
+fn random_world(edit rng: random.Rng) -> World {
+  var tasks = List<Task>(), walls = List<Place>()
+  for _ in 0..3 + rng.below(6) {
+    kind = ["trench", "crane", "stairs", "hoist", "hoist"][rng.below(5)]
+    low = random_place(edit rng)
+    first = rng.below(6)
+    last = first + rng.below(8)
+    if kind == "stairs" or kind == "hoist" {
+      floor = rng.below(3) / 2
+      tasks.push(Task {
+        kind,
+        first,
+        last,
+        low: (low.0, low.1, floor),
+        high: (low.0, low.1, max(floor + 1, low.2)),
+      })
+    } else {
+      high = (min(low.0 + rng.below(2), side), min(low.1 + rng.below(2), side), low.2)
+      tasks.push(Task { kind, first, last, low: (low.0, low.1, rng.below(low.2 + 1)), high })
+    }
+  }
+
+  for _ in 0..8 {
+    place = random_place(edit rng)
+    if place != gate and not tasks.any(task => task.is_at(place)) { walls.push(place) }
+  }
+
+  World { walls, tasks }
+}
+
+fn World.floors_text(self) -> Text {
+  var text = ""
+  for z in 0..floor_count {
+    text.add("floor F{z}\n")
+    for y in 1..=side {
+      for x in 1..=side {
+        text.add(if (x, y, z) == gate { "G" } else if @walls.has((x, y, z)) { "#" } else { "." })
+      }
+
+      text.add("\n")
+    }
+  }
+
+  text
+}
+
+fn Task.line(self) -> Text {
+  "Task,{@kind},{@first},{@last},F{@low.2}..F{@high.2},{@low.0}..{@high.0},{@low.1}..{@high.1}"
+}
+
+// Wanders wherever some date would allow, and returns the moves and the places.
+fn World.wander(self, has_cart: Bool, edit rng: random.Rng) -> (Text, List<Place>) {
+  var moves = "", path: List<Place> = [gate]
+  for _ in 0..rng.below(20) {
+    here = path[path.size - 1]
+    choices = @around(here).filter(((_, there)) => {
+      not path.has(there)
+        and (there.2 == here.2 or @tasks.any(task => task.lifts(has_cart, here, there)))
+    })
+
+    (letter, there) = rng.choice(choices) else break
+    moves.add(letter)
+    path.push(there)
+  }
+
+  (moves, path)
+}
+
+test "every day of the survey matches the model" (seed: Int) {
+  var rng = random.new(seed)
+  world = random_world(edit rng)
+  lines = world.tasks.map(task => task.line())
+  site = samples.site_of(world.floors_text(), lines.map(line => line[..]))
+  loads = [false, true, true, false]
+  walks = loads.map(has_cart => world.wander(has_cart, edit rng))
+  routes = List.filled_by(loads.size, at => samples.route_of(site, walks[at].0, loads[at]))
+  first_day = world.tasks.map(task => task.first).min() else panic("there are tasks")
+  last_day = world.tasks.map(task => task.last).max() else panic("there are tasks")
+
+  for at, surveyed in outlook.survey(site, routes) {
+    path = walks[at].1
+    expect surveyed.fits
+    for day in first_day - 1..=last_day + 1 {
+      culprits = if first_day <= day <= last_day {
+        world.culprits(day, loads[at], path)
+      } else {
+        []
+      }
+
+      blockage = surveyed.blockage_on(day) else {
+        expect culprits.is_empty()
+        continue
+      }
+
+      expect blockage.trouble.causes.map(id => Int(id)).sorted() == culprits
+      expect blockage.trouble.detour.map(way => way.size - 1)
+        == world.fewest_steps(day, loads[at], path[path.size - 1])
+      if blockage.trouble.detour is some(way) {
+        places = way.map(spot => (spot.column + 1, spot.row + 1, spot.floor))
+        expect world.culprits(day, loads[at], places).is_empty()
+      }
+    }
+  }
+}
