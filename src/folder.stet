@@ -1,9 +1,15 @@
 // The files in a site's folder.
 import io
+import json
 import ./mistake { Mistake }
 import ./plan { Plan }
+import ./roster { Roster }
+import ./route { Route }
 import ./schedule
 import ./site { Site }
+
+// How long to wait for another copy of the program to finish saving.
+const save_wait = 5s
 
 // `message` names the file, and says what's wrong.
 pub data FileProblem { message: Text }
@@ -22,4 +28,45 @@ pub fn load_site(folder: Path) -> Site {
   }
 
   Site.new(plan, jobs)
+}
+
+pub fn load_routes(folder: Path) -> List<Route> {
+  contents = io.read("{folder}/routes.json") catch e {
+    if e.reason is :missing { return [] }
+    fail FileProblem { message: "{e.unquoted()}" }
+  }
+
+  decode(contents).routes
+}
+
+// Returns all the routes that the file now holds, which may include some from another user.
+pub fn save_route(folder: Path, route: Route, replacing: Route?) -> List<Route> {
+  change_roster(folder, :put(route, replacing))
+}
+
+pub fn delete_route(folder: Path, route: Route) -> List<Route> {
+  change_roster(folder, :remove(route))
+}
+
+type Change = put(Route, Route?) | remove(Route)
+
+fn change_roster(folder: Path, change: Change) -> List<Route> {
+  var saved = Roster {}
+  io.update("{folder}/routes.json", wait: save_wait, contents => {
+    saved = if contents is some(bytes) { decode(bytes) } else { Roster {} }
+    match change {
+      :put(route, replacing) => saved.put(route, replacing)
+      :remove(route) => saved.remove(route)
+    }
+
+    "{json.encode(saved)}\n".into_bytes()
+  }) catch io.Error(e) {
+    fail FileProblem { message: "{e.unquoted()}" }
+  }
+
+  saved.routes
+}
+
+fn decode(contents: [u8]) -> Roster {
+  json.decode_saved<Roster>(contents) catch e { fail FileProblem { message: "routes.json: {e}" } }
 }

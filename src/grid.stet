@@ -1,7 +1,10 @@
 // Squares of the site, and a table with a value for each.
+import json { Json }
 
 // One square. All three count from 0, and row 0 is the northernmost.
 pub data Spot { floor: Int, row: Int, column: Int }
+
+pub Spot is Json
 
 pub table Move | floors: Int | rows: Int | columns: Int {
   north        | 0           | -1        | 0

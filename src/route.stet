@@ -1,11 +1,17 @@
 // A crew's daily route, from the gate to its work.
+import json { Json }
 import ./grid { Spot }
 import ./job { Day }
+import ./mistake
 import ./rules
 import ./site { JobId, Site, add_new }
 
-pub data Route { crew: Text, has_cart: Bool, path: List<Spot> }
+pub type CrewName = Text where mistake.is_name(it), "has to be a name, on one line"
+
+pub data Route { crew: CrewName, has_cart: Bool, path: List<Spot> }
   where not path.is_empty(), "a route can't be empty"
+
+pub Route is Json
 
 pub fn Route.work(self) -> Spot { @path[@path.size - 1] }
 

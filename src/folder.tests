@@ -1,0 +1,64 @@
+import sim
+import system { FakeDisk }
+import tasks
+import ./samples { route_of, yard }
+
+with Fs, Disk, FileInfo, FileControl = FakeDisk.new()
+
+fn route(crew: Str, moves: Str = "e") -> Route { route_of(yard(), moves, crew: crew) }
+
+fn crews() -> List<Text> { load_routes(".").map(saved => "{saved.crew}") }
+
+test "routes are read back as they were saved, and one can be deleted" {
+  expect load_routes(".").is_empty()
+  carters = route_of(yard(), "eeeu", has_cart: true, crew: "Carters \"ü\"")
+  _ = save_route(".", route("Masons"), none)
+  expect save_route(".", carters, none) == [route("Masons"), carters]
+  expect load_routes(".") == [route("Masons"), carters]
+  expect delete_route(".", route("Masons")) == [carters] and load_routes(".") == [carters]
+}
+
+test "only the route that the user saw is replaced or deleted" {
+  first = route("Masons", "e")
+  second = route("MASONS", "s")
+  _ = save_route(".", first, none)
+  expect save_route(".", second, none) fails roster.CrewHasRoute { .. }
+  expect save_route(".", second, first) == [second]
+  expect save_route(".", route("Masons", "ee"), first) fails roster.CrewHasRoute { .. }
+  expect delete_route(".", first) == [second]
+}
+
+test "a file that can't be read is left alone" {
+  damaged = each(
+    "shopping list",
+    `{"routes":[],"newer":1}`,
+    `{"routes":[{"crew":"Masons","has_cart":false,"path":[]}]}`,
+    `{"routes":[{"crew":"\u001b","has_cart":false,"path":[{"floor":0,"row":0,"column":0}]}]}`,
+  )
+  io.save("routes.json", damaged)
+  expect load_routes(".") fails FileProblem { .. }
+  expect save_route(".", route("Masons"), none) fails FileProblem { .. }
+  expect io.read_text("routes.json") == damaged
+}
+
+test "routes that are saved at the same time are all kept" {
+  names: List<Text> = ["A", "B", "C"]
+  outcomes = simulate(() => tasks.map(names, name => {
+    _ = save_route(".", route(name), none) catch _ { return false }
+    true
+  }))
+
+  kept = crews()
+  for at, is_saved in outcomes { expect kept.has(names[at]) or not is_saved }
+}
+
+test "a crash or a power cut during a save loses no route" {
+  _ = save_route(".", route("Masons"), none)
+  is_saved = simulate(() => sim.with_crashes(() => {
+    _ = save_route(".", route("Roofers"), none) catch _ { return false }
+    true
+  }))
+
+  Disk.restart(Sim.below(9))
+  expect crews() == ["Masons", "Roofers"] or (not is_saved and crews() == ["Masons"])
+}
