@@ -1,16 +1,24 @@
 // The state of the interface, and what the user can do to it. It knows nothing of the screen.
 import time
+import unicode
+import ./folder
 import ./grid { Move, Spot }
 import ./job { Day }
+import ./mistake
+import ./outlook { Outlook }
+import ./roster
+import ./route { Route }
 import ./site { Site }
 import ./walk { Walk }
 import ./wording
 
-pub type Dialog = go_to_date
+pub type Dialog = go_to_date | name_crew | replace_route(Route) | delete_route(Route)
 
 // The state is copied at each key, so its large parts are frozen.
 pub data App {
   site: Frozen<Site>,
+  outlooks: Frozen<List<Outlook>>,  // One for each saved route.
+  selected_crew: Size? = none,
   day: Day,
   walk: Walk,
   camera: Spot,  // The map shows this square's floor, and is scrolled to it.
@@ -19,8 +27,9 @@ pub data App {
   notice: Text = "",  // The answer to the last key.
 }
 
-pub fn App.new(take site: Site) -> App {
+pub fn App.new(take site: Site, routes: [Route]) -> App {
   App {
+    outlooks: Frozen.of(outlook.survey(site, routes)),
     day: site.first_day,
     walk: Walk.new(site.plan.gate),
     camera: site.plan.gate,
@@ -97,6 +106,75 @@ pub fn App.danger(self) -> Text? {
   obstacles = @site.obstacles(@day, @walk.has_cart, here, here)
   if obstacles.is_empty() { return none }
   "He's standing in {wording.causes(@site.value, @day, obstacles)}."
+}
+
+pub fn App.selected_outlook(self) -> read Outlook? { @outlooks.value[try @selected_crew] }
+
+// `step` is 1 for the next crew or -1 for the one before, and the list wraps around.
+pub fn App.select_next_crew(edit self, step: Int) {
+  count = @outlooks.value.size
+  if count == 0 { return @notice.add("No routes are saved yet.") }
+  current = @selected_crew else (if step > 0 { -1 } else { 0 })
+  @selected_crew = (current + step).floor_mod(count)
+}
+
+pub fn App.ask_to_save(edit self) {
+  if @walk.position() == @walk.gate {
+    return @notice.add("Walk him to the crew's work first. A route ends where the work is.")
+  }
+
+  @open(:name_crew)
+}
+
+// Saves the walk for the crew whose name was typed. After a failure, the dialog stays open.
+pub fn App.save_walk(edit self, site_folder: Path, replacing: Route?) {
+  crew = unicode.trim(@typed)
+  if not mistake.is_name(crew) { return @notice.add("Type the crew's name.") }
+  walked = Route { crew, has_cart: @walk.has_cart, path: @walk.path() }
+  routes = folder.save_route(site_folder, walked, replacing) catch e {
+    match e {
+      roster.CrewHasRoute(taken) => @dialog = :replace_route(taken.route)
+      folder.FileProblem(problem) => @notice = "Not saved: {problem.message}"
+    }
+
+    return
+  }
+
+  @set_routes(routes)
+  @selected_crew = routes.find(walked)
+  @dialog = none
+  @notice = "Saved the route for {walked.crew}."
+}
+
+pub fn App.ask_to_delete(edit self) {
+  selected = @selected_outlook() else return @notice.add("Choose a crew with Tab first.")
+  @open(:delete_route(selected.route))
+}
+
+pub fn App.delete_route(edit self, site_folder: Path, saved: Route) {
+  routes = folder.delete_route(site_folder, saved) catch folder.FileProblem(problem) {
+    return @notice.add("Not deleted: {problem.message}")
+  }
+
+  @set_routes(routes)
+  @dialog = none
+  @notice = if routes.any(other => other.is_for(saved.crew)) {
+    "Someone has saved another route for {saved.crew}, and that one is kept."
+  } else {
+    "Deleted the route for {saved.crew}."
+  }
+}
+
+// A survey of a large site takes a while, so only the routes that are new get one.
+fn App.set_routes(edit self, routes: [Route]) {
+  known = @outlooks.value
+  fresh = outlook.survey(@site.value, routes.filter(it => not known.any(seen => seen.route == it)))
+  surveyed = known + fresh
+  @outlooks = Frozen.of(routes.map(it => {
+    surveyed.first_where(seen => seen.route == it) else panic("each route has been surveyed")
+  }))
+
+  @selected_crew = none
 }
 
 // Moves the camera, which stops at the edges of the plan.

@@ -41,24 +41,18 @@ pub fn load_routes(folder: Path) -> List<Route> {
 
 // Returns all the routes that the file now holds, which may include some from another user.
 pub fn save_route(folder: Path, route: Route, replacing: Route?) -> List<Route> {
-  change_roster(folder, :put(route, replacing))
+  change_roster(folder, (edit saved) => saved.put(route, replacing))
 }
 
 pub fn delete_route(folder: Path, route: Route) -> List<Route> {
-  change_roster(folder, :remove(route))
+  change_roster(folder, (edit saved) => saved.remove(route))
 }
 
-type Change = put(Route, Route?) | remove(Route)
-
-fn change_roster(folder: Path, change: Change) -> List<Route> {
+fn change_roster<E>(folder: Path, change: readonly fn(edit Roster) fails E) -> List<Route> {
   var saved = Roster {}
   io.update("{folder}/routes.json", wait: save_wait, contents => {
     saved = if contents is some(bytes) { decode(bytes) } else { Roster {} }
-    match change {
-      :put(route, replacing) => saved.put(route, replacing)
-      :remove(route) => saved.remove(route)
-    }
-
+    change(edit saved)
     "{json.encode(saved)}\n".into_bytes()
   }) catch io.Error(e) {
     fail FileProblem { message: "{e.unquoted()}" }

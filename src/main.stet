@@ -11,7 +11,8 @@ import ./app { App }
 import ./folder
 import ./view
 
-// Walks a building site on any date in its schedule. FOLDER holds floors.txt and schedule.csv.
+// Walks a building site on any date in its schedule. FOLDER holds floors.txt and schedule.csv,
+// and the routes that you save are kept there in routes.json.
 data Options { folder: cli.File }
 
 Options is cli.Cli { folder as "FOLDER" }
@@ -20,10 +21,10 @@ Options is cli.Cli { folder as "FOLDER" }
 const time_to_stop = 5s
 
 // Takes over the terminal, runs the view until it ends, and then puts the terminal back.
-fn run_on_screen(edit app: App) -> ui.Ending {
+fn run_on_screen(edit app: App, site_folder: Path) -> ui.Ending {
   (ending, received) = terminal.full_screen(time_to_stop, screen => with ScreenIo = screen.io() {
     ui.run(edit app, (edit draft, edit provider) => with ui.View = edit provider {
-      view.show(edit draft)
+      view.show(edit draft, site_folder)
     })
   })
 
@@ -34,12 +35,13 @@ fn run_on_screen(edit app: App) -> ui.Ending {
 
 fn main() -> u8 {
   options = cli.read<Options>("sitewalk") catch e { return cli.report(e) }
-  site = folder.load_site(options.folder.path()) catch e {
+  site_folder = options.folder.path()
+  (site, routes) = (folder.load_site(site_folder), folder.load_routes(site_folder)) catch e {
     return io.report(1, "sitewalk: {system.unquoted_line(e.message)}")
   }
 
-  var app = App.new(site)
-  ending = run_on_screen(edit app) catch e {
+  var app = App.new(site, routes)
+  ending = run_on_screen(edit app, site_folder) catch e {
     return io.report(1, "sitewalk: can't use the terminal: {e}")
   }
 

@@ -66,3 +66,18 @@ test "a file that's missing or has a mistake is named" with scenarios {
     }
   })
 }
+
+test "two copies of the program keep each other's routes" with scenarios {
+  with_site(() => {
+    first = start()
+    second = start()
+    press(first, "lsMasons\r", "Saved the route for Masons.")
+    press(second, "jsRoofers\r", "Masons")
+    press(first, "lsRoofers\r", "Replace this route?")
+    press(start(), "\t\tx", "to Yard, column 1, row 2")
+    press(first, "y", "Saved the route for Roofers.")
+    press(second, "xy", "Someone has saved another route for Roofers")
+    first.signal(:kill)
+    press(start(), "\t\tx", "to Yard, column 3, row 1")
+  })
+}

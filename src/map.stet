@@ -3,11 +3,10 @@ import extra/tui { Frame, Style }
 import ./app { App }
 import ./grid { Spot }
 import ./job { Kind }
+import ./styles { faint }
 
 // A square is two characters wide, so that it looks square.
 pub data Look { text: Str, style: Style = Style {} }
-
-const faint = Style { dim: true }
 
 pub table job_look(kind: Kind) -> Look {
   :trench => Look { text: "▒▒", style: Style { color: :yellow } }

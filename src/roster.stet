@@ -1,6 +1,5 @@
 // The saved routes, one for each crew.
 import json { Json }
-import unicode
 import ./route { Route }
 
 pub data Roster { routes: List<Route> = [] }
@@ -16,9 +15,7 @@ pub fn Roster.put(edit self, take route: Route, replacing: Route?) {
   claim if succeeds { @routes.has(route) } else { self == old self }
   claim every kept in old @routes { @routes.has(kept) or replacing == kept }
 
-  key = unicode.name_key(route.crew)
-  at = @routes.find_where(saved => unicode.name_key(saved.crew) == key)
-    else return @routes.push(route)
+  at = @routes.find_where(saved => saved.is_for(route.crew)) else return @routes.push(route)
   if replacing != @routes[at] and route != @routes[at] {
     fail CrewHasRoute { route: copy @routes[at] }
   }

@@ -1,5 +1,6 @@
 // A crew's daily route, from the gate to its work.
 import json { Json }
+import unicode
 import ./grid { Spot }
 import ./job { Day }
 import ./mistake
@@ -12,6 +13,8 @@ pub data Route { crew: CrewName, has_cart: Bool, path: List<Spot> }
   where not path.is_empty(), "a route can't be empty"
 
 pub Route is Json
+
+pub fn Route.is_for(self, crew: Str) -> Bool { unicode.name_key(@crew) == unicode.name_key(crew) }
 
 pub fn Route.work(self) -> Spot { @path[@path.size - 1] }
 

@@ -1,20 +1,19 @@
 // What the screen shows, and what each key does.
-import time
 import extra/term_ui as ui
 import extra/tui { Style }
 import ./app { App }
 import ./calendar
+import ./dialogs
+import ./job { Day }
 import ./map
+import ./outlook { Outlook }
+import ./styles { bad, faint, good, strong, warning }
 import ./wording
 
 const pan_squares = 8
 const side_width = 28
 
-const strong = Style { bold: true }
-const faint = Style { dim: true }
-const warning = Style { color: :yellow, bold: true }
-
-pub fn show(edit app: App) {
+pub fn show(edit app: App, site_folder: Path) {
   ui.intercept_keys(_ => {
     app.notice.clear()
     false
@@ -26,16 +25,23 @@ pub fn show(edit app: App) {
       ui.canvas((edit frame) => map.draw(edit frame, app))
     })
 
-    ui.panel("On site", width: :fixed(side_width), () => todays_jobs(app))
+    ui.column(width: :fixed(side_width), () => {
+      ui.panel("On site", height: :fill, () => todays_jobs(app))
+      ui.panel("Crews", height: :fill, () => ui.with_size((_, rows) => todays_crews(app, rows)))
+    })
   })
 
   status_lines(app)
-  ui.label("arrows walk  u d up/down  c cart  [ ] day  \{ } week  g date  q quit", style: faint)
+  ui.label(
+    "arrows walk  u d up/down  c cart  [ ] day  \{ } week  s save  Tab crew  q quit",
+    style: faint,
+  )
   walk_keys(edit app)
   date_keys(edit app)
+  crew_keys(edit app)
   camera_keys(edit app)
   if ui.is_pressed(:char('q')) { ui.quit() }
-  if app.dialog is some(:go_to_date) { date_dialog(edit app) }
+  dialogs.show(edit app, site_folder)
 }
 
 fn date_line(app: App) {
@@ -66,9 +72,34 @@ fn todays_jobs(app: App) {
   }
 }
 
+fn todays_crews(app: App, rows: Size) {
+  outlooks = app.outlooks.value
+  if outlooks.is_empty() {
+    return ui.text("Walk to a crew's work, and press s.", style: faint)
+  }
+
+  (start, end) = map.visible(app.selected_crew else 0, outlooks.size, rows)
+  for at in start..end {
+    (status, style) = status_on(outlooks[at], app.day)
+    ui.row(gap: 1, () => {
+      ui.label(
+        outlooks[at].route.crew,
+        style: Style { reverse: app.selected_crew == at },
+        width: :fill,
+      )
+      ui.label(status, style: style)
+    })
+  }
+}
+
+fn status_on(surveyed: Outlook, day: Day) -> (Text, Style) {
+  if not surveyed.fits { return ("no route", bad) }
+  blockage = surveyed.blockage_on(day) else return ("clear", good)
+  if blockage.trouble.detour is none { ("cut off", bad) } else { ("detour", warning) }
+}
+
 fn status_lines(app: App) {
-  here = app.walk.position()
-  place = "{app.site.plan.floor_names[here.floor]}, column {here.column + 1}, row {here.row + 1}"
+  place = wording.place(app.site.value, app.walk.position())
   ui.label(
     " Worker {wording.load(app.walk.has_cart)}: {place}, after {wording.steps(app.walk.steps.size)}"
   )
@@ -106,6 +137,14 @@ fn date_keys(edit app: App) {
   if ui.is_pressed(:char('g')) { app.open(:go_to_date) }
 }
 
+fn crew_keys(edit app: App) {
+  if ui.is_pressed(:char('s')) { app.ask_to_save() }
+  if ui.is_pressed(:char('x')) { app.ask_to_delete() }
+  if ui.is_pressed(:tab) { app.select_next_crew(1) }
+  if ui.is_pressed(:tab, mods: :shift) { app.select_next_crew(-1) }
+  if ui.is_pressed(:escape) { app.selected_crew = none }
+}
+
 fn camera_keys(edit app: App) {
   if ui.is_pressed(:page_up) { app.pan(floors: 1) }
   if ui.is_pressed(:page_down) { app.pan(floors: -1) }
@@ -113,19 +152,4 @@ fn camera_keys(edit app: App) {
   if ui.is_pressed(:char('J')) { app.pan(rows: pan_squares) }
   if ui.is_pressed(:char('H')) { app.pan(columns: -pan_squares) }
   if ui.is_pressed(:char('L')) { app.pan(columns: pan_squares) }
-}
-
-fn date_dialog(edit app: App) {
-  ui.dialog("date", "Go to a date", () => {
-    first = time.Date.from_day_number(app.site.first_day)
-    ui.label("From {first} to {time.Date.from_day_number(app.site.last_day)}")
-    if ui.text_input("date", edit app.typed, placeholder: "{first}") { app.go_to_typed_date() }
-    dialog_footer(edit app, "Enter go")
-  })
-}
-
-fn dialog_footer(edit app: App, keys: Str) {
-  if not app.notice.is_empty() { ui.text(app.notice, style: warning) }
-  ui.label("{keys}  Esc cancel", style: faint)
-  if ui.is_pressed(:escape) { app.dialog = none }
 }

@@ -1,17 +1,21 @@
 // A Session runs the view with no terminal.
-import ./samples { site_of, yard }
+import system { FakeDisk }
+import ./folder
+import ./samples { route_of, site_of, yard }
 import ./site { Site }
+
+with Fs, Disk, FileInfo, FileControl = FakeDisk.new()
 
 const page_up = "\x1b[5~"
 const escape = "\x1b"
 
 fn render(edit session: ui.Session, edit app: App) -> Text {
-  session.render((edit provider) => with ui.View = edit provider { show(edit app) }).text()
+  session.render((edit provider) => with ui.View = edit provider { show(edit app, ".") }).text()
 }
 
-// Returns the text on the screen after these keys are typed.
+// Starts the program with the routes that are on the disk, types the keys and returns the screen.
 fn screen_after(keys: Str, site: Site = yard()) -> Text {
-  var app = App.new(site), session = ui.Session.new((80, 24))
+  var app = App.new(site, folder.load_routes(".")), session = ui.Session.new((80, 24))
   session.send_keys(keys, uses_alt: false)
   render(edit session, edit app)
 }
@@ -87,7 +91,7 @@ test "he can't take a cart after going over stairs, until those steps are taken 
 }
 
 test "no key that changes the date moves the worker" (choices: List<u8>) {
-  var app = App.new(yard()), session = ui.Session.new((80, 24))
+  var app = App.new(yard(), []), session = ui.Session.new((80, 24))
   session.send_keys("ll")
   _ = render(edit session, edit app)
   before = app.walk
@@ -97,4 +101,50 @@ test "no key that changes the date moves the worker" (choices: List<u8>) {
     _ = render(edit session, edit app)
     expect app.walk == before
   }
+}
+
+// Returns the words beside a crew's name in the side panel.
+fn status_of(crew: Str, screen: Str) -> Text {
+  line = screen.lines().first_where(it => it.contains("│{crew} ")) else return "not listed"
+  (line.cut_text("│{crew} ").1 else "").replace("│", "").trim()
+}
+
+test "a walk is saved as a crew's route, with its cart" {
+  expect screen_after("clll").contains("Walk to a crew's work")
+  expect screen_after("clllsMasons\r").contains("Saved the route for Masons.")
+  expect folder.load_routes(".") == [route_of(yard(), "eee", has_cart: true, crew: "Masons")]
+}
+
+test "each crew's status follows the date" {
+  expect status_of("Masons", screen_after("lllsMasons\r]]]")) == "detour"
+  expect [2, 3, 5, 7].map(day => status_of("Masons", screen_after("]".repeat(day))))
+    == ["clear", "detour", "cut off", "clear"]
+  moved_wall = site_of("floor Yard\nG#..", ["Drain,trench,0,0,Yard,3,1"])
+  expect status_of("Masons", screen_after("", moved_wall)) == "no route"
+}
+
+test "a route needs a name, and has to end away from the gate" {
+  expect screen_after("lhs").contains("Walk him to the crew's work first.")
+  expect screen_after("ls \r").contains("Type the crew's name.")
+  expect folder.load_routes(".").is_empty()
+}
+
+test "a route is only replaced or deleted after y" {
+  _ = screen_after("lsMasons\r")
+  question = screen_after("jsmasons\r\r")
+  expect question.contains("Masons, on foot: 1 step")
+    and question.contains("to Yard, column 2, row 1")
+  _ = screen_after("jsmasons\r{escape}y\tx{escape}y")
+  expect folder.load_routes(".") == [route_of(yard(), "e", crew: "Masons")]
+  _ = screen_after("jsmasons\ry")
+  expect folder.load_routes(".") == [route_of(yard(), "s", crew: "masons")]
+  expect screen_after("x").contains("Choose a crew with Tab first.")
+  expect status_of("masons", screen_after("\txy")) == "not listed"
+  expect folder.load_routes(".").is_empty()
+}
+
+test "a save that fails says so, and keeps the dialog open" {
+  Fs.free_bytes = 0
+  screen = screen_after("lsMasons\r")
+  expect screen.contains("Not saved: ") and screen.contains("for which crew?")
 }

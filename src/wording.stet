@@ -1,6 +1,8 @@
 // Puts jobs and blockages into words.
 import ./calendar
+import ./grid { Spot }
 import ./job { Day, Job }
+import ./route { Route }
 import ./site { JobId, Site }
 
 // Names each of the jobs that are in a crew's way on that day, and says why it is.
@@ -25,4 +27,14 @@ pub fn steps(count: Int) -> Text { count.with_noun("step", "steps") }
 
 pub fn load(has_cart: Bool) -> Str {
   if has_cart { "with a cart" } else { "on foot" }
+}
+
+pub fn place(site: Site, spot: Spot) -> Text {
+  "{site.plan.floor_names[spot.floor]}, column {spot.column + 1}, row {spot.row + 1}"
+}
+
+// A route that doesn't fit the site may end on a floor that's gone, so its end isn't given.
+pub fn route(site: Site, saved: Route) -> Text {
+  summary = "{saved.crew}, {load(saved.has_cart)}: {steps(saved.path.size - 1)}"
+  if saved.fits(site) { "{summary}\nto {place(site, saved.work())}" } else { summary }
 }
