@@ -16,6 +16,13 @@ pub table job_look(kind: Kind) -> Look {
 }
 
 const trail_look = Look { text: "• ", style: Style { color: :cyan, bold: true } }
+pub const route_look = Look { text: "o ", style: Style { color: :magenta } }
+pub const detour_look = Look { text: "* ", style: Style { color: :green, bold: true } }
+
+pub const work_look = Look {
+  text: "W ",
+  style: Style { color: :magenta, bold: true, reverse: true },
+}
 
 // Draws the camera's floor, scrolled so that the camera's square is in sight.
 pub fn draw(edit frame: Frame, app: App) {
@@ -48,10 +55,17 @@ pub fn visible(center: Int, size: Int, room: Int) -> (Int, Int) {
   (start, min(size, start + room))
 }
 
-// Returns what's drawn on the ground.
+// Returns what's drawn on the ground: the worker's trail, and over it the selected crew's ways.
 fn marks_of(app: App) -> Map<Spot, Look> {
   var marks = Map<Spot, Look>()
   for spot in app.walk.path() { marks[spot] = trail_look }
+  selected = app.selected_outlook() else return marks
+  for spot in selected.route.path { marks[spot] = route_look }
+  if selected.blockage_on(app.day)?.trouble.detour is some(detour) {
+    for spot in detour { marks[spot] = detour_look }
+  }
+
+  marks[selected.route.work()] = work_look
   marks
 }
 
@@ -71,9 +85,8 @@ fn look_of(app: App, marks: Map<Spot, Look>, spot: Spot) -> Look {
     return Look { text: "G ", style: Style { color: :green, bold: true } }
   }
 
-  if marks.get(spot) is some(mark) { return mark }
   match site.plan.tiles.get(spot) {
-    some(:ground) => Look { text: "· ", style: faint }
+    some(:ground) => marks.get(spot) else Look { text: "· ", style: faint }
     some(:wall) => Look { text: "██", style: Style { color: :numbered(243) } }
     some(:air) | none => Look { text: "  " }
   }

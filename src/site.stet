@@ -100,7 +100,7 @@ pub fn Site.can_step(self, day: Day, has_cart: Bool, here: Spot, there: Spot) ->
   claim result == rules.may_step(@plan, @jobs, day, has_cart, here, there)
 
   if not (here.touches(there) and @can_stand(day, has_cart, there)) { return false }
-  here.floor == there.floor or @is_served(day, has_cart, here, there)
+  here.floor == there.floor or @carrier(day, has_cart, here, there) is not none
 }
 
 pub fn Site.could_step(self, has_cart: Bool, here: Spot, there: Spot) -> Bool {
@@ -110,9 +110,9 @@ pub fn Site.could_step(self, has_cart: Bool, here: Spot, there: Spot) -> Bool {
   here.floor == there.floor or @jobs_at(there).any(id => @jobs[id].carries(has_cart, here))
 }
 
-// Says whether stairs or a hoist that the crew can use join the two squares on that day.
-fn Site.is_served(self, day: Day, has_cart: Bool, here: Spot, there: Spot) -> Bool {
-  @jobs_at(there).any(id => @jobs[id].is_on(day) and @jobs[id].carries(has_cart, here))
+// Returns stairs or a hoist that the crew can use between the two squares on that day.
+pub fn Site.carrier(self, day: Day, has_cart: Bool, here: Spot, there: Spot) -> JobId? {
+  @jobs_at(there).first_where(id => @jobs[id].is_on(day) and @jobs[id].carries(has_cart, here))
 }
 
 // Returns the jobs responsible for a step being impossible. If both squares are the same, they're
@@ -128,8 +128,9 @@ pub fn Site.obstacles(self, day: Day, has_cart: Bool, here: Spot, there: Spot) -
     }
   }
 
-  is_unserved =
-    here.floor != there.floor and here.touches(there) and not @is_served(day, has_cart, here, there)
+  is_unserved = here.floor != there.floor
+    and here.touches(there)
+    and @carrier(day, has_cart, here, there) is none
   @jobs_at(there).filter(id => {
     @jobs[id].shuts(day, has_cart) or (is_unserved and @jobs[id].carries(has_cart, here))
   })

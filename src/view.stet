@@ -1,6 +1,6 @@
 // What the screen shows, and what each key does.
 import extra/term_ui as ui
-import extra/tui { Style }
+import extra/tui { Run, Style }
 import ./app { App }
 import ./calendar
 import ./dialogs
@@ -31,6 +31,7 @@ pub fn show(edit app: App, site_folder: Path) {
     })
   })
 
+  if app.selected_outlook() is some(selected) { crew_lines(app, selected) }
   status_lines(app)
   ui.label(
     "arrows walk  u d up/down  c cart  [ ] day  \{ } week  s save  Tab crew  q quit",
@@ -96,6 +97,29 @@ fn status_on(surveyed: Outlook, day: Day) -> (Text, Style) {
   if not surveyed.fits { return ("no route", bad) }
   blockage = surveyed.blockage_on(day) else return ("clear", good)
   if blockage.trouble.detour is none { ("cut off", bad) } else { ("detour", warning) }
+}
+
+fn crew_lines(app: App, selected: Outlook) {
+  saved = selected.route
+  ui.column(padding: (1, 0), () => {
+    ui.row(gap: 2, () => {
+      ui.label("{saved.crew}, {wording.load(saved.has_cart)}", style: strong, width: :fill)
+      for (look, meaning) in [
+        (map.route_look, "route"),
+        (map.detour_look, "detour"),
+        (map.work_look, "work"),
+      ] {
+        ui.styled_text([
+          Run { text: look.text.trim(), style: look.style },
+          Run { text: " {meaning}", style: faint },
+        ])
+      }
+    })
+
+    if not selected.fits { return ui.text(wording.misfit, style: bad) }
+    blocked = selected.blockage_on(app.day) else return ui.text("The route is clear.", style: good)
+    for sentence in wording.blockage(app.site.value, saved, blocked) { ui.text(sentence) }
+  })
 }
 
 fn status_lines(app: App) {

@@ -148,3 +148,12 @@ test "a save that fails says so, and keeps the dialog open" {
   screen = screen_after("lsMasons\r")
   expect screen.contains("Not saved: ") and screen.contains("for which crew?")
 }
+
+test "the selected crew's route, work and detour are drawn" {
+  _ = screen_after("llllsMasons\r")
+  expect screen_after("j\t").contains("1 G o o o W") and screen_after("\t").contains("is clear")
+  blocked = screen_after("]]]\t")
+  expect blocked.contains("1 @ o ▒▒HoW") and blocked.contains("3 * * * * *")
+  expect blocked.contains("Blocked by Drain") and blocked.contains("Shortest detour: 8 steps (+4).")
+  expect not screen_after("]]]\t{escape}").contains("*")
+}

@@ -1,7 +1,8 @@
 // Puts jobs and blockages into words.
 import ./calendar
-import ./grid { Spot }
+import ./grid { Move, Spot }
 import ./job { Day, Job }
+import ./outlook { Blockage }
 import ./route { Route }
 import ./site { JobId, Site }
 
@@ -37,4 +38,58 @@ pub fn place(site: Site, spot: Spot) -> Text {
 pub fn route(site: Site, saved: Route) -> Text {
   summary = "{saved.crew}, {load(saved.has_cart)}: {steps(saved.path.size - 1)}"
   if saved.fits(site) { "{summary}\nto {place(site, saved.work())}" } else { summary }
+}
+
+// Says which weeks of the schedule the days fall in, as in "3" or "3–5".
+pub fn weeks(site: Site, first: Day, last: Day) -> Text {
+  (start, end) = (calendar.week(site.first_day, first), calendar.week(site.first_day, last))
+  if start == end { "{start}" } else { "{start}–{end}" }
+}
+
+pub const misfit = "The route no longer fits the site, on any date. Walk it and save it again."
+
+// Returns two sentences: what breaks the route, and then what the crew can do about it.
+pub fn blockage(site: Site, saved: Route, blocked: Blockage) -> List<Text> {
+  trouble = blocked.trouble
+  ["Blocked by {causes(site, blocked.first, trouble.causes)}.", remedy(site, saved, blocked)]
+}
+
+fn remedy(site: Site, saved: Route, blocked: Blockage) -> Text {
+  trouble = blocked.trouble
+  if trouble.detour is some(path) { return "Shortest detour: {detour_length(saved, path)}." }
+  others = trouble.barriers.filter(id => not trouble.causes.has(id))
+  if others.is_empty() { return "Cut off: there's no other way." }
+  "Cut off: the other ways are blocked by {causes(site, blocked.first, others)}."
+}
+
+// The saved walk needn't have been the shortest, so a detour may save steps.
+pub fn detour_length(saved: Route, path: [Spot]) -> Text {
+  extra = path.size - saved.path.size
+  "{steps(path.size - 1)} ({if extra >= 0 { "+" } else { "" }}{extra})"
+}
+
+// Spells out a way that's open on that day, as in "3 east, up by Goods hoist to Level 2, 1 north".
+pub fn directions(site: Site, day: Day, has_cart: Bool, path: [Spot]) -> Text {
+  // Each leg is a run of steps in one direction, by one job if it climbs.
+  var legs = List<Leg>()
+  for at in 1..path.size {
+    (here, there) = (path[at - 1], path[at])
+    move = Move.all.first_where(it => here.after(it) == there) else panic("a way has no jumps")
+    carrier = if move.floors == 0 { none } else { site.carrier(day, has_cart, here, there) }
+    if edit legs.last() is some(leg) and leg.move == move and leg.carrier == carrier {
+      leg.count += 1
+      leg.end = there
+    } else {
+      legs.push(Leg { move, carrier, count: 1, end: there })
+    }
+  }
+
+  legs.map(leg => leg.text(site)).join(", ")
+}
+
+type Leg { move: Move, carrier: JobId?, count: Int, end: Spot }
+
+fn Leg.text(self, site: Site) -> Text {
+  id = @carrier else return "{@count} {@move.name}"
+  "{@move.name} by {site.jobs[id].name} to {site.plan.floor_names[@end.floor]}"
 }

@@ -1,0 +1,33 @@
+import ./samples { route_of, site_of, yard }
+
+fn sentences(moves: Str, day: Day, has_cart: Bool = false) -> List<Text> {
+  saved = route_of(yard(), moves, has_cart)
+  surveyed = outlook.survey(yard(), [saved])[0]
+  blockage(yard(), saved, surveyed.blockage_on(day) else panic("it's blocked"))
+}
+
+test "a blockage names its jobs, and gives the detour or says why there's none" {
+  drain = "Blocked by Drain (trench, 4–7 Jan 1970)."
+  expect sentences("eee", 3) == [drain, "Shortest detour: 9 steps (+6)."]
+  expect sentences("eee", 5)
+    == [drain, "Cut off: the other ways are blocked by Steel (crane lift, 6 Jan 1970)."]
+  expect sentences("sseeeennw", 5)[0] == "Blocked by Steel (crane lift, 6 Jan 1970)."
+  expect sentences("sseeeennww", 5)[0]
+    == "Blocked by Steel (crane lift, 6 Jan 1970); Drain (trench, 4–7 Jan 1970)."
+  expect sentences("eeeu", 8, has_cart: true)
+    == ["Blocked by Goods (hoist, gone after 8 Jan 1970).", "Cut off: there's no other way."]
+}
+
+test "a detour may be shorter than the walk that was saved" {
+  expect sentences("sseeeennw", 0, has_cart: true)[1] == "Shortest detour: 3 steps (-6)."
+}
+
+test "directions join the steps that go one way, and name what a climb is by" {
+  site = site_of("floor A\nG..\nfloor B\n...\nfloor C\n...\nfloor D\n...", [
+    "Gone,hoist,0,0,A..D,3,1", "Low,hoist,1,1,A..C,3,1", "High,stairs,1,1,C..D,3,1",
+  ])
+  expect directions(site, 1, false, route_of(site, "eeuuuw").path)
+    == "2 east, up by Low to C, up by High to D, 1 west"
+}
+
+expect weeks(yard(), 0, 3) == "1" and weeks(yard(), 3, 4) == "1–2"
