@@ -5,20 +5,23 @@ import ./folder
 import ./grid { Move, Spot }
 import ./job { Day }
 import ./mistake
-import ./outlook { Outlook }
+import ./outlook { Blockage, Outlook }
 import ./roster
 import ./route { Route }
 import ./site { Site }
 import ./walk { Walk }
 import ./wording
 
-pub type Dialog = go_to_date | name_crew | replace_route(Route) | delete_route(Route)
+pub type Screen = site | report
+pub type Dialog = keys | go_to_date | name_crew | replace_route(Route) | delete_route(Route)
 
 // The state is copied at each key, so its large parts are frozen.
 pub data App {
   site: Frozen<Site>,
   outlooks: Frozen<List<Outlook>>,  // One for each saved route.
   selected_crew: Size? = none,
+  screen: Screen = :site,
+  blockage_row: Size = 0,  // The report's selected row.
   day: Day,
   walk: Walk,
   camera: Spot,  // The map shows this square's floor, and is scrolled to it.
@@ -115,7 +118,34 @@ pub fn App.select_next_crew(edit self, step: Int) {
   count = @outlooks.value.size
   if count == 0 { return @notice.add("No routes are saved yet.") }
   current = @selected_crew else (if step > 0 { -1 } else { 0 })
-  @selected_crew = (current + step).floor_mod(count)
+  @select_crew((current + step).floor_mod(count))
+}
+
+// The report starts at the crew's first blockage that isn't over yet.
+fn App.select_crew(edit self, crew: Size) {
+  @selected_crew = crew
+  @blockage_row = @outlooks.value[crew].blockages.find_where(blocked => blocked.last >= @day) else 0
+}
+
+pub fn App.open_report(edit self) {
+  if @outlooks.value.is_empty() { return @notice.add("No routes are saved yet.") }
+  @select_crew(@selected_crew else 0)
+  @screen = :report
+}
+
+pub fn App.reported_blockage(self) -> read Blockage? {
+  (try @selected_outlook()).blockages.get(@blockage_row)
+}
+
+// Leaves the report for the first day of its selected blockage, looking at where the route breaks.
+pub fn App.visit_blockage(edit self) {
+  claim @walk == old @walk
+
+  @screen = :site
+  day = @reported_blockage()?.first else return
+  saved = (@selected_outlook() else panic("a blockage belongs to a crew")).route
+  @camera = saved.first_break(@site.value, day) else panic("it's blocked on that day")
+  @day = day
 }
 
 pub fn App.ask_to_save(edit self) {
@@ -157,6 +187,7 @@ pub fn App.delete_route(edit self, site_folder: Path, saved: Route) {
   }
 
   @set_routes(routes)
+  if routes.is_empty() { @screen = :site } else if @screen is :report { @select_crew(0) }
   @dialog = none
   @notice = if routes.any(other => other.is_for(saved.crew)) {
     "Someone has saved another route for {saved.crew}, and that one is kept."

@@ -3,17 +3,50 @@ import time
 import extra/term_ui as ui
 import ./app { App }
 import ./route { Route }
-import ./styles { faint, warning }
+import ./styles { faint, strong, warning }
 import ./wording
+
+const key_help = [
+  ("arrows, h j k l", "walk"),
+  ("u d", "go up or down by stairs or a hoist"),
+  ("c", "take or leave the cart"),
+  ("Backspace", "take back a step"),
+  ("n", "start a new walk at the gate"),
+  ("[ ]", "a day back or forward"),
+  ("\{ }", "a week back or forward"),
+  ("g", "go to a date"),
+  ("PgUp PgDn", "look at another floor"),
+  ("H J K L", "scroll the map"),
+  ("s", "save the walk as a crew's route"),
+  ("Tab, Esc", "show the next crew's route, or none"),
+  ("x", "delete that crew's route"),
+  ("r", "report on all the routes"),
+  ("q", "quit"),
+]
 
 pub fn show(edit app: App, site_folder: Path) {
   match app.dialog {
     none => {}
+    some(:keys) => keys_dialog(edit app)
     some(:go_to_date) => date_dialog(edit app)
     some(:name_crew) => crew_dialog(edit app, site_folder)
     some(:replace_route(saved)) => replace_dialog(edit app, site_folder, saved)
     some(:delete_route(saved)) => delete_dialog(edit app, site_folder, saved)
   }
+}
+
+fn keys_dialog(edit app: App) {
+  ui.dialog("keys", "Keys on the site", width: :fixed(58), () => {
+    for (keys, action) in key_help {
+      ui.row(() => {
+        ui.label(keys, style: strong, width: :fixed(17))
+        ui.label(action)
+      })
+    }
+
+    ui.label("Esc close", style: faint)
+    if ui.is_pressed(:escape) or ui.is_pressed(:char('?')) { app.dialog = none }
+  })
 }
 
 fn date_dialog(edit app: App) {

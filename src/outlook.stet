@@ -23,6 +23,27 @@ pub fn Outlook.blockage_on(self, day: Day) -> read Blockage? {
   @blockages.first_where(blockage => blockage.first <= day <= blockage.last)
 }
 
+// These are in order from the best to the worst.
+pub table Status | title: Str {
+  clear          | "clear"
+  detour         | "detour"
+  cut_off        | "cut off"
+  no_route       | "no route"
+}
+
+pub fn Blockage.status(self) -> Status {
+  if @trouble.detour is none { :cut_off } else { :detour }
+}
+
+pub fn Outlook.worst_status(self, first: Int, last: Int) -> Status {
+  if not @fits { return :no_route }
+  statuses = @blockages.filter_map(blockage => {
+    if blockage.first <= last and first <= blockage.last { blockage.status() } else { none }
+  })
+
+  statuses.max_by(status => Int(status)) else :clear
+}
+
 // The blockages are in order, and tell the truth about each day before `end`.
 pub spec fn is_true_until(site: Site, outlook: Outlook, end: Int) -> Bool {
   route = outlook.route

@@ -53,3 +53,12 @@ pub fn Route.causes(self, site: Site, day: Day) -> List<JobId> {
 
   causes
 }
+
+// Returns the first square of the route that the crew can't get to on that day.
+pub fn Route.first_break(self, site: Site, day: Day) -> Spot? {
+  for at, there in @path {
+    if not site.obstacles(day, @has_cart, @path[max(at - 1, 0)], there).is_empty() { return there }
+  }
+
+  none
+}

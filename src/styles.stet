@@ -1,7 +1,14 @@
 import extra/tui { Style }
+import ./outlook { Status }
 
 pub const strong = Style { bold: true }
 pub const faint = Style { dim: true }
 pub const good = Style { color: :green }
 pub const warning = Style { color: :yellow, bold: true }
 pub const bad = Style { color: :red, bold: true }
+
+pub table status_style(status: Status) -> Style {
+  :clear                => good
+  :detour               => warning
+  :cut_off or :no_route => bad
+}

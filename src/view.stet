@@ -4,10 +4,10 @@ import extra/tui { Run, Style }
 import ./app { App }
 import ./calendar
 import ./dialogs
-import ./job { Day }
 import ./map
 import ./outlook { Outlook }
-import ./styles { bad, faint, good, strong, warning }
+import ./report_view
+import ./styles { bad, faint, good, status_style, strong, warning }
 import ./wording
 
 const pan_squares = 8
@@ -19,6 +19,17 @@ pub fn show(edit app: App, site_folder: Path) {
     false
   })
 
+  match app.screen {
+    :site => site_screen(edit app)
+    :report => report_view.show(edit app)
+  }
+
+  if ui.is_pressed(:char('?')) { app.open(:keys) }
+  if ui.is_pressed(:char('q')) { ui.quit() }
+  dialogs.show(edit app, site_folder)
+}
+
+fn site_screen(edit app: App) {
   date_line(app)
   ui.row(height: :fill, () => {
     ui.panel(app.site.plan.floor_names[app.camera.floor], width: :fill, () => {
@@ -34,15 +45,13 @@ pub fn show(edit app: App, site_folder: Path) {
   if app.selected_outlook() is some(selected) { crew_lines(app, selected) }
   status_lines(app)
   ui.label(
-    "arrows walk  u d up/down  c cart  [ ] day  \{ } week  s save  Tab crew  q quit",
+    " arrows walk  u d climb  c cart  [ ] day  \{ } week  s save  r report  ? keys",
     style: faint,
   )
   walk_keys(edit app)
   date_keys(edit app)
   crew_keys(edit app)
   camera_keys(edit app)
-  if ui.is_pressed(:char('q')) { ui.quit() }
-  dialogs.show(edit app, site_folder)
 }
 
 fn date_line(app: App) {
@@ -81,22 +90,16 @@ fn todays_crews(app: App, rows: Size) {
 
   (start, end) = map.visible(app.selected_crew else 0, outlooks.size, rows)
   for at in start..end {
-    (status, style) = status_on(outlooks[at], app.day)
+    status = outlooks[at].worst_status(app.day, app.day)
     ui.row(gap: 1, () => {
       ui.label(
         outlooks[at].route.crew,
         style: Style { reverse: app.selected_crew == at },
         width: :fill,
       )
-      ui.label(status, style: style)
+      ui.label(status.title, style: status_style(status))
     })
   }
-}
-
-fn status_on(surveyed: Outlook, day: Day) -> (Text, Style) {
-  if not surveyed.fits { return ("no route", bad) }
-  blockage = surveyed.blockage_on(day) else return ("clear", good)
-  if blockage.trouble.detour is none { ("cut off", bad) } else { ("detour", warning) }
 }
 
 fn crew_lines(app: App, selected: Outlook) {
@@ -163,6 +166,7 @@ fn date_keys(edit app: App) {
 
 fn crew_keys(edit app: App) {
   if ui.is_pressed(:char('s')) { app.ask_to_save() }
+  if ui.is_pressed(:char('r')) { app.open_report() }
   if ui.is_pressed(:char('x')) { app.ask_to_delete() }
   if ui.is_pressed(:tab) { app.select_next_crew(1) }
   if ui.is_pressed(:tab, mods: :shift) { app.select_next_crew(-1) }

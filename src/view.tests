@@ -157,3 +157,64 @@ test "the selected crew's route, work and detour are drawn" {
   expect blocked.contains("Blocked by Drain") and blocked.contains("Shortest detour: 8 steps (+4).")
   expect not screen_after("]]]\t{escape}").contains("*")
 }
+
+const right = "\x1b[C"
+const down = "\x1b[B"
+
+fn save_two_crews() { _ = screen_after("lllsMasons\rnlsTilers\r") }
+
+test "the report charts each crew's weeks, and lists its blockages" {
+  expect screen_after("r").contains("No routes are saved yet.")
+  save_two_crews()
+  report = screen_after("r")
+  expect report.contains("Masons           ~~~~ XXXX")
+    and report.contains("Tilers           ·    ·")
+  rows = report.lines()
+    .filter(line => line.contains(" Drain  "))
+    .map(line => line.replace("│", " ").words().list().join(" "))
+  expect rows == [
+    "1–2 4–5 Jan 1970 Drain 9 steps (+6)",
+    "2 6 Jan 1970 Drain none: cut off",
+    "2 7 Jan 1970 Drain 9 steps (+6)",
+  ]
+  expect report.contains("From the gate: 2 south, 4 east, 2 north, 1 west.")
+  expect screen_after("r{down}").contains("the other ways are blocked by Steel")
+  expect screen_after("r{each(right, "\t")}").contains("clear on every day")
+}
+
+test "Enter shows a blockage on its first day, and leaves the worker where he is" {
+  save_two_crews()
+  screen = screen_after("jr{down}\r")
+  expect screen.contains("Tue 6 Jan 1970")
+    and screen.contains("Worker on foot: Yard, column 1, row 2")
+  expect screen.contains("1 G o ▒▒Ho")
+}
+
+test "routes can be deleted from the report, which closes with the last" {
+  save_two_crews()
+  expect screen_after("rxy").contains("Tilers, on foot: 1 step to Yard")
+  expect screen_after("rxy").contains("Walk to a crew's work")
+}
+
+test "? lists the keys" {
+  expect screen_after("?").contains("take back a step")
+  expect not screen_after("?{escape}").contains("take back a step")
+}
+
+test "no keys make it panic, on a screen of any size" (choices: List<u8>, columns: u8, rows: u8) {
+  walled = route_of(yard(), "esuu", crew: "Walled")
+  var app = App.new(
+    yard(),
+    folder.save_route(".", route_of(yard(), "eeeu", has_cart: true), none) + [walled],
+  )
+  var session = ui.Session.new((Int(columns), Int(rows) / 4))
+  _ = render(edit session, edit app)
+  for choice in choices {
+    events = session.active_events()
+    session.send_event(events[choice % events.size])
+    if app.dialog is some(:name_crew) { session.send_keys("Crew {choice % 2}\r") }
+    _ = render(edit session, edit app)
+    expect app.site.first_day <= app.day <= app.site.last_day
+    expect app.site.plan.is_ground(app.walk.position())
+  }
+}

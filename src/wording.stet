@@ -48,10 +48,22 @@ pub fn weeks(site: Site, first: Day, last: Day) -> Text {
 
 pub const misfit = "The route no longer fits the site, on any date. Walk it and save it again."
 
+pub const never_blocked = "The route is clear on every day of the schedule."
+
 // Returns two sentences: what breaks the route, and then what the crew can do about it.
 pub fn blockage(site: Site, saved: Route, blocked: Blockage) -> List<Text> {
   trouble = blocked.trouble
   ["Blocked by {causes(site, blocked.first, trouble.causes)}.", remedy(site, saved, blocked)]
+}
+
+// The same, with the directions for a detour.
+pub fn blockage_in_full(site: Site, saved: Route, blocked: Blockage) -> List<Text> {
+  var sentences = blockage(site, saved, blocked)
+  if blocked.trouble.detour is some(path) {
+    sentences.push("From the gate: {directions(site, blocked.first, saved.has_cart, path)}.")
+  }
+
+  sentences
 }
 
 fn remedy(site: Site, saved: Route, blocked: Blockage) -> Text {

@@ -1,0 +1,82 @@
+// The report screen: every crew's weeks, and the selected crew's blockages.
+import extra/term_ui as ui
+import ./app { App }
+import ./calendar
+import ./chart
+import ./outlook { Blockage, Outlook, Status }
+import ./site { Site }
+import ./styles { bad, faint, good, status_style, warning }
+import ./wording
+
+const border_rows = 2
+
+const blockage_columns = [
+  ui.TableColumn { title: "Weeks", width: :fixed(7) },
+  ui.TableColumn { title: "Dates", width: :fixed(23) },
+  ui.TableColumn { title: "Blocked by" },
+  ui.TableColumn { title: "Detour", width: :fixed(17) },
+]
+
+pub fn show(edit app: App) {
+  ui.with_size((_, rows) => {
+    crew_rows = min(app.outlooks.value.size, max(rows / 4, 1))
+    legend = Status.all[..3].map(status => "{chart.symbol(status)} {status.title}").join("  ")
+    ui.panel(
+      "Week by week:  {legend}",
+      height: :fixed(border_rows + chart.heading_rows + crew_rows),
+      () => { ui.canvas((edit frame) => chart.draw(edit frame, app)) },
+    )
+
+    if app.selected_outlook() is some(selected) {
+      row = blockage_table(app.site.value, selected, app.blockage_row)
+      if selected.blockages.get(row) is some(blocked) { details(app.site.value, selected, blocked) }
+      app.blockage_row = row
+    }
+  })
+
+  if app.dialog is none and not app.notice.is_empty() { ui.label(" {app.notice}", style: warning) }
+  ui.label(
+    " ←→ crew  ↑↓ blockage  Enter see it on site  x delete  Esc back  ? keys  q quit",
+    style: faint,
+  )
+  if ui.is_pressed(:right) or ui.is_pressed(:tab) { app.select_next_crew(1) }
+  if ui.is_pressed(:left) or ui.is_pressed(:tab, mods: :shift) { app.select_next_crew(-1) }
+  if ui.is_pressed(:enter) { app.visit_blockage() }
+  if ui.is_pressed(:char('x')) { app.ask_to_delete() }
+  if ui.is_pressed(:escape) or ui.is_pressed(:char('r')) { app.screen = :site }
+}
+
+// Returns the row that's now selected.
+fn blockage_table(site: Site, selected: Outlook, row: Size) -> Size {
+  var chosen = row
+  ui.panel(wording.route(site, selected.route).replace("\n", " "), height: :fill, () => {
+    if not selected.fits { return ui.text(wording.misfit, style: bad) }
+    if selected.blockages.is_empty() { return ui.text(wording.never_blocked, style: good) }
+    chosen = ui.table_list(
+      "blockages",
+      blockage_columns,
+      selected.blockages.size,
+      row,
+      (at, column) => {
+        blocked = selected.blockages[at]
+        match column {
+          0 => ui.label(wording.weeks(site, blocked.first, blocked.last))
+          1 => ui.label(calendar.period(blocked.first, blocked.last))
+          2 => ui.label(blocked.trouble.causes.map(id => site.jobs[id].name).join(", "))
+          else => {
+            length = blocked.trouble.detour.map(path => wording.detour_length(selected.route, path))
+            ui.label(length else "none: cut off", style: status_style(blocked.status()))
+          }
+        }
+      },
+    )
+  })
+
+  chosen
+}
+
+fn details(site: Site, selected: Outlook, blocked: Blockage) {
+  ui.panel(calendar.period(blocked.first, blocked.last), () => {
+    for sentence in wording.blockage_in_full(site, selected.route, blocked) { ui.text(sentence) }
+  })
+}
