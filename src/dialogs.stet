@@ -70,7 +70,7 @@ fn crew_dialog(edit app: App, site_folder: Path) {
 
 fn replace_dialog(edit app: App, site_folder: Path, saved: Route) {
   ui.dialog("replace", "Replace this route?", () => {
-    ui.text(wording.route(app.site.value, saved))
+    ui.text(wording.route(app.site.value, saved, separator: "\n"))
     if ui.is_pressed(:char('y')) { app.save_walk(site_folder, saved) }
     footer(edit app, "y replace")
   })
@@ -78,7 +78,7 @@ fn replace_dialog(edit app: App, site_folder: Path, saved: Route) {
 
 fn delete_dialog(edit app: App, site_folder: Path, saved: Route) {
   ui.dialog("delete", "Delete this route?", () => {
-    ui.text(wording.route(app.site.value, saved))
+    ui.text(wording.route(app.site.value, saved, separator: "\n"))
     if ui.is_pressed(:char('y')) { app.delete_route(site_folder, saved) }
     footer(edit app, "y delete")
   })

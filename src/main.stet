@@ -1,4 +1,4 @@
-// sitewalk FOLDER
+// sitewalk FOLDER [--report]
 //
 // Loads the building site in FOLDER, and shows it on the terminal until the user quits.
 import cli
@@ -9,11 +9,16 @@ import terminal
 import extra/term_ui as ui
 import ./app { App }
 import ./folder
+import ./outlook
+import ./report_text
 import ./view
 
 // Walks a building site on any date in its schedule. FOLDER holds floors.txt and schedule.csv,
 // and the routes that you save are kept there in routes.json.
-data Options { folder: cli.File }
+data Options {
+  folder: cli.File,
+  report: Bool,  // print the report on every route, and exit
+}
 
 Options is cli.Cli { folder as "FOLDER" }
 
@@ -38,6 +43,11 @@ fn main() -> u8 {
   site_folder = options.folder.path()
   (site, routes) = (folder.load_site(site_folder), folder.load_routes(site_folder)) catch e {
     return io.report(1, "sitewalk: {system.unquoted_line(e.message)}")
+  }
+
+  if options.report {
+    Console.print(report_text.write(site, outlook.survey(site, routes)).trim_end())
+    return 0
   }
 
   var app = App.new(site, routes)

@@ -81,3 +81,30 @@ test "two copies of the program keep each other's routes" with scenarios {
     press(start(), "\t\tx", "to Yard, column 3, row 1")
   })
 }
+
+test "the report is printed, and says when the site has changed under a route" with scenarios {
+  with_site(() => {
+    expect run_command("site --report") == CommandResult { stdout: "No routes are saved yet.\n" }
+    press(start(), "clllsMasons\rncjsTilers\r", "Saved the route for Tilers.")
+    expect run_command("site --report").stdout == """
+      Masons, with a cart: 3 steps to Yard, column 4, row 1
+        Week 1–2, 4–5 Jan 1970
+          Blocked by Drain (trench, 4–7 Jan 1970).
+          Cut off: the other ways are blocked by Tower (stairs, no carts, 1–10 Jan 1970).
+        Week 2, 6 Jan 1970
+          Blocked by Drain (trench, 4–7 Jan 1970).
+          Cut off: the other ways are blocked by Steel (crane lift, 6 Jan 1970).
+        Week 2, 7 Jan 1970
+          Blocked by Drain (trench, 4–7 Jan 1970).
+          Cut off: the other ways are blocked by Tower (stairs, no carts, 1–10 Jan 1970).
+
+      Tilers, on foot: 1 step to Yard, column 1, row 2
+        The route is clear on every day of the schedule.
+
+      """
+
+    write_file("site/floors.txt", samples.yard_floors.replace("G....", "G#..."))
+    expect run_command("site --report").stdout
+      .starts_with("Masons, with a cart: 3 steps\n  The route no longer fits")
+  })
+}

@@ -49,7 +49,7 @@ pub fn show(edit app: App) {
 // Returns the row that's now selected.
 fn blockage_table(site: Site, selected: Outlook, row: Size) -> Size {
   var chosen = row
-  ui.panel(wording.route(site, selected.route).replace("\n", " "), height: :fill, () => {
+  ui.panel(wording.route(site, selected.route), height: :fill, () => {
     if not selected.fits { return ui.text(wording.misfit, style: bad) }
     if selected.blockages.is_empty() { return ui.text(wording.never_blocked, style: good) }
     chosen = ui.table_list(

@@ -45,7 +45,7 @@ fn site_screen(edit app: App) {
   if app.selected_outlook() is some(selected) { crew_lines(app, selected) }
   status_lines(app)
   ui.label(
-    " arrows walk  u d climb  c cart  [ ] day  \{ } week  s save  r report  ? keys",
+    " arrows walk  u d climb  c cart  [ ] \{ } date  s save  r report  ? keys  q quit",
     style: faint,
   )
   walk_keys(edit app)

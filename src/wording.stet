@@ -35,9 +35,9 @@ pub fn place(site: Site, spot: Spot) -> Text {
 }
 
 // A route that doesn't fit the site may end on a floor that's gone, so its end isn't given.
-pub fn route(site: Site, saved: Route) -> Text {
+pub fn route(site: Site, saved: Route, separator: Str = " ") -> Text {
   summary = "{saved.crew}, {load(saved.has_cart)}: {steps(saved.path.size - 1)}"
-  if saved.fits(site) { "{summary}\nto {place(site, saved.work())}" } else { summary }
+  if saved.fits(site) { "{summary}{separator}to {place(site, saved.work())}" } else { summary }
 }
 
 // Says which weeks of the schedule the days fall in, as in "3" or "3–5".

@@ -1,0 +1,25 @@
+// The whole report as plain text, for printing or passing on.
+import ./calendar
+import ./outlook { Outlook }
+import ./site { Site }
+import ./wording
+
+pub fn write(site: Site, outlooks: [Outlook]) -> Text {
+  if outlooks.is_empty() { return "No routes are saved yet.\n" }
+  outlooks.map(surveyed => section(site, surveyed)).join("\n")
+}
+
+fn section(site: Site, surveyed: Outlook) -> Text {
+  var text = "{wording.route(site, surveyed.route)}\n"
+  if not surveyed.fits { return "{text}  {wording.misfit}\n" }
+  if surveyed.blockages.is_empty() { return "{text}  {wording.never_blocked}\n" }
+  for blocked in surveyed.blockages {
+    weeks = wording.weeks(site, blocked.first, blocked.last)
+    text.add("  Week {weeks}, {calendar.period(blocked.first, blocked.last)}\n")
+    for sentence in wording.blockage_in_full(site, surveyed.route, blocked) {
+      text.add("    {sentence}\n")
+    }
+  }
+
+  text
+}
