@@ -1,11 +1,12 @@
 // What happens to each route over the whole schedule.
+import parallel
 import ./barriers
 import ./grid { Spot }
 import ./job { Day }
 import ./reach { Reach }
 import ./route { Route }
 import ./rules
-import ./site { JobId, Site }
+import ./site { JobId, Site, end_of }
 
 // A run of days on which the same jobs break a route, and the same detour is the shortest.
 pub data Blockage { first: Day, last: Day, trouble: Trouble } where first <= last
@@ -88,7 +89,8 @@ pub spec fn is_trouble(site: Site, route: Route, day: Int, trouble: Trouble) -> 
     }
 }
 
-// The site only changes when a job starts or ends, so this looks once at each stretch in between.
+// This looks once at each stretch of like days. Searching takes most of the time, so the stretches
+// are shared among the cores.
 pub fn survey(site: Site, routes: [Route]) -> List<Outlook> {
   claim result.size == routes.size
   claim every i, outlook in result {
@@ -96,15 +98,16 @@ pub fn survey(site: Site, routes: [Route]) -> List<Outlook> {
   }
 
   var outlooks = routes.map(route => Outlook { route, fits: route.fits(site) })
-  var first: Int = site.first_day
-  while first <= site.last_day {
-    invariant site.first_day <= first <= site.last_day + 1 and outlooks.size == routes.size
+  stretches = site.stretches()
+  findings = parallel.map(stretches, stretch => find_troubles(site, outlooks, stretch.first))
+  for done, troubles in take findings {
+    invariant outlooks.size == routes.size
     invariant every i, outlook in outlooks {
-      outlook.route == routes[i] and is_true_until(site, outlook, first)
+      outlook.route == routes[i] and is_true_until(site, outlook, end_of(site, stretches[..done]))
     }
 
-    last = site.last_day_like(first)
-    troubles = find_troubles(site, outlooks, first)
+    first = stretches[done].first
+    last = stretches[done].last
     for at, trouble in take troubles {
       invariant outlooks.size == routes.size
       invariant every i, outlook in outlooks {
@@ -114,8 +117,6 @@ pub fn survey(site: Site, routes: [Route]) -> List<Outlook> {
 
       outlooks[at].record(site, first, last, trouble)
     }
-
-    first = last + 1
   }
 
   outlooks

@@ -54,8 +54,43 @@ fn find_jobs(jobs: [Job], spot: Spot) -> List<JobId> {
   ids
 }
 
+// A run of days on which no job starts or ends.
+pub data Stretch { first: Day, last: Day }
+
+// The day after the last of these stretches.
+pub spec fn end_of(site: Site, stretches: [Stretch]) -> Int {
+  if stretches.last() is some(latest) { latest.last + 1 } else { site.first_day }
+}
+
+spec fn are_stretches(site: Site, stretches: [Stretch]) -> Bool {
+  every i, stretch in stretches {
+    stretch.first == end_of(site, stretches[..i])
+      and site.first_day <= stretch.first <= stretch.last
+      and every day in stretch.first..=stretch.last {
+        rules.are_alike(site.jobs, stretch.first, day)
+      }
+  }
+}
+
+// Divides the whole schedule at each change.
+pub fn Site.stretches(self) -> List<Stretch> {
+  claim are_stretches(self, result) and end_of(self, result) == @last_day + 1
+
+  var stretches = List<Stretch>(), first: Int = @first_day
+  while first <= @last_day {
+    invariant are_stretches(self, stretches) and first == end_of(self, stretches)
+    invariant @first_day <= first <= @last_day + 1
+
+    last = @last_day_like(first)
+    stretches.push(Stretch { first, last })
+    first = last + 1
+  }
+
+  stretches
+}
+
 // Returns the last day before the site next changes, or the last of the schedule.
-pub fn Site.last_day_like(self, day: Day) -> Day {
+fn Site.last_day_like(self, day: Day) -> Day {
   require day <= @last_day
   claim day <= result <= @last_day
   claim every later in day..=result { rules.are_alike(@jobs, day, later) }
