@@ -14,6 +14,7 @@ const pan_squares = 8
 const side_width = 28
 
 pub fn show(edit app: App, site_folder: Path) {
+  // A notice lasts until the next key, which is then handled as usual.
   ui.intercept_keys(_ => {
     app.notice.clear()
     false

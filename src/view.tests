@@ -218,3 +218,11 @@ test "no keys make it panic, on a screen of any size" (choices: List<u8>, column
     expect app.site.plan.is_ground(app.walk.position())
   }
 }
+
+test "the chart of a very long schedule scrolls to the selected blockage" {
+  site = site_of("floor Yard\nG.", [
+    "Early,trench,-719528,-719528,Yard,2,1", "Late,crane,2932896,2932896,Yard,2,1",
+  ])
+  expect screen_after("]lsMasons\rr\x1b[A", site).contains("Masons           X···")
+  expect screen_after("r{down}", site).contains("···X│")
+}

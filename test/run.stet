@@ -1,6 +1,6 @@
 // Types into the built program, PROGRAM, on a terminal of its own, and checks what it draws.
 //
-// Keep this to starting, a key or two and quitting. Test whole screens with a ui.Session.
+// This makes one short visit. Whole screens are tested in src/view.tests.
 import exec
 import io
 import net
@@ -35,8 +35,13 @@ fn main() {
   terminal = Exec.stream(child, :input) else panic("it has no terminal")
   var screen = tui.Pane.new(80, 24, 0)
   wait_for(terminal, edit screen, "Ground")
-  terminal.add("\x1b[5~".bytes)
-  wait_for(terminal, edit screen, "Level 1")
+  terminal.add("\x1b[A\x1b[Alllllllll}".bytes)
+  wait_for(terminal, edit screen, "Mon 8 Mar 2027")
+  wait_for(terminal, edit screen, "He's standing in Storm drain")
+  terminal.add("sGroundworkers\r".bytes)
+  wait_for(terminal, edit screen, "Saved the route for Groundworkers.")
+  terminal.add("r".bytes)
+  wait_for(terminal, edit screen, "none: cut off")
   terminal.add("q".bytes)
 
   // Read to the end, since it can't end while the terminal's buffer is full.
