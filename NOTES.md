@@ -19,3 +19,23 @@
    called cut off when there's no way at all.
 6. Changing the date never moves the worker.
 7. A route that I saved is never lost, unless I agree to replace or delete it.
+
+## Other rules
+- The schedule runs from its earliest job's first day to its latest one's last. The program opens on
+  the first, and the date stops at both ends. Weeks begin on Monday, and count from the first.
+- Stairs and hoists come only from the schedule, so a permanent one needs dates that span it.
+- A step goes north, east, south or west, or up or down one floor. Each counts as one in a detour.
+- Of detours that are as short, one that keeps to the saved route is preferred, and then a straight one.
+- A new blockage begins whenever the jobs responsible or the detour change.
+- A missing hoist or stair is blamed if it would have served the climb on other dates, and nothing
+  else serves it on that one.
+- A worker whom a closure has come down on stays there, with a warning. He can step to any open
+  square next to him. Backspace takes a step back whatever has closed since.
+- The date may change during a walk, so a saved route needn't be open on any one day.
+- A route can't end at the gate. A crew has one route, and case is ignored in its name.
+- A route that no date could open, because the files were edited after it was saved, is kept and
+  shown as "no route" until it's walked again.
+- The program won't start on a file with a mistake, and says where it is. That includes a schedule
+  with no jobs, a job that's off the plan or closes nothing, and stairs or a hoist with no landing
+  on one of its floors.
+- In floors.txt, a blank line inside a floor is a row of open air.
