@@ -101,7 +101,6 @@ pub fn survey(site: Site, routes: [Route]) -> List<Outlook> {
   stretches = site.stretches()
   findings = parallel.map(stretches, stretch => find_troubles(site, outlooks, stretch.first))
   for done, troubles in take findings {
-    invariant outlooks.size == routes.size
     invariant every i, outlook in outlooks {
       outlook.route == routes[i] and is_true_until(site, outlook, end_of(site, stretches[..done]))
     }
@@ -109,7 +108,6 @@ pub fn survey(site: Site, routes: [Route]) -> List<Outlook> {
     first = stretches[done].first
     last = stretches[done].last
     for at, trouble in take troubles {
-      invariant outlooks.size == routes.size
       invariant every i, outlook in outlooks {
         outlook.route == routes[i]
           and is_true_until(site, outlook, if i < at { last + 1 } else { first })

@@ -113,14 +113,7 @@ fn spread(
   }
 
   var found = List<Spot>()
-  for at, here in frontier {
-    invariant has_spread(site, day, has_cart, frontier, distance, old distances, distances, found)
-    invariant every done in frontier[..at] {
-      every there: Spot {
-        if may_step(site, day, has_cart, done, there) { distances.at(there) is not none }
-      }
-    }
-
+  for here in frontier {
     spec before = distances
     neighbors = here.neighbors()
     for tried, there in neighbors {

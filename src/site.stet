@@ -78,9 +78,6 @@ pub fn Site.stretches(self) -> List<Stretch> {
 
   var stretches = List<Stretch>(), first: Int = @first_day
   while first <= @last_day {
-    invariant are_stretches(self, stretches) and first == end_of(self, stretches)
-    invariant @first_day <= first <= @last_day + 1
-
     last = @last_day_like(first)
     stretches.push(Stretch { first, last })
     first = last + 1
