@@ -64,8 +64,8 @@ open. Other routes are flagged, and get no blockages. src/rules.stet has the ter
 - A detour can be walked on every day of its blockage, enters no closure, and no way is shorter. A
   crew is called cut off only if there's no way at all, and then every way that other dates would
   open is broken by one of the jobs that are named.
-- A cart's detour touches no stairs, and changes floor only in a hoist. The worker can't step onto
-  or climb stairs with a cart, or take a cart after he has.
+- A cart's detour touches no stairs, and changes floor only in a hoist. With a cart, the worker
+  takes no new step onto or up stairs, and he can't take the cart if his walk so far went over any.
 - Stepping the date, or going to a date or a blockage, leaves the worker's walk as it was.
 - Adding a route to the list, or removing one, drops no route but the one to be replaced or removed.
 
