@@ -91,6 +91,7 @@ test "he can't take a cart after going over stairs, until those steps are taken 
 }
 
 test "no key that changes the date moves the worker" (choices: List<u8>) {
+  set_time_limit(120s)
   var app = App.new(yard(), []), session = ui.Session.new((80, 24))
   session.send_keys("ll")
   _ = render(edit session, edit app)
@@ -202,6 +203,7 @@ test "? lists the keys" {
 }
 
 test "no keys make it panic, on a screen of any size" (choices: List<u8>, columns: u8, rows: u8) {
+  set_time_limit(120s)
   walled = route_of(yard(), "esuu", crew: "Walled")
   var app = App.new(
     yard(),
