@@ -1,4 +1,4 @@
-// Small sites for the tests. In their schedules, a date is just a day of January 1970, counted
+// Small sites for the tests. In their schedules, a date may be just a day of January 1970, counted
 // from 0.
 import time
 import ./grid { Move, Spot }
@@ -7,7 +7,7 @@ import ./route { Route }
 import ./schedule
 import ./site { Site }
 
-// Each job is a line of schedule.csv, with numbers for its dates.
+// Each job is a line of schedule.csv, which may have numbers for its dates.
 pub fn site_of(floors: Str, jobs: [Str]) -> Site {
   plan = Plan.parse(floors)
   Site.new(plan, schedule.parse(schedule_of(jobs), plan))
@@ -18,7 +18,7 @@ pub fn schedule_of(jobs: [Str]) -> Text {
   for line in jobs {
     var cells: List<Text> = line.split(',').map(cell => "{cell}")
     for at in 2..=3 {
-      cells[at] = "{time.Date.from_day_number(cells[at].to_int() else panic("a day is a number"))}"
+      if cells[at].to_int() is some(day) { cells[at] = "{time.Date.from_day_number(day)}" }
     }
 
     text.add("{cells.join(",")}\n")
@@ -51,6 +51,16 @@ pub const yard_jobs: List<Str> = [
 ]
 
 pub fn yard() -> Site { site_of(yard_floors, yard_jobs) }
+
+// A site where a hired hoist gives way to stairs in the same place, after the goods hoist has gone.
+pub const block_floors = "floor Ground\nG....\nfloor Level 1\n....."
+pub const goods_hoist = "Goods hoist,hoist,2027-03-01,2027-03-07,Ground..Level 1,2,1"
+pub const hired_hoist = "Hired hoist,hoist,2027-03-01,2027-03-14,Ground..Level 1,5,1"
+pub const core_stair = "Core stair,stairs,2027-03-15,2027-03-28,Ground..Level 1,5,1"
+
+pub fn block() -> Site {
+  site_of(block_floors, [goods_hoist, hired_hoist, core_stair])
+}
 
 // Each move is the first letter of a direction.
 pub fn route_of(site: Site, moves: Str, has_cart: Bool = false, crew: Str = "Fitters") -> Route {

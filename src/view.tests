@@ -1,7 +1,7 @@
 // A Session runs the view with no terminal.
 import system { FakeDisk }
 import ./folder
-import ./samples { route_of, site_of, yard }
+import ./samples { block, route_of, site_of, yard }
 import ./site { Site }
 
 with Fs, Disk, FileInfo, FileControl = FakeDisk.new()
@@ -164,16 +164,20 @@ const down = "\x1b[B"
 
 fn save_two_crews() { _ = screen_after("lllsMasons\rnlsTilers\r") }
 
+// Returns the rows of the report's table that blame just this job.
+fn rows_blaming(job: Str, report: Str) -> List<Text> {
+  report.lines()
+    .filter(line => line.contains(" {job}  "))
+    .map(line => line.replace("│", " ").words().list().join(" "))
+}
+
 test "the report charts each crew's weeks, and lists its blockages" {
   expect screen_after("r").contains("No routes are saved yet.")
   save_two_crews()
   report = screen_after("r")
   expect report.contains("Masons           ~~~~ XXXX")
     and report.contains("Tilers           ·    ·")
-  rows = report.lines()
-    .filter(line => line.contains(" Drain  "))
-    .map(line => line.replace("│", " ").words().list().join(" "))
-  expect rows == [
+  expect rows_blaming("Drain", report) == [
     "1–2 4–5 Jan 1970 Drain 9 steps (+6)",
     "2 6 Jan 1970 Drain none: cut off",
     "2 7 Jan 1970 Drain 9 steps (+6)",
@@ -189,6 +193,19 @@ test "Enter shows a blockage on its first day, and leaves the worker where he is
   expect screen.contains("Tue 6 Jan 1970")
     and screen.contains("Worker on foot: Yard, column 1, row 2")
   expect screen.contains("1 G o ▒▒Ho")
+}
+
+test "the report lists a blockage for each job that a detour climbs by, and Enter goes to it" {
+  report = screen_after("lulsJoiners\rr", block())
+  expect rows_blaming("Goods hoist", report)
+    == ["2 8–14 Mar 2027 Goods hoist 7 steps (+4)", "3–4 15–28 Mar 2027 Goods hoist 7 steps (+4)"]
+  expect report.contains("From the gate: 4 east, up by Hired hoist to Level 1, 2 west.")
+  expect screen_after("r{down}", block())
+    .contains("From the gate: 4 east, up by Core stair to Level 1, 2 west.")
+
+  visit = screen_after("lulr{down}\r", block())
+  expect visit.contains("Mon 15 Mar 2027")
+  expect visit.contains("Worker on foot: Level 1, column 3, row 1, after 3 steps")
 }
 
 test "routes can be deleted from the report, which closes with the last" {
