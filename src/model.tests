@@ -3,6 +3,8 @@
 import random
 import ./outlook
 import ./samples
+import ./site { Site }
+import ./wording
 
 const side = 4
 const floor_count = 3
@@ -125,6 +127,25 @@ fn random_world(edit rng: random.Rng) -> World {
   World { walls, tasks }
 }
 
+// Adds a few shafts, in each of which several stairs and hoists come and go.
+fn World.add_shafts(edit self, edit rng: random.Rng) {
+  for _ in 0..3 {
+    (x, y, _) = random_place(edit rng)
+    @walls.retain(wall => (wall.0, wall.1) != (x, y))
+    for _ in 0..2 + rng.below(3) {
+      first = rng.below(10)
+      (bottom, top) = [(0, 1), (1, 2), (0, 2)][rng.below(3)]
+      @tasks.push(Task {
+        kind: ["stairs", "hoist", "hoist"][rng.below(3)],
+        first,
+        last: first + rng.below(8),
+        low: (x, y, bottom),
+        high: (x, y, top),
+      })
+    }
+  }
+}
+
 fn World.floors_text(self) -> Text {
   var text = ""
   for z in 0..floor_count {
@@ -141,8 +162,13 @@ fn World.floors_text(self) -> Text {
   text
 }
 
-fn Task.line(self) -> Text {
-  "Task,{@kind},{@first},{@last},F{@low.2}..F{@high.2},{@low.0}..{@high.0},{@low.1}..{@high.1}"
+fn Task.line(self, id: Int) -> Text {
+  "T{id},{@kind},{@first},{@last},F{@low.2}..F{@high.2},{@low.0}..{@high.0},{@low.1}..{@high.1}"
+}
+
+fn World.site(self) -> Site {
+  lines = List.filled_by(@tasks.size, id => @tasks[id].line(id))
+  samples.site_of(@floors_text(), lines.map(line => line[..]))
 }
 
 // Wanders wherever some date would allow, and returns the moves and the places.
@@ -166,8 +192,7 @@ fn World.wander(self, has_cart: Bool, edit rng: random.Rng) -> (Text, List<Place
 test "every day of the survey matches the model" (seed: Int) {
   var rng = random.new(seed)
   world = random_world(edit rng)
-  lines = world.tasks.map(task => task.line())
-  site = samples.site_of(world.floors_text(), lines.map(line => line[..]))
+  site = world.site()
   loads = [false, true, true, false]
   walks = loads.map(has_cart => world.wander(has_cart, edit rng))
   routes = List.filled_by(loads.size, at => samples.route_of(site, walks[at].0, loads[at]))
@@ -195,6 +220,65 @@ test "every day of the survey matches the model" (seed: Int) {
       if blockage.trouble.detour is some(way) {
         places = way.map(spot => (spot.column + 1, spot.row + 1, spot.floor))
         expect world.culprits(day, loads[at], places).is_empty()
+      }
+    }
+  }
+}
+
+// Takes a step that has to be open on that day.
+fn World.step(self, day: Int, has_cart: Bool, here: Place, direction: Str) -> Place {
+  (_, there) = @around(here).first_where(((letter, _)) => direction.starts_with(letter))
+    else panic("the directions leave the plan")
+  expect @stoppers(day, has_cart, here, there) is none
+  there
+}
+
+// Does what the directions say, as a crew would on that day, and returns where it ends up. Each
+// climb has to name the first task that serves it.
+fn World.follow(self, day: Int, has_cart: Bool, directions: Str) -> Place {
+  var here = gate
+  for leg in directions.trim_prefix("From the gate: ").trim_suffix(".").split_text(", ") {
+    match leg.words().list() {
+      [count, direction] => for _ in 0..(count.to_int() else panic("that's no count")) {
+        here = @step(day, has_cart, here, direction)
+      }
+      [direction, "by", name, "to", floor] => while "F{here.2}" != floor {
+        there = @step(day, has_cart, here, direction)
+        serving = @tasks.find_where(task => {
+          task.lifts(has_cart, here, there) and task.first <= day <= task.last
+        })
+
+        expect serving.map(id => "T{id}") == name
+        here = there
+      }
+      else => panic("that's no leg")
+    }
+  }
+
+  here
+}
+
+test "directions hold on every day of their blockage, and none is split needlessly" (seed: Int) {
+  var rng = random.new(seed), world = random_world(edit rng)
+  world.add_shafts(edit rng)
+  site = world.site()
+  for has_cart in [false, true, true, false] {
+    (moves, path) = world.wander(has_cart, edit rng)
+    if moves.is_empty() { continue }  // A route can't end at the gate.
+    route = samples.route_of(site, moves, has_cart)
+    blockages = outlook.survey(site, [route])[0].blockages
+    sentences = blockages.map(blocked => wording.blockage_in_full(site, route, blocked))
+    for at, blocked in blockages {
+      if blocked.status() is :detour {
+        for day in blocked.first..=blocked.last {
+          expect world.follow(day, has_cart, sentences[at][2]) == path[path.size - 1]
+        }
+      }
+
+      // The same jobs in another order are no reason to split a blockage.
+      if at > 0 and blockages[at - 1].last + 1 == blocked.first {
+        expect blockages[at - 1].trouble.causes.sorted() != blocked.trouble.causes.sorted()
+          or sentences[at - 1][1..] != sentences[at][1..]
       }
     }
   }
