@@ -19,6 +19,9 @@
    called cut off when there's no way at all.
 6. Changing the date never moves the worker.
 7. A route that I saved is never lost, unless I agree to replace or delete it.
+8. A crew can follow a detour's directions, as written, on every day that they're given for.
+9. Days in a row with the same jobs responsible and the same directions, by the same stairs and
+   hoists, are one blockage.
 
 ## Other rules
 - The schedule runs from its earliest job's first day to its latest one's last. The program opens on
@@ -26,7 +29,11 @@
 - Stairs and hoists come only from the schedule, so a permanent one needs dates that span it.
 - A step goes north, east, south or west, or up or down one floor. Each counts as one in a detour.
 - Of detours that are as short, one that keeps to the saved route is preferred, and then a straight one.
-- A new blockage begins whenever the jobs responsible or the detour change.
+- For each floor that a detour climbs, its directions name stairs or a hoist that the crew can use
+  there on that day. If several would serve, they name the one listed first in the schedule.
+- A new blockage begins whenever the jobs responsible or the detour change. A detour changes when its
+  squares do, or the job named for any climb. For a crew that's cut off, the jobs that shut the other
+  ways count too.
 - A missing hoist or stair is blamed if it would have served the climb on other dates, and nothing
   else serves it on that one.
 - A worker whom a closure has come down on stays there, with a warning. He can step to any open

@@ -62,7 +62,7 @@ fn marks_of(app: App) -> Map<Spot, Look> {
   selected = app.selected_outlook() else return marks
   for spot in selected.route.path { marks[spot] = route_look }
   if selected.blockage_on(app.day)?.trouble.detour is some(detour) {
-    for spot in detour { marks[spot] = detour_look }
+    for spot in detour.path { marks[spot] = detour_look }
   }
 
   marks[selected.route.work()] = work_look

@@ -215,10 +215,10 @@ test "every day of the survey matches the model" (seed: Int) {
       }
 
       expect blockage.trouble.causes.map(id => Int(id)).sorted() == culprits
-      expect blockage.trouble.detour.map(way => way.size - 1)
+      expect blockage.trouble.detour.map(way => way.path.size - 1)
         == world.fewest_steps(day, loads[at], path[path.size - 1])
       if blockage.trouble.detour is some(way) {
-        places = way.map(spot => (spot.column + 1, spot.row + 1, spot.floor))
+        places = way.path.map(spot => (spot.column + 1, spot.row + 1, spot.floor))
         expect world.culprits(day, loads[at], places).is_empty()
       }
     }

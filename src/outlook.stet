@@ -1,19 +1,20 @@
 // What happens to each route over the whole schedule.
 import parallel
 import ./barriers
-import ./grid { Spot }
+import ./detour { Detour }
 import ./job { Day }
 import ./reach { Reach }
 import ./route { Route }
 import ./rules
 import ./site { JobId, Site, end_of }
 
-// A run of days on which the same jobs break a route, and the same detour is the shortest.
+// A run of days on which the same jobs break a route, and the same detour is the shortest, by the
+// same stairs and hoists.
 pub data Blockage { first: Day, last: Day, trouble: Trouble } where first <= last
 
 pub data Trouble {
   causes: List<JobId>,
-  detour: List<Spot>?,         // From the gate to the work, or none if the crew is cut off.
+  detour: Detour?,             // This is none if the crew is cut off.
   barriers: List<JobId> = [],  // If it's cut off, the jobs that shut every way to the work.
 }
 
@@ -80,12 +81,13 @@ pub spec fn is_trouble(site: Site, route: Route, day: Int, trouble: Trouble) -> 
   not is_open(site, route, day)
     and not trouble.causes.is_empty()
     and rules.are_causes(site.jobs, day, route.has_cart, route.path, trouble.causes)
-    and rules.is_shortest(site.plan, site.jobs, day, route.has_cart, work, trouble.detour)
-    and if trouble.detour is some(path) {
-      rules.avoids_closures(site.jobs, day, path)
-        and (not route.has_cart or rules.avoids_stairs(site.jobs, day, path))
+    and if trouble.detour is some(way) {
+      rules.is_shortest(site.plan, site.jobs, day, route.has_cart, work, way.path)
+        and rules.avoids_closures(site.jobs, day, way.path)
+        and (not route.has_cart or rules.avoids_stairs(site.jobs, day, way.path))
     } else {
-      rules.bar_every_way(site.plan, site.jobs, day, route.has_cart, work, trouble.barriers)
+      rules.is_shortest(site.plan, site.jobs, day, route.has_cart, work, none)
+        and rules.bar_every_way(site.plan, site.jobs, day, route.has_cart, work, trouble.barriers)
     }
 }
 
@@ -144,7 +146,7 @@ fn find_troubles(site: Site, outlooks: [Outlook], day: Day) -> List<Trouble?> {
     if not route.has_cart and on_foot is none { on_foot = Reach.new(site, day, false) }
     reach = (if route.has_cart { with_cart } else { on_foot }) else panic("it was just made")
     troubles.push(match reach.shortest_way(route.work(), Set.of(route.path)) {
-      some(path) => Trouble { causes, detour: path }
+      some(path) => Trouble { causes, detour: Detour.along(site, day, route.has_cart, path) }
       none => Trouble {
         causes,
         detour: none,

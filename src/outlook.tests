@@ -7,7 +7,7 @@ fn summary(site: Site, route: Route) -> List<(Int, Int, List<JobId>, Int?)> {
       Int(blockage.first),
       Int(blockage.last),
       blockage.trouble.causes,
-      blockage.trouble.detour.map(path => path.size - 1),
+      blockage.trouble.detour.map(way => way.path.size - 1),
     )
   })
 }

@@ -64,7 +64,8 @@ fn blockage_table(site: Site, selected: Outlook, row: Size) -> Size {
           1 => ui.label(calendar.period(blocked.first, blocked.last))
           2 => ui.label(blocked.trouble.causes.map(id => site.jobs[id].name).join(", "))
           else => {
-            length = blocked.trouble.detour.map(path => wording.detour_length(selected.route, path))
+            length =
+              blocked.trouble.detour.map(way => wording.detour_length(selected.route, way.path))
             ui.label(length else "none: cut off", style: status_style(blocked.status()))
           }
         }

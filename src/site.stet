@@ -142,7 +142,8 @@ pub fn Site.could_step(self, has_cart: Bool, here: Spot, there: Spot) -> Bool {
   here.floor == there.floor or @jobs_at(there).any(id => @jobs[id].carries(has_cart, here))
 }
 
-// Returns stairs or a hoist that the crew can use between the two squares on that day.
+// Returns stairs or a hoist that the crew can use between the two squares on that day. Of several,
+// it's the one listed first in the schedule.
 pub fn Site.carrier(self, day: Day, has_cart: Bool, here: Spot, there: Spot) -> JobId? {
   @jobs_at(there).first_where(id => @jobs[id].is_on(day) and @jobs[id].carries(has_cart, here))
 }

@@ -1,5 +1,6 @@
 // Puts jobs and blockages into words.
 import ./calendar
+import ./detour { Detour }
 import ./grid { Move, Spot }
 import ./job { Day, Job }
 import ./outlook { Blockage }
@@ -59,8 +60,8 @@ pub fn blockage(site: Site, saved: Route, blocked: Blockage) -> List<Text> {
 // The same, with the directions for a detour.
 pub fn blockage_in_full(site: Site, saved: Route, blocked: Blockage) -> List<Text> {
   var sentences = blockage(site, saved, blocked)
-  if blocked.trouble.detour is some(path) {
-    sentences.push("From the gate: {directions(site, blocked.first, saved.has_cart, path)}.")
+  if blocked.trouble.detour is some(way) {
+    sentences.push("From the gate: {directions(site, way)}.")
   }
 
   sentences
@@ -68,7 +69,7 @@ pub fn blockage_in_full(site: Site, saved: Route, blocked: Blockage) -> List<Tex
 
 fn remedy(site: Site, saved: Route, blocked: Blockage) -> Text {
   trouble = blocked.trouble
-  if trouble.detour is some(path) { return "Shortest detour: {detour_length(saved, path)}." }
+  if trouble.detour is some(way) { return "Shortest detour: {detour_length(saved, way.path)}." }
   others = trouble.barriers.filter(id => not trouble.causes.has(id))
   if others.is_empty() { return "Cut off: there's no other way." }
   "Cut off: the other ways are blocked by {causes(site, blocked.first, others)}."
@@ -80,14 +81,13 @@ pub fn detour_length(saved: Route, path: [Spot]) -> Text {
   "{steps(path.size - 1)} ({if extra >= 0 { "+" } else { "" }}{extra})"
 }
 
-// Spells out a way that's open on that day, as in "3 east, up by Goods hoist to Level 2, 1 north".
-pub fn directions(site: Site, day: Day, has_cart: Bool, path: [Spot]) -> Text {
+// Spells out a detour, as in "3 east, up by Goods hoist to Level 2, 1 north".
+pub fn directions(site: Site, way: Detour) -> Text {
   // Each leg is a run of steps in one direction, by one job if it climbs.
   var legs = List<Leg>()
-  for at in 1..path.size {
-    (here, there) = (path[at - 1], path[at])
+  for at, carrier in way.carriers {
+    (here, there) = (way.path[at], way.path[at + 1])
     move = Move.all.first_where(it => here.after(it) == there) else panic("a way has no jumps")
-    carrier = if move.floors == 0 { none } else { site.carrier(day, has_cart, here, there) }
     if edit legs.last() is some(leg) and leg.move == move and leg.carrier == carrier {
       leg.count += 1
       leg.end = there

@@ -26,7 +26,7 @@ test "directions join the steps that go one way, and name what a climb is by" {
   site = site_of("floor A\nG..\nfloor B\n...\nfloor C\n...\nfloor D\n...", [
     "Gone,hoist,0,0,A..D,3,1", "Low,hoist,1,1,A..C,3,1", "High,stairs,1,1,C..D,3,1",
   ])
-  expect directions(site, 1, false, route_of(site, "eeuuuw").path)
+  expect directions(site, Detour.along(site, 1, false, route_of(site, "eeuuuw").path))
     == "2 east, up by Low to C, up by High to D, 1 west"
 }
 
