@@ -1,14 +1,9 @@
 # Notes
 
 ## Open questions
-- **Does a crew work on every day of the schedule?** The spec says "daily routes", so a route is
-  checked on every calendar day, weekends included. A crew that only starts in June is still
-  reported as cut off in March.
-- **Where is a crew's work?** It's taken to be where the saved walk ends. A detour runs from the
-  gate to there, and needn't pass any other place that the walk did.
-- **Does "over stairs" include crossing their square on the level?** The safer reading is used: a
-  cart can't enter a square on which stairs stand, so new stairs in a corridor block a cart's route.
-- **Can a hoist pass a landing that's closed?** The safer reading is used: it can't.
+- **Are two lines of the schedule with the same name one hoist?** They're taken to be two jobs. So a
+  new blockage begins when a detour's climb passes from one to the other, though the directions read
+  the same.
 
 ## Rules that must always hold
 1. A closure applies on every day from its first through its last, and on no others.
@@ -24,6 +19,11 @@
    hoists, are one blockage.
 
 ## Other rules
+- A route is checked on every calendar day of the schedule, weekends included.
+- A crew's work is where its walk ends. A detour runs from the gate to there, and needn't pass any
+  other place that the walk did.
+- A cart can't enter a square on which stairs stand, even on the level.
+- A hoist can't pass a closed landing.
 - The schedule runs from its earliest job's first day to its latest one's last. The program opens on
   the first, and the date stops at both ends. Weeks begin on Monday, and count from the first.
 - Stairs and hoists come only from the schedule, so a permanent one needs dates that span it.

@@ -50,6 +50,12 @@ test "where two jobs would serve a climb, the one listed first is named" {
     == detour("2, 8–10", by_hired_hoist) + detour("2–4, 11–28", by_core_stair)
 }
 
+test "two lines of the schedule are two jobs, even with the same name" {
+  rehired = core_stair.replace("Core stair,stairs", "Hired hoist,hoist")
+  expect blockages(site_of(block_floors, [goods_hoist, hired_hoist, rehired]))
+    == detour("2, 8–14", by_hired_hoist) + detour("3–4, 15–28", by_hired_hoist)
+}
+
 test "new stairs that the directions don't name split no blockage" {
   site = site_of(block_floors, [goods_hoist, hired_hoist.replace("03-14", "03-28"), core_stair])
   expect blockages(site) == detour("2–4, 8–28", by_hired_hoist)
