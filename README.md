@@ -64,6 +64,10 @@ open. Other routes are flagged, and get no blockages. src/rules.stet has the ter
 - A detour can be walked on every day of its blockage, enters no closure, and no way is shorter. A
   crew is called cut off only if there's no way at all, and then every way that other dates would
   open is broken by one of the jobs that are named.
+- For each floor that a detour goes up or down, it has stairs or a hoist that the crew can use there
+  on every day of its blockage, and on none of those days would a job listed earlier serve.
+- Two blockages with no day between them differ in the lists of jobs that they blame, in their
+  detours' squares, or in the stairs or hoist for some climb.
 - A cart's detour touches no stairs, and changes floor only in a hoist. With a cart, the worker
   takes no new step onto or up stairs, and he can't take the cart if his walk so far went over any.
 - Stepping the date, or going to a date or a blockage, leaves the worker's walk as it was.
@@ -71,7 +75,9 @@ open. Other routes are flagged, and get no blockages. src/rules.stet has the ter
 
 ## What's only tested
 - Reading the files. Generated sites are written out, read and compared with a slow model.
-- The keys, the map, the chart, and putting blockages into dates and words.
+- The keys, the map, the chart, and putting blockages into dates and words. On generated sites, the
+  model follows each detour's written directions on every day that they're given for.
+- That a blockage is never split just because the same jobs are blamed in another order.
 - That the jobs named for shutting the other ways to a cut-off crew include no irrelevant ones.
 - That a save loses no route in a crash, a power cut, or when two copies save at once.
 

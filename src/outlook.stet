@@ -51,7 +51,7 @@ pub spec fn is_true_until(site: Site, outlook: Outlook, end: Int) -> Bool {
   route = outlook.route
   blockages = outlook.blockages
   outlook.fits == fits(site, route)
-    and (every i in 1..blockages.size { blockages[i - 1].last < blockages[i].first })
+    and (every i in 1..blockages.size { are_separate(blockages[i - 1], blockages[i]) })
     and (every blockage in blockages {
       site.first_day <= blockage.first
         and blockage.last < end
@@ -67,6 +67,12 @@ pub spec fn is_true_until(site: Site, outlook: Outlook, end: Int) -> Bool {
     }
 }
 
+// Either there's a day between the two, or they touch and something has changed.
+spec fn are_separate(earlier: Blockage, later: Blockage) -> Bool {
+  earlier.last + 1 < later.first
+    or (earlier.last + 1 == later.first and earlier.trouble != later.trouble)
+}
+
 pub spec fn fits(site: Site, route: Route) -> Bool {
   rules.could_be_way(site.plan, site.jobs, route.has_cart, route.path)
 }
@@ -75,7 +81,8 @@ pub spec fn is_open(site: Site, route: Route, day: Int) -> Bool {
   rules.is_way(site.plan, site.jobs, day, route.has_cart, route.path)
 }
 
-// The route is broken on that day, by just these jobs, and the detour is the shortest and is safe.
+// The route is broken on that day, by just these jobs. The detour is the shortest, is safe, and
+// climbs by stairs and hoists that are there.
 pub spec fn is_trouble(site: Site, route: Route, day: Int, trouble: Trouble) -> Bool {
   work = route.path[route.path.size - 1]
   not is_open(site, route, day)
@@ -83,6 +90,8 @@ pub spec fn is_trouble(site: Site, route: Route, day: Int, trouble: Trouble) -> 
     and rules.are_causes(site.jobs, day, route.has_cart, route.path, trouble.causes)
     and if trouble.detour is some(way) {
       rules.is_shortest(site.plan, site.jobs, day, route.has_cart, work, way.path)
+        and rules.are_carriers(site.jobs, day, route.has_cart, way.path, way.carriers)
+        and trouble.barriers.is_empty()
         and rules.avoids_closures(site.jobs, day, way.path)
         and (not route.has_cart or rules.avoids_stairs(site.jobs, day, way.path))
     } else {

@@ -125,6 +125,40 @@ pub spec fn is_shortest(
     }
 }
 
+// The job takes the crew between these squares on that day, and none that's listed before it does.
+pub spec fn is_first_carrier(
+  jobs: [Job],
+  day: Int,
+  has_cart: Bool,
+  here: Spot,
+  there: Spot,
+  id: Size,
+) -> Bool {
+  id < jobs.size
+    and applies(jobs[id], day)
+    and carries(jobs[id], has_cart, here, there)
+    and every earlier in 0..id {
+      not (applies(jobs[earlier], day) and carries(jobs[earlier], has_cart, here, there))
+    }
+}
+
+// Each step of the path that changes floor has its first carrier, and no other step has one.
+pub spec fn are_carriers(
+  jobs: [Job],
+  day: Int,
+  has_cart: Bool,
+  path: [Spot],
+  ids: [Size?],
+) -> Bool {
+  ids.size == path.size - 1 and every i, carrier in ids {
+    if path[i].floor == path[i + 1].floor {
+      carrier is none
+    } else {
+      carrier is some(id) and is_first_carrier(jobs, day, has_cart, path[i], path[i + 1], id)
+    }
+  }
+}
+
 // The harm, put without the rules above: the path touches no stairs, and only changes floor in a
 // hoist.
 pub spec fn avoids_stairs(jobs: [Job], day: Int, path: [Spot]) -> Bool {

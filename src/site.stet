@@ -31,6 +31,7 @@ spec fn lists_jobs_at(jobs: [Job], spot: Spot, ids: [JobId]) -> Bool {
     and every id, job in jobs {
       if rules.is_inside(job, spot) { ids.has(id) }
     }
+    and ids.is_sorted()
 }
 
 pub fn Site.new(take plan: Plan, take jobs: Jobs) -> Site {
@@ -145,6 +146,10 @@ pub fn Site.could_step(self, has_cart: Bool, here: Spot, there: Spot) -> Bool {
 // Returns stairs or a hoist that the crew can use between the two squares on that day. Of several,
 // it's the one listed first in the schedule.
 pub fn Site.carrier(self, day: Day, has_cart: Bool, here: Spot, there: Spot) -> JobId? {
+  claim if result is some(id) {
+    rules.is_first_carrier(@jobs, day, has_cart, here, there, id)
+  }
+
   @jobs_at(there).first_where(id => @jobs[id].is_on(day) and @jobs[id].carries(has_cart, here))
 }
 
