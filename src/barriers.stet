@@ -83,7 +83,13 @@ fn look_around(
     }
 
     if reach.has(here) {
-      add_new(edit ids, site.obstacles(reach.day, reach.has_cart, here, there))
+      obstacles = site.obstacles(reach.day, reach.has_cart, here, there)
+
+      // Something stops this step, or the search would have taken it. Saying so steadies the proof.
+      prove not rules.may_step(site.plan, site.jobs, reach.day, reach.has_cart, here, there)
+      prove not obstacles.is_empty()
+      add_new(edit ids, obstacles)
+      prove ids.has(obstacles[0])
     } else {
       beyond.add(here)
       pending.push(here)

@@ -20,14 +20,50 @@ pub fn period(first: Day, last: Day) -> Text {
   "{format("%-d %b %Y", first)}–{end}"
 }
 
+// Day 4 was Monday 5 January 1970.
+spec fn is_monday(day: Int) -> Bool { (day - 4) % 7 == 0 }
+
 // Weeks begin on Monday, and the one that has `start` in it is week 1.
-pub fn week(start: Day, day: Day) -> Int { (monday(day) - monday(start)) / 7 + 1 }
+pub spec fn is_in_week(start: Int, week: Int, day: Int) -> Bool {
+  any back in 0..7 {
+    is_monday(start - back) and 7 * (week - 1) <= day - (start - back) < 7 * week
+  }
+}
+
+pub fn week(start: Day, day: Day) -> Int {
+  claim every number: Int { is_in_week(start, number, day) == (number == result) }
+
+  (monday(day) - monday(start)) / 7 + 1
+}
+
+// Returns the week's Monday and its Sunday.
+pub fn days_of_week(start: Day, week: Int) -> (Int, Int) {
+  claim every day: Int {
+    is_in_week(start, week, day) == (result.0 <= day <= result.1)
+  }
+
+  first = monday(start) + 7 * (week - 1)
+  (first, first + 6)
+}
 
 // Day 0 was a Thursday.
-pub fn monday(day: Day) -> Int { day - (day + 3).floor_mod(7) }
+fn monday(day: Day) -> Int {
+  claim is_monday(result) and day - 7 < result <= day
+
+  day - (day + 3).floor_mod(7)
+}
 
 expect date(0) == "Thu 1 Jan 1970"
 expect period(0, 0) == "1 Jan 1970" and period(0, 4) == "1–5 Jan 1970"
 expect period(0, 31) == "1 Jan–1 Feb 1970" and period(-1, 0) == "31 Dec 1969–1 Jan 1970"
 expect [0, 3, 4, 10, 11].map(day => week(0, day)) == [1, 1, 2, 2, 3]
 expect week(-4, -3) == 2
+expect days_of_week(0, 1) == (-3, 3) and days_of_week(4, 2) == (11, 17)
+
+test "a week runs from a day that's printed as Monday to one that's printed as Sunday" (
+  start: i16,
+  number: u8,
+) {
+  (first, last) = days_of_week(start, number)
+  expect date(first).starts_with("Mon") and date(last).starts_with("Sun")
+}

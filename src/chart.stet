@@ -44,10 +44,9 @@ pub fn draw(edit frame: Frame, app: App) {
     name.put(0, 0, outlooks[crew].route.crew, Style { reverse: is_selected })
     frame.put_frame(0, y, name)
     for week in start..end {
-      monday = calendar.monday(site.first_day) + 7 * week
-      status = outlooks[crew].worst_status(monday, monday + 6)
-      is_marked =
-        is_selected and blocked is some(it) and it.first <= monday + 6 and monday <= it.last
+      (monday, sunday) = calendar.days_of_week(site.first_day, week + 1)
+      status = outlooks[crew].worst_status(monday, sunday)
+      is_marked = is_selected and blocked is some(it) and it.first <= sunday and monday <= it.last
       text = symbol(status).repeat(if status is :clear { 1 } else { max(width - 1, 1) })
       frame.put(weeks.x(week), y, text, Style { ..status_style(status), reverse: is_marked })
     }
@@ -60,7 +59,7 @@ fn draw_headings(edit frame: Frame, app: App, weeks: Weeks) {
   frame.put(0, 1, "Week", faint)
   first_day = app.site.first_day
   for week in weeks.start..weeks.end by "28 Feb ".size.ceil_div(weeks.width) {
-    label = calendar.short_date(max(calendar.monday(first_day) + 7 * week, first_day))
+    label = calendar.short_date(max(calendar.days_of_week(first_day, week + 1).0, first_day))
     if weeks.x(week) + label.size <= frame.columns { frame.put(weeks.x(week), 0, label, faint) }
   }
 

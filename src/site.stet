@@ -19,6 +19,8 @@ pub type Site {
 }
   claim @first_day <= @last_day
   claim every job in @jobs { @first_day <= job.first and job.last <= @last_day }
+  claim (any job in @jobs { job.first == @first_day })
+    and any job in @jobs { job.last == @last_day }
   claim every spot: Spot {
     (@squares.get(spot) is some(some(_))) == rules.is_ground(@plan, spot)
   }

@@ -11,6 +11,10 @@ fn days_when(holds: fn(Day) -> Bool) -> List<Int> {
 
 test "the schedule runs from its earliest job to its latest" {
   expect yard().first_day == 0 and yard().last_day == 9
+  site = samples.site_of("floor A\nG.", [
+    "Mid,trench,4,5,A,2,1", "Long,crane,3,9,A,2,1", "Late,crane,6,7,A,2,1",
+  ])
+  expect site.first_day == 3 and site.last_day == 9
 }
 
 test "a closure shuts its own squares on its own days, with or without a cart" {
