@@ -22,6 +22,16 @@ pub data Trouble {
 pub data Outlook { route: Route, fits: Bool, blockages: List<Blockage> = [] }
 
 pub fn Outlook.blockage_on(self, day: Day) -> read Blockage? {
+  claim every site: Site {
+    if is_true(site, self) and @fits and site.first_day <= day <= site.last_day {
+      match result {
+        some(blockage) =>
+          blockage.first <= day <= blockage.last and is_trouble(site, @route, day, blockage.trouble)
+        none => is_open(site, @route, day)
+      }
+    }
+  }
+
   @blockages.first_where(blockage => blockage.first <= day <= blockage.last)
 }
 
@@ -37,7 +47,15 @@ pub fn Blockage.status(self) -> Status {
   if @trouble.detour is none { :cut_off } else { :detour }
 }
 
+// Days that are outside the schedule don't count.
 pub fn Outlook.worst_status(self, first: Int, last: Int) -> Status {
+  require first <= last
+  claim every site: Site {
+    if is_true(site, self) {
+      is_worst_status(site, @route, max(first, site.first_day), min(last, site.last_day), result)
+    }
+  }
+
   if not @fits { return :no_route }
   statuses = @blockages.filter_map(blockage => {
     if blockage.first <= last and first <= blockage.last { blockage.status() } else { none }
@@ -46,8 +64,37 @@ pub fn Outlook.worst_status(self, first: Int, last: Int) -> Status {
   statuses.max_by(status => Int(status)) else :clear
 }
 
+// This goes by the site alone, and not by any blockage.
+pub spec fn is_worst_status(
+  site: Site,
+  route: Route,
+  first: Int,
+  last: Int,
+  status: Status,
+) -> Bool {
+  is_ever_broken = any day in first..=last { not is_open(site, route, day) }
+  is_ever_cut_off = any day in first..=last { is_cut_off(site, route, day) }
+  match status {
+    :clear => fits(site, route) and not is_ever_broken
+    :detour => fits(site, route) and is_ever_broken and not is_ever_cut_off
+    :cut_off => fits(site, route) and is_ever_cut_off
+    :no_route => not fits(site, route)
+  }
+}
+
+// No way at all leads to the crew's work.
+spec fn is_cut_off(site: Site, route: Route, day: Int) -> Bool {
+  work = route.path[route.path.size - 1]
+  rules.is_shortest(site.plan, site.jobs, day, route.has_cart, work, none)
+}
+
+// The outlook tells the truth about every day of the schedule.
+pub spec fn is_true(site: Site, outlook: Outlook) -> Bool {
+  is_true_until(site, outlook, site.last_day + 1)
+}
+
 // The blockages are in order, and tell the truth about each day before `end`.
-pub spec fn is_true_until(site: Site, outlook: Outlook, end: Int) -> Bool {
+spec fn is_true_until(site: Site, outlook: Outlook, end: Int) -> Bool {
   route = outlook.route
   blockages = outlook.blockages
   outlook.fits == fits(site, route)
@@ -104,9 +151,7 @@ pub spec fn is_trouble(site: Site, route: Route, day: Int, trouble: Trouble) -> 
 // are shared among the cores.
 pub fn survey(site: Site, routes: [Route]) -> List<Outlook> {
   claim result.size == routes.size
-  claim every i, outlook in result {
-    outlook.route == routes[i] and is_true_until(site, outlook, site.last_day + 1)
-  }
+  claim every i, outlook in result { outlook.route == routes[i] and is_true(site, outlook) }
 
   var outlooks = routes.map(route => Outlook { route, fits: route.fits(site) })
   stretches = site.stretches()

@@ -38,3 +38,16 @@ test "a schedule can run from the first date there is to the last" {
   expect summary(site, route_of(site, "e"))
     == [(-719528, -719528, [0], none), (2932896, 2932896, [1], none)]
 }
+
+test "a run of days has the status of its worst, wherever in the run that falls" {
+  [masons, walled] =
+    survey(yard(), [route_of(yard(), "eee"), route_of(yard(), "es")]) else panic("two")
+  expect [(-3, 2), (7, 13)].all(((first, last)) => masons.worst_status(first, last) is :clear)
+  expect [(-3, 3), (3, 4), (6, 12)].all(
+    ((first, last)) => masons.worst_status(first, last) is :detour
+  )
+  expect [(5, 5), (3, 5), (5, 6), (0, 9)].all(
+    ((first, last)) => masons.worst_status(first, last) is :cut_off
+  )
+  expect walled.worst_status(0, 9) is :no_route
+}
