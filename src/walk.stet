@@ -11,21 +11,40 @@ pub type Walk {
   pub readonly steps: List<Step> = [],
   pub readonly has_cart: Bool = false,
 }
+  // Each step starts where the one before it ended.
+  claim every i, step in @steps {
+    step.start == if i == 0 { @gate } else { @steps[i - 1].end }
+  }
+
+// The path is the gate, and then the end of each step.
+pub spec fn is_path_of(walk: Walk, path: [Spot]) -> Bool {
+  path.size == walk.steps.size + 1
+    and path[0] == walk.gate
+    and every i, step in walk.steps { path[i] == step.start and path[i + 1] == step.end }
+}
 
 pub fn Walk.new(gate: Spot) -> Walk { Walk { gate } }
 
 pub fn Walk.position(self) -> Spot { @steps.last()?.end else @gate }
 
 // Returns every square that he has stood on, in order, beginning with the gate.
-pub fn Walk.path(self) -> List<Spot> { [@gate] + @steps.map(step => step.end) }
+pub fn Walk.path(self) -> List<Spot> {
+  claim is_path_of(self, result) and result.last() == @position()
+
+  [@gate] + @steps.map(step => step.end)
+}
 
 // Returns false, and leaves him where he is, if the way is shut.
 pub fn Walk.step(edit self, site: Site, day: Day, move: Move) -> Bool {
-  spec target = (old self).position().after(move)
-  claim result
-    == rules.may_step(site.plan, site.jobs, day, @has_cart, (old self).position(), target)
+  spec origin = (old self).position()
+  spec target = origin.after(move)
+  claim result == rules.may_step(site.plan, site.jobs, day, @has_cart, origin, target)
   claim if result { @position() == target } else { self == old self }
-  claim @has_cart == old @has_cart
+  claim if result {
+    @steps == old @steps + [Step { start: origin, end: target, day }]
+  }
+
+  claim @has_cart == old @has_cart and @gate == old @gate
 
   start = @position()
   end = start.after(move)
@@ -35,9 +54,20 @@ pub fn Walk.step(edit self, site: Site, day: Day, move: Move) -> Bool {
 }
 
 // Returns false if there's no step to take back.
-pub fn Walk.undo_step(edit self) -> Bool { @steps.pop() is not none }
+pub fn Walk.undo_step(edit self) -> Bool {
+  claim result == not (old @steps).is_empty()
+  claim @steps == (old @steps)[..max((old @steps).size - 1, 0)]
+  claim if (old @steps).last() is some(undone) { @position() == undone.start }
+  claim @has_cart == old @has_cart and @gate == old @gate
 
-pub fn Walk.restart(edit self) { @steps.clear() }
+  @steps.pop() is not none
+}
+
+pub fn Walk.restart(edit self) {
+  claim @steps.is_empty() and @has_cart == old @has_cart and @gate == old @gate
+
+  @steps.clear()
+}
 
 // He can take the cart at any point, as long as he could have pushed it all the way here.
 pub fn Walk.take_cart(edit self, site: Site) -> Bool {
@@ -45,11 +75,15 @@ pub fn Walk.take_cart(edit self, site: Site) -> Bool {
     rules.may_step(site.plan, site.jobs, step.day, true, step.start, step.end)
   }
 
-  claim @has_cart == (result or old @has_cart) and @steps == old @steps
+  claim @has_cart == (result or old @has_cart) and @steps == old @steps and @gate == old @gate
 
   if not @steps.all(step => site.can_step(step.day, true, step.start, step.end)) { return false }
   @has_cart = true
   true
 }
 
-pub fn Walk.leave_cart(edit self) { @has_cart = false }
+pub fn Walk.leave_cart(edit self) {
+  claim not @has_cart and @steps == old @steps and @gate == old @gate
+
+  @has_cart = false
+}
