@@ -39,7 +39,8 @@
 - A worker whom a closure has come down on stays there, with a warning. He can step to any open
   square next to him. Backspace takes a step back whatever has closed since.
 - The date may change during a walk, so a saved route needn't be open on any one day.
-- A route can't end at the gate. A crew has one route, and case is ignored in its name.
+- A route can't end at the gate. A crew has one route, and case is ignored in its name. If
+  routes.json is edited to give a crew two, both are shown until one is deleted.
 - A route that no date could open, because the files were edited after it was saved, is kept and
   shown as "no route" until it's walked again.
 - The program won't start on a file with a mistake, and says where it is. That includes a schedule

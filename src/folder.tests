@@ -28,6 +28,14 @@ test "only the route that the user saw is replaced or deleted" {
   expect delete_route(".", first) == [second]
 }
 
+test "two routes that were put in the file for one crew are kept, until one is deleted" {
+  (first, second) = (route("Masons", "e"), route("masons", "s"))
+  io.save("routes.json", json.encode(Roster { routes: [first, second] }))
+  expect load_routes(".") == [first, second]
+  expect save_route(".", route("Masons", "ee"), first) == [route("Masons", "ee"), second]
+  expect delete_route(".", second) == [route("Masons", "ee")]
+}
+
 test "a file that can't be read is left alone" {
   damaged = each(
     "shopping list",
