@@ -41,19 +41,39 @@ pub fn load_routes(folder: Path) -> List<Route> {
 
 // Returns all the routes that the file now holds, which may include some from another user.
 pub fn save_route(folder: Path, route: Route, replacing: Route?) -> List<Route> {
+  claim before encode(now) {
+    now.routes.has(route) and last decode returned was and keeps_all_but(was, now, replacing)
+  }
+
+  claim if succeeds {
+    result.has(route) and last encode(now) returned _ and result == now.routes
+  }
+
   change_roster(folder, (edit saved) => saved.put(route, replacing))
 }
 
 pub fn delete_route(folder: Path, route: Route) -> List<Route> {
+  claim before encode(now) {
+    not now.routes.has(route) and last decode returned was and keeps_all_but(was, now, route)
+  }
+
+  claim if succeeds {
+    not result.has(route) and last encode(now) returned _ and result == now.routes
+  }
+
   change_roster(folder, (edit saved) => saved.remove(route))
+}
+
+spec fn keeps_all_but(was: Roster, now: Roster, given_up: Route?) -> Bool {
+  every kept in was.routes { now.routes.has(kept) or given_up == kept }
 }
 
 fn change_roster<E>(folder: Path, change: readonly fn(edit Roster) fails E) -> List<Route> {
   var saved = Roster {}
   io.update("{folder}/routes.json", wait: save_wait, contents => {
-    saved = if contents is some(bytes) { decode(bytes) } else { Roster {} }
+    saved = decode(contents)
     change(edit saved)
-    "{json.encode(saved)}\n".into_bytes()
+    encode(saved)
   }) catch io.Error(e) {
     fail FileProblem { message: "{e.unquoted()}" }
   }
@@ -61,6 +81,14 @@ fn change_roster<E>(folder: Path, change: readonly fn(edit Roster) fails E) -> L
   saved.routes
 }
 
-fn decode(contents: [u8]) -> Roster {
-  json.decode_saved<Roster>(contents) catch e { fail FileProblem { message: "routes.json: {e}" } }
+fn encode(saved: Roster) -> List<u8> {
+  claim decode(result) == saved
+
+  "{json.encode(saved)}\n".into_bytes()
+}
+
+// `contents` is none if there's no file yet.
+fn decode(contents: [u8]?) -> Roster {
+  bytes = contents else return Roster {}
+  json.decode_saved<Roster>(bytes) catch e { fail FileProblem { message: "routes.json: {e}" } }
 }

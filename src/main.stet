@@ -13,6 +13,9 @@ import ./outlook
 import ./report_text
 import ./view
 
+// Nothing else writes a file, and these two have their own claims about which routes they keep.
+claim never uses files except [files.read, folder.save_route, folder.delete_route]
+
 // Walks a building site on any date in its schedule. FOLDER holds floors.txt and schedule.csv,
 // and the routes that you save are kept there in routes.json.
 data Options {
