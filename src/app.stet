@@ -16,21 +16,34 @@ pub type Screen = site | report
 pub type Dialog = keys | go_to_date | name_crew | replace_route(Route) | delete_route(Route)
 
 // The state is copied at each key, so its large parts are frozen.
-pub data App {
-  site: Frozen<Site>,
-  outlooks: Frozen<List<Outlook>>,  // One for each saved route.
-  selected_crew: Size? = none,
-  screen: Screen = :site,
-  blockage_row: Size = 0,  // The report's selected row.
-  day: Day,
-  walk: Walk,
-  camera: Spot,  // The map shows this square's floor, and is scrolled to it.
-  dialog: Dialog? = none,
-  typed: Text = "",   // What has been typed into the dialog.
-  notice: Text = "",  // The answer to the last key.
+pub type App {
+  pub readonly site: Frozen<Site>,
+  pub readonly outlooks: Frozen<List<Outlook>>,  // One for each saved route.
+  pub selected_crew: Size? = none,
+  pub screen: Screen = :site,
+  pub blockage_row: Size = 0,  // The report's selected row.
+  pub readonly day: Day,
+  pub readonly walk: Walk,
+  pub camera: Spot,  // The map shows this square's floor, and is scrolled to it.
+  pub dialog: Dialog? = none,
+  pub typed: Text = "",   // What has been typed into the dialog.
+  pub notice: Text = "",  // The answer to the last key.
+}
+  claim every held in @outlooks.value { outlook.is_true(@site.value, held) }
+  claim @site.first_day <= @day <= @site.last_day
+  claim walk.is_on_site(@site.value, @walk)
+  claim every method { @day == old @day or @walk == old @walk }
+
+// There's an outlook for each of these routes, in their order, and for no other.
+spec fn shows(app: App, routes: [Route]) -> Bool {
+  app.outlooks.value.size == routes.size
+    and every i, held in app.outlooks.value { held.route == routes[i] }
 }
 
 pub fn App.new(take site: Site, routes: [Route]) -> App {
+  claim result.site.value == site and shows(result, routes)
+  claim result.day == site.first_day and result.walk.steps.is_empty()
+
   App {
     outlooks: Frozen.of(outlook.survey(site, routes)),
     day: site.first_day,
@@ -48,6 +61,7 @@ pub fn App.open(edit self, dialog: Dialog) {
 // Steps the date forward or back, as far as the schedule goes.
 pub fn App.step_date(edit self, days: Int) {
   claim @walk == old @walk
+  claim @day == max(@site.first_day, min(old @day + days, @site.last_day))
 
   wanted = @day + days
   @day = wanted.clamp(@site.first_day, @site.last_day)
@@ -158,6 +172,8 @@ pub fn App.ask_to_save(edit self) {
 
 // Saves the walk for the crew whose name was typed. After a failure, the dialog stays open.
 pub fn App.save_walk(edit self, site_folder: Path, replacing: Route?) {
+  claim every folder.save_route(_, _, _) returned routes { shows(self, routes) }
+
   crew = unicode.trim(@typed)
   if not mistake.is_name(crew) { return @notice.add("Type the crew's name.") }
   walked = Route { crew, has_cart: @walk.has_cart, path: @walk.path() }
@@ -182,6 +198,8 @@ pub fn App.ask_to_delete(edit self) {
 }
 
 pub fn App.delete_route(edit self, site_folder: Path, saved: Route) {
+  claim every folder.delete_route(_, _) returned routes { shows(self, routes) }
+
   routes = folder.delete_route(site_folder, saved) catch folder.FileProblem(problem) {
     return @notice.add("Not deleted: {problem.message}")
   }
@@ -198,6 +216,8 @@ pub fn App.delete_route(edit self, site_folder: Path, saved: Route) {
 
 // A survey of a large site takes a while, so only the routes that are new get one.
 fn App.set_routes(edit self, routes: [Route]) {
+  claim shows(self, routes)
+
   known = @outlooks.value
   fresh = outlook.survey(@site.value, routes.filter(it => not known.any(seen => seen.route == it)))
   surveyed = known + fresh

@@ -16,6 +16,13 @@ pub type Walk {
     step.start == if i == 0 { @gate } else { @steps[i - 1].end }
   }
 
+// He set out from the site's gate, and each step was open on its day, to the load that he has now.
+pub spec fn is_on_site(site: Site, walk: Walk) -> Bool {
+  walk.gate == site.plan.gate and every step in walk.steps {
+    rules.may_step(site.plan, site.jobs, step.day, walk.has_cart, step.start, step.end)
+  }
+}
+
 // The path is the gate, and then the end of each step.
 pub spec fn is_path_of(walk: Walk, path: [Spot]) -> Bool {
   path.size == walk.steps.size + 1
