@@ -8,8 +8,9 @@ import ./mistake
 import ./outlook { Blockage, Outlook }
 import ./roster
 import ./route { Route }
+import ./rules
 import ./site { Site }
-import ./walk { Walk }
+import ./walk { Step, Walk }
 import ./wording
 
 pub type Screen = site | report
@@ -82,6 +83,14 @@ pub fn App.go_to_typed_date(edit self) {
 }
 
 pub fn App.move_worker(edit self, move: Move) {
+  spec origin = (old @walk).position()
+  spec target = origin.after(move)
+  claim if rules.may_step(@site.plan, @site.jobs, @day, @walk.has_cart, origin, target) {
+    @walk.steps == old @walk.steps + [Step { start: origin, end: target, day: @day }]
+  } else {
+    @walk == old @walk
+  }
+
   if not @walk.step(@site.value, @day, move) { @notice = @why_not(move) }
   @camera = @walk.position()
 }
@@ -172,7 +181,19 @@ pub fn App.ask_to_save(edit self) {
 
 // Saves the walk for the crew whose name was typed. After a failure, the dialog stays open.
 pub fn App.save_walk(edit self, site_folder: Path, replacing: Route?) {
+  claim folder.save_route.calls.size
+    == if mistake.is_name(unicode.trim(old @typed)) { 1 } else { 0 }
+  claim before folder.save_route(_, saving, agreed) {
+    walk.is_path_of(old @walk, saving.path)
+      and saving.has_cart == old @walk.has_cart
+      and saving.crew == unicode.trim(old @typed)
+      and agreed == replacing
+  }
+
+  // A walk that has just been saved is never shown as "no route".
+  claim before folder.save_route(_, saving, _) { outlook.fits(old @site.value, saving) }
   claim every folder.save_route(_, _, _) returned routes { shows(self, routes) }
+  claim folder.save_route returned _ or @outlooks.value == old @outlooks.value
 
   crew = unicode.trim(@typed)
   if not mistake.is_name(crew) { return @notice.add("Type the crew's name.") }
@@ -199,6 +220,7 @@ pub fn App.ask_to_delete(edit self) {
 
 pub fn App.delete_route(edit self, site_folder: Path, saved: Route) {
   claim every folder.delete_route(_, _) returned routes { shows(self, routes) }
+  claim folder.delete_route returned _ or @outlooks.value == old @outlooks.value
 
   routes = folder.delete_route(site_folder, saved) catch folder.FileProblem(problem) {
     return @notice.add("Not deleted: {problem.message}")

@@ -10,6 +10,7 @@ pub type Plan {
   pub readonly tiles: Grid<Tile>,
   pub readonly gate: Spot,
 }
+  claim @tiles.get(@gate) is some(:ground)
 
 pub fn Plan.is_ground(self, spot: Spot) -> Bool { @tiles.get(spot) is some(:ground) }
 
@@ -79,6 +80,12 @@ fn new_floor_name(name: Str, earlier: [Text], line_number: Int) -> Text {
 }
 
 fn parse_row(line: Str, line_number: Int) -> List<Tile> {
+  claim if succeeds {
+    result.size == line.size and every column, symbol in line.bytes {
+      (result[column] is :ground) == (symbol is '.' | 'G')
+    }
+  }
+
   var row = List<Tile>()
   for symbol in line.bytes {
     row.push(match symbol {
