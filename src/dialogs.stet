@@ -2,6 +2,7 @@
 import time
 import extra/term_ui as ui
 import ./app { App }
+import ./folder
 import ./route { Route }
 import ./styles { faint, strong, warning }
 import ./wording
@@ -25,6 +26,17 @@ const key_help = [
 ]
 
 pub fn show(edit app: App, site_folder: Path) {
+  // A route is only given up when she presses y, in the dialog that asks about that very route.
+  claim before folder.save_route(_, _, replacing) {
+    if replacing is some(lost) {
+      old app.dialog == some(:replace_route(lost)) and last is_agreed returned true
+    }
+  }
+
+  claim before folder.delete_route(_, lost) {
+    old app.dialog == some(:delete_route(lost)) and last is_agreed returned true
+  }
+
   match app.dialog {
     none => {}
     some(:keys) => keys_dialog(edit app)
@@ -71,7 +83,7 @@ fn crew_dialog(edit app: App, site_folder: Path) {
 fn replace_dialog(edit app: App, site_folder: Path, saved: Route) {
   ui.dialog("replace", "Replace this route?", () => {
     ui.text(wording.route(app.site.value, saved, separator: "\n"))
-    if ui.is_pressed(:char('y')) { app.save_walk(site_folder, saved) }
+    if is_agreed() { app.save_walk(site_folder, saved) }
     footer(edit app, "y replace")
   })
 }
@@ -79,10 +91,12 @@ fn replace_dialog(edit app: App, site_folder: Path, saved: Route) {
 fn delete_dialog(edit app: App, site_folder: Path, saved: Route) {
   ui.dialog("delete", "Delete this route?", () => {
     ui.text(wording.route(app.site.value, saved, separator: "\n"))
-    if ui.is_pressed(:char('y')) { app.delete_route(site_folder, saved) }
+    if is_agreed() { app.delete_route(site_folder, saved) }
     footer(edit app, "y delete")
   })
 }
+
+fn is_agreed() -> Bool { ui.is_pressed(:char('y')) }
 
 fn footer(edit app: App, keys: Str) {
   if not app.notice.is_empty() { ui.text(app.notice, style: warning) }

@@ -8,6 +8,7 @@ import system
 import terminal
 import extra/term_ui as ui
 import ./app { App }
+import ./dialogs
 import ./folder
 import ./outlook
 import ./report_text
@@ -15,6 +16,10 @@ import ./view
 
 // Nothing else writes a file, and these two have their own claims about which routes they keep.
 claim never uses files except [files.read, folder.save_route, folder.delete_route]
+
+// They're only reached through the dialogs, which claim that the user has agreed to any loss.
+claim never uses folder.save_route except [dialogs.show]
+claim never uses folder.delete_route except [dialogs.show]
 
 // Walks a building site on any date in its schedule. FOLDER holds floors.txt and schedule.csv,
 // and the routes that you save are kept there in routes.json.
