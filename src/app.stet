@@ -1,11 +1,12 @@
 // The state of the interface, and what the user can do to it. It knows nothing of the screen.
 import time
 import unicode
+import ./calendar
 import ./folder
 import ./grid { Move, Spot }
 import ./job { Day }
 import ./mistake
-import ./outlook { Blockage, Outlook }
+import ./outlook { Blockage, Outlook, Status }
 import ./roster
 import ./route { Route }
 import ./rules
@@ -128,10 +129,34 @@ pub fn App.toggle_cart(edit self) {
 
 // Says what has closed around the worker since he got here, if anything has.
 pub fn App.danger(self) -> Text? {
+  claim (result is none)
+    == rules.may_stand(@site.plan, @site.jobs, @day, @walk.has_cart, @walk.position())
+
   here = @walk.position()
   obstacles = @site.obstacles(@day, @walk.has_cart, here, here)
   if obstacles.is_empty() { return none }
   "He's standing in {wording.causes(@site.value, @day, obstacles)}."
+}
+
+pub fn App.status_today(self, crew: Size) -> Status {
+  claim outlook.is_worst_status(@site.value, @outlooks.value[crew].route, @day, @day, result)
+
+  @outlooks.value[crew].worst_status(@day, @day)
+}
+
+// Weeks count from 1.
+pub fn App.status_in_week(self, crew: Size, week: Int) -> Status {
+  spec days = calendar.days_of_week(@site.first_day, week)
+  claim outlook.is_worst_status(
+    @site.value,
+    @outlooks.value[crew].route,
+    max(days.0, @site.first_day),
+    min(days.1, @site.last_day),
+    result,
+  )
+
+  (monday, sunday) = calendar.days_of_week(@site.first_day, week)
+  @outlooks.value[crew].worst_status(monday, sunday)
 }
 
 pub fn App.selected_outlook(self) -> read Outlook? { @outlooks.value[try @selected_crew] }
@@ -163,6 +188,7 @@ pub fn App.reported_blockage(self) -> read Blockage? {
 // Leaves the report for the first day of its selected blockage, looking at where the route breaks.
 pub fn App.visit_blockage(edit self) {
   claim @walk == old @walk
+  claim @day == ((old self).reported_blockage()?.first else old @day)
 
   @screen = :site
   day = @reported_blockage()?.first else return

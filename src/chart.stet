@@ -45,7 +45,7 @@ pub fn draw(edit frame: Frame, app: App) {
     frame.put_frame(0, y, name)
     for week in start..end {
       (monday, sunday) = calendar.days_of_week(site.first_day, week + 1)
-      status = outlooks[crew].worst_status(monday, sunday)
+      status = app.status_in_week(crew, week + 1)
       is_marked = is_selected and blocked is some(it) and it.first <= sunday and monday <= it.last
       text = symbol(status).repeat(if status is :clear { 1 } else { max(width - 1, 1) })
       frame.put(weeks.x(week), y, text, Style { ..status_style(status), reverse: is_marked })

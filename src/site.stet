@@ -118,6 +118,18 @@ pub fn Site.jobs_at(self, spot: Spot) -> [JobId] {
 
 // Where jobs overlap, this returns the one that keeps the most people out.
 pub fn Site.job_standing_at(self, day: Day, spot: Spot) -> read Job? {
+  claim if result is some(job) {
+    @jobs.has(job) and rules.applies(job, day) and rules.is_inside(job, spot)
+  }
+
+  claim every job in @jobs {
+    if rules.is_ground(@plan, spot) and rules.applies(job, day) and rules.is_inside(job, spot) {
+      result is some(shown) and every has_cart: Bool {
+        if rules.shuts(job, day, has_cart, spot) { rules.shuts(shown, day, has_cart, spot) }
+      }
+    }
+  }
+
   standing = @jobs_at(spot).filter(id => @jobs[id].is_on(day))
   id = try standing.min_by(
     each_id => (@jobs[each_id].kind.admits(false), @jobs[each_id].kind.admits(true))

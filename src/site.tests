@@ -45,3 +45,11 @@ test "nobody steps through a wall, off the plan, on a diagonal or through a floo
   there = each(spot(2, 2), spot(2, 0), spot(1, 2), spot(4, 1), spot(2, 1), spot(2, 1, floor: 1))
   expect not site.can_step(0, false, spot(2, 1), there)
 }
+
+test "where jobs overlap, a closure stands over stairs, and stairs over a hoist" {
+  site = samples.site_of("floor A\nG.\nfloor B\n..", [
+    "Goods,hoist,0,5,A..B,2,1", "Tower,stairs,1,4,A..B,2,1", "Steel,crane,2,3,A,2,1",
+  ])
+  expect [0, 1, 2, 3, 4, 5, 6].map(day => site.job_standing_at(day, spot(2, 1))?.name else "")
+    == ["Goods", "Tower", "Steel", "Steel", "Tower", "Goods", ""]
+}

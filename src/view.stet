@@ -91,7 +91,7 @@ fn todays_crews(app: App, rows: Size) {
 
   (start, end) = map.visible(app.selected_crew else 0, outlooks.size, rows)
   for at in start..end {
-    status = outlooks[at].worst_status(app.day, app.day)
+    status = app.status_today(at)
     ui.row(gap: 1, () => {
       ui.label(
         outlooks[at].route.crew,
