@@ -2,6 +2,7 @@
 // The proofs start from a site that has been read, so this also covers reading it.
 import random
 import ./outlook
+import ./report_text
 import ./samples
 import ./site { Site }
 import ./wording
@@ -176,11 +177,8 @@ fn World.wander(self, has_cart: Bool, edit rng: random.Rng) -> (Text, List<Place
   var moves = "", path: List<Place> = [gate]
   for _ in 0..rng.below(20) {
     here = path[path.size - 1]
-    choices = @around(here).filter(((_, there)) => {
-      not path.has(there)
-        and (there.2 == here.2 or @tasks.any(task => task.lifts(has_cart, here, there)))
-    })
-
+    choices = @around(here)
+      .filter(((_, there)) => not path.has(there) and @could_step(has_cart, here, there))
     (letter, there) = rng.choice(choices) else break
     moves.add(letter)
     path.push(there)
@@ -196,8 +194,7 @@ test "every day of the survey matches the model" (seed: Int) {
   loads = [false, true, true, false]
   walks = loads.map(has_cart => world.wander(has_cart, edit rng))
   routes = List.filled_by(loads.size, at => samples.route_of(site, walks[at].0, loads[at]))
-  first_day = world.tasks.map(task => task.first).min() else panic("there are tasks")
-  last_day = world.tasks.map(task => task.last).max() else panic("there are tasks")
+  (first_day, last_day) = (world.first_day(), world.last_day())
 
   for at, surveyed in outlook.survey(site, routes) {
     path = walks[at].1
@@ -282,4 +279,128 @@ test "directions hold on every day of their blockage, and none is split needless
       }
     }
   }
+}
+
+// Returns the tasks that a cut-off crew would run into, as it left the part of the site that it can
+// get to for the last time, on some way to its work.
+fn World.barriers(self, day: Int, has_cart: Bool, work: Place) -> List<Int> {
+  if @stoppers(day, has_cart, gate, gate) is some(on_gate) { return on_gate }
+  reached = @flood(gate, (here, there) => @stoppers(day, has_cart, here, there) is none)
+  beyond =
+    @flood(work, (here, there) => not reached.has(there) and @could_step(has_cart, here, there))
+  var found = List<Int>()
+  for here in reached {
+    for (_, there) in @around(here) {
+      if not beyond.has(there) or not @could_step(has_cart, here, there) { continue }
+      for id in @stoppers(day, has_cart, here, there) else [] { found.push_unique(id) }
+    }
+  }
+
+  found
+}
+
+fn World.could_step(self, has_cart: Bool, here: Place, there: Place) -> Bool {
+  here.2 == there.2 or @tasks.any(task => task.lifts(has_cart, here, there))
+}
+
+fn World.flood(self, start: Place, may_step: fn(Place, Place) -> Bool) -> List<Place> {
+  var found: List<Place> = [start], done = 0
+  while done < found.size {
+    here = found[done]
+    for (_, there) in @around(here) {
+      if may_step(here, there) { found.push_unique(there) }
+    }
+
+    done += 1
+  }
+
+  found
+}
+
+// Every day of a world is in January 1970, which began on a Thursday.
+fn period(first: Int, last: Int) -> Text {
+  if first == last { "{first + 1} Jan 1970" } else { "{first + 1}–{last + 1} Jan 1970" }
+}
+
+fn World.week(self, day: Int) -> Int { (day + 3) / 7 - (@first_day() + 3) / 7 + 1 }
+
+fn World.first_day(self) -> Int {
+  @tasks.map(task => task.first).min() else panic("there are tasks")
+}
+
+fn World.last_day(self) -> Int {
+  @tasks.map(task => task.last).max() else panic("there are tasks")
+}
+
+// Says why each of the tasks is in the way on that day.
+fn World.blame(self, day: Int, ids: [Int]) -> List<Text> {
+  phrases = ids.map(id => {
+    task = @tasks[id]
+    reason = if day < task.first {
+      "{task.kind}, not in until {period(task.first, task.first)}"
+    } else if day > task.last {
+      "{task.kind}, gone after {period(task.last, task.last)}"
+    } else {
+      title = task.kind.replace("crane", "crane lift").replace("stairs", "stairs, no carts")
+      "{title}, {period(task.first, task.last)}"
+    }
+
+    "T{id} ({reason})"
+  })
+
+  phrases.sorted()
+}
+
+fn blamed_in(sentence: Str) -> List<Text> {
+  list = sentence.cut_text(" by ").1 else return []
+  list.trim_suffix(".").split_text("; ").map(phrase => "{phrase}").sorted()
+}
+
+test "the printed report has each blocked day once, with its week and just the jobs to blame" (
+  seed: Int,
+) {
+  var rng = random.new(seed), world = random_world(edit rng)
+  if rng.below(2) == 0 { world.add_shafts(edit rng) }
+  site = world.site()
+  for has_cart in [false, true] {
+    (moves, path) = world.wander(has_cart, edit rng)
+    work = path[path.size - 1]
+    surveyed = outlook.survey(site, [samples.route_of(site, moves, has_cart)])
+    report = report_text.write(site, surveyed)
+    var reported = List<Int>()
+    for entry in report.split_text("  Week ").list()[1..] {
+      [heading, blocked_by, remedy, ..] = entry.lines() else panic("the entry is cut short")
+      (weeks, some(dates)) = heading.cut_text(", ") else panic("there are no dates")
+      (first, last) = parse_range(dates.trim_suffix(" Jan 1970"))
+      expect parse_range(weeks) == (world.week(first - 1), world.week(last - 1))
+      for day in first - 1..last {
+        reported.push(day)
+        culprits = world.culprits(day, has_cart, path)
+        expect blamed_in(blocked_by) == world.blame(day, culprits)
+        if world.fewest_steps(day, has_cart, work) is some(count) {
+          expect remedy.trim().starts_with("Shortest detour: {count} step")
+        } else {
+          others = world.barriers(day, has_cart, work).filter(id => not culprits.has(id))
+          expect remedy.trim().starts_with("Cut off: ")
+            and blamed_in(remedy) == world.blame(day, others)
+        }
+      }
+    }
+
+    expect reported
+      == world.days().filter(day => not world.culprits(day, has_cart, path).is_empty())
+  }
+}
+
+// Reads "3" or "3–5".
+fn parse_range(text: Str) -> (Int, Int) {
+  (low, high) = text.cut_text("–")
+  (
+    low.to_int() else panic("that's no number"),
+    (high else low).to_int() else panic("that's no number"),
+  )
+}
+
+fn World.days(self) -> List<Int> {
+  List.filled_by(@last_day() - @first_day() + 1, at => @first_day() + at)
 }
