@@ -7,22 +7,22 @@ import ./samples
 import ./site { Site }
 import ./wording
 
-const side = 4
+pub const side = 4
 const floor_count = 3
 
 // A column, a row and a floor. The gate is at (1, 1, 0).
-type Place = (Int, Int, Int)
+pub type Place = (Int, Int, Int)
 
-data Task { kind: Text, first: Int, last: Int, low: Place, high: Place }
-data World { walls: List<Place>, tasks: List<Task> }
+pub data Task { kind: Text, first: Int, last: Int, low: Place, high: Place }
+pub data World { walls: List<Place>, tasks: List<Task> }
 
-const gate: Place = (1, 1, 0)
+pub const gate: Place = (1, 1, 0)
 
 fn Task.is_at(self, place: Place) -> Bool {
   @low.0 <= place.0 <= @high.0 and @low.1 <= place.1 <= @high.1 and @low.2 <= place.2 <= @high.2
 }
 
-fn Task.blocks(self, day: Int, has_cart: Bool, place: Place) -> Bool {
+pub fn Task.blocks(self, day: Int, has_cart: Bool, place: Place) -> Bool {
   is_in_the_way = @kind == "trench" or @kind == "crane" or (@kind == "stairs" and has_cart)
   is_in_the_way and @is_at(place) and day >= @first and day <= @last
 }
@@ -34,7 +34,7 @@ fn Task.lifts(self, has_cart: Bool, here: Place, there: Place) -> Bool {
     and (@kind == "hoist" or (@kind == "stairs" and not has_cart))
 }
 
-fn World.around(self, place: Place) -> List<(Text, Place)> {
+pub fn World.around(self, place: Place) -> List<(Text, Place)> {
   (x, y, z) = place
   all: List<(Text, Place)> = [
     ("e", (x + 1, y, z)),
@@ -53,7 +53,7 @@ fn World.around(self, place: Place) -> List<(Text, Place)> {
 }
 
 // Returns the tasks that stop a step, or none if nothing does.
-fn World.stoppers(self, day: Int, has_cart: Bool, here: Place, there: Place) -> List<Int>? {
+pub fn World.stoppers(self, day: Int, has_cart: Bool, here: Place, there: Place) -> List<Int>? {
   is_stranded = here.2 != there.2
     and not @tasks.any(task => task.lifts(has_cart, here, there) and task.first <= day <= task.last)
   var found = List<Int>()
@@ -66,7 +66,7 @@ fn World.stoppers(self, day: Int, has_cart: Bool, here: Place, there: Place) -> 
   if found.is_empty() and not is_stranded { none } else { found }
 }
 
-fn World.culprits(self, day: Int, has_cart: Bool, path: [Place]) -> List<Int> {
+pub fn World.culprits(self, day: Int, has_cart: Bool, path: [Place]) -> List<Int> {
   var found = List<Int>(), here = gate
   for there in path {
     for id in @stoppers(day, has_cart, here, there) else [] { found.push_unique(id) }
@@ -76,7 +76,7 @@ fn World.culprits(self, day: Int, has_cart: Bool, path: [Place]) -> List<Int> {
   found.sorted()
 }
 
-fn World.fewest_steps(self, day: Int, has_cart: Bool, work: Place) -> Int? {
+pub fn World.fewest_steps(self, day: Int, has_cart: Bool, work: Place) -> Int? {
   if @stoppers(day, has_cart, gate, gate) is not none { return none }
   var reached: List<Place> = [gate], count = 0
   while not reached.has(work) {
@@ -98,7 +98,7 @@ fn random_place(edit rng: random.Rng) -> Place {
   (1 + rng.below(side), 1 + rng.below(side), rng.below(floor_count))
 }
 
-fn random_world(edit rng: random.Rng) -> World {
+pub fn random_world(edit rng: random.Rng) -> World {
   var tasks = List<Task>(), walls = List<Place>()
   for _ in 0..3 + rng.below(6) {
     kind = ["trench", "crane", "stairs", "hoist", "hoist"][rng.below(5)]
@@ -129,7 +129,7 @@ fn random_world(edit rng: random.Rng) -> World {
 }
 
 // Adds a few shafts, in each of which several stairs and hoists come and go.
-fn World.add_shafts(edit self, edit rng: random.Rng) {
+pub fn World.add_shafts(edit self, edit rng: random.Rng) {
   for _ in 0..3 {
     (x, y, _) = random_place(edit rng)
     @walls.retain(wall => (wall.0, wall.1) != (x, y))
@@ -167,13 +167,13 @@ fn Task.line(self, id: Int) -> Text {
   "T{id},{@kind},{@first},{@last},F{@low.2}..F{@high.2},{@low.0}..{@high.0},{@low.1}..{@high.1}"
 }
 
-fn World.site(self) -> Site {
+pub fn World.site(self) -> Site {
   lines = List.filled_by(@tasks.size, id => @tasks[id].line(id))
   samples.site_of(@floors_text(), lines.map(line => line[..]))
 }
 
 // Wanders wherever some date would allow, and returns the moves and the places.
-fn World.wander(self, has_cart: Bool, edit rng: random.Rng) -> (Text, List<Place>) {
+pub fn World.wander(self, has_cart: Bool, edit rng: random.Rng) -> (Text, List<Place>) {
   var moves = "", path: List<Place> = [gate]
   for _ in 0..rng.below(20) {
     here = path[path.size - 1]
@@ -322,13 +322,13 @@ fn period(first: Int, last: Int) -> Text {
   if first == last { "{first + 1} Jan 1970" } else { "{first + 1}–{last + 1} Jan 1970" }
 }
 
-fn World.week(self, day: Int) -> Int { (day + 3) / 7 - (@first_day() + 3) / 7 + 1 }
+pub fn World.week(self, day: Int) -> Int { (day + 3) / 7 - (@first_day() + 3) / 7 + 1 }
 
-fn World.first_day(self) -> Int {
+pub fn World.first_day(self) -> Int {
   @tasks.map(task => task.first).min() else panic("there are tasks")
 }
 
-fn World.last_day(self) -> Int {
+pub fn World.last_day(self) -> Int {
   @tasks.map(task => task.last).max() else panic("there are tasks")
 }
 
@@ -401,6 +401,6 @@ fn parse_range(text: Str) -> (Int, Int) {
   )
 }
 
-fn World.days(self) -> List<Int> {
+pub fn World.days(self) -> List<Int> {
   List.filled_by(@last_day() - @first_day() + 1, at => @first_day() + at)
 }

@@ -1,0 +1,208 @@
+// Types generated keys on generated sites, and after each compares the screen and the disk with the
+// model. This covers what lies between the proofs and the user: the keys and the drawing.
+import random
+import system { FakeDisk }
+import extra/term_ui as ui
+import ./app { App }
+import ./folder
+import ./model { Place, World, gate }
+import ./route { Route }
+import ./samples
+import ./view
+
+with Fs, Disk, FileInfo, FileControl = FakeDisk.new()
+
+const escape = "\x1b"
+const crew_names = ["Masons", "Tilers", "Joiners"]
+
+data Crew { name: Text, has_cart: Bool, path: List<Place> }
+
+fn Crew.route(self) -> Route {
+  Route { crew: @name, has_cart: @has_cart, path: @path.map(((x, y, z)) => samples.spot(x, y, z)) }
+}
+
+// This is 0 if the route is clear, 1 if there's a detour, and 2 if the crew is cut off.
+fn Crew.severity(self, world: World, day: Int) -> Int {
+  if world.culprits(day, @has_cart, @path).is_empty() { return 0 }
+  if world.fewest_steps(day, @has_cart, @path[@path.size - 1]) is none { 2 } else { 1 }
+}
+
+// The running program, and what the model says that it holds.
+type Visit {
+  app: App,
+  session: ui.Session,
+  screen: Text = "",
+  world: World,
+  day: Int,
+  has_cart: Bool = false,
+  path: List<Place> = [gate],
+  step_days: List<Int> = [],
+  saved: List<Crew> = [],  // The routes on the disk.
+  shown: List<Crew> = [],  // The routes that were there when this copy last wrote to it.
+}
+
+fn Visit.press(edit self, keys: Str) {
+  @session.send_keys(keys, uses_alt: false)
+  frame =
+    @session.render((edit provider) => with ui.View = edit provider { view.show(edit @app, ".") })
+  @screen = frame.text()
+}
+
+fn Visit.position(self) -> Place { @path[@path.size - 1] }
+
+// He goes for a climb more often than chance would have it, since few squares have one.
+fn Visit.walk(edit self, edit rng: random.Rng) {
+  here = @position()
+  open = @world.around(here)
+    .filter(((_, there)) => @world.stoppers(@day, @has_cart, here, there) is none)
+  climbs = open.any(way => way.0 == "u") and rng.below(2) == 0
+  direction = if climbs { "u" } else { ["n", "e", "s", "w", "e", "s", "u", "d"][rng.below(8)] }
+  @press(key_for(direction))
+  if open.first_where(way => way.0 == direction) is some((_, there)) {
+    @path.push(there)
+    @step_days.push(@day)
+  }
+}
+
+table key_for(direction: Str) -> Str {
+  "n"  => "k"
+  "e"  => "l"
+  "s"  => "j"
+  "w"  => "h"
+  "u"  => "u"
+  else => "d"
+}
+
+// Goes back until this many steps are left.
+fn Visit.go_back(edit self, key: Str, steps: Int) {
+  @press(key)
+  @path.truncate(steps + 1)
+  @step_days.truncate(steps)
+}
+
+fn Visit.toggle_cart(edit self) {
+  @press("c")
+  @has_cart = not @has_cart
+    and every at, day in @step_days { @world.stoppers(day, true, @path[at], @path[at + 1]) is none }
+}
+
+fn Visit.change_date(edit self, edit rng: random.Rng) {
+  (key, days) = [("]", 1), ("]", 1), ("[", -1), ("}", 7), ("\{", -7)][rng.below(5)]
+  @press(key)
+  @day = (@day + days).clamp(@world.first_day(), @world.last_day())
+}
+
+fn Visit.save(edit self, name: Str, agrees: Bool) {
+  @press("s")
+  if @position() == gate { return }
+  @press("{name}\r")
+  crew = Crew { name, has_cart: @has_cart, path: @path }
+  at = @saved.find_where(other => other.name.lower_ascii() == name.lower_ascii())
+  is_asked = at is some(taken) and @saved[taken] != crew
+  expect @screen.contains("Replace this route?") == is_asked
+  if is_asked {
+    @press(if agrees { "y" } else { escape })
+    if not agrees { return }
+  }
+
+  if at is some(taken) { @saved[taken] = crew } else { @saved.push(crew) }
+  @shown = @saved
+}
+
+fn Visit.delete(edit self, at: Int, agrees: Bool) {
+  if at >= @shown.size { return }
+  @press(escape)
+  @press("{"\t".repeat(at + 1)}x")
+  @press(if agrees { "y" } else { escape })
+  if not agrees { return }
+  @saved.retain(crew => crew != @shown[at])
+  @shown = @saved
+}
+
+// Another copy of the program saves a route, in place of any that the crew has.
+fn Visit.save_elsewhere(edit self, name: Str, edit rng: random.Rng) {
+  has_cart = rng.below(2) == 0
+  crew = Crew { name, has_cart, path: @world.wander(has_cart, edit rng).1 }
+  at = @saved.find_where(other => other.name.lower_ascii() == name.lower_ascii())
+  _ = folder.save_route(".", crew.route(), at.map(taken => @saved[taken].route()))
+  if at is some(taken) { @saved[taken] = crew } else { @saved.push(crew) }
+}
+
+// Returns the rest of the row that begins a panel with this text, up to the panel's edge.
+fn Visit.row_after(self, start: Str) -> Text? {
+  (try @screen.cut_text("│{start} ").1).cut_text("│").0
+}
+
+fn Visit.check_site_screen(self) {
+  (x, y, z) = @position()
+  load = if @has_cart { "with a cart" } else { "on foot" }
+  expect @screen.contains("Worker {load}: F{z}, column {x}, row {y}, after {@step_days.size} step")
+  expect @screen.lines()[0].contains(" {@day + 1} Jan 1970")
+  expect @screen.contains("week {@world.week(@day)} of {@world.week(@world.last_day())}")
+  for row in 1..=model.side {
+    cells = (@row_after("{row}") else panic("the map has no row {row}")).char_list()
+    for column in 1..=model.side {
+      place = (column, row, z)
+      is_closed = @world.tasks.any(task => task.blocks(@day, false, place))
+      expect (cells[2 * column - 2] is '@') == (place == @position())
+      expect (cells[2 * column - 2] is '▒' | 'X') == (is_closed and place != @position())
+    }
+  }
+
+  for crew in @shown {
+    expect @row_after(crew.name)?.trim()
+      == ["clear", "detour", "cut off"][crew.severity(@world, @day)]
+  }
+
+  expect @app.outlooks.value.size == @shown.size
+}
+
+fn Visit.check_chart(edit self) {
+  if @shown.is_empty() { return }
+  @press("r")
+  for crew in @shown {
+    weeks = @world.days().chunks_by(day => @world.week(day)).map(days => {
+      ['·', '~', 'X'][
+        days.map(day => crew.severity(@world, day)).max() else panic("a week has days")
+      ]
+    })
+
+    row = @row_after(crew.name) else panic("the chart has no row for {crew.name}")
+    expect row.words().map(word => word.char_list()[0]) == weeks
+  }
+
+  @press("r")
+}
+
+test "after any keys, the screen and the saved routes match the model" (seed: Int) {
+  set_time_limit(120s)
+  var rng = random.new(seed), world = model.random_world(edit rng)
+  world.add_shafts(edit rng)
+  var visit = Visit {
+    app: App.new(world.site(), []),
+    session: ui.Session.new((80, 24)),
+    day: world.first_day(),
+    world,
+  }
+
+  visit.press("")
+  for _ in 0..30 {
+    name = crew_names[rng.below(3)]
+    agrees = rng.below(3) > 0
+    match rng.below(24) {
+      0..=10 => visit.walk(edit rng)
+      11..=14 => visit.change_date(edit rng)
+      15..=17 => visit.save(if rng.below(4) == 0 { name.upper_ascii() } else { name }, agrees)
+      18 => visit.delete(rng.below(2), agrees)
+      19 => visit.save_elsewhere(name, edit rng)
+      20 | 21 => visit.toggle_cart()
+      22 => visit.go_back("\x7f", max(visit.step_days.size - 1, 0))
+      else => visit.go_back("n", 0)
+    }
+
+    visit.check_site_screen()
+    expect folder.load_routes(".") == visit.saved.map(crew => crew.route())
+  }
+
+  visit.check_chart()
+}
