@@ -1,3 +1,4 @@
+import ./grid { Spot }
 import ./samples { route_of, site_of, yard }
 
 // Returns each blockage's days, its causes and the number of steps in its detour.
@@ -50,4 +51,14 @@ test "a run of days has the status of its worst, wherever in the run that falls"
     ((first, last)) => masons.worst_status(first, last) is :cut_off
   )
   expect walled.worst_status(0, 9) is :no_route
+}
+
+test "of detours that are as short, it's one that keeps to the route, and then a straight one" {
+  site = site_of("floor A\nG...\n....\n....", ["Drain,trench,0,0,A,2,1"])
+  expect detour_of(site, "eeess") == route_of(site, "seees").path
+  expect detour_of(site, "esese") == route_of(site, "seese").path
+}
+
+fn detour_of(site: Site, moves: Str) -> List<Spot>? {
+  survey(site, [route_of(site, moves)])[0].blockages[0].trouble.detour.map(way => way.path)
 }

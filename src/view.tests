@@ -159,6 +159,28 @@ test "the selected crew's route, work and detour are drawn" {
   expect not screen_after("]]]\t{escape}").contains("*")
 }
 
+test "a detour is drawn and given on its own days, and on no others" {
+  _ = screen_after("llllsMasons\r")
+  for day in 0..=9 {
+    screen = screen_after("{"]".repeat(day)}\t")
+    has_detour = day is 3 | 4 | 6
+    expect screen.contains("2 * ") == has_detour
+      and screen.contains("Shortest detour") == has_detour
+    expect screen.contains("Cut off: ") == (day == 5)
+    expect screen.contains("The route is clear.") == not (3 <= day <= 6)
+  }
+}
+
+test "a route that no longer fits is never called clear" {
+  _ = screen_after("lllsMasons\r")
+  moved_wall = site_of("floor Yard\nG#..", ["Drain,trench,0,0,Yard,3,1"])
+  expect screen_after("\t", moved_wall).contains(wording.misfit)
+  report = screen_after("r", moved_wall)
+  expect report.contains(wording.misfit) and status_of("Masons", report) == "????"
+  expect screen_after("r\r", moved_wall).contains("Worker on foot")
+}
+
+const left = "\x1b[D"
 const right = "\x1b[C"
 const down = "\x1b[B"
 
@@ -185,6 +207,45 @@ test "the report charts each crew's weeks, and lists its blockages" {
   expect report.contains("From the gate: 2 south, 4 east, 2 north, 1 west.")
   expect screen_after("r{down}").contains("the other ways are blocked by Steel")
   expect screen_after("r{each(right, "\t")}").contains("clear on every day")
+}
+
+test "the chart heads each week with its number and its first day in the schedule" {
+  report = screen_after("lulsJoiners\rr", block())
+  expect status_of("From", report) == "1 Mar     15 Mar"
+  expect status_of("Week", report) == "1    2    3    4"
+  expect status_of("From", screen_after("r")) == "1 Jan"
+}
+
+test "the chart marks each week of the selected blockage" {
+  site = site_of("floor Yard\nG.", [
+    "Early,crane,0,0,Yard,1,1", "Drain,trench,10,11,Yard,2,1", "Late,crane,20,20,Yard,1,1",
+  ])
+  var app = App.new(site, [route_of(site, "e")]), session = ui.Session.new((80, 24))
+  session.send_keys("r{down}")
+  frame = session.render((edit provider) => with ui.View = edit provider { show(edit app, ".") })
+  expect status_of("Fitters", frame.text()) == "XXXX XXXX XXXX XXXX"
+  expect ui.highlighted_text(frame).count("XXXX") == 2
+}
+
+test "the report's table names every job that's responsible" {
+  report = screen_after("jjllllkkhhsMasons\rr{down}")
+  expect rows_blaming("Steel, Drain", report) == ["2 6 Jan 1970 Steel, Drain none: cut off"]
+}
+
+test "the report opens at the blockage that's under way, and goes round the crews both ways" {
+  save_two_crews()
+  expect screen_after("]]]]]r").contains("the other ways are blocked by Steel")
+  _ = screen_after("jsRoofers\r")
+  expect screen_after("r{left}").contains("Roofers, on foot")
+  expect screen_after("r{left}{right}").contains("Masons, on foot")
+}
+
+test "Enter looks at the floor where the route breaks" {
+  report = screen_after("lulsJoiners\rr\r", site_of(samples.block_floors, [
+    samples.goods_hoist,
+    "Drain,trench,2027-03-02,2027-03-02,Ground,2,1",
+  ]))
+  expect report.lines()[1].contains("Ground") and report.contains("Worker on foot: Level 1")
 }
 
 test "Enter shows a blockage on its first day, and leaves the worker where he is" {
