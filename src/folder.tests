@@ -49,6 +49,15 @@ test "a file that can't be read is left alone" {
   expect io.read_text("routes.json") == damaged
 }
 
+test "a file that may not be opened isn't taken for an empty one" {
+  _ = save_route(".", route("Masons"), none)
+  Fs.denied = ["routes.json"]
+  expect load_routes(".") fails FileProblem { .. }
+  expect save_route(".", route("Roofers"), none) fails FileProblem { .. }
+  Fs.denied = []
+  expect crews() == ["Masons"]
+}
+
 test "routes that are saved at the same time are all kept" {
   names: List<Text> = ["A", "B", "C"]
   outcomes = simulate(() => tasks.map(names, name => {
@@ -58,6 +67,49 @@ test "routes that are saved at the same time are all kept" {
 
   kept = crews()
   for at, is_saved in outcomes { expect kept.has(names[at]) or not is_saved }
+}
+
+test "on a sound disk, saves and a delete at the same time all succeed" {
+  _ = save_route(".", route("Old"), none)
+  names: List<Text> = ["A", "Old", "B"]
+  _ = simulate(only: [], () => tasks.map(names, name => {
+    if name == "Old" { delete_route(".", route(name)) } else { save_route(".", route(name), none) }
+  }))
+
+  expect crews().sorted() == ["A", "B"]
+}
+
+test "of two routes that are saved for one crew at the same time, one is kept and one refused" {
+  rivals = [route("Masons", "e"), route("MASONS", "s")]
+  outcomes = simulate(only: [], () => tasks.map(rivals, rival => {
+    _ = save_route(".", rival, none) catch roster.CrewHasRoute(_) { return false }
+    true
+  }))
+
+  expect outcomes[0] != outcomes[1]
+  expect load_routes(".") == [rivals[if outcomes[0] { 0 } else { 1 }]]
+}
+
+test "a crash or a power cut while one route is replaced or deleted loses no other" {
+  (masons, before) = (route("Masons"), route("Roofers", "e"))
+  replacement: Route? = each(none, route("Roofers", "s"))
+  _ = save_route(".", masons, none)
+  _ = save_route(".", before, none)
+  is_done = simulate(() => sim.with_crashes(() => {
+    _ = match replacement {
+      some(after) => save_route(".", after, before)
+      none => delete_route(".", before)
+    } catch _ {
+      return false
+    }
+
+    true
+  }))
+
+  Disk.restart(Sim.below(9))
+  kept = load_routes(".")
+  expect kept == (if replacement is some(after) { [masons, after] } else { [masons] })
+    or (not is_done and kept == [masons, before])
 }
 
 test "a crash or a power cut during a save loses no route" {

@@ -150,6 +150,14 @@ test "a save that fails says so, and keeps the dialog open" {
   expect screen.contains("Not saved: ") and screen.contains("for which crew?")
 }
 
+test "a delete that fails says so, and the route is still there" {
+  _ = screen_after("lsMasons\r")
+  Fs.free_bytes = 0
+  expect screen_after("\txy").contains("Not deleted: ")
+  expect status_of("Masons", screen_after("\txy{escape}")) == "clear"
+  expect folder.load_routes(".") == [route_of(yard(), "e", crew: "Masons")]
+}
+
 test "the selected crew's route, work and detour are drawn" {
   _ = screen_after("llllsMasons\r")
   expect screen_after("j\t").contains("1 G o o o W") and screen_after("\t").contains("is clear")
