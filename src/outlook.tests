@@ -57,6 +57,11 @@ test "of detours that are as short, it's one that keeps to the route, and then a
   site = site_of("floor A\nG...\n....\n....", ["Drain,trench,0,0,A,2,1"])
   expect detour_of(site, "eeess") == route_of(site, "seees").path
   expect detour_of(site, "esese") == route_of(site, "seese").path
+
+  field = site_of("floor A\nG...\n....\n....\n....", [
+    "North,trench,0,0,A,2..4,1", "East,trench,0,0,A,4,1..3",
+  ])
+  expect detour_of(field, "eeesss") == route_of(field, "ssseee").path
 }
 
 fn detour_of(site: Site, moves: Str) -> List<Spot>? {
