@@ -18,6 +18,14 @@ pub data Trouble {
   barriers: List<JobId> = [],  // If it's cut off, the jobs that shut every way to the work.
 }
 
+fn Trouble.is_like(self, other: Trouble) -> Bool {
+  claim result == are_same(self, other)
+
+  @detour == other.detour
+    and Set.of(@causes) == Set.of(other.causes)
+    and Set.of(@barriers) == Set.of(other.barriers)
+}
+
 // A route that doesn't fit the site has no blockages, since no job is to blame.
 pub data Outlook { route: Route, fits: Bool, blockages: List<Blockage> = [] }
 
@@ -117,7 +125,18 @@ spec fn is_true_until(site: Site, outlook: Outlook, end: Int) -> Bool {
 // Either there's a day between the two, or they touch and something has changed.
 spec fn are_separate(earlier: Blockage, later: Blockage) -> Bool {
   earlier.last + 1 < later.first
-    or (earlier.last + 1 == later.first and earlier.trouble != later.trouble)
+    or (earlier.last + 1 == later.first and not are_same(earlier.trouble, later.trouble))
+}
+
+// They have the same detour, and blame the same jobs, in whatever order.
+spec fn are_same(one: Trouble, other: Trouble) -> Bool {
+  one.detour == other.detour
+    and have_same_jobs(one.causes, other.causes)
+    and have_same_jobs(one.barriers, other.barriers)
+}
+
+spec fn have_same_jobs(ids: [JobId], others: [JobId]) -> Bool {
+  (every id in ids { others.has(id) }) and every id in others { ids.has(id) }
 }
 
 pub spec fn fits(site: Site, route: Route) -> Bool {
@@ -239,7 +258,11 @@ fn Outlook.record(edit self, site: Site, first: Day, last: Day, take found: Trou
   trouble = take found else return
   if edit @blockages.last() is some(latest)
       and latest.last + 1 == first
-      and latest.trouble == trouble {
+      and latest.trouble.is_like(trouble) {
+    prove every day in first..=last { is_trouble(site, old @route, day, latest.trouble) } by {
+      holds_in_any_order(site, old @route, day, trouble, latest.trouble)
+    }
+
     latest.last = last
   } else {
     @blockages.push(Blockage { first, last, trouble })
@@ -249,4 +272,9 @@ fn Outlook.record(edit self, site: Site, first: Day, last: Day, take found: Trou
 proof fn holds_on_like_day(site: Site, route: Route, day: Int, other_day: Int, found: Trouble?) {
   require rules.are_alike(site.jobs, day, other_day) and is_finding(site, route, day, found)
   claim is_finding(site, route, other_day, found)
+}
+
+proof fn holds_in_any_order(site: Site, route: Route, day: Int, trouble: Trouble, other: Trouble) {
+  require is_trouble(site, route, day, trouble) and are_same(other, trouble)
+  claim is_trouble(site, route, day, other)
 }
