@@ -72,8 +72,6 @@ fn look_around(
   site = reach.site
   neighbors = there.neighbors()
   for tried, here in neighbors {
-    invariant has_grown(reach, old beyond, beyond, old pending, pending)
-    invariant every id in old ids { ids.has(id) }
     invariant every spot in neighbors[..tried] { is_fenced_from(reach, beyond, ids, spot, there) }
 
     if beyond.has(here)
@@ -87,7 +85,7 @@ fn look_around(
 
       // Something stops this step, or the search would have taken it. Saying so steadies the proof.
       prove not rules.may_step(site.plan, site.jobs, reach.day, reach.has_cart, here, there)
-      prove not obstacles.is_empty()
+      prove not obstacles.is_empty()  // So some job is to blame.
       add_new(edit ids, obstacles)
       prove ids.has(obstacles[0])
     } else {
