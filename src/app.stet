@@ -35,6 +35,10 @@ pub type App {
   claim @site.first_day <= @day <= @site.last_day
   claim walk.is_on_site(@site.value, @walk)
   claim every method { @day == old @day or @walk == old @walk }
+  claim every method { @site.value == old @site.value }
+  claim every method except [save_walk, delete_route, set_routes] {
+    @outlooks.value == old @outlooks.value
+  }
 
 // There's an outlook for each of these routes, in their order, and for no other.
 spec fn shows(app: App, routes: [Route]) -> Bool {
@@ -73,6 +77,12 @@ pub fn App.step_date(edit self, days: Int) {
 
 pub fn App.go_to_typed_date(edit self) {
   claim @walk == old @walk
+  claim if time.Date.parse((old @typed).trim()) is some(wanted)
+      and @site.first_day <= wanted.day_number() <= @site.last_day {
+    @day == wanted.day_number()
+  } else {
+    @day == old @day
+  }
 
   date = time.Date.parse(@typed.trim()) else return @notice.add("Write the date as year-month-day.")
   if not @site.first_day <= date.day_number() <= @site.last_day {
@@ -245,6 +255,7 @@ pub fn App.ask_to_delete(edit self) {
 }
 
 pub fn App.delete_route(edit self, site_folder: Path, saved: Route) {
+  claim folder.delete_route.calls.size == 1
   claim every folder.delete_route(_, _) returned routes { shows(self, routes) }
   claim folder.delete_route returned _ or @outlooks.value == old @outlooks.value
 
