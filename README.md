@@ -56,9 +56,16 @@ and 24 crews.
 
 ## What's proved
 These hold for any site once it has been read, and for any route that some choice of dates would
-open. Other routes are flagged, and get no blockages. src/rules.stet has the terms.
+open. Other routes are flagged, and get no blockages. src/rules.stet has the terms. The proofs stop
+at the values that the screen and the report are given. Drawing and wording those is only tested.
 
-- A closure shuts its area on every day from its first through its last, and on no others.
+**The schedule**
+- A closure shuts its area on every day from its first through its last, and on no others. On each
+  of those days, the job that the map is given for that ground is a closure.
+- The schedule runs from its earliest job's first day to its latest one's last, and the date stays
+  inside it. Weeks run from Monday to Sunday, and week 1 has the first day in it.
+
+**Blockages and detours**
 - A day of the schedule is in a blockage exactly when the crew can't take its route on that day.
 - Each blockage names at least one job. It names all those that break the route, and no others.
 - A detour can be walked on every day of its blockage, enters no closure, and no way is shorter. A
@@ -66,19 +73,45 @@ open. Other routes are flagged, and get no blockages. src/rules.stet has the ter
   open is broken by one of the jobs that are named.
 - For each floor that a detour goes up or down, it has stairs or a hoist that the crew can use there
   on every day of its blockage, and on none of those days would a job listed earlier serve.
-- Two blockages with no day between them differ in the lists of jobs that they blame, in their
-  detours' squares, or in the stairs or hoist for some climb.
-- A cart's detour touches no stairs, and changes floor only in a hoist. With a cart, the worker
-  takes no new step onto or up stairs, and he can't take the cart if his walk so far went over any.
-- Stepping the date, or going to a date or a blockage, leaves the worker's walk as it was.
-- Adding a route to the list, or removing one, drops no route but the one to be replaced or removed.
+- A cart's detour touches no stairs, and changes floor only in a hoist.
+- Two blockages with no day between them differ in which jobs they blame, in their detours' squares,
+  or in the stairs or hoist for some climb. The order of the jobs doesn't count.
+- A crew's status for a day or a week is "cut off" exactly when there's no way to its work on one of
+  those days, "clear" when its route is open on all of them, and otherwise "detour". Days outside
+  the schedule don't count.
+- All of that is true of what the screen holds at any moment. It holds just the routes that it
+  started with, or those that its last save or delete wrote.
+
+**The worker**
+- He takes a step exactly when it's open on that date. His walk is an unbroken line from the gate,
+  and taking back a step drops just the last.
+- While he has the cart, every step of his walk was open to a cart on the day that he took it. So
+  none went onto or up stairs.
+- No action changes both the date and his walk. Stepping the date, or going to a date or a
+  blockage, leaves the walk as it was.
+- There's a warning for him exactly when his square is shut to him on that date.
+
+**Saved routes**
+- The route that's saved is the walk, square for square, with its cart and the name that was typed.
+  It fits the site, so it isn't shown as "no route".
+- Only a save or a delete writes a file. The list that either encodes has every route that it had
+  just decoded, except the one to be replaced or deleted, and it decodes to the same list again.
+- A route is only given up after a yes in the dialog that was opened for that route.
+- The list only refuses a route if that crew has a different one, which she hasn't agreed to lose.
+  If each crew had one route before a save or a delete, none has two after it.
 
 ## What's only tested
 - Reading the files. Generated sites are written out, read and compared with a slow model.
-- The keys, the map, the chart, and putting blockages into dates and words. On generated sites, the
-  model follows each detour's written directions on every day that they're given for.
-- That a blockage is never split just because the same jobs are blamed in another order.
+- Which action each key takes, and what's drawn. After generated keys on generated sites, the
+  worker, the date, the map's closures, the statuses, the chart and routes.json are compared with the
+  model, while another copy saves routes too. The rest has examples, including that a yes is `y`,
+  that a dialog describes its route, and that a route can't end at the gate.
+- Putting blockages into dates and words. On generated sites, the printed days, weeks and jobs are
+  compared with the model, and it follows each detour's directions on every day they're given for.
 - That the jobs named for shutting the other ways to a cut-off crew include no irrelevant ones.
-- That a save loses no route in a crash, a power cut, or when two copies save at once.
+- Which of several detours that are as short is chosen, and that case is ignored in a crew's name.
+- That the encoded list reaches the disk, and that no route is lost in a crash, a power cut, or when
+  several copies save or delete at once.
 
-Indexes and arithmetic that the compiler can't prove safe are checked as the program runs.
+Indexes and arithmetic that the compiler can't prove safe are checked as the program runs. The
+proofs are about calls that finish, so they don't rule out a panic.
