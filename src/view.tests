@@ -188,6 +188,15 @@ test "a route that no longer fits is never called clear" {
   expect screen_after("r\r", moved_wall).contains("Worker on foot")
 }
 
+test "a floor that's put in below a crew's work doesn't become its work" {
+  jobs: List<Str> = [samples.goods_hoist, "Planks,crane,2027-03-02,2027-03-03,Level 1,3,1"]
+  saved = screen_after("lulsMasons\r]", site_of(samples.block_floors, jobs))
+  expect status_of("Masons", saved) == "cut off"
+
+  floors = samples.block_floors.replace("floor Level 1", "floor Mezzanine\n.....\nfloor Level 1")
+  expect status_of("Masons", screen_after("]", site_of(floors, jobs))) == "no route"
+}
+
 const left = "\x1b[D"
 const right = "\x1b[C"
 const down = "\x1b[B"
