@@ -197,6 +197,40 @@ test "a floor that's put in below a crew's work doesn't become its work" {
   expect status_of("Masons", screen_after("]", site_of(floors, jobs))) == "no route"
 }
 
+// The floors are all alike, and a hoist joins them.
+fn tower(names: [Text]) -> Site {
+  floors = names.map(name => "floor {name}\n{if name == "Yard" { "G" } else { "." }}.\n")
+  site_of(floors.join(""), ["Goods,hoist,0,0,{names[0]}..{names[names.size - 1]},2,1"])
+}
+
+// Returns each list that adding, removing, renaming or swapping floors makes in one edit.
+fn rearrangements(names: [Text]) -> List<List<Text>> {
+  var lists: List<List<Text>> = [names + ["New"]]
+  for at, name in names {
+    (below, above) = (names[..at], names[at + 1..])
+    middles: List<List<Text>> = [["New", name], [], ["New"], [name.lower_ascii()]]
+    lists += middles.map(middle => below + middle + above)
+    for other in 0..at {
+      var swapped = copy names
+      swapped.swap(at, other)
+      lists.push(swapped)
+    }
+  }
+
+  lists.filter(list => list.has("Yard"))
+}
+
+test "however the floors are rearranged, a route keeps to those it was walked on, or is flagged" {
+  before: List<Text> = ["Cellar", "Yard", "Deck", "Roof"]
+  _ = screen_after("l{each("", "d", "u", "uu", "ud", "uud")}sMasons\r", tower(before))
+  walked = folder.load_routes(".")[0].path.map(spot => spot.floor)
+  for after in rearrangements(before) {
+    is_same = walked.all(floor => after.get(floor)?.lower_ascii() == before[floor].lower_ascii())
+    expect status_of("Masons", screen_after("", tower(after)))
+      == if is_same { "clear" } else { "no route" }
+  }
+}
+
 const left = "\x1b[D"
 const right = "\x1b[C"
 const down = "\x1b[B"
