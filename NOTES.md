@@ -42,7 +42,9 @@
 - A route can't end at the gate. A crew has one route, and case is ignored in its name. If
   routes.json is edited to give a crew two, both are shown until one is deleted.
 - A route that no date could open, because the files were edited after it was saved, is kept and
-  shown as "no route" until it's walked again.
+  shown as "no route" until it's walked again. So is one that touches a floor that has since been
+  renamed, or moved up or down the list. A route in routes.json with no `floor_names` can't be
+  checked for that, and goes by the floors' order.
 - The program won't start on a file with a mistake, and says where it is. That includes a schedule
   with no jobs, a job that's off the plan or closes nothing, and stairs or a hoist with no landing
   on one of its floors.

@@ -222,6 +222,7 @@ pub fn App.save_walk(edit self, site_folder: Path, replacing: Route?) {
   claim before folder.save_route(_, saving, agreed) {
     walk.is_path_of(old @walk, saving.path)
       and saving.has_cart == old @walk.has_cart
+      and saving.floor_names == old @site.plan.floor_names
       and saving.crew == unicode.trim(old @typed)
       and agreed == replacing
   }
@@ -233,7 +234,13 @@ pub fn App.save_walk(edit self, site_folder: Path, replacing: Route?) {
 
   crew = unicode.trim(@typed)
   if not mistake.is_name(crew) { return @notice.add("Type the crew's name.") }
-  walked = Route { crew, has_cart: @walk.has_cart, path: @walk.path() }
+  walked = Route {
+    crew,
+    has_cart: @walk.has_cart,
+    path: @walk.path(),
+    floor_names: @site.plan.floor_names,
+  }
+
   routes = folder.save_route(site_folder, walked, replacing) catch e {
     match e {
       roster.CrewHasRoute(taken) => @dialog = :replace_route(taken.route)

@@ -18,6 +18,20 @@ test "routes are read back as they were saved, and one can be deleted" {
   expect delete_route(".", route("Masons")) == [carters] and load_routes(".") == [carters]
 }
 
+test "a route that was saved without its floors' names is still read, and goes by their order" {
+  io.save(
+    "routes.json",
+    """
+      \{"routes":[\{"crew":"Masons","has_cart":false,"path":[
+        \{"floor":0,"row":0,"column":0},\{"floor":0,"row":0,"column":1}]}]}
+      """,
+  )
+  older = Route { ..route("Masons"), floor_names: [] }
+  expect load_routes(".") == [older] and older.fits(yard())
+  _ = save_route(".", route("Roofers"), none)
+  expect load_routes(".") == [older, route("Roofers")]
+}
+
 test "only the route that the user saw is replaced or deleted" {
   first = route("Masons", "e")
   second = route("MASONS", "s")

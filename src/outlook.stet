@@ -141,6 +141,7 @@ spec fn have_same_jobs(ids: [JobId], others: [JobId]) -> Bool {
 
 pub spec fn fits(site: Site, route: Route) -> Bool {
   rules.could_be_way(site.plan, site.jobs, route.has_cart, route.path)
+    and rules.is_on_same_floors(site.plan, route.floor_names, route.path)
 }
 
 pub spec fn is_open(site: Site, route: Route, day: Int) -> Bool {

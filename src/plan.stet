@@ -27,6 +27,12 @@ pub fn Plan.extent(self) -> (Int, Int) {
 
 pub fn Plan.find_floor(self, name: Str) -> Size? { find_name(@floor_names, name) }
 
+// Says whether the floor has the same name here as in another list of floors.
+pub fn Plan.is_named_as_in(self, names: [Text], floor: Int) -> Bool {
+  @floor_names.get(floor).map(name => unicode.name_key(name))
+    == names.get(floor).map(name => unicode.name_key(name))
+}
+
 fn find_name(names: [Text], name: Str) -> Size? {
   names.find_where(known => unicode.name_key(known) == unicode.name_key(name))
 }

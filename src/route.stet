@@ -9,8 +9,13 @@ import ./site { JobId, Site, add_new }
 
 pub type CrewName = Text where mistake.is_name(it), "has to be a name, on one line"
 
-pub data Route { crew: CrewName, has_cart: Bool, path: List<Spot> }
-  where not path.is_empty(), "a route can't be empty"
+pub data Route {
+  crew: CrewName,
+  has_cart: Bool,
+  path: List<Spot>,
+  // What the path's floor numbers meant when it was walked. Older files don't say.
+  floor_names: List<Text> = [],
+} where not path.is_empty(), "a route can't be empty"
 
 pub Route is Json
 
@@ -19,11 +24,15 @@ pub fn Route.is_for(self, crew: Str) -> Bool { unicode.name_key(@crew) == unicod
 pub fn Route.work(self) -> Spot { @path[@path.size - 1] }
 
 // Says whether only dates can stop the crew. That's so when a route is saved, but the site's files
-// may have been edited since, to put a wall across it or to move its hoist.
+// may have been edited since, to put a wall across it, to move its hoist or to add a floor below
+// it.
 pub fn Route.fits(self, site: Site) -> Bool {
-  claim result == rules.could_be_way(site.plan, site.jobs, @has_cart, @path)
+  claim result
+    == (rules.could_be_way(site.plan, site.jobs, @has_cart, @path)
+      and rules.is_on_same_floors(site.plan, @floor_names, @path))
 
-  @path[0] == site.plan.gate
+  (@floor_names.is_empty() or @path.all(spot => site.plan.is_named_as_in(@floor_names, spot.floor)))
+    and @path[0] == site.plan.gate
     and site.plan.is_ground(@path[0])
     and every i in 1..@path.size { site.could_step(@has_cart, @path[i - 1], @path[i]) }
 }

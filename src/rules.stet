@@ -1,5 +1,6 @@
 // Where a crew may go, in the terms that the claims use. None of this runs, and it calls none of
 // the code that it judges.
+import unicode
 import ./grid { Spot }
 import ./job { Job }
 import ./plan { Plan }
@@ -192,6 +193,19 @@ pub spec fn could_be_way(plan: Plan, jobs: [Job], has_cart: Bool, path: [Spot]) 
     and path[0] == plan.gate
     and is_ground(plan, path[0])
     and every i in 1..path.size { could_step(plan, jobs, has_cart, path[i - 1], path[i]) }
+}
+
+// Each floor that the path touches is still the one that it was walked on, if those are known.
+pub spec fn is_on_same_floors(plan: Plan, walked_on: [Text], path: [Spot]) -> Bool {
+  opaque
+  walked_on.is_empty() or every spot in path {
+    floor_key(plan.floor_names, spot) == floor_key(walked_on, spot)
+  }
+}
+
+// This isn't a spec fn, so that a proof needn't show that `name_key` returns.
+fn floor_key(names: [Text], spot: Spot) -> Text? {
+  if 0 <= spot.floor < names.size { unicode.name_key(names[spot.floor]) } else { none }
 }
 
 // The ids are those of all the jobs that obstruct the path on that day, and of no others.

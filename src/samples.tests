@@ -70,5 +70,5 @@ pub fn route_of(site: Site, moves: Str, has_cart: Bool = false, crew: Str = "Fit
     path.push(path[path.size - 1].after(move))
   }
 
-  Route { crew, has_cart, path }
+  Route { crew, has_cart, path, floor_names: site.plan.floor_names }
 }

@@ -18,7 +18,12 @@ const crew_names = ["Masons", "Tilers", "Joiners"]
 data Crew { name: Text, has_cart: Bool, path: List<Place> }
 
 fn Crew.route(self) -> Route {
-  Route { crew: @name, has_cart: @has_cart, path: @path.map(((x, y, z)) => samples.spot(x, y, z)) }
+  Route {
+    crew: @name,
+    has_cart: @has_cart,
+    path: @path.map(((x, y, z)) => samples.spot(x, y, z)),
+    floor_names: ["F0", "F1", "F2"],
+  }
 }
 
 // This is 0 if the route is clear, 1 if there's a detour, and 2 if the crew is cut off.
