@@ -66,6 +66,12 @@ test "a job that doesn't fit the plan is refused" {
   expect line_refusal("A,crane,{dates},Yard..Level 1,3,1") == "accepted"
 }
 
+test "stairs whose foot isn't under their head are refused" {
+  // The Yard has ground only in column 3, and Level 1 only in column 4.
+  expect line_refusal("A,stairs,2027-03-01,2027-03-01,Yard..Level 1,3..4,1")
+    == "its landings on Yard and Level 1 don't line up"
+}
+
 test "no text in a cell makes it panic" (position: u8, text: Text) {
   var cells: List<Text> = ["A", "hoist", "2027-03-01", "2027-03-02", "Yard..Level 1", "1", "1"]
   cells[position % cells.size] = text
