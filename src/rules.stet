@@ -35,6 +35,19 @@ pub spec fn carries(job: Job, has_cart: Bool, here: Spot, there: Spot) -> Bool {
     and (job.kind is :hoist or (job.kind is :stairs and not has_cart))
 }
 
+// The job is a closure, or it takes someone on foot from each of its floors to the next.
+pub spec fn joins_its_floors(plan: Plan, job: Job) -> Bool {
+  job.kind is :trench | :crane or every floor in job.floors.low..job.floors.high {
+    any here: Spot {
+      there = Spot { floor: floor + 1, row: here.row, column: here.column }
+      here.floor == floor
+        and is_ground(plan, here)
+        and is_ground(plan, there)
+        and carries(job, false, here, there)
+    }
+  }
+}
+
 pub spec fn is_beside(here: Spot, there: Spot) -> Bool {
   here.floor == there.floor
     and (here.row - there.row).abs() + (here.column - there.column).abs() == 1

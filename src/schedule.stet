@@ -5,12 +5,17 @@ import ./grid { Spot }
 import ./job { Day, Job, Kind, Span }
 import ./mistake { Mistake }
 import ./plan { Plan }
+import ./rules
 
 const headings = ["job", "kind", "first", "last", "floors", "columns", "rows"]
 
 pub type Jobs = List<Job> where not it.is_empty()
 
 pub fn parse(text: Str, plan: Plan) -> Jobs {
+  claim if succeeds {
+    every job in result { rules.joins_its_floors(plan, job) }
+  }
+
   jobs = parse_rows(text, plan) catch csv.ParseError(e) {
     fail Mistake.at(e.line, "{e.kind.message()}")
   }
@@ -20,6 +25,10 @@ pub fn parse(text: Str, plan: Plan) -> Jobs {
 }
 
 fn parse_rows(text: Str, plan: Plan) -> List<Job> {
+  claim if succeeds {
+    every job in result { rules.joins_its_floors(plan, job) }
+  }
+
   var reader = csv.named_reader(text, ','), jobs = List<Job>()
   reader.rename_columns(name => name.trim().lower_ascii())
   for heading in headings {
@@ -40,6 +49,8 @@ fn cell(reader: csv.Reader, heading: Str) -> Text {
 }
 
 fn parse_job(reader: csv.Reader, plan: Plan) -> Job {
+  claim if succeeds { rules.joins_its_floors(plan, result) }
+
   name = cell(reader, "job")
   if not mistake.is_name(name) {
     fail Mistake { message: "the job needs a name, on one line" }
@@ -91,6 +102,8 @@ fn parse_span(text: Str, parse_end: fn(Str) -> Size?) -> Span? {
 
 // A job in the wrong place would silently block nobody, or carry nobody.
 fn check_fit(scheduled: Job, plan: Plan) {
+  claim if succeeds { rules.joins_its_floors(plan, scheduled) }
+
   if scheduled.kind.is_closure {
     if every floor in scheduled.floors.low..=scheduled.floors.high {
       not has_ground(scheduled, floor, plan)
