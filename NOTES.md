@@ -47,5 +47,5 @@
   checked for that, and goes by the floors' order.
 - The program won't start on a file with a mistake, and says where it is. That includes a schedule
   with no jobs, a job that's off the plan or closes nothing, and stairs or a hoist with no landing
-  on one of its floors.
+  on one of its floors, or with none that's straight above one on the floor below.
 - In floors.txt, a blank line inside a floor is a row of open air.

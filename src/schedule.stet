@@ -123,6 +123,23 @@ fn check_fit(scheduled: Job, plan: Plan) {
       fail Mistake { message: "it has nowhere to land on {plan.floor_names[floor]}" }
     }
   }
+
+  for floor in scheduled.floors.low..scheduled.floors.high {
+    if not has_climb(scheduled, floor, plan) {
+      (lower, upper) = (plan.floor_names[floor], plan.floor_names[floor + 1])
+      fail Mistake { message: "its landings on {lower} and {upper} don't line up" }
+    }
+  }
+}
+
+// A climb goes straight up, so it needs a square that has ground on this floor and the next.
+fn has_climb(scheduled: Job, floor: Int, plan: Plan) -> Bool {
+  any row in scheduled.rows.low..=scheduled.rows.high {
+    any column in scheduled.columns.low..=scheduled.columns.high {
+      plan.is_ground(Spot { floor, row, column })
+        and plan.is_ground(Spot { floor: floor + 1, row, column })
+    }
+  }
 }
 
 fn has_ground(scheduled: Job, floor: Int, plan: Plan) -> Bool {

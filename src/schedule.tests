@@ -70,6 +70,9 @@ test "stairs whose foot isn't under their head are refused" {
   // The Yard has ground only in column 3, and Level 1 only in column 4.
   expect line_refusal("A,stairs,2027-03-01,2027-03-01,Yard..Level 1,3..4,1")
     == "its landings on Yard and Level 1 don't line up"
+  expect line_refusal("A,stairs,2027-03-01,2027-03-01,Yard..Level 1,3..4,1..2")
+    == "its landings on Yard and Level 1 don't line up"
+  expect line_refusal("A,stairs,2027-03-01,2027-03-01,Yard..Level 1,2..4,1") == "accepted"
 }
 
 test "no text in a cell makes it panic" (position: u8, text: Text) {
