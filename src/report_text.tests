@@ -76,3 +76,18 @@ test "a new blockage begins when the job for a later climb changes" {
 test "a crew's own route stays clear when stairs take the place of its hoist" {
   expect blockages(block(), "eeeeu") == "  The route is clear on every day of the schedule.\n"
 }
+
+test "when the work itself is closed, no other job is blamed, or splits the blockage" {
+  site = site_of("floor Yard\nG....\n.....\nfloor Deck\n.....", [
+    "Steel,crane,2027-03-01,2027-03-12,Yard,3..4,1",
+    "Drain,trench,2027-03-04,2027-03-05,Yard,3,2",
+    "Core stair,stairs,2027-06-01,2027-06-30,Yard..Deck,4,1",
+    "Far hoist,hoist,2027-09-01,2027-09-30,Yard..Deck,1,1",
+  ])
+  expect blockages(site, "ee") == """
+      Week 1–2, 1–12 Mar 2027
+        Blocked by Steel (crane lift, 1–12 Mar 2027).
+        Cut off: there's no other way.
+
+    """
+}
