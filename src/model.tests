@@ -404,3 +404,53 @@ fn parse_range(text: Str) -> (Int, Int) {
 pub fn World.days(self) -> List<Int> {
   List.filled_by(@last_day() - @first_day() + 1, at => @first_day() + at)
 }
+
+// Says whether the task breaks some way to the work that none of the culprits does.
+fn World.matters(self, id: Int, day: Int, has_cart: Bool, work: Place, culprits: [Int]) -> Bool {
+  if @is_stopped_by(culprits, day, has_cart, gate, gate) { return false }
+  @in_reach(culprits, day, has_cart, gate).any(here => @around(here).any(((_, there)) => {
+    @could_step(has_cart, here, there)
+      and @is_stopped_by([id], day, has_cart, here, there)
+      and not @is_stopped_by(culprits, day, has_cart, here, there)
+      and @in_reach(culprits, day, has_cart, there).has(work)
+  }))
+}
+
+// Returns the places that a crew could get to if only these tasks stopped it.
+fn World.in_reach(self, ids: [Int], day: Int, has_cart: Bool, start: Place) -> List<Place> {
+  @flood(start, (here, there) => {
+    @could_step(has_cart, here, there) and not @is_stopped_by(ids, day, has_cart, here, there)
+  })
+}
+
+fn World.is_stopped_by(
+  self,
+  ids: [Int],
+  day: Int,
+  has_cart: Bool,
+  here: Place,
+  there: Place,
+) -> Bool {
+  (@stoppers(day, has_cart, here, there) else []).any(id => ids.has(id))
+}
+
+test "each job that's blamed for the other ways breaks one that the route's own blockers don't" (
+  seed: Int,
+) {
+  var rng = random.new(seed), world = random_world(edit rng)
+  world.add_shafts(edit rng)
+  site = world.site()
+  for has_cart in [false, true, true, false] {
+    (moves, path) = world.wander(has_cart, edit rng)
+    route = samples.route_of(site, moves, has_cart)
+    for blocked in outlook.survey(site, [route])[0].blockages {
+      culprits = world.culprits(blocked.first, has_cart, path)
+      remedy = wording.blockage(site, route, blocked)[1]
+      for id in 0..world.tasks.size {
+        if remedy.contains("T{id} (") {
+          expect world.matters(id, blocked.first, has_cart, path[path.size - 1], culprits)
+        }
+      }
+    }
+  }
+}
