@@ -34,6 +34,9 @@
 - A new blockage begins whenever the jobs responsible or the detour change. A detour changes when its
   squares do, or the job named for any climb. For a crew that's cut off, the jobs that shut the other
   ways count too.
+- For a crew that's cut off, the jobs named for the other ways are the first that it would meet on
+  each way that its route's own blockers don't break. There may be more behind them, so moving one
+  needn't open a way.
 - A missing hoist or stair is blamed if it would have served the climb on other dates, and nothing
   else serves it on that one.
 - A worker whom a closure has come down on stays there, with a warning. He can step to any open

@@ -4,9 +4,10 @@ import ./reach { Reach }
 import ./rules
 import ./site { JobId, add_new }
 
-// Returns the first jobs that the crew would meet on each way to its work. It spreads out from the
-// work as if every date were in the crew's favor, and stops where the crew can get to.
-pub fn find(reach: Reach, work: Spot) -> List<JobId> {
+// Returns the jobs that break the crew's route, which are its `causes`, and the first that it would
+// meet on each way to its work that those don't break. It spreads out from the work as if every
+// other date were in the crew's favor, and stops where the crew can get to.
+pub fn find(reach: Reach, work: Spot, causes: [JobId]) -> List<JobId> {
   proved require rules.is_ground(reach.site.plan, work) and not reach.has(work)
   claim rules.bar_every_way(
     reach.site.plan, reach.site.jobs, reach.day, reach.has_cart, work, result,
@@ -17,9 +18,10 @@ pub fn find(reach: Reach, work: Spot) -> List<JobId> {
   if not reach.has(gate) { return site.obstacles(reach.day, reach.has_cart, gate, gate) }
 
   var beyond = Region { grid: site.plan.tiles.map((_, _) => false) }
-  var pending: List<Spot> = [work], ids = List<JobId>()
+  var pending: List<Spot> = [work], ids = copy causes
   beyond.add(work)
   while pending.pop() is some(there) {
+    invariant every id in causes { ids.has(id) }
     invariant beyond.has(work) and every spot in pending { not reach.has(spot) }
     invariant every spot: Spot {
       if beyond.has(spot) { not reach.has(spot) }
@@ -29,7 +31,7 @@ pub fn find(reach: Reach, work: Spot) -> List<JobId> {
       if beyond.has(spot) { pending.has(spot) or is_fenced(reach, beyond, ids, spot) }
     }
 
-    look_around(reach, there, edit beyond, edit pending, edit ids)
+    look_around(reach, causes, there, edit beyond, edit pending, edit ids)
   }
 
   prove every path: List<Spot> {
@@ -59,12 +61,13 @@ fn Region.add(edit self, spot: Spot) {
 
 fn look_around(
   reach: Reach,
+  causes: [JobId],
   there: Spot,
   edit beyond: Region,
   edit pending: List<Spot>,
   edit ids: List<JobId>,
 ) {
-  proved require not reach.has(there)
+  proved require not reach.has(there) and every id in causes { ids.has(id) }
   claim has_grown(reach, old beyond, beyond, old pending, pending)
   claim every id in old ids { ids.has(id) }
   claim is_fenced(reach, beyond, ids, there)
@@ -80,9 +83,9 @@ fn look_around(
       continue
     }
 
+    obstacles = site.obstacles(reach.day, reach.has_cart, here, there)
+    if obstacles.any(id => causes.has(id)) { continue }
     if reach.has(here) {
-      obstacles = site.obstacles(reach.day, reach.has_cart, here, there)
-
       // Something stops this step, or the search would have taken it. Saying so steadies the proof.
       prove not rules.may_step(site.plan, site.jobs, reach.day, reach.has_cart, here, there)
       prove not obstacles.is_empty()  // So some job is to blame.

@@ -2,8 +2,8 @@ import ./job { Day }
 import ./samples { site_of, spot, yard }
 import ./site { Site }
 
-fn names(site: Site, day: Day, has_cart: Bool, work: Spot) -> List<Text> {
-  find(Reach.new(site, day, has_cart), work).map(id => site.jobs[id].name).sorted()
+fn names(site: Site, day: Day, has_cart: Bool, work: Spot, causes: [JobId] = []) -> List<Text> {
+  find(Reach.new(site, day, has_cart), work, causes).map(id => site.jobs[id].name).sorted()
 }
 
 test "the job on each way round is named" {
@@ -18,6 +18,12 @@ test "a hoist that isn't there is named, and stairs that a cart couldn't use are
 test "a closure that isn't on the way to the work isn't named" {
   site = site_of("floor A\n..G..", ["West,trench,0,0,A,2,1", "East,trench,0,0,A,4,1"])
   expect names(site, 0, false, spot(5, 1)) == ["East"]
+}
+
+test "a way that one of the route's own blockers breaks needs no other" {
+  site = site_of("floor A\nG..\n...", ["Steel,crane,0,0,A,3,1", "Drain,trench,0,0,A,3,2"])
+  expect names(site, 0, false, spot(3, 1), causes: [0]) == ["Steel"]
+  expect names(yard(), 5, false, spot(4, 1), causes: [0]) == ["Drain", "Steel"]
 }
 
 test "when the gate is closed, nothing else matters" {

@@ -282,16 +282,18 @@ test "directions hold on every day of their blockage, and none is split needless
 }
 
 // Returns the tasks that a cut-off crew would run into, as it left the part of the site that it can
-// get to for the last time, on some way to its work.
-fn World.barriers(self, day: Int, has_cart: Bool, work: Place) -> List<Int> {
+// get to for the last time, on some way to its work that none of the culprits breaks.
+fn World.barriers(self, day: Int, has_cart: Bool, work: Place, culprits: [Int]) -> List<Int> {
   if @stoppers(day, has_cart, gate, gate) is some(on_gate) { return on_gate }
   reached = @flood(gate, (here, there) => @stoppers(day, has_cart, here, there) is none)
-  beyond =
-    @flood(work, (here, there) => not reached.has(there) and @could_step(has_cart, here, there))
+  beyond = @flood(work, (there, here) => {
+    not reached.has(here) and @could_pass(culprits, day, has_cart, here, there)
+  })
+
   var found = List<Int>()
   for here in reached {
     for (_, there) in @around(here) {
-      if not beyond.has(there) or not @could_step(has_cart, here, there) { continue }
+      if not beyond.has(there) or not @could_pass(culprits, day, has_cart, here, there) { continue }
       for id in @stoppers(day, has_cart, here, there) else [] { found.push_unique(id) }
     }
   }
@@ -301,6 +303,11 @@ fn World.barriers(self, day: Int, has_cart: Bool, work: Place) -> List<Int> {
 
 fn World.could_step(self, has_cart: Bool, here: Place, there: Place) -> Bool {
   here.2 == there.2 or @tasks.any(task => task.lifts(has_cart, here, there))
+}
+
+// The step would be possible if only these tasks could stop it.
+fn World.could_pass(self, ids: [Int], day: Int, has_cart: Bool, here: Place, there: Place) -> Bool {
+  @could_step(has_cart, here, there) and not @is_stopped_by(ids, day, has_cart, here, there)
 }
 
 fn World.flood(self, start: Place, may_step: fn(Place, Place) -> Bool) -> List<Place> {
@@ -380,7 +387,7 @@ test "the printed report has each blocked day once, with its week and just the j
         if world.fewest_steps(day, has_cart, work) is some(count) {
           expect remedy.trim().starts_with("Shortest detour: {count} step")
         } else {
-          others = world.barriers(day, has_cart, work).filter(id => not culprits.has(id))
+          others = world.barriers(day, has_cart, work, culprits).filter(id => not culprits.has(id))
           expect remedy.trim().starts_with("Cut off: ")
             and blamed_in(remedy) == world.blame(day, others)
         }
@@ -409,18 +416,15 @@ pub fn World.days(self) -> List<Int> {
 fn World.matters(self, id: Int, day: Int, has_cart: Bool, work: Place, culprits: [Int]) -> Bool {
   if @is_stopped_by(culprits, day, has_cart, gate, gate) { return false }
   @in_reach(culprits, day, has_cart, gate).any(here => @around(here).any(((_, there)) => {
-    @could_step(has_cart, here, there)
+    @could_pass(culprits, day, has_cart, here, there)
       and @is_stopped_by([id], day, has_cart, here, there)
-      and not @is_stopped_by(culprits, day, has_cart, here, there)
       and @in_reach(culprits, day, has_cart, there).has(work)
   }))
 }
 
 // Returns the places that a crew could get to if only these tasks stopped it.
 fn World.in_reach(self, ids: [Int], day: Int, has_cart: Bool, start: Place) -> List<Place> {
-  @flood(start, (here, there) => {
-    @could_step(has_cart, here, there) and not @is_stopped_by(ids, day, has_cart, here, there)
-  })
+  @flood(start, (here, there) => @could_pass(ids, day, has_cart, here, there))
 }
 
 fn World.is_stopped_by(

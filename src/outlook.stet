@@ -222,9 +222,9 @@ fn find_troubles(site: Site, outlooks: [Outlook], day: Day) -> List<Trouble?> {
     troubles.push(match reach.shortest_way(route.work(), Set.of(route.path)) {
       some(path) => Trouble { causes, detour: Detour.along(site, day, route.has_cart, path) }
       none => Trouble {
+        barriers: barriers.find(reach, route.work(), causes).sorted(),
         causes,
         detour: none,
-        barriers: barriers.find(reach, route.work()).sorted(),
       }
     })
   }
