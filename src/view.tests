@@ -350,6 +350,19 @@ test "no keys make it panic, on a screen of any size" (choices: List<u8>, column
   }
 }
 
+test "a chart that's all clear says so if it has left out the crews or the weeks that aren't" {
+  site =
+    site_of("floor Yard\nG..\n...", ["Early,crane,0,0,Yard,1,2", "Late,trench,700,700,Yard,3,1"])
+  for crew in 1..=11 {
+    _ = folder.save_route(".", route_of(site, "e", crew: "Crew {crew}"), none)
+  }
+
+  _ = folder.save_route(".", route_of(site, "ee", crew: "Roofers"), none)
+  report = screen_after("r", site)
+  expect not report.contains("Roofers") and report.contains("Weeks 1–61 of 101, crews 1–5 of 12")
+  expect screen_after("", site).contains("Crews 1–8 of 12")
+}
+
 test "the chart of a very long schedule scrolls to the selected blockage" {
   site = site_of("floor Yard\nG.", [
     "Early,trench,-719528,-719528,Yard,2,1", "Late,crane,2932896,2932896,Yard,2,1",
