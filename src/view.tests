@@ -1,5 +1,6 @@
 // A Session runs the view with no terminal.
 import system { FakeDisk }
+import time
 import ./folder
 import ./samples { block, route_of, site_of, yard }
 import ./site { Site }
@@ -361,6 +362,38 @@ test "a chart that's all clear says so if it has left out the crews or the weeks
   report = screen_after("r", site)
   expect not report.contains("Roofers") and report.contains("Weeks 1–61 of 101, crews 1–5 of 12")
   expect screen_after("", site).contains("Crews 1–8 of 12")
+}
+
+// Returns the numbers of the crews that have a row with this text in it.
+fn crews_listed(screen: Str, mark: Str) -> List<Int> {
+  screen.lines().filter_map(line => {
+    (number, rest) = (try line.cut_text("│Crew ").1).cut(' ')
+    if (try rest).contains(mark) { number.to_int() } else { none }
+  })
+}
+
+test "every crew and week is drawn, or a heading says which of them are" {
+  set_time_limit(120s)
+  (crew_count, week_count) = (each(1, 5, 6, 8, 9, 20), each(1, 61, 62, 150))
+  site = site_of("floor Yard\nG..", ["Drain,trench,4,{3 + 7 * week_count},Yard,3,1"])
+  routes = List.filled_by(crew_count, at => route_of(site, "e", crew: "Crew {at + 1}"))
+  var app = App.new(site, routes), session = ui.Session.new(each((80, 24), (101, 31)))
+  session.send_keys(each("", "\x1b[Zg{time.Date.from_day_number(site.last_day)}\r"))
+  screen = render(edit session, edit app)
+  listed = crews_listed(screen, "clear")
+  expect listed.size == crew_count
+    or screen.contains("Crews {listed[0]}–{listed[listed.size - 1]} of {crew_count} ")
+
+  session.send_keys("r")
+  report = render(edit session, edit app)
+  charted = crews_listed(report, "·")
+  weeks = status_of("Crew {charted[0]}", report).count("·")
+  first = status_of("Week", report).cut(' ').0.to_int() else panic("the first week has a number")
+  expect (charted.size == crew_count and weeks == week_count)
+    or report.contains(
+      "Weeks {first}–{first + weeks - 1} of {week_count}, "
+        + "crews {charted[0]}–{charted[charted.size - 1]} of {crew_count}:"
+    )
 }
 
 test "the chart of a very long schedule scrolls to the selected blockage" {
