@@ -5,6 +5,7 @@ import ./calendar
 import ./map
 import ./outlook { Status }
 import ./styles { faint, status_style }
+import ./wording
 
 pub const heading_rows = 2
 const name_width = 16
@@ -22,32 +23,56 @@ data Weeks { start: Int, end: Int, width: Int }
 
 fn Weeks.x(self, week: Int) -> Int { name_width + 1 + (week - @start) * @width }
 
-// Long schedules and long lists of crews are scrolled to the selected blockage and crew.
+// A long schedule is scrolled to the selected blockage.
+fn visible_weeks(app: App, columns: Int) -> Weeks {
+  first_day = app.site.first_day
+  count = calendar.week(first_day, app.site.last_day)
+  room = columns - name_width - 1
+  width = (room / count).clamp(1, max_week_width)
+  center = calendar.week(first_day, app.reported_blockage()?.first else app.day) - 1
+  (start, end) = map.visible(center, count, room / width)
+  Weeks { start, end, width }
+}
+
+// A long list of crews is scrolled to the selected one.
+pub fn visible_crews(app: App, rows: Int) -> (Int, Int) {
+  map.visible(app.selected_crew else 0, app.outlooks.value.size, rows)
+}
+
+// If a frame of this size leaves anything out, the title says so, since a crew may be cut off
+// there.
+pub fn title(app: App, columns: Int, rows: Int) -> Text {
+  weeks = visible_weeks(app, columns)
+  (first_crew, end_crew) = visible_crews(app, rows - heading_rows)
+  week_count = calendar.week(app.site.first_day, app.site.last_day)
+  crew_count = app.outlooks.value.size
+  if weeks.end - weeks.start == week_count and end_crew - first_crew == crew_count {
+    return "Week by week"
+  }
+
+  "Weeks {wording.part(weeks.start, weeks.end, week_count)}, "
+    + "crews {wording.part(first_crew, end_crew, crew_count)}"
+}
+
 pub fn draw(edit frame: Frame, app: App) {
   site = app.site.value
-  count = calendar.week(site.first_day, site.last_day)
-  room = frame.columns - name_width - 1
-  width = (room / count).clamp(1, max_week_width)
   blocked = app.reported_blockage()
-  (start, end) =
-    map.visible(calendar.week(site.first_day, blocked?.first else app.day) - 1, count, room / width)
-  weeks = Weeks { start, end, width }
+  weeks = visible_weeks(app, frame.columns)
   draw_headings(edit frame, app, weeks)
 
   outlooks = app.outlooks.value
-  (first_crew, end_crew) =
-    map.visible(app.selected_crew else 0, outlooks.size, frame.rows - heading_rows)
+  (first_crew, end_crew) = visible_crews(app, frame.rows - heading_rows)
   for crew in first_crew..end_crew {
     y = heading_rows + crew - first_crew
     is_selected = app.selected_crew == crew
     var name = Frame.new((name_width, 1))
     name.put(0, 0, outlooks[crew].route.crew, Style { reverse: is_selected })
     frame.put_frame(0, y, name)
-    for week in start..end {
+    for week in weeks.start..weeks.end {
       (monday, sunday) = calendar.days_of_week(site.first_day, week + 1)
       status = app.status_in_week(crew, week + 1)
       is_marked = is_selected and blocked is some(it) and it.first <= sunday and monday <= it.last
-      text = symbol(status).repeat(if status is :clear { 1 } else { max(width - 1, 1) })
+      text = symbol(status).repeat(if status is :clear { 1 } else { max(weeks.width - 1, 1) })
       frame.put(weeks.x(week), y, text, Style { ..status_style(status), reverse: is_marked })
     }
   }

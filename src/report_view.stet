@@ -5,10 +5,8 @@ import ./calendar
 import ./chart
 import ./outlook { Blockage, Outlook, Status }
 import ./site { Site }
-import ./styles { bad, faint, good, status_style, warning }
+import ./styles { bad, border_size, faint, good, status_style, warning }
 import ./wording
-
-const border_rows = 2
 
 const blockage_columns = [
   ui.TableColumn { title: "Weeks", width: :fixed(7) },
@@ -18,12 +16,12 @@ const blockage_columns = [
 ]
 
 pub fn show(edit app: App) {
-  ui.with_size((_, rows) => {
-    crew_rows = min(app.outlooks.value.size, max(rows / 4, 1))
+  ui.with_size((columns, rows) => {
+    chart_rows = chart.heading_rows + min(app.outlooks.value.size, max(rows / 4, 1))
     legend = Status.all[..3].map(status => "{chart.symbol(status)} {status.title}").join("  ")
     ui.panel(
-      "Week by week:  {legend}",
-      height: :fixed(border_rows + chart.heading_rows + crew_rows),
+      "{chart.title(app, columns - border_size, chart_rows)}:  {legend}",
+      height: :fixed(border_size + chart_rows),
       () => { ui.canvas((edit frame) => chart.draw(edit frame, app)) },
     )
 

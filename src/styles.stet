@@ -1,6 +1,9 @@
 import extra/tui { Style }
 import ./outlook { Status }
 
+// The rows, or the columns, that a panel's border takes.
+pub const border_size = 2
+
 pub const strong = Style { bold: true }
 pub const faint = Style { dim: true }
 pub const good = Style { color: :green }

@@ -3,11 +3,12 @@ import extra/term_ui as ui
 import extra/tui { Run, Style }
 import ./app { App }
 import ./calendar
+import ./chart
 import ./dialogs
 import ./map
 import ./outlook { Outlook }
 import ./report_view
-import ./styles { bad, faint, good, status_style, strong, warning }
+import ./styles { bad, border_size, faint, good, status_style, strong, warning }
 import ./wording
 
 const pan_squares = 8
@@ -39,7 +40,7 @@ fn site_screen(edit app: App) {
 
     ui.column(width: :fixed(side_width), () => {
       ui.panel("On site", height: :fill, () => todays_jobs(app))
-      ui.panel("Crews", height: :fill, () => ui.with_size((_, rows) => todays_crews(app, rows)))
+      ui.with_size((_, rows) => crews_panel(app, rows - border_size))
     })
   })
 
@@ -83,13 +84,19 @@ fn todays_jobs(app: App) {
   }
 }
 
-fn todays_crews(app: App, rows: Size) {
+fn crews_panel(app: App, rows: Int) {
+  count = app.outlooks.value.size
+  (start, end) = chart.visible_crews(app, rows)
+  title = if 0 < rows < count { "Crews {wording.part(start, end, count)}" } else { "Crews" }
+  ui.panel(title, height: :fill, () => todays_crews(app, start, end))
+}
+
+fn todays_crews(app: App, start: Int, end: Int) {
   outlooks = app.outlooks.value
   if outlooks.is_empty() {
     return ui.text("Walk to a crew's work, and press s.", style: faint)
   }
 
-  (start, end) = map.visible(app.selected_crew else 0, outlooks.size, rows)
   for at in start..end {
     status = app.status_today(at)
     ui.row(gap: 1, () => {

@@ -47,6 +47,9 @@ pub fn weeks(site: Site, first: Day, last: Day) -> Text {
   if start == end { "{start}" } else { "{start}–{end}" }
 }
 
+// Says which items `start..end` are, as in "1–5 of 12".
+pub fn part(start: Int, end: Int, count: Int) -> Text { "{start + 1}–{end} of {count}" }
+
 pub const misfit = "The route no longer fits the site, on any date. Walk it and save it again."
 
 pub const never_blocked = "The route is clear on every day of the schedule."
