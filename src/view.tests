@@ -1,7 +1,10 @@
 // A Session runs the view with no terminal.
+import io
+import json
 import system { FakeDisk }
 import time
 import ./folder
+import ./roster { Roster }
 import ./samples { block, route_of, site_of, yard }
 import ./site { Site }
 
@@ -143,6 +146,13 @@ test "a route is only replaced or deleted after y" {
   expect screen_after("x").contains("Choose a crew with Tab first.")
   expect status_of("masons", screen_after("\txy")) == "not listed"
   expect folder.load_routes(".").is_empty()
+}
+
+test "deleting one of two routes that are the same keeps the other" {
+  masons = route_of(yard(), "e", crew: "Masons")
+  io.save("routes.json", json.encode(Roster { routes: [masons, masons] }))
+  expect status_of("Masons", screen_after("\txy")) == "clear"
+  expect folder.load_routes(".") == [masons]
 }
 
 test "a save that fails says so, and keeps the dialog open" {
