@@ -65,7 +65,8 @@ pub fn delete_route(folder: Path, route: Route) -> List<Route> {
 }
 
 spec fn keeps_all_but(was: Roster, now: Roster, given_up: Route?) -> Bool {
-  every kept in was.routes { now.routes.has(kept) or given_up == kept }
+  now.routes.size >= was.routes.size - 1
+    and every kept in was.routes { now.routes.has(kept) or given_up == kept }
 }
 
 fn change_roster<E>(folder: Path, change: readonly fn(edit Roster) fails E) -> List<Route> {

@@ -50,6 +50,7 @@ pub fn Roster.put(edit self, take route: Route, replacing: Route?) {
 }
 
 pub fn Roster.remove(edit self, route: Route) {
+  claim @routes.size == (old @routes).size - (if (old @routes).has(route) { 1 } else { 0 })
   claim not @routes.has(route)
   claim every kept in old @routes { @routes.has(kept) or kept == route }
   claim every saved in @routes { (old @routes).has(saved) }
