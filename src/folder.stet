@@ -54,12 +54,13 @@ pub fn save_route(folder: Path, route: Route, replacing: Route?) -> List<Route> 
 
 pub fn delete_route(folder: Path, route: Route) -> List<Route> {
   claim before encode(now) {
-    not now.routes.has(route) and last decode returned was and keeps_all_but(was, now, route)
+    last decode returned was
+      and keeps_all_but(was, now, route)
+      and (if was.routes.has(route) { now.routes.size < was.routes.size })
+      and if roster.has_one_for_each_crew(was.routes) { not now.routes.has(route) }
   }
 
-  claim if succeeds {
-    not result.has(route) and last encode(now) returned _ and result == now.routes
-  }
+  claim if succeeds { last encode(now) returned _ and result == now.routes }
 
   change_roster(folder, (edit saved) => saved.remove(route))
 }

@@ -49,12 +49,13 @@ pub fn Roster.put(edit self, take route: Route, replacing: Route?) {
   @routes[at] = route
 }
 
+// If the file has been edited to have this route twice, one of the two stays.
 pub fn Roster.remove(edit self, route: Route) {
   claim @routes.size == (old @routes).size - (if (old @routes).has(route) { 1 } else { 0 })
-  claim not @routes.has(route)
+  claim if has_one_for_each_crew(old @routes) { not @routes.has(route) }
   claim every kept in old @routes { @routes.has(kept) or kept == route }
   claim every saved in @routes { (old @routes).has(saved) }
   claim if has_one_for_each_crew(old @routes) { has_one_for_each_crew(@routes) }
 
-  @routes.retain(saved => saved != route)
+  if @routes.find(route) is some(at) { _ = @routes.remove(at) }
 }
