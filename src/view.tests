@@ -86,6 +86,12 @@ test "a trench that opens under him doesn't move him, and he can step out of it"
   expect not screen_after("ll]]]l").contains("He's standing")
 }
 
+test "the warning isn't hidden by the answer to a key" {
+  site = site_of("floor Yard\nG.", ["Early,trench,0,0,Yard,1,1", "Steel,crane,4,4,Yard,2,1"])
+  screen = screen_after("l}", site)
+  expect screen.contains("That's the last day") and screen.contains("He's standing in Steel")
+}
+
 test "he can't take a cart after going over stairs, until those steps are taken back" {
   expect screen_after("lllljjc").contains("This walk went over stairs")
   expect screen_after("lllljjc").contains("Worker on foot")
