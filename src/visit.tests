@@ -144,6 +144,8 @@ fn Visit.check_site_screen(self) {
   expect @screen.contains("Worker {load}: F{z}, column {x}, row {y}, after {@step_days.size} step")
   expect @screen.lines()[0].contains(" {@day + 1} Jan 1970")
   expect @screen.contains("week {@world.week(@day)} of {@world.week(@world.last_day())}")
+  expect @screen.contains("He's standing in ")
+    == @world.tasks.any(task => task.blocks(@day, @has_cart, @position()))
   for row in 1..=model.side {
     cells = (@row_after("{row}") else panic("the map has no row {row}")).char_list()
     for column in 1..=model.side {
