@@ -139,17 +139,13 @@ fn status_lines(app: App) {
     " Worker {wording.load(app.walk.has_cart)}: {place}, after {wording.steps(app.walk.steps.size)}"
   )
 
-  // A blank row is kept for this, so that the map doesn't jump when it appears.
-  message = if app.dialog is none and not app.notice.is_empty() {
-    app.notice
-  } else {
-    app.danger() else ""
-  }
+  var messages = List<Text>()
+  if app.danger() is some(danger) { messages.push(danger) }
+  if app.dialog is none and not app.notice.is_empty() { messages.push(app.notice) }
 
-  ui.column(
-    padding: (1, 0),
-    () => ui.text(if message.is_empty() { " " } else { message }, style: warning),
-  )
+  // A blank row is kept for these, so that the map doesn't jump when one appears.
+  if messages.is_empty() { messages.push(" ") }
+  ui.column(padding: (1, 0), () => ui.text(messages.join("\n"), style: warning))
 }
 
 fn walk_keys(edit app: App) {
