@@ -79,6 +79,11 @@ test "a step that's refused says what's in the way" {
   expect screen_after("u").contains("No stairs or hoist go up from here.")
 }
 
+test "a closure overhead isn't blamed where there's no way up on any date" {
+  site = site_of(samples.block_floors, ["Planks,crane,0,0,Level 1,1,1"])
+  expect screen_after("u", site).contains("No stairs or hoist go up from here.")
+}
+
 test "a trench that opens under him doesn't move him, and he can step out of it" {
   screen = screen_after("ll]]]")
   expect screen.contains("column 3, row 1") and screen.contains("He's standing in Drain")
