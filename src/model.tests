@@ -301,7 +301,7 @@ fn World.barriers(self, day: Int, has_cart: Bool, work: Place, culprits: [Int]) 
   found
 }
 
-fn World.could_step(self, has_cart: Bool, here: Place, there: Place) -> Bool {
+pub fn World.could_step(self, has_cart: Bool, here: Place, there: Place) -> Bool {
   here.2 == there.2 or @tasks.any(task => task.lifts(has_cart, here, there))
 }
 

@@ -67,6 +67,18 @@ fn Visit.walk(edit self, edit rng: random.Rng) {
     @path.push(there)
     @step_days.push(@day)
   }
+
+  @check_blame(here, direction)
+}
+
+// A refusal names the jobs in the way just if other dates would allow the step.
+fn Visit.check_blame(self, here: Place, direction: Str) {
+  stoppers = @world.around(here).flat_map(((letter, there)) => {
+    is_possible = letter == direction and @world.could_step(@has_cart, here, there)
+    if is_possible { @world.stoppers(@day, @has_cart, here, there) else [] } else { [] }
+  })
+
+  for id in 0..@world.tasks.size { expect @app.notice.contains("T{id} (") == stoppers.has(id) }
 }
 
 table key_for(direction: Str) -> Str {
