@@ -108,13 +108,16 @@ pub fn App.move_worker(edit self, move: Move) {
 
 fn App.why_not(self, move: Move) -> Text {
   here = @walk.position()
-  obstacles = @site.obstacles(@day, @walk.has_cart, here, here.after(move))
-  if not obstacles.is_empty() {
+  there = here.after(move)
+  if @site.could_step(@walk.has_cart, here, there) {
+    obstacles = @site.obstacles(@day, @walk.has_cart, here, there)
     return "Blocked by {wording.causes(@site.value, @day, obstacles)}."
   }
 
   if move.floors == 0 {
     "There's no way through there."
+  } else if @walk.has_cart {
+    "No hoist goes {move.name} from here."
   } else {
     "No stairs or hoist go {move.name} from here."
   }

@@ -77,6 +77,7 @@ test "a step that's refused says what's in the way" {
   expect screen_after("cllllj").contains("Blocked by Tower (stairs, no carts, 1–10 Jan 1970).")
   expect screen_after("lj").contains("There's no way through there.")
   expect screen_after("u").contains("No stairs or hoist go up from here.")
+  expect screen_after("cu").contains("No hoist goes up from here.")
 }
 
 test "a closure overhead isn't blamed where there's no way up on any date" {
