@@ -36,6 +36,17 @@ test "a wide floor scrolls" {
   expect screen_after("L".repeat(20), wide).contains("· ██")
 }
 
+fn long_yard() -> Site {
+  site_of("floor Yard\nG{".".repeat(149)}", ["Drain,trench,0,0,Yard,2,1"])
+}
+
+// Returns the text of a row of the map, where row 0 is the ruler.
+fn map_row(screen: Str, row: Int) -> Text { screen.lines()[2 + row].split_text("│").list()[1] }
+
+test "column 150 isn't numbered 15" {
+  expect not map_row(screen_after("L".repeat(20), long_yard()), 0).words().has("15")
+}
+
 test "a job is drawn and listed on its own days" {
   for day in 0..=9 {
     screen = screen_after("]".repeat(day))
