@@ -37,7 +37,7 @@ test "a wide floor scrolls" {
 }
 
 fn long_yard() -> Site {
-  site_of("floor Yard\nG{".".repeat(149)}", ["Drain,trench,0,0,Yard,2,1"])
+  site_of("floor Yard\nG{".".repeat(149)}", ["Drain,trench,0,0,Yard,1,1"])
 }
 
 // Returns the text of a row of the map, where row 0 is the ruler.
@@ -45,6 +45,22 @@ fn map_row(screen: Str, row: Int) -> Text { screen.lines()[2 + row].split_text("
 
 test "column 150 isn't numbered 15" {
   expect not map_row(screen_after("L".repeat(20), long_yard()), 0).words().has("15")
+}
+
+test "each number on the ruler is that of the column below it, wherever the worker is" {
+  var app = App.new(long_yard(), []), session = ui.Session.new((each(80, 81), 8))
+  for column in 2..=150 {
+    session.send_keys("l")
+    screen = render(edit session, edit app)
+    ruler = map_row(screen, 0)
+    worker = map_row(screen, 1).char_list().find('@') else panic("he's on the map")
+    expect ruler.words().count() >= 4
+    for at in 1..ruler.size {
+      if ruler[at - 1] == ' ' and ruler[at] != ' ' {
+        expect ruler[at..].cut(' ').0.to_int() == column + (at - worker) / 2
+      }
+    }
+  }
 }
 
 test "a job is drawn and listed on its own days" {
