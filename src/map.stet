@@ -34,8 +34,9 @@ pub fn draw(edit frame: Frame, app: App) {
   shown_columns = visible(center.column, columns, (frame.columns - margin) / 2)
   shown_rows = visible(center.row, rows, frame.rows - 1)
   for column in shown_columns.0..shown_columns.1 {
-    if (column + 1) % 5 == 0 or column == 0 {
-      frame.put(margin + 2 * (column - shown_columns.0), 0, "{column + 1}", faint)
+    (x, label) = (margin + 2 * (column - shown_columns.0), "{column + 1}")
+    if ((column + 1) % 5 == 0 or column == 0) and x + label.size <= frame.columns {
+      frame.put(x, 0, label, faint)
     }
   }
 
