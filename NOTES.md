@@ -4,6 +4,16 @@
 - **Are two lines of the schedule with the same name one hoist?** They're taken to be two jobs. So a
   new blockage begins when a detour's climb passes from one to the other, though the directions read
   the same.
+- **Should a route whose hoist is moved or struck off get a detour?** It's "no route" on every date,
+  with no job named, even where the hoist has only moved one square. It could be given the shortest
+  way to its work instead.
+- **Should renaming a floor keep its routes?** They're flagged, since a new name can't be told from
+  a new floor. Changing the name in routes.json too brings them back.
+- **Should a cut-off crew be told of every job on its other ways?** It's told of the first on each.
+- **Does it matter which of the shortest detours is given?** It's chosen a step at a time, so another
+  may keep to more of the route, or turn less. Comparing them all would slow a large site's start.
+- **Should the report's details scroll?** At 80 by 24, directions of more than about 7 lines push
+  the list of blockages out of sight and end in `…`. `--report` has them whole.
 
 ## Rules that must always hold
 1. A closure applies on every day from its first through its last, and on no others.
@@ -28,7 +38,8 @@
   the first, and the date stops at both ends. Weeks begin on Monday, and count from the first.
 - Stairs and hoists come only from the schedule, so a permanent one needs dates that span it.
 - A step goes north, east, south or west, or up or down one floor. Each counts as one in a detour.
-- Of detours that are as short, one that keeps to the saved route is preferred, and then a straight one.
+- A shortest detour is traced back from the work. Where there's a choice of step, one onto the saved
+  route is preferred, and then one that goes straight on.
 - For each floor that a detour climbs, its directions name stairs or a hoist that the crew can use
   there on that day. If several would serve, they name the one listed first in the schedule.
 - A new blockage begins whenever the jobs responsible or the detour change. A detour changes when its

@@ -16,7 +16,8 @@ crew's daily route. Step the date, and the site changes around him. Press `r` fo
 
 A crew needs a detour in a week marked `~`, and is cut off on some day of one marked `X`. Below the
 chart are the dates of each blockage, the jobs responsible and the shortest detour. Enter shows it
-on the map.
+on the map. If there are more crews or weeks than fit, the heading says which are shown, and the
+chart follows the crew and the blockage that you select.
 
 | Key | |
 |-|-|
@@ -51,17 +52,20 @@ count from 1 at the top left, as the map's rulers do, and `..` gives a range.
     Goods hoist,hoist,2027-03-01,2027-04-30,Ground..Level 1,5,1
 
 **routes.json** is written by the program. The files are read when it starts, and every route is
-checked then. That takes about 5 seconds on four cores for 12 floors of 150 by 80 squares, 400 jobs
+checked then. That takes about 4 seconds on four cores for 12 floors of 150 by 80 squares, 400 jobs
 and 24 crews.
 
 ## What's proved
 These hold for any site once it has been read, and for any route that some choice of dates would
-open. Other routes are flagged, and get no blockages. src/rules.stet has the terms. The proofs stop
-at the values that the screen and the report are given. Drawing and wording those is only tested.
+open. Other routes are flagged, and so is one whose floors aren't the ones named in it when it was
+saved. src/rules.stet has the terms. The proofs stop at the values that the screen and the report
+are given. Drawing and wording those is only tested.
 
 **The schedule**
 - A closure shuts its area on every day from its first through its last, and on no others. On each
   of those days, the job that the map is given for that ground is a closure.
+- Stairs or a hoist are only accepted if there's a square where they join each of their floors to
+  the next.
 - The schedule runs from its earliest job's first day to its latest one's last, and the date stays
   inside it. Weeks run from Monday to Sunday, and week 1 has the first day in it.
 
@@ -92,10 +96,11 @@ at the values that the screen and the report are given. Drawing and wording thos
 - There's a warning for him exactly when his square is shut to him on that date.
 
 **Saved routes**
-- The route that's saved is the walk, square for square, with its cart and the name that was typed.
-  It fits the site, so it isn't shown as "no route".
+- The route that's saved is the walk, square for square, with its cart, its floors' names and the
+  name that was typed. It fits the site, so it isn't shown as "no route".
 - Only a save or a delete writes a file. The list that either encodes has every route that it had
-  just decoded, except the one to be replaced or deleted, and it decodes to the same list again.
+  just decoded, except the one to be replaced or deleted. It's at most one shorter, and it decodes
+  to the same list again.
 - A route is only given up after a yes in the dialog that was opened for that route.
 - The list only refuses a route if that crew has a different one, which she hasn't agreed to lose.
   If each crew had one route before a save or a delete, none has two after it.
@@ -103,12 +108,13 @@ at the values that the screen and the report are given. Drawing and wording thos
 ## What's only tested
 - Reading the files. Generated sites are written out, read and compared with a slow model.
 - Which action each key takes, and what's drawn. After generated keys on generated sites, the
-  worker, the date, the map's closures, the statuses, the chart and routes.json are compared with the
-  model, while another copy saves routes too. The rest has examples, including that a yes is `y`,
-  that a dialog describes its route, and that a route can't end at the gate.
+  worker, his warning, what stopped his step, the date, the map's closures, the statuses, the chart
+  and routes.json are compared with the model, while another copy saves routes too. The rest has
+  examples, including that a yes is `y`, that a dialog describes its route, and that a route can't
+  end at the gate.
 - Putting blockages into dates and words. On generated sites, the printed days, weeks and jobs are
   compared with the model, and it follows each detour's directions on every day they're given for.
-- That the jobs named for shutting the other ways to a cut-off crew include no irrelevant ones.
+- That each job named for a cut-off crew's other ways breaks one that its route's blockers don't.
 - Which of several detours that are as short is chosen, and that case is ignored in a crew's name.
 - That the encoded list reaches the disk, and that no route is lost in a crash, a power cut, or when
   several copies save or delete at once.
