@@ -21,7 +21,6 @@ pub fn find(reach: Reach, work: Spot, causes: [JobId]) -> List<JobId> {
   var pending: List<Spot> = [work], ids = copy causes
   beyond.add(work)
   while pending.pop() is some(there) {
-    invariant every id in causes { ids.has(id) }
     invariant beyond.has(work) and every spot in pending { not reach.has(spot) }
     invariant every spot: Spot {
       if beyond.has(spot) { not reach.has(spot) }
