@@ -57,9 +57,9 @@ and 24 crews.
 
 ## What's proved
 These hold for any site once it has been read, and for any route that some choice of dates would
-open. Other routes are flagged, and so is one whose floors aren't the ones named in it when it was
-saved. src/rules.stet has the terms. The proofs stop at the values that the screen and the report
-are given. Drawing and wording those is only tested.
+open. Other routes are flagged, and so is one that was saved with its floors' names, if a floor that
+it touches has since moved or been renamed. src/rules.stet has the terms. The proofs stop at the
+values that the screen and the report are given. Drawing and wording those is only tested.
 
 **The schedule**
 - A closure shuts its area on every day from its first through its last, and on no others. On each

@@ -6,7 +6,8 @@ import ./site { JobId, add_new }
 
 // Returns the jobs that break the crew's route, which are its `causes`, and the first that it would
 // meet on each way to its work that those don't break. It spreads out from the work as if every
-// other date were in the crew's favor, and stops where the crew can get to.
+// other date were in the crew's favor, and stops where the crew can get to. If the gate is shut,
+// it returns just the jobs that shut it.
 pub fn find(reach: Reach, work: Spot, causes: [JobId]) -> List<JobId> {
   proved require rules.is_ground(reach.site.plan, work) and not reach.has(work)
   claim rules.bar_every_way(
