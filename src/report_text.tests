@@ -1,4 +1,7 @@
-import ./samples { block, block_floors, core_stair, goods_hoist, hired_hoist, route_of, site_of }
+import ./samples {
+  block, block_floors, core_stair, goods_hoist, hired_hoist, lasting_stair, moved_hoist, route_of,
+  site_of,
+}
 
 // Returns what the report says of one crew, below its heading.
 fn blockages(site: Site, moves: Str = "eue", has_cart: Bool = false) -> Text {
@@ -90,4 +93,90 @@ test "when the work itself is closed, no other job is blamed, or splits the bloc
         Cut off: there's no other way.
 
     """
+}
+
+const misfit = "  The route no longer fits the site, on any date. Walk it and save it again.\n"
+
+// A blockage of a route that no longer fits.
+fn misfit_entry(weeks: Str, remedy: Str) -> Text {
+  "  Week {weeks} Mar 2027\n    The saved route no longer fits.\n    {remedy}\n"
+}
+
+const by_moved_hoist = "Shortest detour: 6 steps (+2).\n"
+  + "    From the gate: 3 east, up by Goods hoist to Level 1, 2 west."
+
+const by_lasting_stair = "Shortest detour: 8 steps (+4).\n"
+  + "    From the gate: 4 east, up by Core stair to Level 1, 3 west."
+
+test "a crew whose hoist has moved is given the shortest way to its work on each day" {
+  site = site_of(block_floors, [moved_hoist, lasting_stair])
+  expect write(site, outlook.survey(site, [route_of(site, "eeuw", crew: "Joiners")])) == """
+    Joiners, on foot: 4 steps to Level 1, column 2, row 1
+      The route no longer fits the site, on any date. Walk it and save it again.
+      Week 1–2, 1–14 Mar 2027
+        The saved route no longer fits.
+        Shortest detour: 6 steps (+2).
+        From the gate: 3 east, up by Goods hoist to Level 1, 2 west.
+      Week 3, 15–21 Mar 2027
+        The saved route no longer fits.
+        Shortest detour: 8 steps (+4).
+        From the gate: 4 east, up by Core stair to Level 1, 3 west.
+
+    """
+}
+
+test "a crew with a cart, whose hoist has moved, is told when it's cut off" {
+  no_hoist = "Cut off: the other ways are blocked by Goods hoist (hoist, gone after 14 Mar 2027)."
+  expect blockages(site_of(block_floors, [moved_hoist, lasting_stair]), "eeuw", has_cart: true)
+    == misfit + misfit_entry("1–2, 1–14", by_moved_hoist) + misfit_entry("3, 15–21", no_hoist)
+}
+
+test "a route that no longer fits has a new blockage whenever its remedy changes" {
+  drain = "Drain,trench,2027-03-03,2027-03-04,Ground,2,1"
+  cut_off = "Cut off: the other ways are blocked by Drain (trench, 3–4 Mar 2027)."
+  expect blockages(site_of(block_floors, [moved_hoist, lasting_stair, drain]), "eeuw")
+    == misfit
+      + misfit_entry("1, 1–2", by_moved_hoist)
+      + misfit_entry("1, 3–4", cut_off)
+      + misfit_entry("1–2, 5–14", by_moved_hoist)
+      + misfit_entry("3, 15–21", by_lasting_stair)
+}
+
+test "when the only hoist is struck off, a cart has no other way, and no job is named" {
+  site = site_of(block_floors, [lasting_stair])
+  expect blockages(site, "eeuw") == misfit + misfit_entry("1–3, 1–21", by_lasting_stair)
+  expect blockages(site, "eeuw", has_cart: true)
+    == misfit + misfit_entry("1–3, 1–21", "Cut off: there's no other way.")
+}
+
+fn paving_yard(first_row: Str) -> Site {
+  site_of("floor Ground\n{first_row}\n....", [
+    "Lift,crane,2027-03-01,2027-03-02,Ground,2,2", "Duct,trench,2027-03-07,2027-03-07,Ground,4,1",
+  ])
+}
+
+test "a crew is sent round a wall that's drawn across its route" {
+  cut_off = "Cut off: the other ways are blocked by Lift (crane lift, 1–2 Mar 2027)."
+  round = "Shortest detour: 4 steps (+2).\n    From the gate: 1 south, 2 east, 1 north."
+  expect blockages(paving_yard("G#.."), "ee")
+    == misfit + misfit_entry("1, 1–2", cut_off) + misfit_entry("1, 3–7", round)
+}
+
+test "a route whose work can't be placed has no blockages, and its work isn't named" {
+  pavers = route_of(paving_yard("G..."), "ee", crew: "Pavers")
+  edited = each(
+    paving_yard("G.#."),
+    paving_yard("G. ."),
+    paving_yard("..G."),
+    site_of("floor Ground\nG.", ["Lift,crane,0,0,Ground,2,1"]),
+  )
+  expect write(edited, outlook.survey(edited, [pavers])) == "Pavers, on foot: 2 steps\n{misfit}"
+}
+
+test "a route whose floor has been renamed has no blockages either" {
+  jobs = [moved_hoist, lasting_stair]
+  saved = route_of(site_of(block_floors, jobs), "eeuw", has_cart: each(false, true))
+  renamed = jobs.map(line => line.replace("Level 1", "First"))
+  site = site_of(block_floors.replace("Level 1", "First"), renamed.map(line => line[..]))
+  expect write(site, outlook.survey(site, [saved])).ends_with(": 4 steps\n{misfit}")
 }

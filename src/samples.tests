@@ -62,6 +62,11 @@ pub fn block() -> Site {
   site_of(block_floors, [goods_hoist, hired_hoist, core_stair])
 }
 
+// Jobs for the same floors, after the goods hoist has been moved from column 3, where a route of
+// "eeuw" went up by it.
+pub const moved_hoist = "Goods hoist,hoist,2027-03-01,2027-03-14,Ground..Level 1,4,1"
+pub const lasting_stair = "Core stair,stairs,2027-03-01,2027-03-21,Ground..Level 1,5,1"
+
 // Each move is the first letter of a direction.
 pub fn route_of(site: Site, moves: Str, has_cart: Bool = false, crew: Str = "Fitters") -> Route {
   var path: List<Spot> = [site.plan.gate]
