@@ -3,6 +3,7 @@
 import random
 import ./outlook
 import ./report_text
+import ./route { Route }
 import ./samples
 import ./site { Site }
 import ./wording
@@ -147,6 +148,38 @@ pub fn World.add_shafts(edit self, edit rng: random.Rng) {
   }
 }
 
+// Edits the site under a path that has been walked. Stairs and hoists are moved or struck off, a
+// wall may be drawn across the path or on its end, and the gate may be closed for a while.
+pub fn World.revise(edit self, path: [Place], edit rng: random.Rng) {
+  for at in reverse 0..@tasks.size {
+    if @tasks[at].kind == "trench" or @tasks[at].kind == "crane" { continue }
+    match rng.below(3) {
+      0 if @tasks.size > 1 => _ = @tasks.remove(at)
+      1 => {
+        (x, y, _) = random_place(edit rng)
+        @walls.retain(wall => (wall.0, wall.1) != (x, y))
+        task = @tasks[at]
+        @tasks[at] = Task { ..task, low: (x, y, task.low.2), high: (x, y, task.high.2) }
+      }
+      else => {}
+    }
+  }
+
+  place = path[rng.below(path.size)]
+  if place != gate and not @tasks.any(task => task.is_at(place)) { @walls.push(place) }
+  if rng.below(3) == 0 {
+    first = rng.below(8)
+    @tasks.push(Task { kind: "crane", first, last: first + rng.below(3), low: gate, high: gate })
+  }
+}
+
+// Some choice of dates would open the path.
+pub fn World.fits(self, has_cart: Bool, path: [Place]) -> Bool {
+  every i in 1..path.size {
+    not @walls.has(path[i]) and @could_step(has_cart, path[i - 1], path[i])
+  }
+}
+
 fn World.floors_text(self) -> Text {
   var text = ""
   for z in 0..floor_count {
@@ -255,6 +288,24 @@ fn World.follow(self, day: Int, has_cart: Bool, directions: Str) -> Place {
   here
 }
 
+fn World.check_directions(self, site: Site, route: Route, work: Place) {
+  blockages = outlook.survey(site, [route])[0].blockages
+  sentences = blockages.map(blocked => wording.blockage_in_full(site, route, blocked))
+  for at, blocked in blockages {
+    if blocked.status() is :detour {
+      for day in blocked.first..=blocked.last {
+        expect @follow(day, route.has_cart, sentences[at][2]) == work
+      }
+    }
+
+    // The same jobs in another order are no reason to split a blockage.
+    if at > 0 and blockages[at - 1].last + 1 == blocked.first {
+      expect blockages[at - 1].trouble.causes.sorted() != blocked.trouble.causes.sorted()
+        or sentences[at - 1][1..] != sentences[at][1..]
+    }
+  }
+}
+
 test "directions hold on every day of their blockage, and none is split needlessly" (seed: Int) {
   var rng = random.new(seed), world = random_world(edit rng)
   world.add_shafts(edit rng)
@@ -262,28 +313,14 @@ test "directions hold on every day of their blockage, and none is split needless
   for has_cart in [false, true, true, false] {
     (moves, path) = world.wander(has_cart, edit rng)
     if moves.is_empty() { continue }  // A route can't end at the gate.
-    route = samples.route_of(site, moves, has_cart)
-    blockages = outlook.survey(site, [route])[0].blockages
-    sentences = blockages.map(blocked => wording.blockage_in_full(site, route, blocked))
-    for at, blocked in blockages {
-      if blocked.status() is :detour {
-        for day in blocked.first..=blocked.last {
-          expect world.follow(day, has_cart, sentences[at][2]) == path[path.size - 1]
-        }
-      }
-
-      // The same jobs in another order are no reason to split a blockage.
-      if at > 0 and blockages[at - 1].last + 1 == blocked.first {
-        expect blockages[at - 1].trouble.causes.sorted() != blocked.trouble.causes.sorted()
-          or sentences[at - 1][1..] != sentences[at][1..]
-      }
-    }
+    world.check_directions(site, samples.route_of(site, moves, has_cart), path[path.size - 1])
   }
 }
 
 // Returns the tasks that a cut-off crew would run into, as it left the part of the site that it can
 // get to for the last time, on some way to its work that none of the culprits breaks.
 fn World.barriers(self, day: Int, has_cart: Bool, work: Place, culprits: [Int]) -> List<Int> {
+  if not @in_reach([], day, has_cart, gate).has(work) { return [] }  // No dates would open a way.
   if @stoppers(day, has_cart, gate, gate) is some(on_gate) { return on_gate }
   reached = @flood(gate, (here, there) => @stoppers(day, has_cart, here, there) is none)
   beyond = @flood(work, (there, here) => {
@@ -363,6 +400,38 @@ fn blamed_in(sentence: Str) -> List<Text> {
   list.trim_suffix(".").split_text("; ").map(phrase => "{phrase}").sorted()
 }
 
+// `path` has the places of the route.
+fn World.check_report(self, site: Site, route: Route, path: [Place]) {
+  (has_cart, work) = (route.has_cart, path[path.size - 1])
+  fits = @fits(has_cart, path)
+  report = report_text.write(site, outlook.survey(site, [route]))
+  expect report.contains("The route no longer fits the site") == not fits
+  var reported = List<Int>()
+  for entry in report.split_text("  Week ").list()[1..] {
+    [heading, blocked_by, remedy, ..] = entry.lines() else panic("the entry is cut short")
+    (weeks, some(dates)) = heading.cut_text(", ") else panic("there are no dates")
+    (first, last) = parse_range(dates.trim_suffix(" Jan 1970"))
+    expect parse_range(weeks) == (@week(first - 1), @week(last - 1))
+    expect (blocked_by.trim() == "The saved route no longer fits.") == not fits
+    for day in first - 1..last {
+      reported.push(day)
+      culprits = if fits { @culprits(day, has_cart, path) } else { [] }
+      expect blamed_in(blocked_by) == @blame(day, culprits)
+      if @fewest_steps(day, has_cart, work) is some(count) {
+        expect remedy.trim().starts_with("Shortest detour: {count} step")
+        expect remedy.cut('(').1?.trim_suffix(").").to_int() == count - (path.size - 1)
+      } else {
+        others = @barriers(day, has_cart, work, culprits).filter(id => not culprits.has(id))
+        expect remedy.trim().starts_with("Cut off: ") and blamed_in(remedy) == @blame(day, others)
+      }
+    }
+  }
+
+  is_placed = not @walls.has(work)
+  expect reported
+    == @days().filter(day => is_placed and not (fits and @culprits(day, has_cart, path).is_empty()))
+}
+
 test "the printed report has each blocked day once, with its week and just the jobs to blame" (
   seed: Int,
 ) {
@@ -371,31 +440,24 @@ test "the printed report has each blocked day once, with its week and just the j
   site = world.site()
   for has_cart in [false, true] {
     (moves, path) = world.wander(has_cart, edit rng)
-    work = path[path.size - 1]
-    surveyed = outlook.survey(site, [samples.route_of(site, moves, has_cart)])
-    report = report_text.write(site, surveyed)
-    var reported = List<Int>()
-    for entry in report.split_text("  Week ").list()[1..] {
-      [heading, blocked_by, remedy, ..] = entry.lines() else panic("the entry is cut short")
-      (weeks, some(dates)) = heading.cut_text(", ") else panic("there are no dates")
-      (first, last) = parse_range(dates.trim_suffix(" Jan 1970"))
-      expect parse_range(weeks) == (world.week(first - 1), world.week(last - 1))
-      for day in first - 1..last {
-        reported.push(day)
-        culprits = world.culprits(day, has_cart, path)
-        expect blamed_in(blocked_by) == world.blame(day, culprits)
-        if world.fewest_steps(day, has_cart, work) is some(count) {
-          expect remedy.trim().starts_with("Shortest detour: {count} step")
-        } else {
-          others = world.barriers(day, has_cart, work, culprits).filter(id => not culprits.has(id))
-          expect remedy.trim().starts_with("Cut off: ")
-            and blamed_in(remedy) == world.blame(day, others)
-        }
-      }
-    }
+    world.check_report(site, samples.route_of(site, moves, has_cart), path)
+  }
+}
 
-    expect reported
-      == world.days().filter(day => not world.culprits(day, has_cart, path).is_empty())
+test "however the site is revised under a route, each day is reported if its work can be placed" (
+  seed: Int,
+) {
+  var rng = random.new(seed), world = random_world(edit rng)
+  if rng.below(3) > 0 { world.add_shafts(edit rng) }
+  for has_cart in [false, true, true, false] {
+    (moves, path) = world.wander(has_cart, edit rng)
+    if moves.is_empty() { continue }  // A route can't end at the gate.
+    route = samples.route_of(world.site(), moves, has_cart)
+    var revised = copy world
+    revised.revise(path, edit rng)
+    site = revised.site()
+    revised.check_report(site, route, path)
+    revised.check_directions(site, route, path[path.size - 1])
   }
 }
 

@@ -83,10 +83,10 @@ pub spec fn is_worst_status(
   is_ever_broken = any day in first..=last { not is_open(site, route, day) }
   is_ever_cut_off = any day in first..=last { is_cut_off(site, route, day) }
   match status {
-    :clear => fits(site, route) and not is_ever_broken
-    :detour => fits(site, route) and is_ever_broken and not is_ever_cut_off
-    :cut_off => fits(site, route) and is_ever_cut_off
-    :no_route => not fits(site, route)
+    :clear => is_placed(site, route) and not is_ever_broken
+    :detour => is_placed(site, route) and is_ever_broken and not is_ever_cut_off
+    :cut_off => is_placed(site, route) and is_ever_cut_off
+    :no_route => not is_placed(site, route)
   }
 }
 
@@ -137,6 +137,10 @@ spec fn are_same(one: Trouble, other: Trouble) -> Bool {
 
 spec fn have_same_jobs(ids: [JobId], others: [JobId]) -> Bool {
   (every id in ids { others.has(id) }) and every id in others { ids.has(id) }
+}
+
+spec fn is_placed(site: Site, route: Route) -> Bool {
+  rules.can_place_work(site.plan, route.floor_names, route.path)
 }
 
 pub spec fn fits(site: Site, route: Route) -> Bool {

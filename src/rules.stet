@@ -208,6 +208,14 @@ pub spec fn could_be_way(plan: Plan, jobs: [Job], has_cart: Bool, path: [Spot]) 
     and every i in 1..path.size { could_step(plan, jobs, has_cart, path[i - 1], path[i]) }
 }
 
+// The path still says where the crew works, whatever has happened between its two ends.
+pub spec fn can_place_work(plan: Plan, walked_on: [Text], path: [Spot]) -> Bool {
+  path.size > 0
+    and path[0] == plan.gate
+    and is_ground(plan, path[path.size - 1])
+    and is_on_same_floors(plan, walked_on, path)
+}
+
 // Each floor that the path touches is still the one that it was walked on, if those are known.
 pub spec fn is_on_same_floors(plan: Plan, walked_on: [Text], path: [Spot]) -> Bool {
   opaque
