@@ -4,9 +4,6 @@
 - **Are two lines of the schedule with the same name one hoist?** They're taken to be two jobs. So a
   new blockage begins when a detour's climb passes from one to the other, though the directions read
   the same.
-- **Should a route whose hoist is moved or struck off get a detour?** It's "no route" on every date,
-  with no job named, even where the hoist has only moved one square. It could be given the shortest
-  way to its work instead.
 - **Should renaming a floor keep its routes?** They're flagged, since a new name can't be told from
   a new floor. Changing the name in routes.json too brings them back.
 - **Should a cut-off crew be told of every job on its other ways?** It's told of the first on each.
@@ -18,10 +15,13 @@
 ## Rules that must always hold
 1. A closure applies on every day from its first through its last, and on no others.
 2. A crew with a cart is never routed over stairs.
-3. Every day on which a crew can't take its route is reported, and no other day is.
-4. Each reported blockage names the scheduled jobs responsible.
-5. A detour can be walked on each day that it's offered for, and no way is shorter. A crew is only
-   called cut off when there's no way at all.
+3. Every day on which a crew can't take its route is reported, and no other day is. So whenever its
+   work can be placed, I'm told of every day on which it's cut off, whether or not its saved route
+   still fits.
+4. Each reported blockage names the scheduled jobs responsible. It names no job only if its route no
+   longer fits and no job is keeping the crew from its work.
+5. A detour can be walked on each day that it's offered for, and no way is shorter. That's so for a
+   route that no longer fits too. A crew is only called cut off when there's no way at all.
 6. Changing the date never moves the worker.
 7. A route that I saved is never lost, unless I agree to replace or delete it.
 8. A crew can follow a detour's directions, as written, on every day that they're given for.
@@ -55,10 +55,14 @@
 - The date may change during a walk, so a saved route needn't be open on any one day.
 - A route can't end at the gate. A crew has one route, and case is ignored in its name. If
   routes.json is edited to give a crew two, both are shown until one is deleted.
-- A route that no date could open, because the files were edited after it was saved, is kept and
-  shown as "no route" until it's walked again. So is one that touches a floor that has since been
-  renamed, or moved up or down the list. A route in routes.json with no `floor_names` can't be
-  checked for that, and goes by the floors' order.
+- A route that no date could open, because the files were edited after it was saved, no longer fits.
+  It's broken on every day of the schedule, and no job is blamed for that, even one across its old
+  squares. Extra steps are counted against it. It's kept as it was, so undoing the edit restores it.
+- When such a crew is cut off, the first job on each way to its work is named, or just those on the
+  gate if that's shut. If no dates would open a way, none is named, even on the gate.
+- A route that touches a floor that has since been renamed, or moved up or down the list, is "no
+  route". One in routes.json with no `floor_names` can't be checked for that, and goes by the
+  floors' order.
 - The program won't start on a file with a mistake, and says where it is. That includes a schedule
   with no jobs, a job that's off the plan or closes nothing, and stairs or a hoist with no landing
   on one of its floors, or with none that's straight above one on the floor below.

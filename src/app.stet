@@ -199,14 +199,20 @@ pub fn App.reported_blockage(self) -> read Blockage? {
 }
 
 // Leaves the report for the first day of its selected blockage, looking at where the route breaks.
+// One that no longer fits has no job to look at, so it looks at the work.
 pub fn App.visit_blockage(edit self) {
   claim @walk == old @walk
   claim @day == ((old self).reported_blockage()?.first else old @day)
 
   @screen = :site
   day = @reported_blockage()?.first else return
-  saved = (@selected_outlook() else panic("a blockage belongs to a crew")).route
-  @camera = saved.first_break(@site.value, day) else panic("it's blocked on that day")
+  selected = @selected_outlook() else panic("a blockage belongs to a crew")
+  @camera = if selected.fits {
+    selected.route.first_break(@site.value, day) else panic("it's blocked on that day")
+  } else {
+    selected.route.work()
+  }
+
   @day = day
 }
 

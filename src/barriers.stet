@@ -7,7 +7,8 @@ import ./site { JobId, add_new }
 // Returns the jobs that break the crew's route, which are its `causes`, and the first that it would
 // meet on each way to its work that those don't break. It spreads out from the work as if every
 // other date were in the crew's favor, and stops where the crew can get to. If the gate is shut,
-// it returns just the jobs that shut it.
+// it returns just the jobs that shut it. A route that no longer fits has no causes, and then this
+// returns no job if no dates would open a way.
 pub fn find(reach: Reach, work: Spot, causes: [JobId]) -> List<JobId> {
   proved require rules.is_ground(reach.site.plan, work) and not reach.has(work)
   claim rules.bar_every_way(
@@ -16,7 +17,10 @@ pub fn find(reach: Reach, work: Spot, causes: [JobId]) -> List<JobId> {
 
   site = reach.site
   gate = site.plan.gate
-  if not reach.has(gate) { return site.obstacles(reach.day, reach.has_cart, gate, gate) }
+  on_gate = site.obstacles(reach.day, reach.has_cart, gate, gate)
+
+  // A route that has causes is itself a way that other dates would open, so it needs no search.
+  if not reach.has(gate) and not causes.is_empty() { return on_gate }
 
   var beyond = Region { grid: site.plan.tiles.map((_, _) => false) }
   var pending: List<Spot> = [work], ids = copy causes
@@ -33,6 +37,9 @@ pub fn find(reach: Reach, work: Spot, causes: [JobId]) -> List<JobId> {
 
     look_around(reach, causes, there, edit beyond, edit pending, edit ids)
   }
+
+  // Only a shut gate lets the search spread to it.
+  if beyond.has(gate) { return on_gate }
 
   prove every path: List<Spot> {
     if rules.could_be_way(site.plan, site.jobs, reach.has_cart, path)

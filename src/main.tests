@@ -104,6 +104,10 @@ test "the report is printed, and says when the site has changed under a route" w
       """
 
     write_file("site/floors.txt", samples.yard_floors.replace("G....", "G#..."))
+    expect run_command("site --report").stdout.starts_with(
+      "Masons, with a cart: 3 steps to Yard, column 4, row 1\n  The route no longer fits"
+    )
+    write_file("site/floors.txt", samples.yard_floors.replace("G....", ".G..."))
     expect run_command("site --report").stdout
       .starts_with("Masons, with a cart: 3 steps\n  The route no longer fits")
   })

@@ -13,7 +13,7 @@ import ./site { JobId, Site, end_of }
 pub data Blockage { first: Day, last: Day, trouble: Trouble } where first <= last
 
 pub data Trouble {
-  causes: List<JobId>,
+  causes: List<JobId>,         // This is empty just if the route no longer fits the site.
   detour: Detour?,             // This is none if the crew is cut off.
   barriers: List<JobId> = [],  // If it's cut off, the jobs that shut every way to the work.
 }
@@ -26,12 +26,13 @@ fn Trouble.is_like(self, other: Trouble) -> Bool {
     and Set.of(@barriers) == Set.of(other.barriers)
 }
 
-// A route that doesn't fit the site has no blockages, since no job is to blame.
-pub data Outlook { route: Route, fits: Bool, blockages: List<Blockage> = [] }
+// A route that doesn't fit the site is in a blockage on every day, as long as its work can be
+// placed. If that can't be, it has none.
+pub data Outlook { route: Route, is_placed: Bool, fits: Bool, blockages: List<Blockage> = [] }
 
 pub fn Outlook.blockage_on(self, day: Day) -> read Blockage? {
   claim every site: Site {
-    if is_true(site, self) and @fits and site.first_day <= day <= site.last_day {
+    if is_true(site, self) and @is_placed and site.first_day <= day <= site.last_day {
       match result {
         some(blockage) =>
           blockage.first <= day <= blockage.last and is_trouble(site, @route, day, blockage.trouble)
@@ -64,7 +65,7 @@ pub fn Outlook.worst_status(self, first: Int, last: Int) -> Status {
     }
   }
 
-  if not @fits { return :no_route }
+  if not @is_placed { return :no_route }
   statuses = @blockages.filter_map(blockage => {
     if blockage.first <= last and first <= blockage.last { blockage.status() } else { none }
   })
@@ -105,7 +106,7 @@ pub spec fn is_true(site: Site, outlook: Outlook) -> Bool {
 spec fn is_true_until(site: Site, outlook: Outlook, end: Int) -> Bool {
   route = outlook.route
   blockages = outlook.blockages
-  outlook.fits == fits(site, route)
+  is_fit_known(site, outlook)
     and (every i in 1..blockages.size { are_separate(blockages[i - 1], blockages[i]) })
     and (every blockage in blockages {
       site.first_day <= blockage.first
@@ -114,12 +115,16 @@ spec fn is_true_until(site: Site, outlook: Outlook, end: Int) -> Bool {
           is_trouble(site, route, day, blockage.trouble)
         }
     })
-    and if outlook.fits {
+    and if outlook.is_placed {
       every day in site.first_day..end {
         is_open(site, route, day)
           or any blockage in blockages { blockage.first <= day <= blockage.last }
       }
     }
+}
+
+spec fn is_fit_known(site: Site, outlook: Outlook) -> Bool {
+  outlook.is_placed == is_placed(site, outlook.route) and outlook.fits == fits(site, outlook.route)
 }
 
 // Either there's a day between the two, or they touch and something has changed.
@@ -152,13 +157,16 @@ pub spec fn is_open(site: Site, route: Route, day: Int) -> Bool {
   rules.is_way(site.plan, site.jobs, day, route.has_cart, route.path)
 }
 
-// The route is broken on that day, by just these jobs. The detour is the shortest, is safe, and
-// climbs by stairs and hoists that are there.
+// The route is broken on that day, by just these jobs, or by none if it no longer fits. The detour
+// is the shortest, is safe, and climbs by stairs and hoists that are there.
 pub spec fn is_trouble(site: Site, route: Route, day: Int, trouble: Trouble) -> Bool {
   work = route.path[route.path.size - 1]
-  not is_open(site, route, day)
-    and not trouble.causes.is_empty()
-    and rules.are_causes(site.jobs, day, route.has_cart, route.path, trouble.causes)
+  is_placed(site, route)
+    and not is_open(site, route, day)
+    and trouble.causes.is_empty() == not fits(site, route)
+    and (if fits(site, route) {
+      rules.are_causes(site.jobs, day, route.has_cart, route.path, trouble.causes)
+    })
     and if trouble.detour is some(way) {
       rules.is_shortest(site.plan, site.jobs, day, route.has_cart, work, way.path)
         and rules.are_carriers(site.jobs, day, route.has_cart, way.path, way.carriers)
@@ -177,7 +185,10 @@ pub fn survey(site: Site, routes: [Route]) -> List<Outlook> {
   claim result.size == routes.size
   claim every i, outlook in result { outlook.route == routes[i] and is_true(site, outlook) }
 
-  var outlooks = routes.map(route => Outlook { route, fits: route.fits(site) })
+  var outlooks = routes.map(route => {
+    Outlook { route, is_placed: route.is_placed(site), fits: route.fits(site) }
+  })
+
   stretches = site.stretches()
   findings = parallel.map(stretches, stretch => find_troubles(site, outlooks, stretch.first))
   for done, troubles in take findings {
@@ -200,9 +211,9 @@ pub fn survey(site: Site, routes: [Route]) -> List<Outlook> {
   outlooks
 }
 
-// Returns each route's trouble on that day, or none for a route that's open or doesn't fit.
+// Returns each route's trouble on that day, or none if it's open or its work can't be placed.
 fn find_troubles(site: Site, outlooks: [Outlook], day: Day) -> List<Trouble?> {
-  proved require every outlook in outlooks { outlook.fits == fits(site, outlook.route) }
+  proved require every outlook in outlooks { is_fit_known(site, outlook) }
   claim result.size == outlooks.size
   claim every i, found in result { is_finding(site, outlooks[i].route, day, found) }
 
@@ -215,7 +226,7 @@ fn find_troubles(site: Site, outlooks: [Outlook], day: Day) -> List<Trouble?> {
 
     route = outlook.route
     causes = if outlook.fits { route.causes(site, day) } else { [] }
-    if causes.is_empty() {
+    if not outlook.is_placed or (outlook.fits and causes.is_empty()) {
       troubles.push(none)
       continue
     }
@@ -245,7 +256,7 @@ spec fn is_search_of(search: Reach?, site: Site, day: Day, has_cart: Bool) -> Bo
 spec fn is_finding(site: Site, route: Route, day: Int, found: Trouble?) -> Bool {
   match found {
     some(trouble) => is_trouble(site, route, day, trouble)
-    none => not fits(site, route) or is_open(site, route, day)
+    none => not is_placed(site, route) or is_open(site, route, day)
   }
 }
 

@@ -26,7 +26,7 @@ test "a crew on foot takes the stairs when the hoist isn't there, and one with a
     == [(0, 1, [0], none), (4, 5, [0], none)]
 }
 
-test "a route that's never broken has no blockages, and nor has one that doesn't fit" {
+test "a route that's never broken has no blockages, and nor has one that ends in a wall" {
   [open, walled] = survey(yard(), [route_of(yard(), "e"), route_of(yard(), "es")]) else panic("two")
   expect open.fits and open.blockages.is_empty()
   expect not walled.fits and walled.blockages.is_empty()

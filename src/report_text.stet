@@ -11,8 +11,12 @@ pub fn write(site: Site, outlooks: [Outlook]) -> Text {
 
 fn section(site: Site, surveyed: Outlook) -> Text {
   var text = "{wording.route(site, surveyed.route)}\n"
-  if not surveyed.fits { return "{text}  {wording.misfit}\n" }
-  if surveyed.blockages.is_empty() { return "{text}  {wording.never_blocked}\n" }
+  if not surveyed.fits {
+    text.add("  {wording.misfit}\n")
+  } else if surveyed.blockages.is_empty() {
+    text.add("  {wording.never_blocked}\n")
+  }
+
   for blocked in surveyed.blockages {
     weeks = wording.weeks(site, blocked.first, blocked.last)
     text.add("  Week {weeks}, {calendar.period(blocked.first, blocked.last)}\n")

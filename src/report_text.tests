@@ -149,6 +149,15 @@ test "when the only hoist is struck off, a cart has no other way, and no job is 
     == misfit + misfit_entry("1–3, 1–21", "Cut off: there's no other way.")
 }
 
+test "a closure on the gate is only named if some dates would open a way" {
+  site = site_of(block_floors, [lasting_stair, "Steel,crane,2027-03-21,2027-03-21,Ground,1,1"])
+  cut_off = "Cut off: the other ways are blocked by Steel (crane lift, 21 Mar 2027)."
+  expect blockages(site, "eeuw")
+    == misfit + misfit_entry("1–3, 1–20", by_lasting_stair) + misfit_entry("3, 21", cut_off)
+  expect blockages(site, "eeuw", has_cart: true)
+    == misfit + misfit_entry("1–3, 1–21", "Cut off: there's no other way.")
+}
+
 fn paving_yard(first_row: Str) -> Site {
   site_of("floor Ground\n{first_row}\n....", [
     "Lift,crane,2027-03-01,2027-03-02,Ground,2,2", "Duct,trench,2027-03-07,2027-03-07,Ground,4,1",

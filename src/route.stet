@@ -23,17 +23,24 @@ pub fn Route.is_for(self, crew: Str) -> Bool { unicode.name_key(@crew) == unicod
 
 pub fn Route.work(self) -> Spot { @path[@path.size - 1] }
 
-// Says whether only dates can stop the crew. That's so when a route is saved, but the site's files
-// may have been edited since, to put a wall across it, to move its hoist or to add a floor below
-// it.
+// Says whether the route's last square is still the crew's work. The site's files may have been
+// edited since it was saved, to wall that up, to move the gate or to add a floor below it.
+pub fn Route.is_placed(self, site: Site) -> Bool {
+  claim result == rules.can_place_work(site.plan, @floor_names, @path)
+
+  (@floor_names.is_empty() or @path.all(spot => site.plan.is_named_as_in(@floor_names, spot.floor)))
+    and @path[0] == site.plan.gate
+    and site.plan.is_ground(@work())
+}
+
+// Says whether only dates can stop the crew. That's so when a route is saved, but a wall may have
+// been drawn across it since, or its hoist moved.
 pub fn Route.fits(self, site: Site) -> Bool {
   claim result
     == (rules.could_be_way(site.plan, site.jobs, @has_cart, @path)
       and rules.is_on_same_floors(site.plan, @floor_names, @path))
 
-  (@floor_names.is_empty() or @path.all(spot => site.plan.is_named_as_in(@floor_names, spot.floor)))
-    and @path[0] == site.plan.gate
-    and site.plan.is_ground(@path[0])
+  @is_placed(site)
     and every i in 1..@path.size { site.could_step(@has_cart, @path[i - 1], @path[i]) }
 }
 

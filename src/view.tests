@@ -159,12 +159,16 @@ test "a walk is saved as a crew's route, with its cart" {
   expect folder.load_routes(".") == [route_of(yard(), "eee", has_cart: true, crew: "Masons")]
 }
 
+// The yard, with a wall where a walk of "lll" ends.
+fn walled_work() -> Site { site_of("floor Yard\nG..#", ["Drain,trench,0,0,Yard,3,1"]) }
+
 test "each crew's status follows the date" {
   expect status_of("Masons", screen_after("lllsMasons\r]]]")) == "detour"
   expect [2, 3, 5, 7].map(day => status_of("Masons", screen_after("]".repeat(day))))
     == ["clear", "detour", "cut off", "clear"]
   moved_wall = site_of("floor Yard\nG#..", ["Drain,trench,0,0,Yard,3,1"])
-  expect status_of("Masons", screen_after("", moved_wall)) == "no route"
+  expect status_of("Masons", screen_after("", moved_wall)) == "cut off"
+  expect status_of("Masons", screen_after("", walled_work())) == "no route"
 }
 
 test "a route needs a name, and has to end away from the gate" {
@@ -232,10 +236,11 @@ test "a detour is drawn and given on its own days, and on no others" {
 test "a route that no longer fits is never called clear" {
   _ = screen_after("lllsMasons\r")
   moved_wall = site_of("floor Yard\nG#..", ["Drain,trench,0,0,Yard,3,1"])
-  expect screen_after("\t", moved_wall).contains(wording.misfit)
-  report = screen_after("r", moved_wall)
-  expect report.contains(wording.misfit) and status_of("Masons", report) == "????"
-  expect screen_after("r\r", moved_wall).contains("Worker on foot")
+  (site, week) = each((moved_wall, "XXXX"), (walled_work(), "????"))
+  expect screen_after("\t", site).contains(wording.misfit)
+  report = screen_after("r", site)
+  expect report.contains(wording.misfit) and status_of("Masons", report) == week
+  expect screen_after("r\r", site).contains("Worker on foot")
 }
 
 test "a floor that's put in below a crew's work doesn't become its work" {

@@ -35,10 +35,10 @@ pub fn place(site: Site, spot: Spot) -> Text {
   "{site.plan.floor_names[spot.floor]}, column {spot.column + 1}, row {spot.row + 1}"
 }
 
-// A route that doesn't fit the site may end on a floor that's gone, so its end isn't given.
+// Work that can't be placed may be on a floor that's gone, so it isn't named.
 pub fn route(site: Site, saved: Route, separator: Str = " ") -> Text {
   summary = "{saved.crew}, {load(saved.has_cart)}: {steps(saved.path.size - 1)}"
-  if saved.fits(site) { "{summary}{separator}to {place(site, saved.work())}" } else { summary }
+  if saved.is_placed(site) { "{summary}{separator}to {place(site, saved.work())}" } else { summary }
 }
 
 // Says which weeks of the schedule the days fall in, as in "3" or "3–5".
@@ -56,8 +56,7 @@ pub const never_blocked = "The route is clear on every day of the schedule."
 
 // Returns two sentences: what breaks the route, and then what the crew can do about it.
 pub fn blockage(site: Site, saved: Route, blocked: Blockage) -> List<Text> {
-  trouble = blocked.trouble
-  ["Blocked by {causes(site, blocked.first, trouble.causes)}.", remedy(site, saved, blocked)]
+  [reason(site, blocked), remedy(site, saved, blocked)]
 }
 
 // The same, with the directions for a detour.
@@ -68,6 +67,11 @@ pub fn blockage_in_full(site: Site, saved: Route, blocked: Blockage) -> List<Tex
   }
 
   sentences
+}
+
+fn reason(site: Site, blocked: Blockage) -> Text {
+  if blocked.trouble.causes.is_empty() { return "The saved route no longer fits." }
+  "Blocked by {causes(site, blocked.first, blocked.trouble.causes)}."
 }
 
 fn remedy(site: Site, saved: Route, blocked: Blockage) -> Text {
