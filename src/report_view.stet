@@ -48,7 +48,8 @@ pub fn show(edit app: App) {
 fn blockage_table(site: Site, selected: Outlook, row: Size) -> Size {
   var chosen = row
   ui.panel(wording.route(site, selected.route), height: :fill, () => {
-    if not selected.fits { return ui.text(wording.misfit, style: bad) }
+    if not selected.fits { ui.text(wording.misfit, style: bad) }
+    if not selected.is_placed { return }
     if selected.blockages.is_empty() { return ui.text(wording.never_blocked, style: good) }
     chosen = ui.table_list(
       "blockages",
@@ -60,6 +61,7 @@ fn blockage_table(site: Site, selected: Outlook, row: Size) -> Size {
         match column {
           0 => ui.label(wording.weeks(site, blocked.first, blocked.last))
           1 => ui.label(calendar.period(blocked.first, blocked.last))
+          2 if not selected.fits => ui.label("route no longer fits")
           2 => ui.label(blocked.trouble.causes.map(id => site.jobs[id].name).join(", "))
           else => {
             length =

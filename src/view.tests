@@ -5,7 +5,7 @@ import system { FakeDisk }
 import time
 import ./folder
 import ./roster { Roster }
-import ./samples { block, route_of, site_of, yard }
+import ./samples { block, block_floors, lasting_stair, moved_hoist, route_of, site_of, yard }
 import ./site { Site }
 
 with Fs, Disk, FileInfo, FileControl = FakeDisk.new()
@@ -108,7 +108,7 @@ test "a step that's refused says what's in the way" {
 }
 
 test "a closure overhead isn't blamed where there's no way up on any date" {
-  site = site_of(samples.block_floors, ["Planks,crane,0,0,Level 1,1,1"])
+  site = site_of(block_floors, ["Planks,crane,0,0,Level 1,1,1"])
   expect screen_after("u", site).contains("No stairs or hoist go up from here.")
 }
 
@@ -236,19 +236,23 @@ test "a detour is drawn and given on its own days, and on no others" {
 test "a route that no longer fits is never called clear" {
   _ = screen_after("lllsMasons\r")
   moved_wall = site_of("floor Yard\nG#..", ["Drain,trench,0,0,Yard,3,1"])
-  (site, week) = each((moved_wall, "XXXX"), (walled_work(), "????"))
-  expect screen_after("\t", site).contains(wording.misfit)
+  (site, week, line) = each(
+    (moved_wall, "XXXX", "The saved route no longer fits."),
+    (walled_work(), "????", wording.misfit),
+  )
+  expect screen_after("\t", site).contains(line) and not screen_after("\t", site).contains("clear")
   report = screen_after("r", site)
   expect report.contains(wording.misfit) and status_of("Masons", report) == week
+  expect not report.contains(wording.never_blocked)
   expect screen_after("r\r", site).contains("Worker on foot")
 }
 
 test "a floor that's put in below a crew's work doesn't become its work" {
   jobs: List<Str> = [samples.goods_hoist, "Planks,crane,2027-03-02,2027-03-03,Level 1,3,1"]
-  saved = screen_after("lulsMasons\r]", site_of(samples.block_floors, jobs))
+  saved = screen_after("lulsMasons\r]", site_of(block_floors, jobs))
   expect status_of("Masons", saved) == "cut off"
 
-  floors = samples.block_floors.replace("floor Level 1", "floor Mezzanine\n.....\nfloor Level 1")
+  floors = block_floors.replace("floor Level 1", "floor Mezzanine\n.....\nfloor Level 1")
   expect status_of("Masons", screen_after("]", site_of(floors, jobs))) == "no route"
 }
 
@@ -347,7 +351,7 @@ test "the report opens at the blockage that's under way, and goes round the crew
 }
 
 test "Enter looks at the floor where the route breaks" {
-  report = screen_after("lulsJoiners\rr\r", site_of(samples.block_floors, [
+  report = screen_after("lulsJoiners\rr\r", site_of(block_floors, [
     samples.goods_hoist,
     "Drain,trench,2027-03-02,2027-03-02,Ground,2,1",
   ]))
@@ -381,6 +385,57 @@ test "routes can be deleted from the report, which closes with the last" {
   expect screen_after("rxy").contains("Walk to a crew's work")
 }
 
+fn hoist_at(column: Int) -> Site {
+  site_of(block_floors, [moved_hoist.replace(",4,", ",{column},"), lasting_stair])
+}
+
+fn save_crews_by_hoist() { _ = screen_after("lluhsJoiners\rcsTilers\r", hoist_at(3)) }
+
+test "crews whose hoist has moved are charted, and their blockages are listed" {
+  save_crews_by_hoist()
+  report = screen_after("r", hoist_at(4))
+  expect status_of("Joiners", report) == "~~~~ ~~~~ ~~~~"
+  expect status_of("Tilers", report) == "~~~~ ~~~~ XXXX"
+  expect report.lines()[6].contains("Joiners, on foot: 4 steps to Level 1, column 2, row 1")
+  expect report.lines()[7].contains(wording.misfit)
+  expect rows_blaming("route no longer fits", report) == [
+    "1–2 1–14 Mar 2027 route no longer fits 6 steps (+2)",
+    "3 15–21 Mar 2027 route no longer fits 8 steps (+4)",
+  ]
+  expect report.contains("The saved route no longer fits.")
+    and report.contains("From the gate: 3 east, up by Goods hoist to Level 1, 2 west.")
+}
+
+test "Tab shows the detour and the work of a route that no longer fits" {
+  save_crews_by_hoist()
+  screen = screen_after("\t", hoist_at(4))
+  expect screen.contains("1 @ * * HoSt") and screen.contains("Shortest detour: 6 steps (+2).")
+  expect screen_after("\t{page_up}", hoist_at(4)).contains("1 · W * HoSt")
+}
+
+test "Enter on a blockage of a route that no longer fits looks at the work, on its first day" {
+  save_crews_by_hoist()
+  expect screen_after("r{down}\r", hoist_at(4)).contains("1 · W * * St")
+
+  screen = screen_after("r{right}{down}\r", hoist_at(4))
+  expect screen.contains("Mon 15 Mar 2027") and screen.contains("1 · W o · St")
+  expect status_of("Joiners", screen) == "detour" and status_of("Tilers", screen) == "cut off"
+  expect screen.contains("Cut off: the other ways are blocked by Goods hoist")
+}
+
+test "putting the hoist back brings the routes back as they were" {
+  save_crews_by_hoist()
+  saved = io.read("routes.json")
+  _ = screen_after("r{right}{down}\rq", hoist_at(4))
+  expect io.read("routes.json") == saved
+
+  report = screen_after(each("r", "r{right}"), hoist_at(3))
+  expect status_of("Joiners", report) == "·    ·    ~~~~"
+  expect status_of("Tilers", report) == "·    ·    XXXX"
+  expect report.contains("Blocked by Goods hoist") and not report.contains("no longer fits")
+  expect rows_blaming("Goods hoist", report).map(row => row.starts_with("3 15–21 Mar")) == [true]
+}
+
 test "? lists the keys" {
   expect screen_after("?").contains("take back a step")
   expect not screen_after("?{escape}").contains("take back a step")
@@ -389,9 +444,10 @@ test "? lists the keys" {
 test "no keys make it panic, on a screen of any size" (choices: List<u8>, columns: u8, rows: u8) {
   set_time_limit(120s)
   walled = route_of(yard(), "esuu", crew: "Walled")
+  diverted = route_of(yard(), "eu", crew: "Diverted")
   var app = App.new(
     yard(),
-    folder.save_route(".", route_of(yard(), "eeeu", has_cart: true), none) + [walled],
+    folder.save_route(".", route_of(yard(), "eeeu", has_cart: true), none) + [walled, diverted],
   )
   var session = ui.Session.new((Int(columns), Int(rows) / 4))
   _ = render(edit session, edit app)
