@@ -26,10 +26,13 @@ fn Crew.route(self) -> Route {
   }
 }
 
-// This is 0 if the route is clear, 1 if there's a detour, and 2 if the crew is cut off.
+// This is 0 if the route is clear, 1 if there's a detour, 2 if the crew is cut off, and 3 if its
+// work has been walled up.
 fn Crew.severity(self, world: World, day: Int) -> Int {
-  if world.culprits(day, @has_cart, @path).is_empty() { return 0 }
-  if world.fewest_steps(day, @has_cart, @path[@path.size - 1]) is none { 2 } else { 1 }
+  work = @path[@path.size - 1]
+  if world.walls.has(work) { return 3 }
+  if world.fits(@has_cart, @path) and world.culprits(day, @has_cart, @path).is_empty() { return 0 }
+  if world.fewest_steps(day, @has_cart, work) is none { 2 } else { 1 }
 }
 
 // The running program, and what the model says that it holds.
@@ -170,7 +173,7 @@ fn Visit.check_site_screen(self) {
 
   for crew in @shown {
     expect @row_after(crew.name)?.trim()
-      == ["clear", "detour", "cut off"][crew.severity(@world, @day)]
+      == ["clear", "detour", "cut off", "no route"][crew.severity(@world, @day)]
   }
 
   expect @app.outlooks.value.size == @shown.size
@@ -181,7 +184,7 @@ fn Visit.check_chart(edit self) {
   @press("r")
   for crew in @shown {
     weeks = @world.days().chunks_by(day => @world.week(day)).map(days => {
-      ['·', '~', 'X'][
+      ['·', '~', 'X', '?'][
         days.map(day => crew.severity(@world, day)).max() else panic("a week has days")
       ]
     })
@@ -193,19 +196,20 @@ fn Visit.check_chart(edit self) {
   @press("r")
 }
 
-test "after any keys, the screen and the saved routes match the model" (seed: Int) {
-  set_time_limit(120s)
-  var rng = random.new(seed), world = model.random_world(edit rng)
-  world.add_shafts(edit rng)
+// Starts the program with these crews' routes on the disk, and checks it after each of some keys.
+fn check_visit(world: World, crews: [Crew], key_count: Int, edit rng: random.Rng) {
+  for crew in crews { _ = folder.save_route(".", crew.route(), none) }
   var visit = Visit {
-    app: App.new(world.site(), []),
+    app: App.new(world.site(), folder.load_routes(".")),
     session: ui.Session.new((80, 24)),
     day: world.first_day(),
     world,
+    saved: crews,
+    shown: crews,
   }
 
   visit.press("")
-  for _ in 0..30 {
+  for _ in 0..key_count {
     name = crew_names[rng.below(3)]
     agrees = rng.below(3) > 0
     match rng.below(24) {
@@ -224,4 +228,25 @@ test "after any keys, the screen and the saved routes match the model" (seed: In
   }
 
   visit.check_chart()
+}
+
+test "after any keys, the screen and the saved routes match the model" (seed: Int) {
+  set_time_limit(120s)
+  var rng = random.new(seed), world = model.random_world(edit rng)
+  world.add_shafts(edit rng)
+  check_visit(world, [], 30, edit rng)
+}
+
+test "the screen matches the model on a site that was revised after routes were saved" (seed: Int) {
+  set_time_limit(120s)
+  var rng = random.new(seed), world = model.random_world(edit rng)
+  world.add_shafts(edit rng)
+  var crews = List<Crew>()
+  for name in crew_names {
+    has_cart = rng.below(2) == 0
+    crews.push(Crew { name, has_cart, path: world.wander(has_cart, edit rng).1 })
+  }
+
+  world.revise(crews[0].path, edit rng)
+  check_visit(world, crews, 10, edit rng)
 }
