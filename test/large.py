@@ -1,7 +1,8 @@
 #!/usr/bin/env python3
 """Runs the built program's report on a large site, and checks it against a count made here.
 
-The site has 12 floors of 150 by 80 squares, 400 jobs over two years, and 24 crews.
+The site has 12 floors of 150 by 80 squares, 400 jobs over two years, and 24 crews. It's run
+again after the hoist has been moved from under their routes.
 """
 import datetime
 import json
@@ -72,9 +73,9 @@ def broken_days(path):
     return days
 
 
-def reported_days(section):
+def reported_days(section, remedy=""):
     days = set()
-    for period in re.findall(r"^  Week \S+, (.*)$", section, re.MULTILINE):
+    for period in re.findall(rf"^  Week \S+, (.*)\n.*\n    {remedy}", section, re.MULTILINE):
         start, end = period.split("–")[0].split(), period.split("–")[-1].split()
         first, last = (datetime.datetime.strptime(" ".join(words), "%d %b %Y").date()
                        for words in (start + end[len(start):], end))
@@ -82,11 +83,30 @@ def reported_days(section):
     return days
 
 
-report = subprocess.run([os.environ["PROGRAM"], ".", "--report"], check=True, capture_output=True,
-                        encoding="utf-8").stdout
-sections = report.split("\n\n")
-assert len(sections) == CREWS
-for path, section in zip(paths, sections):
+def run_report():
+    """Returns each crew's path, and its section of the report."""
+    report = subprocess.run([os.environ["PROGRAM"], ".", "--report"], check=True,
+                            capture_output=True, encoding="utf-8").stdout
+    sections = report.split("\n\n")
+    assert len(sections) == CREWS
+    for section in sections:
+        if "with a cart" in section:
+            assert "by Stairs to" not in section, section
+    return zip(paths, sections)
+
+
+for path, section in run_report():
     assert reported_days(section) == broken_days(path), section
+
+with open("schedule.csv") as file:
+    schedule = file.read()
+with open("schedule.csv", "w") as out:
+    out.write(schedule.replace(f"{floors},{HOIST_COLUMN + 1},", f"{floors},{HOIST_COLUMN + 3},"))
+
+for path, section in run_report():
+    if path[-1][0] == 0:
+        assert reported_days(section) == broken_days(path), section
+        continue
+    assert reported_days(section) == set(range(DAYS)) and "Blocked by" not in section, section
     if "with a cart" in section:
-        assert "by Stairs to" not in section, section
+        assert reported_days(section, "Cut off") >= set(range(HOIST_LAST_DAY + 1, DAYS)), section
