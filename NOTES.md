@@ -1,16 +1,9 @@
 # Notes
 
 ## Open questions
-- **Are two lines of the schedule with the same name one hoist?** They're taken to be two jobs. So a
-  new blockage begins when a detour's climb passes from one to the other, though the directions read
-  the same.
-- **Should renaming a floor keep its routes?** They're flagged, since a new name can't be told from
-  a new floor. Changing the name in routes.json too brings them back.
-- **Should a cut-off crew be told of every job on its other ways?** It's told of the first on each.
-- **Does it matter which of the shortest detours is given?** It's chosen a step at a time, so another
-  may keep to more of the route, or turn less. Comparing them all would slow a large site's start.
-- **Should the report's details scroll?** At 80 by 24, directions of more than about 7 lines push
-  the list of blockages out of sight and end in `…`. `--report` has them whole.
+- **Should a closure on the work always be named, when the route no longer fits?** Such a crew is
+  told of the first job on each way. So with a crane lift over its work, a trench that comes before
+  it is named instead, and splits the blockage. A crew whose route fits is told of the lift.
 
 ## Rules that must always hold
 1. A closure applies on every day from its first through its last, and on no others.
@@ -36,10 +29,12 @@
 - A hoist can't pass a closed landing.
 - The schedule runs from its earliest job's first day to its latest one's last. The program opens on
   the first, and the date stops at both ends. Weeks begin on Monday, and count from the first.
+- Each line of the schedule is its own job, even if two have one name. So a new blockage begins when
+  a detour's climb passes from one to the other, though the directions read the same.
 - Stairs and hoists come only from the schedule, so a permanent one needs dates that span it.
 - A step goes north, east, south or west, or up or down one floor. Each counts as one in a detour.
-- A shortest detour is traced back from the work. Where there's a choice of step, one onto the saved
-  route is preferred, and then one that goes straight on.
+- Any shortest detour will do. It's traced back from the work, and where there's a choice of step,
+  one onto the saved route is preferred, and then one that goes straight on.
 - For each floor that a detour climbs, its directions name stairs or a hoist that the crew can use
   there on that day. If several would serve, they name the one listed first in the schedule.
 - A new blockage begins whenever the jobs responsible or the detour change. A detour changes when its
@@ -60,9 +55,10 @@
   squares. Extra steps are counted against it. It's kept as it was, so undoing the edit restores it.
 - When such a crew is cut off, the first job on each way to its work is named, or just those on the
   gate if that's shut. If no dates would open a way, none is named, even on the gate.
-- A route that touches a floor that has since been renamed, or moved up or down the list, is "no
-  route". One in routes.json with no `floor_names` can't be checked for that, and goes by the
-  floors' order.
+- Enter on a blockage looks at where the route breaks, or at the work if it no longer fits.
+- Renaming a floor, or moving it up or down the list, flags the routes that touch it as "no route".
+  One in routes.json with no `floor_names` can't be checked for that, and goes by the floors' order.
+- The report's details don't scroll.
 - The program won't start on a file with a mistake, and says where it is. That includes a schedule
   with no jobs, a job that's off the plan or closes nothing, and stairs or a hoist with no landing
   on one of its floors, or with none that's straight above one on the floor below.

@@ -17,7 +17,15 @@ crew's daily route. Step the date, and the site changes around him. Press `r` fo
 A crew needs a detour in a week marked `~`, and is cut off on some day of one marked `X`. Below the
 chart are the dates of each blockage, the jobs responsible and the shortest detour. Enter shows it
 on the map. If there are more crews or weeks than fit, the heading says which are shown, and the
-chart follows the crew and the blockage that you select.
+chart follows the crew and the blockage that you select. Directions that are too long for the
+screen end in `…`, and `--report` has them whole.
+
+If you move a hoist, strike off a stair or draw a wall across a route, the route no longer fits.
+Each day then has the shortest detour to the crew's work, or says that it's cut off, until you undo
+the edit or walk and save the route again. The limit is that its work can't be placed if that square
+is now a wall, open air or off the plan, if the route no longer starts at the gate, or if a floor
+that it touches has been moved or renamed. The crew is then "no route", marked `?`, and has no
+blockages.
 
 | Key | |
 |-|-|
@@ -53,13 +61,15 @@ count from 1 at the top left, as the map's rulers do, and `..` gives a range.
 
 **routes.json** is written by the program. The files are read when it starts, and every route is
 checked then. That takes about 4 seconds on four cores for 12 floors of 150 by 80 squares, 400 jobs
-and 24 crews.
+and 24 crews. It takes 6 once their hoist has moved, and 16 if half of them are then cut off for
+nearly the whole schedule.
 
 ## What's proved
-These hold for any site once it has been read, and for any route that some choice of dates would
-open. Other routes are flagged, and so is one that was saved with its floors' names, if a floor that
-it touches has since moved or been renamed. src/rules.stet has the terms. The proofs stop at the
-values that the screen and the report are given. Drawing and wording those is only tested.
+These hold for any site once it has been read, and for any route whose work can be placed, whether
+or not it still fits. Just the other routes are "no route". A floor that has moved or been renamed
+is only noticed if the route was saved with its floors' names. src/rules.stet has the terms. The
+proofs stop at the values that the screen and the report are given. Drawing and wording those is
+only tested.
 
 **The schedule**
 - A closure shuts its area on every day from its first through its last, and on no others. On each
@@ -71,10 +81,12 @@ values that the screen and the report are given. Drawing and wording those is on
 
 **Blockages and detours**
 - A day of the schedule is in a blockage exactly when the crew can't take its route on that day.
-- Each blockage names at least one job. It names all those that break the route, and no others.
+  For a route that no longer fits, that's every day.
+- If the route fits, each blockage names at least one job. It names all those that break the route,
+  and no others. If it doesn't, no job is said to break it.
 - A detour can be walked on every day of its blockage, enters no closure, and no way is shorter. A
   crew is called cut off only if there's no way at all, and then every way that other dates would
-  open is broken by one of the jobs that are named.
+  open is broken by one of the jobs that are named. So if none is named, no dates would open a way.
 - For each floor that a detour goes up or down, it has stairs or a hoist that the crew can use there
   on every day of its blockage, and on none of those days would a job listed earlier serve.
 - A cart's detour touches no stairs, and changes floor only in a hoist.
@@ -114,7 +126,10 @@ values that the screen and the report are given. Drawing and wording those is on
   end at the gate.
 - Putting blockages into dates and words. On generated sites, the printed days, weeks and jobs are
   compared with the model, and it follows each detour's directions on every day they're given for.
-- That each job named for a cut-off crew's other ways breaks one that its route's blockers don't.
+- That each job named for a cut-off crew's other ways breaks one that its route's blockers don't,
+  and that none is named if no dates would open a way.
+- What's printed and drawn for a route that no longer fits. It's compared with the model on
+  generated sites whose stairs, hoists and walls were changed after their routes were walked.
 - Which of several detours that are as short is chosen, and that case is ignored in a crew's name.
 - That the encoded list reaches the disk, and that no route is lost in a crash, a power cut, or when
   several copies save or delete at once.
