@@ -1,28 +1,33 @@
 # Notes
 
 ## Open questions
-- **Should a closure on the work always be named, when the route no longer fits?** Such a crew is
-  told of the first job on each way. So with a crane lift over its work, a trench that comes before
-  it is named instead, and splits the blockage. A crew whose route fits is told of the lift.
+- **What should a route with a When say if it's never blocked?** It may be blocked on its days off,
+  so it says "The route is clear on every day of the schedule that it's worked." The ticket gives
+  no words for this.
 
 ## Rules that must always hold
 1. A closure applies on every day from its first through its last, and on no others.
 2. A crew with a cart is never routed over stairs.
-3. Every day on which a crew can't take its route is reported, and no other day is. So whenever its
-   work can be placed, I'm told of every day on which it's cut off, whether or not its saved route
-   still fits.
-4. Each reported blockage names the scheduled jobs responsible. It names no job only if its route no
-   longer fits and no job is keeping the crew from its work.
-5. A detour can be walked on each day that it's offered for, and no way is shorter. That's so for a
-   route that no longer fits too. A crew is only called cut off when there's no way at all.
+3. I'm told of every working day in the schedule on which a route is broken, and of no other day. So
+   whenever its work can be placed, I'm told of every one on which its crew is cut off, whether or
+   not the route still fits.
+4. Each reported blockage names the scheduled jobs responsible on each of its working days. It names
+   no job only if its route no longer fits and no job is keeping the crew from its work.
+5. A detour can be walked on each working day that it's offered for, and no way is shorter. That's
+   so for a route that no longer fits too. A crew is only called cut off when there's no way at all.
 6. Changing the date never moves the worker.
-7. A route that I saved is never lost, unless I agree to replace or delete it.
-8. A crew can follow a detour's directions, as written, on every day that they're given for.
-9. Days in a row with the same jobs responsible and the same directions, by the same stairs and
-   hoists, are one blockage.
+7. No route is lost unless I agreed to lose that very route.
+8. A crew can follow a detour's directions, as written, on every working day that they're given for.
+9. Working days in a row with the same jobs responsible and the same directions, by the same stairs
+   and hoists, are one blockage. It begins and ends on working days. What happens on a day off never
+   splits it, and is never named.
+10. Nothing that I do in the program gives a crew two routes on one day, even outside the schedule.
 
 ## Other rules
-- A route is checked on every calendar day of the schedule, weekends included.
+- A route's working days are the dates that pass both parts of its When. With no When, that's every
+  calendar day, weekends included. `Mon..Sun` is a When, so its working days are counted.
+- A day of the week is written in full or by its first three letters. There may be spaces among the
+  days, but not among the dates. A When is shown with its days in order, and those in a row joined.
 - A crew's work is where its walk ends. A detour runs from the gate to there, and needn't pass any
   other place that the walk did.
 - A cart can't enter a square on which stairs stand, even on the level.
@@ -44,22 +49,34 @@
   each way that its route's own blockers don't break. There may be more behind them, so moving one
   needn't open a way.
 - A missing hoist or stair is blamed if it would have served the climb on other dates, and nothing
-  else serves it on that one.
+  else serves it on that one. One that comes and goes within a blockage's days off has both its
+  dates given.
 - A worker whom a closure has come down on stays there, with a warning. He can step to any open
   square next to him. Backspace takes a step back whatever has closed since.
 - The date may change during a walk, so a saved route needn't be open on any one day.
-- A route can't end at the gate. A crew has one route, and case is ignored in its name. If
-  routes.json is edited to give a crew two, both are shown until one is deleted.
+- A route can't end at the gate. Case is ignored in a crew's name, and its row has the spelling of
+  its first route. Routes that overlap in a hand-edited routes.json are all reported.
+- Crews are in the order of routes.json. A crew's routes go by the first date that's written in
+  their When, worked or not. One that's edited keeps its place in the file, and one that replaces
+  others takes the place of the first.
+- Saving a route again, just as it is, asks nothing. If another copy of the program has saved a
+  route that would be lost too, `y` asks again. If it has changed or deleted the route that `e` is
+  editing, nothing is changed, and the routes are shown as they now are.
+- An `e` that's refused names the first shared date from the start of the schedule, or else the last
+  one before it.
 - A route that no date could open, because the files were edited after it was saved, no longer fits.
-  It's broken on every day of the schedule, and no job is blamed for that, even one across its old
+  It's broken on each of its working days, and no job is blamed for that, even one across its old
   squares. Extra steps are counted against it. It's kept as it was, so undoing the edit restores it.
 - When such a crew is cut off, the first job on each way to its work is named, or just those on the
-  gate if that's shut. If no dates would open a way, none is named, even on the gate.
+  gate if that's shut. If no dates would open a way, none is named, even on the gate. So with a
+  closure on its work, a trench that comes before it is named instead, and splits the blockage. A
+  crew whose route fits is told of the closure on its work.
 - Enter on a blockage looks at where the route breaks, or at the work if it no longer fits.
 - Renaming a floor, or moving it up or down the list, flags the routes that touch it as "no route".
   One in routes.json with no `floor_names` can't be checked for that, and goes by the floors' order.
 - The report's details don't scroll.
 - The program won't start on a file with a mistake, and says where it is. That includes a schedule
   with no jobs, a job that's off the plan or closes nothing, and stairs or a hoist with no landing
-  on one of its floors, or with none that's straight above one on the floor below.
+  on one of its floors, or with none that's straight above one on the floor below. It also
+  includes a When in routes.json that has no working day.
 - In floors.txt, a blank line inside a floor is a row of open air.
