@@ -1,4 +1,5 @@
 // Days and weeks as the site manager reads them.
+import json { Json }
 import time
 import zone
 import ./job { Day }
@@ -22,6 +23,26 @@ pub fn period(first: Day, last: Day) -> Text {
 
 // Day 4 was Monday 5 January 1970.
 spec fn is_monday(day: Int) -> Bool { (day - 4) % 7 == 0 }
+
+pub table Weekday | title: Str {
+  monday          | "Mon"
+  tuesday         | "Tue"
+  wednesday       | "Wed"
+  thursday        | "Thu"
+  friday          | "Fri"
+  saturday        | "Sat"
+  sunday          | "Sun"
+}
+
+pub Weekday is Json
+
+pub spec fn falls_on(named: Weekday, day: Int) -> Bool { is_monday(day - Int(named)) }
+
+pub fn weekday(day: Day) -> Weekday {
+  claim every named: Weekday { falls_on(named, day) == (named == result) }
+
+  Weekday.all[day - monday(day)]
+}
 
 // Weeks begin on Monday, and the one that has `start` in it is week 1.
 pub spec fn is_in_week(start: Int, week: Int, day: Int) -> Bool {
@@ -66,4 +87,8 @@ test "a week runs from a day that's printed as Monday to one that's printed as S
 ) {
   (first, last) = days_of_week(start, number)
   expect date(first).starts_with("Mon") and date(last).starts_with("Sun")
+}
+
+test "a date is printed with its weekday" (day: Day) {
+  expect date(day).starts_with(weekday(day).title)
 }
