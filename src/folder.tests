@@ -1,7 +1,7 @@
 import sim
 import system { FakeDisk }
 import tasks
-import ./samples { route_of, yard }
+import ./samples { pavers, route_of, yard }
 
 with Fs, Disk, FileInfo, FileControl = FakeDisk.new()
 
@@ -32,6 +32,17 @@ test "a route that was saved without its floors' names is still read, and goes b
   expect load_routes(".") == [older, route("Roofers")]
 }
 
+test "a When is saved with its route, and a route with none is written as it always was" {
+  _ = save_route(".", route("Masons"), none)
+  expect not io.read_text("routes.json").contains("when")
+
+  weekdays = pavers("e", "2027-03-08.. Mon,Fri")
+  _ = save_route(".", weekdays, none)
+  expect load_routes(".") == [route("Masons"), weekdays]
+  expect io.read_text("routes.json")
+    .contains(`"when":{"first":"2027-03-08","weekdays":["monday","friday"]}`)
+}
+
 test "only the route that the user saw is replaced or deleted" {
   first = route("Masons", "e")
   second = route("MASONS", "s")
@@ -56,6 +67,7 @@ test "a file that can't be read is left alone" {
     `{"routes":[],"newer":1}`,
     `{"routes":[{"crew":"Masons","has_cart":false,"path":[]}]}`,
     `{"routes":[{"crew":"\u001b","has_cart":false,"path":[{"floor":0,"row":0,"column":0}]}]}`,
+    json.encode(Roster { routes: [pavers("e", "2027-03-08 Mon")] }).replace("monday", "friday"),
   )
   io.save("routes.json", damaged)
   expect load_routes(".") fails FileProblem { .. }

@@ -4,12 +4,12 @@ import ./barriers
 import ./detour { Detour }
 import ./job { Day }
 import ./reach { Reach }
-import ./route { Route }
+import ./route { Route, is_worked }
 import ./rules
-import ./site { JobId, Site, end_of }
+import ./site { JobId, Site, Stretch, end_of }
 
-// A run of days on which the same jobs break a route, and the same detour is the shortest, by the
-// same stairs and hoists.
+// A run of working days on which the same jobs break a route, and the same detour is the shortest,
+// by the same stairs and hoists. It says nothing of any days off between them.
 pub data Blockage { first: Day, last: Day, trouble: Trouble } where first <= last
 
 pub data Trouble {
@@ -26,13 +26,17 @@ fn Trouble.is_like(self, other: Trouble) -> Bool {
     and Set.of(@barriers) == Set.of(other.barriers)
 }
 
-// A route that doesn't fit the site is in a blockage on every day, as long as its work can be
-// placed. If that can't be, it has none.
+// A route that doesn't fit the site is in a blockage on every working day, as long as its work can
+// be placed. If that can't be, it has none.
 pub data Outlook { route: Route, is_placed: Bool, fits: Bool, blockages: List<Blockage> = [] }
 
 pub fn Outlook.blockage_on(self, day: Day) -> read Blockage? {
+  claim if not is_worked(@route, day) { result is none }
   claim every site: Site {
-    if is_true(site, self) and @is_placed and site.first_day <= day <= site.last_day {
+    if is_true(site, self)
+        and @is_placed
+        and is_worked(@route, day)
+        and site.first_day <= day <= site.last_day {
       match result {
         some(blockage) =>
           blockage.first <= day <= blockage.last and is_trouble(site, @route, day, blockage.trouble)
@@ -41,6 +45,7 @@ pub fn Outlook.blockage_on(self, day: Day) -> read Blockage? {
     }
   }
 
+  if not @route.days().has(day) { return none }
   @blockages.first_where(blockage => blockage.first <= day <= blockage.last)
 }
 
@@ -97,27 +102,30 @@ spec fn is_cut_off(site: Site, route: Route, day: Int) -> Bool {
   rules.is_shortest(site.plan, site.jobs, day, route.has_cart, work, none)
 }
 
-// The outlook tells the truth about every day of the schedule.
+// The outlook tells the truth about every working day of the schedule.
 pub spec fn is_true(site: Site, outlook: Outlook) -> Bool {
   is_true_until(site, outlook, site.last_day + 1)
 }
 
-// The blockages are in order, and tell the truth about each day before `end`.
+// The blockages are in order, and tell the truth about each working day before `end`.
 spec fn is_true_until(site: Site, outlook: Outlook, end: Int) -> Bool {
   route = outlook.route
   blockages = outlook.blockages
   is_fit_known(site, outlook)
-    and (every i in 1..blockages.size { are_separate(blockages[i - 1], blockages[i]) })
+    and (every i in 1..blockages.size { are_separate(route, blockages[i - 1], blockages[i]) })
     and (every blockage in blockages {
       site.first_day <= blockage.first
         and blockage.last < end
+        and is_worked(route, blockage.first)
+        and is_worked(route, blockage.last)
         and every day in blockage.first..=blockage.last {
-          is_trouble(site, route, day, blockage.trouble)
+          if is_worked(route, day) { is_trouble(site, route, day, blockage.trouble) }
         }
     })
     and if outlook.is_placed {
       every day in site.first_day..end {
-        is_open(site, route, day)
+        not is_worked(route, day)
+          or is_open(site, route, day)
           or any blockage in blockages { blockage.first <= day <= blockage.last }
       }
     }
@@ -127,10 +135,15 @@ spec fn is_fit_known(site: Site, outlook: Outlook) -> Bool {
   outlook.is_placed == is_placed(site, outlook.route) and outlook.fits == fits(site, outlook.route)
 }
 
-// Either there's a day between the two, or they touch and something has changed.
-spec fn are_separate(earlier: Blockage, later: Blockage) -> Bool {
-  earlier.last + 1 < later.first
-    or (earlier.last + 1 == later.first and not are_same(earlier.trouble, later.trouble))
+// Either there's a working day between the two, or something has changed.
+spec fn are_separate(route: Route, earlier: Blockage, later: Blockage) -> Bool {
+  earlier.last < later.first
+    and (is_worked_in(route, earlier.last + 1, later.first - 1)
+      or not are_same(earlier.trouble, later.trouble))
+}
+
+spec fn is_worked_in(route: Route, first: Int, last: Int) -> Bool {
+  any day in first..=last { is_worked(route, day) }
 }
 
 // They have the same detour, and blame the same jobs, in whatever order.
@@ -190,7 +203,7 @@ pub fn survey(site: Site, routes: [Route]) -> List<Outlook> {
   })
 
   stretches = site.stretches()
-  findings = parallel.map(stretches, stretch => find_troubles(site, outlooks, stretch.first))
+  findings = parallel.map(stretches, stretch => find_troubles(site, outlooks, stretch))
   for done, troubles in take findings {
     invariant every i, outlook in outlooks {
       outlook.route == routes[i] and is_true_until(site, outlook, end_of(site, stretches[..done]))
@@ -211,22 +224,26 @@ pub fn survey(site: Site, routes: [Route]) -> List<Outlook> {
   outlooks
 }
 
-// Returns each route's trouble on that day, or none if it's open or its work can't be placed.
-fn find_troubles(site: Site, outlooks: [Outlook], day: Day) -> List<Trouble?> {
+// Returns each route's trouble in that stretch, or none if it's open, it isn't worked then, or its
+// work can't be placed.
+fn find_troubles(site: Site, outlooks: [Outlook], stretch: Stretch) -> List<Trouble?> {
   proved require every outlook in outlooks { is_fit_known(site, outlook) }
   claim result.size == outlooks.size
-  claim every i, found in result { is_finding(site, outlooks[i].route, day, found) }
+  claim every i, found in result { is_found_in(site, outlooks[i].route, stretch, found) }
+
+  day = stretch.first
 
   // Crews with the same load share a search, which is only made if one of them needs it.
   var on_foot: Reach? = none, with_cart: Reach? = none, troubles = List<Trouble?>()
   for at, outlook in outlooks {
     invariant troubles.size == at
-    invariant every i, found in troubles { is_finding(site, outlooks[i].route, day, found) }
+    invariant every i, found in troubles { is_found_in(site, outlooks[i].route, stretch, found) }
     invariant is_search_of(on_foot, site, day, false) and is_search_of(with_cart, site, day, true)
 
     route = outlook.route
-    causes = if outlook.fits { route.causes(site, day) } else { [] }
-    if not outlook.is_placed or (outlook.fits and causes.is_empty()) {
+    matters = outlook.is_placed and route.days().first_in(day, stretch.last) is not none
+    causes = if matters and outlook.fits { route.causes(site, day) } else { [] }
+    if not matters or (outlook.fits and causes.is_empty()) {
       troubles.push(none)
       continue
     }
@@ -253,6 +270,12 @@ spec fn is_search_of(search: Reach?, site: Site, day: Day, has_cart: Bool) -> Bo
   }
 }
 
+spec fn is_found_in(site: Site, route: Route, stretch: Stretch, found: Trouble?) -> Bool {
+  if is_worked_in(route, stretch.first, stretch.last) {
+    is_finding(site, route, stretch.first, found)
+  }
+}
+
 spec fn is_finding(site: Site, route: Route, day: Int, found: Trouble?) -> Bool {
   match found {
     some(trouble) => is_trouble(site, route, day, trouble)
@@ -264,24 +287,27 @@ spec fn is_finding(site: Site, route: Route, day: Int, found: Trouble?) -> Bool 
 fn Outlook.record(edit self, site: Site, first: Day, last: Day, take found: Trouble?) {
   proved require site.first_day <= first <= last and is_true_until(site, self, first)
   proved require every day in first..=last { rules.are_alike(site.jobs, first, day) }
-  proved require is_finding(site, @route, first, found)
+  proved require if is_worked_in(@route, first, last) { is_finding(site, @route, first, found) }
   claim @route == old @route and is_true_until(site, self, last + 1)
 
+  days = @route.days()
+  start = days.first_in(first, last) else return
+  end = days.last_in(first, last) else panic("it has a working day")
   prove every day in first..=last { is_finding(site, @route, day, found) } by {
     holds_on_like_day(site, @route, first, day, found)
   }
 
   trouble = take found else return
   if edit @blockages.last() is some(latest)
-      and latest.last + 1 == first
+      and days.first_in(latest.last + 1, start) == start
       and latest.trouble.is_like(trouble) {
     prove every day in first..=last { is_trouble(site, old @route, day, latest.trouble) } by {
       holds_in_any_order(site, old @route, day, trouble, latest.trouble)
     }
 
-    latest.last = last
+    latest.last = end
   } else {
-    @blockages.push(Blockage { first, last, trouble })
+    @blockages.push(Blockage { first: start, last: end, trouble })
   }
 }
 

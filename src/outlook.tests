@@ -1,5 +1,6 @@
+import ./calendar
 import ./grid { Spot }
-import ./samples { route_of, site_of, yard }
+import ./samples { pavers, paving, route_of, site_of, yard }
 
 // Returns each blockage's days, its causes and the number of steps in its detour.
 fn summary(site: Site, route: Route) -> List<(Int, Int, List<JobId>, Int?)> {
@@ -66,4 +67,34 @@ test "of detours that are as short, it's one that keeps to the route, and then a
 
 fn detour_of(site: Site, moves: Str) -> List<Spot>? {
   survey(site, [route_of(site, moves)])[0].blockages[0].trouble.detour.map(way => way.path)
+}
+
+// Returns the dates of each blockage of a walk across the Pavers' drain.
+fn blocked_dates(days: Str) -> List<Text> {
+  survey(paving(), [pavers("ee", days)])[0].blockages
+    .map(blocked => calendar.period(blocked.first, blocked.last).replace(" Mar 2027", ""))
+}
+
+test "a blockage begins and ends on working days, and a day off doesn't split it" {
+  expect blocked_dates("") == ["4–5", "6–7", "8–9"]
+  expect blocked_dates("Mon..Fri") == ["4–9"]
+  expect blocked_dates("Mon..Sat") == ["4–5", "6", "8–9"]
+  expect blocked_dates("Mon,Thu") == ["4–8"]
+  expect blocked_dates("2027-03-05..2027-03-06") == ["5", "6"]
+  expect blocked_dates(each("Wed", "2027-06-01..", "..2027-02-28")).is_empty()
+}
+
+test "a working day on which the route is clear ends a blockage, and a day off doesn't" {
+  site = site_of(samples.paving_floors, [
+    "West,hoist,2027-03-06,2027-03-07,Ground..Level 1,1,1",
+    "East,hoist,2027-03-01,2027-03-12,Ground..Level 1,3,1",
+  ])
+  expect [pavers("u", "Mon..Fri"), pavers("u", "Mon..Sat")].map(route => summary(site, route).size)
+    == [1, 2]
+}
+
+test "a day off has no blockage, even in the middle of one" {
+  surveyed = survey(paving(), [pavers("ee", "Mon..Fri")])[0]
+  friday = paving().first_day + 4
+  expect surveyed.blockage_on(friday) is not none and surveyed.blockage_on(friday + 1) is none
 }

@@ -6,6 +6,7 @@ import ./job { Day }
 import ./mistake
 import ./rules
 import ./site { JobId, Site, add_new }
+import ./when { Days, When }
 
 pub type CrewName = Text where mistake.is_name(it), "has to be a name, on one line"
 
@@ -15,11 +16,23 @@ pub data Route {
   path: List<Spot>,
   // What the path's floor numbers meant when it was walked. Older files don't say.
   floor_names: List<Text> = [],
+  when: When? = none,  // With none, it's worked every day.
 } where not path.is_empty(), "a route can't be empty"
 
 pub Route is Json
 
 pub fn Route.is_for(self, crew: Str) -> Bool { unicode.name_key(@crew) == unicode.name_key(crew) }
+
+pub fn Route.days(self) -> Days {
+  claim every day: Int { when.includes(result, day) == is_worked(self, day) }
+
+  @when else Days {}
+}
+
+// It's one of the route's working days, in the schedule or not.
+pub spec fn is_worked(route: Route, day: Int) -> Bool {
+  when.earliest <= day <= when.latest and if route.when is some(days) { when.includes(days, day) }
+}
 
 pub fn Route.work(self) -> Spot { @path[@path.size - 1] }
 

@@ -6,6 +6,7 @@ import ./plan { Plan }
 import ./route { Route }
 import ./schedule
 import ./site { Site }
+import ./when
 
 // Each job is a line of schedule.csv, which may have numbers for its dates.
 pub fn site_of(floors: Str, jobs: [Str]) -> Site {
@@ -66,6 +67,23 @@ pub fn block() -> Site {
 // "eeuw" went up by it.
 pub const moved_hoist = "Goods hoist,hoist,2027-03-01,2027-03-14,Ground..Level 1,4,1"
 pub const lasting_stair = "Core stair,stairs,2027-03-01,2027-03-21,Ground..Level 1,5,1"
+
+// A site for Pavers, who are blocked across the first weekend of March 2027.
+pub const paving_floors = "floor Ground\nG..\n...\nfloor Level 1\n...\n..."
+
+pub const paving_jobs: List<Str> = [
+  "Hoist,hoist,2027-03-01,2027-03-28,Ground..Level 1,3,2",
+  "Drain,trench,2027-03-04,2027-03-09,Ground,2,1",
+  "Lift,crane,2027-03-06,2027-03-07,Ground,1..3,2",
+  "Planks,crane,2027-03-17,2027-03-18,Level 1,1,1..2",
+]
+
+pub fn paving() -> Site { site_of(paving_floors, paving_jobs) }
+
+// `days` is the route's When, as it's typed.
+pub fn pavers(moves: Str, days: Str, has_cart: Bool = false, crew: Str = "Pavers") -> Route {
+  Route { ..route_of(paving(), moves, has_cart, crew), when: when.parse(days) }
+}
 
 // Each move is the first letter of a direction.
 pub fn route_of(site: Site, moves: Str, has_cart: Bool = false, crew: Str = "Fitters") -> Route {

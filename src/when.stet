@@ -63,6 +63,31 @@ pub fn Days.first_in(self, first: Int, last: Int) -> Day? {
   none
 }
 
+// Returns the last of these days from `first` through `last`.
+pub fn Days.last_in(self, first: Int, last: Int) -> Day? {
+  claim if result is some(found) { first <= found <= last and includes(self, found) }
+  claim every day in first..=last {
+    if includes(self, day) { result is some(found) and day <= found }
+  }
+
+  (start, end) = (max(first, @start()), min(last, @end()))
+  if end < start { return none }
+  for day in reverse max(start, end - 6)..=end {
+    if @has(day) { return day }
+  }
+
+  none
+}
+
+pub fn Days.count_in(self, first: Day, last: Day) -> Int {
+  var count = 0
+  for day in first..=last {
+    if @has(day) { count += 1 }
+  }
+
+  count
+}
+
 // Reads dates and then days of the week, as in "2027-03-08..2027-03-26 Mon..Fri". Blank is none.
 pub fn parse(text: Str) -> When? {
   words = text.words().list()

@@ -63,9 +63,11 @@ test "no text makes it panic" (text: Text) {
   _ = parse(text) catch Mistake(_) { none }
 }
 
-test "the first working day is found from any date, however far off" {
+test "the first and the last working day are found from any date, however far off" {
   expect days_of("2027-03-02.. Mon").first_in(earliest, latest) == march(8)
   expect days_of("Sun").first_in(march(1), march(7)) == march(7)
   expect days_of("Sun").first_in(march(1), march(6)) is none
   expect Days {}.first_in(earliest - 9, latest + 9) == earliest
+  expect days_of("..2027-03-14 Mon").last_in(earliest, latest) == march(8)
+  expect days_of("Sun").last_in(march(1), march(6)) is none
 }
