@@ -111,7 +111,7 @@ fn App.why_not(self, move: Move) -> Text {
   there = here.after(move)
   if @site.could_step(@walk.has_cart, here, there) {
     obstacles = @site.obstacles(@day, @walk.has_cart, here, there)
-    return "Blocked by {wording.causes(@site.value, @day, obstacles)}."
+    return "Blocked by {wording.causes(@site.value, @day, @day, obstacles)}."
   }
 
   if move.floors == 0 {
@@ -148,7 +148,7 @@ pub fn App.danger(self) -> Text? {
   here = @walk.position()
   obstacles = @site.obstacles(@day, @walk.has_cart, here, here)
   if obstacles.is_empty() { return none }
-  "He's standing in {wording.causes(@site.value, @day, obstacles)}."
+  "He's standing in {wording.causes(@site.value, @day, @day, obstacles)}."
 }
 
 pub fn App.status_today(self, crew: Size) -> Status {

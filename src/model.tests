@@ -1,11 +1,13 @@
 // Compares the survey with a slow model of the spec, on small sites that are written out as files.
 // The proofs start from a site that has been read, so this also covers reading it.
 import random
+import time
 import ./outlook
 import ./report_text
 import ./route { Route }
 import ./samples
 import ./site { Site }
+import ./when
 import ./wording
 
 pub const side = 4
@@ -18,6 +20,43 @@ pub data Task { kind: Text, first: Int, last: Int, low: Place, high: Place }
 pub data World { walls: List<Place>, tasks: List<Task> }
 
 pub const gate: Place = (1, 1, 0)
+
+// A When, whose weekdays count from 0 for Monday. A part that's none or empty sets no limit.
+pub data Shift { first: Int? = none, last: Int? = none, weekdays: List<Int> = [] }
+
+pub fn Shift.has(self, day: Int) -> Bool {
+  (@first else day) <= day <= (@last else day)
+    and (@weekdays.is_empty() or @weekdays.has((day + 3).floor_mod(7)))
+}
+
+// Returns its working days, as far as a week beyond any date that a shift can have.
+pub fn Shift.days(self) -> List<Int> { List.filled_by(50, at => at - 15).filter(day => @has(day)) }
+
+pub fn Shift.typed(self) -> Text {
+  [first, last] = [@first, @last].map(
+    end => end.map(day => "{time.Date.from_day_number(day)}") else ""
+  ) else panic("two")
+  names = ["mon", "tue", "wed", "thu", "fri", "sat", "sun"]
+  dates = if @first is none and @last is none { "" } else { "{first}..{last}" }
+  "{dates} {@weekdays.map(at => names[at]).join(",")}"
+}
+
+// It has a working day, though maybe not in the schedule.
+pub fn random_shift(edit rng: random.Rng) -> Shift {
+  loop {
+    shift = Shift {
+      first: if rng.below(2) == 0 { none } else { rng.below(18) - 4 },
+      last: if rng.below(2) == 0 { none } else { rng.below(24) - 2 },
+      weekdays: if rng.below(4) == 0 {
+        []
+      } else {
+        [0, 1, 2, 3, 4, 5, 6].filter(_ => rng.below(2) == 0)
+      },
+    }
+
+    if not shift.days().is_empty() { return shift }
+  }
+}
 
 fn Task.is_at(self, place: Place) -> Bool {
   @low.0 <= place.0 <= @high.0 and @low.1 <= place.1 <= @high.1 and @low.2 <= place.2 <= @high.2
@@ -288,20 +327,28 @@ fn World.follow(self, day: Int, has_cart: Bool, directions: Str) -> Place {
   here
 }
 
-fn World.check_directions(self, site: Site, route: Route, work: Place) {
+fn World.check_directions(self, site: Site, route: Route, work: Place, shift: Shift = Shift {}) {
   blockages = outlook.survey(site, [route])[0].blockages
   sentences = blockages.map(blocked => wording.blockage_in_full(site, route, blocked))
   for at, blocked in blockages {
     if blocked.status() is :detour {
       for day in blocked.first..=blocked.last {
-        expect @follow(day, route.has_cart, sentences[at][2]) == work
+        if shift.has(day) {
+          expect @follow(day, route.has_cart, sentences[at][2]) == work
+        }
       }
     }
 
-    // The same jobs in another order are no reason to split a blockage.
-    if at > 0 and blockages[at - 1].last + 1 == blocked.first {
-      expect blockages[at - 1].trouble.causes.sorted() != blocked.trouble.causes.sorted()
-        or sentences[at - 1][1..] != sentences[at][1..]
+    // Days off, or the same jobs in another order, are no reason to split a blockage.
+    if at > 0 and every day in blockages[at - 1].last + 1..blocked.first { not shift.has(day) } {
+      earlier = blockages[at - 1].trouble
+
+      // The earlier one is worded for these dates, so that a job's "not in until" isn't a change.
+      expect earlier.causes.sorted() != blocked.trouble.causes.sorted()
+        or wording.blockage_in_full(site, route, outlook.Blockage {
+          ..blocked,
+          trouble: earlier,
+        })[1..] != sentences[at][1..]
     }
   }
 }
@@ -376,13 +423,16 @@ pub fn World.last_day(self) -> Int {
   @tasks.map(task => task.last).max() else panic("there are tasks")
 }
 
-// Says why each of the tasks is in the way on that day.
-fn World.blame(self, day: Int, ids: [Int]) -> List<Text> {
+// Says why each of the tasks is in the way on those days.
+fn World.blame(self, days: [Int], ids: [Int]) -> List<Text> {
   phrases = ids.map(id => {
     task = @tasks[id]
-    reason = if day < task.first {
+    (is_early, is_late) = (days.any(day => day < task.first), days.any(day => day > task.last))
+    reason = if is_early and is_late {
+      "{task.kind}, not in until {period(task.first, task.first)}, gone after {period(task.last, task.last)}"
+    } else if is_early {
       "{task.kind}, not in until {period(task.first, task.first)}"
-    } else if day > task.last {
+    } else if is_late {
       "{task.kind}, gone after {period(task.last, task.last)}"
     } else {
       title = task.kind.replace("crane", "crane lift").replace("stairs", "stairs, no carts")
@@ -401,7 +451,7 @@ fn blamed_in(sentence: Str) -> List<Text> {
 }
 
 // `path` has the places of the route.
-fn World.check_report(self, site: Site, route: Route, path: [Place]) {
+fn World.check_report(self, site: Site, route: Route, path: [Place], shift: Shift = Shift {}) {
   (has_cart, work) = (route.has_cart, path[path.size - 1])
   fits = @fits(has_cart, path)
   report = report_text.write(site, outlook.survey(site, [route]))
@@ -410,26 +460,39 @@ fn World.check_report(self, site: Site, route: Route, path: [Place]) {
   for entry in report.split_text("  Week ").list()[1..] {
     [heading, blocked_by, remedy, ..] = entry.lines() else panic("the entry is cut short")
     (weeks, some(dates)) = heading.cut_text(", ") else panic("there are no dates")
-    (first, last) = parse_range(dates.trim_suffix(" Jan 1970"))
+    (numbers, some(tally)) = dates.cut_text(" Jan 1970") else panic("there's no month")
+    (first, last) = parse_range(numbers)
+    days = @days().filter(day => first - 1 <= day < last and shift.has(day))
+    expect (days.first(), days.last()) == (some(first - 1), some(last - 1))
+    expect tally
+      == if shift == Shift {} {
+        ""
+      } else {
+        " ({days.size} working day{if days.size > 1 { "s" } else { "" }})"
+      }
+
     expect parse_range(weeks) == (@week(first - 1), @week(last - 1))
     expect (blocked_by.trim() == "The saved route no longer fits.") == not fits
-    for day in first - 1..last {
+    for day in days {
       reported.push(day)
       culprits = if fits { @culprits(day, has_cart, path) } else { [] }
-      expect blamed_in(blocked_by) == @blame(day, culprits)
+      expect blamed_in(blocked_by) == @blame(days, culprits)
       if @fewest_steps(day, has_cart, work) is some(count) {
         expect remedy.trim().starts_with("Shortest detour: {count} step")
         expect remedy.cut('(').1?.trim_suffix(").").to_int() == count - (path.size - 1)
       } else {
         others = @barriers(day, has_cart, work, culprits).filter(id => not culprits.has(id))
-        expect remedy.trim().starts_with("Cut off: ") and blamed_in(remedy) == @blame(day, others)
+        expect remedy.trim().starts_with("Cut off: ") and blamed_in(remedy) == @blame(days, others)
       }
     }
   }
 
   is_placed = not @walls.has(work)
+  worked = @days().filter(day => shift.has(day))
+  expect report.contains("None of its days") == worked.is_empty()
+  expect report.contains("is clear") == (fits and reported.is_empty() and not worked.is_empty())
   expect reported
-    == @days().filter(day => is_placed and not (fits and @culprits(day, has_cart, path).is_empty()))
+    == worked.filter(day => is_placed and not (fits and @culprits(day, has_cart, path).is_empty()))
 }
 
 test "the printed report has each blocked day once, with its week and just the jobs to blame" (
@@ -458,6 +521,28 @@ test "however the site is revised under a route, each day is reported if its wor
     site = revised.site()
     revised.check_report(site, route, path)
     revised.check_directions(site, route, path[path.size - 1])
+  }
+}
+
+test "a route with a When is reported on just its working days, whether or not it fits" (
+  seed: Int,
+) {
+  var rng = random.new(seed), world = random_world(edit rng)
+  if rng.below(3) > 0 { world.add_shafts(edit rng) }
+  for has_cart in [false, true, true, false] {
+    (moves, path) = world.wander(has_cart, edit rng)
+    if moves.is_empty() { continue }  // A route can't end at the gate.
+    shift = random_shift(edit rng)
+    route = Route {
+      ..samples.route_of(world.site(), moves, has_cart),
+      when: when.parse(shift.typed()),
+    }
+
+    var revised = copy world
+    if rng.below(2) == 0 { revised.revise(path, edit rng) }
+    site = revised.site()
+    revised.check_report(site, route, path, shift)
+    revised.check_directions(site, route, path[path.size - 1], shift)
   }
 }
 

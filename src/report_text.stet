@@ -1,5 +1,4 @@
 // The whole report as plain text, for printing or passing on.
-import ./calendar
 import ./outlook { Outlook }
 import ./site { Site }
 import ./wording
@@ -11,15 +10,12 @@ pub fn write(site: Site, outlooks: [Outlook]) -> Text {
 
 fn section(site: Site, surveyed: Outlook) -> Text {
   var text = "{wording.route(site, surveyed.route)}\n"
-  if not surveyed.fits {
-    text.add("  {wording.misfit}\n")
-  } else if surveyed.blockages.is_empty() {
-    text.add("  {wording.never_blocked}\n")
-  }
-
+  if surveyed.route.when is not none { text.add("  {wording.works(surveyed.route)}\n") }
+  if not surveyed.fits { text.add("  {wording.misfit}\n") }
+  if wording.no_blockages(site, surveyed) is some(reason) { text.add("  {reason}\n") }
   for blocked in surveyed.blockages {
     weeks = wording.weeks(site, blocked.first, blocked.last)
-    text.add("  Week {weeks}, {calendar.period(blocked.first, blocked.last)}\n")
+    text.add("  Week {weeks}, {wording.dates(surveyed.route, blocked)}\n")
     for sentence in wording.blockage_in_full(site, surveyed.route, blocked) {
       text.add("    {sentence}\n")
     }

@@ -1,6 +1,7 @@
+import ./route { Route }
 import ./samples {
-  block, block_floors, core_stair, goods_hoist, hired_hoist, lasting_stair, moved_hoist, route_of,
-  site_of,
+  block, block_floors, core_stair, goods_hoist, hired_hoist, lasting_stair, moved_hoist, pavers,
+  paving, paving_floors, paving_jobs, route_of, site_of,
 }
 
 // Returns what the report says of one crew, below its heading.
@@ -188,4 +189,77 @@ test "a route whose floor has been renamed has no blockages either" {
   renamed = jobs.map(line => line.replace("Level 1", "First"))
   site = site_of(block_floors.replace("Level 1", "First"), renamed.map(line => line[..]))
   expect write(site, outlook.survey(site, [saved])).ends_with(": 4 steps\n{misfit}")
+}
+
+fn report_on(saved: Route, site: Site = paving()) -> Text {
+  write(site, outlook.survey(site, [saved]))
+}
+
+fn dates_in(report: Str) -> List<Text> {
+  report.lines().filter(line => line.starts_with("  Week ")).map(line => "{line.trim()}")
+}
+
+test "a route with a When has its days, and a job on its days off isn't named" {
+  expect report_on(pavers("ee", "..2027-03-12 Mon..Fri")) == """
+    Pavers, on foot: 2 steps to Ground, column 3, row 1
+      Works Mon–Fri, until 12 Mar 2027.
+      Week 1–2, 4–9 Mar 2027 (4 working days)
+        Blocked by Drain (trench, 4–9 Mar 2027).
+        Shortest detour: 4 steps (+2).
+        From the gate: 1 south, 2 east, 1 north.
+
+    """
+}
+
+test "each blockage counts its working days" {
+  saturdays = report_on(pavers("ee", "..2027-03-12 Mon..Sat"))
+  expect dates_in(saturdays) == [
+    "Week 1, 4–5 Mar 2027 (2 working days)",
+    "Week 1, 6 Mar 2027 (1 working day)",
+    "Week 2, 8–9 Mar 2027 (2 working days)",
+  ]
+  expect saturdays.count("Shortest detour: 4 steps (+2).") == 2
+    and saturdays.contains("Cut off: the other ways are blocked by Lift")
+  expect dates_in(report_on(pavers("ee", "..2027-03-12 Mon,Thu")))
+    == ["Week 1–2, 4–8 Mar 2027 (2 working days)"]
+}
+
+test "a route that no longer fits is only reported on its working days" {
+  upstairs = pavers("seeuww", "2027-03-15..2027-03-19", has_cart: true)
+  moved = paving_jobs.map(line => line.replace("Level 1,3,2", "Level 1,2,2"))
+  round = "Shortest detour: 4 steps (-2).\n    From the gate: 1 south, 1 east, up by Hoist to Level 1, 1 west."
+  expect report_on(upstairs, site_of(paving_floors, moved.map(line => line[..]))) == """
+    Pavers, with a cart: 6 steps to Level 1, column 1, row 2
+      Works every day, 15–19 Mar 2027.
+      The route no longer fits the site, on any date. Walk it and save it again.
+      Week 3, 15–16 Mar 2027 (2 working days)
+        The saved route no longer fits.
+        {round}
+      Week 3, 17–18 Mar 2027 (2 working days)
+        The saved route no longer fits.
+        Cut off: the other ways are blocked by Planks (crane lift, 17–18 Mar 2027).
+      Week 3, 19 Mar 2027 (1 working day)
+        The saved route no longer fits.
+        {round}
+
+    """
+}
+
+test "a route isn't called clear on days that it isn't worked" {
+  expect report_on(pavers("ee", "Wed")).ends_with(
+    "  Works Wed.\n  The route is clear on every day of the schedule that it's worked.\n"
+  )
+
+  none_in = "  None of its days is in the schedule.\n"
+  expect report_on(pavers("ee", "2027-06-01..")).ends_with("from 1 Jun 2027.\n{none_in}")
+  expect report_on(pavers("ee", "2027-03-28.. Mon")).ends_with("from 28 Mar 2027.\n{none_in}")
+  expect report_on(pavers(each("u", "eee"), "2027-06-01..")).ends_with(misfit + none_in)
+}
+
+test "a hoist that's only there on days off is said to be missing both before and after" {
+  site =
+    site_of(paving_floors, [paving_jobs[0], "West,hoist,2027-03-06,2027-03-07,Ground..Level 1,1,1"])
+  report = report_on(pavers("u", "Mon..Fri"), site)
+  expect dates_in(report) == ["Week 1–4, 1–26 Mar 2027 (20 working days)"]
+  expect report.contains("Blocked by West (hoist, not in until 6 Mar 2027, gone after 7 Mar 2027).")
 }

@@ -3,26 +3,25 @@ import ./calendar
 import ./detour { Detour }
 import ./grid { Move, Spot }
 import ./job { Day, Job }
-import ./outlook { Blockage }
+import ./outlook { Blockage, Outlook }
 import ./route { Route }
 import ./site { JobId, Site }
 
-// Names each of the jobs that are in a crew's way on that day, and says why it is.
-pub fn causes(site: Site, day: Day, ids: [JobId]) -> Text {
-  ids.map(id => cause(site.jobs[id], day)).join("; ")
+// Names each of the jobs that are in a crew's way on those days, and says why it is.
+pub fn causes(site: Site, first: Day, last: Day, ids: [JobId]) -> Text {
+  ids.map(id => "{site.jobs[id].name} ({why_in_the_way(site.jobs[id], first, last)})").join("; ")
 }
 
-fn cause(job: Job, day: Day) -> Text {
-  if day < job.first {
-    return "{job.name} ({job.kind.title}, not in until {calendar.period(job.first, job.first)})"
-  }
+fn why_in_the_way(job: Job, first: Day, last: Day) -> Text {
+  early = "not in until {calendar.period(job.first, job.first)}"
+  late = "gone after {calendar.period(job.last, job.last)}"
 
-  if day > job.last {
-    return "{job.name} ({job.kind.title}, gone after {calendar.period(job.last, job.last)})"
-  }
-
+  // Stairs or a hoist may come and go on a crew's days off, within one blockage.
+  if first < job.first and job.last < last { return "{job.kind.title}, {early}, {late}" }
+  if first < job.first { return "{job.kind.title}, {early}" }
+  if job.last < first { return "{job.kind.title}, {late}" }
   what = if job.kind is :stairs { "stairs, no carts" } else { job.kind.title }
-  "{job.name} ({what}, {calendar.period(job.first, job.last)})"
+  "{what}, {calendar.period(job.first, job.last)}"
 }
 
 pub fn steps(count: Int) -> Text { count.with_noun("step", "steps") }
@@ -41,6 +40,26 @@ pub fn route(site: Site, saved: Route, separator: Str = " ") -> Text {
   if saved.is_placed(site) { "{summary}{separator}to {place(site, saved.work())}" } else { summary }
 }
 
+// Gives a route's When, as in "Works Mon, Wed–Sat, from 8 Mar 2027."
+pub fn works(saved: Route) -> Text {
+  days = saved.days()
+  dates = match (days.first?.day_number(), days.last?.day_number()) {
+    (some(first), some(last)) => ", {calendar.period(first, last)}"
+    (some(first), none) => ", from {calendar.period(first, first)}"
+    (none, some(last)) => ", until {calendar.period(last, last)}"
+    (none, none) => ""
+  }
+
+  "Works {days.weekday_ranges("–").join(", ").replace("Mon–Sun", "every day")}{dates}."
+}
+
+// Gives a blockage's dates, and counts its working days if the route has a When.
+pub fn dates(saved: Route, blocked: Blockage) -> Text {
+  period = calendar.period(blocked.first, blocked.last)
+  days = saved.when else return period
+  "{period} ({days.count_in(blocked.first, blocked.last).with_noun("working day", "working days")})"
+}
+
 // Says which weeks of the schedule the days fall in, as in "3" or "3–5".
 pub fn weeks(site: Site, first: Day, last: Day) -> Text {
   (start, end) = (calendar.week(site.first_day, first), calendar.week(site.first_day, last))
@@ -53,6 +72,20 @@ pub fn part(start: Int, end: Int, count: Int) -> Text { "{start + 1}–{end} of 
 pub const misfit = "The route no longer fits the site, on any date. Walk it and save it again."
 
 pub const never_blocked = "The route is clear on every day of the schedule."
+
+pub const never_worked = "None of its days is in the schedule."
+
+// Says why a route has no blockages, unless that's because its work can't be placed.
+pub fn no_blockages(site: Site, surveyed: Outlook) -> Text? {
+  saved = surveyed.route
+  if saved.days().first_in(site.first_day, site.last_day) is none { return never_worked }
+  if not (surveyed.is_placed and surveyed.blockages.is_empty()) { return none }
+  if saved.when is none {
+    never_blocked
+  } else {
+    "The route is clear on every day of the schedule that it's worked."
+  }
+}
 
 // Returns two sentences: what breaks the route, and then what the crew can do about it.
 pub fn blockage(site: Site, saved: Route, blocked: Blockage) -> List<Text> {
@@ -71,7 +104,7 @@ pub fn blockage_in_full(site: Site, saved: Route, blocked: Blockage) -> List<Tex
 
 fn reason(site: Site, blocked: Blockage) -> Text {
   if blocked.trouble.causes.is_empty() { return "The saved route no longer fits." }
-  "Blocked by {causes(site, blocked.first, blocked.trouble.causes)}."
+  "Blocked by {causes(site, blocked.first, blocked.last, blocked.trouble.causes)}."
 }
 
 fn remedy(site: Site, saved: Route, blocked: Blockage) -> Text {
@@ -79,7 +112,7 @@ fn remedy(site: Site, saved: Route, blocked: Blockage) -> Text {
   if trouble.detour is some(way) { return "Shortest detour: {detour_length(saved, way.path)}." }
   others = trouble.barriers.filter(id => not trouble.causes.has(id))
   if others.is_empty() { return "Cut off: there's no other way." }
-  "Cut off: the other ways are blocked by {causes(site, blocked.first, others)}."
+  "Cut off: the other ways are blocked by {causes(site, blocked.first, blocked.last, others)}."
 }
 
 // The saved walk needn't have been the shortest, so a detour may save steps.

@@ -31,3 +31,15 @@ test "directions join the steps that go one way, and name what a climb is by" {
 }
 
 expect weeks(yard(), 0, 3) == "1" and weeks(yard(), 3, 4) == "1–2"
+
+test "a When is put into words" {
+  (typed, words) = each(
+    ("Mon..Fri", "Works Mon–Fri."),
+    ("2027-03-08.. Mon,Wed..Sat", "Works Mon, Wed–Sat, from 8 Mar 2027."),
+    ("..2027-03-26", "Works every day, until 26 Mar 2027."),
+    ("2027-03-01..2027-03-28 Sun", "Works Sun, 1–28 Mar 2027."),
+    ("2027-07-05", "Works every day, 5 Jul 2027."),
+    ("Mon..Sun", "Works every day."),
+  )
+  expect works(samples.pavers("e", typed)) == words
+}
