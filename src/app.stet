@@ -154,7 +154,7 @@ pub fn App.danger(self) -> Text? {
 pub fn App.status_today(self, crew: Size) -> Status {
   claim outlook.is_worst_status(@site.value, @outlooks.value[crew].route, @day, @day, result)
 
-  @outlooks.value[crew].worst_status(@day, @day)
+  @outlooks.value[crew].worst_status(@site.value, @day, @day)
 }
 
 // Weeks count from 1.
@@ -169,7 +169,7 @@ pub fn App.status_in_week(self, crew: Size, week: Int) -> Status {
   )
 
   (monday, sunday) = calendar.days_of_week(@site.first_day, week)
-  @outlooks.value[crew].worst_status(monday, sunday)
+  @outlooks.value[crew].worst_status(@site.value, monday, sunday)
 }
 
 pub fn App.selected_outlook(self) -> read Outlook? { @outlooks.value[try @selected_crew] }

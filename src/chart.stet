@@ -1,4 +1,4 @@
-// Draws the crews against the weeks of the schedule. A week shows the worst of its days.
+// Draws the crews against the weeks of the schedule. A week shows the worst of its working days.
 import extra/tui { Frame, Style }
 import ./app { App }
 import ./calendar
@@ -12,6 +12,7 @@ const name_width = 16
 const max_week_width = 5
 
 pub table symbol(status: Status) -> Str {
+  :off      => ""
   :clear    => "·"
   :detour   => "~"
   :cut_off  => "X"

@@ -51,28 +51,29 @@ pub fn Outlook.blockage_on(self, day: Day) -> read Blockage? {
 
 // These are in order from the best to the worst.
 pub table Status | title: Str {
+  off            | "off"
   clear          | "clear"
   detour         | "detour"
-  cut_off        | "cut off"
   no_route       | "no route"
+  cut_off        | "cut off"
 }
 
 pub fn Blockage.status(self) -> Status {
   if @trouble.detour is none { :cut_off } else { :detour }
 }
 
-// Days that are outside the schedule don't count.
-pub fn Outlook.worst_status(self, first: Int, last: Int) -> Status {
-  require first <= last
-  claim every site: Site {
-    if is_true(site, self) {
-      is_worst_status(site, @route, max(first, site.first_day), min(last, site.last_day), result)
-    }
+// Only the route's working days within the schedule count.
+pub fn Outlook.worst_status(self, site: Site, first: Int, last: Int) -> Status {
+  claim if is_true(site, self) {
+    is_worst_status(site, @route, max(first, site.first_day), min(last, site.last_day), result)
   }
 
+  days = @route.days()
+  start = days.first_in(max(first, site.first_day), min(last, site.last_day)) else return :off
+  end = days.last_in(start, min(last, site.last_day)) else panic("it has a working day")
   if not @is_placed { return :no_route }
   statuses = @blockages.filter_map(blockage => {
-    if blockage.first <= last and first <= blockage.last { blockage.status() } else { none }
+    if blockage.first <= end and start <= blockage.last { blockage.status() } else { none }
   })
 
   statuses.max_by(status => Int(status)) else :clear
@@ -86,13 +87,21 @@ pub spec fn is_worst_status(
   last: Int,
   status: Status,
 ) -> Bool {
-  is_ever_broken = any day in first..=last { not is_open(site, route, day) }
-  is_ever_cut_off = any day in first..=last { is_cut_off(site, route, day) }
+  is_ever_worked = is_worked_in(route, first, last)
+  is_ever_broken = any day in first..=last {
+    is_worked(route, day) and not is_open(site, route, day)
+  }
+
+  is_ever_cut_off = any day in first..=last {
+    is_worked(route, day) and is_cut_off(site, route, day)
+  }
+
   match status {
-    :clear => is_placed(site, route) and not is_ever_broken
+    :off => not is_ever_worked
+    :clear => is_placed(site, route) and is_ever_worked and not is_ever_broken
     :detour => is_placed(site, route) and is_ever_broken and not is_ever_cut_off
+    :no_route => not is_placed(site, route) and is_ever_worked
     :cut_off => is_placed(site, route) and is_ever_cut_off
-    :no_route => not is_placed(site, route)
   }
 }
 

@@ -44,14 +44,16 @@ test "a schedule can run from the first date there is to the last" {
 test "a run of days has the status of its worst, wherever in the run that falls" {
   [masons, walled] =
     survey(yard(), [route_of(yard(), "eee"), route_of(yard(), "es")]) else panic("two")
-  expect [(-3, 2), (7, 13)].all(((first, last)) => masons.worst_status(first, last) is :clear)
+  expect [(-3, 2), (7, 13)].all(
+    ((first, last)) => masons.worst_status(yard(), first, last) is :clear
+  )
   expect [(-3, 3), (3, 4), (6, 12)].all(
-    ((first, last)) => masons.worst_status(first, last) is :detour
+    ((first, last)) => masons.worst_status(yard(), first, last) is :detour
   )
   expect [(5, 5), (3, 5), (5, 6), (0, 9)].all(
-    ((first, last)) => masons.worst_status(first, last) is :cut_off
+    ((first, last)) => masons.worst_status(yard(), first, last) is :cut_off
   )
-  expect walled.worst_status(0, 9) is :no_route
+  expect walled.worst_status(yard(), 0, 9) is :no_route
 }
 
 test "of detours that are as short, it's one that keeps to the route, and then a straight one" {
@@ -91,6 +93,15 @@ test "a working day on which the route is clear ends a blockage, and a day off d
   ])
   expect [pavers("u", "Mon..Fri"), pavers("u", "Mon..Sat")].map(route => summary(site, route).size)
     == [1, 2]
+}
+
+test "days off, and working days outside the schedule, have no status" {
+  surveyed = survey(paving(), [pavers(each("ee", "eee"), "Mon..Fri")])[0]
+  monday = paving().first_day
+  expect surveyed.worst_status(paving(), monday + 5, monday + 6) is :off
+  expect surveyed.worst_status(paving(), monday - 7, monday - 1) is :off
+  expect surveyed.worst_status(paving(), monday, monday + 6)
+    == if surveyed.is_placed { :detour } else { :no_route }
 }
 
 test "a day off has no blockage, even in the middle of one" {

@@ -18,7 +18,9 @@ const blockage_columns = [
 pub fn show(edit app: App) {
   ui.with_size((columns, rows) => {
     chart_rows = chart.heading_rows + min(app.outlooks.value.size, max(rows / 4, 1))
-    legend = Status.all[..3].map(status => "{chart.symbol(status)} {status.title}").join("  ")
+    legend = [Status.clear, :detour, :cut_off]
+      .map(status => "{chart.symbol(status)} {status.title}")
+      .join("  ")
     ui.panel(
       "{chart.title(app, columns - border_size, chart_rows)}:  {legend}",
       height: :fixed(border_size + chart_rows),
@@ -48,9 +50,13 @@ pub fn show(edit app: App) {
 fn blockage_table(site: Site, selected: Outlook, row: Size) -> Size {
   var chosen = row
   ui.panel(wording.route(site, selected.route), height: :fill, () => {
+    if selected.route.when is not none { ui.text(wording.works(selected.route)) }
     if not selected.fits { ui.text(wording.misfit, style: bad) }
-    if not selected.is_placed { return }
-    if selected.blockages.is_empty() { return ui.text(wording.never_blocked, style: good) }
+    if wording.no_blockages(site, selected) is some(reason) {
+      ui.text(reason, style: if reason == wording.never_worked { faint } else { good })
+    }
+
+    if selected.blockages.is_empty() { return }
     chosen = ui.table_list(
       "blockages",
       blockage_columns,
@@ -77,7 +83,7 @@ fn blockage_table(site: Site, selected: Outlook, row: Size) -> Size {
 }
 
 fn details(site: Site, selected: Outlook, blocked: Blockage) {
-  ui.panel(calendar.period(blocked.first, blocked.last), () => {
+  ui.panel(wording.dates(selected.route, blocked), () => {
     for sentence in wording.blockage_in_full(site, selected.route, blocked) { ui.text(sentence) }
   })
 }

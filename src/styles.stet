@@ -11,6 +11,7 @@ pub const warning = Style { color: :yellow, bold: true }
 pub const bad = Style { color: :red, bold: true }
 
 pub table status_style(status: Status) -> Style {
+  :off                  => faint
   :clear                => good
   :detour               => warning
   :cut_off or :no_route => bad

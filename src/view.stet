@@ -127,6 +127,7 @@ fn crew_lines(app: App, selected: Outlook) {
       }
     })
 
+    if not saved.days().has(app.day) { return ui.text("Not worked on this date.", style: faint) }
     if not selected.is_placed { return ui.text(wording.misfit, style: bad) }
     blocked = selected.blockage_on(app.day) else return ui.text("The route is clear.", style: good)
     for sentence in wording.blockage(app.site.value, saved, blocked) { ui.text(sentence) }

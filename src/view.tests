@@ -5,7 +5,10 @@ import system { FakeDisk }
 import time
 import ./folder
 import ./roster { Roster }
-import ./samples { block, block_floors, lasting_stair, moved_hoist, route_of, site_of, yard }
+import ./route { Route }
+import ./samples {
+  block, block_floors, lasting_stair, moved_hoist, pavers, paving, route_of, site_of, yard,
+}
 import ./site { Site }
 
 with Fs, Disk, FileInfo, FileControl = FakeDisk.new()
@@ -434,6 +437,56 @@ test "putting the hoist back brings the routes back as they were" {
   expect status_of("Tilers", report) == "·    ·    XXXX"
   expect report.contains("Blocked by Goods hoist") and not report.contains("no longer fits")
   expect rows_blaming("Goods hoist", report).map(row => row.starts_with("3 15–21 Mar")) == [true]
+}
+
+fn put_on_disk(routes: [Route]) { io.save("routes.json", json.encode(Roster { routes })) }
+
+// Types the keys on the Pavers' site, on that date in March 2027.
+fn paving_on(date: Int, keys: Str = "") -> Text {
+  screen_after("g2027-03-{date.zero_pad(2)}\r{keys}", paving())
+}
+
+// Returns the symbol for each of a crew's four weeks, with a space for a blank.
+fn chart_row(crew: Str, report: Str) -> Text {
+  cells = (report.cut_text("│{crew.pad_end(17)}").1 else return "not charted").char_list()
+  [0, 5, 10, 15].map(at => "{cells[at]}").join("")
+}
+
+test "a crew is off on a day that it doesn't work, and a week with no working day is blank" {
+  put_on_disk([pavers("ee", "..2027-03-19 Mon..Fri"), pavers("s", "2027-06-01..", crew: "Roofers")])
+  expect [3, 5, 6, 22].map(date => status_of("Pavers", paving_on(date)))
+    == ["clear", "detour", "off", "off"]
+  expect chart_row("Pavers", paving_on(1, "r")) == "~~· "
+  expect chart_row("Roofers", paving_on(1, "r")) == "    "
+}
+
+test "on a day off, the selected route is drawn without a detour" {
+  put_on_disk([pavers("ee", "Mon,Thu")])
+  expect paving_on(4, "\t").contains("2 * * Ho")
+  screen = paving_on(5, "\t")
+  expect screen.contains("1 @ ▒▒W") and screen.contains("Not worked on this date.")
+  expect not screen.contains("2 *") and not screen.contains("Blocked by")
+}
+
+test "a route whose work can't be placed is only flagged on its working days" {
+  put_on_disk([pavers("eee", "2027-03-08")])
+  expect status_of("Pavers", paving_on(8)) == "no route"
+    and status_of("Pavers", paving_on(9)) == "off"
+  expect paving_on(9, "\t").contains("Not worked on this date.")
+  expect chart_row("Pavers", paving_on(1, "r")) == " ?  "
+}
+
+test "the report has a route's When under its heading, and counts a blockage's working days" {
+  put_on_disk([pavers("ee", "..2027-03-12 Mon..Fri"), pavers("s", "2027-06-01..", crew: "Roofers")])
+  report = paving_on(1, "r")
+  expect report.lines()[6].contains("Pavers, on foot")
+    and report.lines()[7].contains("Works Mon–Fri, until 12 Mar 2027.")
+  expect rows_blaming("Drain", report) == ["1–2 4–9 Mar 2027 Drain 4 steps (+2)"]
+  expect report.contains(" 4–9 Mar 2027 (4 working days) ")
+
+  roofers = paving_on(1, "r{right}")
+  expect roofers.contains("None of its days is in the schedule.")
+    and not roofers.contains("is clear")
 }
 
 test "? lists the keys" {
