@@ -17,11 +17,14 @@ import ./wording
 pub type Screen = site | report
 pub type Dialog = keys | go_to_date | name_crew | replace_route(Route) | delete_route(Route)
 
+// The positions in `App.outlooks` of one crew's routes.
+pub type Crew = List<Size>
+
 // The state is copied at each key, so its large parts are frozen.
 pub type App {
   pub readonly site: Frozen<Site>,
   pub readonly outlooks: Frozen<List<Outlook>>,  // One for each saved route.
-  pub selected_crew: Size? = none,
+  pub selected_route: Size? = none,
   pub screen: Screen = :site,
   pub blockage_row: Size = 0,  // The report's selected row.
   pub readonly day: Day,
@@ -40,10 +43,9 @@ pub type App {
     @outlooks.value == old @outlooks.value
   }
 
-// There's an outlook for each of these routes, in their order, and for no other.
+// There's an outlook for each of these routes, and for no other.
 spec fn shows(app: App, routes: [Route]) -> Bool {
-  app.outlooks.value.size == routes.size
-    and every i, held in app.outlooks.value { held.route == routes[i] }
+  is_permutation(app.outlooks.value.map(held => held.route), routes)
 }
 
 pub fn App.new(take site: Site, routes: [Route]) -> App {
@@ -51,7 +53,7 @@ pub fn App.new(take site: Site, routes: [Route]) -> App {
   claim result.day == site.first_day and result.walk.steps.is_empty()
 
   App {
-    outlooks: Frozen.of(outlook.survey(site, routes)),
+    outlooks: Frozen.of(outlook.survey(site, roster.in_order(routes))),
     day: site.first_day,
     walk: Walk.new(site.plan.gate),
     camera: site.plan.gate,
@@ -151,46 +153,105 @@ pub fn App.danger(self) -> Text? {
   "He's standing in {wording.causes(@site.value, @day, @day, obstacles)}."
 }
 
-pub fn App.status_today(self, crew: Size) -> Status {
-  claim outlook.is_worst_status(@site.value, @outlooks.value[crew].route, @day, @day, result)
+// Returns each crew once, with all of its routes.
+pub fn App.crews(self) -> List<Crew> {
+  spec outlooks = @outlooks.value
+  claim every at in 0..outlooks.size {
+    any crew in result { crew.has(at) }
+  }
 
-  @outlooks.value[crew].worst_status(@site.value, @day, @day)
+  claim every crew in result {
+    not crew.is_empty() and every at in crew { at < outlooks.size }
+  }
+
+  claim every row, crew in result {
+    every other_row, other in result {
+      every at in crew {
+        every other_at in other {
+          roster.share_crew(outlooks[at].route, outlooks[other_at].route) == (row == other_row)
+        }
+      }
+    }
+  }
+
+  positions: List<Size> = List.filled_by(@outlooks.value.size, at => at)
+  positions.group_by(at => @outlooks.value[at].route.crew_key()).values()
+}
+
+pub fn App.crew_name(self, crew: Crew) -> Str { @outlooks.value[crew[0]].route.crew }
+
+pub fn App.is_selected(self, crew: Crew) -> Bool { @selected_route is some(at) and crew.has(at) }
+
+pub fn App.status_today(self, crew: Crew) -> Status {
+  claim is_crew_status(self, crew, @day, @day, result)
+
+  @crew_status(crew, @day, @day)
 }
 
 // Weeks count from 1.
-pub fn App.status_in_week(self, crew: Size, week: Int) -> Status {
+pub fn App.status_in_week(self, crew: Crew, week: Int) -> Status {
   spec days = calendar.days_of_week(@site.first_day, week)
-  claim outlook.is_worst_status(
-    @site.value,
-    @outlooks.value[crew].route,
+  claim is_crew_status(
+    self,
+    crew,
     max(days.0, @site.first_day),
     min(days.1, @site.last_day),
     result,
   )
 
   (monday, sunday) = calendar.days_of_week(@site.first_day, week)
-  @outlooks.value[crew].worst_status(@site.value, monday, sunday)
+  @crew_status(crew, monday, sunday)
 }
 
-pub fn App.selected_outlook(self) -> read Outlook? { @outlooks.value[try @selected_crew] }
+fn App.crew_status(self, crew: Crew, first: Int, last: Int) -> Status {
+  claim is_crew_status(self, crew, max(first, @site.first_day), min(last, @site.last_day), result)
 
-// `step` is 1 for the next crew or -1 for the one before, and the list wraps around.
-pub fn App.select_next_crew(edit self, step: Int) {
+  statuses = crew.map(at => @outlooks.value[at].worst_status(@site.value, first, last))
+  statuses.max_by(status => Int(status)) else panic("a crew has a route")
+}
+
+// One of the crew's routes has this status over those days, and none has a worse one.
+spec fn is_crew_status(app: App, crew: [Size], first: Int, last: Int, worst: Status) -> Bool {
+  (any at in crew {
+    outlook.is_worst_status(app.site.value, app.outlooks.value[at].route, first, last, worst)
+  })
+    and every at in crew {
+      any status: Status {
+        outlook.is_worst_status(app.site.value, app.outlooks.value[at].route, first, last, status)
+          and severity(status) <= severity(worst)
+      }
+    }
+}
+
+spec fn severity(status: Status) -> Int {
+  match status {
+    :cut_off => 4
+    :no_route => 3
+    :detour => 2
+    :clear => 1
+    :off => 0
+  }
+}
+
+pub fn App.selected_outlook(self) -> read Outlook? { @outlooks.value[try @selected_route] }
+
+// `step` is 1 for the next route or -1 for the one before, and the list wraps around.
+pub fn App.select_next_route(edit self, step: Int) {
   count = @outlooks.value.size
   if count == 0 { return @notice.add("No routes are saved yet.") }
-  current = @selected_crew else (if step > 0 { -1 } else { 0 })
-  @select_crew((current + step).floor_mod(count))
+  current = @selected_route else (if step > 0 { -1 } else { 0 })
+  @select_route((current + step).floor_mod(count))
 }
 
-// The report starts at the crew's first blockage that isn't over yet.
-fn App.select_crew(edit self, crew: Size) {
-  @selected_crew = crew
-  @blockage_row = @outlooks.value[crew].blockages.find_where(blocked => blocked.last >= @day) else 0
+// The report starts at the route's first blockage that isn't over yet.
+fn App.select_route(edit self, at: Size) {
+  @selected_route = at
+  @blockage_row = @outlooks.value[at].blockages.find_where(blocked => blocked.last >= @day) else 0
 }
 
 pub fn App.open_report(edit self) {
   if @outlooks.value.is_empty() { return @notice.add("No routes are saved yet.") }
-  @select_crew(@selected_crew else 0)
+  @select_route(@selected_route else 0)
   @screen = :report
 }
 
@@ -206,7 +267,7 @@ pub fn App.visit_blockage(edit self) {
 
   @screen = :site
   day = @reported_blockage()?.first else return
-  selected = @selected_outlook() else panic("a blockage belongs to a crew")
+  selected = @selected_outlook() else panic("a blockage belongs to a route")
   @camera = if selected.fits {
     selected.route.first_break(@site.value, day) else panic("it's blocked on that day")
   } else {
@@ -260,7 +321,7 @@ pub fn App.save_walk(edit self, site_folder: Path, replacing: Route?) {
   }
 
   @set_routes(routes)
-  @selected_crew = routes.find(walked)
+  @selected_route = @outlooks.value.find_where(held => held.route == walked)
   @dialog = none
   @notice = "Saved the route for {walked.crew}."
 }
@@ -280,7 +341,7 @@ pub fn App.delete_route(edit self, site_folder: Path, saved: Route) {
   }
 
   @set_routes(routes)
-  if routes.is_empty() { @screen = :site } else if @screen is :report { @select_crew(0) }
+  if routes.is_empty() { @screen = :site } else if @screen is :report { @select_route(0) }
   @dialog = none
   @notice = if routes.any(other => other.is_for(saved.crew)) {
     "Someone has saved another route for {saved.crew}, and that one is kept."
@@ -296,11 +357,11 @@ fn App.set_routes(edit self, routes: [Route]) {
   known = @outlooks.value
   fresh = outlook.survey(@site.value, routes.filter(it => not known.any(seen => seen.route == it)))
   surveyed = known + fresh
-  @outlooks = Frozen.of(routes.map(it => {
+  @outlooks = Frozen.of(roster.in_order(routes).map(it => {
     surveyed.first_where(seen => seen.route == it) else panic("each route has been surveyed")
   }))
 
-  @selected_crew = none
+  @selected_route = none
 }
 
 // Moves the camera, which stops at the edges of the plan.

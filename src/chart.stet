@@ -37,7 +37,8 @@ fn visible_weeks(app: App, columns: Int) -> Weeks {
 
 // A long list of crews is scrolled to the selected one.
 pub fn visible_crews(app: App, rows: Int) -> (Int, Int) {
-  map.visible(app.selected_crew else 0, app.outlooks.value.size, rows)
+  crews = app.crews()
+  map.visible(crews.find_where(crew => app.is_selected(crew)) else 0, crews.size, rows)
 }
 
 // If a frame of this size leaves anything out, the title says so, since a crew may be cut off
@@ -46,7 +47,7 @@ pub fn title(app: App, columns: Int, rows: Int) -> Text {
   weeks = visible_weeks(app, columns)
   (first_crew, end_crew) = visible_crews(app, rows - heading_rows)
   week_count = calendar.week(app.site.first_day, app.site.last_day)
-  crew_count = app.outlooks.value.size
+  crew_count = app.crews().size
   if weeks.end - weeks.start == week_count and end_crew - first_crew == crew_count {
     return "Week by week"
   }
@@ -61,13 +62,13 @@ pub fn draw(edit frame: Frame, app: App) {
   weeks = visible_weeks(app, frame.columns)
   draw_headings(edit frame, app, weeks)
 
-  outlooks = app.outlooks.value
   (first_crew, end_crew) = visible_crews(app, frame.rows - heading_rows)
-  for crew in first_crew..end_crew {
-    y = heading_rows + crew - first_crew
-    is_selected = app.selected_crew == crew
+  crews = app.crews()
+  for row in first_crew..end_crew {
+    (crew, y) = (crews[row], heading_rows + row - first_crew)
+    is_selected = app.is_selected(crew)
     var name = Frame.new((name_width, 1))
-    name.put(0, 0, outlooks[crew].route.crew, Style { reverse: is_selected })
+    name.put(0, 0, app.crew_name(crew), Style { reverse: is_selected })
     frame.put_frame(0, y, name)
     for week in weeks.start..weeks.end {
       (monday, sunday) = calendar.days_of_week(site.first_day, week + 1)

@@ -19,8 +19,8 @@ const key_help = [
   ("PgUp PgDn", "look at another floor"),
   ("H J K L", "scroll the map"),
   ("s", "save the walk as a crew's route"),
-  ("Tab, Esc", "show the next crew's route, or none"),
-  ("x", "delete that crew's route"),
+  ("Tab, Esc", "show the next route, or none"),
+  ("x", "delete that route"),
   ("r", "report on all the routes"),
   ("q", "quit"),
 ]

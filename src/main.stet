@@ -12,6 +12,7 @@ import ./dialogs
 import ./folder
 import ./outlook
 import ./report_text
+import ./roster
 import ./view
 
 // Nothing else writes a file, and these two have their own claims about which routes they keep.
@@ -54,7 +55,8 @@ fn main() -> u8 {
   }
 
   if options.report {
-    Console.print(report_text.write(site, outlook.survey(site, routes)).trim_end())
+    outlooks = outlook.survey(site, roster.in_order(routes))
+    Console.print(report_text.write(site, outlooks).trim_end())
     return 0
   }
 

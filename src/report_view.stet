@@ -1,4 +1,4 @@
-// The report screen: every crew's weeks, and the selected crew's blockages.
+// The report screen: every crew's weeks, and the selected route's blockages.
 import extra/term_ui as ui
 import ./app { App }
 import ./calendar
@@ -17,7 +17,7 @@ const blockage_columns = [
 
 pub fn show(edit app: App) {
   ui.with_size((columns, rows) => {
-    chart_rows = chart.heading_rows + min(app.outlooks.value.size, max(rows / 4, 1))
+    chart_rows = chart.heading_rows + min(app.crews().size, max(rows / 4, 1))
     legend = [Status.clear, :detour, :cut_off]
       .map(status => "{chart.symbol(status)} {status.title}")
       .join("  ")
@@ -36,11 +36,11 @@ pub fn show(edit app: App) {
 
   if app.dialog is none and not app.notice.is_empty() { ui.label(" {app.notice}", style: warning) }
   ui.label(
-    " ←→ crew  ↑↓ blockage  Enter see it on site  x delete  Esc back  ? keys  q quit",
+    " ←→ route  ↑↓ blockage  Enter see it on site  x delete  Esc back  ? keys  q quit",
     style: faint,
   )
-  if ui.is_pressed(:right) or ui.is_pressed(:tab) { app.select_next_crew(1) }
-  if ui.is_pressed(:left) or ui.is_pressed(:tab, mods: :shift) { app.select_next_crew(-1) }
+  if ui.is_pressed(:right) or ui.is_pressed(:tab) { app.select_next_route(1) }
+  if ui.is_pressed(:left) or ui.is_pressed(:tab, mods: :shift) { app.select_next_route(-1) }
   if ui.is_pressed(:enter) { app.visit_blockage() }
   if ui.is_pressed(:char('x')) { app.ask_to_delete() }
   if ui.is_pressed(:escape) or ui.is_pressed(:char('r')) { app.screen = :site }

@@ -10,7 +10,7 @@ pub Roster is Json { is_saved = true }
 // The crew already has this route.
 pub data CrewHasRoute { route: Route }
 
-spec fn share_crew(one: Route, other: Route) -> Bool {
+pub spec fn share_crew(one: Route, other: Route) -> Bool {
   unicode.name_key(one.crew) == unicode.name_key(other.crew)
 }
 
@@ -58,4 +58,16 @@ pub fn Roster.remove(edit self, route: Route) {
   claim if has_one_for_each_crew(old @routes) { has_one_for_each_crew(@routes) }
 
   if @routes.find(route) is some(at) { _ = @routes.remove(at) }
+}
+
+// Returns the routes as they're shown. Crews are in the order of the file, and a crew's routes go
+// by their first dates.
+pub fn in_order(routes: [Route]) -> List<Route> {
+  claim is_permutation(result, routes)
+
+  var places = Map<Text, Int>()
+  for at, route in routes { _ = places.get_or_insert(route.crew_key(), at) }
+  routes.sorted_by(
+    route => (places[route.crew_key()], route.days().first is not none, route.days().start())
+  )
 }

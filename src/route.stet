@@ -21,7 +21,10 @@ pub data Route {
 
 pub Route is Json
 
-pub fn Route.is_for(self, crew: Str) -> Bool { unicode.name_key(@crew) == unicode.name_key(crew) }
+// This is the same for all of a crew's routes, however its name was typed.
+pub fn Route.crew_key(self) -> Text { unicode.name_key(@crew) }
+
+pub fn Route.is_for(self, crew: Str) -> Bool { @crew_key() == unicode.name_key(crew) }
 
 pub fn Route.days(self) -> Days {
   claim every day: Int { when.includes(result, day) == is_worked(self, day) }

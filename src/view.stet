@@ -85,26 +85,23 @@ fn todays_jobs(app: App) {
 }
 
 fn crews_panel(app: App, rows: Int) {
-  count = app.outlooks.value.size
+  count = app.crews().size
   (start, end) = chart.visible_crews(app, rows)
   title = if 0 < rows < count { "Crews {wording.part(start, end, count)}" } else { "Crews" }
   ui.panel(title, height: :fill, () => todays_crews(app, start, end))
 }
 
 fn todays_crews(app: App, start: Int, end: Int) {
-  outlooks = app.outlooks.value
-  if outlooks.is_empty() {
+  crews = app.crews()
+  if crews.is_empty() {
     return ui.text("Walk to a crew's work, and press s.", style: faint)
   }
 
   for at in start..end {
-    status = app.status_today(at)
+    crew = crews[at]
+    status = app.status_today(crew)
     ui.row(gap: 1, () => {
-      ui.label(
-        outlooks[at].route.crew,
-        style: Style { reverse: app.selected_crew == at },
-        width: :fill,
-      )
+      ui.label(app.crew_name(crew), style: Style { reverse: app.is_selected(crew) }, width: :fill)
       ui.label(status.title, style: status_style(status))
     })
   }
@@ -173,9 +170,9 @@ fn crew_keys(edit app: App) {
   if ui.is_pressed(:char('s')) { app.ask_to_save() }
   if ui.is_pressed(:char('r')) { app.open_report() }
   if ui.is_pressed(:char('x')) { app.ask_to_delete() }
-  if ui.is_pressed(:tab) { app.select_next_crew(1) }
-  if ui.is_pressed(:tab, mods: :shift) { app.select_next_crew(-1) }
-  if ui.is_pressed(:escape) { app.selected_crew = none }
+  if ui.is_pressed(:tab) { app.select_next_route(1) }
+  if ui.is_pressed(:tab, mods: :shift) { app.select_next_route(-1) }
+  if ui.is_pressed(:escape) { app.selected_route = none }
 }
 
 fn camera_keys(edit app: App) {

@@ -489,6 +489,47 @@ test "the report has a route's When under its heading, and counts a blockage's w
     and not roofers.contains("is clear")
 }
 
+fn on_ground() -> Route { pavers("ee", "..2027-03-12 Mon..Fri") }
+
+fn upstairs() -> Route { pavers("seeuww", "2027-03-15..2027-03-19", has_cart: true) }
+
+test "a crew with several routes has one row, with the worst status on their working days" {
+  put_on_disk([upstairs(), on_ground()])
+  expect paving_on(1).count("Pavers") == 1 and paving_on(1, "r").count("│Pavers") == 1
+  expect chart_row("Pavers", paving_on(1, "r")) == "~~X "
+  expect [5, 6, 13, 15, 17].map(date => status_of("Pavers", paving_on(date)))
+    == ["detour", "off", "off", "clear", "cut off"]
+  expect paving_on(6, "\t").contains("Not worked on this date.")
+
+  walled = site_of(samples.paving_floors.trim_suffix("...") + "#..", samples.paving_jobs)
+  expect chart_row("Pavers", screen_after("r", walled)) == "~~? "
+}
+
+test "cut off is worse than no route, which is worse than a detour, even if routes overlap" {
+  put_on_disk([pavers("ee", ""), pavers("eee", "..2027-03-21", crew: "PAVERS")])
+  expect chart_row("Pavers", paving_on(1, "r")) == "X??·"
+  expect [5, 6, 22].map(date => status_of("Pavers", paving_on(date)))
+    == ["no route", "cut off", "clear"]
+}
+
+test "Tab and the report's left and right take each route in turn, a crew's by their dates" {
+  put_on_disk([upstairs(), pavers("s", "", crew: "Roofers"), on_ground()])
+  for at, heading in ["Pavers, on foot", "Pavers, with a cart", "Roofers, on foot"] {
+    expect paving_on(1, "\t".repeat(at + 1)).contains(heading)
+    expect paving_on(1, "r{right.repeat(at)}").contains(heading)
+    expect paving_on(1, "r{left.repeat(3 - at)}").contains(heading)
+  }
+}
+
+test "the row that's marked is that of the selected route's crew" {
+  routes = [on_ground(), upstairs(), pavers("s", "", crew: "Roofers")]
+  var app = App.new(paving(), routes), session = ui.Session.new((80, 24))
+  session.send_keys(each("\t\t", "r{right}"))
+  frame = session.render((edit provider) => with ui.View = edit provider { show(edit app, ".") })
+  expect ui.highlighted_text(frame).contains("Pavers")
+    and not ui.highlighted_text(frame).contains("Roofers")
+}
+
 test "? lists the keys" {
   expect screen_after("?").contains("take back a step")
   expect not screen_after("?{escape}").contains("take back a step")
