@@ -5,17 +5,18 @@ import ./calendar
 import ./folder
 import ./grid { Move, Spot }
 import ./job { Day }
-import ./mistake
+import ./mistake { Mistake }
 import ./outlook { Blockage, Outlook, Status }
 import ./roster
 import ./route { Route }
 import ./rules
 import ./site { Site }
 import ./walk { Step, Walk }
+import ./when
 import ./wording
 
 pub type Screen = site | report
-pub type Dialog = keys | go_to_date | name_crew | replace_route(Route) | delete_route(Route)
+pub type Dialog = keys | go_to_date | name_crew | replace_routes(List<Route>) | delete_route(Route)
 
 // The positions in `App.outlooks` of one crew's routes.
 pub type Crew = List<Size>
@@ -31,8 +32,9 @@ pub type App {
   pub readonly walk: Walk,
   pub camera: Spot,  // The map shows this square's floor, and is scrolled to it.
   pub dialog: Dialog? = none,
-  pub typed: Text = "",   // What has been typed into the dialog.
-  pub notice: Text = "",  // The answer to the last key.
+  pub typed: Text = "",       // What has been typed into the dialog.
+  pub typed_when: Text = "",  // The same, for its When.
+  pub notice: Text = "",      // The answer to the last key.
 }
   claim every held in @outlooks.value { outlook.is_true(@site.value, held) }
   claim @site.first_day <= @day <= @site.last_day
@@ -64,6 +66,7 @@ pub fn App.new(take site: Site, routes: [Route]) -> App {
 pub fn App.open(edit self, dialog: Dialog) {
   @dialog = dialog
   @typed.clear()
+  @typed_when.clear()
 }
 
 // Steps the date forward or back, as far as the schedule goes.
@@ -285,16 +288,19 @@ pub fn App.ask_to_save(edit self) {
   @open(:name_crew)
 }
 
-// Saves the walk for the crew whose name was typed. After a failure, the dialog stays open.
-pub fn App.save_walk(edit self, site_folder: Path, replacing: Route?) {
+// Saves the walk for the crew and the When that were typed. After a failure, the dialog stays open.
+pub fn App.save_walk(edit self, site_folder: Path, replacing: [Route]) {
   claim folder.save_route.calls.size
-    == if mistake.is_name(unicode.trim(old @typed)) { 1 } else { 0 }
+    == if mistake.is_name(unicode.trim(old @typed)) and when.parse returned _ { 1 } else { 0 }
   claim before folder.save_route(_, saving, agreed) {
     walk.is_path_of(old @walk, saving.path)
       and saving.has_cart == old @walk.has_cart
       and saving.floor_names == old @site.plan.floor_names
       and saving.crew == unicode.trim(old @typed)
       and agreed == replacing
+      and last when.parse(text) returned days
+      and text == old @typed_when
+      and saving.when == days
   }
 
   // A walk that has just been saved is never shown as "no route".
@@ -304,16 +310,18 @@ pub fn App.save_walk(edit self, site_folder: Path, replacing: Route?) {
 
   crew = unicode.trim(@typed)
   if not mistake.is_name(crew) { return @notice.add("Type the crew's name.") }
+  days = when.parse(@typed_when) catch Mistake(e) { return @notice.add(e.message) }
   walked = Route {
     crew,
     has_cart: @walk.has_cart,
     path: @walk.path(),
     floor_names: @site.plan.floor_names,
+    when: days,
   }
 
   routes = folder.save_route(site_folder, walked, replacing) catch e {
     match e {
-      roster.CrewHasRoute(taken) => @dialog = :replace_route(taken.route)
+      roster.DaysTaken(taken) => @dialog = :replace_routes(roster.in_order(taken.routes))
       folder.FileProblem(problem) => @notice = "Not saved: {problem.message}"
     }
 
@@ -340,10 +348,14 @@ pub fn App.delete_route(edit self, site_folder: Path, saved: Route) {
     return @notice.add("Not deleted: {problem.message}")
   }
 
+  has_new_route = routes.any(other => {
+    other.is_for(saved.crew) and not @outlooks.value.any(held => held.route == other)
+  })
+
   @set_routes(routes)
   if routes.is_empty() { @screen = :site } else if @screen is :report { @select_route(0) }
   @dialog = none
-  @notice = if routes.any(other => other.is_for(saved.crew)) {
+  @notice = if has_new_route {
     "Someone has saved another route for {saved.crew}, and that one is kept."
   } else {
     "Deleted the route for {saved.crew}."

@@ -7,6 +7,9 @@ import ./route { Route }
 import ./styles { faint, strong, warning }
 import ./wording
 
+// This leaves room for the rest of a dialog on a screen of 24 rows.
+const max_list_rows = 16
+
 const key_help = [
   ("arrows, h j k l", "walk"),
   ("u d", "go up or down by stairs or a hoist"),
@@ -28,8 +31,10 @@ const key_help = [
 pub fn show(edit app: App, site_folder: Path) {
   // A route is only given up when she presses y, in the dialog that asks about that very route.
   claim before folder.save_route(_, _, replacing) {
-    if replacing is some(lost) {
-      old app.dialog == some(:replace_route(lost)) and last is_agreed returned true
+    if not replacing.is_empty() {
+      old app.dialog is some(:replace_routes(listed))
+        and listed == replacing
+        and last is_agreed returned true
     }
   }
 
@@ -42,7 +47,7 @@ pub fn show(edit app: App, site_folder: Path) {
     some(:keys) => keys_dialog(edit app)
     some(:go_to_date) => date_dialog(edit app)
     some(:name_crew) => crew_dialog(edit app, site_folder)
-    some(:replace_route(saved)) => replace_dialog(edit app, site_folder, saved)
+    some(:replace_routes(rivals)) => replace_dialog(edit app, site_folder, rivals)
     some(:delete_route(saved)) => delete_dialog(edit app, site_folder, saved)
   }
 }
@@ -75,22 +80,48 @@ fn crew_dialog(edit app: App, site_folder: Path) {
     ui.label(
       "{wording.steps(app.walk.steps.size)} {wording.load(app.walk.has_cart)}, for which crew?"
     )
-    if ui.text_input("crew", edit app.typed) { app.save_walk(site_folder, none) }
-    footer(edit app, "Enter save")
+    is_name_entered = ui.text_input("crew", edit app.typed)
+    is_when_entered = when_input(edit app)
+    if is_name_entered or is_when_entered { app.save_walk(site_folder, []) }
+    footer(edit app, "Tab next field  Enter save")
   })
 }
 
-fn replace_dialog(edit app: App, site_folder: Path, saved: Route) {
-  ui.dialog("replace", "Replace this route?", () => {
-    ui.text(wording.route(app.site.value, saved, separator: "\n"))
-    if is_agreed() { app.save_walk(site_folder, saved) }
+// Returns true at Enter.
+fn when_input(edit app: App) -> Bool {
+  ui.label("When, as in 2027-03-08..2027-03-26 Mon..Fri")
+  ui.text_input("when", edit app.typed_when, placeholder: "every day")
+}
+
+fn describe(app: App, saved: Route) {
+  ui.text(wording.route(app.site.value, saved, separator: "\n"))
+  ui.text(wording.works(saved))
+}
+
+// A long list scrolls, so the title says how many there are.
+fn replace_dialog(edit app: App, site_folder: Path, rivals: [Route]) {
+  title = if rivals.size == 1 {
+    "Replace this route?"
+  } else {
+    "Replace these {rivals.size} routes?"
+  }
+
+  ui.dialog("replace", title, () => {
+    ui.scroll("routes", height: :at_most(max_list_rows), () => {
+      for at, saved in rivals {
+        if at > 0 { ui.separator() }
+        describe(app, saved)
+      }
+    })
+
+    if is_agreed() { app.save_walk(site_folder, rivals) }
     footer(edit app, "y replace")
   })
 }
 
 fn delete_dialog(edit app: App, site_folder: Path, saved: Route) {
   ui.dialog("delete", "Delete this route?", () => {
-    ui.text(wording.route(app.site.value, saved, separator: "\n"))
+    describe(app, saved)
     if is_agreed() { app.delete_route(site_folder, saved) }
     footer(edit app, "y delete")
   })

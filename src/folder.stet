@@ -40,9 +40,12 @@ pub fn load_routes(folder: Path) -> List<Route> {
 }
 
 // Returns all the routes that the file now holds, which may include some from another user.
-pub fn save_route(folder: Path, route: Route, replacing: Route?) -> List<Route> {
+pub fn save_route(folder: Path, route: Route, replacing: [Route]) -> List<Route> {
   claim before encode(now) {
-    now.routes.has(route) and last decode returned was and keeps_all_but(was, now, replacing)
+    now.routes.has(route)
+      and last decode returned was
+      and keeps_all_but(was, now, replacing)
+      and if roster.has_no_overlap(was.routes) { roster.has_no_overlap(now.routes) }
   }
 
   claim if succeeds {
@@ -55,9 +58,11 @@ pub fn save_route(folder: Path, route: Route, replacing: Route?) -> List<Route> 
 pub fn delete_route(folder: Path, route: Route) -> List<Route> {
   claim before encode(now) {
     last decode returned was
-      and keeps_all_but(was, now, route)
+      and keeps_all_but(was, now, [route])
       and (if was.routes.has(route) { now.routes.size < was.routes.size })
-      and if roster.has_one_for_each_crew(was.routes) { not now.routes.has(route) }
+      and if roster.has_no_overlap(was.routes) {
+        not now.routes.has(route) and roster.has_no_overlap(now.routes)
+      }
   }
 
   claim if succeeds { last encode(now) returned _ and result == now.routes }
@@ -65,9 +70,9 @@ pub fn delete_route(folder: Path, route: Route) -> List<Route> {
   change_roster(folder, (edit saved) => saved.remove(route))
 }
 
-spec fn keeps_all_but(was: Roster, now: Roster, given_up: Route?) -> Bool {
-  now.routes.size >= was.routes.size - 1
-    and every kept in was.routes { now.routes.has(kept) or given_up == kept }
+spec fn keeps_all_but(was: Roster, now: Roster, given_up: [Route]) -> Bool {
+  now.routes.size >= was.routes.size - given_up.size
+    and every kept in was.routes { now.routes.has(kept) or given_up.has(kept) }
 }
 
 fn change_roster<E>(folder: Path, change: readonly fn(edit Roster) fails E) -> List<Route> {

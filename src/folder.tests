@@ -12,8 +12,8 @@ fn crews() -> List<Text> { load_routes(".").map(saved => "{saved.crew}") }
 test "routes are read back as they were saved, and one can be deleted" {
   expect load_routes(".").is_empty()
   carters = route_of(yard(), "eeeu", has_cart: true, crew: "Carters \"ü\"")
-  _ = save_route(".", route("Masons"), none)
-  expect save_route(".", carters, none) == [route("Masons"), carters]
+  _ = save_route(".", route("Masons"), [])
+  expect save_route(".", carters, []) == [route("Masons"), carters]
   expect load_routes(".") == [route("Masons"), carters]
   expect delete_route(".", route("Masons")) == [carters] and load_routes(".") == [carters]
 }
@@ -28,16 +28,16 @@ test "a route that was saved without its floors' names is still read, and goes b
   )
   older = Route { ..route("Masons"), floor_names: [] }
   expect load_routes(".") == [older] and older.fits(yard())
-  _ = save_route(".", route("Roofers"), none)
+  _ = save_route(".", route("Roofers"), [])
   expect load_routes(".") == [older, route("Roofers")]
 }
 
 test "a When is saved with its route, and a route with none is written as it always was" {
-  _ = save_route(".", route("Masons"), none)
+  _ = save_route(".", route("Masons"), [])
   expect not io.read_text("routes.json").contains("when")
 
   weekdays = pavers("e", "2027-03-08.. Mon,Fri")
-  _ = save_route(".", weekdays, none)
+  _ = save_route(".", weekdays, [])
   expect load_routes(".") == [route("Masons"), weekdays]
   expect io.read_text("routes.json")
     .contains(`"when":{"first":"2027-03-08","weekdays":["monday","friday"]}`)
@@ -46,10 +46,10 @@ test "a When is saved with its route, and a route with none is written as it alw
 test "only the route that the user saw is replaced or deleted" {
   first = route("Masons", "e")
   second = route("MASONS", "s")
-  _ = save_route(".", first, none)
-  expect save_route(".", second, none) fails roster.CrewHasRoute { .. }
-  expect save_route(".", second, first) == [second]
-  expect save_route(".", route("Masons", "ee"), first) fails roster.CrewHasRoute { .. }
+  _ = save_route(".", first, [])
+  expect save_route(".", second, []) fails roster.DaysTaken { .. }
+  expect save_route(".", second, [first]) == [second]
+  expect save_route(".", route("Masons", "ee"), [first]) fails roster.DaysTaken { .. }
   expect delete_route(".", first) == [second]
 }
 
@@ -57,8 +57,9 @@ test "two routes that were put in the file for one crew are kept, until one is d
   (first, second) = (route("Masons", "e"), route("masons", "s"))
   io.save("routes.json", json.encode(Roster { routes: [first, second] }))
   expect load_routes(".") == [first, second]
-  expect save_route(".", route("Masons", "ee"), first) == [route("Masons", "ee"), second]
-  expect delete_route(".", second) == [route("Masons", "ee")]
+  expect save_route(".", route("Masons", "ee"), [first]) fails roster.DaysTaken { .. }
+  expect save_route(".", route("Tilers"), []) == [first, second, route("Tilers")]
+  expect delete_route(".", second) == [first, route("Tilers")]
 }
 
 test "a file that can't be read is left alone" {
@@ -71,15 +72,15 @@ test "a file that can't be read is left alone" {
   )
   io.save("routes.json", damaged)
   expect load_routes(".") fails FileProblem { .. }
-  expect save_route(".", route("Masons"), none) fails FileProblem { .. }
+  expect save_route(".", route("Masons"), []) fails FileProblem { .. }
   expect io.read_text("routes.json") == damaged
 }
 
 test "a file that may not be opened isn't taken for an empty one" {
-  _ = save_route(".", route("Masons"), none)
+  _ = save_route(".", route("Masons"), [])
   Fs.denied = ["routes.json"]
   expect load_routes(".") fails FileProblem { .. }
-  expect save_route(".", route("Roofers"), none) fails FileProblem { .. }
+  expect save_route(".", route("Roofers"), []) fails FileProblem { .. }
   Fs.denied = []
   expect crews() == ["Masons"]
 }
@@ -87,7 +88,7 @@ test "a file that may not be opened isn't taken for an empty one" {
 test "routes that are saved at the same time are all kept" {
   names: List<Text> = ["A", "B", "C"]
   outcomes = simulate(() => tasks.map(names, name => {
-    _ = save_route(".", route(name), none) catch _ { return false }
+    _ = save_route(".", route(name), []) catch _ { return false }
     true
   }))
 
@@ -96,10 +97,10 @@ test "routes that are saved at the same time are all kept" {
 }
 
 test "on a sound disk, saves and a delete at the same time all succeed" {
-  _ = save_route(".", route("Old"), none)
+  _ = save_route(".", route("Old"), [])
   names: List<Text> = ["A", "Old", "B"]
   _ = simulate(only: [], () => tasks.map(names, name => {
-    if name == "Old" { delete_route(".", route(name)) } else { save_route(".", route(name), none) }
+    if name == "Old" { delete_route(".", route(name)) } else { save_route(".", route(name), []) }
   }))
 
   expect crews().sorted() == ["A", "B"]
@@ -108,7 +109,7 @@ test "on a sound disk, saves and a delete at the same time all succeed" {
 test "of two routes that are saved for one crew at the same time, one is kept and one refused" {
   rivals = [route("Masons", "e"), route("MASONS", "s")]
   outcomes = simulate(only: [], () => tasks.map(rivals, rival => {
-    _ = save_route(".", rival, none) catch roster.CrewHasRoute(_) { return false }
+    _ = save_route(".", rival, []) catch roster.DaysTaken(_) { return false }
     true
   }))
 
@@ -119,11 +120,11 @@ test "of two routes that are saved for one crew at the same time, one is kept an
 test "a crash or a power cut while one route is replaced or deleted loses no other" {
   (masons, before) = (route("Masons"), route("Roofers", "e"))
   replacement: Route? = each(none, route("Roofers", "s"))
-  _ = save_route(".", masons, none)
-  _ = save_route(".", before, none)
+  _ = save_route(".", masons, [])
+  _ = save_route(".", before, [])
   is_done = simulate(() => sim.with_crashes(() => {
     _ = match replacement {
-      some(after) => save_route(".", after, before)
+      some(after) => save_route(".", after, [before])
       none => delete_route(".", before)
     } catch _ {
       return false
@@ -139,9 +140,9 @@ test "a crash or a power cut while one route is replaced or deleted loses no oth
 }
 
 test "a crash or a power cut during a save loses no route" {
-  _ = save_route(".", route("Masons"), none)
+  _ = save_route(".", route("Masons"), [])
   is_saved = simulate(() => sim.with_crashes(() => {
-    _ = save_route(".", route("Roofers"), none) catch _ { return false }
+    _ = save_route(".", route("Roofers"), []) catch _ { return false }
     true
   }))
 

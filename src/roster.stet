@@ -1,61 +1,83 @@
-// The saved routes, one for each crew.
+// The saved routes, no two of which have one crew on one day.
 import json { Json }
 import unicode
-import ./route { Route }
+import ./route { Route, is_worked }
 
 pub data Roster { routes: List<Route> = [] }
 
 pub Roster is Json { is_saved = true }
 
-// The crew already has this route.
-pub data CrewHasRoute { route: Route }
+// The crew already has these routes on some of those days.
+pub data DaysTaken { routes: List<Route> }
 
 pub spec fn share_crew(one: Route, other: Route) -> Bool {
   unicode.name_key(one.crew) == unicode.name_key(other.crew)
 }
 
-// This isn't a claim on Roster, so that a file in which someone has put two routes for a crew can
-// still be opened, and one of them deleted.
-pub spec fn has_one_for_each_crew(routes: [Route]) -> Bool {
+// They give one crew two routes on some date, in the schedule or not.
+pub spec fn overlap(one: Route, other: Route) -> Bool {
+  share_crew(one, other) and any day: Int { is_worked(one, day) and is_worked(other, day) }
+}
+
+fn overlaps(one: Route, other: Route) -> Bool {
+  claim result == overlap(one, other)
+
+  one.is_for(other.crew) and not one.days().shared_with(other.days()).is_empty()
+}
+
+// This isn't a claim on Roster, so that a file in which someone has put routes that overlap can
+// still be opened, and put right.
+pub spec fn has_no_overlap(routes: [Route]) -> Bool {
   every later in 0..routes.size {
-    every earlier in 0..later { not share_crew(routes[earlier], routes[later]) }
+    every earlier in 0..later { not overlap(routes[earlier], routes[later]) }
   }
 }
 
-// A crew's route is only replaced if it's the one that the user agreed to lose. Another copy of the
-// program may have saved a different one since she was asked.
-pub fn Roster.put(edit self, take route: Route, replacing: Route?) {
+// The routes that overlap this one are only replaced if the user agreed to lose them all. Another
+// copy of the program may have saved more since she was asked.
+pub fn Roster.put(edit self, take route: Route, replacing: [Route]) {
   claim if succeeds { @routes.has(route) } else { self == old self }
   claim every kept in old @routes {
-    @routes.has(kept) or (replacing == kept and share_crew(kept, route))
+    @routes.has(kept) or (replacing.has(kept) and overlap(kept, route))
   }
 
+  claim @routes.size >= (old @routes).size - replacing.size
   claim every saved in @routes { saved == route or (old @routes).has(saved) }
-  claim if has_one_for_each_crew(old @routes) { has_one_for_each_crew(@routes) }
-
-  // It only refuses for the sake of another route of this crew's, which it names.
-  claim if fails CrewHasRoute(taken) {
-    @routes.has(taken.route)
-      and share_crew(taken.route, route)
-      and taken.route != route
-      and replacing != taken.route
+  claim if succeeds {
+    every saved in @routes { saved == route or not overlap(saved, route) }
   }
 
-  at = @routes.find_where(saved => saved.is_for(route.crew)) else return @routes.push(route)
-  if replacing != @routes[at] and route != @routes[at] {
-    fail CrewHasRoute { route: copy @routes[at] }
+  claim if has_no_overlap(old @routes) { has_no_overlap(@routes) }
+
+  // It only refuses for the sake of other routes that overlap this one, and it names them all.
+  claim if fails DaysTaken(taken) {
+    (every rival in taken.routes {
+      @routes.has(rival) and rival != route and overlap(rival, route)
+    })
+      and (every saved in @routes {
+        if saved != route and overlap(saved, route) { taken.routes.has(saved) }
+      })
+      and (taken.routes.size > replacing.size
+        or any rival in taken.routes { not replacing.has(rival) })
   }
 
-  @routes[at] = route
+  rivals = @routes.filter(saved => saved != route and overlaps(saved, route))
+  if rivals.size > replacing.size or rivals.any(rival => not replacing.has(rival)) {
+    fail DaysTaken { routes: rivals }
+  }
+
+  at = @routes.find_where(saved => rivals.has(saved)) else @routes.size
+  @routes.retain(saved => not rivals.has(saved))
+  if not @routes.has(route) { @routes.insert(at, route) }
 }
 
 // If the file has been edited to have this route twice, one of the two stays.
 pub fn Roster.remove(edit self, route: Route) {
   claim @routes.size == (old @routes).size - (if (old @routes).has(route) { 1 } else { 0 })
-  claim if has_one_for_each_crew(old @routes) { not @routes.has(route) }
+  claim if has_no_overlap(old @routes) { not @routes.has(route) }
   claim every kept in old @routes { @routes.has(kept) or kept == route }
   claim every saved in @routes { (old @routes).has(saved) }
-  claim if has_one_for_each_crew(old @routes) { has_one_for_each_crew(@routes) }
+  claim if has_no_overlap(old @routes) { has_no_overlap(@routes) }
 
   if @routes.find(route) is some(at) { _ = @routes.remove(at) }
 }

@@ -10,6 +10,7 @@ import ./samples {
   block, block_floors, lasting_stair, moved_hoist, pavers, paving, route_of, site_of, yard,
 }
 import ./site { Site }
+import ./when
 
 with Fs, Disk, FileInfo, FileControl = FakeDisk.new()
 
@@ -530,6 +531,99 @@ test "the row that's marked is that of the selected route's crew" {
     and not ui.highlighted_text(frame).contains("Roofers")
 }
 
+fn save_pavers() {
+  _ = paving_on(1, "llsPavers\t..2027-03-12 Mon..Fri\r")
+  expect paving_on(1, "cjlluhhsPavers\t2027-03-15..2027-03-19\r")
+    .contains("Saved the route for Pavers.")
+}
+
+test "a walk is saved with its When, beside the crew's routes for other days" {
+  save_pavers()
+  expect folder.load_routes(".") == [on_ground(), upstairs()]
+  report = paving_on(1, "r{right}")
+  expect report.contains("Works every day, 15–19 Mar 2027.")
+    and report.contains("17–18 Mar 2027 (2 working days)")
+  expect rows_blaming("Planks", report) == ["3 17–18 Mar 2027 Planks none: cut off"]
+}
+
+test "Enter saves from either field, and the next save starts blank" {
+  _ = paving_on(1, "ls\tSun\tPavers\rsRoofers\t\r")
+  expect folder.load_routes(".") == [pavers("e", "Sun"), pavers("e", "", crew: "Roofers")]
+}
+
+test "a save that shares days lists each of the routes, and y replaces them all" {
+  save_pavers()
+  (before, keys) = (io.read("routes.json"), "jspavers\t2027-03-12..2027-03-15\r")
+  question = paving_on(1, keys)
+  for line in [
+    "Replace these 2 routes?",
+    "Pavers, on foot: 2 steps",
+    "Works Mon–Fri, until 12 Mar 2027.",
+    "Pavers, with a cart: 6 steps",
+    "Works every day, 15–19 Mar 2027.",
+  ] {
+    expect question.contains(line)
+  }
+
+  _ = paving_on(1, "{keys}{escape}y")
+  expect io.read("routes.json") == before
+  _ = paving_on(1, "{keys}y")
+  expect folder.load_routes(".") == [pavers("s", "2027-03-12..2027-03-15", crew: "pavers")]
+}
+
+test "a list of routes to replace that's too long for the screen can be scrolled" {
+  put_on_disk(List.filled_by(12, at => pavers("e", "2027-03-{at + 10}")))
+  expect paving_on(1, "jsPavers\r").contains("Replace these 12 routes?")
+  expect paving_on(1, "jsPavers\r{"\x1b[6~".repeat(3)}").contains("Works every day, 21 Mar 2027.")
+  expect paving_on(1, "jsPavers\r").contains("y replace  Esc cancel")
+}
+
+test "a save for a crew's free days asks nothing, and is selected in its place" {
+  save_pavers()
+  screen = paving_on(1, "jspavers\t{each("2027-03-13..2027-03-14", "Sun")}\r")
+  expect screen.contains("Saved the route for pavers.") and screen.contains("pavers, on foot")
+  expect paving_on(1, "r{right}").contains("pavers, on foot: 1 step")
+  expect folder.load_routes(".").size == 3
+}
+
+const bad_whens: List<Str> = [
+  "2027-03-09..2027-03-08",
+  "2027-02-30",
+  "..",
+  "Fri..Mon",
+  "Funday",
+  "2027-03-06..2027-03-07 Mon..Fri",
+]
+
+// Returns the start of the reason for refusing a When, which fits on one line of a dialog.
+fn refusal_of(typed: Str) -> Text {
+  _ = when.parse(typed) catch e { return e.message.first_bytes(30) }
+  panic("it's a good one")
+}
+
+test "a save with a bad When is refused with the reason, and leaves what was typed" {
+  for typed in bad_whens {
+    screen = paving_on(1, "lsRoofers\t{typed}\r")
+    expect screen.contains(refusal_of(typed)) and screen.contains("Roofers")
+    expect screen.lines().any(line => line.split_text("│").any(cell => cell.trim() == typed))
+    expect not io.exists("routes.json")
+  }
+}
+
+test "a route can be saved for dates outside the schedule, and is replaced as any other is" {
+  expect paving_on(1, "lsRoofers\t2027-06-01..\rr").contains("None of its days is in the schedule.")
+  question = paving_on(1, "lsRoofers\t2027-07-05\r")
+  expect question.contains("Replace this route?")
+    and question.contains("Works every day, from 1 Jun 2027.")
+}
+
+test "x shows the selected route's When, and deletes just that route" {
+  save_pavers()
+  expect paving_on(1, "\t\tx").contains("Works every day, 15–19 Mar 2027.")
+  expect paving_on(1, "\t\txy").contains("Deleted the route for Pavers.")
+  expect folder.load_routes(".") == [on_ground()]
+}
+
 test "? lists the keys" {
   expect screen_after("?").contains("take back a step")
   expect not screen_after("?{escape}").contains("take back a step")
@@ -541,7 +635,7 @@ test "no keys make it panic, on a screen of any size" (choices: List<u8>, column
   diverted = route_of(yard(), "eu", crew: "Diverted")
   var app = App.new(
     yard(),
-    folder.save_route(".", route_of(yard(), "eeeu", has_cart: true), none) + [walled, diverted],
+    folder.save_route(".", route_of(yard(), "eeeu", has_cart: true), []) + [walled, diverted],
   )
   var session = ui.Session.new((Int(columns), Int(rows) / 4))
   _ = render(edit session, edit app)
@@ -559,10 +653,10 @@ test "a chart that's all clear says so if it has left out the crews or the weeks
   site =
     site_of("floor Yard\nG..\n...", ["Early,crane,0,0,Yard,1,2", "Late,trench,700,700,Yard,3,1"])
   for crew in 1..=11 {
-    _ = folder.save_route(".", route_of(site, "e", crew: "Crew {crew}"), none)
+    _ = folder.save_route(".", route_of(site, "e", crew: "Crew {crew}"), [])
   }
 
-  _ = folder.save_route(".", route_of(site, "ee", crew: "Roofers"), none)
+  _ = folder.save_route(".", route_of(site, "ee", crew: "Roofers"), [])
   report = screen_after("r", site)
   expect not report.contains("Roofers") and report.contains("Weeks 1–61 of 101, crews 1–5 of 12")
   expect screen_after("", site).contains("Crews 1–8 of 12")

@@ -144,7 +144,11 @@ fn Visit.save_elsewhere(edit self, name: Str, edit rng: random.Rng) {
   has_cart = rng.below(2) == 0
   crew = Crew { name, has_cart, path: @world.wander(has_cart, edit rng).1 }
   at = @saved.find_where(other => other.name.lower_ascii() == name.lower_ascii())
-  _ = folder.save_route(".", crew.route(), at.map(taken => @saved[taken].route()))
+  _ = folder.save_route(
+    ".",
+    crew.route(),
+    if at is some(taken) { [@saved[taken].route()] } else { [] },
+  )
   if at is some(taken) { @saved[taken] = crew } else { @saved.push(crew) }
 }
 
@@ -198,7 +202,7 @@ fn Visit.check_chart(edit self) {
 
 // Starts the program with these crews' routes on the disk, and checks it after each of some keys.
 fn check_visit(world: World, crews: [Crew], key_count: Int, edit rng: random.Rng) {
-  for crew in crews { _ = folder.save_route(".", crew.route(), none) }
+  for crew in crews { _ = folder.save_route(".", crew.route(), []) }
   var visit = Visit {
     app: App.new(world.site(), folder.load_routes(".")),
     session: ui.Session.new((80, 24)),

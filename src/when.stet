@@ -79,6 +79,19 @@ pub fn Days.last_in(self, first: Int, last: Int) -> Day? {
   none
 }
 
+// Returns the days that are in both.
+pub fn Days.shared_with(self, other: Days) -> Days {
+  claim every day: Int {
+    includes(result, day) == (includes(self, day) and includes(other, day))
+  }
+
+  Days {
+    first: if @start() < other.start() { other.first } else { @first },
+    last: if other.end() < @end() { other.last } else { @last },
+    weekdays: Weekday.all.filter(weekday => @allows(weekday) and other.allows(weekday)),
+  }
+}
+
 pub fn Days.count_in(self, first: Day, last: Day) -> Int {
   var count = 0
   for day in first..=last {
