@@ -16,7 +16,14 @@ import ./when
 import ./wording
 
 pub type Screen = site | report
-pub type Dialog = keys | go_to_date | name_crew | replace_routes(List<Route>) | delete_route(Route)
+
+pub type Dialog =
+  | keys
+  | go_to_date
+  | name_crew
+  | replace_routes(List<Route>)
+  | edit_when(Route)
+  | delete_route(Route)
 
 // The positions in `App.outlooks` of one crew's routes.
 pub type Crew = List<Size>
@@ -41,7 +48,7 @@ pub type App {
   claim walk.is_on_site(@site.value, @walk)
   claim every method { @day == old @day or @walk == old @walk }
   claim every method { @site.value == old @site.value }
-  claim every method except [save_walk, delete_route, set_routes] {
+  claim every method except [save_walk, save_when, delete_route, set_routes] {
     @outlooks.value == old @outlooks.value
   }
 
@@ -329,9 +336,61 @@ pub fn App.save_walk(edit self, site_folder: Path, replacing: [Route]) {
   }
 
   @set_routes(routes)
-  @selected_route = @outlooks.value.find_where(held => held.route == walked)
+  @select_route(@position_of(walked) else panic("it was just saved"))
   @dialog = none
   @notice = "Saved the route for {walked.crew}."
+}
+
+pub fn App.ask_for_when(edit self) {
+  selected = @selected_outlook() else return @notice.add("Choose a crew with Tab first.")
+  saved = selected.route
+  @open(:edit_when(saved))
+  @typed_when = saved.days().typed()
+}
+
+// Gives the route the When that was typed. After a failure, the dialog stays open.
+pub fn App.save_when(edit self, site_folder: Path, saved: Route) {
+  claim folder.set_when.calls.size == if when.parse returned _ { 1 } else { 0 }
+  claim before folder.set_when(_, editing, given) {
+    editing == saved
+      and last when.parse(text) returned days
+      and text == old @typed_when
+      and given == days
+  }
+
+  claim every folder.set_when(_, _, _) returned routes { shows(self, routes) }
+  claim folder.set_when returned _ or @outlooks.value == old @outlooks.value
+
+  days = when.parse(@typed_when) catch Mistake(e) { return @notice.add(e.message) }
+  edited = Route { ..saved, when: days }
+  routes = folder.set_when(site_folder, saved, days) catch e {
+    @notice = match e {
+      roster.DaysTaken(taken) =>
+        wording.shared_date(@site.value, edited, roster.in_order(taken.routes)[0])
+      folder.FileProblem(problem) => "Not saved: {problem.message}"
+    }
+
+    return
+  }
+
+  @set_routes(routes)
+  @dialog = none
+  if @position_of(edited) is some(at) {
+    @select_route(at)
+    @notice = "Saved the days for {saved.crew}."
+  } else {
+    @leave_lost_route()
+    @notice = "Not saved: someone has changed or deleted that route."
+  }
+}
+
+fn App.position_of(self, saved: Route) -> Size? {
+  @outlooks.value.find_where(held => held.route == saved)
+}
+
+// The report needs a route to show, once the selected one has gone.
+fn App.leave_lost_route(edit self) {
+  if @outlooks.value.is_empty() { @screen = :site } else if @screen is :report { @select_route(0) }
 }
 
 pub fn App.ask_to_delete(edit self) {
@@ -348,12 +407,10 @@ pub fn App.delete_route(edit self, site_folder: Path, saved: Route) {
     return @notice.add("Not deleted: {problem.message}")
   }
 
-  has_new_route = routes.any(other => {
-    other.is_for(saved.crew) and not @outlooks.value.any(held => held.route == other)
-  })
+  has_new_route = routes.any(other => { other.is_for(saved.crew) and @position_of(other) is none })
 
   @set_routes(routes)
-  if routes.is_empty() { @screen = :site } else if @screen is :report { @select_route(0) }
+  @leave_lost_route()
   @dialog = none
   @notice = if has_new_route {
     "Someone has saved another route for {saved.crew}, and that one is kept."

@@ -23,6 +23,7 @@ const key_help = [
   ("H J K L", "scroll the map"),
   ("s", "save the walk as a crew's route"),
   ("Tab, Esc", "show the next route, or none"),
+  ("e", "edit when that route is worked"),
   ("x", "delete that route"),
   ("r", "report on all the routes"),
   ("q", "quit"),
@@ -42,12 +43,15 @@ pub fn show(edit app: App, site_folder: Path) {
     old app.dialog == some(:delete_route(lost)) and last is_agreed returned true
   }
 
+  claim before folder.set_when(_, edited, _) { old app.dialog == some(:edit_when(edited)) }
+
   match app.dialog {
     none => {}
     some(:keys) => keys_dialog(edit app)
     some(:go_to_date) => date_dialog(edit app)
     some(:name_crew) => crew_dialog(edit app, site_folder)
     some(:replace_routes(rivals)) => replace_dialog(edit app, site_folder, rivals)
+    some(:edit_when(saved)) => when_dialog(edit app, site_folder, saved)
     some(:delete_route(saved)) => delete_dialog(edit app, site_folder, saved)
   }
 }
@@ -84,6 +88,14 @@ fn crew_dialog(edit app: App, site_folder: Path) {
     is_when_entered = when_input(edit app)
     if is_name_entered or is_when_entered { app.save_walk(site_folder, []) }
     footer(edit app, "Tab next field  Enter save")
+  })
+}
+
+fn when_dialog(edit app: App, site_folder: Path, saved: Route) {
+  ui.dialog("when", "When is this route worked?", () => {
+    ui.text(wording.route(app.site.value, saved, separator: "\n"))
+    if when_input(edit app) { app.save_when(site_folder, saved) }
+    footer(edit app, "Enter save")
   })
 }
 

@@ -7,6 +7,7 @@ import ./roster { Roster }
 import ./route { Route }
 import ./schedule
 import ./site { Site }
+import ./when { When }
 
 // How long to wait for another copy of the program to finish saving.
 const save_wait = 5s
@@ -68,6 +69,23 @@ pub fn delete_route(folder: Path, route: Route) -> List<Route> {
   claim if succeeds { last encode(now) returned _ and result == now.routes }
 
   change_roster(folder, (edit saved) => saved.remove(route))
+}
+
+pub fn set_when(folder: Path, route: Route, days: When?) -> List<Route> {
+  claim before encode(now) {
+    last decode returned was
+      and now.routes.size == was.routes.size
+      and (every at, saved in was.routes {
+        now.routes[at] == saved
+          or (saved == route and now.routes[at] == Route { ..route, when: days })
+      })
+      and (if was.routes.has(route) { now.routes.has(Route { ..route, when: days }) })
+      and if roster.has_no_overlap(was.routes) { roster.has_no_overlap(now.routes) }
+  }
+
+  claim if succeeds { last encode(now) returned _ and result == now.routes }
+
+  change_roster(folder, (edit saved) => saved.set_when(route, days))
 }
 
 spec fn keeps_all_but(was: Roster, now: Roster, given_up: [Route]) -> Bool {

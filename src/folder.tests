@@ -117,6 +117,38 @@ test "of two routes that are saved for one crew at the same time, one is kept an
   expect load_routes(".") == [rivals[if outcomes[0] { 0 } else { 1 }]]
 }
 
+test "of an edit and a save that want the same day at the same time, one is kept and one refused" {
+  (mondays, fridays) = (pavers("e", "Mon"), pavers("s", "Fri"))
+  edited = pavers("e", "Mon..Fri")
+  _ = save_route(".", mondays, [])
+  outcomes = simulate(only: [], () => tasks.map([true, false], is_edit => {
+    _ = (if is_edit {
+      set_when(".", mondays, edited.when)
+    } else {
+      save_route(".", fridays, [])
+    }) catch roster.DaysTaken(_) {
+      return false
+    }
+
+    true
+  }))
+
+  expect outcomes[0] != outcomes[1]
+  expect load_routes(".") == if outcomes[0] { [edited] } else { [mondays, fridays] }
+}
+
+test "a crash or a power cut while a When is edited leaves the route with the old one or the new" {
+  (before, after) = (pavers("e", "Mon"), pavers("e", "Tue"))
+  _ = save_route(".", before, [])
+  is_done = simulate(() => sim.with_crashes(() => {
+    _ = set_when(".", before, after.when) catch _ { return false }
+    true
+  }))
+
+  Disk.restart(Sim.below(9))
+  expect load_routes(".") == [after] or (not is_done and load_routes(".") == [before])
+}
+
 test "a crash or a power cut while one route is replaced or deleted loses no other" {
   (masons, before) = (route("Masons"), route("Roofers", "e"))
   replacement: Route? = each(none, route("Roofers", "s"))

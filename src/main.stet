@@ -15,11 +15,12 @@ import ./report_text
 import ./roster
 import ./view
 
-// Nothing else writes a file, and these two have their own claims about which routes they keep.
-claim never uses files except [files.read, folder.save_route, folder.delete_route]
+// Nothing else writes a file, and these three have their own claims about which routes they keep.
+claim never uses files except [files.read, folder.save_route, folder.set_when, folder.delete_route]
 
 // They're only reached through the dialogs, which claim that the user has agreed to any loss.
 claim never uses folder.save_route except [dialogs.show]
+claim never uses folder.set_when except [dialogs.show]
 claim never uses folder.delete_route except [dialogs.show]
 
 // Walks a building site on any date in its schedule. FOLDER holds floors.txt and schedule.csv,

@@ -36,12 +36,13 @@ pub fn show(edit app: App) {
 
   if app.dialog is none and not app.notice.is_empty() { ui.label(" {app.notice}", style: warning) }
   ui.label(
-    " ←→ route  ↑↓ blockage  Enter see it on site  x delete  Esc back  ? keys  q quit",
+    " ←→ route  ↑↓ blockage  Enter see it  e when  x delete  Esc back  ? keys  q quit",
     style: faint,
   )
   if ui.is_pressed(:right) or ui.is_pressed(:tab) { app.select_next_route(1) }
   if ui.is_pressed(:left) or ui.is_pressed(:tab, mods: :shift) { app.select_next_route(-1) }
   if ui.is_pressed(:enter) { app.visit_blockage() }
+  if ui.is_pressed(:char('e')) { app.ask_for_when() }
   if ui.is_pressed(:char('x')) { app.ask_to_delete() }
   if ui.is_pressed(:escape) or ui.is_pressed(:char('r')) { app.screen = :site }
 }

@@ -2,6 +2,7 @@
 import json { Json }
 import unicode
 import ./route { Route, is_worked }
+import ./when { When }
 
 pub data Roster { routes: List<Route> = [] }
 
@@ -69,6 +70,39 @@ pub fn Roster.put(edit self, take route: Route, replacing: [Route]) {
   at = @routes.find_where(saved => rivals.has(saved)) else @routes.size
   @routes.retain(saved => not rivals.has(saved))
   if not @routes.has(route) { @routes.insert(at, route) }
+}
+
+// Changes a route's When and nothing else. If another copy of the program has changed or deleted
+// that route, this does nothing.
+pub fn Roster.set_when(edit self, route: Route, days: When?) {
+  spec edited = Route { ..route, when: days }
+  claim if succeeds and (old @routes).has(route) {
+    any at in 0..@routes.size {
+      old @routes[at] == route
+        and @routes[at] == edited
+        and @routes.size == (old @routes).size
+        and every other, saved in @routes {
+          other == at or (saved == old @routes[other] and not overlap(saved, edited))
+        }
+    }
+  } else {
+    self == old self
+  }
+
+  claim if has_no_overlap(old @routes) { has_no_overlap(@routes) }
+
+  // It only refuses for the sake of another route that would overlap it, which it names.
+  claim if fails DaysTaken(taken) {
+    not taken.routes.is_empty()
+      and (every rival in taken.routes { @routes.has(rival) and overlap(rival, edited) })
+      and if has_no_overlap(@routes) { not taken.routes.has(route) }
+  }
+
+  at = @routes.find(route) else return
+  changed = Route { ..route, when: days }
+  rivals = (@routes[..at] + @routes[at + 1..]).filter(saved => overlaps(saved, changed))
+  if not rivals.is_empty() { fail DaysTaken { routes: rivals } }
+  @routes[at] = changed
 }
 
 // If the file has been edited to have this route twice, one of the two stays.

@@ -169,6 +169,7 @@ fn date_keys(edit app: App) {
 fn crew_keys(edit app: App) {
   if ui.is_pressed(:char('s')) { app.ask_to_save() }
   if ui.is_pressed(:char('r')) { app.open_report() }
+  if ui.is_pressed(:char('e')) { app.ask_for_when() }
   if ui.is_pressed(:char('x')) { app.ask_to_delete() }
   if ui.is_pressed(:tab) { app.select_next_route(1) }
   if ui.is_pressed(:tab, mods: :shift) { app.select_next_route(-1) }

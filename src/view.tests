@@ -605,8 +605,7 @@ test "a save with a bad When is refused with the reason, and leaves what was typ
   for typed in bad_whens {
     screen = paving_on(1, "lsRoofers\t{typed}\r")
     expect screen.contains(refusal_of(typed)) and screen.contains("Roofers")
-    expect screen.lines().any(line => line.split_text("│").any(cell => cell.trim() == typed))
-    expect not io.exists("routes.json")
+    expect has_field(screen, typed) and not io.exists("routes.json")
   }
 }
 
@@ -624,7 +623,90 @@ test "x shows the selected route's When, and deletes just that route" {
   expect folder.load_routes(".") == [on_ground()]
 }
 
+// Ctrl-U empties a field.
+const erase = "\x15"
+
+// Says whether a field of the dialog holds just this text.
+fn has_field(screen: Str, text: Str) -> Bool {
+  screen.lines().any(line => line.split_text("│").any(cell => cell.trim() == text))
+}
+
+test "e starts from the selected route's When, on either screen, and blank takes it away" {
+  save_pavers()
+  keys = each("\te", "re")
+  expect has_field(paving_on(1, keys), "..2027-03-12 Mon..Fri")
+  _ = paving_on(1, "{keys},Sun{escape}\r")
+  expect folder.load_routes(".") == [on_ground(), upstairs()]
+  _ = paving_on(1, "\t\txy{keys}{erase}\r")
+  expect folder.load_routes(".") == [pavers("ee", "")]
+  expect paving_on(1, "e").contains("Choose a crew with Tab first.")
+}
+
+test "an e that would share days is refused, naming one" {
+  save_pavers()
+  before = io.read("routes.json")
+  screen = paving_on(1, "\t\te{erase}2027-03-12..2027-03-19\r")
+  expect screen.contains("Another of their routes is on Fri 12 Mar 2027.")
+  expect has_field(screen, "2027-03-12..2027-03-19") and io.read("routes.json") == before
+}
+
+test "an e may share days with the route's own old When, and keeps its walk and its cart" {
+  save_pavers()
+  report = paving_on(1, "r{right}e{erase}2027-03-17..\r")
+  expect report.contains("Works every day, from 17 Mar 2027.")
+    and chart_row("Pavers", report) == "~~X·"
+  expect folder.load_routes(".") == [on_ground(), pavers("seeuww", "2027-03-17..", has_cart: true)]
+  _ = paving_on(1, "\t\txy")
+  expect folder.load_routes(".") == [on_ground()]
+}
+
+test "a route stays selected when an e moves it past another" {
+  save_pavers()
+  report = paving_on(1, "re{erase}2027-03-22..\r")
+  expect report.contains("Pavers, on foot") and report.contains("from 22 Mar 2027.")
+  expect paving_on(1, "r").contains("Pavers, with a cart")
+}
+
+test "an e with a bad When is refused with the reason, and leaves what was typed" {
+  save_pavers()
+  before = io.read("routes.json")
+  for typed in bad_whens {
+    screen = paving_on(1, "\te{erase}{typed}\r")
+    expect screen.contains(refusal_of(typed)) and has_field(screen, typed)
+    expect io.read("routes.json") == before
+  }
+}
+
+test "an e that can't be written says so, and keeps the dialog open" {
+  save_pavers()
+  Fs.free_bytes = 0
+  screen = paving_on(1, "\te{erase}Sun\r")
+  expect screen.contains("Not saved: ") and has_field(screen, "Sun")
+}
+
+test "an e doesn't bring back a route that another copy has deleted" {
+  var app = App.new(paving(), [on_ground()]), session = ui.Session.new((80, 24))
+  left_on_disk: List<Route> = each([], [upstairs()])
+  put_on_disk(left_on_disk)
+  session.send_keys("re{erase}Sun\r", uses_alt: false)
+  screen = render(edit session, edit app)
+  expect screen.contains("Not saved: someone has changed or deleted that route.")
+  expect screen.contains(
+    if left_on_disk.is_empty() { "Walk to a crew's" } else { "Pavers, with a cart" }
+  )
+  expect folder.load_routes(".") == left_on_disk
+}
+
+test "e can part routes that overlap in a hand-edited file" {
+  put_on_disk([pavers("e", "Mon"), pavers("e", "Mon")])
+  expect paving_on(1, "\te\r").contains("Another of their routes is on Mon 1 Mar 2027.")
+  _ = paving_on(1, "\te{erase}Tue\r")
+  expect folder.load_routes(".") == [pavers("e", "Tue"), pavers("e", "Mon")]
+}
+
 test "? lists the keys" {
+  expect screen_after("?").contains("edit when that route is worked")
+  expect screen_after("lsMasons\rr").contains("e when  x delete  Esc back  ? keys  q quit")
   expect screen_after("?").contains("take back a step")
   expect not screen_after("?{escape}").contains("take back a step")
 }
@@ -643,6 +725,10 @@ test "no keys make it panic, on a screen of any size" (choices: List<u8>, column
     events = session.active_events()
     session.send_event(events[choice % events.size])
     if app.dialog is some(:name_crew) { session.send_keys("Crew {choice % 2}\r") }
+    if app.dialog is some(:edit_when(_)) {
+      session.send_keys("{erase}{["Sun", "", "2030-01-01"][choice % 3]}\r")
+    }
+
     _ = render(edit session, edit app)
     expect app.site.first_day <= app.day <= app.site.last_day
     expect app.site.plan.is_ground(app.walk.position())

@@ -6,6 +6,7 @@ import ./job { Day, Job }
 import ./outlook { Blockage, Outlook }
 import ./route { Route }
 import ./site { JobId, Site }
+import ./when
 
 // Names each of the jobs that are in a crew's way on those days, and says why it is.
 pub fn causes(site: Site, first: Day, last: Day, ids: [JobId]) -> Text {
@@ -51,6 +52,15 @@ pub fn works(saved: Route) -> Text {
   }
 
   "Works {days.weekday_ranges("–").join(", ").replace("Mon–Sun", "every day")}{dates}."
+}
+
+// Names a date on which two of a crew's routes overlap, from the start of the schedule if it can.
+pub fn shared_date(site: Site, edited: Route, rival: Route) -> Text {
+  days = edited.days().shared_with(rival.days())
+  day = days.first_in(site.first_day, when.latest)
+    else days.last_in(when.earliest, site.first_day)
+    else panic("they overlap")
+  "Another of their routes is on {calendar.date(day)}."
 }
 
 // Gives a blockage's dates, and counts its working days if the route has a When.

@@ -43,3 +43,13 @@ test "a When is put into words" {
   )
   expect works(samples.pavers("e", typed)) == words
 }
+
+test "the shared date is the first from the start of the schedule, or else the last before it" {
+  (days, date) = each(
+    ("Fri..Sun", "5 Mar 2027"),
+    ("2030-01-05..", "7 Jan 2030"),
+    ("..2027-02-28", "26 Feb 2027"),
+  )
+  expect shared_date(samples.paving(), samples.pavers("e", days), samples.pavers("s", "Mon..Fri"))
+    .ends_with(" {date}.")
+}
