@@ -112,3 +112,55 @@ test "the report is printed, and says when the site has changed under a route" w
       .starts_with("Masons, with a cart: 3 steps\n  The route no longer fits")
   })
 }
+
+const example_floors: [u8] = embed "../example/floors.txt"
+const example_schedule: [u8] = embed "../example/schedule.csv"
+const example_routes: [u8] = embed "../example/routes.json"
+
+// Returns the symbol for week 9 in the Bricklayers' row of the chart.
+fn week_nine(process: HostProcess) -> Char? {
+  screen(process).cut_text("│Bricklayers").1?.words().get(8)?.char_list()[0]
+}
+
+test "the example's Bricklayers aren't cut off in week 9 once they work on weekdays"
+    with scenarios {
+  with_site(() => {
+    write_file("site/floors.txt", example_floors)
+    write_file("site/schedule.csv", example_schedule)
+    write_file("site/routes.json", example_routes)
+    before = run_command("site --report").stdout
+    expect before.contains("  Week 9–10, 1–9 May 2027\n") and not before.contains("Works")
+
+    process = start_command("site", has_terminal: true)
+    expect becomes_true(5s, () => screen(process).contains("Ground"))
+    press(process, "r", "Bricklayers, with a cart")
+    expect week_nine(process) == 'X'
+    press(process, "emon..fri\r", "Works Mon–Fri.")
+    expect week_nine(process) == '·'
+
+    var expected = before.replace("column 16, row 5\n", "column 16, row 5\n  Works Mon–Fri.\n")
+    for (was, now) in [
+      ("Week 2–3, 8–19 Mar 2027", "Week 2–3, 8–19 Mar 2027 (10 working days)"),
+      ("Week 8, 19–23 Apr 2027", "Week 8, 19–23 Apr 2027 (5 working days)"),
+      ("Week 9–10, 1–9 May 2027", "Week 10, 3–7 May 2027 (5 working days)"),
+      ("Week 11–13, 10–28 May 2027", "Week 11–13, 10–28 May 2027 (15 working days)"),
+    ] {
+      expected = expected.replace(was, now)
+    }
+
+    expect run_command("site --report").stdout == expected
+  })
+}
+
+test "the printed report has a crew's routes together, in order of first date" with scenarios {
+  with_site(() => {
+    press(
+      start(),
+      "lsMasons\t1970-01-05..\rsTilers\rlsmasons\t..1970-01-04\r",
+      "Saved the route for masons.",
+    )
+    headings =
+      run_command("site --report").stdout.split_text("\n\n").map(section => "{section.cut(',').0}")
+    expect headings == ["masons", "Masons", "Tilers"]
+  })
+}

@@ -5,17 +5,44 @@ import system { FakeDisk }
 import extra/term_ui as ui
 import ./app { App }
 import ./folder
-import ./model { Place, World, gate }
+import ./model { Place, Shift, World, gate }
 import ./route { Route }
 import ./samples
 import ./view
+import ./when
 
 with Fs, Disk, FileInfo, FileControl = FakeDisk.new()
 
 const escape = "\x1b"
 const crew_names = ["Masons", "Tilers", "Joiners"]
 
-data Crew { name: Text, has_cart: Bool, path: List<Place> }
+data Crew { name: Text, has_cart: Bool, path: List<Place>, shift: Shift = Shift {} }
+
+fn Crew.is_named(self, name: Str) -> Bool { @name.lower_ascii() == name.lower_ascii() }
+
+fn Crew.overlaps(self, other: Crew) -> Bool {
+  @is_named(other.name) and @shift.days().any(day => other.shift.has(day))
+}
+
+// Returns each crew's routes, as the screen should list them.
+fn by_crew(crews: [Crew]) -> List<List<Crew>> {
+  crews
+    .group_by(crew => crew.name.lower_ascii())
+    .values()
+    .map(routes => routes.sorted_by(crew => crew.shift.first else -99))
+}
+
+// Many are for a day or two of the week, so that a crew can have several.
+fn random_shift(edit rng: random.Rng) -> Shift {
+  match rng.below(4) {
+    0 => Shift {}
+    1 => model.random_shift(edit rng)
+    else => Shift {
+      first: if rng.below(2) == 0 { none } else { rng.below(4) },
+      weekdays: [rng.below(7)],
+    }
+  }
+}
 
 fn Crew.route(self) -> Route {
   Route {
@@ -23,16 +50,23 @@ fn Crew.route(self) -> Route {
     has_cart: @has_cart,
     path: @path.map(((x, y, z)) => samples.spot(x, y, z)),
     floor_names: ["F0", "F1", "F2"],
+    when: when.parse(@shift.typed()),
   }
 }
 
-// This is 0 if the route is clear, 1 if there's a detour, 2 if the crew is cut off, and 3 if its
-// work has been walled up.
+// This is 0 on a day off, 1 if the route is clear, 2 if there's a detour, 3 if its work has been
+// walled up, and 4 if the crew is cut off.
 fn Crew.severity(self, world: World, day: Int) -> Int {
   work = @path[@path.size - 1]
+  if not @shift.has(day) { return 0 }
   if world.walls.has(work) { return 3 }
-  if world.fits(@has_cart, @path) and world.culprits(day, @has_cart, @path).is_empty() { return 0 }
-  if world.fewest_steps(day, @has_cart, work) is none { 2 } else { 1 }
+  if world.fits(@has_cart, @path) and world.culprits(day, @has_cart, @path).is_empty() { return 1 }
+  if world.fewest_steps(day, @has_cart, work) is none { 4 } else { 2 }
+}
+
+fn worst(routes: [Crew], world: World, days: [Int]) -> Int {
+  routes.flat_map(crew => days.map(day => crew.severity(world, day))).max()
+    else panic("there are some")
 }
 
 // The running program, and what the model says that it holds.
@@ -112,44 +146,78 @@ fn Visit.change_date(edit self, edit rng: random.Rng) {
   @day = (@day + days).clamp(@world.first_day(), @world.last_day())
 }
 
-fn Visit.save(edit self, name: Str, agrees: Bool) {
+fn Visit.rivals(self, crew: Crew) -> List<Crew> {
+  @saved.filter(other => other != crew and other.overlaps(crew))
+}
+
+// The route takes the place of the first that it replaces.
+fn Visit.put(edit self, crew: Crew) {
+  at = @saved.find_where(other => other.overlaps(crew)) else @saved.size
+  @saved.retain(other => not other.overlaps(crew))
+  @saved.insert(at, crew)
+}
+
+fn Visit.save(edit self, name: Str, shift: Shift, agrees: Bool) {
   @press("s")
   if @position() == gate { return }
-  @press("{name}\r")
-  crew = Crew { name, has_cart: @has_cart, path: @path }
-  at = @saved.find_where(other => other.name.lower_ascii() == name.lower_ascii())
-  is_asked = at is some(taken) and @saved[taken] != crew
-  expect @screen.contains("Replace this route?") == is_asked
-  if is_asked {
+  @press("{name}\t{shift.typed()}\r")
+  crew = Crew { name, has_cart: @has_cart, path: @path, shift }
+  count = @rivals(crew).size
+  expect @screen.contains(
+    if count > 1 { "Replace these {count} routes?" } else { "Replace this route?" }
+  ) == (count > 0)
+  if count > 0 {
     @press(if agrees { "y" } else { escape })
     if not agrees { return }
   }
 
-  if at is some(taken) { @saved[taken] = crew } else { @saved.push(crew) }
+  @put(crew)
   @shown = @saved
+}
+
+// Goes to a route by Tab, and returns it.
+fn Visit.select(edit self, at: Int) -> Crew? {
+  listed = by_crew(@shown).flat_map(routes => routes)
+  crew = try listed.get(at)
+  @press(escape)
+  @press("\t".repeat(at + 1))
+  expect @screen.contains("Not worked on this date.") == not crew.shift.has(@day)
+  expect @screen.contains("Shortest detour: ") == (crew.severity(@world, @day) == 2)
+  crew
 }
 
 fn Visit.delete(edit self, at: Int, agrees: Bool) {
-  if at >= @shown.size { return }
-  @press(escape)
-  @press("{"\t".repeat(at + 1)}x")
+  doomed = @select(at) else return
+  @press("x")
   @press(if agrees { "y" } else { escape })
   if not agrees { return }
-  @saved.retain(crew => crew != @shown[at])
+  @saved.retain(crew => crew != doomed)
   @shown = @saved
 }
 
-// Another copy of the program saves a route, in place of any that the crew has.
+fn Visit.edit_when(edit self, at: Int, shift: Shift) {
+  crew = @select(at) else return
+  edited = Crew { ..crew, shift }
+  @press("e\x15{shift.typed()}\r")
+  is_refused = @saved.has(crew) and @saved.any(other => other != crew and other.overlaps(edited))
+  expect @screen.contains("Another of their routes is on ") == is_refused
+  if is_refused { return @press(escape) }
+  if @saved.find(crew) is some(place) { @saved[place] = edited }
+  @shown = @saved
+}
+
+// Another copy of the program saves a route, in place of any that the crew has on those days.
 fn Visit.save_elsewhere(edit self, name: Str, edit rng: random.Rng) {
   has_cart = rng.below(2) == 0
-  crew = Crew { name, has_cart, path: @world.wander(has_cart, edit rng).1 }
-  at = @saved.find_where(other => other.name.lower_ascii() == name.lower_ascii())
-  _ = folder.save_route(
-    ".",
-    crew.route(),
-    if at is some(taken) { [@saved[taken].route()] } else { [] },
-  )
-  if at is some(taken) { @saved[taken] = crew } else { @saved.push(crew) }
+  crew = Crew {
+    name,
+    has_cart,
+    path: @world.wander(has_cart, edit rng).1,
+    shift: random_shift(edit rng),
+  }
+
+  _ = folder.save_route(".", crew.route(), @rivals(crew).map(other => other.route()))
+  @put(crew)
 }
 
 // Returns the rest of the row that begins a panel with this text, up to the panel's edge.
@@ -175,9 +243,9 @@ fn Visit.check_site_screen(self) {
     }
   }
 
-  for crew in @shown {
-    expect @row_after(crew.name)?.trim()
-      == ["clear", "detour", "cut off", "no route"][crew.severity(@world, @day)]
+  for routes in by_crew(@shown) {
+    expect @row_after(routes[0].name)?.trim()
+      == ["off", "clear", "detour", "no route", "cut off"][worst(routes, @world, [@day])]
   }
 
   expect @app.outlooks.value.size == @shown.size
@@ -186,15 +254,13 @@ fn Visit.check_site_screen(self) {
 fn Visit.check_chart(edit self) {
   if @shown.is_empty() { return }
   @press("r")
-  for crew in @shown {
-    weeks = @world.days().chunks_by(day => @world.week(day)).map(days => {
-      ['·', '~', 'X', '?'][
-        days.map(day => crew.severity(@world, day)).max() else panic("a week has days")
-      ]
-    })
-
-    row = @row_after(crew.name) else panic("the chart has no row for {crew.name}")
-    expect row.words().map(word => word.char_list()[0]) == weeks
+  for routes in by_crew(@shown) {
+    weeks = @world.days()
+      .chunks_by(day => @world.week(day))
+      .map(days => [' ', '·', '~', '?', 'X'][worst(routes, @world, days)])
+    name = routes[0].name
+    row = (@row_after(name.pad_end(16)) else panic("the chart has no row for {name}")).char_list()
+    expect row.chunks(5).map(cell => cell[0]) == weeks + List.filled(13 - weeks.size, ' ')
   }
 
   @press("r")
@@ -216,14 +282,19 @@ fn check_visit(world: World, crews: [Crew], key_count: Int, edit rng: random.Rng
   for _ in 0..key_count {
     name = crew_names[rng.below(3)]
     agrees = rng.below(3) > 0
-    match rng.below(24) {
+    match rng.below(27) {
       0..=10 => visit.walk(edit rng)
       11..=14 => visit.change_date(edit rng)
-      15..=17 => visit.save(if rng.below(4) == 0 { name.upper_ascii() } else { name }, agrees)
-      18 => visit.delete(rng.below(2), agrees)
+      15..=17 => visit.save(
+        if rng.below(4) == 0 { name.upper_ascii() } else { name },
+        random_shift(edit rng),
+        agrees,
+      )
+      18 => visit.delete(rng.below(3), agrees)
       19 => visit.save_elsewhere(name, edit rng)
       20 | 21 => visit.toggle_cart()
       22 => visit.go_back("\x7f", max(visit.step_days.size - 1, 0))
+      23..=25 => visit.edit_when(rng.below(3), random_shift(edit rng))
       else => visit.go_back("n", 0)
     }
 
@@ -253,4 +324,25 @@ test "the screen matches the model on a site that was revised after routes were 
 
   world.revise(crews[0].path, edit rng)
   check_visit(world, crews, 10, edit rng)
+}
+
+test "the screen matches the model when crews have several routes" (seed: Int) {
+  set_time_limit(120s)
+  var rng = random.new(seed), world = model.random_world(edit rng)
+  world.add_shafts(edit rng)
+  var crews = List<Crew>()
+  for _ in 0..8 {
+    (name, has_cart) = (crew_names[rng.below(2)], rng.below(2) == 0)
+    crew = Crew {
+      name,
+      has_cart,
+      path: world.wander(has_cart, edit rng).1,
+      shift: random_shift(edit rng),
+    }
+
+    if not crews.any(other => other.overlaps(crew)) { crews.push(crew) }
+  }
+
+  if rng.below(2) == 0 { world.revise(crews[0].path, edit rng) }
+  check_visit(world, crews, 15, edit rng)
 }
