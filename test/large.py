@@ -2,7 +2,8 @@
 """Runs the built program's report on a large site, and checks it against a count made here.
 
 The site has 12 floors of 150 by 80 squares, 400 jobs over two years, and 24 crews. It's run
-again after the hoist has been moved from under their routes.
+again after the hoist has been moved from under their routes, and then with the hoist back and a
+weekday route for each crew in each four weeks.
 """
 import datetime
 import json
@@ -57,12 +58,18 @@ for crew in range(CREWS):
         + [(top, column, 40) for column in range(HOIST_COLUMN, rng.randrange(100, COLUMNS))]
     )
 
-with open("routes.json", "w") as out:
-    json.dump({"routes": [{
+
+def route(crew, path):
+    return {
         "crew": f"Crew {crew}",
         "has_cart": crew % 2 == 0,
         "path": [{"floor": floor, "column": column, "row": row} for floor, column, row in path],
-    } for crew, path in enumerate(paths)]}, out)
+    }
+
+
+def save(routes):
+    with open("routes.json", "w") as out:
+        json.dump({"routes": routes}, out)
 
 
 def broken_days(path):
@@ -75,7 +82,7 @@ def broken_days(path):
 
 def reported_days(section, remedy=""):
     days = set()
-    for period in re.findall(rf"^  Week \S+, (.*)\n.*\n    {remedy}", section, re.MULTILINE):
+    for period in re.findall(rf"^  Week \S+, ([^(\n]*).*\n.*\n    {remedy}", section, re.MULTILINE):
         start, end = period.split("–")[0].split(), period.split("–")[-1].split()
         first, last = (datetime.datetime.strptime(" ".join(words), "%d %b %Y").date()
                        for words in (start + end[len(start):], end))
@@ -83,19 +90,20 @@ def reported_days(section, remedy=""):
     return days
 
 
-def run_report():
-    """Returns each crew's path, and its section of the report."""
+def run_report(paths):
+    """Returns each route's path, and its section of the report."""
     report = subprocess.run([os.environ["PROGRAM"], ".", "--report"], check=True,
                             capture_output=True, encoding="utf-8").stdout
     sections = report.split("\n\n")
-    assert len(sections) == CREWS
+    assert len(sections) == len(paths)
     for section in sections:
         if "with a cart" in section:
             assert "by Stairs to" not in section, section
     return zip(paths, sections)
 
 
-for path, section in run_report():
+save([route(crew, path) for crew, path in enumerate(paths)])
+for path, section in run_report(paths):
     assert reported_days(section) == broken_days(path), section
 
 with open("schedule.csv") as file:
@@ -103,10 +111,30 @@ with open("schedule.csv") as file:
 with open("schedule.csv", "w") as out:
     out.write(schedule.replace(f"{floors},{HOIST_COLUMN + 1},", f"{floors},{HOIST_COLUMN + 3},"))
 
-for path, section in run_report():
+for path, section in run_report(paths):
     if path[-1][0] == 0:
         assert reported_days(section) == broken_days(path), section
         continue
     assert reported_days(section) == set(range(DAYS)) and "Blocked by" not in section, section
     if "with a cart" in section:
         assert reported_days(section, "Cut off") >= set(range(HOIST_LAST_DAY + 1, DAYS)), section
+
+with open("schedule.csv", "w") as out:
+    out.write(schedule)
+
+# Each crew moves on to the next one's work every four weeks. Its latest route is saved first.
+WEEKDAYS = ["monday", "tuesday", "wednesday", "thursday", "friday"]
+spells = [(crew, first, paths[(crew + first // 28) % CREWS])
+          for crew in range(CREWS) for first in range(0, DAYS, 28)]
+save([
+    route(crew, path)
+    | {"when": {"first": str(date(first)), "last": str(date(first + 27)), "weekdays": WEEKDAYS}}
+    for crew, first, path in sorted(spells, key=lambda spell: -spell[1])
+])
+
+broken = {tuple(path): broken_days(path) for path in paths}
+for (_, first, _), (path, section) in zip(spells, run_report([path for _, _, path in spells])):
+    worked = {day for day in range(first, first + 28) if date(day).weekday() < 5}
+    blocked = broken[tuple(path)] & worked
+    assert {day for day in reported_days(section) if date(day).weekday() < 5} == blocked, section
+    assert sum(map(int, re.findall(r"\((\d+) working day", section))) == len(blocked), section
