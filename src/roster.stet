@@ -62,15 +62,23 @@ pub fn Roster.put(edit self, take route: Route, replacing: [Route]) {
         or any rival in taken.routes { not replacing.has(rival) })
   }
 
-  rivals = @routes.filter(saved => saved != route and overlaps(saved, route))
+  rivals = @routes.filter(saved => is_rival(saved, route))
   if rivals.size > replacing.size or rivals.any(rival => not replacing.has(rival)) {
     fail DaysTaken { routes: rivals }
   }
 
-  at = @routes.find_where(saved => rivals.has(saved)) else @routes.size
-  @routes.retain(saved => not rivals.has(saved))
+  at = @routes.find_where(saved => is_rival(saved, route)) else @routes.size
+  @routes.retain(saved => not is_rival(saved, route))
+  prove if has_no_overlap(old @routes) { has_no_overlap(@routes) }
+  prove every saved in @routes {
+    saved == route or not (overlap(saved, route) or overlap(route, saved))
+  }
+
   if not @routes.has(route) { @routes.insert(at, route) }
 }
+
+// Saving a route again, just as it is, loses nothing.
+fn is_rival(saved: Route, route: Route) -> Bool { saved != route and overlaps(saved, route) }
 
 // Changes a route's When and nothing else. If another copy of the program has changed or deleted
 // that route, this does nothing.

@@ -56,6 +56,10 @@ pub fn Days.first_in(self, first: Int, last: Int) -> Day? {
   if end < start { return none }
 
   // One week has every weekday in it.
+  prove every day in start..=end {
+    if includes(self, day) { includes(self, start + (day - start) % 7) }
+  }
+
   for day in start..=min(start + 6, end) {
     if @has(day) { return day }
   }
@@ -72,6 +76,10 @@ pub fn Days.last_in(self, first: Int, last: Int) -> Day? {
 
   (start, end) = (max(first, @start()), min(last, @end()))
   if end < start { return none }
+  prove every day in start..=end {
+    if includes(self, day) { includes(self, end - (end - day) % 7) }
+  }
+
   for day in reverse max(start, end - 6)..=end {
     if @has(day) { return day }
   }
