@@ -14,18 +14,31 @@ crew's daily route. Step the date, and the site changes around him. Press `r` fo
     Electricians     ·   ·   ·   ·   ·   ~~~ ~~~ ~~~ ~~~ ~~~ ~~~ ~~~ ~~~
     Plumbers         ·   ·   XXX ·   ~~~ ~~~ ·   ·   ·   ·   ·   ·   ·
 
-A crew needs a detour in a week marked `~`, and is cut off on some day of one marked `X`. Below the
-chart are the dates of each blockage, the jobs responsible and the shortest detour. Enter shows it
-on the map. If there are more crews or weeks than fit, the heading says which are shown, and the
-chart follows the crew and the blockage that you select. Directions that are too long for the
-screen end in `…`, and `--report` has them whole.
+A crew needs a detour in a week marked `~`, and is cut off on some working day of one marked `X`. A
+week with no working day is blank. Below the chart are the dates of each blockage, the jobs
+responsible and the shortest detour. Enter shows it on the map. If there are more crews or weeks
+than fit, the heading says which are shown, and the chart follows the route and the blockage that
+you select. Directions that are too long for the screen end in `…`, and `--report` has them whole.
+
+As you save a route, Tab goes to its **When**, which `e` edits later. Only its working days are
+reported. A When has dates, then days of the week, and a part that's left out sets no limit:
+
+    2027-03-08..2027-03-26 Mon..Fri    weekdays, for three weeks
+    2027-03-08.. Mon,Wed..Sat          those days, from 8 March on
+    ..2027-03-26                       every day until 26 March
+    2027-03-08                         just that day
+
+A crew may have several routes, if no two share a working day. A save that shares days asks to
+replace those routes, and an `e` that would is refused. The chart and the crews panel have one row
+for each crew, with the worst status of its routes: cut off, then no route, detour and clear. On a
+day when none is worked, the crew is "off".
 
 If you move a hoist, strike off a stair or draw a wall across a route, the route no longer fits.
-Each day then has the shortest detour to the crew's work, or says that it's cut off, until you undo
-the edit or walk and save the route again. The limit is that its work can't be placed if that square
-is now a wall, open air or off the plan, if the route no longer starts at the gate, or if a floor
-that it touches has been moved or renamed. The crew is then "no route", marked `?`, and has no
-blockages.
+Each working day then has the shortest detour to the crew's work, or says that it's cut off, until
+you undo the edit or walk and save the route again. The limit is that its work can't be placed if
+that square is now a wall, open air or off the plan, if the route no longer starts at the gate, or
+if a floor that it touches has been moved or renamed. It's then "no route" on its working days,
+marked `?`, and has no blockages.
 
 | Key | |
 |-|-|
@@ -36,7 +49,8 @@ blockages.
 | `[` `]`, `{` `}`, `g` | step a day, step a week, or go to a date |
 | PgUp PgDn, `H` `J` `K` `L` | look at another floor, or scroll the map |
 | `s` | save the walk as a crew's route |
-| Tab, Esc, `x` | show the next crew's route, show none, or delete it |
+| Tab, Esc | show the next route, or none |
+| `e`, `x` | edit that route's When, or delete the route |
 | `r`, `?`, `q` | report, list the keys, quit |
 
 ## A site's folder
@@ -62,7 +76,7 @@ count from 1 at the top left, as the map's rulers do, and `..` gives a range.
 **routes.json** is written by the program. The files are read when it starts, and every route is
 checked then. That takes about 4 seconds on four cores for 12 floors of 150 by 80 squares, 400 jobs
 and 24 crews. It takes 6 once their hoist has moved, and 16 if half of them are then cut off for
-nearly the whole schedule.
+nearly the whole schedule. With a new weekday route for each crew every four weeks, it takes 3.
 
 ## What's proved
 These hold for any site once it has been read, and for any route whose work can be placed, whether
@@ -80,23 +94,26 @@ only tested.
   inside it. Weeks run from Monday to Sunday, and week 1 has the first day in it.
 
 **Blockages and detours**
-- A day of the schedule is in a blockage exactly when the crew can't take its route on that day.
-  For a route that no longer fits, that's every day.
-- If the route fits, each blockage names at least one job. It names all those that break the route,
-  and no others. If it doesn't, no job is said to break it.
-- A detour can be walked on every day of its blockage, enters no closure, and no way is shorter. A
-  crew is called cut off only if there's no way at all, and then every way that other dates would
-  open is broken by one of the jobs that are named. So if none is named, no dates would open a way.
+- A working day of the schedule is in a blockage exactly when the crew can't take its route on that
+  day. For a route that no longer fits, that's every one. A blockage begins and ends on working
+  days, and the map is given none on a day off.
+- If the route fits, each blockage names at least one job. On each of its working days, it names all
+  those that break the route, and no others. If it doesn't fit, no job is said to break it.
+- A detour can be walked on every working day of its blockage, enters no closure, and no way is
+  shorter. A crew is called cut off only if there's no way at all, and then every way that other
+  dates would open is broken by one of the jobs that are named. So if none is named, no dates would
+  open a way.
 - For each floor that a detour goes up or down, it has stairs or a hoist that the crew can use there
-  on every day of its blockage, and on none of those days would a job listed earlier serve.
+  on every working day of its blockage, and on none of those would a job listed earlier serve.
 - A cart's detour touches no stairs, and changes floor only in a hoist.
-- Two blockages with no day between them differ in which jobs they blame, in their detours' squares,
-  or in the stairs or hoist for some climb. The order of the jobs doesn't count.
-- A crew's status for a day or a week is "cut off" exactly when there's no way to its work on one of
-  those days, "clear" when its route is open on all of them, and otherwise "detour". Days outside
-  the schedule don't count.
+- Two blockages with no working day between them differ in which jobs they blame, in their detours'
+  squares, or in the stairs or hoist for some climb. The order of the jobs doesn't count.
+- A route's status for a day or a week goes by its working days in the schedule. It's "off" exactly
+  when there's none, "cut off" when there's no way to its work on one of them, "clear" when it's
+  open on all of them, and otherwise "detour".
+- Each crew has one row, with all of its routes, and the worst of their statuses.
 - All of that is true of what the screen holds at any moment. It holds just the routes that it
-  started with, or those that its last save or delete wrote.
+  started with, or those that its last save, edit or delete wrote.
 
 **The worker**
 - He takes a step exactly when it's open on that date. His walk is an unbroken line from the gate,
@@ -108,31 +125,38 @@ only tested.
 - There's a warning for him exactly when his square is shut to him on that date.
 
 **Saved routes**
-- The route that's saved is the walk, square for square, with its cart, its floors' names and the
-  name that was typed. It fits the site, so it isn't shown as "no route".
-- Only a save or a delete writes a file. The list that either encodes has every route that it had
-  just decoded, except the one to be replaced or deleted. It's at most one shorter, and it decodes
-  to the same list again.
-- A route is only given up after a yes in the dialog that was opened for that route.
-- The list only refuses a route if that crew has a different one, which she hasn't agreed to lose.
-  If each crew had one route before a save or a delete, none has two after it.
+- The route that's saved is the walk, square for square, with its cart, its floors' names, the name
+  that was typed and the When that was read from its field. It fits the site, so it isn't shown as
+  "no route".
+- Only a save, an edit or a delete writes a file. The list that a save or a delete encodes has every
+  route that it had just decoded, except those to be replaced or deleted, and is shorter by no more
+  than their number. An edit changes nothing but that route's When. The list decodes to itself again.
+- A route is only given up after a yes in the dialog that was opened for that route, alone or with
+  others. A save only replaces that crew's routes, and only those that share a day with it.
+- A route that's saved or edited shares no working day with a different one of that crew's, on any
+  date. If no crew had two routes on one day before a save, an edit or a delete, none has after it.
+- The list only refuses a save for the sake of such routes that she hasn't agreed to lose, and an
+  edit if there's such a route.
 
 ## What's only tested
 - Reading the files. Generated sites are written out, read and compared with a slow model.
+- Reading a When and putting it into words, counting a blockage's working days, the date that a
+  refused `e` names, and the order of the routes.
 - Which action each key takes, and what's drawn. After generated keys on generated sites, the
   worker, his warning, what stopped his step, the date, the map's closures, the statuses, the chart
   and routes.json are compared with the model, while another copy saves routes too. The rest has
-  examples, including that a yes is `y`, that a dialog describes its route, and that a route can't
-  end at the gate.
-- Putting blockages into dates and words. On generated sites, the printed days, weeks and jobs are
-  compared with the model, and it follows each detour's directions on every day they're given for.
+  examples, including that a yes is `y`, that a dialog describes each of its routes, and that a
+  route can't end at the gate.
+- Putting blockages into dates and words. On generated sites and Whens, the printed days, weeks and
+  jobs are compared with the model, and it follows each detour's directions on every working day
+  they're given for.
 - That each job named for a cut-off crew's other ways breaks one that its route's blockers don't,
   and that none is named if no dates would open a way.
 - What's printed and drawn for a route that no longer fits. It's compared with the model on
   generated sites whose stairs, hoists and walls were changed after their routes were walked.
 - Which of several detours that are as short is chosen, and that case is ignored in a crew's name.
 - That the encoded list reaches the disk, and that no route is lost in a crash, a power cut, or when
-  several copies save or delete at once.
+  several copies save, edit or delete at once.
 
 Indexes and arithmetic that the compiler can't prove safe are checked as the program runs. The
 proofs are about calls that finish, so they don't rule out a panic.
