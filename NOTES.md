@@ -42,9 +42,9 @@
   one onto the saved route is preferred, and then one that goes straight on.
 - For each floor that a detour climbs, its directions name stairs or a hoist that the crew can use
   there on that day. If several would serve, they name the one listed first in the schedule.
-- A new blockage begins whenever the jobs responsible or the detour change. A detour changes when its
-  squares do, or the job named for any climb. For a crew that's cut off, the jobs that shut the other
-  ways count too.
+- A new blockage begins whenever the jobs responsible or the detour change. A detour changes when
+  its squares do, or the job named for any climb. For a crew that's cut off, the jobs that shut the
+  other ways count too.
 - For a crew that's cut off, the jobs named for the other ways are the first that it would meet on
   each way that its route's own blockers don't break. There may be more behind them, so moving one
   needn't open a way.

@@ -130,7 +130,8 @@ only tested.
   "no route".
 - Only a save, an edit or a delete writes a file. The list that a save or a delete encodes has every
   route that it had just decoded, except those to be replaced or deleted, and is shorter by no more
-  than their number. An edit changes nothing but that route's When. The list decodes to itself again.
+  than their number. An edit changes nothing but that route's When. The list decodes to itself
+  again.
 - A route is only given up after a yes in the dialog that was opened for that route, alone or with
   others. A save only replaces that crew's routes, and only those that share a day with it.
 - A route that's saved or edited shares no working day with a different one of that crew's, on any
