@@ -1,9 +1,10 @@
 # Notes
 
 ## Open questions
-- **What should a route with a When say if it's never blocked?** It may be blocked on its days off,
-  so it says "The route is clear on every day of the schedule that it's worked." The ticket gives
-  no words for this.
+- **Should a second `<` move just the routes that the first did?** A `<` can take a route past an
+  earlier one on other weekdays. That one then comes after it under Tab, so the next `<` or `>`
+  moves it too, as the ticket's words have it. The message's count shows this, but `>` then doesn't
+  undo the `<`.
 
 ## Rules that must always hold
 1. A closure applies on every day from its first through its last, and on no others.
@@ -22,12 +23,16 @@
    and hoists, are one blockage. It begins and ends on working days. What happens on a day off never
    splits it, and is never named.
 10. Nothing that I do in the program gives a crew two routes on one day, even outside the schedule.
+11. A move happens to all of its routes or to none, and changes nothing about them but their dates.
+12. After a move, the report, the chart and the crews panel show what they would after a restart.
 
 ## Other rules
 - A route's working days are the dates that pass both parts of its When. With no When, that's every
   calendar day, weekends included. `Mon..Sun` is a When, so its working days are counted.
 - A day of the week is written in full or by its first three letters. There may be spaces among the
   days, but not among the dates. A When is shown with its days in order, and those in a row joined.
+- A route with a When that's never blocked says "The route is clear on every day of the schedule
+  that it's worked."
 - A crew's work is where its walk ends. A detour runs from the gate to there, and needn't pass any
   other place that the walk did.
 - A cart can't enter a square on which stairs stand, even on the level.
@@ -62,8 +67,17 @@
 - Saving a route again, just as it is, asks nothing. If another copy of the program has saved a
   route that would be lost too, `y` asks again. If it has changed or deleted the route that `e` is
   editing, nothing is changed, and the routes are shown as they now are.
-- An `e` that's refused names the first shared date from the start of the schedule, or else the last
-  one before it.
+- An `e` or a move that's refused for sharing days with a route names the first shared date from the
+  start of the schedule, or else the last one before it.
+- `>` and `<` move each date in the selected route's When by seven days, and in those of its crew's
+  routes that come after it under Tab. Each keeps its place in the file. A route with no date never
+  moves, and if it's the selected one, nothing does.
+- A move is refused if a route that it moves would then share a day with another of the crew's, even
+  one that it overlapped already in a hand-edited file. So is one that would take a date, or all of
+  a route's working days, outside the years 0 to 9999.
+- A move goes by routes.json as it then is, so it takes along a later route that another copy has
+  saved or changed. If that copy has changed or deleted the selected route, nothing moves, and the
+  routes are shown as they now are. None is then selected, so a second press moves no other route.
 - A route that no date could open, because the files were edited after it was saved, no longer fits.
   It's broken on each of its working days, and no job is blamed for that, even one across its old
   squares. Extra steps are counted against it. It's kept as it was, so undoing the edit restores it.
