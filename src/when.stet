@@ -109,6 +109,23 @@ pub fn Days.count_in(self, first: Day, last: Day) -> Int {
   count
 }
 
+pub fn Days.has_date(self) -> Bool { @first is not none or @last is not none }
+
+// Which way dates move, by a week.
+pub table Direction | days: Int {
+  earlier           | -7
+  later             | 7
+}
+
+// Returns none if a date, or every working day, would be off the calendar.
+pub fn Days.moved(self, direction: Direction) -> When? {
+  When.of(Days {
+    first: if @first is some(date) { try date.plus_days(direction.days) } else { none },
+    last: if @last is some(date) { try date.plus_days(direction.days) } else { none },
+    weekdays: @weekdays,
+  })
+}
+
 // Reads dates and then days of the week, as in "2027-03-08..2027-03-26 Mon..Fri". Blank is none.
 pub fn parse(text: Str) -> When? {
   words = text.words().list()

@@ -71,3 +71,26 @@ test "the first and the last working day are found from any date, however far of
   expect days_of("..2027-03-14 Mon").last_in(earliest, latest) == march(8)
   expect days_of("Sun").last_in(march(1), march(6)) is none
 }
+
+test "a move takes each date seven days on or back, and an end that's left off stays off" {
+  (early, late) = each(
+    ("2027-03-01..2027-03-05 Mon..Fri", "2027-03-08..2027-03-12 Mon..Fri"),
+    ("2027-03-01.. Mon..Fri", "2027-03-08.. Mon..Fri"),
+    ("..2027-12-31", "..2028-01-07"),
+    ("2028-02-25", "2028-03-03"),
+    ("0000-01-01..9999-12-24", "0000-01-08..9999-12-31"),
+  )
+  expect days_of(early).moved(:later)?.typed() == late
+  expect days_of(late).moved(:earlier)?.typed() == early
+}
+
+test "neither a date nor the only working day can be moved off the calendar" {
+  expect days_of(each("9999-12-25", "2027-03-01..9999-12-31", "9999-12-20.. Sat")).moved(:later)
+    is none
+  expect days_of(each("0000-01-07..", "..0000-01-07", "..0000-01-08 Mon")).moved(:earlier) is none
+}
+
+test "a When has a date if either end is written" {
+  expect days_of(each("2027-03-08", "2027-03-08.. Mon", "..2027-03-08")).has_date()
+  expect not days_of("Sat").has_date() and not Days {}.has_date()
+}
