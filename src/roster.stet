@@ -2,7 +2,7 @@
 import json { Json }
 import unicode
 import ./route { Route, is_worked }
-import ./when { When }
+import ./when { Direction, When }
 
 pub data Roster { routes: List<Route> = [] }
 
@@ -113,6 +113,50 @@ pub fn Roster.set_when(edit self, route: Route, days: When?) {
   @routes[at] = changed
 }
 
+// The route that was asked to move, as it now is, and how many moved in all.
+pub data Moved { route: Route, count: Size }
+
+pub type MoveRefusal =
+  | lost(List<Route>)  // Another copy has changed or deleted the route, and left these.
+  | off_calendar
+  | clash(Route, Route)  // These two would overlap.
+
+// Moves a route's dates, and those of its crew's routes that are shown after it. A hand-edited file
+// may have the very same route more than once, and `twins_before` of those come before this one.
+pub fn Roster.move_dates(
+  edit self,
+  route: Route,
+  twins_before: Size,
+  direction: Direction,
+) -> Moved {
+  positions: List<Size> = List.filled_by(@routes.size, at => at)
+  from = positions.filter(at => @routes[at] == route).get(twins_before)
+    else fail MoveRefusal.lost(@routes)
+  moving = positions.filter(at => moves_with(@routes, from, at))
+
+  // They all move before any is checked, since one may be taking the days that the next gives up.
+  var moved = @routes
+  for at in moving {
+    days = @routes[at].days().moved(direction) else fail MoveRefusal.off_calendar
+    moved[at].when = days
+  }
+
+  for at in moving {
+    for other, rival in moved {
+      if other != at and overlaps(moved[at], rival) { fail MoveRefusal.clash(moved[at], rival) }
+    }
+  }
+
+  @routes = moved
+  Moved { route: @routes[from], count: moving.size }
+}
+
+fn moves_with(routes: [Route], from: Size, at: Size) -> Bool {
+  routes[at].is_for(routes[from].crew)
+    and routes[at].days().has_date()
+    and (rank(routes[at]), at) >= (rank(routes[from]), from)
+}
+
 // If the file has been edited to have this route twice, one of the two stays.
 pub fn Roster.remove(edit self, route: Route) {
   claim @routes.size == (old @routes).size - (if (old @routes).has(route) { 1 } else { 0 })
@@ -131,7 +175,8 @@ pub fn in_order(routes: [Route]) -> List<Route> {
 
   var places = Map<Text, Int>()
   for at, route in routes { _ = places.get_or_insert(route.crew_key(), at) }
-  routes.sorted_by(
-    route => (places[route.crew_key()], route.days().first is not none, route.days().start())
-  )
+  routes.sorted_by(route => (places[route.crew_key()], rank(route)))
 }
+
+// A crew's routes are shown in order of this, and ties in the order of the file.
+fn rank(route: Route) -> (Bool, Int) { (route.days().first is not none, route.days().start()) }
