@@ -3,11 +3,11 @@ import io
 import json
 import ./mistake { Mistake }
 import ./plan { Plan }
-import ./roster { Roster }
+import ./roster { Moved, Roster }
 import ./route { Route }
 import ./schedule
 import ./site { Site }
-import ./when { When }
+import ./when { Direction, When }
 
 // How long to wait for another copy of the program to finish saving.
 const save_wait = 5s
@@ -53,7 +53,7 @@ pub fn save_route(folder: Path, route: Route, replacing: [Route]) -> List<Route>
     result.has(route) and last encode(now) returned _ and result == now.routes
   }
 
-  change_roster(folder, (edit saved) => saved.put(route, replacing))
+  change_roster(folder, (edit saved) => saved.put(route, replacing)).0
 }
 
 pub fn delete_route(folder: Path, route: Route) -> List<Route> {
@@ -68,7 +68,7 @@ pub fn delete_route(folder: Path, route: Route) -> List<Route> {
 
   claim if succeeds { last encode(now) returned _ and result == now.routes }
 
-  change_roster(folder, (edit saved) => saved.remove(route))
+  change_roster(folder, (edit saved) => saved.remove(route)).0
 }
 
 pub fn set_when(folder: Path, route: Route, days: When?) -> List<Route> {
@@ -85,7 +85,17 @@ pub fn set_when(folder: Path, route: Route, days: When?) -> List<Route> {
 
   claim if succeeds { last encode(now) returned _ and result == now.routes }
 
-  change_roster(folder, (edit saved) => saved.set_when(route, days))
+  change_roster(folder, (edit saved) => saved.set_when(route, days)).0
+}
+
+// The routes that move are chosen from the file as it is now, and are all written at once.
+pub fn move_dates(
+  folder: Path,
+  route: Route,
+  twins_before: Size,
+  direction: Direction,
+) -> (List<Route>, Moved) {
+  change_roster(folder, (edit saved) => saved.move_dates(route, twins_before, direction))
 }
 
 spec fn keeps_all_but(was: Roster, now: Roster, given_up: [Route]) -> Bool {
@@ -93,17 +103,21 @@ spec fn keeps_all_but(was: Roster, now: Roster, given_up: [Route]) -> Bool {
     and every kept in was.routes { now.routes.has(kept) or given_up.has(kept) }
 }
 
-fn change_roster<E>(folder: Path, change: readonly fn(edit Roster) fails E) -> List<Route> {
-  var saved = Roster {}
+// Returns the routes that the file now holds, and what `change` returned.
+fn change_roster<T, E>(
+  folder: Path,
+  change: readonly fn(edit Roster) -> T fails E,
+) -> (List<Route>, T) {
+  var saved = Roster {}, answer: T? = none
   io.update("{folder}/routes.json", wait: save_wait, contents => {
     saved = decode(contents)
-    change(edit saved)
+    answer = change(edit saved)
     encode(saved)
   }) catch io.Error(e) {
     fail FileProblem { message: "{e.unquoted()}" }
   }
 
-  saved.routes
+  (saved.routes, answer else panic("the change was made"))
 }
 
 fn encode(saved: Roster) -> List<u8> {

@@ -137,6 +137,59 @@ test "of an edit and a save that want the same day at the same time, one is kept
   expect load_routes(".") == if outcomes[0] { [edited] } else { [mondays, fridays] }
 }
 
+test "of a move and a save that want the same day at the same time, one is kept and one refused" {
+  (first, second) = (pavers("e", "2027-03-08"), pavers("s", "2027-03-09"))
+  early = pavers("ee", "..2027-03-02 Tue")
+  for saved in [first, second] { _ = save_route(".", saved, []) }
+  outcomes = simulate(only: [], () => tasks.map([true, false], is_move => {
+    if is_move {
+      _ = move_dates(".", first, 0, :earlier) catch roster.MoveRefusal(_) { return false }
+    } else {
+      _ = save_route(".", early, []) catch roster.DaysTaken(_) { return false }
+    }
+
+    true
+  }))
+
+  expect outcomes[0] != outcomes[1]
+  expect load_routes(".")
+    == if outcomes[0] {
+      [pavers("e", "2027-03-01"), pavers("s", "2027-03-02")]
+    } else {
+      [first, second, early]
+    }
+}
+
+test "two copies that move the same route at the same time move it once, and keep a third's save" {
+  (first, second) = (pavers("e", "2027-03-01"), pavers("s", "2027-03-08"))
+  for saved in [first, second] { _ = save_route(".", saved, []) }
+  outcomes = simulate(only: [], () => tasks.map([true, true, false], is_move => {
+    if is_move {
+      _ = move_dates(".", first, 0, :later) catch roster.MoveRefusal(_) { return false }
+    } else {
+      _ = save_route(".", route("Masons"), [])
+    }
+
+    true
+  }))
+
+  expect outcomes[0] != outcomes[1]
+  expect load_routes(".") == [pavers("e", "2027-03-08"), pavers("s", "2027-03-15"), route("Masons")]
+}
+
+test "a crash or a power cut during a move leaves all of its routes moved, or none" {
+  before = [pavers("e", "2027-03-01"), route("Masons"), pavers("s", "2027-03-08")]
+  after = [pavers("e", "2027-03-08"), route("Masons"), pavers("s", "2027-03-15")]
+  for saved in before { _ = save_route(".", saved, []) }
+  is_done = simulate(() => sim.with_crashes(() => {
+    _ = move_dates(".", before[0], 0, :later) catch _ { return false }
+    true
+  }))
+
+  Disk.restart(Sim.below(9))
+  expect load_routes(".") == after[..] or (not is_done and load_routes(".") == before[..])
+}
+
 test "a crash or a power cut while a When is edited leaves the route with the old one or the new" {
   (before, after) = (pavers("e", "Mon"), pavers("e", "Tue"))
   _ = save_route(".", before, [])
