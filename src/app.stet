@@ -12,7 +12,7 @@ import ./route { Route }
 import ./rules
 import ./site { Site }
 import ./walk { Step, Walk }
-import ./when
+import ./when { Direction }
 import ./wording
 
 pub type Screen = site | report
@@ -48,7 +48,7 @@ pub type App {
   claim walk.is_on_site(@site.value, @walk)
   claim every method { @day == old @day or @walk == old @walk }
   claim every method { @site.value == old @site.value }
-  claim every method except [save_walk, save_when, delete_route, set_routes] {
+  claim every method except [save_walk, save_when, move_dates, delete_route, set_routes] {
     @outlooks.value == old @outlooks.value
   }
 
@@ -382,6 +382,33 @@ pub fn App.save_when(edit self, site_folder: Path, saved: Route) {
     @leave_lost_route()
     @notice = "Not saved: someone has changed or deleted that route."
   }
+}
+
+// Moves the selected route's dates by a week, with those of its crew's routes that come after it.
+pub fn App.move_dates(edit self, site_folder: Path, direction: Direction) {
+  at = @selected_route else return @notice.add("Choose a crew with Tab first.")
+  saved = copy @outlooks.value[at].route
+  if not saved.days().has_date() { return @notice.add("That route has no dates to move.") }
+  twins_before = @outlooks.value[..at].count(held => held.route == saved)
+  (routes, moved) = folder.move_dates(site_folder, saved, twins_before, direction) catch e {
+    @notice = match e {
+      roster.MoveRefusal(refusal) => wording.not_moved(@site.value, refusal)
+      folder.FileProblem(problem) => "Not saved: {problem.message}"
+    }
+
+    // Even the report is left with no route selected, or a second press would move another.
+    if e is roster.MoveRefusal(:lost(left)) {
+      @set_routes(left)
+      if left.is_empty() { @screen = :site }
+    }
+
+    return
+  }
+
+  @set_routes(routes)
+  @select_route(@position_of(moved.route) else panic("it was just saved"))
+  count = moved.count.with_noun("route", "routes")
+  @notice = "Moved {count} for {saved.crew} a week {direction.name}."
 }
 
 fn App.position_of(self, saved: Route) -> Size? {

@@ -24,6 +24,8 @@ const key_help = [
   ("s", "save the walk as a crew's route"),
   ("Tab, Esc", "show the next route, or none"),
   ("e", "edit when that route is worked"),
+  ("< >", "move it a week earlier or later,"),
+  ("", "with its crew's routes after it"),
   ("x", "delete that route"),
   ("r", "report on all the routes"),
   ("q", "quit"),

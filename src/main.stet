@@ -15,13 +15,23 @@ import ./report_text
 import ./roster
 import ./view
 
-// Nothing else writes a file, and these three have their own claims about which routes they keep.
-claim never uses files except [files.read, folder.save_route, folder.set_when, folder.delete_route]
+// Nothing else writes a file, and these four have their own claims about which routes they keep.
+claim never uses files except [
+  files.read,
+  folder.save_route,
+  folder.set_when,
+  folder.move_dates,
+  folder.delete_route,
+]
 
-// They're only reached through the dialogs, which claim that the user has agreed to any loss.
+// A save, an edit or a delete is only reached through the dialogs, which claim that the user has
+// agreed to any loss.
 claim never uses folder.save_route except [dialogs.show]
 claim never uses folder.set_when except [dialogs.show]
 claim never uses folder.delete_route except [dialogs.show]
+
+// A move asks nothing, since it loses no route.
+claim never uses folder.move_dates except [App.move_dates]
 
 // Walks a building site on any date in its schedule. FOLDER holds floors.txt and schedule.csv,
 // and the routes that you save are kept there in routes.json.

@@ -164,3 +164,31 @@ test "the printed report has a crew's routes together, in order of first date" w
     expect headings == ["masons", "Masons", "Tilers"]
   })
 }
+
+test "the report after a move and a restart has the new dates and blockages" with scenarios {
+  with_site(() => {
+    write_file("site/floors.txt", samples.paving_floors)
+    write_file("site/schedule.csv", samples.schedule_of(samples.paving_jobs))
+    process = start_command("site", has_terminal: true)
+    expect becomes_true(5s, () => screen(process).contains("Ground"))
+    press(process, "llsPavers\t2027-03-01..2027-03-05 Mon..Fri\r", "Saved the route for Pavers.")
+    press(process, "ncjlluhhsPavers\t2027-03-08..2027-03-12\r", "Pavers, with a cart")
+    press(process, "\t>", "Moved 2 routes for Pavers a week later.")
+    process.signal(:kill)
+    expect run_command("site --report").stdout == """
+      Pavers, on foot: 2 steps to Ground, column 3, row 1
+        Works Mon–Fri, 8–12 Mar 2027.
+        Week 2, 8–9 Mar 2027 (2 working days)
+          Blocked by Drain (trench, 4–9 Mar 2027).
+          Shortest detour: 4 steps (+2).
+          From the gate: 1 south, 2 east, 1 north.
+
+      Pavers, with a cart: 6 steps to Level 1, column 1, row 2
+        Works every day, 15–19 Mar 2027.
+        Week 3, 17–18 Mar 2027 (2 working days)
+          Blocked by Planks (crane lift, 17–18 Mar 2027).
+          Cut off: there's no other way.
+
+      """
+  })
+}

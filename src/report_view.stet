@@ -31,10 +31,15 @@ pub fn show(edit app: App) {
       row = blockage_table(app.site.value, selected, app.blockage_row)
       if selected.blockages.get(row) is some(blocked) { details(app.site.value, selected, blocked) }
       app.blockage_row = row
+    } else {
+      ui.spacer()
     }
   })
 
-  if app.dialog is none and not app.notice.is_empty() { ui.label(" {app.notice}", style: warning) }
+  if app.dialog is none and not app.notice.is_empty() {
+    ui.column(padding: (1, 0), () => ui.text(app.notice, style: warning))
+  }
+
   ui.label(
     " ←→ route  ↑↓ blockage  Enter see it  e when  x delete  Esc back  ? keys  q quit",
     style: faint,

@@ -26,6 +26,8 @@ pub fn show(edit app: App, site_folder: Path) {
     :report => report_view.show(edit app)
   }
 
+  if ui.is_pressed(:char('>')) { app.move_dates(site_folder, :later) }
+  if ui.is_pressed(:char('<')) { app.move_dates(site_folder, :earlier) }
   if ui.is_pressed(:char('?')) { app.open(:keys) }
   if ui.is_pressed(:char('q')) { ui.quit() }
   dialogs.show(edit app, site_folder)

@@ -704,7 +704,163 @@ test "e can part routes that overlap in a hand-edited file" {
   expect folder.load_routes(".") == [pavers("e", "Tue"), pavers("e", "Mon")]
 }
 
+// These are the routes A to D of the tests that move dates.
+fn four_routes() -> List<Route> {
+  [
+    pavers("ee", "2027-03-01..2027-03-05 Mon..Fri"),
+    pavers("seeuww", "2027-03-08..2027-03-12", has_cart: true),
+    pavers("ee", "2027-03-08.. Mon..Fri", crew: "Tilers"),
+    pavers("s", "", crew: "Labourers"),
+  ]
+}
+
+// The program on the Pavers' site, for a test that looks between its keys.
+type Running { app: App, session: ui.Session }
+
+fn start_with(routes: [Route]) -> Running {
+  for saved in routes { _ = folder.save_route(".", saved, []) }
+  Running { app: App.new(paving(), folder.load_routes(".")), session: ui.Session.new((80, 24)) }
+}
+
+fn Running.press(edit self, keys: Str) -> Text {
+  @session.send_keys(keys, uses_alt: false)
+  render(edit @session, edit @app)
+}
+
+fn saved_whens() -> List<Text> { folder.load_routes(".").map(saved => saved.days().typed()) }
+
+test "> moves a route and its crew's later one, and < puts the file back as it was" {
+  var program = start_with(four_routes())
+  before = io.read("routes.json")
+  expect chart_row("Pavers", paving_on(1, "r")) == "~·  "
+
+  screen = program.press("j\t>")
+  expect screen.contains("Moved 2 routes for Pavers a week later.")
+  expect screen.contains("Mon 1 Mar 2027") and status_of("Pavers", screen) == "off"
+  expect screen.contains("Worker on foot: Ground, column 1, row 2, after 1 step")
+  expect chart_row("Pavers", program.press("r")) == " ~X "
+  expect folder.load_routes(".")[2..] == four_routes()[2..]
+
+  _ = program.press("r<")
+  expect io.read("routes.json") == before
+}
+
+test "> moves a route from the report, again and again, and leaves the one before it" {
+  var program = start_with(four_routes())
+  report = program.press("r{right}>")
+  expect report.contains("Moved 1 route for Pavers a week later.")
+  expect chart_row("Pavers", report) == "~ X " and chart_row("Pavers", program.press(">")) == "~  ·"
+
+  last_report = program.press(">")
+  expect last_report.contains("Works every day, 29 Mar–2 Apr 2027.")
+    and last_report.contains("None of its days is in the schedule.")
+  expect folder.load_routes(".")[0] == four_routes()[0]
+}
+
+test "< can move a route out of the schedule" {
+  var program = start_with(four_routes())
+  expect program.press("\t<").contains("Moved 2 routes for Pavers a week earlier.")
+  expect program.press("r").contains("Works Mon–Fri, 22–26 Feb 2027.")
+  report = program.press(right)
+  expect report.contains("Works every day, 1–5 Mar 2027.") and chart_row("Pavers", report) == "·   "
+}
+
+test "a move leaves off an end that was left off, and crosses a year's end and a leap day" {
+  var program = start_with(four_routes())
+  expect has_field(program.press("\t\t\t<e"), "2027-03-01.. Mon..Fri")
+  report = program.press("{escape}r")
+  expect rows_blaming("Drain", report) == ["1–2 4–9 Mar 2027 Drain 4 steps (+2)"]
+    and report.contains(" 4–9 Mar 2027 (4 working days) ")
+  expect program.app.selected_outlook()?.blockages.size == 1
+  expect has_field(program.press("e{erase}..2027-12-31\r>e"), "..2028-01-07")
+  expect has_field(program.press("{erase}2028-02-25\r>e"), "2028-03-03")
+}
+
+test "a move needs a selected route that has a date, and otherwise writes nothing" {
+  var program = start_with(four_routes())
+  key = each("<", ">")
+  expect program.press(key).contains("Choose a crew with Tab first.")
+  _ = program.press(each("\t\t\t\t", "\t\t\t\te{erase}Sat\r"))
+  io.remove("routes.json")
+  expect program.press(key).contains("That route has no dates to move.")
+  expect not io.exists("routes.json")
+}
+
+test "a later route with no date stays as it is, and isn't counted" {
+  var program = start_with(four_routes())
+  _ = program.press("\te{erase}..2027-03-05 Mon..Fri\rjspavers\tSun\r")
+  expect program.press("{escape}\t\t").contains("pavers, on foot")
+  expect program.press("{escape}\t>").contains("Moved 2 routes for Pavers a week later.")
+  expect saved_whens()
+    == ["..2027-03-12 Mon..Fri", "2027-03-15..2027-03-19", "2027-03-08.. Mon..Fri", "", "Sun"]
+}
+
+test "a move that can't be saved says why, and changes nothing" {
+  var program = start_with(four_routes())
+  io.save("routes.json", "oops")
+  expect program.press("\t>").contains("Not saved: routes.json: ")
+  expect io.read_text("routes.json") == "oops" and chart_row("Pavers", program.press("r")) == "~·  "
+}
+
+test "the report gives the whole of a long answer to a move" {
+  var program = start_with([pavers("e", "2027-03-01", crew: "{"Very ".repeat(15)}Late Pavers")])
+  expect program.press("r>").contains("a week later.")
+}
+
+test "a move that would give a crew two routes on one day, or leave the calendar, is refused" {
+  (other, keys, reason) = each(
+    ("2027-02-24", "\t\t<", "they would have two routes on Wed 24 Feb 2027."),
+    ("2027-03-10..9999-12-25 Sat", "r>", "a route would run outside the years 0000 to 9999."),
+  )
+  var program = start_with([four_routes()[0], pavers("s", other)])
+  (before, shown) = (io.read("routes.json"), program.app.outlooks.value)
+  expect program.press(keys).contains("Not moved: {reason}")
+  expect io.read("routes.json") == before and program.app.outlooks.value == shown
+  expect program.app.selected_outlook()?.route == four_routes()[0]
+}
+
+test "a route stays selected when < takes it past another, which then moves with it" {
+  var program = start_with([pavers("e", "2027-03-08"), pavers("s", "2027-03-09")])
+  expect program.press("\t\t<").contains("Moved 1 route ")
+  expect program.app.selected_outlook()?.route == pavers("s", "2027-03-02")
+  expect program.press("<").contains("Moved 2 routes ")
+  expect saved_whens() == ["2027-03-01", "2027-02-23"]
+}
+
+test "a move takes along a later route that another copy has saved" {
+  var program = start_with(four_routes())
+  _ = folder.save_route(".", pavers("s", "2027-03-15"), [])
+  report = program.press("r>")
+  expect report.contains("Moved 3 routes for Pavers") and chart_row("Pavers", report) == " ~X·"
+}
+
+test "if another copy has deleted the route, nothing moves, however often the key is pressed" {
+  var program = start_with(four_routes())
+  left_on_disk: List<Route> = each([], four_routes().filter(saved => saved != four_routes()[0]))
+  put_on_disk(left_on_disk)
+  before = io.read("routes.json")
+  screen = program.press(each("\t>", "r>"))
+  expect screen.contains("Not moved: someone has changed or deleted that route.")
+  expect program.app.outlooks.value.map(held => held.route) == left_on_disk
+  expect program.press(">").contains("Choose a crew with Tab first.")
+  expect io.read("routes.json") == before
+}
+
+test "of two routes that are the same in a hand-edited file, the second can be moved away" {
+  put_on_disk([pavers("e", "2027-03-01"), pavers("e", "2027-03-01")])
+  expect paving_on(1, "\t>").contains("they would have two routes on Mon 8 Mar 2027.")
+  expect paving_on(1, "\t\t>").contains("Moved 1 route ")
+  expect saved_whens() == ["2027-03-01", "2027-03-08"]
+}
+
+test "no route moves while a dialog is open" {
+  var program = start_with(four_routes())
+  _ = program.press("l\t{each("?", "e", "x", "s", "g")}>>{escape}")
+  expect folder.load_routes(".") == four_routes()
+}
+
 test "? lists the keys" {
+  expect screen_after("?").contains("< >              move it a week earlier or later,")
   expect screen_after("?").contains("edit when that route is worked")
   expect screen_after("lsMasons\rr").contains("e when  x delete  Esc back  ? keys  q quit")
   expect screen_after("?").contains("take back a step")

@@ -4,6 +4,7 @@ import ./detour { Detour }
 import ./grid { Move, Spot }
 import ./job { Day, Job }
 import ./outlook { Blockage, Outlook }
+import ./roster { MoveRefusal }
 import ./route { Route }
 import ./site { JobId, Site }
 import ./when
@@ -54,13 +55,26 @@ pub fn works(saved: Route) -> Text {
   "Works {days.weekday_ranges("–").join(", ").replace("Mon–Sun", "every day")}{dates}."
 }
 
-// Names a date on which two of a crew's routes overlap, from the start of the schedule if it can.
 pub fn shared_date(site: Site, edited: Route, rival: Route) -> Text {
-  days = edited.days().shared_with(rival.days())
+  "Another of their routes is on {date_of_overlap(site, edited, rival)}."
+}
+
+pub fn not_moved(site: Site, refusal: MoveRefusal) -> Text {
+  match refusal {
+    :lost(_) => "Not moved: someone has changed or deleted that route."
+    :off_calendar => "Not moved: a route would run outside the years 0000 to 9999."
+    :clash(one, other) =>
+      "Not moved: they would have two routes on {date_of_overlap(site, one, other)}."
+  }
+}
+
+// Names a date on which two of a crew's routes overlap, from the start of the schedule if it can.
+fn date_of_overlap(site: Site, one: Route, other: Route) -> Text {
+  days = one.days().shared_with(other.days())
   day = days.first_in(site.first_day, when.latest)
     else days.last_in(when.earliest, site.first_day)
     else panic("they overlap")
-  "Another of their routes is on {calendar.date(day)}."
+  calendar.date(day)
 }
 
 // Gives a blockage's dates, and counts its working days if the route has a When.
