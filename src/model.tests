@@ -29,8 +29,17 @@ pub fn Shift.has(self, day: Int) -> Bool {
     and (@weekdays.is_empty() or @weekdays.has((day + 3).floor_mod(7)))
 }
 
-// Returns its working days, as far as a week beyond any date that a shift can have.
-pub fn Shift.days(self) -> List<Int> { List.filled_by(50, at => at - 15).filter(day => @has(day)) }
+pub fn Shift.dates(self) -> List<Int> { [@first, @last].filter_map(end => end) }
+
+// Looks for a day that both have, as far as a week beyond any of their dates.
+pub fn Shift.meets(self, other: Shift) -> Bool {
+  dates = @dates() + other.dates()
+  any day in (dates.min() else 0) - 7..=(dates.max() else 0) + 7 { @has(day) and other.has(day) }
+}
+
+pub fn Shift.plus(self, days: Int) -> Shift {
+  Shift { ..self, first: @first.map(day => day + days), last: @last.map(day => day + days) }
+}
 
 pub fn Shift.typed(self) -> Text {
   [first, last] = [@first, @last].map(
@@ -54,7 +63,7 @@ pub fn random_shift(edit rng: random.Rng) -> Shift {
       },
     }
 
-    if not shift.days().is_empty() { return shift }
+    if shift.meets(shift) { return shift }
   }
 }
 

@@ -20,16 +20,16 @@ data Crew { name: Text, has_cart: Bool, path: List<Place>, shift: Shift = Shift 
 
 fn Crew.is_named(self, name: Str) -> Bool { @name.lower_ascii() == name.lower_ascii() }
 
-fn Crew.overlaps(self, other: Crew) -> Bool {
-  @is_named(other.name) and @shift.days().any(day => other.shift.has(day))
-}
+fn Crew.overlaps(self, other: Crew) -> Bool { @is_named(other.name) and @shift.meets(other.shift) }
+
+fn Crew.plus(self, days: Int) -> Crew { Crew { ..self, shift: @shift.plus(days) } }
 
 // Returns each crew's routes, as the screen should list them.
 fn by_crew(crews: [Crew]) -> List<List<Crew>> {
   crews
     .group_by(crew => crew.name.lower_ascii())
     .values()
-    .map(routes => routes.sorted_by(crew => crew.shift.first else -99))
+    .map(routes => routes.sorted_by(crew => crew.shift.first else Int.min_value()))
 }
 
 // Many are for a day or two of the week, so that a crew can have several.
@@ -206,6 +206,42 @@ fn Visit.edit_when(edit self, at: Int, shift: Shift) {
   @shown = @saved
 }
 
+fn Visit.move_dates(edit self, at: Int, is_later: Bool) {
+  crew = @select(at) else return
+  @press(if is_later { ">" } else { "<" })
+  if crew.shift.dates().is_empty() {
+    expect @screen.contains("That route has no dates to move.")
+    return
+  }
+
+  if not @saved.has(crew) {
+    expect @screen.contains("someone has changed or deleted that route.")
+    @shown = @saved
+    return
+  }
+
+  days = if is_later { 7 } else { -7 }
+  routes = by_crew(@saved).first_where(listed => listed.has(crew)) else panic("it's saved")
+  start = routes.find(crew) else panic("it's listed")
+  moving = routes[start..].filter(other => not other.shift.dates().is_empty())
+  moved = @saved.map(other => if moving.has(other) { other.plus(days) } else { other })
+  if moved.any(one => moved.count(other => other.overlaps(one)) > 1) {
+    expect @screen.contains("they would have two routes on ")
+    expect @app.selected_outlook()?.route == crew.route()
+    return
+  }
+
+  expect @screen.contains(
+    "Moved {moving.size} route{if moving.size > 1 { "s" } else { "" }} for {crew.name} "
+      + "a week {if is_later { "later" } else { "earlier" }}."
+  )
+  expect @app.selected_outlook()?.route == crew.plus(days).route()
+  restarted = App.new(@world.site(), folder.load_routes("."))
+  expect @app.outlooks.value == restarted.outlooks.value
+  @saved = moved
+  @shown = @saved
+}
+
 // Another copy of the program saves a route, in place of any that the crew has on those days.
 fn Visit.save_elsewhere(edit self, name: Str, edit rng: random.Rng) {
   has_cart = rng.below(2) == 0
@@ -266,8 +302,8 @@ fn Visit.check_chart(edit self) {
   @press("r")
 }
 
-// Starts the program with these crews' routes on the disk, and checks it after each of some keys.
-fn check_visit(world: World, crews: [Crew], key_count: Int, edit rng: random.Rng) {
+// Starts the program with these crews' routes on the disk.
+fn Visit.new(world: World, crews: [Crew]) -> Visit {
   for crew in crews { _ = folder.save_route(".", crew.route(), []) }
   var visit = Visit {
     app: App.new(world.site(), folder.load_routes(".")),
@@ -279,10 +315,16 @@ fn check_visit(world: World, crews: [Crew], key_count: Int, edit rng: random.Rng
   }
 
   visit.press("")
+  visit
+}
+
+// Checks the program after each of some keys.
+fn check_visit(world: World, crews: [Crew], key_count: Int, edit rng: random.Rng) {
+  var visit = Visit.new(world, crews)
   for _ in 0..key_count {
     name = crew_names[rng.below(3)]
     agrees = rng.below(3) > 0
-    match rng.below(27) {
+    match rng.below(31) {
       0..=10 => visit.walk(edit rng)
       11..=14 => visit.change_date(edit rng)
       15..=17 => visit.save(
@@ -295,6 +337,7 @@ fn check_visit(world: World, crews: [Crew], key_count: Int, edit rng: random.Rng
       20 | 21 => visit.toggle_cart()
       22 => visit.go_back("\x7f", max(visit.step_days.size - 1, 0))
       23..=25 => visit.edit_when(rng.below(3), random_shift(edit rng))
+      26..=29 => visit.move_dates(rng.below(4), rng.below(2) == 0)
       else => visit.go_back("n", 0)
     }
 
@@ -326,10 +369,8 @@ test "the screen matches the model on a site that was revised after routes were 
   check_visit(world, crews, 10, edit rng)
 }
 
-test "the screen matches the model when crews have several routes" (seed: Int) {
-  set_time_limit(120s)
-  var rng = random.new(seed), world = model.random_world(edit rng)
-  world.add_shafts(edit rng)
+// Returns several routes for each of two crews.
+fn several_routes(world: World, edit rng: random.Rng) -> List<Crew> {
   var crews = List<Crew>()
   for _ in 0..8 {
     (name, has_cart) = (crew_names[rng.below(2)], rng.below(2) == 0)
@@ -343,6 +384,28 @@ test "the screen matches the model when crews have several routes" (seed: Int) {
     if not crews.any(other => other.overlaps(crew)) { crews.push(crew) }
   }
 
+  crews
+}
+
+test "the screen matches the model when crews have several routes" (seed: Int) {
+  set_time_limit(120s)
+  var rng = random.new(seed), world = model.random_world(edit rng)
+  world.add_shafts(edit rng)
+  crews = several_routes(world, edit rng)
   if rng.below(2) == 0 { world.revise(crews[0].path, edit rng) }
   check_visit(world, crews, 15, edit rng)
+}
+
+test "the screen, the chart and the saved routes match the model after each move" (seed: Int) {
+  set_time_limit(120s)
+  var rng = random.new(seed), world = model.random_world(edit rng)
+  world.add_shafts(edit rng)
+  var visit = Visit.new(world, several_routes(world, edit rng))
+  for _ in 0..10 {
+    if rng.below(5) == 0 { visit.save_elsewhere(crew_names[rng.below(2)], edit rng) }
+    visit.move_dates(rng.below(visit.shown.size), rng.below(2) == 0)
+    visit.check_site_screen()
+    visit.check_chart()
+    expect folder.load_routes(".") == visit.saved.map(crew => crew.route())
+  }
 }
