@@ -386,6 +386,28 @@ pub fn App.save_when(edit self, site_folder: Path, saved: Route) {
 
 // Moves the selected route's dates by a week, with those of its crew's routes that come after it.
 pub fn App.move_dates(edit self, site_folder: Path, direction: Direction) {
+  claim @day == old @day and @walk == old @walk
+  claim folder.move_dates.calls.size
+    == if (old self).selected_outlook() is some(held) and held.route.days().has_date() {
+      1
+    } else {
+      0
+    }
+
+  claim before folder.move_dates(_, moving, _, way) {
+    (old self).selected_outlook() is some(held) and moving == held.route and way == direction
+  }
+
+  claim every folder.move_dates(_, _, _, _) returned written {
+    shows(self, written.0) and @selected_outlook() is some(held) and held.route == written.1.route
+  }
+
+  claim folder.move_dates returned _
+    or (any folder.move_dates(_, _, _, _) failed roster.MoveRefusal.lost(left) {
+      shows(self, left)
+    })
+    or @outlooks.value == old @outlooks.value
+
   at = @selected_route else return @notice.add("Choose a crew with Tab first.")
   saved = copy @outlooks.value[at].route
   if not saved.days().has_date() { return @notice.add("That route has no dates to move.") }

@@ -95,6 +95,16 @@ pub fn move_dates(
   twins_before: Size,
   direction: Direction,
 ) -> (List<Route>, Moved) {
+  claim before encode(now) {
+    last decode returned was
+      and (any from in 0..was.routes.size {
+        was.routes[from] == route and roster.is_move(was.routes, now.routes, from, direction)
+      })
+      and if roster.has_no_overlap(was.routes) { roster.has_no_overlap(now.routes) }
+  }
+
+  claim if succeeds { last encode(now) returned _ and result.0 == now.routes }
+
   change_roster(folder, (edit saved) => saved.move_dates(route, twins_before, direction))
 }
 

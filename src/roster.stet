@@ -129,6 +129,20 @@ pub fn Roster.move_dates(
   twins_before: Size,
   direction: Direction,
 ) -> Moved {
+  claim if succeeds {
+    any from in 0..@routes.size {
+      old @routes[from] == route
+        and is_move(old @routes, @routes, from, direction)
+        and result.route == @routes[from]
+    }
+  } else {
+    self == old self
+  }
+
+  claim if has_no_overlap(old @routes) { has_no_overlap(@routes) }
+  claim if fails MoveRefusal.lost(left) { left == @routes }
+  claim if fails MoveRefusal.clash(one, other) { overlap(one, other) }
+
   positions: List<Size> = List.filled_by(@routes.size, at => at)
   from = positions.filter(at => @routes[at] == route).get(twins_before)
     else fail MoveRefusal.lost(@routes)
@@ -136,22 +150,70 @@ pub fn Roster.move_dates(
 
   // They all move before any is checked, since one may be taking the days that the next gives up.
   var moved = @routes
-  for at in moving {
+  for done, at in moving {
+    invariant moved.size == @routes.size
+    invariant every i, saved in @routes {
+      if moving[..done].has(i) { is_moved(saved, moved[i], direction) } else { moved[i] == saved }
+    }
+
     days = @routes[at].days().moved(direction) else fail MoveRefusal.off_calendar
     moved[at].when = days
   }
 
-  for at in moving {
+  for done, at in moving {
+    invariant every i in moving[..done] {
+      every other, rival in moved { other == i or not overlap(moved[i], rival) }
+    }
+
     for other, rival in moved {
+      invariant every i in 0..other { i == at or not overlap(moved[at], moved[i]) }
+
       if other != at and overlaps(moved[at], rival) { fail MoveRefusal.clash(moved[at], rival) }
     }
   }
 
+  prove is_move(@routes, moved, from, direction)
   @routes = moved
   Moved { route: @routes[from], count: moving.size }
 }
 
+// Just the route at `from` and those that go with it have moved, and they overlap no route.
+pub spec fn is_move(was: [Route], now: [Route], from: Int, direction: Direction) -> Bool {
+  now.size == was.size and every at, saved in was {
+    if goes_with(was, from, at) {
+      is_moved(saved, now[at], direction)
+        and every other, rival in now { other == at or not overlap(now[at], rival) }
+    } else {
+      now[at] == saved
+    }
+  }
+}
+
+spec fn is_moved(was: Route, now: Route, direction: Direction) -> Bool {
+  now == Route { ..was, when: now.when }
+    and was.when is some(had)
+    and now.when is some(days)
+    and when.is_moved(had, days, direction)
+}
+
+// It's the same crew's, it has a date, and it doesn't come before the route at `from`. One with no
+// first date comes before any that has one, and ties go by the file.
+spec fn goes_with(routes: [Route], from: Int, at: Int) -> Bool {
+  share_crew(routes[at], routes[from])
+    and routes[at].when is some(days)
+    and (days.first is not none or days.last is not none)
+    and match (routes[from].days().first, days.first) {
+      (some(start), some(date)) => start.day_number() < date.day_number()
+        or (start.day_number() == date.day_number() and from <= at)
+      (some(_), none) => false
+      (none, some(_)) => true
+      (none, none) => from <= at
+    }
+}
+
 fn moves_with(routes: [Route], from: Size, at: Size) -> Bool {
+  claim result == goes_with(routes, from, at)
+
   routes[at].is_for(routes[from].crew)
     and routes[at].days().has_date()
     and (rank(routes[at]), at) >= (rank(routes[from]), from)
