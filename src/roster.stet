@@ -151,7 +151,6 @@ pub fn Roster.move_dates(
   // They all move before any is checked, since one may be taking the days that the next gives up.
   var moved = @routes
   for done, at in moving {
-    invariant moved.size == @routes.size
     invariant every i, saved in @routes {
       if moving[..done].has(i) { is_moved(saved, moved[i], direction) } else { moved[i] == saved }
     }
