@@ -33,6 +33,10 @@ replace those routes, and an `e` that would is refused. The chart and the crews 
 for each crew, with the worst status of its routes: cut off, then no route, detour and clear. On a
 day when none is worked, the crew is "off".
 
+When a crew slips, `>` moves the selected route's dates a week later, with those of the crew's
+routes that come after it under Tab. `<` moves them a week earlier. It's saved at once, and a route
+with no date stays as it is. If the crew would then have two routes on one day, nothing moves.
+
 If you move a hoist, strike off a stair or draw a wall across a route, the route no longer fits.
 Each working day then has the shortest detour to the crew's work, or says that it's cut off, until
 you undo the edit or walk and save the route again. The limit is that its work can't be placed if
@@ -51,6 +55,7 @@ marked `?`, and has no blockages.
 | `s` | save the walk as a crew's route |
 | Tab, Esc | show the next route, or none |
 | `e`, `x` | edit that route's When, or delete the route |
+| `<` `>` | move that route and its crew's later ones a week earlier or later |
 | `r`, `?`, `q` | report, list the keys, quit |
 
 ## A site's folder
@@ -76,7 +81,8 @@ count from 1 at the top left, as the map's rulers do, and `..` gives a range.
 **routes.json** is written by the program. The files are read when it starts, and every route is
 checked then. That takes about 4 seconds on four cores for 12 floors of 150 by 80 squares, 400 jobs
 and 24 crews. It takes 6 once their hoist has moved, and 16 if half of them are then cut off for
-nearly the whole schedule. With a new weekday route for each crew every four weeks, it takes 3.
+nearly the whole schedule. With a new weekday route for each crew every four weeks, it takes 3,
+and moving all of one crew's routes takes about 1.
 
 ## What's proved
 These hold for any site once it has been read, and for any route whose work can be placed, whether
@@ -113,7 +119,8 @@ only tested.
   open on all of them, and otherwise "detour".
 - Each crew has one row, with all of its routes, and the worst of their statuses.
 - All of that is true of what the screen holds at any moment. It holds just the routes that it
-  started with, or those that its last save, edit or delete wrote.
+  started with, or those that its last save, edit, move or delete wrote. After a move whose route
+  had gone from the file, it holds those that were there instead.
 
 **The worker**
 - He takes a step exactly when it's open on that date. His walk is an unbroken line from the gate,
@@ -128,21 +135,28 @@ only tested.
 - The route that's saved is the walk, square for square, with its cart, its floors' names, the name
   that was typed and the When that was read from its field. It fits the site, so it isn't shown as
   "no route".
-- Only a save, an edit or a delete writes a file. The list that a save or a delete encodes has every
-  route that it had just decoded, except those to be replaced or deleted, and is shorter by no more
-  than their number. An edit changes nothing but that route's When. The list decodes to itself
-  again.
+- Only a save, an edit, a move or a delete writes a file. The list that a save or a delete encodes
+  has every route that it had just decoded, except those to be replaced or deleted, and is shorter
+  by no more than their number. An edit changes nothing but that route's When. The list decodes to
+  itself again.
+- In the list that a move encodes, each date of the selected route and of its crew's later routes
+  has moved by seven days, all the same way, and nothing else has changed. Later means by first
+  date, and then by place in the file. The moved route is then the selected one, and the date and
+  the walk are as they were.
 - A route is only given up after a yes in the dialog that was opened for that route, alone or with
   others. A save only replaces that crew's routes, and only those that share a day with it.
-- A route that's saved or edited shares no working day with a different one of that crew's, on any
-  date. If no crew had two routes on one day before a save, an edit or a delete, none has after it.
+- A route that's saved, edited or moved shares no working day with a different one of that crew's,
+  on any date. If no crew had two routes on one day before a save, an edit, a move or a delete, none
+  has after it.
 - The list only refuses a save for the sake of such routes that she hasn't agreed to lose, and an
   edit if there's such a route.
 
 ## What's only tested
 - Reading the files. Generated sites are written out, read and compared with a slow model.
 - Reading a When and putting it into words, counting a blockage's working days, the date that a
-  refused `e` names, and the order of the routes.
+  refused `e` or move names, and the order of the routes, after a move as after a restart.
+- That a move is only refused when it has to be, the count in its message, and which of two routes
+  that are the same it starts from.
 - Which action each key takes, and what's drawn. After generated keys on generated sites, the
   worker, his warning, what stopped his step, the date, the map's closures, the statuses, the chart
   and routes.json are compared with the model, while another copy saves routes too. The rest has
@@ -156,8 +170,8 @@ only tested.
 - What's printed and drawn for a route that no longer fits. It's compared with the model on
   generated sites whose stairs, hoists and walls were changed after their routes were walked.
 - Which of several detours that are as short is chosen, and that case is ignored in a crew's name.
-- That the encoded list reaches the disk, and that no route is lost in a crash, a power cut, or when
-  several copies save, edit or delete at once.
+- That the encoded list reaches the disk, and that no route is lost and no move is left half done in
+  a crash, a power cut, or when several copies save, edit, move or delete at once.
 
 Indexes and arithmetic that the compiler can't prove safe are checked as the program runs. The
 proofs are about calls that finish, so they don't rule out a panic.
