@@ -85,11 +85,13 @@ nearly the whole schedule. With a new weekday route for each crew every four wee
 and moving all of one crew's routes takes about 1.
 
 ## What's proved
-These hold for any site once it has been read, and for any route whose work can be placed, whether
-or not it still fits. Just the other routes are "no route". A floor that has moved or been renamed
-is only noticed if the route was saved with its floors' names. src/rules.stet has the terms. The
-proofs stop at the values that the screen and the report are given. Drawing and wording those is
-only tested.
+These hold for any site, as it was read when the program started. The proofs stop at the values that
+the screen and the report are given, and at the list of routes that's handed over to be written.
+Drawing, wording and writing those is only tested. src/rules.stet has the terms.
+
+The rules about blockages hold for any route whose work can be placed, whether or not it still fits.
+A route is "no route" on its working days exactly when its work can't be placed. A floor that has
+moved or been renamed is only noticed if the route was saved with its floors' names.
 
 **The schedule**
 - A closure shuts its area on every day from its first through its last, and on no others. On each
@@ -118,15 +120,16 @@ only tested.
   when there's none, "cut off" when there's no way to its work on one of them, "clear" when it's
   open on all of them, and otherwise "detour".
 - Each crew has one row, with all of its routes, and the worst of their statuses.
-- All of that is true of what the screen holds at any moment. It holds just the routes that it
-  started with, or those that its last save, edit, move or delete wrote. After a move whose route
-  had gone from the file, it holds those that were there instead.
+- All of that is true of the routes that the screen holds, at any moment. At the start they're just
+  those that were read, and after a save, an edit, a move or a delete, just those that it wrote.
+  If a move finds its route gone from the file, the screen takes the routes that are there, but
+  that's only tested.
 
 **The worker**
 - He takes a step exactly when it's open on that date. His walk is an unbroken line from the gate,
   and taking back a step drops just the last.
-- While he has the cart, every step of his walk was open to a cart on the day that he took it. So
-  none went onto or up stairs.
+- While he has the cart, each step of his walk was open to a cart on the date of that step. So none
+  went onto or up stairs.
 - No action changes both the date and his walk. Stepping the date, or going to a date or a
   blockage, leaves the walk as it was.
 - There's a warning for him exactly when his square is shut to him on that date.
@@ -135,21 +138,21 @@ only tested.
 - The route that's saved is the walk, square for square, with its cart, its floors' names, the name
   that was typed and the When that was read from its field. It fits the site, so it isn't shown as
   "no route".
-- Only a save, an edit, a move or a delete writes a file. The list that a save or a delete encodes
-  has every route that it had just decoded, except those to be replaced or deleted, and is shorter
-  by no more than their number. An edit changes nothing but that route's When. The list decodes to
-  itself again.
-- In the list that a move encodes, each date of the selected route and of its crew's later routes
-  has moved by seven days, all the same way, and nothing else has changed. Later means by first
-  date, and then by place in the file. The moved route is then the selected one, and the date and
-  the walk are as they were.
+- Only a save, an edit, a move or a delete writes a file. Each starts from the routes that it has
+  just read from routes.json, and its new list reads back unchanged.
+- A save or a delete keeps every route but those to be replaced or deleted. An edit changes nothing
+  but that route's When.
+- A move shifts each date of the selected route and of its crew's later routes by seven days, all
+  the same way, and changes nothing else in the list. Routes go by first date, starting with those
+  that have none, and then by place in the file. The date on the screen and the walk stay as they
+  were. That the same route stays selected is only tested.
 - A route is only given up after a yes in the dialog that was opened for that route, alone or with
   others. A save only replaces that crew's routes, and only those that share a day with it.
 - A route that's saved, edited or moved shares no working day with a different one of that crew's,
   on any date. If no crew had two routes on one day before a save, an edit, a move or a delete, none
   has after it.
-- The list only refuses a save for the sake of such routes that she hasn't agreed to lose, and an
-  edit if there's such a route.
+- An edit is only refused for sharing days if another of the crew's routes does share one. A save is
+  only held up for that if you haven't yet agreed to lose every route that does.
 
 ## What's only tested
 - Reading the files. Generated sites are written out, read and compared with a slow model.
@@ -170,7 +173,7 @@ only tested.
 - What's printed and drawn for a route that no longer fits. It's compared with the model on
   generated sites whose stairs, hoists and walls were changed after their routes were walked.
 - Which of several detours that are as short is chosen, and that case is ignored in a crew's name.
-- That the encoded list reaches the disk, and that no route is lost and no move is left half done in
+- That the new list reaches the disk, and that no route is lost and no move is left half done in
   a crash, a power cut, or when several copies save, edit, move or delete at once.
 
 Indexes and arithmetic that the compiler can't prove safe are checked as the program runs. The
