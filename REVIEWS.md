@@ -57,3 +57,66 @@ Each was seen. The first five are as README.md or NOTES.md has them, but could m
    are both "Electricians tea".
 8. **Should a site's file be allowed to link outside its folder?** If floors.txt does, the program
    won't start, and its message gives advice about package.stet that a site manager can't use.
+
+## 8 January 2027, a second review, at d61a9a2
+Two bugs, one in the map and a small one in reading the schedule. No lost route, wrong blockage or
+panic was found. The code hasn't changed since the review above, so what that found still stands.
+
+**Tried,** all on the built program, and where the review above didn't look:
+- The map and its side panels, with many jobs on one day and with routes that no longer fit.
+- Schedules as spreadsheets save them: notes columns, quotes, repeated headings, other encodings and
+  odd floor names. Unknown and repeated keys in routes.json. Odd and linked names for the folder.
+- The focus and undo from one dialog to the next, pastes, and replacing nine routes at once.
+- 96 runs of 1,500 random keys, clicks and resizes, on the example as it is or with its files edited,
+  and with hand-edited routes that overlap or leave the plan. None panicked or spoiled routes.json.
+- Signals, Ctrl-Z, a closed terminal, no terminal, and the folder renamed while in use.
+- Large sites of other shapes. 400 lifts over one zone took 1 s. A tower of 30 floors that rises over
+  three years, with some 1,100 jobs and 40 crews that are often cut off, took 19 s.
+
+### Bug: the map marks a crew's work on the wrong floor, once a floor has been put in below it
+Start with no routes.json, the floors `Ground` (rows `G..` and `...`) and `Level 1` (`...` and
+`...`), and this schedule:
+
+    job,kind,first,last,floors,columns,rows
+    Hoist,hoist,2027-03-01,2027-03-28,Ground..Level 1,3,2
+    Planks,crane,2027-03-17,2027-03-18,Level 1,1,1..2
+
+Walk 1 south, 2 east, up and 2 west, and save it for `Pavers` with `2027-03-15..2027-03-19`. Quit.
+In floors.txt, put a floor `Mezz`, with the same rows as Level 1, between the two. Start again, and
+press Tab and then PgUp.
+
+- **Right answer:** no `W` on Mezz. The crew works on Level 1, as routes.json records, and README.md
+  says that once a floor has been moved, the route's "work can't be placed".
+- **What it did:** it drew the route and its `W` on Mezz, above the legend "W work", and nothing on
+  Level 1. On 1 Mar, as on any day off, the only words were "Not worked on this date.", with no
+  warning.
+
+On 15 Mar the `W` is still there, and it says "Walk it and save it again." The report and the dialogs
+no longer name the work's floor, so that `W` is her only guide. Walking to it and saving replaced the
+route with one to Mezz, which is "clear on every day of the schedule that it's worked". The Pavers
+are really cut off by Planks on 17–18 Mar.
+
+### Small bug: a floor whose name ends in a full stop can't begin a range
+With those two floors named `G.F.` and `Level 1`, and this schedule:
+
+    job,kind,first,last,floors,columns,rows
+    Hoist,hoist,2027-03-01,2027-03-28,G.F...Level 1,3,2
+
+- **Right answer:** a hoist from G.F. to Level 1. floors.txt accepts the name, a trench on `G.F.` is
+  read, and the range is written as README.md shows.
+- **What it did:** it wouldn't start, and said "line 2: `floors` has to be a floor's name, or two as
+  in Lower..Upper", which it is. `G.F. ..Level 1`, with a space, works, but nothing says so.
+
+### For the owner to decide
+Each was seen.
+1. **Should a cell that swallows other jobs' lines be refused?** In a hand-typed schedule with a
+   `notes` column, a ditto mark (`"`) as the note of two jobs in a row makes the second job part of
+   the first one's note. That's valid CSV, so the second trench is never reported, with no warning.
+2. **Should a schedule that isn't UTF-8 be read?** In Windows-1252, as Excel's plain CSV often is,
+   one `£` in a notes column stops the program. It says "it isn't UTF-8 text", and gives no line.
+3. **Should "On site" give the year that a job ends?** On 1 Mar 2027, a trench that ends that Friday
+   and one that ends on 5 Mar 2028 both read "→5 Mar".
+4. **Should "On site" scroll?** At 80 by 24 it holds seven jobs, and fewer with a route selected.
+   The rest leave just a `…` in its border. Closures come first, so a hoist is what drops out.
+5. **Should a tab in a pasted crew's name become a space?** Paste two cells of a spreadsheet, and the
+   field shows "Roofers 2027-03-08", but Enter answers "Type the crew's name."
