@@ -192,3 +192,38 @@ test "the report after a move and a restart has the new dates and blockages" wit
       """
   })
 }
+
+test "it won't start if a ditto mark takes in a job, but reads a note of two lines" with scenarios {
+  with_site(() => {
+    schedule = """
+      job,kind,first,last,floors,columns,rows,notes
+      Drain,trench,2027-03-01,2027-03-02,Ground,2,1,FIRST
+      Duct,trench,2027-03-08,2027-03-09,Ground,2,1,SECOND
+      Gas,trench,2027-03-15,2027-03-16,Ground,2,1,THIRD
+
+      """
+    write_file("site/floors.txt", samples.paving_floors)
+    write_file(
+      "site/schedule.csv",
+      schedule.replace("FIRST", "Dig by hand").replace("SECOND", `"`).replace("THIRD", `"`),
+    )
+    expect run_command(each("site", "site --report")) == CommandResult {
+      exit_code: 1,
+      stderr: "sitewalk: schedule.csv: line 3: a quote here takes in another job\n",
+    }
+
+    write_file(
+      "site/schedule.csv",
+      schedule
+        .replace("FIRST", `"crane, hoist"`)
+        .replace("SECOND", "\"Book the crane,\nthen dig\"")
+        .replace("THIRD", ""),
+    )
+    process = start_command("site", has_terminal: true)
+    expect becomes_true(5s, () => screen(process).contains("Ground"))
+    press(process, "]]llsPavers\r", "Saved the route for Pavers.")
+    report = run_command("site --report").stdout
+    expect report.lines().filter(line => line.starts_with("  Week "))
+      == ["  Week 1, 1–2 Mar 2027", "  Week 2, 8–9 Mar 2027", "  Week 3, 15–16 Mar 2027"]
+  })
+}

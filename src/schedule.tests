@@ -80,3 +80,31 @@ test "no text in a cell makes it panic" (position: u8, text: Text) {
   cells[position % cells.size] = text
   _ = refusal(header + cells.join(","))
 }
+
+const three_trenches = [
+  "Drain,trench,2027-03-01,2027-03-02,Yard,2,1",
+  "Duct,trench,2027-03-08,2027-03-09,Yard,2,1",
+  "Gas,trench,2027-03-15,2027-03-16,Yard,2,1",
+]
+
+// Each note is as it's written in the file, with any quotes.
+fn with_notes(notes: [Str], are_first: Bool = false) -> Text {
+  var text = if are_first { "notes,{header}" } else { header.replace("\n", ",notes\n") }
+  for at, line in three_trenches {
+    text.add(if are_first { "{notes[at]},{line}\n" } else { "{line},{notes[at]}\n" })
+  }
+
+  text
+}
+
+fn swallowed_at(line: Int) -> Text { "line {line}: a quote here takes in another job" }
+
+test "ditto marks as the notes of two jobs are refused, at the line of the first" {
+  expect refusal(with_notes(["Dig by hand", `"`, `"`], each(false, true))) == swallowed_at(3)
+}
+
+test "a note of several lines is only refused if a piece of it is a job's kind" {
+  text = with_notes([`"crane, hoist"`, "\"Book the crane,\nthen dig\"", ""])
+  expect parse(text, yard()).map(job => job.name) == ["Drain", "Duct", "Gas"]
+  expect refusal(with_notes([`"crane, hoist"`, "\"Book a\nCrane\"", ""])) == swallowed_at(3)
+}
