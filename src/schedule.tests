@@ -1,3 +1,5 @@
+import random
+
 const header = "job,kind,first,last,floors,columns,rows\n"
 
 fn yard() -> Plan { Plan.parse("floor Yard\nG..#\n....\nfloor Level 1\n.. .") }
@@ -107,4 +109,58 @@ test "a note of several lines is only refused if a piece of it is a job's kind" 
   text = with_notes([`"crane, hoist"`, "\"Book the crane,\nthen dig\"", ""])
   expect parse(text, yard()).map(job => job.name) == ["Drain", "Duct", "Gas"]
   expect refusal(with_notes([`"crane, hoist"`, "\"Book a\nCrane\"", ""])) == swallowed_at(3)
+}
+
+// Returns the lines of a schedule, as cells. Its columns are in any order, with two for notes.
+fn random_sheet(edit rng: random.Rng) -> List<List<Text>> {
+  var lines: List<Text> = ["job|kind|first|last|floors|columns|rows|notes|more"]
+  for number in 0..2 + rng.below(4) {
+    kind = ["trench", " Crane", "STAIRS ", "hoist"][rng.below(4)]
+    note = ["", "dig", "\"crane, hoist\"", "\"Book the crane,\nthen dig\""][rng.below(4)]
+    lines.push("J{number}|{kind}|2027-03-01|2027-03-02|Yard..Level 1|1|1|{note}|")
+  }
+
+  var order = List.filled_by(9, at => at)
+  rng.shuffle(edit order)
+  lines.map(line => order.map(at => "{line.split('|').list()[at]}"))
+}
+
+test "wherever quotes are typed, every job is read or the schedule is refused" (seed: Int) {
+  var rng = random.new(seed), sheet = random_sheet(edit rng)
+  ending = ["\n", "\r\n", "\n\n"][rng.below(3)]
+  (column, quote_count) = (rng.below(9), rng.below(4))
+  for _ in 0..quote_count {
+    (row, at) = (rng.below(sheet.size), if rng.below(4) == 0 { rng.below(9) } else { column })
+    sheet[row][at] = [`"`, `"`, `"as above`, `6"`][rng.below(4)]
+  }
+
+  jobs = parse(sheet.map(cells => cells.join(",")).join(ending), yard()) catch _ {
+    expect quote_count > 0
+    return
+  }
+
+  expect jobs.size == sheet.size - 1
+}
+
+test "a refusal names the line where the quote opens, even in the heading or after a long note" (
+  seed: Int,
+) {
+  var rng = random.new(seed), sheet = random_sheet(edit rng)
+  ending = ["\n", "\r\n", "\n\n"][rng.below(3)]
+  [kind, notes, more] = ["kind", "notes", "more"].map(name => {
+    sheet[0].find(name) else panic("it's a heading")
+  }) else panic("three")
+
+  // A quote in the heading only takes in a job's kind if that column comes before its own.
+  row = max(rng.below(sheet.size - 1), if kind < more { 0 } else { 1 })
+  sheet[row][more] = "OPEN"
+  if more < notes and row > 0 { sheet[row][notes] = "" }
+  sheet[row + 1][notes] = ""
+
+  // It may close in another column, which leaves its row with too many cells or too few.
+  sheet[row + 1][if kind < notes and rng.below(2) == 0 { notes } else { more }] = `"`
+  text = ending.repeat(rng.below(2)) + sheet.map(cells => cells.join(",")).join(ending)
+  (before, some(after)) = text.cut_text("OPEN") else panic("it's there")
+  line = before.count("\n") + 1
+  expect refusal("{before}\"{after}") == swallowed_at(line)
 }
