@@ -5,6 +5,9 @@
   earlier one on other weekdays. That one then comes after it under Tab, so the next `<` or `>`
   moves it too, as the ticket's words have it. The message's count shows this, but `>` then doesn't
   undo the `<`.
+- **Should a quote that takes in a misspelt job be refused too?** A cell is known to hold a job by
+  its kind, as the ticket has it. So if the only kind in it is misspelt, as `trnech`, it's read as a
+  note, though that line would stop the program if it stood alone.
 
 ## Rules that must always hold
 1. A closure applies on every day from its first through its last, and on no others.
@@ -25,6 +28,7 @@
 10. Nothing that I do in the program gives a crew two routes on one day, even outside the schedule.
 11. A move happens to all of its routes or to none, and changes nothing about them but their dates.
 12. After a move, the report, the chart and the crews panel show what they would after a restart.
+13. Every job in the schedule is read, or the program won't start.
 
 ## Other rules
 - A route's working days are the dates that pass both parts of its When. With no When, that's every

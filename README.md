@@ -78,6 +78,13 @@ count from 1 at the top left, as the map's rulers do, and `..` gives a range.
     Storm drain,trench,2027-03-08,2027-03-19,Ground,2..3,1
     Goods hoist,hoist,2027-03-01,2027-04-30,Ground..Level 1,5,1
 
+Other columns, such as one for notes, are ignored. But a quote (`"`) at the start of a cell runs on
+to the next quote, so two ditto marks would make one cell of the jobs between them. So a cell of
+several lines is split at its commas and line breaks, and if a piece is just `trench`, `crane`,
+`stairs` or `hoist`, in any case, the program won't start, and gives the line where that cell opens.
+The limit is that a real note of several lines can't have such a piece. Reword it, or put it on one
+line.
+
 **routes.json** is written by the program. The files are read when it starts, and every route is
 checked then. That takes about 4 seconds on four cores for 12 floors of 150 by 80 squares, 400 jobs
 and 24 crews. It takes 6 once their hoist has moved, and 16 if half of them are then cut off for
@@ -155,7 +162,8 @@ moved or been renamed is only noticed if the route was saved with its floors' na
   only held up for that if you haven't yet agreed to lose every route that does.
 
 ## What's only tested
-- Reading the files. Generated sites are written out, read and compared with a slow model.
+- Reading the files. Generated sites are written out, read and compared with a slow model. Stray
+  quotes are put in generated schedules, which have to be read whole or refused.
 - Reading a When and putting it into words, counting a blockage's working days, the date that a
   refused `e` or move names, and the order of the routes, after a move as after a restart.
 - That a move is only refused when it has to be, the count in its message, and which of two routes

@@ -8,6 +8,8 @@ import ./plan { Plan }
 import ./rules
 
 const headings = ["job", "kind", "first", "last", "floors", "columns", "rows"]
+const line_breaks = ascii_set("\r\n")
+const cell_ends = ascii_set(",\r\n")
 
 pub type Jobs = List<Job> where not it.is_empty()
 
@@ -16,6 +18,7 @@ pub fn parse(text: Str, plan: Plan) -> Jobs {
     every job in result { rules.joins_its_floors(plan, job) }
   }
 
+  check_quotes(text)
   jobs = parse_rows(text, plan) catch csv.ParseError(e) {
     fail Mistake.at(e.line, "{e.kind.message()}")
   }
@@ -23,6 +26,28 @@ pub fn parse(text: Str, plan: Plan) -> Jobs {
   if jobs.is_empty() { fail Mistake { message: "there are no jobs" } }
   jobs
 }
+
+// A stray quote, such as a ditto mark, opens a cell that runs on to the next one. That's valid CSV,
+// so it's known by the job's kind inside it. This covers the heading, and rows of the wrong length.
+fn check_quotes(text: Str) {
+  var reader = csv.reader(text, ',')
+
+  // What isn't valid CSV is left for `parse_rows`, which gives the mistakes in order.
+  while reader.next() catch csv.ParseError(_) { false } {
+    var line: Int = reader.line
+    for contents in reader.row {
+      if takes_in_job(contents) { fail Mistake.at(line, "a quote here takes in another job") }
+      line += contents.count("\n")
+    }
+  }
+}
+
+fn takes_in_job(contents: Str) -> Bool {
+  contents.find_in(line_breaks) is not none
+    and contents.split_in(cell_ends).any(piece => parse_kind(piece) is not none)
+}
+
+fn parse_kind(text: Str) -> Kind? { Kind.from_name(text.trim().lower_ascii()) }
 
 fn parse_rows(text: Str, plan: Plan) -> List<Job> {
   claim if succeeds {
@@ -56,7 +81,7 @@ fn parse_job(reader: csv.Reader, plan: Plan) -> Job {
     fail Mistake { message: "the job needs a name, on one line" }
   }
 
-  kind = Kind.from_name(cell(reader, "kind").lower_ascii())
+  kind = parse_kind(cell(reader, "kind"))
     else fail Mistake { message: "`kind` has to be trench, crane, stairs or hoist" }
 
   first = parse_day(reader, "first")
