@@ -199,6 +199,20 @@ fn dates_in(report: Str) -> List<Text> {
   report.lines().filter(line => line.starts_with("  Week ")).map(line => "{line.trim()}")
 }
 
+test "a route whose floor has been moved or renamed says where its work was saved" {
+  (heading, name) =
+    each(("floor Mezz\n...\n...\nfloor Level 1", "Level 1"), ("floor First", "First"))
+  jobs = paving_jobs.map(line => line.replace("Level 1", name))
+  site = site_of(paving_floors.replace("floor Level 1", heading), jobs.map(line => line[..]))
+  expect report_on(pavers("seeuww", "2027-03-15..2027-03-19"), site) == """
+    Pavers, on foot: 6 steps
+      Works every day, 15–19 Mar 2027.
+      The route no longer fits the site, on any date. Walk it and save it again.
+      Its work was saved as Level 1, column 1, row 2.
+
+    """
+}
+
 test "a route with a When has its days, and a job on its days off isn't named" {
   expect report_on(pavers("ee", "..2027-03-12 Mon..Fri")) == """
     Pavers, on foot: 2 steps to Ground, column 3, row 1

@@ -494,6 +494,43 @@ fn on_ground() -> Route { pavers("ee", "..2027-03-12 Mon..Fri") }
 
 fn upstairs() -> Route { pavers("seeuww", "2027-03-15..2027-03-19", has_cart: true) }
 
+const saved_work = "Its work was saved as Level 1, column 1, row 2."
+
+// Returns the marks for a route and its work that are on the map.
+fn route_marks(screen: Str) -> Text {
+  "{map_row(screen, 1)}{map_row(screen, 2)}".replace("Ho", "")
+    .words()
+    .filter(word => word is "o" | "W")
+    .join("")
+}
+
+test "once a floor is put in below a route's work, none of it is drawn, and its work is named" {
+  _ = paving_on(1, "jlluhhsPavers\t2027-03-15..2027-03-19\r")
+  floors = samples.paving_floors.replace("floor Level 1", "floor Mezz\n...\n...\nfloor Level 1")
+  site = site_of(floors, samples.paving_jobs)
+  for date in ["01", "15"] {
+    for floor in 0..3 {
+      screen = screen_after("g2027-03-{date}\r\t{page_up.repeat(floor)}", site)
+      expect route_marks(screen) == ""
+      expect screen.contains(wording.misfit) and screen.contains(saved_work)
+      expect screen.contains("Not worked on this date.") == (date == "01")
+    }
+  }
+
+  expect screen_after("r", site).contains(saved_work)
+}
+
+test "a route whose hoist has moved is still drawn on a day off, and says that it no longer fits" {
+  _ = paving_on(1, "jlluhhsPavers\t2027-03-15..2027-03-19\r")
+  expect not paving_on(1, "\t").contains("no longer fits")
+  moved = samples.paving_jobs.map(line => line.replace("Level 1,3,2", "Level 1,2,2"))
+  site = site_of(samples.paving_floors, moved.map(line => line[..]))
+  screen = screen_after("\t", site)
+  expect screen.contains("Not worked on this date.") and screen.contains(wording.misfit)
+  expect screen.contains("2 o Hoo") and screen_after("\t{page_up}", site).contains("2 W Hoo")
+  expect not screen_after(each("\t", "r"), site).contains("Its work was saved as")
+}
+
 test "a crew with several routes has one row, with the worst status on their working days" {
   put_on_disk([upstairs(), on_ground()])
   expect paving_on(1).count("Pavers") == 1 and paving_on(1, "r").count("│Pavers") == 1
