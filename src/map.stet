@@ -3,6 +3,7 @@ import extra/tui { Frame, Style }
 import ./app { App }
 import ./grid { Spot }
 import ./job { Kind }
+import ./rules
 import ./styles { faint }
 
 // A square is two characters wide, so that it looks square.
@@ -58,6 +59,13 @@ pub fn visible(center: Int, size: Int, room: Int) -> (Int, Int) {
 
 // Returns what's drawn on the ground: the worker's trail, and over it the selected crew's ways.
 fn marks_of(app: App) -> Map<Spot, Look> {
+  // A crew's marks are only drawn if its floors are still those that it was walked on.
+  claim every spot, look in result {
+    look == trail_look or (app.selected_outlook() is some(held)
+      and rules.is_on_same_floors(app.site.plan, held.route.floor_names, held.route.path)
+      and if look == work_look { spot == held.route.path[held.route.path.size - 1] })
+  }
+
   var marks = Map<Spot, Look>()
   for spot in app.walk.path() { marks[spot] = trail_look }
   selected = app.selected_outlook() else return marks

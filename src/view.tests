@@ -15,6 +15,7 @@ import ./when
 with Fs, Disk, FileInfo, FileControl = FakeDisk.new()
 
 const page_up = "\x1b[5~"
+const page_down = "\x1b[6~"
 const escape = "\x1b"
 
 fn render(edit session: ui.Session, edit app: App) -> Text {
@@ -291,6 +292,27 @@ test "however the floors are rearranged, a route keeps to those it was walked on
     is_same = walked.all(floor => after.get(floor)?.lower_ascii() == before[floor].lower_ascii())
     expect status_of("Masons", screen_after("", tower(after)))
       == if is_same { "clear" } else { "no route" }
+  }
+}
+
+test "however the floors are rearranged, a route is only drawn on those that it was walked on" {
+  set_time_limit(120s)
+  before: List<Text> = ["Cellar", "Yard", "Deck", "Roof"]
+
+  // The schedule's one day is a Thursday. No hoist stands on the last square, to hide its W.
+  days = each("Thu", "Fri")
+  _ = screen_after("l{each("d", "u", "uu", "uud", "udd")}hsMasons\t{days}\r", tower(before))
+  walked = folder.load_routes(".")[0].path.map(spot => spot.floor)
+  work_floor = before[walked[walked.size - 1]]
+  for after in rearrangements(before) {
+    is_same = walked.all(floor => after.get(floor)?.lower_ascii() == before[floor].lower_ascii())
+    for floor, name in after {
+      screen = screen_after("\t{page_down.repeat(4)}{page_up.repeat(floor)}", tower(after))
+      expect screen.lines()[1].contains(name)
+      expect map_row(screen, 1).contains("W") == (is_same and name.equals_no_case_ascii(work_floor))
+      expect screen.contains("no longer fits") == not is_same
+      expect screen.contains("Its work was saved as {work_floor}, column 1, row 1.") == not is_same
+    }
   }
 }
 
@@ -611,7 +633,7 @@ test "a save that shares days lists each of the routes, and y replaces them all"
 test "a list of routes to replace that's too long for the screen can be scrolled" {
   put_on_disk(List.filled_by(12, at => pavers("e", "2027-03-{at + 10}")))
   expect paving_on(1, "jsPavers\r").contains("Replace these 12 routes?")
-  expect paving_on(1, "jsPavers\r{"\x1b[6~".repeat(3)}").contains("Works every day, 21 Mar 2027.")
+  expect paving_on(1, "jsPavers\r{page_down.repeat(3)}").contains("Works every day, 21 Mar 2027.")
   expect paving_on(1, "jsPavers\r").contains("y replace  Esc cancel")
 }
 
