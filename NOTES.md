@@ -29,6 +29,8 @@
 11. A move happens to all of its routes or to none, and changes nothing about them but their dates.
 12. After a move, the report, the chart and the crews panel show what they would after a restart.
 13. Every job in the schedule is read, or the program won't start.
+14. A `W` is only ever drawn on the floor that the route's work was saved on, wherever its floors'
+    names were recorded.
 
 ## Other rules
 - A route's working days are the dates that pass both parts of its When. With no When, that's every
@@ -90,8 +92,9 @@
   closure on its work, a trench that comes before it is named instead, and splits the blockage. A
   crew whose route fits is told of the closure on its work.
 - Enter on a blockage looks at where the route breaks, or at the work if it no longer fits.
-- Renaming a floor, or moving it up or down the list, flags the routes that touch it as "no route".
-  One in routes.json with no `floor_names` can't be checked for that, and goes by the floors' order.
+- A route in routes.json with no `floor_names` can't be checked for a floor that has been moved or
+  renamed, and goes by the floors' order. If a hand-edited one has some, but no name that can be
+  shown for its work's floor, nothing says where its work was saved.
 - The report's details don't scroll.
 - The program won't start on a file with a mistake, and says where it is. That includes a schedule
   with no jobs, a job that's off the plan or closes nothing, and stairs or a hoist with no landing

@@ -42,7 +42,9 @@ Each working day then has the shortest detour to the crew's work, or says that i
 you undo the edit or walk and save the route again. The limit is that its work can't be placed if
 that square is now a wall, open air or off the plan, if the route no longer starts at the gate, or
 if a floor that it touches has been moved or renamed. It's then "no route" on its working days,
-marked `?`, and has no blockages.
+marked `?`, and has no blockages. If it's a floor that has changed, none of the route is drawn, and
+both screens and the printed report say where its work was, as in "Its work was saved as Level 1,
+column 1, row 2." A route that no longer fits says so on its days off too.
 
 | Key | |
 |-|-|
@@ -132,6 +134,10 @@ moved or been renamed is only noticed if the route was saved with its floors' na
   If a move finds its route gone from the file, the screen takes the routes that are there, but
   that's only tested.
 
+**The map**
+- The map is given no route, detour or `W` for a route that touches a floor that has been moved or
+  renamed. Any `W` that it's given is on the selected route's last square.
+
 **The worker**
 - He takes a step exactly when it's open on that date. His walk is an unbroken line from the gate,
   and taking back a step drops just the last.
@@ -179,7 +185,9 @@ moved or been renamed is only noticed if the route was saved with its floors' na
 - That each job named for a cut-off crew's other ways breaks one that its route's blockers don't,
   and that none is named if no dates would open a way.
 - What's printed and drawn for a route that no longer fits. It's compared with the model on
-  generated sites whose stairs, hoists and walls were changed after their routes were walked.
+  generated sites whose stairs, hoists and walls were changed after their routes were walked. Each
+  floor's `W`, and the words for where the work was saved, are checked after each way of adding,
+  removing, renaming or swapping a floor of a small tower.
 - Which of several detours that are as short is chosen, and that case is ignored in a crew's name.
 - That the new list reaches the disk, and that no route is lost and no move is left half done in
   a crash, a power cut, or when several copies save, edit, move or delete at once.

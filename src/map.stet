@@ -61,14 +61,16 @@ pub fn visible(center: Int, size: Int, room: Int) -> (Int, Int) {
 fn marks_of(app: App) -> Map<Spot, Look> {
   // A crew's marks are only drawn if its floors are still those that it was walked on.
   claim every spot, look in result {
-    look == trail_look or (app.selected_outlook() is some(held)
-      and rules.is_on_same_floors(app.site.plan, held.route.floor_names, held.route.path)
-      and if look == work_look { spot == held.route.path[held.route.path.size - 1] })
+    look == trail_look
+      or (app.selected_outlook() is some(held)
+        and rules.is_on_same_floors(app.site.plan, held.route.floor_names, held.route.path)
+        and if look == work_look { spot == held.route.path[held.route.path.size - 1] })
   }
 
   var marks = Map<Spot, Look>()
   for spot in app.walk.path() { marks[spot] = trail_look }
   selected = app.selected_outlook() else return marks
+  if not selected.route.is_on_same_floors(app.site.value) { return marks }
   for spot in selected.route.path { marks[spot] = route_look }
   if selected.blockage_on(app.day)?.trouble.detour is some(detour) {
     for spot in detour.path { marks[spot] = detour_look }

@@ -11,7 +11,10 @@ pub fn write(site: Site, outlooks: [Outlook]) -> Text {
 fn section(site: Site, surveyed: Outlook) -> Text {
   var text = "{wording.route(site, surveyed.route)}\n"
   if surveyed.route.when is not none { text.add("  {wording.works(surveyed.route)}\n") }
-  if not surveyed.fits { text.add("  {wording.misfit}\n") }
+  if not surveyed.fits {
+    for sentence in wording.misfit_in_full(site, surveyed.route) { text.add("  {sentence}\n") }
+  }
+
   if wording.no_blockages(site, surveyed) is some(reason) { text.add("  {reason}\n") }
   for blocked in surveyed.blockages {
     weeks = wording.weeks(site, blocked.first, blocked.last)

@@ -1,3 +1,4 @@
+import ./grid { Spot }
 import ./route { Route }
 import ./samples {
   block, block_floors, core_stair, goods_hoist, hired_hoist, lasting_stair, moved_hoist, pavers,
@@ -188,7 +189,16 @@ test "a route whose floor has been renamed has no blockages either" {
   saved = route_of(site_of(block_floors, jobs), "eeuw", has_cart: each(false, true))
   renamed = jobs.map(line => line.replace("Level 1", "First"))
   site = site_of(block_floors.replace("Level 1", "First"), renamed.map(line => line[..]))
-  expect write(site, outlook.survey(site, [saved])).ends_with(": 4 steps\n{misfit}")
+  expect write(site, outlook.survey(site, [saved]))
+    .ends_with(": 4 steps\n{misfit}  Its work was saved as Level 1, column 2, row 1.\n")
+}
+
+test "a hand-edited route's work is named whatever its numbers, if its floor has a name" {
+  far = Route { ..pavers("", ""), path: [Spot { floor: 1, row: Int.max_value(), column: -1 }] }
+  expect report_on(Route { ..far, floor_names: ["Ground", "Loft"] })
+    .ends_with("  Its work was saved as Loft, column 0, row 9223372036854775808.\n")
+  floor_names: List<Text> = each(["Ground"], ["Ground", "\x1b[2J"])
+  expect report_on(Route { ..far, floor_names }).ends_with(misfit)
 }
 
 fn report_on(saved: Route, site: Site = paving()) -> Text {

@@ -57,7 +57,10 @@ fn blockage_table(site: Site, selected: Outlook, row: Size) -> Size {
   var chosen = row
   ui.panel(wording.route(site, selected.route), height: :fill, () => {
     if selected.route.when is not none { ui.text(wording.works(selected.route)) }
-    if not selected.fits { ui.text(wording.misfit, style: bad) }
+    if not selected.fits {
+      ui.text(wording.misfit_in_full(site, selected.route).join("\n"), style: bad)
+    }
+
     if wording.no_blockages(site, selected) is some(reason) {
       ui.text(reason, style: if reason == wording.never_worked { faint } else { good })
     }

@@ -39,14 +39,19 @@ pub spec fn is_worked(route: Route, day: Int) -> Bool {
 
 pub fn Route.work(self) -> Spot { @path[@path.size - 1] }
 
+// Says whether no floor that the route touches has been moved or renamed, as far as can be told.
+pub fn Route.is_on_same_floors(self, site: Site) -> Bool {
+  claim result == rules.is_on_same_floors(site.plan, @floor_names, @path)
+
+  @floor_names.is_empty() or @path.all(spot => site.plan.is_named_as_in(@floor_names, spot.floor))
+}
+
 // Says whether the route's last square is still the crew's work. The site's files may have been
 // edited since it was saved, to wall that up, to move the gate or to add a floor below it.
 pub fn Route.is_placed(self, site: Site) -> Bool {
   claim result == rules.can_place_work(site.plan, @floor_names, @path)
 
-  (@floor_names.is_empty() or @path.all(spot => site.plan.is_named_as_in(@floor_names, spot.floor)))
-    and @path[0] == site.plan.gate
-    and site.plan.is_ground(@work())
+  @is_on_same_floors(site) and @path[0] == site.plan.gate and site.plan.is_ground(@work())
 }
 
 // Says whether only dates can stop the crew. That's so when a route is saved, but a wall may have

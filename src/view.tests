@@ -491,11 +491,12 @@ test "on a day off, the selected route is drawn without a detour" {
   expect not screen.contains("2 *") and not screen.contains("Blocked by")
 }
 
-test "a route whose work can't be placed is only flagged on its working days" {
+test "a route whose work can't be placed is only \"no route\" on its working days" {
   put_on_disk([pavers("eee", "2027-03-08")])
   expect status_of("Pavers", paving_on(8)) == "no route"
     and status_of("Pavers", paving_on(9)) == "off"
   expect paving_on(9, "\t").contains("Not worked on this date.")
+    and paving_on(9, "\t").contains(wording.misfit)
   expect chart_row("Pavers", paving_on(1, "r")) == " ?  "
 }
 

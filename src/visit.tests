@@ -182,6 +182,8 @@ fn Visit.select(edit self, at: Int) -> Crew? {
   @press(escape)
   @press("\t".repeat(at + 1))
   expect @screen.contains("Not worked on this date.") == not crew.shift.has(@day)
+  expect @screen.contains("no longer fits") == not @world.fits(crew.has_cart, crew.path)
+  expect not @screen.contains("Its work was saved as")
   expect @screen.contains("Shortest detour: ") == (crew.severity(@world, @day) == 2)
   crew
 }

@@ -3,6 +3,7 @@ import ./calendar
 import ./detour { Detour }
 import ./grid { Move, Spot }
 import ./job { Day, Job }
+import ./mistake
 import ./outlook { Blockage, Outlook }
 import ./roster { MoveRefusal }
 import ./route { Route }
@@ -32,8 +33,11 @@ pub fn load(has_cart: Bool) -> Str {
   if has_cart { "with a cart" } else { "on foot" }
 }
 
-pub fn place(site: Site, spot: Spot) -> Text {
-  "{site.plan.floor_names[spot.floor]}, column {spot.column + 1}, row {spot.row + 1}"
+pub fn place(site: Site, spot: Spot) -> Text { place_on(site.plan.floor_names[spot.floor], spot) }
+
+// A square in a hand-edited routes.json may have any numbers.
+fn place_on(floor: Str, spot: Spot) -> Text {
+  "{floor}, column {i128(spot.column) + 1}, row {i128(spot.row) + 1}"
 }
 
 // Work that can't be placed may be on a floor that's gone, so it isn't named.
@@ -94,6 +98,19 @@ pub fn weeks(site: Site, first: Day, last: Day) -> Text {
 pub fn part(start: Int, end: Int, count: Int) -> Text { "{start + 1}–{end} of {count}" }
 
 pub const misfit = "The route no longer fits the site, on any date. Walk it and save it again."
+
+// Says that the route no longer fits. If its floors have changed, the map can't show its work, so
+// this names that too, unless a hand-edited file has no name for the floor.
+pub fn misfit_in_full(site: Site, saved: Route) -> List<Text> {
+  work = saved.work()
+  if not saved.is_on_same_floors(site)
+      and saved.floor_names.get(work.floor) is some(floor)
+      and mistake.is_name(floor) {
+    return [misfit, "Its work was saved as {place_on(floor, work)}."]
+  }
+
+  [misfit]
+}
 
 pub const never_blocked = "The route is clear on every day of the schedule."
 
