@@ -779,7 +779,10 @@ type Running { app: App, session: ui.Session }
 
 fn start_with(routes: [Route]) -> Running {
   for saved in routes { _ = folder.save_route(".", saved, []) }
-  Running { app: App.new(paving(), folder.load_routes(".")), session: ui.Session.new((80, 24)) }
+  io.save("floors.txt", samples.paving_floors)
+  io.save("schedule.csv", samples.schedule_of(samples.paving_jobs))
+  app = App.new(folder.load_site("."), folder.load_routes("."))
+  Running { app, session: ui.Session.new((80, 24)) }
 }
 
 fn Running.press(edit self, keys: Str) -> Text {
@@ -911,6 +914,30 @@ test "of two routes that are the same in a hand-edited file, the second can be m
   expect paving_on(1, "\t>").contains("they would have two routes on Mon 8 Mar 2027.")
   expect paving_on(1, "\t\t>").contains("Moved 1 route ")
   expect saved_whens() == ["2027-03-01", "2027-03-08"]
+}
+
+const changed_files = "The site's files have changed. Restart to read them."
+
+test "while the schedule has a new job, both screens say so, a move is refused and a save isn't" {
+  var program = start_with([])
+  _ = program.press("llsTilers\t2027-03-08.. Mon..Fri\r")
+  (schedule, routes) = (io.read_text("schedule.csv"), io.read("routes.json"))
+  io.save("schedule.csv", "{schedule}New,trench,2027-03-22,2027-03-26,Ground,3,1\n")
+  screen = program.press(">")
+  expect screen.contains("Not moved: the site's files have changed.")
+  expect io.read("routes.json") == routes and screen.contains(changed_files)
+  for keys in ["r", "r", "nj"] { expect program.press(keys).contains(changed_files) }
+  expect program.press("sLabourers\r").contains("Saved the route for Labourers.")
+
+  io.save("schedule.csv", schedule)
+  expect program.press("]").contains(changed_files)
+  expect not program.press("r").contains(changed_files)
+  expect program.press("{left}>").contains("Moved 1 route for Tilers")
+  expect saved_whens() == ["2027-03-15.. Mon..Fri", ""]
+
+  io.remove("floors.txt")
+  expect not program.press("r").contains(changed_files)
+  expect program.press("r").contains(changed_files)
 }
 
 test "no route moves while a dialog is open" {
