@@ -228,7 +228,7 @@ pub fn World.fits(self, has_cart: Bool, path: [Place]) -> Bool {
   }
 }
 
-fn World.floors_text(self) -> Text {
+pub fn World.floors_text(self) -> Text {
   var text = ""
   for z in 0..floor_count {
     text.add("floor F{z}\n")
@@ -248,9 +248,12 @@ fn Task.line(self, id: Int) -> Text {
   "T{id},{@kind},{@first},{@last},F{@low.2}..F{@high.2},{@low.0}..{@high.0},{@low.1}..{@high.1}"
 }
 
+fn World.job_lines(self) -> List<Text> { List.filled_by(@tasks.size, id => @tasks[id].line(id)) }
+
+pub fn World.schedule_text(self) -> Text { samples.schedule_of(@job_lines().map(line => line[..])) }
+
 pub fn World.site(self) -> Site {
-  lines = List.filled_by(@tasks.size, id => @tasks[id].line(id))
-  samples.site_of(@floors_text(), lines.map(line => line[..]))
+  samples.site_of(@floors_text(), @job_lines().map(line => line[..]))
 }
 
 // Wanders wherever some date would allow, and returns the moves and the places.

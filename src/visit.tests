@@ -1,5 +1,6 @@
 // Types generated keys on generated sites, and after each compares the screen and the disk with the
 // model. This covers what lies between the proofs and the user: the keys and the drawing.
+import io
 import random
 import system { FakeDisk }
 import extra/term_ui as ui
@@ -79,8 +80,10 @@ type Visit {
   has_cart: Bool = false,
   path: List<Place> = [gate],
   step_days: List<Int> = [],
-  saved: List<Crew> = [],  // The routes on the disk.
-  shown: List<Crew> = [],  // The routes that were there when this copy last wrote to it.
+  saved: List<Crew> = [],         // The routes on the disk.
+  shown: List<Crew> = [],         // The routes that were there when this copy last wrote to it.
+  edited_files: List<Text> = [],  // The site's files that aren't as they were at the start.
+  is_warned: Bool = false,        // There were some when the program last had to look.
 }
 
 fn Visit.press(edit self, keys: Str) {
@@ -146,6 +149,36 @@ fn Visit.change_date(edit self, edit rng: random.Rng) {
   @day = (@day + days).clamp(@world.first_day(), @world.last_day())
 }
 
+// One of the site's files is revised, emptied, spoiled or deleted, or is written as it first was.
+fn Visit.edit_file(edit self, edit rng: random.Rng) {
+  var revised = copy @world
+  revised.revise(@path, edit rng)
+  (name, first, other) = if rng.below(2) == 0 {
+    ("floors.txt", @world.floors_text(), revised.floors_text())
+  } else {
+    ("schedule.csv", @world.schedule_text(), revised.schedule_text())
+  }
+
+  match rng.below(10) {
+    0 | 1 => io.save(file_path(name), other)
+    2 => io.save(file_path(name), ["", "{first}\n"][rng.below(2)])
+    3 => io.save(file_path(name), [u8(0xa3)])
+    4 => io.remove(file_path(name))
+    else => io.save(file_path(name), first)
+  }
+
+  @edited_files.retain(edited => edited != name)
+  if (io.read_text(file_path(name)) catch _ { "" }) != first { @edited_files.push(name) }
+}
+
+fn file_path(name: Str) -> Path { "./{name}" }
+
+fn Visit.look_at_files(edit self) { @is_warned = not @edited_files.is_empty() }
+
+fn Visit.check_warning(self) {
+  expect @screen.contains("The site's files have changed. Restart to read them.") == @is_warned
+}
+
 fn Visit.rivals(self, crew: Crew) -> List<Crew> {
   @saved.filter(other => other != crew and other.overlaps(crew))
 }
@@ -161,6 +194,7 @@ fn Visit.save(edit self, name: Str, shift: Shift, agrees: Bool) {
   @press("s")
   if @position() == gate { return }
   @press("{name}\t{shift.typed()}\r")
+  @look_at_files()
   crew = Crew { name, has_cart: @has_cart, path: @path, shift }
   count = @rivals(crew).size
   expect @screen.contains(
@@ -193,6 +227,7 @@ fn Visit.delete(edit self, at: Int, agrees: Bool) {
   @press("x")
   @press(if agrees { "y" } else { escape })
   if not agrees { return }
+  @look_at_files()
   @saved.retain(crew => crew != doomed)
   @shown = @saved
 }
@@ -201,6 +236,7 @@ fn Visit.edit_when(edit self, at: Int, shift: Shift) {
   crew = @select(at) else return
   edited = Crew { ..crew, shift }
   @press("e\x15{shift.typed()}\r")
+  @look_at_files()
   is_refused = @saved.has(crew) and @saved.any(other => other != crew and other.overlaps(edited))
   expect @screen.contains("Another of their routes is on ") == is_refused
   if is_refused { return @press(escape) }
@@ -216,6 +252,9 @@ fn Visit.move_dates(edit self, at: Int, is_later: Bool) {
     return
   }
 
+  @look_at_files()
+  expect @screen.contains("Not moved: the site's files have changed.") == @is_warned
+  if @is_warned { return }
   if not @saved.has(crew) {
     expect @screen.contains("someone has changed or deleted that route.")
     @shown = @saved
@@ -238,7 +277,7 @@ fn Visit.move_dates(edit self, at: Int, is_later: Bool) {
       + "a week {if is_later { "later" } else { "earlier" }}."
   )
   expect @app.selected_outlook()?.route == crew.plus(days).route()
-  restarted = App.new(@world.site(), folder.load_routes("."))
+  restarted = App.new(folder.load_site("."), folder.load_routes("."))
   expect @app.outlooks.value == restarted.outlooks.value
   @saved = moved
   @shown = @saved
@@ -264,6 +303,7 @@ fn Visit.row_after(self, start: Str) -> Text? {
 }
 
 fn Visit.check_site_screen(self) {
+  @check_warning()
   (x, y, z) = @position()
   load = if @has_cart { "with a cart" } else { "on foot" }
   expect @screen.contains("Worker {load}: F{z}, column {x}, row {y}, after {@step_days.size} step")
@@ -292,6 +332,8 @@ fn Visit.check_site_screen(self) {
 fn Visit.check_chart(edit self) {
   if @shown.is_empty() { return }
   @press("r")
+  @look_at_files()
+  @check_warning()
   for routes in by_crew(@shown) {
     weeks = @world.days()
       .chunks_by(day => @world.week(day))
@@ -307,8 +349,10 @@ fn Visit.check_chart(edit self) {
 // Starts the program with these crews' routes on the disk.
 fn Visit.new(world: World, crews: [Crew]) -> Visit {
   for crew in crews { _ = folder.save_route(".", crew.route(), []) }
+  io.save("floors.txt", world.floors_text())
+  io.save("schedule.csv", world.schedule_text())
   var visit = Visit {
-    app: App.new(world.site(), folder.load_routes(".")),
+    app: App.new(folder.load_site("."), folder.load_routes(".")),
     session: ui.Session.new((80, 24)),
     day: world.first_day(),
     world,
@@ -408,6 +452,29 @@ test "the screen, the chart and the saved routes match the model after each move
     visit.move_dates(rng.below(visit.shown.size), rng.below(2) == 0)
     visit.check_site_screen()
     visit.check_chart()
+    expect folder.load_routes(".") == visit.saved.map(crew => crew.route())
+  }
+}
+
+test "whatever is done to the site's files, a move shows what a restart would, or is refused" (
+  seed: Int,
+) {
+  set_time_limit(120s)
+  var rng = random.new(seed), world = model.random_world(edit rng)
+  var visit = Visit.new(world, several_routes(world, edit rng))
+  for _ in 0..12 {
+    if rng.below(2) == 0 { visit.edit_file(edit rng) }
+    at = rng.below(3)
+    match rng.below(8) {
+      0 => visit.walk(edit rng)
+      1 => visit.check_chart()
+      2 => visit.save(crew_names[at], random_shift(edit rng), rng.below(3) > 0)
+      3 => visit.edit_when(at, random_shift(edit rng))
+      4 => visit.delete(at, rng.below(3) > 0)
+      else => visit.move_dates(at, rng.below(2) == 0)
+    }
+
+    visit.check_site_screen()
     expect folder.load_routes(".") == visit.saved.map(crew => crew.route())
   }
 }
