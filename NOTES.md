@@ -81,6 +81,9 @@
 - A move is refused if a route that it moves would then share a day with another of the crew's, even
   one that it overlapped already in a hand-edited file. So is one that would take a date, or all of
   a route's working days, outside the years 0 to 9999.
+- The site's files are compared byte for byte, so even a new comment is a change. They're checked
+  at `r` even if there are no routes, and at a save, an edit or a delete even if that's then refused
+  or fails. They aren't for a name or a When that can't be read, or a move with nothing to move.
 - A move goes by routes.json as it then is, so it takes along a later route that another copy has
   saved or changed. If that copy has changed or deleted the selected route, nothing moves, and the
   routes are shown as they now are. None is then selected, so a second press moves no other route.

@@ -93,6 +93,11 @@ and 24 crews. It takes 6 once their hoist has moved, and 16 if half of them are 
 nearly the whole schedule. With a new weekday route for each crew every four weeks, it takes 3,
 and moving all of one crew's routes takes about 1.
 
+Whenever you open the report, or save, edit, move or delete a route, the program checks that
+floors.txt and schedule.csv still hold what it read. If either differs or can't be read, both
+screens say "The site's files have changed. Restart to read them.", until a later check finds them
+as they were. A move is then refused, and the rest go ahead.
+
 ## What's proved
 These hold for any site, as it was read when the program started. The proofs stop at the values that
 the screen and the report are given, and at the list of routes that's handed over to be written.
@@ -159,6 +164,8 @@ moved or been renamed is only noticed if the route was saved with its floors' na
   the same way, and changes nothing else in the list. Routes go by first date, starting with those
   that have none, and then by place in the file. The date on the screen and the walk stay as they
   were. That the same route stays selected is only tested.
+- A move is only written after a check of the site's files has just passed. That the check notices
+  any change is only tested.
 - A route is only given up after a yes in the dialog that was opened for that route, alone or with
   others. A save only replaces that crew's routes, and only those that share a day with it.
 - A route that's saved, edited or moved shares no working day with a different one of that crew's,
@@ -176,8 +183,9 @@ moved or been renamed is only noticed if the route was saved with its floors' na
   that are the same it starts from.
 - Which action each key takes, and what's drawn. After generated keys on generated sites, the
   worker, his warning, what stopped his step, the date, the map's closures, the statuses, the chart
-  and routes.json are compared with the model, while another copy saves routes too. The rest has
-  examples, including that a yes is `y`, that a dialog describes each of its routes, and that a
+  and routes.json are compared with the model, while another copy saves routes too. So is the
+  warning about the site's files, while those are edited, spoiled, deleted and put back. The rest
+  has examples, including that a yes is `y`, that a dialog describes each of its routes, and that a
   route can't end at the gate.
 - Putting blockages into dates and words. On generated sites and Whens, the printed days, weeks and
   jobs are compared with the model, and it follows each detour's directions on every working day

@@ -32,6 +32,7 @@ pub type Crew = List<Size>
 pub type App {
   pub readonly site: Frozen<Site>,
   pub readonly outlooks: Frozen<List<Outlook>>,  // One for each saved route.
+  pub readonly is_stale: Bool = false,           // The site's files had changed, when last checked.
   pub selected_route: Size? = none,
   pub screen: Screen = :site,
   pub blockage_row: Size = 0,  // The report's selected row.
@@ -259,7 +260,12 @@ fn App.select_route(edit self, at: Size) {
   @blockage_row = @outlooks.value[at].blockages.find_where(blocked => blocked.last >= @day) else 0
 }
 
-pub fn App.open_report(edit self) {
+fn App.check_files(edit self, site_folder: Path) {
+  @is_stale = not folder.still_holds(site_folder, @site.source)
+}
+
+pub fn App.open_report(edit self, site_folder: Path) {
+  @check_files(site_folder)
   if @outlooks.value.is_empty() { return @notice.add("No routes are saved yet.") }
   @select_route(@selected_route else 0)
   @screen = :report
@@ -326,6 +332,7 @@ pub fn App.save_walk(edit self, site_folder: Path, replacing: [Route]) {
     when: days,
   }
 
+  @check_files(site_folder)
   routes = folder.save_route(site_folder, walked, replacing) catch e {
     match e {
       roster.DaysTaken(taken) => @dialog = :replace_routes(roster.in_order(taken.routes))
@@ -363,6 +370,7 @@ pub fn App.save_when(edit self, site_folder: Path, saved: Route) {
 
   days = when.parse(@typed_when) catch Mistake(e) { return @notice.add(e.message) }
   edited = Route { ..saved, when: days }
+  @check_files(site_folder)
   routes = folder.set_when(site_folder, saved, days) catch e {
     @notice = match e {
       roster.DaysTaken(taken) =>
@@ -388,14 +396,26 @@ pub fn App.save_when(edit self, site_folder: Path, saved: Route) {
 pub fn App.move_dates(edit self, site_folder: Path, direction: Direction) {
   claim @day == old @day and @walk == old @walk
   claim folder.move_dates.calls.size
-    == if (old self).selected_outlook() is some(held) and held.route.days().has_date() {
-      1
-    } else {
-      0
-    }
+    == if (old self).selected_outlook() is some(held)
+        and held.route.days().has_date()
+        and not @is_stale {
+          1
+        } else {
+          0
+        }
 
   claim before folder.move_dates(_, moving, _, way) {
     (old self).selected_outlook() is some(held) and moving == held.route and way == direction
+  }
+
+  // Routes are only moved if the site's files have just been found as they were read.
+  claim before folder.move_dates(written_to, _, _, _) {
+    last folder.still_holds(written_to, old @site.source) returned true
+  }
+
+  claim every folder.still_holds(_, _) returned is_same { @is_stale == not is_same }
+  claim if (old self).selected_outlook() is some(held) and held.route.days().has_date() {
+    folder.still_holds.calls.size == 1
   }
 
   claim every folder.move_dates(_, _, _, _) returned written {
@@ -411,6 +431,11 @@ pub fn App.move_dates(edit self, site_folder: Path, direction: Direction) {
   at = @selected_route else return @notice.add("Choose a crew with Tab first.")
   saved = copy @outlooks.value[at].route
   if not saved.days().has_date() { return @notice.add("That route has no dates to move.") }
+  @check_files(site_folder)
+  if @is_stale {
+    return @notice.add("Not moved: the site's files have changed.")
+  }
+
   twins_before = @outlooks.value[..at].count(held => held.route == saved)
   (routes, moved) = folder.move_dates(site_folder, saved, twins_before, direction) catch e {
     @notice = match e {
@@ -452,6 +477,7 @@ pub fn App.delete_route(edit self, site_folder: Path, saved: Route) {
   claim every folder.delete_route(_, _) returned routes { shows(self, routes) }
   claim folder.delete_route returned _ or @outlooks.value == old @outlooks.value
 
+  @check_files(site_folder)
   routes = folder.delete_route(site_folder, saved) catch folder.FileProblem(problem) {
     return @notice.add("Not deleted: {problem.message}")
   }

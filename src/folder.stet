@@ -6,7 +6,7 @@ import ./plan { Plan }
 import ./roster { Moved, Roster }
 import ./route { Route }
 import ./schedule
-import ./site { Site }
+import ./site { Site, Source }
 import ./when { Direction, When }
 
 // How long to wait for another copy of the program to finish saving.
@@ -20,15 +20,25 @@ fn read_text(folder: Path, name: Str) -> Text {
 }
 
 pub fn load_site(folder: Path) -> Site {
-  plan = Plan.parse(read_text(folder, "floors.txt")) catch Mistake(e) {
+  floors = read_text(folder, "floors.txt")
+  plan = Plan.parse(floors) catch Mistake(e) {
     fail FileProblem { message: "floors.txt: {e.message}" }
   }
 
-  jobs = schedule.parse(read_text(folder, "schedule.csv"), plan) catch Mistake(e) {
+  job_lines = read_text(folder, "schedule.csv")
+  jobs = schedule.parse(job_lines, plan) catch Mistake(e) {
     fail FileProblem { message: "schedule.csv: {e.message}" }
   }
 
-  Site.new(plan, jobs)
+  Site.new(Source { floors, schedule: job_lines }, plan, jobs)
+}
+
+// Says whether the site's files can both be read, and still hold this.
+pub fn still_holds(folder: Path, source: Source) -> Bool {
+  (read_text(folder, "floors.txt") == source.floors
+      and read_text(folder, "schedule.csv") == source.schedule) catch FileProblem(_) {
+    false
+  }
 }
 
 pub fn load_routes(folder: Path) -> List<Route> {

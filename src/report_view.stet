@@ -36,6 +36,10 @@ pub fn show(edit app: App) {
     }
   })
 
+  if app.is_stale {
+    ui.column(padding: (1, 0), () => ui.text(wording.stale, style: warning))
+  }
+
   if app.dialog is none and not app.notice.is_empty() {
     ui.column(padding: (1, 0), () => ui.text(app.notice, style: warning))
   }

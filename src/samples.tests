@@ -5,13 +5,13 @@ import ./grid { Move, Spot }
 import ./plan { Plan }
 import ./route { Route }
 import ./schedule
-import ./site { Site }
+import ./site { Site, Source }
 import ./when
 
 // Each job is a line of schedule.csv, which may have numbers for its dates.
 pub fn site_of(floors: Str, jobs: [Str]) -> Site {
-  plan = Plan.parse(floors)
-  Site.new(plan, schedule.parse(schedule_of(jobs), plan))
+  (plan, text) = (Plan.parse(floors), schedule_of(jobs))
+  Site.new(Source { floors, schedule: text }, plan, schedule.parse(text, plan))
 }
 
 pub fn schedule_of(jobs: [Str]) -> Text {

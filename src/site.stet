@@ -8,7 +8,11 @@ import ./schedule { Jobs }
 // A job's position in `Site.jobs`.
 pub type JobId = Size
 
+// The text of floors.txt and of schedule.csv.
+pub data Source { floors: Text, schedule: Text }
+
 pub type Site {
+  pub readonly source: Source,  // What it was read from.
   pub readonly plan: Plan,
   pub readonly jobs: List<Job>,
   pub readonly first_day: Day,
@@ -36,14 +40,14 @@ spec fn lists_jobs_at(jobs: [Job], spot: Spot, ids: [JobId]) -> Bool {
     and ids.is_sorted()
 }
 
-pub fn Site.new(take plan: Plan, take jobs: Jobs) -> Site {
-  claim result.plan == plan and result.jobs == jobs
+pub fn Site.new(take source: Source, take plan: Plan, take jobs: Jobs) -> Site {
+  claim result.source == source and result.plan == plan and result.jobs == jobs
 
   first_day = (jobs.min_by(job => job.first) else panic("there's a job")).first
   last_day = (jobs.max_by(job => job.last) else panic("there's a job")).last
   squares =
     plan.tiles.map((spot, tile) => if tile is :ground { some(find_jobs(jobs, spot)) } else { none })
-  Site { plan, jobs, first_day, last_day, squares }
+  Site { source, plan, jobs, first_day, last_day, squares }
 }
 
 fn find_jobs(jobs: [Job], spot: Spot) -> List<JobId> {

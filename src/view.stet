@@ -22,7 +22,7 @@ pub fn show(edit app: App, site_folder: Path) {
   })
 
   match app.screen {
-    :site => site_screen(edit app)
+    :site => site_screen(edit app, site_folder)
     :report => report_view.show(edit app)
   }
 
@@ -33,7 +33,7 @@ pub fn show(edit app: App, site_folder: Path) {
   dialogs.show(edit app, site_folder)
 }
 
-fn site_screen(edit app: App) {
+fn site_screen(edit app: App, site_folder: Path) {
   date_line(app)
   ui.row(height: :fill, () => {
     ui.panel(app.site.plan.floor_names[app.camera.floor], width: :fill, () => {
@@ -54,7 +54,7 @@ fn site_screen(edit app: App) {
   )
   walk_keys(edit app)
   date_keys(edit app)
-  crew_keys(edit app)
+  crew_keys(edit app, site_folder)
   camera_keys(edit app)
 }
 
@@ -147,6 +147,7 @@ fn status_lines(app: App) {
   )
 
   var messages = List<Text>()
+  if app.is_stale { messages.push(wording.stale) }
   if app.danger() is some(danger) { messages.push(danger) }
   if app.dialog is none and not app.notice.is_empty() { messages.push(app.notice) }
 
@@ -175,9 +176,9 @@ fn date_keys(edit app: App) {
   if ui.is_pressed(:char('g')) { app.open(:go_to_date) }
 }
 
-fn crew_keys(edit app: App) {
+fn crew_keys(edit app: App, site_folder: Path) {
   if ui.is_pressed(:char('s')) { app.ask_to_save() }
-  if ui.is_pressed(:char('r')) { app.open_report() }
+  if ui.is_pressed(:char('r')) { app.open_report(site_folder) }
   if ui.is_pressed(:char('e')) { app.ask_for_when() }
   if ui.is_pressed(:char('x')) { app.ask_to_delete() }
   if ui.is_pressed(:tab) { app.select_next_route(1) }

@@ -22,9 +22,16 @@ fn render(edit session: ui.Session, edit app: App) -> Text {
   session.render((edit provider) => with ui.View = edit provider { show(edit app, ".") }).text()
 }
 
+// Puts the site's files on the disk, however full that is, and starts the program on them.
+fn app_on(site: Site, routes: [Route]) -> App {
+  Fs.files["floors.txt"] = copy site.source.floors.bytes
+  Fs.files["schedule.csv"] = copy site.source.schedule.bytes
+  App.new(site, routes)
+}
+
 // Starts the program with the routes that are on the disk, types the keys and returns the screen.
 fn screen_after(keys: Str, site: Site = yard()) -> Text {
-  var app = App.new(site, folder.load_routes(".")), session = ui.Session.new((80, 24))
+  var app = app_on(site, folder.load_routes(".")), session = ui.Session.new((80, 24))
   session.send_keys(keys, uses_alt: false)
   render(edit session, edit app)
 }
@@ -53,7 +60,7 @@ test "column 150 isn't numbered 15" {
 }
 
 test "each number on the ruler is that of the column below it, wherever the worker is" {
-  var app = App.new(long_yard(), []), session = ui.Session.new((each(80, 81), 8))
+  var app = app_on(long_yard(), []), session = ui.Session.new((each(80, 81), 8))
   for column in 2..=150 {
     session.send_keys("l")
     screen = render(edit session, edit app)
@@ -140,7 +147,7 @@ test "he can't take a cart after going over stairs, until those steps are taken 
 
 test "no key that changes the date moves the worker" (choices: List<u8>) {
   set_time_limit(120s)
-  var app = App.new(yard(), []), session = ui.Session.new((80, 24))
+  var app = app_on(yard(), []), session = ui.Session.new((80, 24))
   session.send_keys("ll")
   _ = render(edit session, edit app)
   before = app.walk
@@ -356,7 +363,7 @@ test "the chart marks each week of the selected blockage" {
   site = site_of("floor Yard\nG.", [
     "Early,crane,0,0,Yard,1,1", "Drain,trench,10,11,Yard,2,1", "Late,crane,20,20,Yard,1,1",
   ])
-  var app = App.new(site, [route_of(site, "e")]), session = ui.Session.new((80, 24))
+  var app = app_on(site, [route_of(site, "e")]), session = ui.Session.new((80, 24))
   session.send_keys("r{down}")
   frame = session.render((edit provider) => with ui.View = edit provider { show(edit app, ".") })
   expect status_of("Fitters", frame.text()) == "XXXX XXXX XXXX XXXX"
@@ -584,7 +591,7 @@ test "Tab and the report's left and right take each route in turn, a crew's by t
 
 test "the row that's marked is that of the selected route's crew" {
   routes = [on_ground(), upstairs(), pavers("s", "", crew: "Roofers")]
-  var app = App.new(paving(), routes), session = ui.Session.new((80, 24))
+  var app = app_on(paving(), routes), session = ui.Session.new((80, 24))
   session.send_keys(each("\t\t", "r{right}"))
   frame = session.render((edit provider) => with ui.View = edit provider { show(edit app, ".") })
   expect ui.highlighted_text(frame).contains("Pavers")
@@ -745,7 +752,7 @@ test "an e that can't be written says so, and keeps the dialog open" {
 }
 
 test "an e doesn't bring back a route that another copy has deleted" {
-  var app = App.new(paving(), [on_ground()]), session = ui.Session.new((80, 24))
+  var app = app_on(paving(), [on_ground()]), session = ui.Session.new((80, 24))
   left_on_disk: List<Route> = each([], [upstairs()])
   put_on_disk(left_on_disk)
   session.send_keys("re{erase}Sun\r", uses_alt: false)
@@ -779,10 +786,7 @@ type Running { app: App, session: ui.Session }
 
 fn start_with(routes: [Route]) -> Running {
   for saved in routes { _ = folder.save_route(".", saved, []) }
-  io.save("floors.txt", samples.paving_floors)
-  io.save("schedule.csv", samples.schedule_of(samples.paving_jobs))
-  app = App.new(folder.load_site("."), folder.load_routes("."))
-  Running { app, session: ui.Session.new((80, 24)) }
+  Running { app: app_on(paving(), folder.load_routes(".")), session: ui.Session.new((80, 24)) }
 }
 
 fn Running.press(edit self, keys: Str) -> Text {
@@ -940,6 +944,19 @@ test "while the schedule has a new job, both screens say so, a move is refused a
   expect program.press("r").contains(changed_files)
 }
 
+test "a file that may not be opened counts as changed, and the warning hides no other" {
+  var program = start_with(four_routes())
+  Fs.denied = [each("floors.txt", "schedule.csv")]
+  screen = program.press("l]]]\t>")
+  for line in [changed_files, "He's standing in Drain", "Not moved: the site's files"] {
+    expect screen.contains(line)
+  }
+
+  expect folder.load_routes(".") == four_routes()
+  Fs.denied = []
+  expect not program.press(">").contains(changed_files) and folder.load_routes(".") != four_routes()
+}
+
 test "no route moves while a dialog is open" {
   var program = start_with(four_routes())
   _ = program.press("l\t{each("?", "e", "x", "s", "g")}>>{escape}")
@@ -958,7 +975,7 @@ test "no keys make it panic, on a screen of any size" (choices: List<u8>, column
   set_time_limit(120s)
   walled = route_of(yard(), "esuu", crew: "Walled")
   diverted = route_of(yard(), "eu", crew: "Diverted")
-  var app = App.new(
+  var app = app_on(
     yard(),
     folder.save_route(".", route_of(yard(), "eeeu", has_cart: true), []) + [walled, diverted],
   )
@@ -1004,7 +1021,7 @@ test "every crew and week is drawn, or a heading says which of them are" {
   (crew_count, week_count) = (each(1, 5, 6, 8, 9, 20), each(1, 61, 62, 150))
   site = site_of("floor Yard\nG..", ["Drain,trench,4,{3 + 7 * week_count},Yard,3,1"])
   routes = List.filled_by(crew_count, at => route_of(site, "e", crew: "Crew {at + 1}"))
-  var app = App.new(site, routes), session = ui.Session.new(each((80, 24), (101, 31)))
+  var app = app_on(site, routes), session = ui.Session.new(each((80, 24), (101, 31)))
   session.send_keys(each("", "\x1b[Zg{time.Date.from_day_number(site.last_day)}\r"))
   screen = render(edit session, edit app)
   listed = crews_listed(screen, "clear")

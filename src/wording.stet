@@ -97,6 +97,8 @@ pub fn weeks(site: Site, first: Day, last: Day) -> Text {
 // Says which items `start..end` are, as in "1–5 of 12".
 pub fn part(start: Int, end: Int, count: Int) -> Text { "{start + 1}–{end} of {count}" }
 
+pub const stale = "The site's files have changed. Restart to read them."
+
 pub const misfit = "The route no longer fits the site, on any date. Walk it and save it again."
 
 // Says that the route no longer fits. If its floors have changed, the map can't show its work, so
