@@ -894,6 +894,29 @@ test "a route stays selected when < takes it past another, which then moves with
   expect saved_whens() == ["2027-03-01", "2027-02-23"]
 }
 
+fn weekdays_and_saturday() -> List<Route> {
+  [pavers("e", "2027-03-08..2027-03-26 Mon..Fri"), pavers("s", "2027-03-13")]
+}
+
+test "> undoes a < that took a route past another, unless she has selected it afresh" {
+  var program = start_with(weekdays_and_saturday())
+  before = io.read("routes.json")
+  expect program.press("\t\t<").contains("Moved 1 route ")
+  expect program.press("r>").contains("Moved 1 route ") and io.read("routes.json") == before
+  expect program.press("<r{escape}\t>").contains("Moved 2 routes ")
+  expect saved_whens() == ["2027-03-15..2027-04-02 Mon..Fri", "2027-03-13"]
+}
+
+test "> undoes a <, even after a second < was refused" {
+  whens = ["2027-03-08..2027-03-12", "2027-03-13", "2027-03-22"]
+  var program = start_with(whens[..].map(days => pavers("e", days)))
+  before = io.read("routes.json")
+  expect program.press("\t\t<").contains("Moved 2 routes ")
+  expect saved_whens() == ["2027-03-08..2027-03-12", "2027-03-06", "2027-03-15"]
+  expect program.press("<").contains("they would have two routes on Mon 8 Mar 2027.")
+  expect program.press(">").contains("Moved 2 routes ") and io.read("routes.json") == before
+}
+
 test "a move takes along a later route that another copy has saved" {
   var program = start_with(four_routes())
   _ = folder.save_route(".", pavers("s", "2027-03-15"), [])
