@@ -1,0 +1,50 @@
+// These tests draw no screen, so they can try many more moves than those that do.
+import io
+import json
+import random
+import system { FakeDisk }
+import ./model
+import ./roster { Roster }
+import ./samples
+
+with Fs, Disk, FileInfo, FileControl = FakeDisk.new()
+
+// Most are for one day of the week, and start close together, so that a move takes one past
+// another. Some overlap, as in a hand-edited file.
+fn crowded_routes(edit rng: random.Rng) -> List<Route> {
+  List.filled_by(2 + rng.below(5), at => {
+    first = rng.below(12)
+    shift = if rng.below(5) == 0 {
+      model.random_shift(edit rng)
+    } else {
+      model.Shift { first, last: first + 6 + rng.below(9), weekdays: [at] }
+    }
+
+    samples.pavers("e", shift.typed(), crew: ["Pavers", "PAVERS", "Tilers"][rng.below(3)])
+  })
+}
+
+fn start(routes: [Route]) -> App {
+  io.save("floors.txt", samples.paving_floors)
+  io.save("schedule.csv", samples.schedule_of(samples.paving_jobs))
+  io.save("routes.json", json.encode(Roster { routes }))
+  App.new(folder.load_site("."), routes)
+}
+
+// Returns false if the press was refused.
+fn App.press(edit self, direction: Direction) -> Bool {
+  @notice.clear()
+  @move_dates(".", direction)
+  @notice.starts_with("Moved ")
+}
+
+test "a < and a > that both succeed leave every route as it was, in either order" (seed: Int) {
+  var rng = random.new(seed), app = start(crowded_routes(edit rng))
+  for _ in 0..4 {
+    // She may come to them from another route, or from another move.
+    (there, back) = [(Direction.earlier, Direction.later), (:later, :earlier)][rng.below(2)]
+    if rng.below(3) > 0 { app.select_next_route(1) } else { _ = app.press(back) }
+    before = folder.load_routes(".")
+    if app.press(there) and app.press(back) { expect folder.load_routes(".") == before }
+  }
+}
