@@ -1,10 +1,6 @@
 # Notes
 
 ## Open questions
-- **Should a second `<` move just the routes that the first did?** A `<` can take a route past an
-  earlier one on other weekdays. That one then comes after it under Tab, so the next `<` or `>`
-  moves it too, as the ticket's words have it. The message's count shows this, but `>` then doesn't
-  undo the `<`.
 - **Should a quote that takes in a misspelt job be refused too?** A cell is known to hold a job by
   its kind, as the ticket has it. So if the only kind in it is misspelt, as `trnech`, it's read as a
   note, though that line would stop the program if it stood alone.
@@ -31,6 +27,8 @@
 13. Every job in the schedule is read, or the program won't start.
 14. A `W` is only ever drawn on the floor that the route's work was saved on, wherever its floors'
     names were recorded.
+15. With nothing done between them, a `<` and a `>` that both succeed leave every route as it was,
+    in either order.
 
 ## Other rules
 - A route's working days are the dates that pass both parts of its When. With no When, that's every
@@ -75,9 +73,11 @@
   editing, nothing is changed, and the routes are shown as they now are.
 - An `e` or a move that's refused for sharing days with a route names the first shared date from the
   start of the schedule, or else the last one before it.
-- `>` and `<` move each date in the selected route's When by seven days, and in those of its crew's
-  routes that come after it under Tab. Each keeps its place in the file. A route with no date never
-  moves, and if it's the selected one, nothing does.
+- `>` and `<` move each date in a route's When by seven days, and it keeps its place in the file. A
+  route with no date never moves, and if it's the selected one, nothing does.
+- Further presses keep to the same routes after a save, an edit or a delete that's canceled, refused
+  or fails. Another copy's change is noticed when a press reads routes.json, so one that has been
+  undone by then doesn't count.
 - A move is refused if a route that it moves would then share a day with another of the crew's, even
   one that it overlapped already in a hand-edited file. So is one that would take a date, or all of
   a route's working days, outside the years 0 to 9999.

@@ -37,6 +37,11 @@ When a crew slips, `>` moves the selected route's dates a week later, with those
 routes that come after it under Tab. `<` moves them a week earlier. It's saved at once, and a route
 with no date stays as it is. If the crew would then have two routes on one day, nothing moves.
 
+Once a press has moved some routes, further presses of either key move just those, so `>` undoes `<`
+even if that took a route past another. That lasts until you select another route or none, or save,
+edit or delete one, or another copy of the program changes that crew's routes. A refused press, a
+change of date or a change of screen doesn't end it.
+
 If you move a hoist, strike off a stair or draw a wall across a route, the route no longer fits.
 Each working day then has the shortest detour to the crew's work, or says that it's cut off, until
 you undo the edit or walk and save the route again. The limit is that its work can't be placed if

@@ -7,7 +7,7 @@ import ./grid { Move, Spot }
 import ./job { Day }
 import ./mistake { Mistake }
 import ./outlook { Blockage, Outlook, Status }
-import ./roster
+import ./roster { Moved }
 import ./route { Route }
 import ./rules
 import ./site { Site }
@@ -33,7 +33,9 @@ pub type App {
   pub readonly site: Frozen<Site>,
   pub readonly outlooks: Frozen<List<Outlook>>,  // One for each saved route.
   pub readonly is_stale: Bool = false,           // The site's files had changed, when last checked.
-  pub selected_route: Size? = none,
+  pub readonly selected_route: Size? = none,
+  // While its route stays selected, the next move takes the same routes.
+  pub readonly last_move: Frozen<Moved>? = none,
   pub screen: Screen = :site,
   pub blockage_row: Size = 0,  // The report's selected row.
   pub readonly day: Day,
@@ -256,8 +258,14 @@ pub fn App.select_next_route(edit self, step: Int) {
 
 // The report starts at the route's first blockage that isn't over yet.
 fn App.select_route(edit self, at: Size) {
+  if @selected_route != at { @last_move = none }
   @selected_route = at
   @blockage_row = @outlooks.value[at].blockages.find_where(blocked => blocked.last >= @day) else 0
+}
+
+pub fn App.select_none(edit self) {
+  @selected_route = none
+  @last_move = none
 }
 
 fn App.check_files(edit self, site_folder: Path) {
@@ -393,6 +401,7 @@ pub fn App.save_when(edit self, site_folder: Path, saved: Route) {
 }
 
 // Moves the selected route's dates by a week, with those of its crew's routes that come after it.
+// Further presses move the same routes, even once they've passed another.
 pub fn App.move_dates(edit self, site_folder: Path, direction: Direction) {
   claim @day == old @day and @walk == old @walk
   claim folder.move_dates.calls.size
@@ -404,12 +413,15 @@ pub fn App.move_dates(edit self, site_folder: Path, direction: Direction) {
           0
         }
 
-  claim before folder.move_dates(_, moving, _, way) {
-    (old self).selected_outlook() is some(held) and moving == held.route and way == direction
+  claim before folder.move_dates(_, moving, _, way, previous) {
+    (old self).selected_outlook() is some(held)
+      and moving == held.route
+      and way == direction
+      and previous == (old @last_move)?.value
   }
 
   // Routes are only moved if the site's files have just been found as they were read.
-  claim before folder.move_dates(written_to, _, _, _) {
+  claim before folder.move_dates(written_to, _, _, _, _) {
     last folder.still_holds(written_to, old @site.source) returned true
   }
 
@@ -418,12 +430,15 @@ pub fn App.move_dates(edit self, site_folder: Path, direction: Direction) {
     folder.still_holds.calls.size == 1
   }
 
-  claim every folder.move_dates(_, _, _, _) returned written {
-    shows(self, written.0) and @selected_outlook() is some(held) and held.route == written.1.route
+  claim every folder.move_dates(_, _, _, _, _) returned written {
+    shows(self, written.0)
+      and @selected_outlook() is some(held)
+      and held.route == written.1.route
+      and @last_move?.value == written.1
   }
 
   claim folder.move_dates returned _
-    or (any folder.move_dates(_, _, _, _) failed roster.MoveRefusal.lost(left) {
+    or (any folder.move_dates(_, _, _, _, _) failed roster.MoveRefusal.lost(left) {
       shows(self, left)
     })
     or @outlooks.value == old @outlooks.value
@@ -437,7 +452,13 @@ pub fn App.move_dates(edit self, site_folder: Path, direction: Direction) {
   }
 
   twins_before = @outlooks.value[..at].count(held => held.route == saved)
-  (routes, moved) = folder.move_dates(site_folder, saved, twins_before, direction) catch e {
+  (routes, moved) = folder.move_dates(
+    site_folder,
+    saved,
+    twins_before,
+    direction,
+    @last_move?.value,
+  ) catch e {
     @notice = match e {
       roster.MoveRefusal(refusal) => wording.not_moved(@site.value, refusal)
       folder.FileProblem(problem) => "Not saved: {problem.message}"
@@ -449,13 +470,23 @@ pub fn App.move_dates(edit self, site_folder: Path, direction: Direction) {
       if left.is_empty() { @screen = :site }
     }
 
+    @check_last_move(site_folder)
     return
   }
 
   @set_routes(routes)
   @select_route(@position_of(moved.route) else panic("it was just saved"))
-  count = moved.count.with_noun("route", "routes")
+  count = moved.group.size.with_noun("route", "routes")
   @notice = "Moved {count} for {saved.crew} a week {direction.name}."
+  @last_move = Frozen.of(moved)
+}
+
+// A refusal doesn't part the last move's routes, but another copy's change that led to it does,
+// even if that's later undone. A file that can't be read shows no change.
+fn App.check_last_move(edit self, site_folder: Path) {
+  moved = @last_move else return
+  routes = folder.load_routes(site_folder) catch folder.FileProblem(_) { return }
+  if not moved.value.is_current(routes) { @last_move = none }
 }
 
 fn App.position_of(self, saved: Route) -> Size? {
@@ -505,7 +536,7 @@ fn App.set_routes(edit self, routes: [Route]) {
     surveyed.first_where(seen => seen.route == it) else panic("each route has been surveyed")
   }))
 
-  @selected_route = none
+  @select_none()
 }
 
 // Moves the camera, which stops at the edges of the plan.

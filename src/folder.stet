@@ -104,18 +104,20 @@ pub fn move_dates(
   route: Route,
   twins_before: Size,
   direction: Direction,
+  previous: Moved? = none,
 ) -> (List<Route>, Moved) {
   claim before encode(now) {
     last decode returned was
       and (any from in 0..was.routes.size {
-        was.routes[from] == route and roster.is_move(was.routes, now.routes, from, direction)
+        was.routes[from] == route
+          and roster.is_move(was.routes, now.routes, from, direction, previous)
       })
       and if roster.has_no_overlap(was.routes) { roster.has_no_overlap(now.routes) }
   }
 
   claim if succeeds { last encode(now) returned _ and result.0 == now.routes }
 
-  change_roster(folder, (edit saved) => saved.move_dates(route, twins_before, direction))
+  change_roster(folder, (edit saved) => saved.move_dates(route, twins_before, direction, previous))
 }
 
 spec fn keeps_all_but(was: Roster, now: Roster, given_up: [Route]) -> Bool {

@@ -113,27 +113,56 @@ pub fn Roster.set_when(edit self, route: Route, days: When?) {
   @routes[at] = changed
 }
 
-// The route that was asked to move, as it now is, and how many moved in all.
-pub data Moved { route: Route, count: Size }
+// What a move left, so that the next one can take the same routes.
+pub data Moved {
+  route: Route,              // The one that was asked to move.
+  group: List<Route>,        // All that moved. They overlap no route, so none has a twin.
+  crew_routes: List<Route>,  // All of that crew's, in the order of the file.
+}
+
+// Says whether the crew's routes are still as this move left them.
+pub fn Moved.is_current(self, routes: [Route]) -> Bool {
+  claim result == has_crew_routes(self, routes)
+
+  routes_of_crew(routes, @route) == @crew_routes
+}
+
+spec fn has_crew_routes(moved: Moved, routes: [Route]) -> Bool {
+  moved.crew_routes == routes.filter(saved => share_crew(saved, moved.route))
+}
+
+fn routes_of_crew(routes: [Route], route: Route) -> List<Route> {
+  claim result == routes.filter(saved => share_crew(saved, route))
+
+  routes.filter(saved => saved.is_for(route.crew))
+}
 
 pub type MoveRefusal =
   | lost(List<Route>)  // Another copy has changed or deleted the route, and left these.
   | off_calendar
   | clash(Route, Route)  // These two would overlap.
 
-// Moves a route's dates, and those of its crew's routes that are shown after it. A hand-edited file
-// may have the very same route more than once, and `twins_before` of those come before this one.
+// Moves a route's dates, and those of its crew's routes that are shown after it. But if it was
+// in the `previous` move, and the crew's routes haven't changed since, just those move again.
+//
+// A hand-edited file may have the very same route more than once, and `twins_before` of those come
+// before this one.
 pub fn Roster.move_dates(
   edit self,
   route: Route,
   twins_before: Size,
   direction: Direction,
+  previous: Moved? = none,
 ) -> Moved {
   claim if succeeds {
     any from in 0..@routes.size {
       old @routes[from] == route
-        and is_move(old @routes, @routes, from, direction)
+        and is_move(old @routes, @routes, from, direction, previous)
         and result.route == @routes[from]
+        and has_crew_routes(result, @routes)
+        and every at, saved in @routes {
+          result.group.has(saved) == goes_with(old @routes, from, previous, at)
+        }
     }
   } else {
     self == old self
@@ -146,7 +175,7 @@ pub fn Roster.move_dates(
   positions: List<Size> = List.filled_by(@routes.size, at => at)
   from = positions.filter(at => @routes[at] == route).get(twins_before)
     else fail MoveRefusal.lost(@routes)
-  moving = positions.filter(at => moves_with(@routes, from, at))
+  moving = find_moving(@routes, from, previous)
 
   // They all move before any is checked, since one may be taking the days that the next gives up.
   var moved = @routes
@@ -171,15 +200,25 @@ pub fn Roster.move_dates(
     }
   }
 
-  prove is_move(@routes, moved, from, direction)
+  prove is_move(@routes, moved, from, direction, previous)
   @routes = moved
-  Moved { route: @routes[from], count: moving.size }
+  Moved {
+    route: @routes[from],
+    group: moving.map(at => @routes[at]),
+    crew_routes: routes_of_crew(@routes, @routes[from]),
+  }
 }
 
 // Just the route at `from` and those that go with it have moved, and they overlap no route.
-pub spec fn is_move(was: [Route], now: [Route], from: Int, direction: Direction) -> Bool {
+pub spec fn is_move(
+  was: [Route],
+  now: [Route],
+  from: Int,
+  direction: Direction,
+  previous: Moved?,
+) -> Bool {
   now.size == was.size and every at, saved in was {
-    if goes_with(was, from, at) {
+    if goes_with(was, from, previous, at) {
       is_moved(saved, now[at], direction)
         and every other, rival in now { other == at or not overlap(now[at], rival) }
     } else {
@@ -195,27 +234,48 @@ spec fn is_moved(was: Route, now: Route, direction: Direction) -> Bool {
     and when.is_moved(had, days, direction)
 }
 
-// It's the same crew's, it has a date, and it doesn't come before the route at `from`. One with no
-// first date comes before any that has one, and ties go by the file.
-spec fn goes_with(routes: [Route], from: Int, at: Int) -> Bool {
+// It's the same crew's, and it has a date. If the previous move still counts, it was in that.
+// Otherwise it doesn't come before the route at `from`.
+spec fn goes_with(routes: [Route], from: Int, previous: Moved?, at: Int) -> Bool {
   share_crew(routes[at], routes[from])
     and routes[at].when is some(days)
     and (days.first is not none or days.last is not none)
-    and match (routes[from].days().first, days.first) {
-      (some(start), some(date)) => start.day_number() < date.day_number()
-        or (start.day_number() == date.day_number() and from <= at)
-      (some(_), none) => false
-      (none, some(_)) => true
-      (none, none) => from <= at
-    }
+    and if previous is some(moved)
+        and moved.group.has(routes[from])
+        and has_crew_routes(moved, routes) {
+          moved.group.has(routes[at])
+        } else {
+          is_no_earlier(routes, from, at)
+        }
 }
 
-fn moves_with(routes: [Route], from: Size, at: Size) -> Bool {
-  claim result == goes_with(routes, from, at)
+// A route with no first date comes before any that has one, and ties go by the file.
+spec fn is_no_earlier(routes: [Route], from: Int, at: Int) -> Bool {
+  match (routes[from].days().first, routes[at].days().first) {
+    (some(start), some(date)) => start.day_number() < date.day_number()
+      or (start.day_number() == date.day_number() and from <= at)
+    (some(_), none) => false
+    (none, some(_)) => true
+    (none, none) => from <= at
+  }
+}
 
-  routes[at].is_for(routes[from].crew)
-    and routes[at].days().has_date()
-    and (rank(routes[at]), at) >= (rank(routes[from]), from)
+// Returns the positions of the route at `from` and of those that go with it.
+fn find_moving(routes: [Route], from: Size, previous: Moved?) -> List<Size> {
+  claim every at in result { at < routes.size }
+  claim every at in 0..routes.size { result.has(at) == goes_with(routes, from, previous, at) }
+  claim every later in 0..result.size {
+    every earlier in 0..later { result[earlier] < result[later] }
+  }
+
+  positions: List<Size> = List.filled_by(routes.size, at => at)
+  dated =
+    positions.filter(at => routes[at].is_for(routes[from].crew) and routes[at].days().has_date())
+  if previous is some(moved) and moved.group.has(routes[from]) and moved.is_current(routes) {
+    dated.filter(at => moved.group.has(routes[at]))
+  } else {
+    dated.filter(at => (rank(routes[at]), at) >= (rank(routes[from]), from))
+  }
 }
 
 // If the file has been edited to have this route twice, one of the two stays.

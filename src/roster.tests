@@ -73,8 +73,8 @@ test "a move takes the crew's later routes with it, and each keeps its place in 
     ],
   }
 
-  expect saved.move_dates(pavers("e", "2027-03-08"), 0, :later)
-    == Moved { route: pavers("e", "2027-03-15"), count: 2 }
+  moved = saved.move_dates(pavers("e", "2027-03-08"), 0, :later)
+  expect moved.route == pavers("e", "2027-03-15") and moved.group.size == 2
   expect saved.routes == [
     pavers("s", "2027-03-22..", has_cart: true, crew: "PAVERS"),
     masons,

@@ -183,7 +183,7 @@ fn crew_keys(edit app: App, site_folder: Path) {
   if ui.is_pressed(:char('x')) { app.ask_to_delete() }
   if ui.is_pressed(:tab) { app.select_next_route(1) }
   if ui.is_pressed(:tab, mods: :shift) { app.select_next_route(-1) }
-  if ui.is_pressed(:escape) { app.selected_route = none }
+  if ui.is_pressed(:escape) { app.select_none() }
 }
 
 fn camera_keys(edit app: App) {

@@ -886,12 +886,12 @@ test "a move that would give a crew two routes on one day, or leave the calendar
   expect program.app.selected_outlook()?.route == four_routes()[0]
 }
 
-test "a route stays selected when < takes it past another, which then moves with it" {
+test "a route stays selected when < takes it past another, which the next < leaves alone" {
   var program = start_with([pavers("e", "2027-03-08"), pavers("s", "2027-03-09")])
   expect program.press("\t\t<").contains("Moved 1 route ")
   expect program.app.selected_outlook()?.route == pavers("s", "2027-03-02")
-  expect program.press("<").contains("Moved 2 routes ")
-  expect saved_whens() == ["2027-03-01", "2027-02-23"]
+  expect program.press("<").contains("Moved 1 route ")
+  expect saved_whens() == ["2027-03-08", "2027-02-23"]
 }
 
 fn weekdays_and_saturday() -> List<Route> {
@@ -915,6 +915,62 @@ test "> undoes a <, even after a second < was refused" {
   expect saved_whens() == ["2027-03-08..2027-03-12", "2027-03-06", "2027-03-15"]
   expect program.press("<").contains("they would have two routes on Mon 8 Mar 2027.")
   expect program.press(">").contains("Moved 2 routes ") and io.read("routes.json") == before
+}
+
+// The Saturday route has just been moved to before the weekday one. Tilers have a route too.
+fn after_passing() -> Running {
+  var program = start_with([four_routes()[2]] + weekdays_and_saturday())
+  expect program.press("\t\t\t<").contains("Moved 1 route for Pavers")
+  program
+}
+
+test "the same routes move after a change of date or screen, a walk or a canceled dialog" {
+  var program = after_passing()
+  _ = program.press(
+    each(
+      "]}g2027-03-02\r",
+      "rr",
+      "r{escape}",
+      "r\r",
+      "lc",
+      "e{escape}",
+      "x{escape}",
+      "e{erase}Mon\r{escape}",
+    )
+  )
+  expect program.press(">").contains("Moved 1 route for Pavers")
+}
+
+test "a move chooses afresh after another route is selected, or one is saved, edited or deleted" {
+  var program = after_passing()
+  _ = program.press(each("\t\t\t", "r{right}{left}", "e\r", "jsPavers\t2027-03-06\r", "\t\txy\t"))
+  expect program.press(">").contains("Moved 2 routes for Pavers")
+}
+
+test "a move chooses afresh if another copy has changed that crew's routes, but not another's" {
+  var program = after_passing()
+  _ = folder.delete_route(".", four_routes()[2])
+  expect program.press("<").contains("Moved 1 route for Pavers")
+  _ = folder.save_route(".", pavers("e", "2027-01-03", crew: "PAVERS"), [])
+  expect program.press(">").contains("Moved 2 routes for Pavers")
+  expect saved_whens() == ["2027-03-15..2027-04-02 Mon..Fri", "2027-03-06", "2027-01-03"]
+}
+
+test "another copy's change counts once a refused press has met it, even if it's then undone" {
+  var program = after_passing()
+  in_the_way = pavers("e", "2027-02-27")
+  _ = folder.save_route(".", in_the_way, [])
+  expect program.press("<").contains("they would have two routes on Sat 27 Feb 2027.")
+  _ = folder.delete_route(".", in_the_way)
+  expect program.press(">").contains("Moved 2 routes for Pavers")
+}
+
+test "the same routes move after a press that couldn't be saved, or that met changed files" {
+  var program = after_passing()
+  Fs.denied = [each("routes.json", "floors.txt")]
+  expect program.press(">").contains("Not ")
+  Fs.denied = []
+  expect program.press(">").contains("Moved 1 route for Pavers")
 }
 
 test "a move takes along a later route that another copy has saved" {

@@ -84,6 +84,8 @@ type Visit {
   shown: List<Crew> = [],         // The routes that were there when this copy last wrote to it.
   edited_files: List<Text> = [],  // The site's files that aren't as they were at the start.
   is_warned: Bool = false,        // There were some when the program last had to look.
+  held: Crew? = none,             // The route that the last press moved, while it stays selected.
+  together: List<Crew> = [],      // Those that moved with it, until its crew's routes change.
 }
 
 fn Visit.press(edit self, keys: Str) {
@@ -207,12 +209,14 @@ fn Visit.save(edit self, name: Str, shift: Shift, agrees: Bool) {
 
   @put(crew)
   @shown = @saved
+  @held = none
 }
 
 // Goes to a route by Tab, and returns it.
 fn Visit.select(edit self, at: Int) -> Crew? {
   listed = by_crew(@shown).flat_map(routes => routes)
   crew = try listed.get(at)
+  @held = none
   @press(escape)
   @press("\t".repeat(at + 1))
   expect @screen.contains("Not worked on this date.") == not crew.shift.has(@day)
@@ -246,6 +250,15 @@ fn Visit.edit_when(edit self, at: Int, shift: Shift) {
 
 fn Visit.move_dates(edit self, at: Int, is_later: Bool) {
   crew = @select(at) else return
+  @together = []
+  @move_selected(crew, is_later)
+}
+
+fn Visit.move_again(edit self, is_later: Bool) {
+  if @held is some(crew) { @move_selected(crew, is_later) }
+}
+
+fn Visit.move_selected(edit self, crew: Crew, is_later: Bool) {
   @press(if is_later { ">" } else { "<" })
   if crew.shift.dates().is_empty() {
     expect @screen.contains("That route has no dates to move.")
@@ -257,6 +270,7 @@ fn Visit.move_dates(edit self, at: Int, is_later: Bool) {
   if @is_warned { return }
   if not @saved.has(crew) {
     expect @screen.contains("someone has changed or deleted that route.")
+    @held = none
     @shown = @saved
     return
   }
@@ -264,7 +278,8 @@ fn Visit.move_dates(edit self, at: Int, is_later: Bool) {
   days = if is_later { 7 } else { -7 }
   routes = by_crew(@saved).first_where(listed => listed.has(crew)) else panic("it's saved")
   start = routes.find(crew) else panic("it's listed")
-  moving = routes[start..].filter(other => not other.shift.dates().is_empty())
+  later = routes[start..].filter(other => not other.shift.dates().is_empty())
+  moving = if @together.is_empty() { later } else { @together }
   moved = @saved.map(other => if moving.has(other) { other.plus(days) } else { other })
   if moved.any(one => moved.count(other => other.overlaps(one)) > 1) {
     expect @screen.contains("they would have two routes on ")
@@ -279,6 +294,8 @@ fn Visit.move_dates(edit self, at: Int, is_later: Bool) {
   expect @app.selected_outlook()?.route == crew.plus(days).route()
   restarted = App.new(folder.load_site("."), folder.load_routes("."))
   expect @app.outlooks.value == restarted.outlooks.value
+  @held = crew.plus(days)
+  @together = moving.map(other => other.plus(days))
   @saved = moved
   @shown = @saved
 }
@@ -294,6 +311,7 @@ fn Visit.save_elsewhere(edit self, name: Str, edit rng: random.Rng) {
   }
 
   _ = folder.save_route(".", crew.route(), @rivals(crew).map(other => other.route()))
+  if not @saved.has(crew) and @together.any(other => other.is_named(name)) { @together = [] }
   @put(crew)
 }
 
@@ -370,7 +388,7 @@ fn check_visit(world: World, crews: [Crew], key_count: Int, edit rng: random.Rng
   for _ in 0..key_count {
     name = crew_names[rng.below(3)]
     agrees = rng.below(3) > 0
-    match rng.below(31) {
+    match rng.below(34) {
       0..=10 => visit.walk(edit rng)
       11..=14 => visit.change_date(edit rng)
       15..=17 => visit.save(
@@ -384,6 +402,7 @@ fn check_visit(world: World, crews: [Crew], key_count: Int, edit rng: random.Rng
       22 => visit.go_back("\x7f", max(visit.step_days.size - 1, 0))
       23..=25 => visit.edit_when(rng.below(3), random_shift(edit rng))
       26..=29 => visit.move_dates(rng.below(4), rng.below(2) == 0)
+      30..=32 => visit.move_again(rng.below(2) == 0)
       else => visit.go_back("n", 0)
     }
 
@@ -449,7 +468,12 @@ test "the screen, the chart and the saved routes match the model after each move
   var visit = Visit.new(world, several_routes(world, edit rng))
   for _ in 0..10 {
     if rng.below(5) == 0 { visit.save_elsewhere(crew_names[rng.below(2)], edit rng) }
-    visit.move_dates(rng.below(visit.shown.size), rng.below(2) == 0)
+    if visit.held is none or rng.below(2) == 0 {
+      visit.move_dates(rng.below(visit.shown.size), rng.below(2) == 0)
+    } else {
+      visit.move_again(rng.below(2) == 0)
+    }
+
     visit.check_site_screen()
     visit.check_chart()
     expect folder.load_routes(".") == visit.saved.map(crew => crew.route())
