@@ -1126,3 +1126,24 @@ test "the chart of a very long schedule scrolls to the selected blockage" {
   expect screen_after("]lsMasons\rr\x1b[A", site).contains("Masons           X···")
   expect screen_after("r{down}", site).contains("···X│")
 }
+
+test "the chart of a long schedule keeps to a route that's moved clear, or whose work is walled up" {
+  jobs = [
+    "Survey,crane,2027-03-01,2027-03-01,Ground,1,2",
+    "Drain,trench,2028-10-16,2028-10-20,Ground,2,1",
+    "Duct,trench,2029-02-19,2029-02-23,Ground,1,2",
+  ]
+  site = site_of("floor Ground\nG..\n...", jobs)
+  report = screen_after("llsPavers\t2028-10-16..2028-10-20\rr>", site)
+  expect report.contains("Weeks 44–104 of 104") and charted_weeks("Pavers", report) == [(87, '·')]
+  walled = site_of("floor Ground\nG.#\n...", jobs)
+  expect charted_weeks("Pavers", screen_after("r", walled)) == [(87, '?')]
+}
+
+// Returns each week that has a symbol in the crew's row, on a chart with a column for each week.
+fn charted_weeks(crew: Str, report: Str) -> List<(Int, Char)> {
+  first = report.cut_text("Weeks ").1?.cut_text("–").0.to_int() else panic("the chart scrolls")
+  row = report.cut_text("│{crew.pad_end(17)}").1?.cut_text("│").0 else panic("it has a row")
+  cells = row.char_list()
+  List.filled_by(cells.size, at => (first + at, cells[at])).filter(week => week.1 != ' ')
+}
