@@ -1,9 +1,11 @@
 // A Session runs the view with no terminal.
 import io
 import json
+import random
 import system { FakeDisk }
 import time
 import ./folder
+import ./model
 import ./roster { Roster }
 import ./route { Route }
 import ./samples {
@@ -1146,4 +1148,33 @@ fn charted_weeks(crew: Str, report: Str) -> List<(Int, Char)> {
   row = report.cut_text("│{crew.pad_end(17)}").1?.cut_text("│").0 else panic("it has a row")
   cells = row.char_list()
   List.filled_by(cells.size, at => (first + at, cells[at])).filter(week => week.1 != ' ')
+}
+
+test "the chart shows the selected route's blockage, or else its first working day, or week 1" (
+  seed: Int,
+) {
+  set_time_limit(120s)
+  var rng = random.new(seed)
+
+  // The schedule begins on day 4, a Monday. The routes are clear, blocked and walled up.
+  last_day = 500 + rng.below(1000)
+  site = site_of("floor Yard\nG.#\n..", [
+    "Early,crane,4,4,Yard,2,2",
+    "Drain,trench,{4 + rng.below(last_day - 3)},{last_day},Yard,1,2",
+  ])
+  first = rng.below(last_day + 400) - 200
+  shift = model.Shift { first, last: first + 6 + rng.below(300), weekdays: [rng.below(7)] }
+  worked = List.filled_by(last_day - 3, at => at + 4).filter(day => shift.has(day))
+  for moves in ["e", "s", "ee"] {
+    saved = Route { ..route_of(site, moves), when: when.parse(shift.typed()) }
+    var app = app_on(site, [saved]), session = ui.Session.new((60 + rng.below(25), 12))
+    session.send_keys("g{time.Date.from_day_number(4 + rng.below(last_day - 3))}\rr")
+    report = render(edit session, edit app)
+    blocked = worked.first_where(day => moves == "s" and site.jobs[1].is_on(day))
+    if (blocked else worked.first()) is some(day) {
+      expect charted_weeks("Fitters", report).any(week => week.0 == (day - 4) / 7 + 1)
+    } else {
+      expect report.contains("Weeks 1–")
+    }
+  }
 }
