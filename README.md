@@ -18,7 +18,9 @@ A crew needs a detour in a week marked `~`, and is cut off on some working day o
 week with no working day is blank. Below the chart are the dates of each blockage, the jobs
 responsible and the shortest detour. Enter shows it on the map. If there are more crews or weeks
 than fit, the heading says which are shown, and the chart follows the route and the blockage that
-you select. Directions that are too long for the screen end in `…`, and `--report` has them whole.
+you select. If the route has no blockage, it shows the week of its first working day in the
+schedule, or else starts at week 1. Directions that are too long for the screen end in `…`, and
+`--report` has them whole.
 
 As you save a route, Tab goes to its **When**, which `e` edits later. Only its working days are
 reported. A When has dates, then days of the week, and a part that's left out sets no limit:
@@ -192,6 +194,7 @@ moved or been renamed is only noticed if the route was saved with its floors' na
   warning about the site's files, while those are edited, spoiled, deleted and put back. The rest
   has examples, including that a yes is `y`, that a dialog describes each of its routes, and that a
   route can't end at the gate.
+- Which weeks the chart of a long schedule shows, for generated Whens.
 - Putting blockages into dates and words. On generated sites and Whens, the printed days, weeks and
   jobs are compared with the model, and it follows each detour's directions on every working day
   they're given for.

@@ -2,6 +2,7 @@
 import extra/tui { Frame, Style }
 import ./app { App }
 import ./calendar
+import ./job { Day }
 import ./map
 import ./outlook { Status }
 import ./styles { faint, status_style }
@@ -24,13 +25,20 @@ data Weeks { start: Int, end: Int, width: Int }
 
 fn Weeks.x(self, week: Int) -> Int { name_width + 1 + (week - @start) * @width }
 
-// A long schedule is scrolled to the selected blockage.
+// A long schedule is scrolled to this day.
+fn day_to_show(app: App) -> Day {
+  selected = app.selected_outlook() else return app.day
+  app.reported_blockage()?.first
+    else selected.route.days().first_in(app.site.first_day, app.site.last_day)
+    else app.site.first_day
+}
+
 fn visible_weeks(app: App, columns: Int) -> Weeks {
   first_day = app.site.first_day
   count = calendar.week(first_day, app.site.last_day)
   room = columns - name_width - 1
   width = (room / count).clamp(1, max_week_width)
-  center = calendar.week(first_day, app.reported_blockage()?.first else app.day) - 1
+  center = calendar.week(first_day, day_to_show(app)) - 1
   (start, end) = map.visible(center, count, room / width)
   Weeks { start, end, width }
 }
