@@ -68,6 +68,8 @@ column 1, row 2." A route that no longer fits says so on its days off too.
 | `r`, `?`, `q` | report, list the keys, quit |
 
 ## A site's folder
+The files must be UTF-8. In Excel, save the schedule as "CSV UTF-8".
+
 **floors.txt** has a grid for each floor, from the lowest up. `.` can be walked on, `#` is a wall, a
 space is open air, and `G` is the one gate. A line that begins with `//` is a comment.
 
@@ -81,7 +83,8 @@ space is open air, and `G` is the one gate. A line that begins with `//` is a co
 
 **schedule.csv** has a line for each job. A `trench` or a `crane` lift closes its area from its
 first day through its last. `stairs` and a `hoist` join their floors on those days. Columns and rows
-count from 1 at the top left, as the map's rulers do, and `..` gives a range.
+count from 1 at the top left, as the map's rulers do, and `..` gives a range. A range from a floor
+whose name ends in a full stop needs a space before its `..`, as in `G.F. ..Level 1`.
 
     job,kind,first,last,floors,columns,rows
     Storm drain,trench,2027-03-08,2027-03-19,Ground,2..3,1

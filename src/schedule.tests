@@ -34,6 +34,12 @@ test "a spreadsheet's export is read, whatever its case, spacing and extra colum
   expect hoist.floors == Span { low: 0, high: 1 }
 }
 
+test "a range from a floor whose name ends in a full stop is read with a space before its .." {
+  plan = Plan.parse("floor G.F.\nG\nfloor Level 1\n.")
+  jobs = parse(header + "Hoist,hoist,2027-03-01,2027-03-28,G.F. ..Level 1,1,1", plan)
+  expect jobs[0].floors == Span { low: 0, high: 1 }
+}
+
 test "a closure applies from its first day through its last, and on no others" {
   drain = parse(header + "Drain,trench,2028-02-28,2028-03-01,Yard,1,1", yard())[0]
   dates = ["2028-02-27", "2028-02-28", "2028-02-29", "2028-03-01", "2028-03-02"]
