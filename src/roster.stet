@@ -158,11 +158,7 @@ pub fn Roster.move_dates(
     any from in 0..@routes.size {
       old @routes[from] == route
         and is_move(old @routes, @routes, from, direction, previous)
-        and result.route == @routes[from]
-        and has_crew_routes(result, @routes)
-        and every at, saved in @routes {
-          result.group.has(saved) == goes_with(old @routes, from, previous, at)
-        }
+        and describes(result, old @routes, @routes, from, previous)
     }
   } else {
     self == old self
@@ -201,12 +197,33 @@ pub fn Roster.move_dates(
   }
 
   prove is_move(@routes, moved, from, direction, previous)
-  @routes = moved
-  Moved {
-    route: @routes[from],
-    group: moving.map(at => @routes[at]),
-    crew_routes: routes_of_crew(@routes, @routes[from]),
+  outcome = Moved {
+    route: moved[from],
+    group: moving.map(at => moved[at]),
+    crew_routes: routes_of_crew(moved, moved[from]),
   }
+
+  prove every saved in moved { overlap(saved, saved) } by { overlaps_itself(saved) }
+  prove every at, saved in moved {
+    if moving.has(at) { outcome.group.has(saved) }
+  }
+
+  prove every at, saved in moved {
+    if outcome.group.has(saved) { moving.has(at) }
+  }
+
+  prove describes(outcome, @routes, moved, from, previous)
+  @routes = moved
+  outcome
+}
+
+proof fn overlaps_itself(route: Route) { claim overlap(route, route) }
+
+// It has the route at `from`, just the routes that went with it, and all of the crew's.
+spec fn describes(moved: Moved, was: [Route], now: [Route], from: Int, previous: Moved?) -> Bool {
+  moved.route == now[from]
+    and has_crew_routes(moved, now)
+    and every at, saved in now { moved.group.has(saved) == goes_with(was, from, previous, at) }
 }
 
 // Just the route at `from` and those that go with it have moved, and they overlap no route.
