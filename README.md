@@ -174,6 +174,10 @@ moved or been renamed is only noticed if the route was saved with its floors' na
   the same way, and changes nothing else in the list. Routes go by first date, starting with those
   that have none, and then by place in the file. The date on the screen and the walk stay as they
   were. That the same route stays selected is only tested.
+- But if the last move took the selected route and is still remembered, and that crew's routes in
+  the file are as it left them, just its routes are shifted. So a `<` and a `>` that both succeed,
+  in either order and with nothing between them, leave every route as it was. That a move is
+  remembered as it's made is proved, but when it's forgotten is only tested.
 - A move is only written after a check of the site's files has just passed. That the check notices
   any change is only tested.
 - A route is only given up after a yes in the dialog that was opened for that route, alone or with

@@ -116,6 +116,13 @@ pub fn move_dates(
   }
 
   claim if succeeds { last encode(now) returned _ and result.0 == now.routes }
+  claim if succeeds {
+    last decode returned was and any from in 0..was.routes.size {
+      was.routes[from] == route
+        and roster.is_move(was.routes, result.0, from, direction, previous)
+        and roster.describes(result.1, was.routes, result.0, from, previous)
+    }
+  }
 
   change_roster(folder, (edit saved) => saved.move_dates(route, twins_before, direction, previous))
 }

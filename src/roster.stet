@@ -220,10 +220,36 @@ pub fn Roster.move_dates(
 proof fn overlaps_itself(route: Route) { claim overlap(route, route) }
 
 // It has the route at `from`, just the routes that went with it, and all of the crew's.
-spec fn describes(moved: Moved, was: [Route], now: [Route], from: Int, previous: Moved?) -> Bool {
+pub spec fn describes(
+  moved: Moved,
+  was: [Route],
+  now: [Route],
+  from: Int,
+  previous: Moved?,
+) -> Bool {
   moved.route == now[from]
     and has_crew_routes(moved, now)
     and every at, saved in now { moved.group.has(saved) == goes_with(was, from, previous, at) }
+}
+
+// A move that's given the one before it, and goes the other way, leaves every route as it was.
+pub proof fn move_is_undone(
+  first: [Route],
+  second: [Route],
+  third: [Route],
+  from: Size,
+  back_from: Size,
+  there: Direction,
+  back: Direction,
+  previous: Moved?,
+  moved: Moved,
+) {
+  require from < first.size and first[from].days().has_date() and there != back
+  require is_move(first, second, from, there, previous)
+  require describes(moved, first, second, from, previous)
+  require back_from < second.size and second[back_from] == moved.route
+  require is_move(second, third, back_from, back, moved)
+  claim third == first
 }
 
 // Just the route at `from` and those that go with it have moved, and they overlap no route.
