@@ -1,6 +1,6 @@
 #!/usr/bin/env python3
-"""Presses `>` in the built program for a crew with a route for each day of two years, among 23
-crews with one for each four weeks, and checks routes.json against dates worked out here.
+"""Presses `>` and then `<` in the built program for a crew with a route for each day of two years,
+among 23 crews with one for each four weeks, and checks routes.json against dates worked out here.
 """
 import datetime
 import json
@@ -42,6 +42,11 @@ def wait_for(terminal, word):
         output += os.read(terminal, 65536)
 
 
+def check_delay(delay):
+    with open("routes.json") as file:
+        assert json.load(file) == {"routes": routes(delay)}
+
+
 with open("floors.txt", "w") as out:
     out.write("floor Ground\nG" + "." * 99 + "\n" + "." * 100 + "\n")
 with open("schedule.csv", "w") as out:
@@ -58,9 +63,10 @@ try:
     wait_for(terminal, b"Worker")
     os.write(terminal, b"\t>")
     wait_for(terminal, b"later.")
+    check_delay(7)
+    os.write(terminal, b"<")
+    wait_for(terminal, b"rlier.")  # Its "a" is already there, from "later".
+    check_delay(0)
 finally:
     program.kill()
     program.wait()
-
-with open("routes.json") as file:
-    assert json.load(file) == {"routes": routes(7)}
