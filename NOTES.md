@@ -1,10 +1,5 @@
 # Notes
 
-## Open questions
-- **Should a quote that takes in a misspelt job be refused too?** A cell is known to hold a job by
-  its kind, as the ticket has it. So if the only kind in it is misspelt, as `trnech`, it's read as a
-  note, though that line would stop the program if it stood alone.
-
 ## Rules that must always hold
 1. A closure applies on every day from its first through its last, and on no others.
 2. A crew with a cart is never routed over stairs.
@@ -13,21 +8,24 @@
    not the route still fits.
 4. Each reported blockage names the scheduled jobs responsible on each of its working days. It names
    no job only if its route no longer fits and no job is keeping the crew from its work.
-5. A detour can be walked on each working day that it's offered for, and no way is shorter. That's
-   so for a route that no longer fits too. A crew is only called cut off when there's no way at all.
+5. A crew can follow a detour's directions, as written, on every working day that they're given for,
+   and no way is shorter. That's so for a route that no longer fits too. A crew is only called cut
+   off when there's no way at all.
 6. Changing the date never moves the worker.
 7. No route is lost unless I agreed to lose that very route.
-8. A crew can follow a detour's directions, as written, on every working day that they're given for.
-9. Working days in a row with the same jobs responsible and the same directions, by the same stairs
-   and hoists, are one blockage. It begins and ends on working days. What happens on a day off never
-   splits it, and is never named.
+8. A `W` is only ever drawn on the floor that the route's work was saved on, wherever its floors'
+   names were recorded.
+9. Working days in a row are one blockage exactly when they have the same jobs responsible and the
+   same detour: the same squares, and the same job for each climb. For a crew that's cut off, the
+   jobs that shut the other ways count too. Each line of the schedule is its own job, even if two
+   have one name. A blockage begins and ends on working days, and what happens on a day off never
+   splits it and is never named.
 10. Nothing that I do in the program gives a crew two routes on one day, even outside the schedule.
 11. A move happens to all of its routes or to none, and changes nothing about them but their dates.
 12. After a move, the report, the chart and the crews panel show what they would after a restart.
-13. Every job in the schedule is read, or the program won't start.
-14. A `W` is only ever drawn on the floor that the route's work was saved on, wherever its floors'
-    names were recorded.
-15. With nothing done between them, a `<` and a `>` that both succeed leave every route as it was,
+13. Every job in the schedule is read, or the program won't start. The limit is a job that a stray
+    quote has taken into a cell: if the only kind in that cell is misspelt, it's read as a note.
+14. With nothing done between them, a `<` and a `>` that both succeed leave every route as it was,
     in either order.
 
 ## Other rules
@@ -43,17 +41,12 @@
 - A hoist can't pass a closed landing.
 - The schedule runs from its earliest job's first day to its latest one's last. The program opens on
   the first, and the date stops at both ends. Weeks begin on Monday, and count from the first.
-- Each line of the schedule is its own job, even if two have one name. So a new blockage begins when
-  a detour's climb passes from one to the other, though the directions read the same.
 - Stairs and hoists come only from the schedule, so a permanent one needs dates that span it.
 - A step goes north, east, south or west, or up or down one floor. Each counts as one in a detour.
 - Any shortest detour will do. It's traced back from the work, and where there's a choice of step,
   one onto the saved route is preferred, and then one that goes straight on.
 - For each floor that a detour climbs, its directions name stairs or a hoist that the crew can use
   there on that day. If several would serve, they name the one listed first in the schedule.
-- A new blockage begins whenever the jobs responsible or the detour change. A detour changes when
-  its squares do, or the job named for any climb. For a crew that's cut off, the jobs that shut the
-  other ways count too.
 - For a crew that's cut off, the jobs named for the other ways are the first that it would meet on
   each way that its route's own blockers don't break. There may be more behind them, so moving one
   needn't open a way.

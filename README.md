@@ -95,7 +95,7 @@ to the next quote, so two ditto marks would make one cell of the jobs between th
 several lines is split at its commas and line breaks, and if a piece is just `trench`, `crane`,
 `stairs` or `hoist`, in any case, the program won't start, and gives the line where that cell opens.
 The limit is that a real note of several lines can't have such a piece. Reword it, or put it on one
-line.
+line. A cell whose only kind is misspelt, such as `trnech`, is read as a note.
 
 **routes.json** is written by the program. The files are read when it starts, and every route is
 checked then. That takes about 4 seconds on four cores for 12 floors of 150 by 80 squares, 400 jobs
