@@ -287,3 +287,17 @@ test "a hoist that's only there on days off is said to be missing both before an
   expect dates_in(report) == ["Week 1–4, 1–26 Mar 2027 (20 working days)"]
   expect report.contains("Blocked by West (hoist, not in until 6 Mar 2027, gone after 7 Mar 2027).")
 }
+
+test "a hoist can't pass a closed landing" {
+  site = site_of("{paving_floors}\nfloor Level 2\n...\n...", [
+    "Hoist,hoist,2027-03-01,2027-03-28,Ground..Level 2,3,2",
+    "Planks,crane,2027-03-17,2027-03-18,Level 1,3,2",
+  ])
+  expect report_on(route_of(site, "seeuu", crew: "Roofers"), site) == """
+    Roofers, on foot: 5 steps to Level 2, column 3, row 2
+      Week 3, 17–18 Mar 2027
+        Blocked by Planks (crane lift, 17–18 Mar 2027).
+        Cut off: there's no other way.
+
+    """
+}

@@ -80,6 +80,11 @@ pub const paving_jobs: List<Str> = [
 
 pub fn paving() -> Site { site_of(paving_floors, paving_jobs) }
 
+// The same without the drain and the lift, so that nothing on the ground is ever closed.
+pub const quiet_jobs: List<Str> = [paving_jobs[0], paving_jobs[3]]
+
+pub fn quiet_paving() -> Site { site_of(paving_floors, quiet_jobs) }
+
 // `days` is the route's When, as it's typed.
 pub fn pavers(moves: Str, days: Str, has_cart: Bool = false, crew: Str = "Pavers") -> Route {
   Route { ..route_of(paving(), moves, has_cart, crew), when: when.parse(days) }

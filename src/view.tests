@@ -6,10 +6,12 @@ import system { FakeDisk }
 import time
 import ./folder
 import ./model
+import ./report_text
 import ./roster { Roster }
 import ./route { Route }
 import ./samples {
-  block, block_floors, lasting_stair, moved_hoist, pavers, paving, route_of, site_of, yard,
+  block, block_floors, lasting_stair, moved_hoist, pavers, paving, quiet_paving, route_of, site_of,
+  yard,
 }
 import ./site { Site }
 import ./when
@@ -786,9 +788,9 @@ fn four_routes() -> List<Route> {
 // The program on the Pavers' site, for a test that looks between its keys.
 type Running { app: App, session: ui.Session }
 
-fn start_with(routes: [Route]) -> Running {
+fn start_with(routes: [Route], site: Site = paving()) -> Running {
   for saved in routes { _ = folder.save_route(".", saved, []) }
-  Running { app: app_on(paving(), folder.load_routes(".")), session: ui.Session.new((80, 24)) }
+  Running { app: app_on(site, folder.load_routes(".")), session: ui.Session.new((80, 24)) }
 }
 
 fn Running.press(edit self, keys: Str) -> Text {
@@ -1177,4 +1179,98 @@ test "the chart shows the selected route's blockage, or else its first working d
       expect report.contains("Weeks 1–")
     }
   }
+}
+
+// The report shows the Pavers' route, which another copy has just moved a week later.
+fn behind_another_copy() -> Running {
+  var program = start_with([], quiet_paving())
+  expect program.press("jsTilers\rnlsPavers\t2027-03-08\rr").contains("Pavers, on foot")
+  expect screen_after("\t\t>", quiet_paving()).contains("Moved 1 route for Pavers a week later.")
+  program
+}
+
+test "> on a route that another copy has moved leaves the report with no route shown" {
+  var program = behind_another_copy()
+  before = io.read("routes.json")
+  report = program.press(">")
+  expect report.contains("Not moved: someone has changed or deleted that route.")
+  expect report.contains("Week by week") and not report.contains("on foot")
+  next = program.press(left)
+  expect next.contains("Pavers, on foot") and next.contains("Works every day, 15 Mar 2027.")
+  expect io.read("routes.json") == before
+}
+
+test "e or x on a route that another copy has moved leaves the report on its first route" {
+  (keys, notice) = each(
+    ("e\r", "Not saved: someone has changed or deleted that route."),
+    ("xy", "Someone has saved another route for Pavers, and that one is kept."),
+  )
+  var program = behind_another_copy()
+  before = io.read("routes.json")
+  report = program.press(keys)
+  expect report.contains(notice) and report.contains("Week by week")
+  expect report.contains("Tilers, on foot") and io.read("routes.json") == before
+}
+
+test "y asks again if another copy has saved a route that would be lost too" {
+  var program = start_with([], quiet_paving())
+  expect program.press("lsPavers\tMon\rnjsPavers\tMon..Fri\r").contains("Replace this route?")
+  _ = screen_after("llsPavers\tTue\r", quiet_paving())
+  expect program.press("y").contains("Replace these 2 routes?")
+  expect folder.load_routes(".") == [pavers("e", "Mon"), pavers("ee", "Tue")]
+  _ = program.press("y")
+  expect folder.load_routes(".") == [pavers("s", "Mon..Fri")]
+}
+
+test "a When that can't be read doesn't check the site's files, but r does, even with no routes" {
+  var program = start_with([], quiet_paving())
+  io.save("floors.txt", "{samples.paving_floors}\n// Rev B\n")
+  expect program.press("lsPavers\tFunday\r").contains(refusal_of("Funday"))
+  expect not program.press(escape).contains(changed_files)
+  screen = program.press("r")
+  for line in ["Worker on foot", changed_files, "No routes are saved yet."] {
+    expect screen.contains(line)
+  }
+}
+
+// Returns the style of the text, which has to be on that row of the screen.
+fn Running.style_at(edit self, row: Int, text: Str) -> Style? {
+  frame = @session.render((edit provider) => with ui.View = edit provider { show(edit @app, ".") })
+  frame.runs()[row].first_where(run => run.text.contains(text))?.style
+}
+
+test "what the report says of a route is in order under its heading, each line in its own style" {
+  _ = screen_after("jlluhhsPavers\t2027-06-01..\r", quiet_paving())
+  jobs = samples.quiet_jobs.map(line => line.replace("Level 1", "First"))
+  site = site_of(samples.paving_floors.replace("Level 1", "First"), jobs.map(line => line[..]))
+  red = Style { color: :red, bold: true }
+  lines = [
+    ("Works every day, from 1 Jun 2027.", Style {}),
+    ("The route no longer fits the site, on any date. Walk it and save it again.", red),
+    ("Its work was saved as Level 1, column 1, row 2.", red),
+    ("None of its days is in the schedule.", Style { dim: true }),
+  ]
+  var program = start_with([], site)
+  expect program.press("r").lines()[5].contains("Pavers, on foot: 6 steps")
+  for at, (text, style) in lines { expect program.style_at(6 + at, text) == style }
+  expect report_text.write(site, program.app.outlooks.value)
+    == "Pavers, on foot: 6 steps\n{lines.map(line => "  {line.0}\n").join("")}"
+
+  _ = program.press("rlsTilers\rr")
+  expect program.style_at(7, "The route is clear on every day of the schedule.")
+    == Style { color: :green }
+}
+
+test "once the gate has moved, a route is still drawn, but it's no route and its work isn't named" {
+  _ = screen_after("llsPavers\r", quiet_paving())
+  site = site_of("floor Ground\n...\nG..\nfloor Level 1\n...\n...", samples.quiet_jobs)
+  var program = start_with([], site)
+  screen = program.press("\t")
+  expect map_row(screen, 1).trim() == "1 o o W" and status_of("Pavers", screen) == "no route"
+  expect not screen.contains("was saved as") and not program.press("r").contains("was saved as")
+  expect report_text.write(site, program.app.outlooks.value) == """
+    Pavers, on foot: 2 steps
+      The route no longer fits the site, on any date. Walk it and save it again.
+
+    """
 }
