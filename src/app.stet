@@ -3,7 +3,7 @@ import time
 import unicode
 import ./calendar
 import ./folder
-import ./grid { Move, Spot }
+import ./grid { Direction, Spot }
 import ./job { Day }
 import ./mistake { Mistake }
 import ./outlook { Blockage, Outlook, Status }
@@ -12,7 +12,7 @@ import ./route { Route }
 import ./rules
 import ./site { Site }
 import ./walk { Step, Walk }
-import ./when { Direction }
+import ./when { Offset }
 import ./wording
 
 pub type Screen = site | report
@@ -108,33 +108,33 @@ pub fn App.go_to_typed_date(edit self) {
   @dialog = none
 }
 
-pub fn App.move_worker(edit self, move: Move) {
+pub fn App.step_worker(edit self, direction: Direction) {
   spec origin = (old @walk).position()
-  spec target = origin.after(move)
+  spec target = origin.after(direction)
   claim if rules.may_step(@site.plan, @site.jobs, @day, @walk.has_cart, origin, target) {
     @walk.steps == old @walk.steps + [Step { start: origin, end: target, day: @day }]
   } else {
     @walk == old @walk
   }
 
-  if not @walk.step(@site.value, @day, move) { @notice = @why_not(move) }
+  if not @walk.step(@site.value, @day, direction) { @notice = @why_not(direction) }
   @camera = @walk.position()
 }
 
-fn App.why_not(self, move: Move) -> Text {
+fn App.why_not(self, direction: Direction) -> Text {
   here = @walk.position()
-  there = here.after(move)
+  there = here.after(direction)
   if @site.could_step(@walk.has_cart, here, there) {
     obstacles = @site.obstacles(@day, @walk.has_cart, here, there)
     return "Blocked by {wording.causes(@site.value, @day, @day, obstacles)}."
   }
 
-  if move.floors == 0 {
+  if direction.floors == 0 {
     "There's no way through there."
   } else if @walk.has_cart {
-    "No hoist goes {move.name} from here."
+    "No hoist goes {direction.name} from here."
   } else {
-    "No stairs or hoist go {move.name} from here."
+    "No stairs or hoist go {direction.name} from here."
   }
 }
 
@@ -402,7 +402,7 @@ pub fn App.save_when(edit self, site_folder: Path, saved: Route) {
 
 // Moves the selected route's dates by a week, with those of its crew's routes that come after it.
 // Further presses move the same routes, even once they've passed another.
-pub fn App.move_dates(edit self, site_folder: Path, direction: Direction) {
+pub fn App.move_dates(edit self, site_folder: Path, offset: Offset) {
   claim @day == old @day and @walk == old @walk
   claim folder.move_dates.calls.size
     == if (old self).selected_outlook() is some(held)
@@ -416,7 +416,7 @@ pub fn App.move_dates(edit self, site_folder: Path, direction: Direction) {
   claim before folder.move_dates(_, moving, _, way, previous) {
     (old self).selected_outlook() is some(held)
       and moving == held.route
-      and way == direction
+      and way == offset
       and previous == (old @last_move)?.value
   }
 
@@ -456,7 +456,7 @@ pub fn App.move_dates(edit self, site_folder: Path, direction: Direction) {
     site_folder,
     saved,
     twins_before,
-    direction,
+    offset,
     @last_move?.value,
   ) catch e {
     @notice = match e {
@@ -477,7 +477,7 @@ pub fn App.move_dates(edit self, site_folder: Path, direction: Direction) {
   @set_routes(routes)
   @select_route(@position_of(moved.route) else panic("it was just saved"))
   count = moved.group.size.with_noun("route", "routes")
-  @notice = "Moved {count} for {saved.crew} a week {direction.name}."
+  @notice = "Moved {count} for {saved.crew} a week {offset.name}."
   @last_move = Frozen.of(moved)
 }
 

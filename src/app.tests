@@ -32,9 +32,9 @@ fn start(routes: [Route]) -> App {
 }
 
 // Returns false if the press was refused.
-fn App.press(edit self, direction: Direction) -> Bool {
+fn App.press(edit self, offset: Offset) -> Bool {
   @notice.clear()
-  @move_dates(".", direction)
+  @move_dates(".", offset)
   @notice.starts_with("Moved ")
 }
 
@@ -42,7 +42,7 @@ test "a < and a > that both succeed leave every route as it was, in either order
   var rng = random.new(seed), app = start(crowded_routes(edit rng))
   for _ in 0..4 {
     // She may come to them from another route, or from another move.
-    (there, back) = [(Direction.earlier, Direction.later), (:later, :earlier)][rng.below(2)]
+    (there, back) = [(Offset.earlier, Offset.later), (:later, :earlier)][rng.below(2)]
     if rng.below(3) > 0 { app.select_next_route(1) } else { _ = app.press(back) }
     before = folder.load_routes(".")
     if app.press(there) and app.press(back) { expect folder.load_routes(".") == before }

@@ -7,7 +7,7 @@ import ./roster { Moved, Roster }
 import ./route { Route }
 import ./schedule
 import ./site { Site, Source }
-import ./when { Direction, When }
+import ./when { Offset, When }
 
 // How long to wait for another copy of the program to finish saving.
 const save_wait = 5s
@@ -103,14 +103,13 @@ pub fn move_dates(
   folder: Path,
   route: Route,
   twins_before: Size,
-  direction: Direction,
+  offset: Offset,
   previous: Moved? = none,
 ) -> (List<Route>, Moved) {
   claim before encode(now) {
     last decode returned was
       and (any from in 0..was.routes.size {
-        was.routes[from] == route
-          and roster.is_move(was.routes, now.routes, from, direction, previous)
+        was.routes[from] == route and roster.is_move(was.routes, now.routes, from, offset, previous)
       })
       and if roster.has_no_overlap(was.routes) { roster.has_no_overlap(now.routes) }
   }
@@ -119,12 +118,12 @@ pub fn move_dates(
   claim if succeeds {
     last decode returned was and any from in 0..was.routes.size {
       was.routes[from] == route
-        and roster.is_move(was.routes, result.0, from, direction, previous)
+        and roster.is_move(was.routes, result.0, from, offset, previous)
         and roster.describes(result.1, was.routes, result.0, from, previous)
     }
   }
 
-  change_roster(folder, (edit saved) => saved.move_dates(route, twins_before, direction, previous))
+  change_roster(folder, (edit saved) => saved.move_dates(route, twins_before, offset, previous))
 }
 
 spec fn keeps_all_but(was: Roster, now: Roster, given_up: [Route]) -> Bool {

@@ -5,7 +5,7 @@ import ./samples { pavers, route_of, yard }
 
 with Fs, Disk, FileInfo, FileControl = FakeDisk.new()
 
-fn route(crew: Str, moves: Str = "e") -> Route { route_of(yard(), moves, crew: crew) }
+fn route(crew: Str, letters: Str = "e") -> Route { route_of(yard(), letters, crew: crew) }
 
 fn crews() -> List<Text> { load_routes(".").map(saved => "{saved.crew}") }
 

@@ -6,17 +6,21 @@ pub data Spot { floor: Int, row: Int, column: Int }
 
 pub Spot is Json
 
-pub table Move | floors: Int | rows: Int | columns: Int {
-  north        | 0           | -1        | 0
-  east         | 0           | 0         | 1
-  south        | 0           | 1         | 0
-  west         | 0           | 0         | -1
-  up           | 1           | 0         | 0
-  down         | -1          | 0         | 0
+pub table Direction | floors: Int | rows: Int | columns: Int {
+  north             | 0           | -1        | 0
+  east              | 0           | 0         | 1
+  south             | 0           | 1         | 0
+  west              | 0           | 0         | -1
+  up                | 1           | 0         | 0
+  down              | -1          | 0         | 0
 }
 
-pub fn Spot.after(self, move: Move) -> Spot {
-  Spot { floor: @floor + move.floors, row: @row + move.rows, column: @column + move.columns }
+pub fn Spot.after(self, direction: Direction) -> Spot {
+  Spot {
+    floor: @floor + direction.floors,
+    row: @row + direction.rows,
+    column: @column + direction.columns,
+  }
 }
 
 pub fn Spot.neighbors(self) -> [Spot; 6] {

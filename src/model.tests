@@ -256,19 +256,19 @@ pub fn World.site(self) -> Site {
   samples.site_of(@floors_text(), @job_lines().map(line => line[..]))
 }
 
-// Wanders wherever some date would allow, and returns the moves and the places.
+// Wanders wherever some date would allow, and returns each step's letter and the places.
 pub fn World.wander(self, has_cart: Bool, edit rng: random.Rng) -> (Text, List<Place>) {
-  var moves = "", path: List<Place> = [gate]
+  var letters = "", path: List<Place> = [gate]
   for _ in 0..rng.below(20) {
     here = path[path.size - 1]
     choices = @around(here)
       .filter(((_, there)) => not path.has(there) and @could_step(has_cart, here, there))
     (letter, there) = rng.choice(choices) else break
-    moves.add(letter)
+    letters.add(letter)
     path.push(there)
   }
 
-  (moves, path)
+  (letters, path)
 }
 
 test "every day of the survey matches the model" (seed: Int) {
@@ -370,9 +370,9 @@ test "directions hold on every day of their blockage, and none is split needless
   world.add_shafts(edit rng)
   site = world.site()
   for has_cart in [false, true, true, false] {
-    (moves, path) = world.wander(has_cart, edit rng)
-    if moves.is_empty() { continue }  // A route can't end at the gate.
-    world.check_directions(site, samples.route_of(site, moves, has_cart), path[path.size - 1])
+    (letters, path) = world.wander(has_cart, edit rng)
+    if letters.is_empty() { continue }  // A route can't end at the gate.
+    world.check_directions(site, samples.route_of(site, letters, has_cart), path[path.size - 1])
   }
 }
 
@@ -514,8 +514,8 @@ test "the printed report has each blocked day once, with its week and just the j
   if rng.below(2) == 0 { world.add_shafts(edit rng) }
   site = world.site()
   for has_cart in [false, true] {
-    (moves, path) = world.wander(has_cart, edit rng)
-    world.check_report(site, samples.route_of(site, moves, has_cart), path)
+    (letters, path) = world.wander(has_cart, edit rng)
+    world.check_report(site, samples.route_of(site, letters, has_cart), path)
   }
 }
 
@@ -525,9 +525,9 @@ test "however the site is revised under a route, each day is reported if its wor
   var rng = random.new(seed), world = random_world(edit rng)
   if rng.below(3) > 0 { world.add_shafts(edit rng) }
   for has_cart in [false, true, true, false] {
-    (moves, path) = world.wander(has_cart, edit rng)
-    if moves.is_empty() { continue }  // A route can't end at the gate.
-    route = samples.route_of(world.site(), moves, has_cart)
+    (letters, path) = world.wander(has_cart, edit rng)
+    if letters.is_empty() { continue }  // A route can't end at the gate.
+    route = samples.route_of(world.site(), letters, has_cart)
     var revised = copy world
     revised.revise(path, edit rng)
     site = revised.site()
@@ -542,11 +542,11 @@ test "a route with a When is reported on just its working days, whether or not i
   var rng = random.new(seed), world = random_world(edit rng)
   if rng.below(3) > 0 { world.add_shafts(edit rng) }
   for has_cart in [false, true, true, false] {
-    (moves, path) = world.wander(has_cart, edit rng)
-    if moves.is_empty() { continue }  // A route can't end at the gate.
+    (letters, path) = world.wander(has_cart, edit rng)
+    if letters.is_empty() { continue }  // A route can't end at the gate.
     shift = random_shift(edit rng)
     route = Route {
-      ..samples.route_of(world.site(), moves, has_cart),
+      ..samples.route_of(world.site(), letters, has_cart),
       when: when.parse(shift.typed()),
     }
 
@@ -604,8 +604,8 @@ test "each job that's blamed for the other ways breaks one that the route's own 
   world.add_shafts(edit rng)
   site = world.site()
   for has_cart in [false, true, true, false] {
-    (moves, path) = world.wander(has_cart, edit rng)
-    route = samples.route_of(site, moves, has_cart)
+    (letters, path) = world.wander(has_cart, edit rng)
+    route = samples.route_of(site, letters, has_cart)
     for blocked in outlook.survey(site, [route])[0].blockages {
       culprits = world.culprits(blocked.first, has_cart, path)
       remedy = wording.blockage(site, route, blocked)[1]

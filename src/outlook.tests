@@ -67,8 +67,8 @@ test "of detours that are as short, it's one that keeps to the route, and then a
   expect detour_of(field, "eeesss") == route_of(field, "ssseee").path
 }
 
-fn detour_of(site: Site, moves: Str) -> List<Spot>? {
-  survey(site, [route_of(site, moves)])[0].blockages[0].trouble.detour.map(way => way.path)
+fn detour_of(site: Site, letters: Str) -> List<Spot>? {
+  survey(site, [route_of(site, letters)])[0].blockages[0].trouble.detour.map(way => way.path)
 }
 
 // Returns the dates of each blockage of a walk across the Pavers' drain.

@@ -1,6 +1,6 @@
 // How far each square is from the gate on one day, found by a breadth-first search. One search
 // serves every crew that has the same load.
-import ./grid { Grid, Move, Spot }
+import ./grid { Grid, Direction, Spot }
 import ./job { Day }
 import ./rules
 import ./site { Site }

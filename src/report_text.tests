@@ -6,8 +6,8 @@ import ./samples {
 }
 
 // Returns what the report says of one crew, below its heading.
-fn blockages(site: Site, moves: Str = "eue", has_cart: Bool = false) -> Text {
-  report = write(site, outlook.survey(site, [route_of(site, moves, has_cart)]))
+fn blockages(site: Site, letters: Str = "eue", has_cart: Bool = false) -> Text {
+  report = write(site, outlook.survey(site, [route_of(site, letters, has_cart)]))
   report.cut('\n').1 else panic("there's a heading")
 }
 

@@ -2,7 +2,7 @@
 import json { Json }
 import unicode
 import ./route { Route, is_worked }
-import ./when { Direction, When }
+import ./when { Offset, When }
 
 pub data Roster { routes: List<Route> = [] }
 
@@ -151,13 +151,13 @@ pub fn Roster.move_dates(
   edit self,
   route: Route,
   twins_before: Size,
-  direction: Direction,
+  offset: Offset,
   previous: Moved? = none,
 ) -> Moved {
   claim if succeeds {
     any from in 0..@routes.size {
       old @routes[from] == route
-        and is_move(old @routes, @routes, from, direction, previous)
+        and is_move(old @routes, @routes, from, offset, previous)
         and describes(result, old @routes, @routes, from, previous)
     }
   } else {
@@ -177,10 +177,10 @@ pub fn Roster.move_dates(
   var moved = @routes
   for done, at in moving {
     invariant every i, saved in @routes {
-      if moving[..done].has(i) { is_moved(saved, moved[i], direction) } else { moved[i] == saved }
+      if moving[..done].has(i) { is_moved(saved, moved[i], offset) } else { moved[i] == saved }
     }
 
-    days = @routes[at].days().moved(direction) else fail MoveRefusal.off_calendar
+    days = @routes[at].days().moved(offset) else fail MoveRefusal.off_calendar
     moved[at].when = days
   }
 
@@ -196,7 +196,7 @@ pub fn Roster.move_dates(
     }
   }
 
-  prove is_move(@routes, moved, from, direction, previous)
+  prove is_move(@routes, moved, from, offset, previous)
   outcome = Moved {
     route: moved[from],
     group: moving.map(at => moved[at]),
@@ -239,8 +239,8 @@ pub proof fn move_is_undone(
   third: [Route],
   from: Size,
   back_from: Size,
-  there: Direction,
-  back: Direction,
+  there: Offset,
+  back: Offset,
   previous: Moved?,
   moved: Moved,
 ) {
@@ -257,12 +257,12 @@ pub spec fn is_move(
   was: [Route],
   now: [Route],
   from: Int,
-  direction: Direction,
+  offset: Offset,
   previous: Moved?,
 ) -> Bool {
   now.size == was.size and every at, saved in was {
     if goes_with(was, from, previous, at) {
-      is_moved(saved, now[at], direction)
+      is_moved(saved, now[at], offset)
         and every other, rival in now { other == at or not overlap(now[at], rival) }
     } else {
       now[at] == saved
@@ -270,11 +270,11 @@ pub spec fn is_move(
   }
 }
 
-spec fn is_moved(was: Route, now: Route, direction: Direction) -> Bool {
+spec fn is_moved(was: Route, now: Route, offset: Offset) -> Bool {
   now == Route { ..was, when: now.when }
     and was.when is some(had)
     and now.when is some(days)
-    and when.is_moved(had, days, direction)
+    and when.is_moved(had, days, offset)
 }
 
 // It's the same crew's, and it has a date. If the previous move still counts, it was in that.

@@ -1,6 +1,6 @@
 import ./samples { pavers, route_of, yard }
 
-fn route(crew: Str, moves: Str) -> Route { route_of(yard(), moves, crew: crew) }
+fn route(crew: Str, letters: Str) -> Route { route_of(yard(), letters, crew: crew) }
 
 test "a route is replaced where it stands, and saving it again asks nothing" {
   var saved = Roster { routes: [route("Masons", "e"), route("Tilers", "e")] }
@@ -55,10 +55,10 @@ test "a crew's routes come together by first date, where none is earliest and ti
 }
 
 // Returns the Whens, in the order of the file, after the route with the When at `from` has moved.
-fn whens_after(whens: [Str], from: Size, direction: Direction) -> List<Text> {
+fn whens_after(whens: [Str], from: Size, offset: Offset) -> List<Text> {
   var saved = Roster { routes: whens.map(days => pavers("e", days)) }
   route = saved.routes[from]
-  _ = saved.move_dates(route, whens[..from].count(days => days == whens[from]), direction)
+  _ = saved.move_dates(route, whens[..from].count(days => days == whens[from]), offset)
   saved.routes.map(it => it.days().typed())
 }
 
@@ -97,7 +97,7 @@ test "of routes with the same first date, those that were saved later move too" 
 }
 
 test "a move is refused whole if any of its routes would share a day, even outside the schedule" {
-  (whens, from, direction): (List<Str>, Size, Direction) = each(
+  (whens, from, offset): (List<Str>, Size, Offset) = each(
     (["2027-03-01", "2027-03-08", "2027-03-22"], 1, :earlier),
     (["2030-01-01", "2030-01-08"], 1, :earlier),
 
@@ -109,7 +109,7 @@ test "a move is refused whole if any of its routes would share a day, even outsi
   )
   before = Roster { routes: whens.map(days => pavers("e", days)) }
   var saved = copy before
-  expect saved.move_dates(before.routes[from], 0, direction) fails MoveRefusal.clash(_, _)
+  expect saved.move_dates(before.routes[from], 0, offset) fails MoveRefusal.clash(_, _)
   expect saved == before
 }
 

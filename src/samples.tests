@@ -1,7 +1,7 @@
 // Small sites for the tests. In their schedules, a date may be just a day of January 1970, counted
 // from 0.
 import time
-import ./grid { Move, Spot }
+import ./grid { Direction, Spot }
 import ./plan { Plan }
 import ./route { Route }
 import ./schedule
@@ -86,16 +86,17 @@ pub const quiet_jobs: List<Str> = [paving_jobs[0], paving_jobs[3]]
 pub fn quiet_paving() -> Site { site_of(paving_floors, quiet_jobs) }
 
 // `days` is the route's When, as it's typed.
-pub fn pavers(moves: Str, days: Str, has_cart: Bool = false, crew: Str = "Pavers") -> Route {
-  Route { ..route_of(paving(), moves, has_cart, crew), when: when.parse(days) }
+pub fn pavers(letters: Str, days: Str, has_cart: Bool = false, crew: Str = "Pavers") -> Route {
+  Route { ..route_of(paving(), letters, has_cart, crew), when: when.parse(days) }
 }
 
-// Each move is the first letter of a direction.
-pub fn route_of(site: Site, moves: Str, has_cart: Bool = false, crew: Str = "Fitters") -> Route {
+// `letters` has the first letter of each step's direction.
+pub fn route_of(site: Site, letters: Str, has_cart: Bool = false, crew: Str = "Fitters") -> Route {
   var path: List<Spot> = [site.plan.gate]
-  for letter in moves.bytes {
-    move = Move.all.first_where(it => it.name[0] == letter) else panic("that's no direction")
-    path.push(path[path.size - 1].after(move))
+  for letter in letters.bytes {
+    direction =
+      Direction.all.first_where(it => it.name[0] == letter) else panic("that's no direction")
+    path.push(path[path.size - 1].after(direction))
   }
 
   Route { crew, has_cart, path, floor_names: site.plan.floor_names }

@@ -157,12 +157,12 @@ fn status_lines(app: App) {
 }
 
 fn walk_keys(edit app: App) {
-  if ui.is_pressed(:up) or ui.is_pressed(:char('k')) { app.move_worker(:north) }
-  if ui.is_pressed(:right) or ui.is_pressed(:char('l')) { app.move_worker(:east) }
-  if ui.is_pressed(:down) or ui.is_pressed(:char('j')) { app.move_worker(:south) }
-  if ui.is_pressed(:left) or ui.is_pressed(:char('h')) { app.move_worker(:west) }
-  if ui.is_pressed(:char('u')) { app.move_worker(:up) }
-  if ui.is_pressed(:char('d')) { app.move_worker(:down) }
+  if ui.is_pressed(:up) or ui.is_pressed(:char('k')) { app.step_worker(:north) }
+  if ui.is_pressed(:right) or ui.is_pressed(:char('l')) { app.step_worker(:east) }
+  if ui.is_pressed(:down) or ui.is_pressed(:char('j')) { app.step_worker(:south) }
+  if ui.is_pressed(:left) or ui.is_pressed(:char('h')) { app.step_worker(:west) }
+  if ui.is_pressed(:char('u')) { app.step_worker(:up) }
+  if ui.is_pressed(:char('d')) { app.step_worker(:down) }
   if ui.is_pressed(:backspace) { app.undo_step() }
   if ui.is_pressed(:char('n')) { app.restart_walk() }
   if ui.is_pressed(:char('c')) { app.toggle_cart() }

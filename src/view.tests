@@ -1167,12 +1167,12 @@ test "the chart shows the selected route's blockage, or else its first working d
   first = rng.below(last_day + 400) - 200
   shift = model.Shift { first, last: first + 6 + rng.below(300), weekdays: [rng.below(7)] }
   worked = List.filled_by(last_day - 3, at => at + 4).filter(day => shift.has(day))
-  for moves in ["e", "s", "ee"] {
-    saved = Route { ..route_of(site, moves), when: when.parse(shift.typed()) }
+  for letters in ["e", "s", "ee"] {
+    saved = Route { ..route_of(site, letters), when: when.parse(shift.typed()) }
     var app = app_on(site, [saved]), session = ui.Session.new((60 + rng.below(25), 12))
     session.send_keys("g{time.Date.from_day_number(4 + rng.below(last_day - 3))}\rr")
     report = render(edit session, edit app)
-    blocked = worked.first_where(day => moves == "s" and site.jobs[1].is_on(day))
+    blocked = worked.first_where(day => letters == "s" and site.jobs[1].is_on(day))
     if (blocked else worked.first()) is some(day) {
       expect charted_weeks("Fitters", report).any(week => week.0 == (day - 4) / 7 + 1)
     } else {

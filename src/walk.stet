@@ -1,5 +1,5 @@
 // The worker's walk from the gate. Each step may be taken on a different date.
-import ./grid { Move, Spot }
+import ./grid { Direction, Spot }
 import ./job { Day }
 import ./rules
 import ./site { Site }
@@ -42,9 +42,9 @@ pub fn Walk.path(self) -> List<Spot> {
 }
 
 // Returns false, and leaves him where he is, if the way is shut.
-pub fn Walk.step(edit self, site: Site, day: Day, move: Move) -> Bool {
+pub fn Walk.step(edit self, site: Site, day: Day, direction: Direction) -> Bool {
   spec origin = (old self).position()
-  spec target = origin.after(move)
+  spec target = origin.after(direction)
   claim result == rules.may_step(site.plan, site.jobs, day, @has_cart, origin, target)
   claim if result { @position() == target } else { self == old self }
   claim if result {
@@ -54,7 +54,7 @@ pub fn Walk.step(edit self, site: Site, day: Day, move: Move) -> Bool {
   claim @has_cart == old @has_cart and @gate == old @gate
 
   start = @position()
-  end = start.after(move)
+  end = start.after(direction)
   if not site.can_step(day, @has_cart, start, end) { return false }
   @steps.push(Step { start, end, day })
   true

@@ -112,45 +112,45 @@ pub fn Days.count_in(self, first: Day, last: Day) -> Int {
 pub fn Days.has_date(self) -> Bool { @first is not none or @last is not none }
 
 // Which way dates move, by a week.
-pub table Direction | days: Int {
-  earlier           | -7
-  later             | 7
+pub table Offset | days: Int {
+  earlier        | -7
+  later          | 7
 }
 
 // Returns none if a date, or every working day, would be off the calendar.
-pub fn Days.moved(self, direction: Direction) -> When? {
-  claim if result is some(days) { is_moved(self, days, direction) }
+pub fn Days.moved(self, offset: Offset) -> When? {
+  claim if result is some(days) { is_moved(self, days, offset) }
 
   // The crew neither gains nor loses a day, away from the ends of the calendar.
   claim if result is some(days) {
     every day in earliest + 7..=latest - 7 {
-      includes(days, week_on(day, direction)) == includes(self, day)
+      includes(days, week_on(day, offset)) == includes(self, day)
     }
   }
 
   When.of(Days {
-    first: if @first is some(date) { try date.plus_days(direction.days) } else { none },
-    last: if @last is some(date) { try date.plus_days(direction.days) } else { none },
+    first: if @first is some(date) { try date.plus_days(offset.days) } else { none },
+    last: if @last is some(date) { try date.plus_days(offset.days) } else { none },
     weekdays: @weekdays,
   })
 }
 
 // Each date that's written is a week on, and all else is the same.
-pub spec fn is_moved(was: Days, now: Days, direction: Direction) -> Bool {
+pub spec fn is_moved(was: Days, now: Days, offset: Offset) -> Bool {
   now.weekdays == was.weekdays
-    and is_end_moved(was.first, now.first, direction)
-    and is_end_moved(was.last, now.last, direction)
+    and is_end_moved(was.first, now.first, offset)
+    and is_end_moved(was.last, now.last, offset)
 }
 
-spec fn is_end_moved(was: time.Date?, now: time.Date?, direction: Direction) -> Bool {
+spec fn is_end_moved(was: time.Date?, now: time.Date?, offset: Offset) -> Bool {
   match was {
-    some(date) => now is some(moved) and moved.day_number() == week_on(date.day_number(), direction)
+    some(date) => now is some(moved) and moved.day_number() == week_on(date.day_number(), offset)
     none => now is none
   }
 }
 
-spec fn week_on(day: Int, direction: Direction) -> Int {
-  if direction is :later { day + 7 } else { day - 7 }
+spec fn week_on(day: Int, offset: Offset) -> Int {
+  if offset is :later { day + 7 } else { day - 7 }
 }
 
 // Reads dates and then days of the week, as in "2027-03-08..2027-03-26 Mon..Fri". Blank is none.

@@ -1,7 +1,7 @@
 // Puts jobs and blockages into words.
 import ./calendar
 import ./detour { Detour }
-import ./grid { Move, Spot }
+import ./grid { Direction, Spot }
 import ./job { Day, Job }
 import ./mistake
 import ./outlook { Blockage, Outlook }
@@ -170,21 +170,22 @@ pub fn directions(site: Site, way: Detour) -> Text {
   var legs = List<Leg>()
   for at, carrier in way.carriers {
     (here, there) = (way.path[at], way.path[at + 1])
-    move = Move.all.first_where(it => here.after(it) == there) else panic("a way has no jumps")
-    if edit legs.last() is some(leg) and leg.move == move and leg.carrier == carrier {
+    direction =
+      Direction.all.first_where(it => here.after(it) == there) else panic("a way has no jumps")
+    if edit legs.last() is some(leg) and leg.direction == direction and leg.carrier == carrier {
       leg.count += 1
       leg.end = there
     } else {
-      legs.push(Leg { move, carrier, count: 1, end: there })
+      legs.push(Leg { direction, carrier, count: 1, end: there })
     }
   }
 
   legs.map(leg => leg.text(site)).join(", ")
 }
 
-type Leg { move: Move, carrier: JobId?, count: Int, end: Spot }
+type Leg { direction: Direction, carrier: JobId?, count: Int, end: Spot }
 
 fn Leg.text(self, site: Site) -> Text {
-  id = @carrier else return "{@count} {@move.name}"
-  "{@move.name} by {site.jobs[id].name} to {site.plan.floor_names[@end.floor]}"
+  id = @carrier else return "{@count} {@direction.name}"
+  "{@direction.name} by {site.jobs[id].name} to {site.plan.floor_names[@end.floor]}"
 }
