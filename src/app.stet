@@ -6,8 +6,9 @@ import ./folder
 import ./grid { Direction, Spot }
 import ./job { Day }
 import ./mistake { Mistake }
+import ./move { Move, Moved }
 import ./outlook { Blockage, Outlook, Status }
-import ./roster { Moved }
+import ./roster
 import ./route { Route }
 import ./rules
 import ./site { Site }
@@ -413,15 +414,15 @@ pub fn App.move_dates(edit self, site_folder: Path, offset: Offset) {
           0
         }
 
-  claim before folder.move_dates(_, moving, _, way, previous) {
+  claim before folder.move_dates(_, asked) {
     (old self).selected_outlook() is some(held)
-      and moving == held.route
-      and way == offset
-      and previous == (old @last_move)?.value
+      and asked.route == held.route
+      and asked.offset == offset
+      and asked.previous == (old @last_move)?.value
   }
 
   // Routes are only moved if the site's files have just been found as they were read.
-  claim before folder.move_dates(written_to, _, _, _, _) {
+  claim before folder.move_dates(written_to, _) {
     last folder.still_holds(written_to, old @site.source) returned true
   }
 
@@ -430,17 +431,15 @@ pub fn App.move_dates(edit self, site_folder: Path, offset: Offset) {
     folder.still_holds.calls.size == 1
   }
 
-  claim every folder.move_dates(_, _, _, _, _) returned written {
-    shows(self, written.0)
+  claim every folder.move_dates(_, _) returned written {
+    shows(self, written.routes)
       and @selected_outlook() is some(held)
-      and held.route == written.1.route
-      and @last_move?.value == written.1
+      and held.route == written.answer.route
+      and @last_move?.value == written.answer
   }
 
   claim folder.move_dates returned _
-    or (any folder.move_dates(_, _, _, _, _) failed roster.MoveRefusal.lost(left) {
-      shows(self, left)
-    })
+    or (any folder.move_dates(_, _) failed move.MoveRefusal.lost(left) { shows(self, left) })
     or @outlooks.value == old @outlooks.value
 
   at = @selected_route else return @notice.add("Choose a crew with Tab first.")
@@ -452,20 +451,15 @@ pub fn App.move_dates(edit self, site_folder: Path, offset: Offset) {
   }
 
   twins_before = @outlooks.value[..at].count(held => held.route == saved)
-  (routes, moved) = folder.move_dates(
-    site_folder,
-    saved,
-    twins_before,
-    offset,
-    @last_move?.value,
-  ) catch e {
+  asked = Move { route: saved, twins_before, offset, previous: @last_move?.value }
+  written = folder.move_dates(site_folder, asked) catch e {
     @notice = match e {
-      roster.MoveRefusal(refusal) => wording.not_moved(@site.value, refusal)
+      move.MoveRefusal(refusal) => wording.not_moved(@site.value, refusal)
       folder.FileProblem(problem) => "Not saved: {problem.message}"
     }
 
     // Even the report is left with no route selected, or a second press would move another.
-    if e is roster.MoveRefusal(:lost(left)) {
+    if e is move.MoveRefusal(:lost(left)) {
       @set_routes(left)
       if left.is_empty() { @screen = :site }
     }
@@ -474,7 +468,8 @@ pub fn App.move_dates(edit self, site_folder: Path, offset: Offset) {
     return
   }
 
-  @set_routes(routes)
+  moved = written.answer
+  @set_routes(written.routes)
   @select_route(@position_of(moved.route) else panic("it was just saved"))
   count = moved.group.size.with_noun("route", "routes")
   @notice = "Moved {count} for {saved.crew} a week {offset.name}."

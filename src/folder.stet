@@ -2,18 +2,22 @@
 import io
 import json
 import ./mistake { Mistake }
+import ./move { Move, Moved }
 import ./plan { Plan }
-import ./roster { Moved, Roster }
+import ./roster { Roster }
 import ./route { Route }
 import ./schedule
 import ./site { Site, Source }
-import ./when { Offset, When }
+import ./when { When }
 
 // How long to wait for another copy of the program to finish saving.
 const save_wait = 5s
 
 // `message` names the file, and says what's wrong.
 pub data FileProblem { message: Text }
+
+// The routes that routes.json holds after a change, and what that change returned.
+pub data Written<T> { routes: List<Route>, answer: T }
 
 fn read_text(folder: Path, name: Str) -> Text {
   io.read_text("{folder}/{name}") catch e { fail FileProblem { message: "{e.unquoted()}" } }
@@ -63,7 +67,7 @@ pub fn save_route(folder: Path, route: Route, replacing: [Route]) -> List<Route>
     result.has(route) and last encode(now) returned _ and result == now.routes
   }
 
-  change_roster(folder, (edit saved) => saved.put(route, replacing)).0
+  change_roster(folder, (edit saved) => saved.put(route, replacing)).routes
 }
 
 pub fn delete_route(folder: Path, route: Route) -> List<Route> {
@@ -78,7 +82,7 @@ pub fn delete_route(folder: Path, route: Route) -> List<Route> {
 
   claim if succeeds { last encode(now) returned _ and result == now.routes }
 
-  change_roster(folder, (edit saved) => saved.remove(route)).0
+  change_roster(folder, (edit saved) => saved.remove(route)).routes
 }
 
 pub fn set_when(folder: Path, route: Route, days: When?) -> List<Route> {
@@ -95,35 +99,30 @@ pub fn set_when(folder: Path, route: Route, days: When?) -> List<Route> {
 
   claim if succeeds { last encode(now) returned _ and result == now.routes }
 
-  change_roster(folder, (edit saved) => saved.set_when(route, days)).0
+  change_roster(folder, (edit saved) => saved.set_when(route, days)).routes
 }
 
 // The routes that move are chosen from the file as it is now, and are all written at once.
-pub fn move_dates(
-  folder: Path,
-  route: Route,
-  twins_before: Size,
-  offset: Offset,
-  previous: Moved? = none,
-) -> (List<Route>, Moved) {
+pub fn move_dates(folder: Path, asked: Move) -> Written<Moved> {
   claim before encode(now) {
     last decode returned was
       and (any from in 0..was.routes.size {
-        was.routes[from] == route and roster.is_move(was.routes, now.routes, from, offset, previous)
+        was.routes[from] == asked.route
+          and move.is_move(was.routes, now.routes, from, asked.offset, asked.previous)
       })
       and if roster.has_no_overlap(was.routes) { roster.has_no_overlap(now.routes) }
   }
 
-  claim if succeeds { last encode(now) returned _ and result.0 == now.routes }
+  claim if succeeds { last encode(now) returned _ and result.routes == now.routes }
   claim if succeeds {
     last decode returned was and any from in 0..was.routes.size {
-      was.routes[from] == route
-        and roster.is_move(was.routes, result.0, from, offset, previous)
-        and roster.describes(result.1, was.routes, result.0, from, previous)
+      was.routes[from] == asked.route
+        and move.is_move(was.routes, result.routes, from, asked.offset, asked.previous)
+        and move.describes(result.answer, was.routes, result.routes, from, asked.previous)
     }
   }
 
-  change_roster(folder, (edit saved) => saved.move_dates(route, twins_before, offset, previous))
+  change_roster(folder, (edit saved) => asked.apply(edit saved))
 }
 
 spec fn keeps_all_but(was: Roster, now: Roster, given_up: [Route]) -> Bool {
@@ -131,11 +130,7 @@ spec fn keeps_all_but(was: Roster, now: Roster, given_up: [Route]) -> Bool {
     and every kept in was.routes { now.routes.has(kept) or given_up.has(kept) }
 }
 
-// Returns the routes that the file now holds, and what `change` returned.
-fn change_roster<T, E>(
-  folder: Path,
-  change: readonly fn(edit Roster) -> T fails E,
-) -> (List<Route>, T) {
+fn change_roster<T, E>(folder: Path, change: readonly fn(edit Roster) -> T fails E) -> Written<T> {
   var saved = Roster {}, answer: T? = none
   io.update("{folder}/routes.json", wait: save_wait, contents => {
     saved = decode(contents)
@@ -145,7 +140,7 @@ fn change_roster<T, E>(
     fail FileProblem { message: "{e.unquoted()}" }
   }
 
-  (saved.routes, answer else panic("the change was made"))
+  Written { routes: saved.routes, answer: answer else panic("the change was made") }
 }
 
 fn encode(saved: Roster) -> List<u8> {

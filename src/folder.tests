@@ -143,7 +143,9 @@ test "of a move and a save that want the same day at the same time, one is kept 
   for saved in [first, second] { _ = save_route(".", saved, []) }
   outcomes = simulate(only: [], () => tasks.map([true, false], is_move => {
     if is_move {
-      _ = move_dates(".", first, 0, :earlier) catch roster.MoveRefusal(_) { return false }
+      _ = move_dates(".", move.first_move(first, :earlier)) catch move.MoveRefusal(_) {
+        return false
+      }
     } else {
       _ = save_route(".", early, []) catch roster.DaysTaken(_) { return false }
     }
@@ -165,7 +167,7 @@ test "two copies that move the same route at the same time move it once, and kee
   for saved in [first, second] { _ = save_route(".", saved, []) }
   outcomes = simulate(only: [], () => tasks.map([true, true, false], is_move => {
     if is_move {
-      _ = move_dates(".", first, 0, :later) catch roster.MoveRefusal(_) { return false }
+      _ = move_dates(".", move.first_move(first, :later)) catch move.MoveRefusal(_) { return false }
     } else {
       _ = save_route(".", route("Masons"), [])
     }
@@ -182,7 +184,7 @@ test "a crash or a power cut during a move leaves all of its routes moved, or no
   after = [pavers("e", "2027-03-08"), route("Masons"), pavers("s", "2027-03-15")]
   for saved in before { _ = save_route(".", saved, []) }
   is_done = simulate(() => sim.with_crashes(() => {
-    _ = move_dates(".", before[0], 0, :later) catch _ { return false }
+    _ = move_dates(".", move.first_move(before[0], :later)) catch _ { return false }
     true
   }))
 

@@ -2,7 +2,7 @@
 import json { Json }
 import unicode
 import ./route { Route, is_worked }
-import ./when { Offset, When }
+import ./when { When }
 
 pub data Roster { routes: List<Route> = [] }
 
@@ -20,7 +20,7 @@ pub spec fn overlap(one: Route, other: Route) -> Bool {
   share_crew(one, other) and any day: Int { is_worked(one, day) and is_worked(other, day) }
 }
 
-fn overlaps(one: Route, other: Route) -> Bool {
+pub fn overlaps(one: Route, other: Route) -> Bool {
   claim result == overlap(one, other)
 
   one.is_for(other.crew) and not one.days().shared_with(other.days()).is_empty()
@@ -113,214 +113,6 @@ pub fn Roster.set_when(edit self, route: Route, days: When?) {
   @routes[at] = changed
 }
 
-// What a move left, so that the next one can take the same routes.
-pub data Moved {
-  route: Route,              // The one that was asked to move.
-  group: List<Route>,        // All that moved. They overlap no route, so none has a twin.
-  crew_routes: List<Route>,  // All of that crew's, in the order of the file.
-}
-
-// Says whether the crew's routes are still as this move left them.
-pub fn Moved.is_current(self, routes: [Route]) -> Bool {
-  claim result == has_crew_routes(self, routes)
-
-  routes_of_crew(routes, @route) == @crew_routes
-}
-
-spec fn has_crew_routes(moved: Moved, routes: [Route]) -> Bool {
-  moved.crew_routes == routes.filter(saved => share_crew(saved, moved.route))
-}
-
-fn routes_of_crew(routes: [Route], route: Route) -> List<Route> {
-  claim result == routes.filter(saved => share_crew(saved, route))
-
-  routes.filter(saved => saved.is_for(route.crew))
-}
-
-pub type MoveRefusal =
-  | lost(List<Route>)  // Another copy has changed or deleted the route, and left these.
-  | off_calendar
-  | clash(Route, Route)  // These two would overlap.
-
-// Moves a route's dates, and those of its crew's routes that are shown after it. But if it was
-// in the `previous` move, and the crew's routes haven't changed since, just those move again.
-//
-// A hand-edited file may have the very same route more than once, and `twins_before` of those come
-// before this one.
-pub fn Roster.move_dates(
-  edit self,
-  route: Route,
-  twins_before: Size,
-  offset: Offset,
-  previous: Moved? = none,
-) -> Moved {
-  claim if succeeds {
-    any from in 0..@routes.size {
-      old @routes[from] == route
-        and is_move(old @routes, @routes, from, offset, previous)
-        and describes(result, old @routes, @routes, from, previous)
-    }
-  } else {
-    self == old self
-  }
-
-  claim if has_no_overlap(old @routes) { has_no_overlap(@routes) }
-  claim if fails MoveRefusal.lost(left) { left == @routes }
-  claim if fails MoveRefusal.clash(one, other) { overlap(one, other) }
-
-  positions: List<Size> = List.filled_by(@routes.size, at => at)
-  from = positions.filter(at => @routes[at] == route).get(twins_before)
-    else fail MoveRefusal.lost(@routes)
-  moving = find_moving(@routes, from, previous)
-
-  // They all move before any is checked, since one may be taking the days that the next gives up.
-  var moved = @routes
-  for done, at in moving {
-    invariant every i, saved in @routes {
-      if moving[..done].has(i) { is_moved(saved, moved[i], offset) } else { moved[i] == saved }
-    }
-
-    days = @routes[at].days().moved(offset) else fail MoveRefusal.off_calendar
-    moved[at].when = days
-  }
-
-  for done, at in moving {
-    invariant every i in moving[..done] {
-      every other, rival in moved { other == i or not overlap(moved[i], rival) }
-    }
-
-    for other, rival in moved {
-      invariant every i in 0..other { i == at or not overlap(moved[at], moved[i]) }
-
-      if other != at and overlaps(moved[at], rival) { fail MoveRefusal.clash(moved[at], rival) }
-    }
-  }
-
-  prove is_move(@routes, moved, from, offset, previous)
-  outcome = Moved {
-    route: moved[from],
-    group: moving.map(at => moved[at]),
-    crew_routes: routes_of_crew(moved, moved[from]),
-  }
-
-  prove every saved in moved { overlap(saved, saved) } by { overlaps_itself(saved) }
-  prove every at, saved in moved {
-    if moving.has(at) { outcome.group.has(saved) }
-  }
-
-  prove every at, saved in moved {
-    if outcome.group.has(saved) { moving.has(at) }
-  }
-
-  prove describes(outcome, @routes, moved, from, previous)
-  @routes = moved
-  outcome
-}
-
-proof fn overlaps_itself(route: Route) { claim overlap(route, route) }
-
-// It has the route at `from`, just the routes that went with it, and all of the crew's.
-pub spec fn describes(
-  moved: Moved,
-  was: [Route],
-  now: [Route],
-  from: Int,
-  previous: Moved?,
-) -> Bool {
-  moved.route == now[from]
-    and has_crew_routes(moved, now)
-    and every at, saved in now { moved.group.has(saved) == goes_with(was, from, previous, at) }
-}
-
-// A move that's given the one before it, and goes the other way, leaves every route as it was.
-pub proof fn move_is_undone(
-  first: [Route],
-  second: [Route],
-  third: [Route],
-  from: Size,
-  back_from: Size,
-  there: Offset,
-  back: Offset,
-  previous: Moved?,
-  moved: Moved,
-) {
-  require from < first.size and first[from].days().has_date() and there != back
-  require is_move(first, second, from, there, previous)
-  require describes(moved, first, second, from, previous)
-  require back_from < second.size and second[back_from] == moved.route
-  require is_move(second, third, back_from, back, moved)
-  claim third == first
-}
-
-// Just the route at `from` and those that go with it have moved, and they overlap no route.
-pub spec fn is_move(
-  was: [Route],
-  now: [Route],
-  from: Int,
-  offset: Offset,
-  previous: Moved?,
-) -> Bool {
-  now.size == was.size and every at, saved in was {
-    if goes_with(was, from, previous, at) {
-      is_moved(saved, now[at], offset)
-        and every other, rival in now { other == at or not overlap(now[at], rival) }
-    } else {
-      now[at] == saved
-    }
-  }
-}
-
-spec fn is_moved(was: Route, now: Route, offset: Offset) -> Bool {
-  now == Route { ..was, when: now.when }
-    and was.when is some(had)
-    and now.when is some(days)
-    and when.is_moved(had, days, offset)
-}
-
-// It's the same crew's, and it has a date. If the previous move still counts, it was in that.
-// Otherwise it doesn't come before the route at `from`.
-spec fn goes_with(routes: [Route], from: Int, previous: Moved?, at: Int) -> Bool {
-  share_crew(routes[at], routes[from])
-    and routes[at].when is some(days)
-    and (days.first is not none or days.last is not none)
-    and if previous is some(moved)
-        and moved.group.has(routes[from])
-        and has_crew_routes(moved, routes) {
-          moved.group.has(routes[at])
-        } else {
-          is_no_earlier(routes, from, at)
-        }
-}
-
-// A route with no first date comes before any that has one, and ties go by the file.
-spec fn is_no_earlier(routes: [Route], from: Int, at: Int) -> Bool {
-  match (routes[from].days().first, routes[at].days().first) {
-    (some(start), some(date)) => start.day_number() < date.day_number()
-      or (start.day_number() == date.day_number() and from <= at)
-    (some(_), none) => false
-    (none, some(_)) => true
-    (none, none) => from <= at
-  }
-}
-
-// Returns the positions of the route at `from` and of those that go with it.
-fn find_moving(routes: [Route], from: Size, previous: Moved?) -> List<Size> {
-  claim every at in result { at < routes.size }
-  claim every at in 0..routes.size { result.has(at) == goes_with(routes, from, previous, at) }
-  claim every later in 0..result.size {
-    every earlier in 0..later { result[earlier] < result[later] }
-  }
-
-  positions: List<Size> = List.filled_by(routes.size, at => at)
-  dated =
-    positions.filter(at => routes[at].is_for(routes[from].crew) and routes[at].days().has_date())
-  if previous is some(moved) and moved.group.has(routes[from]) and moved.is_current(routes) {
-    dated.filter(at => moved.group.has(routes[at]))
-  } else {
-    dated.filter(at => (rank(routes[at]), at) >= (rank(routes[from]), from))
-  }
-}
-
 // If the file has been edited to have this route twice, one of the two stays.
 pub fn Roster.remove(edit self, route: Route) {
   claim @routes.size == (old @routes).size - (if (old @routes).has(route) { 1 } else { 0 })
@@ -343,4 +135,4 @@ pub fn in_order(routes: [Route]) -> List<Route> {
 }
 
 // A crew's routes are shown in order of this, and ties in the order of the file.
-fn rank(route: Route) -> (Bool, Int) { (route.days().first is not none, route.days().start()) }
+pub fn rank(route: Route) -> (Bool, Int) { (route.days().first is not none, route.days().start()) }

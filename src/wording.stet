@@ -4,8 +4,8 @@ import ./detour { Detour }
 import ./grid { Direction, Spot }
 import ./job { Day, Job }
 import ./mistake
+import ./move { MoveRefusal }
 import ./outlook { Blockage, Outlook }
-import ./roster { MoveRefusal }
 import ./route { Route }
 import ./site { JobId, Site }
 import ./when
