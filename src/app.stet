@@ -6,7 +6,7 @@ import ./folder
 import ./grid { Direction, Spot }
 import ./job { Day }
 import ./mistake { Mistake }
-import ./move { Move, Moved }
+import ./move { LastMove, Move }
 import ./outlook { Blockage, Outlook, Status }
 import ./roster
 import ./route { Route }
@@ -36,7 +36,7 @@ pub type App {
   pub readonly is_stale: Bool = false,           // The site's files had changed, when last checked.
   pub readonly selected_route: Size? = none,
   // While its route stays selected, the next move takes the same routes.
-  pub readonly last_move: Frozen<Moved>? = none,
+  pub readonly last_move: Frozen<LastMove>? = none,
   pub screen: Screen = :site,
   pub blockage_row: Size = 0,  // The report's selected row.
   pub readonly day: Day,
@@ -435,7 +435,8 @@ pub fn App.move_dates(edit self, site_folder: Path, offset: Offset) {
     shows(self, written.routes)
       and @selected_outlook() is some(held)
       and held.route == written.answer.route
-      and @last_move?.value == written.answer
+      and @last_move is some(last_move)
+      and move.remembers(last_move.value, written.answer, written.routes)
   }
 
   claim folder.move_dates returned _
@@ -473,7 +474,7 @@ pub fn App.move_dates(edit self, site_folder: Path, offset: Offset) {
   @select_route(@position_of(moved.route) else panic("it was just saved"))
   count = moved.group.size.with_noun("route", "routes")
   @notice = "Moved {count} for {saved.crew} a week {offset.name}."
-  @last_move = Frozen.of(moved)
+  @last_move = Frozen.of(LastMove.new(moved, written.routes))
 }
 
 // A refusal doesn't part the last move's routes, but another copy's change that led to it does,

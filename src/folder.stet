@@ -118,7 +118,7 @@ pub fn move_dates(folder: Path, asked: Move) -> Written<Moved> {
     last decode returned was and any from in 0..was.routes.size {
       was.routes[from] == asked.route
         and move.is_move(was.routes, result.routes, from, asked.offset, asked.previous)
-        and move.describes(result.answer, was.routes, result.routes, from, asked.previous)
+        and move.lists_moved_routes(result.answer, was.routes, result.routes, from, asked.previous)
     }
   }
 

@@ -1,4 +1,5 @@
 // Moves the dates of some of a crew's routes by a week, all at once or not at all.
+import unicode
 import ./roster { Roster, has_no_overlap, overlap, overlaps, rank, share_crew }
 import ./route { Route }
 import ./when { Offset }
@@ -9,31 +10,56 @@ pub data Move {
   // A hand-edited file may have the very same route more than once. This many come before this one.
   twins_before: Size,
   offset: Offset,
-  previous: Moved?,
+  previous: LastMove?,
 }
 
-// What a move left, so that the next one can take the same routes.
+// What a move did. These routes have their new dates.
 pub data Moved {
-  route: Route,              // The one that was asked to move.
-  group: List<Route>,        // All that moved. They overlap no route, so none has a twin.
-  crew_routes: List<Route>,  // All of that crew's, in the order of the file.
+  route: Route,        // The one that was asked to move.
+  group: List<Route>,  // All that moved. They overlap no route, so none has a twin.
+}
+
+// What's remembered of a move, so that the next one can take the same routes.
+pub data LastMove {
+  crew: Text,
+  group: List<Route>,
+  crew_routes: List<Route>,  // All of that crew's, as the move left them in the file.
+}
+
+// `routes` are those that the file holds after the move.
+pub fn LastMove.new(moved: Moved, routes: [Route]) -> LastMove {
+  claim remembers(result, moved, routes)
+
+  crew = moved.route.crew
+  LastMove { crew, group: moved.group, crew_routes: routes_of_crew(routes, crew) }
+}
+
+// It has the routes that moved, and all of their crew's.
+pub spec fn remembers(last_move: LastMove, moved: Moved, routes: [Route]) -> Bool {
+  last_move.crew == moved.route.crew
+    and last_move.group == moved.group
+    and has_crew_routes(last_move, routes)
 }
 
 // Says whether the crew's routes are still as this move left them.
-pub fn Moved.is_current(self, routes: [Route]) -> Bool {
+pub fn LastMove.is_current(self, routes: [Route]) -> Bool {
   claim result == has_crew_routes(self, routes)
 
-  routes_of_crew(routes, @route) == @crew_routes
+  routes_of_crew(routes, @crew) == @crew_routes
 }
 
-spec fn has_crew_routes(moved: Moved, routes: [Route]) -> Bool {
-  moved.crew_routes == routes.filter(saved => share_crew(saved, moved.route))
+spec fn has_crew_routes(last_move: LastMove, routes: [Route]) -> Bool {
+  last_move.crew_routes == routes.filter(saved => belongs_to(saved, last_move.crew))
 }
 
-fn routes_of_crew(routes: [Route], route: Route) -> List<Route> {
-  claim result == routes.filter(saved => share_crew(saved, route))
+spec fn belongs_to(route: Route, crew: Str) -> Bool {
+  unicode.name_key(route.crew) == unicode.name_key(crew)
+}
 
-  routes.filter(saved => saved.is_for(route.crew))
+fn routes_of_crew(routes: [Route], crew: Str) -> List<Route> {
+  claim result == routes.filter(saved => belongs_to(saved, crew))
+
+  routes.filter(saved => saved.is_for(crew))
 }
 
 pub type MoveRefusal =
@@ -48,7 +74,7 @@ pub fn Move.apply(self, edit saved: Roster) -> Moved {
     any from in 0..saved.routes.size {
       old saved.routes[from] == @route
         and is_move(old saved.routes, saved.routes, from, @offset, @previous)
-        and describes(result, old saved.routes, saved.routes, from, @previous)
+        and lists_moved_routes(result, old saved.routes, saved.routes, from, @previous)
     }
   } else {
     saved == old saved
@@ -87,11 +113,7 @@ pub fn Move.apply(self, edit saved: Roster) -> Moved {
   }
 
   prove is_move(saved.routes, moved, from, @offset, @previous)
-  outcome = Moved {
-    route: moved[from],
-    group: moving.map(at => moved[at]),
-    crew_routes: routes_of_crew(moved, moved[from]),
-  }
+  outcome = Moved { route: moved[from], group: moving.map(at => moved[at]) }
 
   prove every route in moved { overlap(route, route) } by { overlaps_itself(route) }
   prove every at, route in moved {
@@ -102,23 +124,22 @@ pub fn Move.apply(self, edit saved: Roster) -> Moved {
     if outcome.group.has(route) { moving.has(at) }
   }
 
-  prove describes(outcome, saved.routes, moved, from, @previous)
+  prove lists_moved_routes(outcome, saved.routes, moved, from, @previous)
   saved.routes = moved
   outcome
 }
 
 proof fn overlaps_itself(route: Route) { claim overlap(route, route) }
 
-// It has the route at `from`, just the routes that went with it, and all of the crew's.
-pub spec fn describes(
+// It has the route at `from`, and just the routes that went with it.
+pub spec fn lists_moved_routes(
   moved: Moved,
   was: [Route],
   now: [Route],
   from: Int,
-  previous: Moved?,
+  previous: LastMove?,
 ) -> Bool {
   moved.route == now[from]
-    and has_crew_routes(moved, now)
     and every at, saved in now { moved.group.has(saved) == goes_with(was, from, previous, at) }
 }
 
@@ -131,14 +152,16 @@ pub proof fn move_is_undone(
   back_from: Size,
   there: Offset,
   back: Offset,
-  previous: Moved?,
+  previous: LastMove?,
   moved: Moved,
+  last_move: LastMove,
 ) {
   require from < first.size and first[from].days().has_date() and there != back
   require is_move(first, second, from, there, previous)
-  require describes(moved, first, second, from, previous)
+  require lists_moved_routes(moved, first, second, from, previous)
+    and remembers(last_move, moved, second)
   require back_from < second.size and second[back_from] == moved.route
-  require is_move(second, third, back_from, back, moved)
+  require is_move(second, third, back_from, back, last_move)
   claim third == first
 }
 
@@ -148,7 +171,7 @@ pub spec fn is_move(
   now: [Route],
   from: Int,
   offset: Offset,
-  previous: Moved?,
+  previous: LastMove?,
 ) -> Bool {
   now.size == was.size and every at, saved in was {
     if goes_with(was, from, previous, at) {
@@ -169,14 +192,14 @@ spec fn is_moved(was: Route, now: Route, offset: Offset) -> Bool {
 
 // It's the same crew's, and it has a date. If the previous move still counts, it was in that.
 // Otherwise it doesn't come before the route at `from`.
-spec fn goes_with(routes: [Route], from: Int, previous: Moved?, at: Int) -> Bool {
+spec fn goes_with(routes: [Route], from: Int, previous: LastMove?, at: Int) -> Bool {
   share_crew(routes[at], routes[from])
     and routes[at].when is some(days)
     and (days.first is not none or days.last is not none)
-    and if previous is some(moved)
-        and moved.group.has(routes[from])
-        and has_crew_routes(moved, routes) {
-          moved.group.has(routes[at])
+    and if previous is some(last_move)
+        and last_move.group.has(routes[from])
+        and has_crew_routes(last_move, routes) {
+          last_move.group.has(routes[at])
         } else {
           is_no_earlier(routes, from, at)
         }
@@ -194,7 +217,7 @@ spec fn is_no_earlier(routes: [Route], from: Int, at: Int) -> Bool {
 }
 
 // Returns the positions of the route at `from` and of those that go with it.
-fn find_moving(routes: [Route], from: Size, previous: Moved?) -> List<Size> {
+fn find_moving(routes: [Route], from: Size, previous: LastMove?) -> List<Size> {
   claim every at in result { at < routes.size }
   claim every at in 0..routes.size { result.has(at) == goes_with(routes, from, previous, at) }
   claim every later in 0..result.size {
@@ -204,8 +227,10 @@ fn find_moving(routes: [Route], from: Size, previous: Moved?) -> List<Size> {
   positions: List<Size> = List.filled_by(routes.size, at => at)
   dated =
     positions.filter(at => routes[at].is_for(routes[from].crew) and routes[at].days().has_date())
-  if previous is some(moved) and moved.group.has(routes[from]) and moved.is_current(routes) {
-    dated.filter(at => moved.group.has(routes[at]))
+  if previous is some(last_move)
+      and last_move.group.has(routes[from])
+      and last_move.is_current(routes) {
+    dated.filter(at => last_move.group.has(routes[at]))
   } else {
     dated.filter(at => (rank(routes[at]), at) >= (rank(routes[from]), from))
   }
