@@ -5,6 +5,7 @@ part app/crews, app/date, app/routes, app/selection, app/worker
 import time
 import unicode
 import ./calendar
+import ./change { Change, Outcome }
 import ./folder
 import ./grid { Direction, Spot }
 import ./job { Day }
@@ -52,9 +53,15 @@ pub type App {
   claim walk.is_on_site(@site.value, @walk)
   claim every method { @day == old @day or @walk == old @walk }
   claim every method { @site.value == old @site.value }
-  claim every method except [save_walk, save_when, move_dates, delete_route, set_routes] {
-    @outlooks.value == old @outlooks.value
-  }
+  claim every method except [
+    save_walk,
+    save_when,
+    move_dates,
+    delete_route,
+    change_routes,
+    show_outcome,
+    set_routes,
+  ] { @outlooks.value == old @outlooks.value }
 
 // There's an outlook for each of these routes, and for no other.
 spec fn shows(app: App, routes: [Route]) -> Bool {

@@ -63,9 +63,11 @@ pub fn shared_date(site: Site, edited: Route, rival: Route) -> Text {
   "Another of their routes is on {date_of_overlap(site, edited, rival)}."
 }
 
+pub const route_gone = "someone has changed or deleted that route."
+
 pub fn not_moved(site: Site, refusal: MoveRefusal) -> Text {
   match refusal {
-    :lost(_) => "Not moved: someone has changed or deleted that route."
+    :lost(_) => "Not moved: {route_gone}"
     :off_calendar => "Not moved: a route would run outside the years 0000 to 9999."
     :clash(one, other) =>
       "Not moved: they would have two routes on {date_of_overlap(site, one, other)}."

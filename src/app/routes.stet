@@ -40,20 +40,7 @@ pub fn App.save_walk(edit self, site_folder: Path, replacing: [Route]) {
     when: days,
   }
 
-  @check_files(site_folder)
-  routes = folder.save_route(site_folder, walked, replacing) catch e {
-    match e {
-      roster.DaysTaken(taken) => @dialog = :replace_routes(roster.in_order(taken.routes))
-      folder.FileProblem(problem) => @notice = "Not saved: {problem.message}"
-    }
-
-    return
-  }
-
-  @set_routes(routes)
-  @select_route(@position_of(walked) else panic("it was just saved"))
-  @dialog = none
-  @notice = "Saved the route for {walked.crew}."
+  @change_routes(site_folder, :save, () => change.save(site_folder, walked, replacing))
 }
 
 pub fn App.ask_for_when(edit self) {
@@ -77,27 +64,12 @@ pub fn App.save_when(edit self, site_folder: Path, saved: Route) {
   claim folder.set_when returned _ or @outlooks.value == old @outlooks.value
 
   days = when.parse(@typed_when) catch Mistake(e) { return @notice.add(e.message) }
-  edited = Route { ..saved, when: days }
-  @check_files(site_folder)
-  routes = folder.set_when(site_folder, saved, days) catch e {
-    @notice = match e {
-      roster.DaysTaken(taken) =>
-        wording.shared_date(@site.value, edited, roster.in_order(taken.routes)[0])
-      folder.FileProblem(problem) => "Not saved: {problem.message}"
-    }
-
-    return
-  }
-
-  @set_routes(routes)
-  @dialog = none
-  if @position_of(edited) is some(at) {
-    @select_route(at)
-    @notice = "Saved the days for {saved.crew}."
-  } else {
-    @leave_lost_route()
-    @notice = "Not saved: someone has changed or deleted that route."
-  }
+  site = @site
+  @change_routes(
+    site_folder,
+    :set_when,
+    () => change.set_when(site_folder, site.value, saved, days),
+  )
 }
 
 // Moves the selected route's dates by a week, with those of its crew's routes that come after it.
@@ -143,54 +115,12 @@ pub fn App.move_dates(edit self, site_folder: Path, offset: Offset) {
     or @outlooks.value == old @outlooks.value
 
   at = @selected_route else return @notice.add("Choose a crew with Tab first.")
-  saved = copy @outlooks.value[at].route
+  saved = @outlooks.value[at].route
   if not saved.days().has_date() { return @notice.add("That route has no dates to move.") }
-  @check_files(site_folder)
-  if @is_stale {
-    return @notice.add("Not moved: the site's files have changed.")
-  }
-
   twins_before = @outlooks.value[..at].count(held => held.route == saved)
   asked = Move { route: saved, twins_before, offset, previous: @last_move?.value }
-  written = folder.move_dates(site_folder, asked) catch e {
-    @notice = match e {
-      move.MoveRefusal(refusal) => wording.not_moved(@site.value, refusal)
-      folder.FileProblem(problem) => "Not saved: {problem.message}"
-    }
-
-    // Even the report is left with no route selected, or a second press would move another.
-    if e is move.MoveRefusal(:lost(left)) {
-      @set_routes(left)
-      if left.is_empty() { @screen = :site }
-    }
-
-    @check_last_move(site_folder)
-    return
-  }
-
-  moved = written.answer
-  @set_routes(written.routes)
-  @select_route(@position_of(moved.route) else panic("it was just saved"))
-  count = moved.group.size.with_noun("route", "routes")
-  @notice = "Moved {count} for {saved.crew} a week {offset.name}."
-  @last_move = Frozen.of(LastMove.new(moved, written.routes))
-}
-
-// A refusal doesn't part the last move's routes, but another copy's change that led to it does,
-// even if that's later undone. A file that can't be read shows no change.
-fn App.check_last_move(edit self, site_folder: Path) {
-  moved = @last_move else return
-  routes = folder.load_routes(site_folder) catch folder.FileProblem(_) { return }
-  if not moved.value.is_current(routes) { @last_move = none }
-}
-
-fn App.position_of(self, saved: Route) -> Size? {
-  @outlooks.value.find_where(held => held.route == saved)
-}
-
-// The report needs a route to show, once the selected one has gone.
-fn App.leave_lost_route(edit self) {
-  if @outlooks.value.is_empty() { @screen = :site } else if @screen is :report { @select_route(0) }
+  site = @site
+  @change_routes(site_folder, :move_dates, () => change.move_dates(site_folder, site.value, asked))
 }
 
 pub fn App.ask_to_delete(edit self) {
@@ -203,21 +133,92 @@ pub fn App.delete_route(edit self, site_folder: Path, saved: Route) {
   claim every folder.delete_route(_, _) returned routes { shows(self, routes) }
   claim folder.delete_route returned _ or @outlooks.value == old @outlooks.value
 
+  shown = @outlooks
+  @change_routes(site_folder, :delete, () => change.delete(site_folder, saved, shown.value))
+}
+
+// Every change checks the site's files, is written, and is then shown. A move has to show what a
+// restart would, so it isn't tried if those files have changed.
+fn App.change_routes(
+  edit self,
+  site_folder: Path,
+  kind: Change,
+  write: fn() -> Outcome fails folder.FileProblem,
+) {
   @check_files(site_folder)
-  routes = folder.delete_route(site_folder, saved) catch folder.FileProblem(problem) {
-    return @notice.add("Not deleted: {problem.message}")
-  }
-
-  has_new_route = routes.any(other => { other.is_for(saved.crew) and @position_of(other) is none })
-
-  @set_routes(routes)
-  @leave_lost_route()
-  @dialog = none
-  @notice = if has_new_route {
-    "Someone has saved another route for {saved.crew}, and that one is kept."
+  outcome: Outcome = if @is_stale and kind is :move_dates {
+    :not_tried("Not moved: the site's files have changed.")
   } else {
-    "Deleted the route for {saved.crew}."
+    write() catch problem { :refused("{kind.failure}: {problem.message}") }
   }
+
+  @show_outcome(kind, outcome)
+  @last_move = @move_to_remember(site_folder, kind, outcome)
+}
+
+// A dialog stays open unless there are new routes to show.
+fn App.show_outcome(edit self, kind: Change, outcome: Outcome) {
+  match outcome {
+    :saved(routes, route, notice) => {
+      @set_routes(routes)
+      @select_saved(route)
+      @close_dialog(notice)
+    }
+    :moved(written, notice) => {
+      @set_routes(written.routes)
+      @select_saved(written.answer.route)
+      @notice = notice
+    }
+    :deleted(routes, notice) | :overtaken(routes, notice) => {
+      @set_routes(routes)
+      @select_substitute(kind)
+      @close_dialog(notice)
+    }
+    :would_replace(rivals) => @dialog = :replace_routes(rivals)
+    :refused(notice) | :not_tried(notice) => @notice = notice
+  }
+}
+
+fn App.select_saved(edit self, saved: Route) {
+  at = @outlooks.value.find_where(held => held.route == saved) else panic("it was just saved")
+  @select_route(at)
+}
+
+// Once the selected route has gone, the report shows its first, or closes if there's none. After a
+// move it shows none, or a second press would move another route.
+fn App.select_substitute(edit self, kind: Change) {
+  if @outlooks.value.is_empty() {
+    @screen = :site
+  } else if @screen is :report and kind is not :move_dates {
+    @select_route(0)
+  }
+}
+
+fn App.close_dialog(edit self, notice: Str) {
+  @dialog = none
+  @notice = notice
+}
+
+// A refusal doesn't part the last move's routes, but another copy's change that a refused move
+// meets does, even if that's later undone.
+fn App.move_to_remember(
+  self,
+  site_folder: Path,
+  kind: Change,
+  outcome: Outcome,
+) -> Frozen<LastMove>? {
+  match outcome {
+    :moved(written, _) => Frozen.of(LastMove.new(written.answer, written.routes))
+    :refused(_) if kind is :move_dates and @is_last_move_outdated(site_folder) => none
+    else => @last_move
+  }
+}
+
+// A file that can't be read shows no change.
+fn App.is_last_move_outdated(self, site_folder: Path) -> Bool {
+  last_move = @last_move else return false
+  routes = folder.load_routes(site_folder) catch folder.FileProblem(_) { return false }
+  not last_move.value.is_current(routes)
 }
 
 // A survey of a large site takes a while, so only the routes that are new get one.
