@@ -95,7 +95,7 @@ fn crew_dialog(edit app: App, site_folder: Path) {
 
 fn when_dialog(edit app: App, site_folder: Path, saved: Route) {
   ui.dialog("when", "When is this route worked?", () => {
-    ui.text(wording.route(app.site.value, saved, separator: "\n"))
+    route_heading(app, saved)
     if when_input(edit app) { app.save_when(site_folder, saved) }
     footer(edit app, "Enter save")
   })
@@ -107,8 +107,14 @@ fn when_input(edit app: App) -> Bool {
   ui.text_input("when", edit app.typed_when, placeholder: "every day")
 }
 
+// The route may have no outlook, since another copy may have just saved it.
+fn route_heading(app: App, saved: Route) {
+  site = app.site.value
+  ui.text(wording.route(site, saved, saved.fit(site), separator: "\n"))
+}
+
 fn describe(app: App, saved: Route) {
-  ui.text(wording.route(app.site.value, saved, separator: "\n"))
+  route_heading(app, saved)
   ui.text(wording.works(saved))
 }
 

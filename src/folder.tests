@@ -27,7 +27,7 @@ test "a route that was saved without its floors' names is still read, and goes b
       """,
   )
   older = Route { ..route("Masons"), floor_names: [] }
-  expect load_routes(".") == [older] and older.fits(yard())
+  expect load_routes(".") == [older] and older.fit(yard()) is :whole
   _ = save_route(".", route("Roofers"), [])
   expect load_routes(".") == [older, route("Roofers")]
 }

@@ -70,7 +70,7 @@ fn marks_of(app: App) -> Map<Spot, Look> {
   var marks = Map<Spot, Look>()
   for spot in app.walk.path() { marks[spot] = trail_look }
   selected = app.selected_outlook() else return marks
-  if not selected.route.is_on_same_floors(app.site.value) { return marks }
+  if selected.fit is :floors_changed { return marks }
   for spot in selected.route.path { marks[spot] = route_look }
   if selected.blockage_on(app.day)?.trouble.detour is some(detour) {
     for spot in detour.path { marks[spot] = detour_look }

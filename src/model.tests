@@ -282,7 +282,7 @@ test "every day of the survey matches the model" (seed: Int) {
 
   for at, surveyed in outlook.survey(site, routes) {
     path = walks[at].1
-    expect surveyed.fits
+    expect surveyed.fit is :whole
     for day in first_day - 1..=last_day + 1 {
       culprits = if first_day <= day <= last_day {
         world.culprits(day, loads[at], path)
@@ -340,8 +340,9 @@ fn World.follow(self, day: Int, has_cart: Bool, directions: Str) -> Place {
 }
 
 fn World.check_directions(self, site: Site, route: Route, work: Place, shift: Shift = Shift {}) {
-  blockages = outlook.survey(site, [route])[0].blockages
-  sentences = blockages.map(blocked => wording.blockage_in_full(site, route, blocked))
+  surveyed = outlook.survey(site, [route])[0]
+  blockages = surveyed.blockages
+  sentences = blockages.map(blocked => wording.blockage_in_full(site, surveyed, blocked))
   for at, blocked in blockages {
     if blocked.status() is :detour {
       for day in blocked.first..=blocked.last {
@@ -357,7 +358,7 @@ fn World.check_directions(self, site: Site, route: Route, work: Place, shift: Sh
 
       // The earlier one is worded for these dates, so that a job's "not in until" isn't a change.
       expect earlier.causes.sorted() != blocked.trouble.causes.sorted()
-        or wording.blockage_in_full(site, route, outlook.Blockage {
+        or wording.blockage_in_full(site, surveyed, outlook.Blockage {
           ..blocked,
           trouble: earlier,
         })[1..] != sentences[at][1..]
@@ -606,9 +607,10 @@ test "each job that's blamed for the other ways breaks one that the route's own 
   for has_cart in [false, true, true, false] {
     (letters, path) = world.wander(has_cart, edit rng)
     route = samples.route_of(site, letters, has_cart)
-    for blocked in outlook.survey(site, [route])[0].blockages {
+    surveyed = outlook.survey(site, [route])[0]
+    for blocked in surveyed.blockages {
       culprits = world.culprits(blocked.first, has_cart, path)
-      remedy = wording.blockage(site, route, blocked)[1]
+      remedy = wording.blockage(site, surveyed, blocked)[1]
       for id in 0..world.tasks.size {
         if remedy.contains("T{id} (") {
           expect world.matters(id, blocked.first, has_cart, path[path.size - 1], culprits)

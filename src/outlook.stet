@@ -4,7 +4,7 @@ import ./barriers
 import ./detour { Detour }
 import ./job { Day }
 import ./reach { Reach }
-import ./route { Route, is_worked }
+import ./route { Fit, Route, has_fit, is_worked }
 import ./rules
 import ./site { JobId, Site, Stretch, end_of }
 
@@ -28,13 +28,13 @@ fn Trouble.is_like(self, other: Trouble) -> Bool {
 
 // A route that doesn't fit the site is in a blockage on every working day, as long as its work can
 // be placed. If that can't be, it has none.
-pub data Outlook { route: Route, is_placed: Bool, fits: Bool, blockages: List<Blockage> = [] }
+pub data Outlook { route: Route, fit: Fit, blockages: List<Blockage> = [] }
 
 pub fn Outlook.blockage_on(self, day: Day) -> read Blockage? {
   claim if not is_worked(@route, day) { result is none }
   claim every site: Site {
     if is_true(site, self)
-        and @is_placed
+        and @fit.is_placed
         and is_worked(@route, day)
         and site.first_day <= day <= site.last_day {
       match result {
@@ -71,7 +71,7 @@ pub fn Outlook.worst_status(self, site: Site, first: Int, last: Int) -> Status {
   days = @route.days()
   start = days.first_in(max(first, site.first_day), min(last, site.last_day)) else return :off
   end = days.last_in(start, min(last, site.last_day)) else panic("it has a working day")
-  if not @is_placed { return :no_route }
+  if not @fit.is_placed { return :no_route }
   statuses = @blockages.filter_map(blockage => {
     if blockage.first <= end and start <= blockage.last { blockage.status() } else { none }
   })
@@ -131,7 +131,7 @@ spec fn is_true_until(site: Site, outlook: Outlook, end: Int) -> Bool {
           if is_worked(route, day) { is_trouble(site, route, day, blockage.trouble) }
         }
     })
-    and if outlook.is_placed {
+    and if outlook.fit.is_placed {
       every day in site.first_day..end {
         not is_worked(route, day)
           or is_open(site, route, day)
@@ -141,7 +141,7 @@ spec fn is_true_until(site: Site, outlook: Outlook, end: Int) -> Bool {
 }
 
 spec fn is_fit_known(site: Site, outlook: Outlook) -> Bool {
-  outlook.is_placed == is_placed(site, outlook.route) and outlook.fits == fits(site, outlook.route)
+  has_fit(site, outlook.route, outlook.fit)
 }
 
 // Either there's a working day between the two, or something has changed.
@@ -207,10 +207,7 @@ pub fn survey(site: Site, routes: [Route]) -> List<Outlook> {
   claim result.size == routes.size
   claim every i, outlook in result { outlook.route == routes[i] and is_true(site, outlook) }
 
-  var outlooks = routes.map(route => {
-    Outlook { route, is_placed: route.is_placed(site), fits: route.fits(site) }
-  })
-
+  var outlooks = routes.map(route => Outlook { route, fit: route.fit(site) })
   stretches = site.stretches()
   findings = parallel.map(stretches, stretch => find_troubles(site, outlooks, stretch))
   for done, troubles in take findings {
@@ -250,9 +247,9 @@ fn find_troubles(site: Site, outlooks: [Outlook], stretch: Stretch) -> List<Trou
     invariant is_search_of(on_foot, site, day, false) and is_search_of(with_cart, site, day, true)
 
     route = outlook.route
-    matters = outlook.is_placed and route.days().first_in(day, stretch.last) is not none
-    causes = if matters and outlook.fits { route.causes(site, day) } else { [] }
-    if not matters or (outlook.fits and causes.is_empty()) {
+    matters = outlook.fit.is_placed and route.days().first_in(day, stretch.last) is not none
+    causes = if matters and outlook.fit is :whole { route.causes(site, day) } else { [] }
+    if not matters or (outlook.fit is :whole and causes.is_empty()) {
       troubles.push(none)
       continue
     }

@@ -29,8 +29,8 @@ test "a crew on foot takes the stairs when the hoist isn't there, and one with a
 
 test "a route that's never broken has no blockages, and nor has one that ends in a wall" {
   [open, walled] = survey(yard(), [route_of(yard(), "e"), route_of(yard(), "es")]) else panic("two")
-  expect open.fits and open.blockages.is_empty()
-  expect not walled.fits and walled.blockages.is_empty()
+  expect open.fit is :whole and open.blockages.is_empty()
+  expect walled.fit is :end_lost and walled.blockages.is_empty()
 }
 
 test "a schedule can run from the first date there is to the last" {
@@ -101,7 +101,7 @@ test "days off, and working days outside the schedule, have no status" {
   expect surveyed.worst_status(paving(), monday + 5, monday + 6) is :off
   expect surveyed.worst_status(paving(), monday - 7, monday - 1) is :off
   expect surveyed.worst_status(paving(), monday, monday + 6)
-    == if surveyed.is_placed { :detour } else { :no_route }
+    == if surveyed.fit.is_placed { :detour } else { :no_route }
 }
 
 test "a day off has no blockage, even in the middle of one" {

@@ -9,17 +9,17 @@ pub fn write(site: Site, outlooks: [Outlook]) -> Text {
 }
 
 fn section(site: Site, surveyed: Outlook) -> Text {
-  var text = "{wording.route(site, surveyed.route)}\n"
+  var text = "{wording.route(site, surveyed.route, surveyed.fit)}\n"
   if surveyed.route.when is not none { text.add("  {wording.works(surveyed.route)}\n") }
-  if not surveyed.fits {
-    for sentence in wording.misfit_in_full(site, surveyed.route) { text.add("  {sentence}\n") }
+  if surveyed.fit is not :whole {
+    for sentence in wording.misfit_in_full(surveyed) { text.add("  {sentence}\n") }
   }
 
   if wording.no_blockages(site, surveyed) is some(reason) { text.add("  {reason}\n") }
   for blocked in surveyed.blockages {
     weeks = wording.weeks(site, blocked.first, blocked.last)
     text.add("  Week {weeks}, {wording.dates(surveyed.route, blocked)}\n")
-    for sentence in wording.blockage_in_full(site, surveyed.route, blocked) {
+    for sentence in wording.blockage_in_full(site, surveyed, blocked) {
       text.add("    {sentence}\n")
     }
   }

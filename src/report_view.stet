@@ -59,10 +59,10 @@ pub fn show(edit app: App) {
 // Returns the row that's now selected.
 fn blockage_table(site: Site, selected: Outlook, row: Size) -> Size {
   var chosen = row
-  ui.panel(wording.route(site, selected.route), height: :fill, () => {
+  ui.panel(wording.route(site, selected.route, selected.fit), height: :fill, () => {
     if selected.route.when is not none { ui.text(wording.works(selected.route)) }
-    if not selected.fits {
-      ui.text(wording.misfit_in_full(site, selected.route).join("\n"), style: bad)
+    if selected.fit is not :whole {
+      ui.text(wording.misfit_in_full(selected).join("\n"), style: bad)
     }
 
     if wording.no_blockages(site, selected) is some(reason) {
@@ -80,7 +80,7 @@ fn blockage_table(site: Site, selected: Outlook, row: Size) -> Size {
         match column {
           0 => ui.label(wording.weeks(site, blocked.first, blocked.last))
           1 => ui.label(calendar.period(blocked.first, blocked.last))
-          2 if not selected.fits => ui.label("route no longer fits")
+          2 if selected.fit is not :whole => ui.label("route no longer fits")
           2 => ui.label(blocked.trouble.causes.map(id => site.jobs[id].name).join(", "))
           else => {
             length =
@@ -97,6 +97,6 @@ fn blockage_table(site: Site, selected: Outlook, row: Size) -> Size {
 
 fn details(site: Site, selected: Outlook, blocked: Blockage) {
   ui.panel(wording.dates(selected.route, blocked), () => {
-    for sentence in wording.blockage_in_full(site, selected.route, blocked) { ui.text(sentence) }
+    for sentence in wording.blockage_in_full(site, selected, blocked) { ui.text(sentence) }
   })
 }

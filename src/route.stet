@@ -39,30 +39,37 @@ pub spec fn is_worked(route: Route, day: Int) -> Bool {
 
 pub fn Route.work(self) -> Spot { @path[@path.size - 1] }
 
+// How well a route fits the site. It's whole when it's saved, but the site's files may have been
+// edited since. It's placed if its last square is still the crew's work.
+pub table Fit    | is_placed: Bool {
+  whole          | true   // Only dates can stop the crew.
+  way_lost       | true   // A wall has been drawn across it, or its hoist moved.
+  end_lost       | false  // Its work can't be stood on, or the gate has moved.
+  floors_changed | false  // A floor that it touches has been moved or renamed.
+}
+
+pub spec fn has_fit(site: Site, route: Route, fit: Fit) -> Bool {
+  is_on_same_floors = rules.is_on_same_floors(site.plan, route.floor_names, route.path)
+  could_be_way = rules.could_be_way(site.plan, site.jobs, route.has_cart, route.path)
+  (fit is :whole) == (could_be_way and is_on_same_floors)
+    and fit.is_placed == rules.can_place_work(site.plan, route.floor_names, route.path)
+    and (fit is :floors_changed) == not is_on_same_floors
+}
+
+pub fn Route.fit(self, site: Site) -> Fit {
+  claim has_fit(site, self, result)
+
+  if not @is_on_same_floors(site) { return :floors_changed }
+  if @path[0] != site.plan.gate or not site.plan.is_ground(@work()) { return :end_lost }
+  is_unbroken = every i in 1..@path.size { site.could_step(@has_cart, @path[i - 1], @path[i]) }
+  if is_unbroken { :whole } else { :way_lost }
+}
+
 // Says whether no floor that the route touches has been moved or renamed, as far as can be told.
-pub fn Route.is_on_same_floors(self, site: Site) -> Bool {
+fn Route.is_on_same_floors(self, site: Site) -> Bool {
   claim result == rules.is_on_same_floors(site.plan, @floor_names, @path)
 
   @floor_names.is_empty() or @path.all(spot => site.plan.is_named_as_in(@floor_names, spot.floor))
-}
-
-// Says whether the route's last square is still the crew's work. The site's files may have been
-// edited since it was saved, to wall that up, to move the gate or to add a floor below it.
-pub fn Route.is_placed(self, site: Site) -> Bool {
-  claim result == rules.can_place_work(site.plan, @floor_names, @path)
-
-  @is_on_same_floors(site) and @path[0] == site.plan.gate and site.plan.is_ground(@work())
-}
-
-// Says whether only dates can stop the crew. That's so when a route is saved, but a wall may have
-// been drawn across it since, or its hoist moved.
-pub fn Route.fits(self, site: Site) -> Bool {
-  claim result
-    == (rules.could_be_way(site.plan, site.jobs, @has_cart, @path)
-      and rules.is_on_same_floors(site.plan, @floor_names, @path))
-
-  @is_placed(site)
-    and every i in 1..@path.size { site.could_step(@has_cart, @path[i - 1], @path[i]) }
 }
 
 // Returns the jobs that break the route on that day, in the order that the crew would meet them.

@@ -29,8 +29,10 @@ test "a hoist that has gone isn't a cause while another stands in its place" {
 }
 
 test "a route doesn't fit if no date could open it" {
-  expect route_of(yard(), "eeeesu").fits(yard())
-  expect not route_of(yard(), "eeeesu", has_cart: true).fits(yard())
-  expect not route_of(yard(), each("es", "eu", "w")).fits(yard())
-  expect not Route { crew: "Late", has_cart: false, path: [samples.spot(2, 1)] }.fits(yard())
+  expect route_of(yard(), "eeeesu").fit(yard()) is :whole
+  expect route_of(yard(), "eeeesu", has_cart: true).fit(yard()) is :way_lost
+  expect route_of(yard(), "eu").fit(yard()) is :way_lost
+  expect route_of(yard(), each("es", "w")).fit(yard()) is :end_lost
+  late = Route { crew: "Late", has_cart: false, path: [samples.spot(2, 1)] }
+  expect late.fit(yard()) is :end_lost
 }

@@ -130,13 +130,13 @@ fn crew_lines(app: App, selected: Outlook) {
     if is_off { ui.text("Not worked on this date.", style: faint) }
 
     // On other days, its blockage says that it no longer fits.
-    if not selected.is_placed or (is_off and not selected.fits) {
-      return ui.text(wording.misfit_in_full(app.site.value, saved).join("\n"), style: bad)
+    if not selected.fit.is_placed or (is_off and selected.fit is not :whole) {
+      return ui.text(wording.misfit_in_full(selected).join("\n"), style: bad)
     }
 
     if is_off { return }
     blocked = selected.blockage_on(app.day) else return ui.text("The route is clear.", style: good)
-    for sentence in wording.blockage(app.site.value, saved, blocked) { ui.text(sentence) }
+    for sentence in wording.blockage(app.site.value, selected, blocked) { ui.text(sentence) }
   })
 }
 

@@ -6,7 +6,7 @@ import ./job { Day, Job }
 import ./mistake
 import ./move { MoveRefusal }
 import ./outlook { Blockage, Outlook }
-import ./route { Route }
+import ./route { Fit, Route }
 import ./site { JobId, Site }
 import ./when
 
@@ -41,9 +41,9 @@ fn place_on(floor: Str, spot: Spot) -> Text {
 }
 
 // Work that can't be placed may be on a floor that's gone, so it isn't named.
-pub fn route(site: Site, saved: Route, separator: Str = " ") -> Text {
+pub fn route(site: Site, saved: Route, fit: Fit, separator: Str = " ") -> Text {
   summary = "{saved.crew}, {load(saved.has_cart)}: {steps(saved.path.size - 1)}"
-  if saved.is_placed(site) { "{summary}{separator}to {place(site, saved.work())}" } else { summary }
+  if fit.is_placed { "{summary}{separator}to {place(site, saved.work())}" } else { summary }
 }
 
 // Gives a route's When, as in "Works Mon, Wed–Sat, from 8 Mar 2027."
@@ -105,10 +105,10 @@ pub const misfit = "The route no longer fits the site, on any date. Walk it and 
 
 // Says that the route no longer fits. If its floors have changed, the map can't show its work, so
 // this names that too, unless a hand-edited file has no name for the floor.
-pub fn misfit_in_full(site: Site, saved: Route) -> List<Text> {
-  work = saved.work()
-  if not saved.is_on_same_floors(site)
-      and saved.floor_names.get(work.floor) is some(floor)
+pub fn misfit_in_full(surveyed: Outlook) -> List<Text> {
+  work = surveyed.route.work()
+  if surveyed.fit is :floors_changed
+      and surveyed.route.floor_names.get(work.floor) is some(floor)
       and mistake.is_name(floor) {
     return [misfit, "Its work was saved as {place_on(floor, work)}."]
   }
@@ -124,7 +124,7 @@ pub const never_worked = "None of its days is in the schedule."
 pub fn no_blockages(site: Site, surveyed: Outlook) -> Text? {
   saved = surveyed.route
   if saved.days().first_in(site.first_day, site.last_day) is none { return never_worked }
-  if not (surveyed.is_placed and surveyed.blockages.is_empty()) { return none }
+  if not (surveyed.fit.is_placed and surveyed.blockages.is_empty()) { return none }
   if saved.when is none {
     never_blocked
   } else {
@@ -133,13 +133,13 @@ pub fn no_blockages(site: Site, surveyed: Outlook) -> Text? {
 }
 
 // Returns two sentences: what breaks the route, and then what the crew can do about it.
-pub fn blockage(site: Site, saved: Route, blocked: Blockage) -> List<Text> {
-  [reason(site, blocked), remedy(site, saved, blocked)]
+pub fn blockage(site: Site, surveyed: Outlook, blocked: Blockage) -> List<Text> {
+  [reason(site, surveyed.fit, blocked), remedy(site, surveyed.route, blocked)]
 }
 
 // The same, with the directions for a detour.
-pub fn blockage_in_full(site: Site, saved: Route, blocked: Blockage) -> List<Text> {
-  var sentences = blockage(site, saved, blocked)
+pub fn blockage_in_full(site: Site, surveyed: Outlook, blocked: Blockage) -> List<Text> {
+  var sentences = blockage(site, surveyed, blocked)
   if blocked.trouble.detour is some(way) {
     sentences.push("From the gate: {directions(site, way)}.")
   }
@@ -147,8 +147,8 @@ pub fn blockage_in_full(site: Site, saved: Route, blocked: Blockage) -> List<Tex
   sentences
 }
 
-fn reason(site: Site, blocked: Blockage) -> Text {
-  if blocked.trouble.causes.is_empty() { return "The saved route no longer fits." }
+fn reason(site: Site, fit: Fit, blocked: Blockage) -> Text {
+  if fit is not :whole { return "The saved route no longer fits." }
   "Blocked by {causes(site, blocked.first, blocked.last, blocked.trouble.causes)}."
 }
 

@@ -3,7 +3,7 @@ import ./samples { route_of, site_of, yard }
 fn sentences(letters: Str, day: Day, has_cart: Bool = false) -> List<Text> {
   saved = route_of(yard(), letters, has_cart)
   surveyed = outlook.survey(yard(), [saved])[0]
-  blockage(yard(), saved, surveyed.blockage_on(day) else panic("it's blocked"))
+  blockage(yard(), surveyed, surveyed.blockage_on(day) else panic("it's blocked"))
 }
 
 test "a blockage names its jobs, and gives the detour or says why there's none" {

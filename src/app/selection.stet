@@ -43,7 +43,7 @@ pub fn App.visit_blockage(edit self) {
   @screen = :site
   day = @reported_blockage()?.first else return
   selected = @selected_outlook() else panic("a blockage belongs to a route")
-  @camera = if selected.fits {
+  @camera = if selected.fit is :whole {
     selected.route.first_break(@site.value, day) else panic("it's blocked on that day")
   } else {
     selected.route.work()
