@@ -3,9 +3,11 @@ import extra/term_ui as ui
 import ./app { App }
 import ./calendar
 import ./chart
+import ./messages
 import ./outlook { Blockage, Outlook, Status }
+import ./remarks
 import ./site { Site }
-import ./styles { bad, border_size, faint, good, status_style, warning }
+import ./styles { border_size, faint, status_style }
 import ./wording
 
 const blockage_columns = [
@@ -36,14 +38,7 @@ pub fn show(edit app: App) {
     }
   })
 
-  if app.is_stale {
-    ui.column(padding: (1, 0), () => ui.text(wording.stale, style: warning))
-  }
-
-  if app.dialog is none and not app.notice.is_empty() {
-    ui.column(padding: (1, 0), () => ui.text(app.notice, style: warning))
-  }
-
+  for warning in messages.warnings(app) { messages.show_warning(warning) }
   ui.label(
     " ←→ route  ↑↓ blockage  Enter see it  e when  x delete  Esc back  ? keys  q quit",
     style: faint,
@@ -60,15 +55,7 @@ pub fn show(edit app: App) {
 fn blockage_table(site: Site, selected: Outlook, row: Size) -> Size {
   var chosen = row
   ui.panel(wording.route(site, selected.route, selected.fit), height: :fill, () => {
-    if selected.route.when is not none { ui.text(wording.works(selected.route)) }
-    if selected.fit is not :whole {
-      ui.text(wording.misfit_in_full(selected).join("\n"), style: bad)
-    }
-
-    if wording.no_blockages(site, selected) is some(reason) {
-      ui.text(reason, style: if reason == wording.never_worked { faint } else { good })
-    }
-
+    messages.show_remarks(remarks.overview(site, selected))
     if selected.blockages.is_empty() { return }
     chosen = ui.table_list(
       "blockages",

@@ -1,5 +1,6 @@
 import extra/tui { Style }
 import ./outlook { Status }
+import ./remarks { Tone }
 
 // The rows, or the columns, that a panel's border takes.
 pub const border_size = 2
@@ -15,4 +16,11 @@ pub table status_style(status: Status) -> Style {
   :clear                => good
   :detour               => warning
   :cut_off or :no_route => bad
+}
+
+pub table tone_style(tone: Tone) -> Style {
+  :plain     => Style {}
+  :aside     => faint
+  :good_news => good
+  :bad_news  => bad
 }

@@ -6,9 +6,11 @@ import ./calendar
 import ./chart
 import ./dialogs
 import ./map
+import ./messages
 import ./outlook { Outlook }
+import ./remarks
 import ./report_view
-import ./styles { bad, border_size, faint, good, status_style, strong, warning }
+import ./styles { border_size, faint, status_style, strong }
 import ./wording
 
 const pan_squares = 8
@@ -126,17 +128,7 @@ fn crew_lines(app: App, selected: Outlook) {
       }
     })
 
-    is_off = not saved.days().has(app.day)
-    if is_off { ui.text("Not worked on this date.", style: faint) }
-
-    // On other days, its blockage says that it no longer fits.
-    if not selected.fit.is_placed or (is_off and selected.fit is not :whole) {
-      return ui.text(wording.misfit_in_full(selected).join("\n"), style: bad)
-    }
-
-    if is_off { return }
-    blocked = selected.blockage_on(app.day) else return ui.text("The route is clear.", style: good)
-    for sentence in wording.blockage(app.site.value, selected, blocked) { ui.text(sentence) }
+    messages.show_remarks(remarks.on_day(app.site.value, selected, app.day))
   })
 }
 
@@ -146,14 +138,9 @@ fn status_lines(app: App) {
     " Worker {wording.load(app.walk.has_cart)}: {place}, after {wording.steps(app.walk.steps.size)}"
   )
 
-  var messages = List<Text>()
-  if app.is_stale { messages.push(wording.stale) }
-  if app.danger() is some(danger) { messages.push(danger) }
-  if app.dialog is none and not app.notice.is_empty() { messages.push(app.notice) }
-
   // A blank row is kept for these, so that the map doesn't jump when one appears.
-  if messages.is_empty() { messages.push(" ") }
-  ui.column(padding: (1, 0), () => ui.text(messages.join("\n"), style: warning))
+  warnings = messages.warnings(app)
+  messages.show_warning(if warnings.is_empty() { " " } else { warnings.join("\n") })
 }
 
 fn walk_keys(edit app: App) {

@@ -120,11 +120,7 @@ pub const never_blocked = "The route is clear on every day of the schedule."
 
 pub const never_worked = "None of its days is in the schedule."
 
-// Says why a route has no blockages, unless that's because its work can't be placed.
-pub fn no_blockages(site: Site, surveyed: Outlook) -> Text? {
-  saved = surveyed.route
-  if saved.days().first_in(site.first_day, site.last_day) is none { return never_worked }
-  if not (surveyed.fit.is_placed and surveyed.blockages.is_empty()) { return none }
+pub fn always_clear(saved: Route) -> Text {
   if saved.when is none {
     never_blocked
   } else {
