@@ -1,8 +1,9 @@
 // Why a crew that's cut off has no detour.
 import ./grid { Grid, Spot }
+import ./job_ids { add_new }
 import ./reach { Reach }
 import ./rules
-import ./site { JobId, add_new }
+import ./site { JobId }
 
 // Returns the jobs that break the crew's route, which are its `causes`, and the first that it would
 // meet on each way to its work that those don't break. It spreads out from the work as if every

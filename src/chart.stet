@@ -3,8 +3,8 @@ import extra/tui { Frame, Style }
 import ./app { App }
 import ./calendar
 import ./job { Day }
-import ./map
 import ./outlook { Status }
+import ./scroll
 import ./styles { faint, status_style }
 import ./wording
 
@@ -39,14 +39,14 @@ fn visible_weeks(app: App, columns: Int) -> Weeks {
   room = columns - name_width - 1
   width = (room / count).clamp(1, max_week_width)
   center = calendar.week(first_day, day_to_show(app)) - 1
-  (start, end) = map.visible(center, count, room / width)
+  (start, end) = scroll.visible(center, count, room / width)
   Weeks { start, end, width }
 }
 
 // A long list of crews is scrolled to the selected one.
 pub fn visible_crews(app: App, rows: Int) -> (Int, Int) {
   crews = app.crews()
-  map.visible(crews.find_where(crew => app.is_selected(crew)) else 0, crews.size, rows)
+  scroll.visible(crews.find_where(crew => app.is_selected(crew)) else 0, crews.size, rows)
 }
 
 // If a frame of this size leaves anything out, the title says so, since a crew may be cut off

@@ -4,6 +4,7 @@ import ./app { App }
 import ./grid { Spot }
 import ./job { Kind }
 import ./rules
+import ./scroll
 import ./styles { faint }
 
 // A square is two characters wide, so that it looks square.
@@ -32,8 +33,8 @@ pub fn draw(edit frame: Frame, app: App) {
   marks = marks_of(app)
   (columns, rows) = site.plan.extent()
   margin = "{rows}".size + 1
-  shown_columns = visible(center.column, columns, (frame.columns - margin) / 2)
-  shown_rows = visible(center.row, rows, frame.rows - 1)
+  shown_columns = scroll.visible(center.column, columns, (frame.columns - margin) / 2)
+  shown_rows = scroll.visible(center.row, rows, frame.rows - 1)
   for column in shown_columns.0..shown_columns.1 {
     (x, label) = (margin + 2 * (column - shown_columns.0), "{column + 1}")
     if ((column + 1) % 5 == 0 or column == 0) and x + label.size <= frame.columns {
@@ -49,12 +50,6 @@ pub fn draw(edit frame: Frame, app: App) {
       frame.put(margin + 2 * (column - shown_columns.0), y, look.text, look.style)
     }
   }
-}
-
-// Returns the start and the end of the part of `0..size` that fits in `room`, around `center`.
-pub fn visible(center: Int, size: Int, room: Int) -> (Int, Int) {
-  start = max(0, min(center - room / 2, size - room))
-  (start, min(size, start + room))
 }
 
 // Returns what's drawn on the ground: the worker's trail, and over it the selected crew's ways.

@@ -1,4 +1,4 @@
-// What's wrong with a file that the site manager wrote.
+// What's wrong with something that the site manager wrote, in a file or in a dialog.
 import unicode
 
 pub data Mistake { message: Text }

@@ -69,7 +69,7 @@ spec fn is_expanded(
 pub fn Reach.new(site: Site, day: Day, has_cart: Bool) -> Reach {
   claim result.site == site and result.day == day and result.has_cart == has_cart
 
-  var distances = Distances { grid: site.plan.tiles.map((_, _) => no_distance()) }
+  var distances = Distances { grid: site.plan.tiles.map((_, _) => none) }
   var frontier = List<Spot>(), distance: Size = 0
   if site.can_stand(day, has_cart, site.plan.gate) {
     distances.mark(site.plan.gate, 0)
@@ -93,8 +93,6 @@ pub fn Reach.new(site: Site, day: Day, has_cart: Bool) -> Reach {
 
   Reach { site, day, has_cart, distances }
 }
-
-fn no_distance() -> Size? { none }
 
 // Gives that distance to each new square that's a step from the frontier, and returns them.
 fn spread(

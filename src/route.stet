@@ -3,9 +3,10 @@ import json { Json }
 import unicode
 import ./grid { Spot }
 import ./job { Day }
+import ./job_ids { add_new }
 import ./mistake
 import ./rules
-import ./site { JobId, Site, add_new }
+import ./site { JobId, Site }
 import ./when { Days, When }
 
 pub type CrewName = Text where mistake.is_name(it), "has to be a name, on one line"

@@ -168,11 +168,9 @@ fn has_climb(scheduled: Job, floor: Int, plan: Plan) -> Bool {
 }
 
 fn has_ground(scheduled: Job, floor: Int, plan: Plan) -> Bool {
-  for row in scheduled.rows.low..=scheduled.rows.high {
-    for column in scheduled.columns.low..=scheduled.columns.high {
-      if plan.is_ground(Spot { floor, row, column }) { return true }
+  any row in scheduled.rows.low..=scheduled.rows.high {
+    any column in scheduled.columns.low..=scheduled.columns.high {
+      plan.is_ground(Spot { floor, row, column })
     }
   }
-
-  false
 }

@@ -191,9 +191,3 @@ pub fn Site.obstacles(self, day: Day, has_cart: Bool, here: Spot, there: Spot) -
     @jobs[id].shuts(day, has_cart) or (is_unserved and @jobs[id].carries(has_cart, here))
   })
 }
-
-pub fn add_new(edit known: List<JobId>, ids: [JobId]) {
-  claim every id: JobId { known.has(id) == ((old known).has(id) or ids.has(id)) }
-
-  for id in ids { known.push_unique(id) }
-}
