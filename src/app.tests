@@ -1,10 +1,8 @@
 // These tests draw no screen, so they can try many more moves than those that do.
-import io
-import json
 import random
 import system { FakeDisk }
+import ./disk { app_on, put_on_disk }
 import ./model
-import ./roster { Roster }
 import ./samples
 
 with Fs, Disk, FileInfo, FileControl = FakeDisk.new()
@@ -24,13 +22,6 @@ fn crowded_routes(edit rng: random.Rng) -> List<Route> {
   })
 }
 
-fn start(routes: [Route]) -> App {
-  io.save("floors.txt", samples.paving_floors)
-  io.save("schedule.csv", samples.schedule_of(samples.paving_jobs))
-  io.save("routes.json", json.encode(Roster { routes }))
-  App.new(folder.load_site("."), routes)
-}
-
 // Returns false if the press was refused.
 fn App.press(edit self, offset: Offset) -> Bool {
   @notice.clear()
@@ -39,7 +30,9 @@ fn App.press(edit self, offset: Offset) -> Bool {
 }
 
 test "a < and a > that both succeed leave every route as it was, in either order" (seed: Int) {
-  var rng = random.new(seed), app = start(crowded_routes(edit rng))
+  var rng = random.new(seed)
+  put_on_disk(crowded_routes(edit rng))
+  var app = app_on(samples.paving())
   for _ in 0..4 {
     // She may come to them from another route, or from another move.
     (there, back) = [(Offset.earlier, Offset.later), (:later, :earlier)][rng.below(2)]

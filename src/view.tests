@@ -1,9 +1,10 @@
-// A Session runs the view with no terminal.
+// These tests type keys, and read the screen.
 import io
 import json
 import random
 import system { FakeDisk }
 import time
+import ./disk { put_on_disk }
 import ./folder
 import ./model
 import ./report_text
@@ -11,34 +12,16 @@ import ./roster { Roster }
 import ./route { Route }
 import ./samples {
   block, block_floors, lasting_stair, moved_hoist, pavers, paving, quiet_paving, route_of, site_of,
-  yard,
+  spot, yard,
+}
+import ./screens/running {
+  Running, down, erase, escape, left, page_down, page_up, paving_on, right, screen_after,
+  start_with,
 }
 import ./site { Site }
 import ./when
 
 with Fs, Disk, FileInfo, FileControl = FakeDisk.new()
-
-const page_up = "\x1b[5~"
-const page_down = "\x1b[6~"
-const escape = "\x1b"
-
-fn render(edit session: ui.Session, edit app: App) -> Text {
-  session.render((edit provider) => with ui.View = edit provider { show(edit app, ".") }).text()
-}
-
-// Puts the site's files on the disk, however full that is, and starts the program on them.
-fn app_on(site: Site, routes: [Route]) -> App {
-  Fs.files["floors.txt"] = copy site.source.floors.bytes
-  Fs.files["schedule.csv"] = copy site.source.schedule.bytes
-  App.new(site, routes)
-}
-
-// Starts the program with the routes that are on the disk, types the keys and returns the screen.
-fn screen_after(keys: Str, site: Site = yard()) -> Text {
-  var app = app_on(site, folder.load_routes(".")), session = ui.Session.new((80, 24))
-  session.send_keys(keys, uses_alt: false)
-  render(edit session, edit app)
-}
 
 test "the map starts on the gate's floor, and can look at the others" {
   expect screen_after("").contains("Yard") and screen_after("").contains("2 · ██████St")
@@ -64,10 +47,9 @@ test "column 150 isn't numbered 15" {
 }
 
 test "each number on the ruler is that of the column below it, wherever the worker is" {
-  var app = app_on(long_yard(), []), session = ui.Session.new((each(80, 81), 8))
+  var program = Running(long_yard(), (each(80, 81), 8))
   for column in 2..=150 {
-    session.send_keys("l")
-    screen = render(edit session, edit app)
+    screen = program.press("l")
     ruler = map_row(screen, 0)
     worker = map_row(screen, 1).char_list().find('@') else panic("he's on the map")
     expect ruler.words().count() >= 4
@@ -151,15 +133,13 @@ test "he can't take a cart after going over stairs, until those steps are taken 
 
 test "no key that changes the date moves the worker" (choices: List<u8>) {
   set_time_limit(120s)
-  var app = app_on(yard(), []), session = ui.Session.new((80, 24))
-  session.send_keys("ll")
-  _ = render(edit session, edit app)
-  before = app.walk
+  var program = Running(yard())
+  _ = program.press("ll")
+  before = program.app.walk
   date_changes = ["[", "]", "\{", "}", "g1970-01-05\r"]
   for choice in choices {
-    session.send_keys(date_changes[choice % date_changes.size])
-    _ = render(edit session, edit app)
-    expect app.walk == before
+    _ = program.press(date_changes[choice % date_changes.size])
+    expect program.app.walk == before
   }
 }
 
@@ -327,10 +307,6 @@ test "however the floors are rearranged, a route is only drawn on those that it 
   }
 }
 
-const left = "\x1b[D"
-const right = "\x1b[C"
-const down = "\x1b[B"
-
 fn save_two_crews() { _ = screen_after("lllsMasons\rnlsTilers\r") }
 
 // Returns the rows of the report's table that blame just this job.
@@ -367,11 +343,10 @@ test "the chart marks each week of the selected blockage" {
   site = site_of("floor Yard\nG.", [
     "Early,crane,0,0,Yard,1,1", "Drain,trench,10,11,Yard,2,1", "Late,crane,20,20,Yard,1,1",
   ])
-  var app = app_on(site, [route_of(site, "e")]), session = ui.Session.new((80, 24))
-  session.send_keys("r{down}")
-  frame = session.render((edit provider) => with ui.View = edit provider { show(edit app, ".") })
-  expect status_of("Fitters", frame.text()) == "XXXX XXXX XXXX XXXX"
-  expect ui.highlighted_text(frame).count("XXXX") == 2
+  var program = start_with([route_of(site, "e")], site)
+  report = program.press("r{down}")
+  expect status_of("Fitters", report) == "XXXX XXXX XXXX XXXX"
+  expect ui.highlighted_text(program.frame()).count("XXXX") == 2
 }
 
 test "the report's table names every job that's responsible" {
@@ -471,13 +446,6 @@ test "putting the hoist back brings the routes back as they were" {
   expect status_of("Tilers", report) == "·    ·    XXXX"
   expect report.contains("Blocked by Goods hoist") and not report.contains("no longer fits")
   expect rows_blaming("Goods hoist", report).map(row => row.starts_with("3 15–21 Mar")) == [true]
-}
-
-fn put_on_disk(routes: [Route]) { io.save("routes.json", json.encode(Roster { routes })) }
-
-// Types the keys on the Pavers' site, on that date in March 2027.
-fn paving_on(date: Int, keys: Str = "") -> Text {
-  screen_after("g2027-03-{date.zero_pad(2)}\r{keys}", paving())
 }
 
 // Returns the symbol for each of a crew's four weeks, with a space for a blank.
@@ -595,11 +563,10 @@ test "Tab and the report's left and right take each route in turn, a crew's by t
 
 test "the row that's marked is that of the selected route's crew" {
   routes = [on_ground(), upstairs(), pavers("s", "", crew: "Roofers")]
-  var app = app_on(paving(), routes), session = ui.Session.new((80, 24))
-  session.send_keys(each("\t\t", "r{right}"))
-  frame = session.render((edit provider) => with ui.View = edit provider { show(edit app, ".") })
-  expect ui.highlighted_text(frame).contains("Pavers")
-    and not ui.highlighted_text(frame).contains("Roofers")
+  var program = start_with(routes)
+  _ = program.press(each("\t\t", "r{right}"))
+  marked = ui.highlighted_text(program.frame())
+  expect marked.contains("Pavers") and not marked.contains("Roofers")
 }
 
 fn save_pavers() {
@@ -694,9 +661,6 @@ test "x shows the selected route's When, and deletes just that route" {
   expect folder.load_routes(".") == [on_ground()]
 }
 
-// Ctrl-U empties a field.
-const erase = "\x15"
-
 // Says whether a field of the dialog holds just this text.
 fn has_field(screen: Str, text: Str) -> Bool {
   screen.lines().any(line => line.split_text("│").any(cell => cell.trim() == text))
@@ -756,11 +720,10 @@ test "an e that can't be written says so, and keeps the dialog open" {
 }
 
 test "an e doesn't bring back a route that another copy has deleted" {
-  var app = app_on(paving(), [on_ground()]), session = ui.Session.new((80, 24))
+  var program = start_with([on_ground()])
   left_on_disk: List<Route> = each([], [upstairs()])
   put_on_disk(left_on_disk)
-  session.send_keys("re{erase}Sun\r", uses_alt: false)
-  screen = render(edit session, edit app)
+  screen = program.press("re{erase}Sun\r")
   expect screen.contains("Not saved: someone has changed or deleted that route.")
   expect screen.contains(
     if left_on_disk.is_empty() { "Walk to a crew's" } else { "Pavers, with a cart" }
@@ -783,19 +746,6 @@ fn four_routes() -> List<Route> {
     pavers("ee", "2027-03-08.. Mon..Fri", crew: "Tilers"),
     pavers("s", "", crew: "Labourers"),
   ]
-}
-
-// The program on the Pavers' site, for a test that looks between its keys.
-type Running { app: App, session: ui.Session }
-
-fn start_with(routes: [Route], site: Site = paving()) -> Running {
-  for saved in routes { _ = folder.save_route(".", saved, []) }
-  Running { app: app_on(site, folder.load_routes(".")), session: ui.Session.new((80, 24)) }
-}
-
-fn Running.press(edit self, keys: Str) -> Text {
-  @session.send_keys(keys, uses_alt: false)
-  render(edit @session, edit @app)
 }
 
 fn saved_whens() -> List<Text> { folder.load_routes(".").map(saved => saved.days().typed()) }
@@ -1006,7 +956,7 @@ test "of two routes that are the same in a hand-edited file, the second can be m
 const changed_files = "The site's files have changed. Restart to read them."
 
 test "while the schedule has a new job, both screens say so, a move is refused and a save isn't" {
-  var program = start_with([])
+  var program = Running(paving())
   _ = program.press("llsTilers\t2027-03-08.. Mon..Fri\r")
   (schedule, routes) = (io.read_text("schedule.csv"), io.read("routes.json"))
   io.save("schedule.csv", "{schedule}New,trench,2027-03-22,2027-03-26,Ground,3,1\n")
@@ -1058,21 +1008,20 @@ test "no keys make it panic, on a screen of any size" (choices: List<u8>, column
   set_time_limit(120s)
   walled = route_of(yard(), "esuu", crew: "Walled")
   diverted = route_of(yard(), "eu", crew: "Diverted")
-  var app = app_on(
-    yard(),
-    folder.save_route(".", route_of(yard(), "eeeu", has_cart: true), []) + [walled, diverted],
-  )
-  var session = ui.Session.new((Int(columns), Int(rows) / 4))
-  _ = render(edit session, edit app)
+  carters = route_of(yard(), "eeeu", has_cart: true)
+  var program = start_with([carters, walled, diverted], yard(), (Int(columns), Int(rows) / 4))
+  put_on_disk([carters])  // Another copy has deleted the other two.
+  _ = program.frame()
   for choice in choices {
-    events = session.active_events()
-    session.send_event(events[choice % events.size])
-    if app.dialog is some(:name_crew) { session.send_keys("Crew {choice % 2}\r") }
-    if app.dialog is some(:edit_when(_)) {
-      session.send_keys("{erase}{["Sun", "", "2030-01-01"][choice % 3]}\r")
+    events = program.session.active_events()
+    program.session.send_event(events[choice % events.size])
+    if program.app.dialog is some(:name_crew) { program.session.send_keys("Crew {choice % 2}\r") }
+    if program.app.dialog is some(:edit_when(_)) {
+      program.session.send_keys("{erase}{["Sun", "", "2030-01-01"][choice % 3]}\r")
     }
 
-    _ = render(edit session, edit app)
+    _ = program.frame()
+    app = program.app
     expect app.site.first_day <= app.day <= app.site.last_day
     expect app.site.plan.is_ground(app.walk.position())
   }
@@ -1104,15 +1053,13 @@ test "every crew and week is drawn, or a heading says which of them are" {
   (crew_count, week_count) = (each(1, 5, 6, 8, 9, 20), each(1, 61, 62, 150))
   site = site_of("floor Yard\nG..", ["Drain,trench,4,{3 + 7 * week_count},Yard,3,1"])
   routes = List.filled_by(crew_count, at => route_of(site, "e", crew: "Crew {at + 1}"))
-  var app = app_on(site, routes), session = ui.Session.new(each((80, 24), (101, 31)))
-  session.send_keys(each("", "\x1b[Zg{time.Date.from_day_number(site.last_day)}\r"))
-  screen = render(edit session, edit app)
+  var program = start_with(routes, site, each((80, 24), (101, 31)))
+  screen = program.press(each("", "\x1b[Zg{time.Date.from_day_number(site.last_day)}\r"))
   listed = crews_listed(screen, "clear")
   expect listed.size == crew_count
     or screen.contains("Crews {listed[0]}–{listed[listed.size - 1]} of {crew_count} ")
 
-  session.send_keys("r")
-  report = render(edit session, edit app)
+  report = program.press("r")
   charted = crews_listed(report, "·")
   weeks = status_of("Crew {charted[0]}", report).count("·")
   first = status_of("Week", report).cut(' ').0.to_int() else panic("the first week has a number")
@@ -1169,9 +1116,9 @@ test "the chart shows the selected route's blockage, or else its first working d
   worked = List.filled_by(last_day - 3, at => at + 4).filter(day => shift.has(day))
   for letters in ["e", "s", "ee"] {
     saved = Route { ..route_of(site, letters), when: when.parse(shift.typed()) }
-    var app = app_on(site, [saved]), session = ui.Session.new((60 + rng.below(25), 12))
-    session.send_keys("g{time.Date.from_day_number(4 + rng.below(last_day - 3))}\rr")
-    report = render(edit session, edit app)
+    put_on_disk([saved])
+    var program = Running(site, (60 + rng.below(25), 12))
+    report = program.press("g{time.Date.from_day_number(4 + rng.below(last_day - 3))}\rr")
     blocked = worked.first_where(day => letters == "s" and site.jobs[1].is_on(day))
     if (blocked else worked.first()) is some(day) {
       expect charted_weeks("Fitters", report).any(week => week.0 == (day - 4) / 7 + 1)
@@ -1183,7 +1130,7 @@ test "the chart shows the selected route's blockage, or else its first working d
 
 // The report shows the Pavers' route, which another copy has just moved a week later.
 fn behind_another_copy() -> Running {
-  var program = start_with([], quiet_paving())
+  var program = Running(quiet_paving())
   expect program.press("jsTilers\rnlsPavers\t2027-03-08\rr").contains("Pavers, on foot")
   expect screen_after("\t\t>", quiet_paving()).contains("Moved 1 route for Pavers a week later.")
   program
@@ -1213,7 +1160,7 @@ test "e or x on a route that another copy has moved leaves the report on its fir
 }
 
 test "y asks again if another copy has saved a route that would be lost too" {
-  var program = start_with([], quiet_paving())
+  var program = Running(quiet_paving())
   expect program.press("lsPavers\tMon\rnjsPavers\tMon..Fri\r").contains("Replace this route?")
   _ = screen_after("llsPavers\tTue\r", quiet_paving())
   expect program.press("y").contains("Replace these 2 routes?")
@@ -1223,7 +1170,7 @@ test "y asks again if another copy has saved a route that would be lost too" {
 }
 
 test "a When that can't be read doesn't check the site's files, but r does, even with no routes" {
-  var program = start_with([], quiet_paving())
+  var program = Running(quiet_paving())
   io.save("floors.txt", "{samples.paving_floors}\n// Rev B\n")
   expect program.press("lsPavers\tFunday\r").contains(refusal_of("Funday"))
   expect not program.press(escape).contains(changed_files)
@@ -1235,8 +1182,7 @@ test "a When that can't be read doesn't check the site's files, but r does, even
 
 // Returns the style of the text, which has to be on that row of the screen.
 fn Running.style_at(edit self, row: Int, text: Str) -> Style? {
-  frame = @session.render((edit provider) => with ui.View = edit provider { show(edit @app, ".") })
-  frame.runs()[row].first_where(run => run.text.contains(text))?.style
+  @frame().runs()[row].first_where(run => run.text.contains(text))?.style
 }
 
 test "what the report says of a route is in order under its heading, each line in its own style" {
@@ -1250,7 +1196,7 @@ test "what the report says of a route is in order under its heading, each line i
     ("Its work was saved as Level 1, column 1, row 2.", red),
     ("None of its days is in the schedule.", Style { dim: true }),
   ]
-  var program = start_with([], site)
+  var program = Running(site)
   expect program.press("r").lines()[5].contains("Pavers, on foot: 6 steps")
   for at, (text, style) in lines { expect program.style_at(6 + at, text) == style }
   expect report_text.write(site, program.app.outlooks.value)
@@ -1264,7 +1210,7 @@ test "what the report says of a route is in order under its heading, each line i
 test "once the gate has moved, a route is still drawn, but it's no route and its work isn't named" {
   _ = screen_after("llsPavers\r", quiet_paving())
   site = site_of("floor Ground\n...\nG..\nfloor Level 1\n...\n...", samples.quiet_jobs)
-  var program = start_with([], site)
+  var program = Running(site)
   screen = program.press("\t")
   expect map_row(screen, 1).trim() == "1 o o W" and status_of("Pavers", screen) == "no route"
   expect not screen.contains("was saved as") and not program.press("r").contains("was saved as")

@@ -3,18 +3,16 @@
 import io
 import random
 import system { FakeDisk }
-import extra/term_ui as ui
 import ./app { App }
 import ./folder
 import ./model { Place, Shift, World, gate }
 import ./route { Route }
 import ./samples
-import ./view
+import ./screens/running { Running, erase, escape, start_with }
 import ./when
 
 with Fs, Disk, FileInfo, FileControl = FakeDisk.new()
 
-const escape = "\x1b"
 const crew_names = ["Masons", "Tilers", "Joiners"]
 
 data Crew { name: Text, has_cart: Bool, path: List<Place>, shift: Shift = Shift {} }
@@ -72,8 +70,7 @@ fn worst(routes: [Crew], world: World, days: [Int]) -> Int {
 
 // The running program, and what the model says that it holds.
 type Visit {
-  app: App,
-  session: ui.Session,
+  program: Running,
   screen: Text = "",
   world: World,
   day: Int,
@@ -88,12 +85,7 @@ type Visit {
   together: List<Crew> = [],      // Those that moved with it, until its crew's routes change.
 }
 
-fn Visit.press(edit self, keys: Str) {
-  @session.send_keys(keys, uses_alt: false)
-  frame =
-    @session.render((edit provider) => with ui.View = edit provider { view.show(edit @app, ".") })
-  @screen = frame.text()
-}
+fn Visit.press(edit self, keys: Str) { @screen = @program.press(keys) }
 
 fn Visit.position(self) -> Place { @path[@path.size - 1] }
 
@@ -120,7 +112,9 @@ fn Visit.check_blame(self, here: Place, direction: Str) {
     if is_possible { @world.stoppers(@day, @has_cart, here, there) else [] } else { [] }
   })
 
-  for id in 0..@world.tasks.size { expect @app.notice.contains("T{id} (") == stoppers.has(id) }
+  for id in 0..@world.tasks.size {
+    expect @program.app.notice.contains("T{id} (") == stoppers.has(id)
+  }
 }
 
 table key_for(direction: Str) -> Str {
@@ -239,7 +233,7 @@ fn Visit.delete(edit self, at: Int, agrees: Bool) {
 fn Visit.edit_when(edit self, at: Int, shift: Shift) {
   crew = @select(at) else return
   edited = Crew { ..crew, shift }
-  @press("e\x15{shift.typed()}\r")
+  @press("e{erase}{shift.typed()}\r")
   @look_at_files()
   is_refused = @saved.has(crew) and @saved.any(other => other != crew and other.overlaps(edited))
   expect @screen.contains("Another of their routes is on ") == is_refused
@@ -283,7 +277,7 @@ fn Visit.move_selected(edit self, crew: Crew, is_later: Bool) {
   moved = @saved.map(other => if moving.has(other) { other.plus(days) } else { other })
   if moved.any(one => moved.count(other => other.overlaps(one)) > 1) {
     expect @screen.contains("they would have two routes on ")
-    expect @app.selected_outlook()?.route == crew.route()
+    expect @program.app.selected_outlook()?.route == crew.route()
     return
   }
 
@@ -291,9 +285,9 @@ fn Visit.move_selected(edit self, crew: Crew, is_later: Bool) {
     "Moved {moving.size} route{if moving.size > 1 { "s" } else { "" }} for {crew.name} "
       + "a week {if is_later { "later" } else { "earlier" }}."
   )
-  expect @app.selected_outlook()?.route == crew.plus(days).route()
+  expect @program.app.selected_outlook()?.route == crew.plus(days).route()
   restarted = App.new(folder.load_site("."), folder.load_routes("."))
-  expect @app.outlooks.value == restarted.outlooks.value
+  expect @program.app.outlooks.value == restarted.outlooks.value
   @held = crew.plus(days)
   @together = moving.map(other => other.plus(days))
   @saved = moved
@@ -344,7 +338,7 @@ fn Visit.check_site_screen(self) {
       == ["off", "clear", "detour", "no route", "cut off"][worst(routes, @world, [@day])]
   }
 
-  expect @app.outlooks.value.size == @shown.size
+  expect @program.app.outlooks.value.size == @shown.size
 }
 
 fn Visit.check_chart(edit self) {
@@ -366,12 +360,8 @@ fn Visit.check_chart(edit self) {
 
 // Starts the program with these crews' routes on the disk.
 fn Visit.new(world: World, crews: [Crew]) -> Visit {
-  for crew in crews { _ = folder.save_route(".", crew.route(), []) }
-  io.save("floors.txt", world.floors_text())
-  io.save("schedule.csv", world.schedule_text())
   var visit = Visit {
-    app: App.new(folder.load_site("."), folder.load_routes(".")),
-    session: ui.Session.new((80, 24)),
+    program: start_with(crews.map(crew => crew.route()), world.site()),
     day: world.first_day(),
     world,
     saved: crews,
