@@ -14,6 +14,7 @@ import ./samples {
   block, block_floors, lasting_stair, moved_hoist, pavers, paving, quiet_paving, route_of, site_of,
   spot, yard,
 }
+import ./screens/reading { chart_row, has_field, map_row, rows_blaming, status_of }
 import ./screens/running {
   Running, down, erase, escape, left, page_down, page_up, paving_on, right, screen_after,
   start_with,
@@ -38,9 +39,6 @@ test "a wide floor scrolls" {
 fn long_yard() -> Site {
   site_of("floor Yard\nG{".".repeat(149)}", ["Drain,trench,0,0,Yard,1,1"])
 }
-
-// Returns the text of a row of the map, where row 0 is the ruler.
-fn map_row(screen: Str, row: Int) -> Text { screen.lines()[2 + row].split_text("│").list()[1] }
 
 test "column 150 isn't numbered 15" {
   expect not map_row(screen_after("L".repeat(20), long_yard()), 0).words().has("15")
@@ -143,12 +141,6 @@ test "no key that changes the date moves the worker" (choices: List<u8>) {
   }
 }
 
-// Returns the words beside a crew's name in the side panel.
-fn status_of(crew: Str, screen: Str) -> Text {
-  line = screen.lines().first_where(it => it.contains("│{crew} ")) else return "not listed"
-  (line.cut_text("│{crew} ").1 else "").replace("│", "").trim()
-}
-
 test "a walk is saved as a crew's route, with its cart" {
   expect screen_after("clll").contains("Walk to a crew's work")
   expect screen_after("clllsMasons\r").contains("Saved the route for Masons.")
@@ -238,7 +230,7 @@ test "a route that no longer fits is never called clear" {
   )
   expect screen_after("\t", site).contains(line) and not screen_after("\t", site).contains("clear")
   report = screen_after("r", site)
-  expect report.contains(wording.misfit) and status_of("Masons", report) == week
+  expect report.contains(wording.misfit) and chart_row("Masons", report) == week
   expect not report.contains(wording.never_blocked)
   expect screen_after("r\r", site).contains("Worker on foot")
 }
@@ -309,13 +301,6 @@ test "however the floors are rearranged, a route is only drawn on those that it 
 
 fn save_two_crews() { _ = screen_after("lllsMasons\rnlsTilers\r") }
 
-// Returns the rows of the report's table that blame just this job.
-fn rows_blaming(job: Str, report: Str) -> List<Text> {
-  report.lines()
-    .filter(line => line.contains(" {job}  "))
-    .map(line => line.replace("│", " ").words().list().join(" "))
-}
-
 test "the report charts each crew's weeks, and lists its blockages" {
   expect screen_after("r").contains("No routes are saved yet.")
   save_two_crews()
@@ -334,9 +319,9 @@ test "the report charts each crew's weeks, and lists its blockages" {
 
 test "the chart heads each week with its number and its first day in the schedule" {
   report = screen_after("lulsJoiners\rr", block())
-  expect status_of("From", report) == "1 Mar     15 Mar"
-  expect status_of("Week", report) == "1    2    3    4"
-  expect status_of("From", screen_after("r")) == "1 Jan"
+  expect chart_row("From", report) == "1 Mar     15 Mar"
+  expect chart_row("Week", report) == "1    2    3    4"
+  expect chart_row("From", screen_after("r")) == "1 Jan"
 }
 
 test "the chart marks each week of the selected blockage" {
@@ -345,7 +330,7 @@ test "the chart marks each week of the selected blockage" {
   ])
   var program = start_with([route_of(site, "e")], site)
   report = program.press("r{down}")
-  expect status_of("Fitters", report) == "XXXX XXXX XXXX XXXX"
+  expect chart_row("Fitters", report) == "XXXX XXXX XXXX XXXX"
   expect ui.highlighted_text(program.frame()).count("XXXX") == 2
 }
 
@@ -406,8 +391,8 @@ fn save_crews_by_hoist() { _ = screen_after("lluhsJoiners\rcsTilers\r", hoist_at
 test "crews whose hoist has moved are charted, and their blockages are listed" {
   save_crews_by_hoist()
   report = screen_after("r", hoist_at(4))
-  expect status_of("Joiners", report) == "~~~~ ~~~~ ~~~~"
-  expect status_of("Tilers", report) == "~~~~ ~~~~ XXXX"
+  expect chart_row("Joiners", report) == "~~~~ ~~~~ ~~~~"
+  expect chart_row("Tilers", report) == "~~~~ ~~~~ XXXX"
   expect report.lines()[6].contains("Joiners, on foot: 4 steps to Level 1, column 2, row 1")
   expect report.lines()[7].contains(wording.misfit)
   expect rows_blaming("route no longer fits", report) == [
@@ -442,24 +427,18 @@ test "putting the hoist back brings the routes back as they were" {
   expect io.read("routes.json") == saved
 
   report = screen_after(each("r", "r{right}"), hoist_at(3))
-  expect status_of("Joiners", report) == "·    ·    ~~~~"
-  expect status_of("Tilers", report) == "·    ·    XXXX"
+  expect chart_row("Joiners", report) == "·    ·    ~~~~"
+  expect chart_row("Tilers", report) == "·    ·    XXXX"
   expect report.contains("Blocked by Goods hoist") and not report.contains("no longer fits")
   expect rows_blaming("Goods hoist", report).map(row => row.starts_with("3 15–21 Mar")) == [true]
-}
-
-// Returns the symbol for each of a crew's four weeks, with a space for a blank.
-fn chart_row(crew: Str, report: Str) -> Text {
-  cells = (report.cut_text("│{crew.pad_end(17)}").1 else return "not charted").char_list()
-  [0, 5, 10, 15].map(at => "{cells[at]}").join("")
 }
 
 test "a crew is off on a day that it doesn't work, and a week with no working day is blank" {
   put_on_disk([pavers("ee", "..2027-03-19 Mon..Fri"), pavers("s", "2027-06-01..", crew: "Roofers")])
   expect [3, 5, 6, 22].map(date => status_of("Pavers", paving_on(date)))
     == ["clear", "detour", "off", "off"]
-  expect chart_row("Pavers", paving_on(1, "r")) == "~~· "
-  expect chart_row("Roofers", paving_on(1, "r")) == "    "
+  expect chart_row("Pavers", paving_on(1, "r")) == "~~~~ ~~~~ ·"
+  expect chart_row("Roofers", paving_on(1, "r")) == ""
 }
 
 test "on a day off, the selected route is drawn without a detour" {
@@ -476,7 +455,7 @@ test "a route whose work can't be placed is only \"no route\" on its working day
     and status_of("Pavers", paving_on(9)) == "off"
   expect paving_on(9, "\t").contains("Not worked on this date.")
     and paving_on(9, "\t").contains(wording.misfit)
-  expect chart_row("Pavers", paving_on(1, "r")) == " ?  "
+  expect chart_row("Pavers", paving_on(1, "r")) == "     ????"
 }
 
 test "the report has a route's When under its heading, and counts a blockage's working days" {
@@ -536,18 +515,18 @@ test "a route whose hoist has moved is still drawn on a day off, and says that i
 test "a crew with several routes has one row, with the worst status on their working days" {
   put_on_disk([upstairs(), on_ground()])
   expect paving_on(1).count("Pavers") == 1 and paving_on(1, "r").count("│Pavers") == 1
-  expect chart_row("Pavers", paving_on(1, "r")) == "~~X "
+  expect chart_row("Pavers", paving_on(1, "r")) == "~~~~ ~~~~ XXXX"
   expect [5, 6, 13, 15, 17].map(date => status_of("Pavers", paving_on(date)))
     == ["detour", "off", "off", "clear", "cut off"]
   expect paving_on(6, "\t").contains("Not worked on this date.")
 
   walled = site_of(samples.paving_floors.trim_suffix("...") + "#..", samples.paving_jobs)
-  expect chart_row("Pavers", screen_after("r", walled)) == "~~? "
+  expect chart_row("Pavers", screen_after("r", walled)) == "~~~~ ~~~~ ????"
 }
 
 test "cut off is worse than no route, which is worse than a detour, even if routes overlap" {
   put_on_disk([pavers("ee", ""), pavers("eee", "..2027-03-21", crew: "PAVERS")])
-  expect chart_row("Pavers", paving_on(1, "r")) == "X??·"
+  expect chart_row("Pavers", paving_on(1, "r")) == "XXXX ???? ???? ·"
   expect [5, 6, 22].map(date => status_of("Pavers", paving_on(date)))
     == ["no route", "cut off", "clear"]
 }
@@ -661,11 +640,6 @@ test "x shows the selected route's When, and deletes just that route" {
   expect folder.load_routes(".") == [on_ground()]
 }
 
-// Says whether a field of the dialog holds just this text.
-fn has_field(screen: Str, text: Str) -> Bool {
-  screen.lines().any(line => line.split_text("│").any(cell => cell.trim() == text))
-}
-
 test "e starts from the selected route's When, on either screen, and blank takes it away" {
   save_pavers()
   keys = each("\te", "re")
@@ -689,7 +663,7 @@ test "an e may share days with the route's own old When, and keeps its walk and 
   save_pavers()
   report = paving_on(1, "r{right}e{erase}2027-03-17..\r")
   expect report.contains("Works every day, from 17 Mar 2027.")
-    and chart_row("Pavers", report) == "~~X·"
+    and chart_row("Pavers", report) == "~~~~ ~~~~ XXXX ·"
   expect folder.load_routes(".") == [on_ground(), pavers("seeuww", "2027-03-17..", has_cart: true)]
   _ = paving_on(1, "\t\txy")
   expect folder.load_routes(".") == [on_ground()]
@@ -753,13 +727,13 @@ fn saved_whens() -> List<Text> { folder.load_routes(".").map(saved => saved.days
 test "> moves a route and its crew's later one, and < puts the file back as it was" {
   var program = start_with(four_routes())
   before = io.read("routes.json")
-  expect chart_row("Pavers", paving_on(1, "r")) == "~·  "
+  expect chart_row("Pavers", paving_on(1, "r")) == "~~~~ ·"
 
   screen = program.press("j\t>")
   expect screen.contains("Moved 2 routes for Pavers a week later.")
   expect screen.contains("Mon 1 Mar 2027") and status_of("Pavers", screen) == "off"
   expect screen.contains("Worker on foot: Ground, column 1, row 2, after 1 step")
-  expect chart_row("Pavers", program.press("r")) == " ~X "
+  expect chart_row("Pavers", program.press("r")) == "     ~~~~ XXXX"
   expect folder.load_routes(".")[2..] == four_routes()[2..]
 
   _ = program.press("r<")
@@ -770,7 +744,8 @@ test "> moves a route from the report, again and again, and leaves the one befor
   var program = start_with(four_routes())
   report = program.press("r{right}>")
   expect report.contains("Moved 1 route for Pavers a week later.")
-  expect chart_row("Pavers", report) == "~ X " and chart_row("Pavers", program.press(">")) == "~  ·"
+  expect chart_row("Pavers", report) == "~~~~      XXXX"
+    and chart_row("Pavers", program.press(">")) == "~~~~           ·"
 
   last_report = program.press(">")
   expect last_report.contains("Works every day, 29 Mar–2 Apr 2027.")
@@ -783,7 +758,7 @@ test "< can move a route out of the schedule" {
   expect program.press("\t<").contains("Moved 2 routes for Pavers a week earlier.")
   expect program.press("r").contains("Works Mon–Fri, 22–26 Feb 2027.")
   report = program.press(right)
-  expect report.contains("Works every day, 1–5 Mar 2027.") and chart_row("Pavers", report) == "·   "
+  expect report.contains("Works every day, 1–5 Mar 2027.") and chart_row("Pavers", report) == "·"
 }
 
 test "a move leaves off an end that was left off, and crosses a year's end and a leap day" {
@@ -820,7 +795,8 @@ test "a move that can't be saved says why, and changes nothing" {
   var program = start_with(four_routes())
   io.save("routes.json", "oops")
   expect program.press("\t>").contains("Not saved: routes.json: ")
-  expect io.read_text("routes.json") == "oops" and chart_row("Pavers", program.press("r")) == "~·  "
+  expect io.read_text("routes.json") == "oops"
+    and chart_row("Pavers", program.press("r")) == "~~~~ ·"
 }
 
 test "the report gives the whole of a long answer to a move" {
@@ -931,7 +907,8 @@ test "a move takes along a later route that another copy has saved" {
   var program = start_with(four_routes())
   _ = folder.save_route(".", pavers("s", "2027-03-15"), [])
   report = program.press("r>")
-  expect report.contains("Moved 3 routes for Pavers") and chart_row("Pavers", report) == " ~X·"
+  expect report.contains("Moved 3 routes for Pavers")
+    and chart_row("Pavers", report) == "     ~~~~ XXXX ·"
 }
 
 test "if another copy has deleted the route, nothing moves, however often the key is pressed" {
@@ -1061,8 +1038,8 @@ test "every crew and week is drawn, or a heading says which of them are" {
 
   report = program.press("r")
   charted = crews_listed(report, "·")
-  weeks = status_of("Crew {charted[0]}", report).count("·")
-  first = status_of("Week", report).cut(' ').0.to_int() else panic("the first week has a number")
+  weeks = chart_row("Crew {charted[0]}", report).count("·")
+  first = chart_row("Week", report).cut(' ').0.to_int() else panic("the first week has a number")
   expect (charted.size == crew_count and weeks == week_count)
     or report.contains(
       "Weeks {first}–{first + weeks - 1} of {week_count}, "
@@ -1094,8 +1071,7 @@ test "the chart of a long schedule keeps to a route that's moved clear, or whose
 // Returns each week that has a symbol in the crew's row, on a chart with a column for each week.
 fn charted_weeks(crew: Str, report: Str) -> List<(Int, Char)> {
   first = report.cut_text("Weeks ").1?.cut_text("–").0.to_int() else panic("the chart scrolls")
-  row = report.cut_text("│{crew.pad_end(17)}").1?.cut_text("│").0 else panic("it has a row")
-  cells = row.char_list()
+  cells = chart_row(crew, report).char_list()
   List.filled_by(cells.size, at => (first + at, cells[at])).filter(week => week.1 != ' ')
 }
 
