@@ -27,9 +27,10 @@ fn press(process: HostProcess, keys: Str, expected: Str) {
   expect becomes_true(5s, () => screen(process).contains(expected))
 }
 
-fn start() -> HostProcess {
+// Starts the program, and waits for it to show the gate's floor.
+fn start(floor: Str = "Yard") -> HostProcess {
   process = start_command("site", has_terminal: true)
-  expect becomes_true(5s, () => screen(process).contains("Yard"))
+  expect becomes_true(5s, () => screen(process).contains(floor))
   process
 }
 
@@ -131,8 +132,7 @@ test "the example's Bricklayers aren't cut off in week 9 once they work on weekd
     before = run_command("site --report").stdout
     expect before.contains("  Week 9–10, 1–9 May 2027\n") and not before.contains("Works")
 
-    process = start_command("site", has_terminal: true)
-    expect becomes_true(5s, () => screen(process).contains("Ground"))
+    process = start("Ground")
     press(process, "r", "Bricklayers, with a cart")
     expect week_nine(process) == 'X'
     press(process, "emon..fri\r", "Works Mon–Fri.")
@@ -169,8 +169,7 @@ test "the report after a move and a restart has the new dates and blockages" wit
   with_site(() => {
     write_file("site/floors.txt", samples.paving_floors)
     write_file("site/schedule.csv", samples.schedule_of(samples.paving_jobs))
-    process = start_command("site", has_terminal: true)
-    expect becomes_true(5s, () => screen(process).contains("Ground"))
+    process = start("Ground")
     press(process, "llsPavers\t2027-03-01..2027-03-05 Mon..Fri\r", "Saved the route for Pavers.")
     press(process, "ncjlluhhsPavers\t2027-03-08..2027-03-12\r", "Pavers, with a cart")
     press(process, "\t>", "Moved 2 routes for Pavers a week later.")
@@ -219,8 +218,7 @@ test "it won't start if a ditto mark takes in a job, but reads a note of two lin
         .replace("SECOND", "\"Book the crane,\nthen dig\"")
         .replace("THIRD", ""),
     )
-    process = start_command("site", has_terminal: true)
-    expect becomes_true(5s, () => screen(process).contains("Ground"))
+    process = start("Ground")
     press(process, "]]llsPavers\r", "Saved the route for Pavers.")
     report = run_command("site --report").stdout
     expect report.lines().filter(line => line.starts_with("  Week "))

@@ -2,7 +2,8 @@ import ./grid { Spot }
 import ./route { Route }
 import ./samples {
   block, block_floors, core_stair, goods_hoist, hired_hoist, lasting_stair, moved_hoist, pavers,
-  paving, paving_floors, paving_jobs, route_of, site_of,
+  paving, paving_floors, paving_jobs, paving_with_mezz, paving_with_moved_hoist, route_of, site_of,
+  with_floor_renamed,
 }
 
 // Returns what the report says of one crew, below its heading.
@@ -185,10 +186,9 @@ test "a route whose work can't be placed has no blockages, and its work isn't na
 }
 
 test "a route whose floor has been renamed has no blockages either" {
-  jobs = [moved_hoist, lasting_stair]
-  saved = route_of(site_of(block_floors, jobs), "eeuw", has_cart: each(false, true))
-  renamed = jobs.map(line => line.replace("Level 1", "First"))
-  site = site_of(block_floors.replace("Level 1", "First"), renamed.map(line => line[..]))
+  before = site_of(block_floors, [moved_hoist, lasting_stair])
+  saved = route_of(before, "eeuw", has_cart: each(false, true))
+  site = with_floor_renamed(before, "Level 1", "First")
   expect write(site, outlook.survey(site, [saved]))
     .ends_with(": 4 steps\n{misfit}  Its work was saved as Level 1, column 2, row 1.\n")
 }
@@ -210,10 +210,7 @@ fn dates_in(report: Str) -> List<Text> {
 }
 
 test "a route whose floor has been moved or renamed says where its work was saved" {
-  (heading, name) =
-    each(("floor Mezz\n...\n...\nfloor Level 1", "Level 1"), ("floor First", "First"))
-  jobs = paving_jobs.map(line => line.replace("Level 1", name))
-  site = site_of(paving_floors.replace("floor Level 1", heading), jobs.map(line => line[..]))
+  site = each(paving_with_mezz(), with_floor_renamed(paving(), "Level 1", "First"))
   expect report_on(pavers("seeuww", "2027-03-15..2027-03-19"), site) == """
     Pavers, on foot: 6 steps
       Works every day, 15–19 Mar 2027.
@@ -250,9 +247,8 @@ test "each blockage counts its working days" {
 
 test "a route that no longer fits is only reported on its working days" {
   upstairs = pavers("seeuww", "2027-03-15..2027-03-19", has_cart: true)
-  moved = paving_jobs.map(line => line.replace("Level 1,3,2", "Level 1,2,2"))
   round = "Shortest detour: 4 steps (-2).\n    From the gate: 1 south, 1 east, up by Hoist to Level 1, 1 west."
-  expect report_on(upstairs, site_of(paving_floors, moved.map(line => line[..]))) == """
+  expect report_on(upstairs, paving_with_moved_hoist()) == """
     Pavers, with a cart: 6 steps to Level 1, column 1, row 2
       Works every day, 15–19 Mar 2027.
       The route no longer fits the site, on any date. Walk it and save it again.

@@ -85,6 +85,23 @@ pub const quiet_jobs: List<Str> = [paving_jobs[0], paving_jobs[3]]
 
 pub fn quiet_paving() -> Site { site_of(paving_floors, quiet_jobs) }
 
+// The Pavers' hoist has moved one square west, from under a route of "seeuww".
+pub fn paving_with_moved_hoist() -> Site {
+  hoist: List<Str> = ["Hoist,hoist,2027-03-01,2027-03-28,Ground..Level 1,2,2"]
+  site_of(paving_floors, hoist + paving_jobs[1..])
+}
+
+// A floor has been put in below Level 1, and has taken its number.
+pub fn paving_with_mezz() -> Site {
+  site_of("floor Ground\nG..\n...\nfloor Mezz\n...\n...\nfloor Level 1\n...\n...", paving_jobs)
+}
+
+// Returns the site with a floor renamed in both of its files.
+pub fn with_floor_renamed(site: Site, was: Str, now: Str) -> Site {
+  schedule_text = site.source.schedule.replace(was, now)
+  site_of(site.source.floors.replace(was, now), schedule_text.lines()[1..])
+}
+
 // `days` is the route's When, as it's typed.
 pub fn pavers(letters: Str, days: Str, has_cart: Bool = false, crew: Str = "Pavers") -> Route {
   Route { ..route_of(paving(), letters, has_cart, crew), when: when.parse(days) }
@@ -100,4 +117,22 @@ pub fn route_of(site: Site, letters: Str, has_cart: Bool = false, crew: Str = "F
   }
 
   Route { crew, has_cart, path, floor_names: site.plan.floor_names }
+}
+
+// Two of the Pavers' routes, which share no day. The drain blocks one, and the planks the other.
+pub fn on_ground() -> Route { pavers("ee", "..2027-03-12 Mon..Fri") }
+
+pub fn upstairs() -> Route { pavers("seeuww", "2027-03-15..2027-03-19", has_cart: true) }
+
+// The Pavers' route for the first week of the schedule.
+pub fn first_week() -> Route { pavers("ee", "2027-03-01..2027-03-05 Mon..Fri") }
+
+// A route that has no last date.
+pub fn tilers() -> Route { pavers("ee", "2027-03-08.. Mon..Fri", crew: "Tilers") }
+
+// Routes to move, in the order that Tab takes them. The Pavers have one for each of the first two
+// weeks, and the Labourers' has no dates.
+pub fn four_routes() -> List<Route> {
+  second_week = pavers("seeuww", "2027-03-08..2027-03-12", has_cart: true)
+  [first_week(), second_week, tilers(), pavers("s", "", crew: "Labourers")]
 }

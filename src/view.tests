@@ -11,8 +11,9 @@ import ./report_text
 import ./roster { Roster }
 import ./route { Route }
 import ./samples {
-  block, block_floors, lasting_stair, moved_hoist, pavers, paving, quiet_paving, route_of, site_of,
-  spot, yard,
+  block, block_floors, first_week, four_routes, lasting_stair, moved_hoist, on_ground, pavers,
+  paving, paving_with_mezz, paving_with_moved_hoist, quiet_paving, route_of, site_of, spot, tilers,
+  upstairs, with_floor_renamed, yard,
 }
 import ./screens/reading { chart_row, has_field, map_row, rows_blaming, status_of }
 import ./screens/running {
@@ -471,10 +472,6 @@ test "the report has a route's When under its heading, and counts a blockage's w
     and not roofers.contains("is clear")
 }
 
-fn on_ground() -> Route { pavers("ee", "..2027-03-12 Mon..Fri") }
-
-fn upstairs() -> Route { pavers("seeuww", "2027-03-15..2027-03-19", has_cart: true) }
-
 const saved_work = "Its work was saved as Level 1, column 1, row 2."
 
 // Returns the marks for a route and its work that are on the map.
@@ -487,8 +484,7 @@ fn route_marks(screen: Str) -> Text {
 
 test "once a floor is put in below a route's work, none of it is drawn, and its work is named" {
   _ = paving_on(1, "jlluhhsPavers\t2027-03-15..2027-03-19\r")
-  floors = samples.paving_floors.replace("floor Level 1", "floor Mezz\n...\n...\nfloor Level 1")
-  site = site_of(floors, samples.paving_jobs)
+  site = paving_with_mezz()
   for date in ["01", "15"] {
     for floor in 0..3 {
       screen = screen_after("g2027-03-{date}\r\t{page_up.repeat(floor)}", site)
@@ -504,8 +500,7 @@ test "once a floor is put in below a route's work, none of it is drawn, and its 
 test "a route whose hoist has moved is still drawn on a day off, and says that it no longer fits" {
   _ = paving_on(1, "jlluhhsPavers\t2027-03-15..2027-03-19\r")
   expect not paving_on(1, "\t").contains("no longer fits")
-  moved = samples.paving_jobs.map(line => line.replace("Level 1,3,2", "Level 1,2,2"))
-  site = site_of(samples.paving_floors, moved.map(line => line[..]))
+  site = paving_with_moved_hoist()
   screen = screen_after("\t", site)
   expect screen.contains("Not worked on this date.") and screen.contains(wording.misfit)
   expect screen.contains("2 o Hoo") and screen_after("\t{page_up}", site).contains("2 W Hoo")
@@ -520,6 +515,7 @@ test "a crew with several routes has one row, with the worst status on their wor
     == ["detour", "off", "off", "clear", "cut off"]
   expect paving_on(6, "\t").contains("Not worked on this date.")
 
+  // There's a wall on their work upstairs.
   walled = site_of(samples.paving_floors.trim_suffix("...") + "#..", samples.paving_jobs)
   expect chart_row("Pavers", screen_after("r", walled)) == "~~~~ ~~~~ ????"
 }
@@ -712,16 +708,6 @@ test "e can part routes that overlap in a hand-edited file" {
   expect folder.load_routes(".") == [pavers("e", "Tue"), pavers("e", "Mon")]
 }
 
-// These are the routes A to D of the tests that move dates.
-fn four_routes() -> List<Route> {
-  [
-    pavers("ee", "2027-03-01..2027-03-05 Mon..Fri"),
-    pavers("seeuww", "2027-03-08..2027-03-12", has_cart: true),
-    pavers("ee", "2027-03-08.. Mon..Fri", crew: "Tilers"),
-    pavers("s", "", crew: "Labourers"),
-  ]
-}
-
 fn saved_whens() -> List<Text> { folder.load_routes(".").map(saved => saved.days().typed()) }
 
 test "> moves a route and its crew's later one, and < puts the file back as it was" {
@@ -750,7 +736,7 @@ test "> moves a route from the report, again and again, and leaves the one befor
   last_report = program.press(">")
   expect last_report.contains("Works every day, 29 Mar–2 Apr 2027.")
     and last_report.contains("None of its days is in the schedule.")
-  expect folder.load_routes(".")[0] == four_routes()[0]
+  expect folder.load_routes(".")[0] == first_week()
 }
 
 test "< can move a route out of the schedule" {
@@ -809,11 +795,11 @@ test "a move that would give a crew two routes on one day, or leave the calendar
     ("2027-02-24", "\t\t<", "they would have two routes on Wed 24 Feb 2027."),
     ("2027-03-10..9999-12-25 Sat", "r>", "a route would run outside the years 0000 to 9999."),
   )
-  var program = start_with([four_routes()[0], pavers("s", other)])
+  var program = start_with([first_week(), pavers("s", other)])
   (before, shown) = (io.read("routes.json"), program.app.outlooks.value)
   expect program.press(keys).contains("Not moved: {reason}")
   expect io.read("routes.json") == before and program.app.outlooks.value == shown
-  expect program.app.selected_outlook()?.route == four_routes()[0]
+  expect program.app.selected_outlook()?.route == first_week()
 }
 
 test "a route stays selected when < takes it past another, which the next < leaves alone" {
@@ -849,7 +835,7 @@ test "> undoes a <, even after a second < was refused" {
 
 // The Saturday route has just been moved to before the weekday one. Tilers have a route too.
 fn after_passing() -> Running {
-  var program = start_with([four_routes()[2]] + weekdays_and_saturday())
+  var program = start_with([tilers()] + weekdays_and_saturday())
   expect program.press("\t\t\t<").contains("Moved 1 route for Pavers")
   program
 }
@@ -879,7 +865,7 @@ test "a move chooses afresh after another route is selected, or one is saved, ed
 
 test "a move chooses afresh if another copy has changed that crew's routes, but not another's" {
   var program = after_passing()
-  _ = folder.delete_route(".", four_routes()[2])
+  _ = folder.delete_route(".", tilers())
   expect program.press("<").contains("Moved 1 route for Pavers")
   _ = folder.save_route(".", pavers("e", "2027-01-03", crew: "PAVERS"), [])
   expect program.press(">").contains("Moved 2 routes for Pavers")
@@ -913,7 +899,7 @@ test "a move takes along a later route that another copy has saved" {
 
 test "if another copy has deleted the route, nothing moves, however often the key is pressed" {
   var program = start_with(four_routes())
-  left_on_disk: List<Route> = each([], four_routes().filter(saved => saved != four_routes()[0]))
+  left_on_disk: List<Route> = each([], four_routes().filter(saved => saved != first_week()))
   put_on_disk(left_on_disk)
   before = io.read("routes.json")
   screen = program.press(each("\t>", "r>"))
@@ -1163,8 +1149,7 @@ fn Running.style_at(edit self, row: Int, text: Str) -> Style? {
 
 test "what the report says of a route is in order under its heading, each line in its own style" {
   _ = screen_after("jlluhhsPavers\t2027-06-01..\r", quiet_paving())
-  jobs = samples.quiet_jobs.map(line => line.replace("Level 1", "First"))
-  site = site_of(samples.paving_floors.replace("Level 1", "First"), jobs.map(line => line[..]))
+  site = with_floor_renamed(quiet_paving(), "Level 1", "First")
   red = Style { color: :red, bold: true }
   lines = [
     ("Works every day, from 1 Jun 2027.", Style {}),
