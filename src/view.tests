@@ -1,12 +1,9 @@
-// These tests type keys, and read the screen.
+// Tests of the view as a whole. Those of its parts are in screens/.
 import io
 import json
-import random
 import system { FakeDisk }
-import time
 import ./disk { put_on_disk }
 import ./folder
-import ./model
 import ./report_text
 import ./roster { Roster }
 import ./route { Route }
@@ -24,123 +21,6 @@ import ./site { Site }
 import ./when
 
 with Fs, Disk, FileInfo, FileControl = FakeDisk.new()
-
-test "the map starts on the gate's floor, and can look at the others" {
-  expect screen_after("").contains("Yard") and screen_after("").contains("2 · ██████St")
-  expect screen_after(page_up + page_up).contains("Deck")
-  expect screen_after(page_up).contains("2 · · · · St")
-}
-
-test "a wide floor scrolls" {
-  wide = site_of("floor Yard\nG{".".repeat(98)}#", ["Drain,trench,0,0,Yard,50,1"])
-  expect not screen_after("", wide).contains("· ██")
-  expect screen_after("L".repeat(20), wide).contains("· ██")
-}
-
-fn long_yard() -> Site {
-  site_of("floor Yard\nG{".".repeat(149)}", ["Drain,trench,0,0,Yard,1,1"])
-}
-
-test "column 150 isn't numbered 15" {
-  expect not map_row(screen_after("L".repeat(20), long_yard()), 0).words().has("15")
-}
-
-test "each number on the ruler is that of the column below it, wherever the worker is" {
-  var program = Running(long_yard(), (each(80, 81), 8))
-  for column in 2..=150 {
-    screen = program.press("l")
-    ruler = map_row(screen, 0)
-    worker = map_row(screen, 1).char_list().find('@') else panic("he's on the map")
-    expect ruler.words().count() >= 4
-    for at in 1..ruler.size {
-      if ruler[at - 1] == ' ' and ruler[at] != ' ' {
-        expect ruler[at..].cut(' ').0.to_int() == column + (at - worker) / 2
-      }
-    }
-  }
-}
-
-test "a job is drawn and listed on its own days" {
-  for day in 0..=9 {
-    screen = screen_after("]".repeat(day))
-    expect screen.contains("· ▒▒") == (3 <= day <= 6)
-      and screen.contains("Drain") == (3 <= day <= 6)
-  }
-}
-
-test "the date steps by days and weeks, and stops at the ends of the schedule" {
-  expect screen_after("}][").contains("Thu 8 Jan 1970   week 2 of 2")
-  expect screen_after("}}").contains("Sat 10 Jan") and screen_after("}}").contains("the last day")
-  expect screen_after("]\{").contains("Thu 1 Jan") and screen_after("[").contains("the first day")
-  expect not screen_after("[]").contains("the first day")
-}
-
-test "a date can be typed, if it's in the schedule" {
-  expect screen_after("g1970-01-10\r").contains("Sat 10 Jan")
-  expect screen_after("g1970-01-11\r").contains("That date isn't in the schedule.")
-  expect screen_after("gsoon\r").contains("Write the date as")
-  expect screen_after("g1970-01-10{escape}]").contains("Fri 2 Jan")
-}
-
-test "the worker walks by the arrows or by hjkl, and leaves a trail" {
-  screen = screen_after(each("llljhl", "\x1b[C\x1b[C\x1b[C\x1b[B\x1b[D\x1b[C"))
-  expect screen.contains("1 G • • @ ·")
-  expect screen.contains("Worker on foot: Yard, column 4, row 1, after 5 steps")
-  expect screen_after(each("jjk", "\x1b[B\x1b[B\x1b[A")).contains("column 1, row 2, after 3 steps")
-}
-
-test "he takes stairs and hoists, and the map follows him" {
-  expect screen_after("llllju").contains("2 · · · · @")
-  expect screen_after("]]clllujkd").contains("with a cart: Yard, column 4, row 1, after 7 steps")
-}
-
-test "a step that's refused says what's in the way" {
-  expect screen_after("]]]ll").contains("Blocked by Drain (trench, 4–7 Jan 1970).")
-  expect screen_after("lllu").contains("Blocked by Goods (hoist, not in until 3 Jan 1970).")
-  expect screen_after("}]lllu").contains("Blocked by Goods (hoist, gone after 8 Jan 1970).")
-  expect screen_after("cllllj").contains("Blocked by Tower (stairs, no carts, 1–10 Jan 1970).")
-  expect screen_after("lj").contains("There's no way through there.")
-  expect screen_after("u").contains("No stairs or hoist go up from here.")
-  expect screen_after("cu").contains("No hoist goes up from here.")
-}
-
-test "a closure overhead isn't blamed where there's no way up on any date" {
-  site = site_of(block_floors, ["Planks,crane,0,0,Level 1,1,1"])
-  expect screen_after("u", site).contains("No stairs or hoist go up from here.")
-}
-
-test "a trench that opens under him doesn't move him, and he can step out of it" {
-  screen = screen_after("ll]]]")
-  expect screen.contains("column 3, row 1") and screen.contains("He's standing in Drain")
-  expect screen_after("ll]]]l").contains("1 G • ▒▒@")
-  expect not screen_after("ll]]]l").contains("He's standing")
-}
-
-test "the warning isn't hidden by the answer to a key" {
-  site = site_of("floor Yard\nG.", ["Early,trench,0,0,Yard,1,1", "Steel,crane,4,4,Yard,2,1"])
-  screen = screen_after("l}", site)
-  expect screen.contains("That's the last day") and screen.contains("He's standing in Steel")
-}
-
-test "he can't take a cart after going over stairs, until those steps are taken back" {
-  expect screen_after("lllljjc").contains("This walk went over stairs")
-  expect screen_after("lllljjc").contains("Worker on foot")
-  expect screen_after("lllljj\x7f\x7fc").contains("Worker with a cart: Yard, column 5, row 1")
-  expect screen_after("lllljjnc").contains("Worker with a cart: Yard, column 1, row 1")
-  expect screen_after("cc").contains("Worker on foot")
-}
-
-test "no key that changes the date moves the worker" (choices: List<u8>) {
-  set_time_limit(120s)
-  var program = Running(yard())
-  _ = program.press("ll")
-  before = program.app.walk
-  date_changes = ["[", "]", "\{", "}", "g1970-01-05\r"]
-  for choice in choices {
-    _ = program.press(date_changes[choice % date_changes.size])
-    expect program.app.walk == before
-  }
-}
 
 test "a walk is saved as a crew's route, with its cart" {
   expect screen_after("clll").contains("Walk to a crew's work")
@@ -316,23 +196,6 @@ test "the report charts each crew's weeks, and lists its blockages" {
   expect report.contains("From the gate: 2 south, 4 east, 2 north, 1 west.")
   expect screen_after("r{down}").contains("the other ways are blocked by Steel")
   expect screen_after("r{each(right, "\t")}").contains("clear on every day")
-}
-
-test "the chart heads each week with its number and its first day in the schedule" {
-  report = screen_after("lulsJoiners\rr", block())
-  expect chart_row("From", report) == "1 Mar     15 Mar"
-  expect chart_row("Week", report) == "1    2    3    4"
-  expect chart_row("From", screen_after("r")) == "1 Jan"
-}
-
-test "the chart marks each week of the selected blockage" {
-  site = site_of("floor Yard\nG.", [
-    "Early,crane,0,0,Yard,1,1", "Drain,trench,10,11,Yard,2,1", "Late,crane,20,20,Yard,1,1",
-  ])
-  var program = start_with([route_of(site, "e")], site)
-  report = program.press("r{down}")
-  expect chart_row("Fitters", report) == "XXXX XXXX XXXX XXXX"
-  expect ui.highlighted_text(program.frame()).count("XXXX") == 2
 }
 
 test "the report's table names every job that's responsible" {
@@ -987,106 +850,6 @@ test "no keys make it panic, on a screen of any size" (choices: List<u8>, column
     app = program.app
     expect app.site.first_day <= app.day <= app.site.last_day
     expect app.site.plan.is_ground(app.walk.position())
-  }
-}
-
-test "a chart that's all clear says so if it has left out the crews or the weeks that aren't" {
-  site =
-    site_of("floor Yard\nG..\n...", ["Early,crane,0,0,Yard,1,2", "Late,trench,700,700,Yard,3,1"])
-  for crew in 1..=11 {
-    _ = folder.save_route(".", route_of(site, "e", crew: "Crew {crew}"), [])
-  }
-
-  _ = folder.save_route(".", route_of(site, "ee", crew: "Roofers"), [])
-  report = screen_after("r", site)
-  expect not report.contains("Roofers") and report.contains("Weeks 1–61 of 101, crews 1–5 of 12")
-  expect screen_after("", site).contains("Crews 1–8 of 12")
-}
-
-// Returns the numbers of the crews that have a row with this text in it.
-fn crews_listed(screen: Str, mark: Str) -> List<Int> {
-  screen.lines().filter_map(line => {
-    (number, rest) = (try line.cut_text("│Crew ").1).cut(' ')
-    if (try rest).contains(mark) { number.to_int() } else { none }
-  })
-}
-
-test "every crew and week is drawn, or a heading says which of them are" {
-  set_time_limit(120s)
-  (crew_count, week_count) = (each(1, 5, 6, 8, 9, 20), each(1, 61, 62, 150))
-  site = site_of("floor Yard\nG..", ["Drain,trench,4,{3 + 7 * week_count},Yard,3,1"])
-  routes = List.filled_by(crew_count, at => route_of(site, "e", crew: "Crew {at + 1}"))
-  var program = start_with(routes, site, each((80, 24), (101, 31)))
-  screen = program.press(each("", "\x1b[Zg{time.Date.from_day_number(site.last_day)}\r"))
-  listed = crews_listed(screen, "clear")
-  expect listed.size == crew_count
-    or screen.contains("Crews {listed[0]}–{listed[listed.size - 1]} of {crew_count} ")
-
-  report = program.press("r")
-  charted = crews_listed(report, "·")
-  weeks = chart_row("Crew {charted[0]}", report).count("·")
-  first = chart_row("Week", report).cut(' ').0.to_int() else panic("the first week has a number")
-  expect (charted.size == crew_count and weeks == week_count)
-    or report.contains(
-      "Weeks {first}–{first + weeks - 1} of {week_count}, "
-        + "crews {charted[0]}–{charted[charted.size - 1]} of {crew_count}:"
-    )
-}
-
-test "the chart of a very long schedule scrolls to the selected blockage" {
-  site = site_of("floor Yard\nG.", [
-    "Early,trench,-719528,-719528,Yard,2,1", "Late,crane,2932896,2932896,Yard,2,1",
-  ])
-  expect screen_after("]lsMasons\rr\x1b[A", site).contains("Masons           X···")
-  expect screen_after("r{down}", site).contains("···X│")
-}
-
-test "the chart of a long schedule keeps to a route that's moved clear, or whose work is walled up" {
-  jobs = [
-    "Survey,crane,2027-03-01,2027-03-01,Ground,1,2",
-    "Drain,trench,2028-10-16,2028-10-20,Ground,2,1",
-    "Duct,trench,2029-02-19,2029-02-23,Ground,1,2",
-  ]
-  site = site_of("floor Ground\nG..\n...", jobs)
-  report = screen_after("llsPavers\t2028-10-16..2028-10-20\rr>", site)
-  expect report.contains("Weeks 44–104 of 104") and charted_weeks("Pavers", report) == [(87, '·')]
-  walled = site_of("floor Ground\nG.#\n...", jobs)
-  expect charted_weeks("Pavers", screen_after("r", walled)) == [(87, '?')]
-}
-
-// Returns each week that has a symbol in the crew's row, on a chart with a column for each week.
-fn charted_weeks(crew: Str, report: Str) -> List<(Int, Char)> {
-  first = report.cut_text("Weeks ").1?.cut_text("–").0.to_int() else panic("the chart scrolls")
-  cells = chart_row(crew, report).char_list()
-  List.filled_by(cells.size, at => (first + at, cells[at])).filter(week => week.1 != ' ')
-}
-
-test "the chart shows the selected route's blockage, or else its first working day, or week 1" (
-  seed: Int,
-) {
-  set_time_limit(120s)
-  var rng = random.new(seed)
-
-  // The schedule begins on day 4, a Monday. The routes are clear, blocked and walled up.
-  last_day = 500 + rng.below(1000)
-  site = site_of("floor Yard\nG.#\n..", [
-    "Early,crane,4,4,Yard,2,2",
-    "Drain,trench,{4 + rng.below(last_day - 3)},{last_day},Yard,1,2",
-  ])
-  first = rng.below(last_day + 400) - 200
-  shift = model.Shift { first, last: first + 6 + rng.below(300), weekdays: [rng.below(7)] }
-  worked = List.filled_by(last_day - 3, at => at + 4).filter(day => shift.has(day))
-  for letters in ["e", "s", "ee"] {
-    saved = Route { ..route_of(site, letters), when: when.parse(shift.typed()) }
-    put_on_disk([saved])
-    var program = Running(site, (60 + rng.below(25), 12))
-    report = program.press("g{time.Date.from_day_number(4 + rng.below(last_day - 3))}\rr")
-    blocked = worked.first_where(day => letters == "s" and site.jobs[1].is_on(day))
-    if (blocked else worked.first()) is some(day) {
-      expect charted_weeks("Fitters", report).any(week => week.0 == (day - 4) / 7 + 1)
-    } else {
-      expect report.contains("Weeks 1–")
-    }
   }
 }
 
