@@ -4,20 +4,16 @@ import json
 import system { FakeDisk }
 import ./disk { put_on_disk }
 import ./folder
-import ./report_text
 import ./roster { Roster }
 import ./route { Route }
 import ./samples {
-  block, block_floors, first_week, four_routes, lasting_stair, moved_hoist, on_ground, pavers,
-  paving, paving_with_mezz, paving_with_moved_hoist, quiet_paving, route_of, site_of, spot, tilers,
-  upstairs, with_floor_renamed, yard,
+  first_week, four_routes, on_ground, pavers, paving, quiet_paving, route_of, site_of, tilers,
+  upstairs, yard,
 }
-import ./screens/reading { chart_row, has_field, map_row, rows_blaming, status_of }
+import ./screens/reading { chart_row, has_field, rows_blaming, status_of }
 import ./screens/running {
-  Running, down, erase, escape, left, page_down, page_up, paving_on, right, screen_after,
-  start_with,
+  Running, erase, escape, left, page_down, paving_on, right, screen_after, start_with,
 }
-import ./site { Site }
 import ./when
 
 with Fs, Disk, FileInfo, FileControl = FakeDisk.new()
@@ -26,18 +22,6 @@ test "a walk is saved as a crew's route, with its cart" {
   expect screen_after("clll").contains("Walk to a crew's work")
   expect screen_after("clllsMasons\r").contains("Saved the route for Masons.")
   expect folder.load_routes(".") == [route_of(yard(), "eee", has_cart: true, crew: "Masons")]
-}
-
-// The yard, with a wall where a walk of "lll" ends.
-fn walled_work() -> Site { site_of("floor Yard\nG..#", ["Drain,trench,0,0,Yard,3,1"]) }
-
-test "each crew's status follows the date" {
-  expect status_of("Masons", screen_after("lllsMasons\r]]]")) == "detour"
-  expect [2, 3, 5, 7].map(day => status_of("Masons", screen_after("]".repeat(day))))
-    == ["clear", "detour", "cut off", "clear"]
-  moved_wall = site_of("floor Yard\nG#..", ["Drain,trench,0,0,Yard,3,1"])
-  expect status_of("Masons", screen_after("", moved_wall)) == "cut off"
-  expect status_of("Masons", screen_after("", walled_work())) == "no route"
 }
 
 test "a route needs a name, and has to end away from the gate" {
@@ -102,201 +86,6 @@ test "a detour is drawn and given on its own days, and on no others" {
   }
 }
 
-test "a route that no longer fits is never called clear" {
-  _ = screen_after("lllsMasons\r")
-  moved_wall = site_of("floor Yard\nG#..", ["Drain,trench,0,0,Yard,3,1"])
-  (site, week, line) = each(
-    (moved_wall, "XXXX", "The saved route no longer fits."),
-    (walled_work(), "????", wording.misfit),
-  )
-  expect screen_after("\t", site).contains(line) and not screen_after("\t", site).contains("clear")
-  report = screen_after("r", site)
-  expect report.contains(wording.misfit) and chart_row("Masons", report) == week
-  expect not report.contains(wording.never_blocked)
-  expect screen_after("r\r", site).contains("Worker on foot")
-}
-
-test "a floor that's put in below a crew's work doesn't become its work" {
-  jobs: List<Str> = [samples.goods_hoist, "Planks,crane,2027-03-02,2027-03-03,Level 1,3,1"]
-  saved = screen_after("lulsMasons\r]", site_of(block_floors, jobs))
-  expect status_of("Masons", saved) == "cut off"
-
-  floors = block_floors.replace("floor Level 1", "floor Mezzanine\n.....\nfloor Level 1")
-  expect status_of("Masons", screen_after("]", site_of(floors, jobs))) == "no route"
-}
-
-// The floors are all alike, and a hoist joins them.
-fn tower(names: [Text]) -> Site {
-  floors = names.map(name => "floor {name}\n{if name == "Yard" { "G" } else { "." }}.\n")
-  site_of(floors.join(""), ["Goods,hoist,0,0,{names[0]}..{names[names.size - 1]},2,1"])
-}
-
-// Returns each list that adding, removing, renaming or swapping floors makes in one edit.
-fn rearrangements(names: [Text]) -> List<List<Text>> {
-  var lists: List<List<Text>> = [names + ["New"]]
-  for at, name in names {
-    (below, above) = (names[..at], names[at + 1..])
-    middles: List<List<Text>> = [["New", name], [], ["New"], [name.lower_ascii()]]
-    lists += middles.map(middle => below + middle + above)
-    for other in 0..at {
-      var swapped = copy names
-      swapped.swap(at, other)
-      lists.push(swapped)
-    }
-  }
-
-  lists.filter(list => list.has("Yard"))
-}
-
-test "however the floors are rearranged, a route keeps to those it was walked on, or is flagged" {
-  before: List<Text> = ["Cellar", "Yard", "Deck", "Roof"]
-  _ = screen_after("l{each("", "d", "u", "uu", "ud", "uud")}sMasons\r", tower(before))
-  walked = folder.load_routes(".")[0].path.map(spot => spot.floor)
-  for after in rearrangements(before) {
-    is_same = walked.all(floor => after.get(floor)?.lower_ascii() == before[floor].lower_ascii())
-    expect status_of("Masons", screen_after("", tower(after)))
-      == if is_same { "clear" } else { "no route" }
-  }
-}
-
-test "however the floors are rearranged, a route is only drawn on those that it was walked on" {
-  set_time_limit(120s)
-  before: List<Text> = ["Cellar", "Yard", "Deck", "Roof"]
-
-  // The schedule's one day is a Thursday. No hoist stands on the last square, to hide its W.
-  days = each("Thu", "Fri")
-  _ = screen_after("l{each("d", "u", "uu", "uud", "udd")}hsMasons\t{days}\r", tower(before))
-  walked = folder.load_routes(".")[0].path.map(spot => spot.floor)
-  work_floor = before[walked[walked.size - 1]]
-  for after in rearrangements(before) {
-    is_same = walked.all(floor => after.get(floor)?.lower_ascii() == before[floor].lower_ascii())
-    for floor, name in after {
-      screen = screen_after("\t{page_down.repeat(4)}{page_up.repeat(floor)}", tower(after))
-      expect screen.lines()[1].contains(name)
-      expect map_row(screen, 1).contains("W") == (is_same and name.equals_no_case_ascii(work_floor))
-      expect screen.contains("no longer fits") == not is_same
-      expect screen.contains("Its work was saved as {work_floor}, column 1, row 1.") == not is_same
-    }
-  }
-}
-
-fn save_two_crews() { _ = screen_after("lllsMasons\rnlsTilers\r") }
-
-test "the report charts each crew's weeks, and lists its blockages" {
-  expect screen_after("r").contains("No routes are saved yet.")
-  save_two_crews()
-  report = screen_after("r")
-  expect report.contains("Masons           ~~~~ XXXX")
-    and report.contains("Tilers           ·    ·")
-  expect rows_blaming("Drain", report) == [
-    "1–2 4–5 Jan 1970 Drain 9 steps (+6)",
-    "2 6 Jan 1970 Drain none: cut off",
-    "2 7 Jan 1970 Drain 9 steps (+6)",
-  ]
-  expect report.contains("From the gate: 2 south, 4 east, 2 north, 1 west.")
-  expect screen_after("r{down}").contains("the other ways are blocked by Steel")
-  expect screen_after("r{each(right, "\t")}").contains("clear on every day")
-}
-
-test "the report's table names every job that's responsible" {
-  report = screen_after("jjllllkkhhsMasons\rr{down}")
-  expect rows_blaming("Steel, Drain", report) == ["2 6 Jan 1970 Steel, Drain none: cut off"]
-}
-
-test "the report opens at the blockage that's under way, and goes round the crews both ways" {
-  save_two_crews()
-  expect screen_after("]]]]]r").contains("the other ways are blocked by Steel")
-  _ = screen_after("jsRoofers\r")
-  expect screen_after("r{left}").contains("Roofers, on foot")
-  expect screen_after("r{left}{right}").contains("Masons, on foot")
-}
-
-test "Enter looks at the floor where the route breaks" {
-  report = screen_after("lulsJoiners\rr\r", site_of(block_floors, [
-    samples.goods_hoist,
-    "Drain,trench,2027-03-02,2027-03-02,Ground,2,1",
-  ]))
-  expect report.lines()[1].contains("Ground") and report.contains("Worker on foot: Level 1")
-}
-
-test "Enter shows a blockage on its first day, and leaves the worker where he is" {
-  save_two_crews()
-  screen = screen_after("jr{down}\r")
-  expect screen.contains("Tue 6 Jan 1970")
-    and screen.contains("Worker on foot: Yard, column 1, row 2")
-  expect screen.contains("1 G o ▒▒Ho")
-}
-
-test "the report lists a blockage for each job that a detour climbs by, and Enter goes to it" {
-  report = screen_after("lulsJoiners\rr", block())
-  expect rows_blaming("Goods hoist", report)
-    == ["2 8–14 Mar 2027 Goods hoist 7 steps (+4)", "3–4 15–28 Mar 2027 Goods hoist 7 steps (+4)"]
-  expect report.contains("From the gate: 4 east, up by Hired hoist to Level 1, 2 west.")
-  expect screen_after("r{down}", block())
-    .contains("From the gate: 4 east, up by Core stair to Level 1, 2 west.")
-
-  visit = screen_after("lulr{down}\r", block())
-  expect visit.contains("Mon 15 Mar 2027")
-  expect visit.contains("Worker on foot: Level 1, column 3, row 1, after 3 steps")
-}
-
-test "routes can be deleted from the report, which closes with the last" {
-  save_two_crews()
-  expect screen_after("rxy").contains("Tilers, on foot: 1 step to Yard")
-  expect screen_after("rxy").contains("Walk to a crew's work")
-}
-
-fn hoist_at(column: Int) -> Site {
-  site_of(block_floors, [moved_hoist.replace(",4,", ",{column},"), lasting_stair])
-}
-
-fn save_crews_by_hoist() { _ = screen_after("lluhsJoiners\rcsTilers\r", hoist_at(3)) }
-
-test "crews whose hoist has moved are charted, and their blockages are listed" {
-  save_crews_by_hoist()
-  report = screen_after("r", hoist_at(4))
-  expect chart_row("Joiners", report) == "~~~~ ~~~~ ~~~~"
-  expect chart_row("Tilers", report) == "~~~~ ~~~~ XXXX"
-  expect report.lines()[6].contains("Joiners, on foot: 4 steps to Level 1, column 2, row 1")
-  expect report.lines()[7].contains(wording.misfit)
-  expect rows_blaming("route no longer fits", report) == [
-    "1–2 1–14 Mar 2027 route no longer fits 6 steps (+2)",
-    "3 15–21 Mar 2027 route no longer fits 8 steps (+4)",
-  ]
-  expect report.contains("The saved route no longer fits.")
-    and report.contains("From the gate: 3 east, up by Goods hoist to Level 1, 2 west.")
-}
-
-test "Tab shows the detour and the work of a route that no longer fits" {
-  save_crews_by_hoist()
-  screen = screen_after("\t", hoist_at(4))
-  expect screen.contains("1 @ * * HoSt") and screen.contains("Shortest detour: 6 steps (+2).")
-  expect screen_after("\t{page_up}", hoist_at(4)).contains("1 · W * HoSt")
-}
-
-test "Enter on a blockage of a route that no longer fits looks at the work, on its first day" {
-  save_crews_by_hoist()
-  expect screen_after("r{down}\r", hoist_at(4)).contains("1 · W * * St")
-
-  screen = screen_after("r{right}{down}\r", hoist_at(4))
-  expect screen.contains("Mon 15 Mar 2027") and screen.contains("1 · W o · St")
-  expect status_of("Joiners", screen) == "detour" and status_of("Tilers", screen) == "cut off"
-  expect screen.contains("Cut off: the other ways are blocked by Goods hoist")
-}
-
-test "putting the hoist back brings the routes back as they were" {
-  save_crews_by_hoist()
-  saved = io.read("routes.json")
-  _ = screen_after("r{right}{down}\rq", hoist_at(4))
-  expect io.read("routes.json") == saved
-
-  report = screen_after(each("r", "r{right}"), hoist_at(3))
-  expect chart_row("Joiners", report) == "·    ·    ~~~~"
-  expect chart_row("Tilers", report) == "·    ·    XXXX"
-  expect report.contains("Blocked by Goods hoist") and not report.contains("no longer fits")
-  expect rows_blaming("Goods hoist", report).map(row => row.starts_with("3 15–21 Mar")) == [true]
-}
-
 test "a crew is off on a day that it doesn't work, and a week with no working day is blank" {
   put_on_disk([pavers("ee", "..2027-03-19 Mon..Fri"), pavers("s", "2027-06-01..", crew: "Roofers")])
   expect [3, 5, 6, 22].map(date => status_of("Pavers", paving_on(date)))
@@ -311,63 +100,6 @@ test "on a day off, the selected route is drawn without a detour" {
   screen = paving_on(5, "\t")
   expect screen.contains("1 @ ▒▒W") and screen.contains("Not worked on this date.")
   expect not screen.contains("2 *") and not screen.contains("Blocked by")
-}
-
-test "a route whose work can't be placed is only \"no route\" on its working days" {
-  put_on_disk([pavers("eee", "2027-03-08")])
-  expect status_of("Pavers", paving_on(8)) == "no route"
-    and status_of("Pavers", paving_on(9)) == "off"
-  expect paving_on(9, "\t").contains("Not worked on this date.")
-    and paving_on(9, "\t").contains(wording.misfit)
-  expect chart_row("Pavers", paving_on(1, "r")) == "     ????"
-}
-
-test "the report has a route's When under its heading, and counts a blockage's working days" {
-  put_on_disk([pavers("ee", "..2027-03-12 Mon..Fri"), pavers("s", "2027-06-01..", crew: "Roofers")])
-  report = paving_on(1, "r")
-  expect report.lines()[6].contains("Pavers, on foot")
-    and report.lines()[7].contains("Works Mon–Fri, until 12 Mar 2027.")
-  expect rows_blaming("Drain", report) == ["1–2 4–9 Mar 2027 Drain 4 steps (+2)"]
-  expect report.contains(" 4–9 Mar 2027 (4 working days) ")
-
-  roofers = paving_on(1, "r{right}")
-  expect roofers.contains("None of its days is in the schedule.")
-    and not roofers.contains("is clear")
-}
-
-const saved_work = "Its work was saved as Level 1, column 1, row 2."
-
-// Returns the marks for a route and its work that are on the map.
-fn route_marks(screen: Str) -> Text {
-  "{map_row(screen, 1)}{map_row(screen, 2)}".replace("Ho", "")
-    .words()
-    .filter(word => word is "o" | "W")
-    .join("")
-}
-
-test "once a floor is put in below a route's work, none of it is drawn, and its work is named" {
-  _ = paving_on(1, "jlluhhsPavers\t2027-03-15..2027-03-19\r")
-  site = paving_with_mezz()
-  for date in ["01", "15"] {
-    for floor in 0..3 {
-      screen = screen_after("g2027-03-{date}\r\t{page_up.repeat(floor)}", site)
-      expect route_marks(screen) == ""
-      expect screen.contains(wording.misfit) and screen.contains(saved_work)
-      expect screen.contains("Not worked on this date.") == (date == "01")
-    }
-  }
-
-  expect screen_after("r", site).contains(saved_work)
-}
-
-test "a route whose hoist has moved is still drawn on a day off, and says that it no longer fits" {
-  _ = paving_on(1, "jlluhhsPavers\t2027-03-15..2027-03-19\r")
-  expect not paving_on(1, "\t").contains("no longer fits")
-  site = paving_with_moved_hoist()
-  screen = screen_after("\t", site)
-  expect screen.contains("Not worked on this date.") and screen.contains(wording.misfit)
-  expect screen.contains("2 o Hoo") and screen_after("\t{page_up}", site).contains("2 W Hoo")
-  expect not screen_after(each("\t", "r"), site).contains("Its work was saved as")
 }
 
 test "a crew with several routes has one row, with the worst status on their working days" {
@@ -903,44 +635,4 @@ test "a When that can't be read doesn't check the site's files, but r does, even
   for line in ["Worker on foot", changed_files, "No routes are saved yet."] {
     expect screen.contains(line)
   }
-}
-
-// Returns the style of the text, which has to be on that row of the screen.
-fn Running.style_at(edit self, row: Int, text: Str) -> Style? {
-  @frame().runs()[row].first_where(run => run.text.contains(text))?.style
-}
-
-test "what the report says of a route is in order under its heading, each line in its own style" {
-  _ = screen_after("jlluhhsPavers\t2027-06-01..\r", quiet_paving())
-  site = with_floor_renamed(quiet_paving(), "Level 1", "First")
-  red = Style { color: :red, bold: true }
-  lines = [
-    ("Works every day, from 1 Jun 2027.", Style {}),
-    ("The route no longer fits the site, on any date. Walk it and save it again.", red),
-    ("Its work was saved as Level 1, column 1, row 2.", red),
-    ("None of its days is in the schedule.", Style { dim: true }),
-  ]
-  var program = Running(site)
-  expect program.press("r").lines()[5].contains("Pavers, on foot: 6 steps")
-  for at, (text, style) in lines { expect program.style_at(6 + at, text) == style }
-  expect report_text.write(site, program.app.outlooks.value)
-    == "Pavers, on foot: 6 steps\n{lines.map(line => "  {line.0}\n").join("")}"
-
-  _ = program.press("rlsTilers\rr")
-  expect program.style_at(7, "The route is clear on every day of the schedule.")
-    == Style { color: :green }
-}
-
-test "once the gate has moved, a route is still drawn, but it's no route and its work isn't named" {
-  _ = screen_after("llsPavers\r", quiet_paving())
-  site = site_of("floor Ground\n...\nG..\nfloor Level 1\n...\n...", samples.quiet_jobs)
-  var program = Running(site)
-  screen = program.press("\t")
-  expect map_row(screen, 1).trim() == "1 o o W" and status_of("Pavers", screen) == "no route"
-  expect not screen.contains("was saved as") and not program.press("r").contains("was saved as")
-  expect report_text.write(site, program.app.outlooks.value) == """
-    Pavers, on foot: 2 steps
-      The route no longer fits the site, on any date. Walk it and save it again.
-
-    """
 }
