@@ -19,3 +19,6 @@ pub fn app_on(site: Site) -> App {
   Fs.files["schedule.csv"] = copy site.source.schedule.bytes
   App.new(folder.load_site("."), folder.load_routes("."))
 }
+
+// Returns each When in routes.json, as it would be typed.
+pub fn saved_whens() -> List<Text> { folder.load_routes(".").map(saved => saved.days().typed()) }
