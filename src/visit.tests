@@ -15,20 +15,25 @@ with Fs, Disk, FileInfo, FileControl = FakeDisk.new()
 
 const crew_names = ["Masons", "Tilers", "Joiners"]
 
-data Crew { name: Text, has_cart: Bool, path: List<Place>, shift: Shift = Shift {} }
+// One saved route, in the model's terms.
+data ModelRoute { crew: Text, has_cart: Bool, path: List<Place>, shift: Shift = Shift {} }
 
-fn Crew.is_named(self, name: Str) -> Bool { @name.lower_ascii() == name.lower_ascii() }
+fn ModelRoute.is_for(self, name: Str) -> Bool { @crew.lower_ascii() == name.lower_ascii() }
 
-fn Crew.overlaps(self, other: Crew) -> Bool { @is_named(other.name) and @shift.meets(other.shift) }
+fn ModelRoute.overlaps(self, other: ModelRoute) -> Bool {
+  @is_for(other.crew) and @shift.meets(other.shift)
+}
 
-fn Crew.plus(self, days: Int) -> Crew { Crew { ..self, shift: @shift.plus(days) } }
+fn ModelRoute.plus(self, days: Int) -> ModelRoute {
+  ModelRoute { ..self, shift: @shift.plus(days) }
+}
 
 // Returns each crew's routes, as the screen should list them.
-fn by_crew(crews: [Crew]) -> List<List<Crew>> {
-  crews
-    .group_by(crew => crew.name.lower_ascii())
+fn by_crew(routes: [ModelRoute]) -> List<List<ModelRoute>> {
+  routes
+    .group_by(route => route.crew.lower_ascii())
     .values()
-    .map(routes => routes.sorted_by(crew => crew.shift.first else Int.min_value()))
+    .map(of_crew => of_crew.sorted_by(route => route.shift.first else Int.min_value()))
 }
 
 // Many are for a day or two of the week, so that a crew can have several.
@@ -43,9 +48,9 @@ fn random_shift(edit rng: random.Rng) -> Shift {
   }
 }
 
-fn Crew.route(self) -> Route {
+fn ModelRoute.to_route(self) -> Route {
   Route {
-    crew: @name,
+    crew: @crew,
     has_cart: @has_cart,
     path: @path.map(((x, y, z)) => samples.spot(x, y, z)),
     floor_names: ["F0", "F1", "F2"],
@@ -55,7 +60,7 @@ fn Crew.route(self) -> Route {
 
 // This is 0 on a day off, 1 if the route is clear, 2 if there's a detour, 3 if its work has been
 // walled up, and 4 if the crew is cut off.
-fn Crew.severity(self, world: World, day: Int) -> Int {
+fn ModelRoute.severity(self, world: World, day: Int) -> Int {
   work = @path[@path.size - 1]
   if not @shift.has(day) { return 0 }
   if world.walls.has(work) { return 3 }
@@ -63,8 +68,8 @@ fn Crew.severity(self, world: World, day: Int) -> Int {
   if world.fewest_steps(day, @has_cart, work) is none { 4 } else { 2 }
 }
 
-fn worst(routes: [Crew], world: World, days: [Int]) -> Int {
-  routes.flat_map(crew => days.map(day => crew.severity(world, day))).max()
+fn worst(routes: [ModelRoute], world: World, days: [Int]) -> Int {
+  routes.flat_map(route => days.map(day => route.severity(world, day))).max()
     else panic("there are some")
 }
 
@@ -77,12 +82,12 @@ type Visit {
   has_cart: Bool = false,
   path: List<Place> = [gate],
   step_days: List<Int> = [],
-  saved: List<Crew> = [],         // The routes on the disk.
-  shown: List<Crew> = [],         // The routes that were there when this copy last wrote to it.
-  edited_files: List<Text> = [],  // The site's files that aren't as they were at the start.
-  is_warned: Bool = false,        // There were some when the program last had to look.
-  held: Crew? = none,             // The route that the last press moved, while it stays selected.
-  together: List<Crew> = [],      // Those that moved with it, until its crew's routes change.
+  saved: List<ModelRoute> = [],     // The routes on the disk.
+  shown: List<ModelRoute> = [],     // The routes that were there when this copy last wrote to it.
+  edited_files: List<Text> = [],    // The site's files that aren't as they were at the start.
+  is_warned: Bool = false,          // There were some when the program last had to look.
+  held: ModelRoute? = none,         // The route that the last press moved, while it stays selected.
+  together: List<ModelRoute> = [],  // Those that moved with it, until its crew's routes change.
 }
 
 fn Visit.press(edit self, keys: Str) { @screen = @program.press(keys) }
@@ -175,15 +180,15 @@ fn Visit.check_warning(self) {
   expect @screen.contains("The site's files have changed. Restart to read them.") == @is_warned
 }
 
-fn Visit.rivals(self, crew: Crew) -> List<Crew> {
-  @saved.filter(other => other != crew and other.overlaps(crew))
+fn Visit.rivals(self, route: ModelRoute) -> List<ModelRoute> {
+  @saved.filter(other => other != route and other.overlaps(route))
 }
 
 // The route takes the place of the first that it replaces.
-fn Visit.put(edit self, crew: Crew) {
-  at = @saved.find_where(other => other.overlaps(crew)) else @saved.size
-  @saved.retain(other => not other.overlaps(crew))
-  @saved.insert(at, crew)
+fn Visit.put(edit self, route: ModelRoute) {
+  at = @saved.find_where(other => other.overlaps(route)) else @saved.size
+  @saved.retain(other => not other.overlaps(route))
+  @saved.insert(at, route)
 }
 
 fn Visit.save(edit self, name: Str, shift: Shift, agrees: Bool) {
@@ -191,8 +196,8 @@ fn Visit.save(edit self, name: Str, shift: Shift, agrees: Bool) {
   if @position() == gate { return }
   @press("{name}\t{shift.typed()}\r")
   @look_at_files()
-  crew = Crew { name, has_cart: @has_cart, path: @path, shift }
-  count = @rivals(crew).size
+  route = ModelRoute { crew: name, has_cart: @has_cart, path: @path, shift }
+  count = @rivals(route).size
   expect @screen.contains(
     if count > 1 { "Replace these {count} routes?" } else { "Replace this route?" }
   ) == (count > 0)
@@ -201,23 +206,23 @@ fn Visit.save(edit self, name: Str, shift: Shift, agrees: Bool) {
     if not agrees { return }
   }
 
-  @put(crew)
+  @put(route)
   @shown = @saved
   @held = none
 }
 
 // Goes to a route by Tab, and returns it.
-fn Visit.select(edit self, at: Int) -> Crew? {
+fn Visit.select(edit self, at: Int) -> ModelRoute? {
   listed = by_crew(@shown).flat_map(routes => routes)
-  crew = try listed.get(at)
+  route = try listed.get(at)
   @held = none
   @press(escape)
   @press("\t".repeat(at + 1))
-  expect @screen.contains("Not worked on this date.") == not crew.shift.has(@day)
-  expect @screen.contains("no longer fits") == not @world.fits(crew.has_cart, crew.path)
+  expect @screen.contains("Not worked on this date.") == not route.shift.has(@day)
+  expect @screen.contains("no longer fits") == not @world.fits(route.has_cart, route.path)
   expect not @screen.contains("Its work was saved as")
-  expect @screen.contains("Shortest detour: ") == (crew.severity(@world, @day) == 2)
-  crew
+  expect @screen.contains("Shortest detour: ") == (route.severity(@world, @day) == 2)
+  route
 }
 
 fn Visit.delete(edit self, at: Int, agrees: Bool) {
@@ -226,35 +231,35 @@ fn Visit.delete(edit self, at: Int, agrees: Bool) {
   @press(if agrees { "y" } else { escape })
   if not agrees { return }
   @look_at_files()
-  @saved.retain(crew => crew != doomed)
+  @saved.retain(route => route != doomed)
   @shown = @saved
 }
 
 fn Visit.edit_when(edit self, at: Int, shift: Shift) {
-  crew = @select(at) else return
-  edited = Crew { ..crew, shift }
+  route = @select(at) else return
+  edited = ModelRoute { ..route, shift }
   @press("e{erase}{shift.typed()}\r")
   @look_at_files()
-  is_refused = @saved.has(crew) and @saved.any(other => other != crew and other.overlaps(edited))
+  is_refused = @saved.has(route) and @saved.any(other => other != route and other.overlaps(edited))
   expect @screen.contains("Another of their routes is on ") == is_refused
   if is_refused { return @press(escape) }
-  if @saved.find(crew) is some(place) { @saved[place] = edited }
+  if @saved.find(route) is some(place) { @saved[place] = edited }
   @shown = @saved
 }
 
 fn Visit.move_dates(edit self, at: Int, is_later: Bool) {
-  crew = @select(at) else return
+  route = @select(at) else return
   @together = []
-  @move_selected(crew, is_later)
+  @move_selected(route, is_later)
 }
 
 fn Visit.move_again(edit self, is_later: Bool) {
-  if @held is some(crew) { @move_selected(crew, is_later) }
+  if @held is some(route) { @move_selected(route, is_later) }
 }
 
-fn Visit.move_selected(edit self, crew: Crew, is_later: Bool) {
+fn Visit.move_selected(edit self, route: ModelRoute, is_later: Bool) {
   @press(if is_later { ">" } else { "<" })
-  if crew.shift.dates().is_empty() {
+  if route.shift.dates().is_empty() {
     expect @screen.contains("That route has no dates to move.")
     return
   }
@@ -262,7 +267,7 @@ fn Visit.move_selected(edit self, crew: Crew, is_later: Bool) {
   @look_at_files()
   expect @screen.contains("Not moved: the site's files have changed.") == @is_warned
   if @is_warned { return }
-  if not @saved.has(crew) {
+  if not @saved.has(route) {
     expect @screen.contains("someone has changed or deleted that route.")
     @held = none
     @shown = @saved
@@ -270,25 +275,25 @@ fn Visit.move_selected(edit self, crew: Crew, is_later: Bool) {
   }
 
   days = if is_later { 7 } else { -7 }
-  routes = by_crew(@saved).first_where(listed => listed.has(crew)) else panic("it's saved")
-  start = routes.find(crew) else panic("it's listed")
+  routes = by_crew(@saved).first_where(listed => listed.has(route)) else panic("it's saved")
+  start = routes.find(route) else panic("it's listed")
   later = routes[start..].filter(other => not other.shift.dates().is_empty())
   moving = if @together.is_empty() { later } else { @together }
   moved = @saved.map(other => if moving.has(other) { other.plus(days) } else { other })
   if moved.any(one => moved.count(other => other.overlaps(one)) > 1) {
     expect @screen.contains("they would have two routes on ")
-    expect @program.app.selected_outlook()?.route == crew.route()
+    expect @program.app.selected_outlook()?.route == route.to_route()
     return
   }
 
   expect @screen.contains(
-    "Moved {moving.size} route{if moving.size > 1 { "s" } else { "" }} for {crew.name} "
+    "Moved {moving.size} route{if moving.size > 1 { "s" } else { "" }} for {route.crew} "
       + "a week {if is_later { "later" } else { "earlier" }}."
   )
-  expect @program.app.selected_outlook()?.route == crew.plus(days).route()
+  expect @program.app.selected_outlook()?.route == route.plus(days).to_route()
   restarted = App.new(folder.load_site("."), folder.load_routes("."))
   expect @program.app.outlooks.value == restarted.outlooks.value
-  @held = crew.plus(days)
+  @held = route.plus(days)
   @together = moving.map(other => other.plus(days))
   @saved = moved
   @shown = @saved
@@ -297,16 +302,16 @@ fn Visit.move_selected(edit self, crew: Crew, is_later: Bool) {
 // Another copy of the program saves a route, in place of any that the crew has on those days.
 fn Visit.save_elsewhere(edit self, name: Str, edit rng: random.Rng) {
   has_cart = rng.below(2) == 0
-  crew = Crew {
-    name,
+  route = ModelRoute {
+    crew: name,
     has_cart,
     path: @world.wander(has_cart, edit rng).1,
     shift: random_shift(edit rng),
   }
 
-  _ = folder.save_route(".", crew.route(), @rivals(crew).map(other => other.route()))
-  if not @saved.has(crew) and @together.any(other => other.is_named(name)) { @together = [] }
-  @put(crew)
+  _ = folder.save_route(".", route.to_route(), @rivals(route).map(other => other.to_route()))
+  if not @saved.has(route) and @together.any(other => other.is_for(name)) { @together = [] }
+  @put(route)
 }
 
 // Returns the rest of the row that begins a panel with this text, up to the panel's edge.
@@ -334,7 +339,7 @@ fn Visit.check_site_screen(self) {
   }
 
   for routes in by_crew(@shown) {
-    expect @row_after(routes[0].name)?.trim()
+    expect @row_after(routes[0].crew)?.trim()
       == ["off", "clear", "detour", "no route", "cut off"][worst(routes, @world, [@day])]
   }
 
@@ -350,7 +355,7 @@ fn Visit.check_chart(edit self) {
     weeks = @world.days()
       .chunks_by(day => @world.week(day))
       .map(days => [' ', '·', '~', '?', 'X'][worst(routes, @world, days)])
-    name = routes[0].name
+    name = routes[0].crew
     row = (@row_after(name.pad_end(16)) else panic("the chart has no row for {name}")).char_list()
     expect row.chunks(5).map(cell => cell[0]) == weeks + List.filled(13 - weeks.size, ' ')
   }
@@ -358,14 +363,14 @@ fn Visit.check_chart(edit self) {
   @press("r")
 }
 
-// Starts the program with these crews' routes on the disk.
-fn Visit.new(world: World, crews: [Crew]) -> Visit {
+// Starts the program with these routes on the disk.
+fn Visit.new(world: World, routes: [ModelRoute]) -> Visit {
   var visit = Visit {
-    program: start_with(crews.map(crew => crew.route()), world.site()),
+    program: start_with(routes.map(route => route.to_route()), world.site()),
     day: world.first_day(),
     world,
-    saved: crews,
-    shown: crews,
+    saved: routes,
+    shown: routes,
   }
 
   visit.press("")
@@ -373,8 +378,8 @@ fn Visit.new(world: World, crews: [Crew]) -> Visit {
 }
 
 // Checks the program after each of some keys.
-fn check_visit(world: World, crews: [Crew], key_count: Int, edit rng: random.Rng) {
-  var visit = Visit.new(world, crews)
+fn check_visit(world: World, routes: [ModelRoute], key_count: Int, edit rng: random.Rng) {
+  var visit = Visit.new(world, routes)
   for _ in 0..key_count {
     name = crew_names[rng.below(3)]
     agrees = rng.below(3) > 0
@@ -397,7 +402,7 @@ fn check_visit(world: World, crews: [Crew], key_count: Int, edit rng: random.Rng
     }
 
     visit.check_site_screen()
-    expect folder.load_routes(".") == visit.saved.map(crew => crew.route())
+    expect folder.load_routes(".") == visit.saved.map(route => route.to_route())
   }
 
   visit.check_chart()
@@ -414,41 +419,41 @@ test "the screen matches the model on a site that was revised after routes were 
   set_time_limit(120s)
   var rng = random.new(seed), world = model.random_world(edit rng)
   world.add_shafts(edit rng)
-  var crews = List<Crew>()
+  var routes = List<ModelRoute>()
   for name in crew_names {
     has_cart = rng.below(2) == 0
-    crews.push(Crew { name, has_cart, path: world.wander(has_cart, edit rng).1 })
+    routes.push(ModelRoute { crew: name, has_cart, path: world.wander(has_cart, edit rng).1 })
   }
 
-  world.revise(crews[0].path, edit rng)
-  check_visit(world, crews, 10, edit rng)
+  world.revise(routes[0].path, edit rng)
+  check_visit(world, routes, 10, edit rng)
 }
 
 // Returns several routes for each of two crews.
-fn several_routes(world: World, edit rng: random.Rng) -> List<Crew> {
-  var crews = List<Crew>()
+fn several_routes(world: World, edit rng: random.Rng) -> List<ModelRoute> {
+  var routes = List<ModelRoute>()
   for _ in 0..8 {
     (name, has_cart) = (crew_names[rng.below(2)], rng.below(2) == 0)
-    crew = Crew {
-      name,
+    route = ModelRoute {
+      crew: name,
       has_cart,
       path: world.wander(has_cart, edit rng).1,
       shift: random_shift(edit rng),
     }
 
-    if not crews.any(other => other.overlaps(crew)) { crews.push(crew) }
+    if not routes.any(other => other.overlaps(route)) { routes.push(route) }
   }
 
-  crews
+  routes
 }
 
 test "the screen matches the model when crews have several routes" (seed: Int) {
   set_time_limit(120s)
   var rng = random.new(seed), world = model.random_world(edit rng)
   world.add_shafts(edit rng)
-  crews = several_routes(world, edit rng)
-  if rng.below(2) == 0 { world.revise(crews[0].path, edit rng) }
-  check_visit(world, crews, 15, edit rng)
+  routes = several_routes(world, edit rng)
+  if rng.below(2) == 0 { world.revise(routes[0].path, edit rng) }
+  check_visit(world, routes, 15, edit rng)
 }
 
 test "the screen, the chart and the saved routes match the model after each move" (seed: Int) {
@@ -466,7 +471,7 @@ test "the screen, the chart and the saved routes match the model after each move
 
     visit.check_site_screen()
     visit.check_chart()
-    expect folder.load_routes(".") == visit.saved.map(crew => crew.route())
+    expect folder.load_routes(".") == visit.saved.map(route => route.to_route())
   }
 }
 
@@ -489,6 +494,6 @@ test "whatever is done to the site's files, a move shows what a restart would, o
     }
 
     visit.check_site_screen()
-    expect folder.load_routes(".") == visit.saved.map(crew => crew.route())
+    expect folder.load_routes(".") == visit.saved.map(route => route.to_route())
   }
 }
