@@ -2,6 +2,7 @@
 import random
 import system { FakeDisk }
 import ./disk { app_on, put_on_disk }
+import ./generators
 import ./model
 import ./samples
 
@@ -13,7 +14,7 @@ fn crowded_routes(edit rng: random.Rng) -> List<Route> {
   List.filled_by(2 + rng.below(5), at => {
     first = rng.below(12)
     shift = if rng.below(5) == 0 {
-      model.random_shift(edit rng)
+      generators.random_shift(edit rng)
     } else {
       model.Shift { first, last: first + 6 + rng.below(9), weekdays: [at] }
     }

@@ -2,16 +2,17 @@
 // The proofs start from a site that has been read, so this also covers reading it.
 import random
 import time
+import ./generators { add_shafts, random_shift, random_world, revise, wander }
 import ./outlook
 import ./report_text
 import ./route { Route }
-import ./samples
+import ./samples { spot }
 import ./site { Site }
 import ./when
 import ./wording
 
 pub const side = 4
-const floor_count = 3
+pub const floor_count = 3
 
 // A column, a row and a floor. The gate is at (1, 1, 0).
 pub type Place = (Int, Int, Int)
@@ -50,24 +51,7 @@ pub fn Shift.typed(self) -> Text {
   "{dates} {@weekdays.map(at => names[at]).join(",")}"
 }
 
-// It has a working day, though maybe not in the schedule.
-pub fn random_shift(edit rng: random.Rng) -> Shift {
-  loop {
-    shift = Shift {
-      first: if rng.below(2) == 0 { none } else { rng.below(18) - 4 },
-      last: if rng.below(2) == 0 { none } else { rng.below(24) - 2 },
-      weekdays: if rng.below(4) == 0 {
-        []
-      } else {
-        [0, 1, 2, 3, 4, 5, 6].filter(_ => rng.below(2) == 0)
-      },
-    }
-
-    if shift.meets(shift) { return shift }
-  }
-}
-
-fn Task.is_at(self, place: Place) -> Bool {
+pub fn Task.is_at(self, place: Place) -> Bool {
   @low.0 <= place.0 <= @high.0 and @low.1 <= place.1 <= @high.1 and @low.2 <= place.2 <= @high.2
 }
 
@@ -143,84 +127,6 @@ pub fn World.fewest_steps(self, day: Int, has_cart: Bool, work: Place) -> Int? {
   count
 }
 
-fn random_place(edit rng: random.Rng) -> Place {
-  (1 + rng.below(side), 1 + rng.below(side), rng.below(floor_count))
-}
-
-pub fn random_world(edit rng: random.Rng) -> World {
-  var tasks = List<Task>(), walls = List<Place>()
-  for _ in 0..3 + rng.below(6) {
-    kind = ["trench", "crane", "stairs", "hoist", "hoist"][rng.below(5)]
-    low = random_place(edit rng)
-    first = rng.below(6)
-    last = first + rng.below(8)
-    if kind == "stairs" or kind == "hoist" {
-      floor = rng.below(3) / 2
-      tasks.push(Task {
-        kind,
-        first,
-        last,
-        low: (low.0, low.1, floor),
-        high: (low.0, low.1, max(floor + 1, low.2)),
-      })
-    } else {
-      high = (min(low.0 + rng.below(2), side), min(low.1 + rng.below(2), side), low.2)
-      tasks.push(Task { kind, first, last, low: (low.0, low.1, rng.below(low.2 + 1)), high })
-    }
-  }
-
-  for _ in 0..8 {
-    place = random_place(edit rng)
-    if place != gate and not tasks.any(task => task.is_at(place)) { walls.push(place) }
-  }
-
-  World { walls, tasks }
-}
-
-// Adds a few shafts, in each of which several stairs and hoists come and go.
-pub fn World.add_shafts(edit self, edit rng: random.Rng) {
-  for _ in 0..3 {
-    (x, y, _) = random_place(edit rng)
-    @walls.retain(wall => (wall.0, wall.1) != (x, y))
-    for _ in 0..2 + rng.below(3) {
-      first = rng.below(10)
-      (bottom, top) = [(0, 1), (1, 2), (0, 2)][rng.below(3)]
-      @tasks.push(Task {
-        kind: ["stairs", "hoist", "hoist"][rng.below(3)],
-        first,
-        last: first + rng.below(8),
-        low: (x, y, bottom),
-        high: (x, y, top),
-      })
-    }
-  }
-}
-
-// Edits the site under a path that has been walked. Stairs and hoists are moved or struck off, a
-// wall may be drawn across the path or on its end, and the gate may be closed for a while.
-pub fn World.revise(edit self, path: [Place], edit rng: random.Rng) {
-  for at in reverse 0..@tasks.size {
-    if @tasks[at].kind == "trench" or @tasks[at].kind == "crane" { continue }
-    match rng.below(3) {
-      0 if @tasks.size > 1 => _ = @tasks.remove(at)
-      1 => {
-        (x, y, _) = random_place(edit rng)
-        @walls.retain(wall => (wall.0, wall.1) != (x, y))
-        task = @tasks[at]
-        @tasks[at] = Task { ..task, low: (x, y, task.low.2), high: (x, y, task.high.2) }
-      }
-      else => {}
-    }
-  }
-
-  place = path[rng.below(path.size)]
-  if place != gate and not @tasks.any(task => task.is_at(place)) { @walls.push(place) }
-  if rng.below(3) == 0 {
-    first = rng.below(8)
-    @tasks.push(Task { kind: "crane", first, last: first + rng.below(3), low: gate, high: gate })
-  }
-}
-
 // Some choice of dates would open the path.
 pub fn World.fits(self, has_cart: Bool, path: [Place]) -> Bool {
   every i in 1..path.size {
@@ -256,27 +162,12 @@ pub fn World.site(self) -> Site {
   samples.site_of(@floors_text(), @job_lines().map(line => line[..]))
 }
 
-// Wanders wherever some date would allow, and returns each step's letter and the places.
-pub fn World.wander(self, has_cart: Bool, edit rng: random.Rng) -> (Text, List<Place>) {
-  var letters = "", path: List<Place> = [gate]
-  for _ in 0..rng.below(20) {
-    here = path[path.size - 1]
-    choices = @around(here)
-      .filter(((_, there)) => not path.has(there) and @could_step(has_cart, here, there))
-    (letter, there) = rng.choice(choices) else break
-    letters.add(letter)
-    path.push(there)
-  }
-
-  (letters, path)
-}
-
 test "every day of the survey matches the model" (seed: Int) {
   var rng = random.new(seed)
   world = random_world(edit rng)
   site = world.site()
   loads = [false, true, true, false]
-  walks = loads.map(has_cart => world.wander(has_cart, edit rng))
+  walks = loads.map(has_cart => wander(world, has_cart, edit rng))
   routes = List.filled_by(loads.size, at => samples.route_of(site, walks[at].0, loads[at]))
   (first_day, last_day) = (world.first_day(), world.last_day())
 
@@ -368,10 +259,10 @@ fn World.check_directions(self, site: Site, route: Route, work: Place, shift: Sh
 
 test "directions hold on every day of their blockage, and none is split needlessly" (seed: Int) {
   var rng = random.new(seed), world = random_world(edit rng)
-  world.add_shafts(edit rng)
+  add_shafts(edit world, edit rng)
   site = world.site()
   for has_cart in [false, true, true, false] {
-    (letters, path) = world.wander(has_cart, edit rng)
+    (letters, path) = wander(world, has_cart, edit rng)
     if letters.is_empty() { continue }  // A route can't end at the gate.
     world.check_directions(site, samples.route_of(site, letters, has_cart), path[path.size - 1])
   }
@@ -512,10 +403,10 @@ test "the printed report has each blocked day once, with its week and just the j
   seed: Int,
 ) {
   var rng = random.new(seed), world = random_world(edit rng)
-  if rng.below(2) == 0 { world.add_shafts(edit rng) }
+  if rng.below(2) == 0 { add_shafts(edit world, edit rng) }
   site = world.site()
   for has_cart in [false, true] {
-    (letters, path) = world.wander(has_cart, edit rng)
+    (letters, path) = wander(world, has_cart, edit rng)
     world.check_report(site, samples.route_of(site, letters, has_cart), path)
   }
 }
@@ -524,13 +415,13 @@ test "however the site is revised under a route, each day is reported if its wor
   seed: Int,
 ) {
   var rng = random.new(seed), world = random_world(edit rng)
-  if rng.below(3) > 0 { world.add_shafts(edit rng) }
+  if rng.below(3) > 0 { add_shafts(edit world, edit rng) }
   for has_cart in [false, true, true, false] {
-    (letters, path) = world.wander(has_cart, edit rng)
+    (letters, path) = wander(world, has_cart, edit rng)
     if letters.is_empty() { continue }  // A route can't end at the gate.
     route = samples.route_of(world.site(), letters, has_cart)
     var revised = copy world
-    revised.revise(path, edit rng)
+    revise(edit revised, path, edit rng)
     site = revised.site()
     revised.check_report(site, route, path)
     revised.check_directions(site, route, path[path.size - 1])
@@ -541,9 +432,9 @@ test "a route with a When is reported on just its working days, whether or not i
   seed: Int,
 ) {
   var rng = random.new(seed), world = random_world(edit rng)
-  if rng.below(3) > 0 { world.add_shafts(edit rng) }
+  if rng.below(3) > 0 { add_shafts(edit world, edit rng) }
   for has_cart in [false, true, true, false] {
-    (letters, path) = world.wander(has_cart, edit rng)
+    (letters, path) = wander(world, has_cart, edit rng)
     if letters.is_empty() { continue }  // A route can't end at the gate.
     shift = random_shift(edit rng)
     route = Route {
@@ -552,7 +443,7 @@ test "a route with a When is reported on just its working days, whether or not i
     }
 
     var revised = copy world
-    if rng.below(2) == 0 { revised.revise(path, edit rng) }
+    if rng.below(2) == 0 { revise(edit revised, path, edit rng) }
     site = revised.site()
     revised.check_report(site, route, path, shift)
     revised.check_directions(site, route, path[path.size - 1], shift)
@@ -602,10 +493,10 @@ test "each job that's blamed for the other ways breaks one that the route's own 
   seed: Int,
 ) {
   var rng = random.new(seed), world = random_world(edit rng)
-  world.add_shafts(edit rng)
+  add_shafts(edit world, edit rng)
   site = world.site()
   for has_cart in [false, true, true, false] {
-    (letters, path) = world.wander(has_cart, edit rng)
+    (letters, path) = wander(world, has_cart, edit rng)
     route = samples.route_of(site, letters, has_cart)
     surveyed = outlook.survey(site, [route])[0]
     for blocked in surveyed.blockages {

@@ -5,6 +5,7 @@ import random
 import system { FakeDisk }
 import ./app { App }
 import ./folder
+import ./generators { add_shafts, random_world, revise, wander }
 import ./model { Place, Shift, World, gate }
 import ./route { Route }
 import ./samples
@@ -40,7 +41,7 @@ fn by_crew(routes: [ModelRoute]) -> List<List<ModelRoute>> {
 fn random_shift(edit rng: random.Rng) -> Shift {
   match rng.below(4) {
     0 => Shift {}
-    1 => model.random_shift(edit rng)
+    1 => generators.random_shift(edit rng)
     else => Shift {
       first: if rng.below(2) == 0 { none } else { rng.below(4) },
       weekdays: [rng.below(7)],
@@ -153,7 +154,7 @@ fn Visit.change_date(edit self, edit rng: random.Rng) {
 // One of the site's files is revised, emptied, spoiled or deleted, or is written as it first was.
 fn Visit.edit_file(edit self, edit rng: random.Rng) {
   var revised = copy @world
-  revised.revise(@path, edit rng)
+  revise(edit revised, @path, edit rng)
   (name, first, other) = if rng.below(2) == 0 {
     ("floors.txt", @world.floors_text(), revised.floors_text())
   } else {
@@ -305,7 +306,7 @@ fn Visit.save_elsewhere(edit self, name: Str, edit rng: random.Rng) {
   route = ModelRoute {
     crew: name,
     has_cart,
-    path: @world.wander(has_cart, edit rng).1,
+    path: wander(@world, has_cart, edit rng).1,
     shift: random_shift(edit rng),
   }
 
@@ -410,22 +411,22 @@ fn check_visit(world: World, routes: [ModelRoute], key_count: Int, edit rng: ran
 
 test "after any keys, the screen and the saved routes match the model" (seed: Int) {
   set_time_limit(120s)
-  var rng = random.new(seed), world = model.random_world(edit rng)
-  world.add_shafts(edit rng)
+  var rng = random.new(seed), world = random_world(edit rng)
+  add_shafts(edit world, edit rng)
   check_visit(world, [], 30, edit rng)
 }
 
 test "the screen matches the model on a site that was revised after routes were saved" (seed: Int) {
   set_time_limit(120s)
-  var rng = random.new(seed), world = model.random_world(edit rng)
-  world.add_shafts(edit rng)
+  var rng = random.new(seed), world = random_world(edit rng)
+  add_shafts(edit world, edit rng)
   var routes = List<ModelRoute>()
   for name in crew_names {
     has_cart = rng.below(2) == 0
-    routes.push(ModelRoute { crew: name, has_cart, path: world.wander(has_cart, edit rng).1 })
+    routes.push(ModelRoute { crew: name, has_cart, path: wander(world, has_cart, edit rng).1 })
   }
 
-  world.revise(routes[0].path, edit rng)
+  revise(edit world, routes[0].path, edit rng)
   check_visit(world, routes, 10, edit rng)
 }
 
@@ -437,7 +438,7 @@ fn several_routes(world: World, edit rng: random.Rng) -> List<ModelRoute> {
     route = ModelRoute {
       crew: name,
       has_cart,
-      path: world.wander(has_cart, edit rng).1,
+      path: wander(world, has_cart, edit rng).1,
       shift: random_shift(edit rng),
     }
 
@@ -449,17 +450,17 @@ fn several_routes(world: World, edit rng: random.Rng) -> List<ModelRoute> {
 
 test "the screen matches the model when crews have several routes" (seed: Int) {
   set_time_limit(120s)
-  var rng = random.new(seed), world = model.random_world(edit rng)
-  world.add_shafts(edit rng)
+  var rng = random.new(seed), world = random_world(edit rng)
+  add_shafts(edit world, edit rng)
   routes = several_routes(world, edit rng)
-  if rng.below(2) == 0 { world.revise(routes[0].path, edit rng) }
+  if rng.below(2) == 0 { revise(edit world, routes[0].path, edit rng) }
   check_visit(world, routes, 15, edit rng)
 }
 
 test "the screen, the chart and the saved routes match the model after each move" (seed: Int) {
   set_time_limit(120s)
-  var rng = random.new(seed), world = model.random_world(edit rng)
-  world.add_shafts(edit rng)
+  var rng = random.new(seed), world = random_world(edit rng)
+  add_shafts(edit world, edit rng)
   var visit = Visit.new(world, several_routes(world, edit rng))
   for _ in 0..10 {
     if rng.below(5) == 0 { visit.save_elsewhere(crew_names[rng.below(2)], edit rng) }
@@ -479,7 +480,7 @@ test "whatever is done to the site's files, a move shows what a restart would, o
   seed: Int,
 ) {
   set_time_limit(120s)
-  var rng = random.new(seed), world = model.random_world(edit rng)
+  var rng = random.new(seed), world = random_world(edit rng)
   var visit = Visit.new(world, several_routes(world, edit rng))
   for _ in 0..12 {
     if rng.below(2) == 0 { visit.edit_file(edit rng) }
