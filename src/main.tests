@@ -4,6 +4,7 @@ import server/scenarios {
   CommandResult, HostProcess, becomes_true, run_command, start_command, write_file,
 }
 import ./samples
+import ./screens/running { left, right }
 
 fn with_site(scene: fn()) {
   schedule = samples.schedule_of(samples.yard_jobs)
@@ -223,5 +224,46 @@ test "it won't start if a ditto mark takes in a job, but reads a note of two lin
     report = run_command("site --report").stdout
     expect report.lines().filter(line => line.starts_with("  Week "))
       == ["  Week 1, 1–2 Mar 2027", "  Week 2, 8–9 Mar 2027", "  Week 3, 15–16 Mar 2027"]
+  })
+}
+
+const tour_floors = """
+  floor Ground
+  G....
+  .###.
+  .....
+  floor Level 1
+  .....
+  .....
+  """
+
+const tour_schedule = """
+  job,kind,first,last,floors,columns,rows
+  Goods hoist,hoist,2027-03-01,2027-03-26,Ground..Level 1,5,1
+  Storm drain,trench,2027-03-08,2027-03-19,Ground,2..3,1
+  Steel delivery,crane,2027-03-18,2027-03-19,Ground,2..4,3
+  """
+
+test "the tour in README.md runs as it's shown" with scenarios {
+  with_site(() => {
+    write_file("site/floors.txt", tour_floors)
+    write_file("site/schedule.csv", tour_schedule)
+    process = start("Ground")
+    press(process, "c{right.repeat(4)}u{left}}", "Storm drain")
+    press(process, "sBricklayers\tMon..Fri\r", "Saved the route for Bricklayers.")
+    press(process, "r", "Week             1    2    3    4")
+    expect screen(process).contains("Bricklayers      ·    ~~~~ XXXX ·")
+    expect run_command("site --report").stdout == """
+      Bricklayers, with a cart: 6 steps to Level 1, column 4, row 1
+        Works Mon–Fri.
+        Week 2–3, 8–17 Mar 2027 (8 working days)
+          Blocked by Storm drain (trench, 8–19 Mar 2027).
+          Shortest detour: 10 steps (+4).
+          From the gate: 2 south, 4 east, 2 north, up by Goods hoist to Level 1, 1 west.
+        Week 3, 18–19 Mar 2027 (2 working days)
+          Blocked by Storm drain (trench, 8–19 Mar 2027).
+          Cut off: the other ways are blocked by Steel delivery (crane lift, 18–19 Mar 2027).
+
+      """
   })
 }
