@@ -42,7 +42,8 @@ These are the ones that neither SPEC.md nor README.md gives.
 ### Blockages and detours
 - A detour runs from the gate to the crew's work, and needn't pass any other place that the walk
   did. Any shortest one will do. It's traced back from the work, and where there's a choice of step,
-  one onto the saved route is preferred, and then one that goes straight on.
+  one onto the saved route is preferred, and then one that goes straight on. If several stairs
+  or hoists would serve a climb, the directions name the one listed first in the schedule.
 - A missing hoist or stair is blamed if it would have served the climb on other dates, and nothing
   else serves it on that one. One that comes and goes within a blockage's days off has both its
   dates given.

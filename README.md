@@ -44,7 +44,7 @@ tmp/main my-site
 
 The worker, `@`, stands at the gate on the first day of the schedule. Press `c` to give him a cart.
 Press the right arrow four times to reach the hoist, `u` to go up, and the left arrow once. A crew's
-work is where its walk ends.
+work is where its walk ends, which can't be at the gate.
 
 Press `}` to step the date a week on. He stays where he is, and the storm drain joins the list of
 jobs on site.
@@ -128,7 +128,8 @@ day, weekends included.
 A crew may have several routes, if no two share a working day. A save that shares days asks to
 replace those routes, and an `e` that would share days is refused. The chart and the crews panel
 have one row for each crew, with the worst status of its routes. From the worst, those are "cut
-off", "no route", "detour" and "clear". On a day when none is worked, the crew is "off".
+off", "no route", "detour" and "clear". On a day when none is worked, the crew is "off". Case is
+ignored in a crew's name.
 
 ### Moving a crew's dates
 When a crew slips, `>` moves the selected route's dates a week later, with those of the crew's
@@ -222,9 +223,9 @@ These hold for any route whose work can be placed, whether or not it still fits.
   placed, it's "cut off" when there's no way to it on one of those days, "clear" when the route is
   open on all of them, and otherwise "detour".
 - Each crew has one row, with all of its routes, and the worst of their statuses.
-- The blockages and statuses are true of the routes that the screen holds, at any moment. Those are
-  just the routes that it started with, or, after a save, an edit, a move or a delete that wrote the
-  file, just those that it wrote.
+- The blockages and statuses are true of the routes that the screen holds, at any moment. At the
+  start it holds just the routes that it's given, and after a save, an edit, a move or a delete that
+  wrote the file, just those that were written.
 - The map is given no route, detour or `W` for a route that touches a floor that has been moved or
   renamed, if the route was saved with its floors' names. Any `W`, which marks the work, is on the
   selected route's last square.

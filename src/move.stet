@@ -131,7 +131,7 @@ pub fn Move.apply(self, edit saved: Roster) -> Moved {
 
 proof fn overlaps_itself(route: Route) { claim overlap(route, route) }
 
-// It has the route at `from`, and just the routes that went with it.
+// `moved` has the route at `from`, and just the routes that went with it.
 pub spec fn lists_moved_routes(
   moved: Moved,
   was: [Route],

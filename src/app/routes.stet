@@ -199,8 +199,8 @@ fn App.close_dialog(edit self, notice: Str) {
   @notice = notice
 }
 
-// A refusal doesn't part the last move's routes, but another copy's change that a refused move
-// meets does, even if that's later undone.
+// A refusal leaves the last move standing. But if a refused move finds that another copy has
+// changed that crew's routes, the last one is forgotten, even if that change is later undone.
 fn App.move_to_remember(
   self,
   site_folder: Path,
